@@ -1,0 +1,23 @@
+# Notes
+
+## Open questions
+- **Is a refusal judged by the work that's left?** We say yes. A job is refused if it and the
+  mandatory cycles still owed can't all meet their deadlines. Cycles that already went on
+  refinements can't be taken back, so a scheduler that ran every mandatory stage first would
+  sometimes accept more. The spec asks for mandatory work to be reserved as late as possible, which
+  rules that out.
+- **May a mandatory stage run before its reservation?** We say yes. The reservation is the latest
+  that it may run. A job's refinements come after its mandatory stage, so if that always waited
+  for its reservation, most jobs could never be refined.
+- **What diminishes, a stage's value or its value per cycle?** Neither is demanded, since only a
+  lack of time may refuse a job.
+
+## Rules that must always hold
+1. Once my job is accepted, its mandatory stage finishes by its deadline, whatever comes later.
+2. My job is refused only if the mandatory work couldn't all fit with it included. Refinements
+   never stand in its way, and a refusal changes nothing.
+3. The value that I'm told is exactly the sum of the stages that my job finished by its deadline.
+4. Every accepted job answers once, by its deadline, with its best completed stage.
+5. Spare cycles go to the refinements that offer the most value per cycle, and my job isn't sent
+   back while its next refinement fits in time that nothing else is planned for.
+6. The processor does one thing at a time, and runs my job's stages in order.
