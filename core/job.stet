@@ -1,0 +1,23 @@
+// What a caller asks the scheduler to do.
+
+// The clock's last cycle, which is 146 years away at 1 GHz. It's half of an Int's range, so that
+// two spans of time can always be added.
+pub const end_of_time = (1 << 62) - 1
+
+// A reading of the simulated clock, in processor cycles.
+pub type Time = Int where 0 <= it <= end_of_time
+pub type Cycles = Int where it >= 1
+pub type Value = Int where it >= 0
+
+// A stage adds its value to the job's answer once all of its cycles have run, and nothing before.
+pub data Stage { cycles: Cycles, value: Value }
+
+// The mandatory stage runs first, and then as many refinements as there's time for, in order.
+pub data Job { deadline: Time, mandatory: Stage, refinements: List<Stage> = [] }
+  where has_countable_value(mandatory, refinements), "a job's values must add up to an Int"
+
+fn has_countable_value(mandatory: Stage, refinements: [Stage]) -> Bool {
+  var total = mandatory.value
+  for stage in refinements { total = total.checked_add(stage.value) else return false }
+  true
+}

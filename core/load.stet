@@ -1,0 +1,77 @@
+// The arithmetic of reserving time as late as possible.
+import ./job { Time, end_of_time }
+
+// Sums up pieces of work that run one after another. If they begin at `latest_start`, each is
+// packed as late as it can go, so the time before then is spare.
+pub data Load { cycles: Int, latest_start: Int }
+
+pub const no_load = Load { cycles: 0, latest_start: end_of_time }
+
+pub fn Load.due(cycles: Int, deadline: Time) -> Load {
+  claim result.describes([Work { cycles, deadline }])
+
+  Load { cycles, latest_start: deadline - cycles }
+}
+
+// The load of this work followed by `later`.
+pub fn Load.then(self, later: Load) -> Load {
+  Load {
+    cycles: @cycles + later.cycles,
+    latest_start: min(@latest_start, later.latest_start - @cycles),
+  }
+}
+
+pub data Work { cycles: Int, deadline: Time }
+
+// Whether every piece meets its deadline, if they run in order from `start`.
+pub spec fn is_on_time(pieces: [Work], start: Int) -> Bool {
+  last = pieces.last() else return true
+  is_on_time(pieces[..pieces.size - 1], start)
+    and start + pieces.sum(piece => piece.cycles) <= last.deadline
+}
+
+// Whether this load has the pieces' total, and the very last start that leaves none of them late.
+pub spec fn Load.describes(self, pieces: [Work]) -> Bool {
+  @cycles == pieces.sum(piece => piece.cycles)
+    and is_on_time(pieces, @latest_start)
+    and not is_on_time(pieces, @latest_start + 1)
+}
+
+// This is why a tree can work out each branch's load from its two halves.
+pub proof fn joining_is_exact(first: Load, firsts: [Work], second: Load, seconds: [Work]) {
+  require first.describes(firsts), second.describes(seconds)
+  claim first.then(second).describes(firsts + seconds)
+
+  spec start = first.then(second).latest_start
+  on_time_in_two_parts(firsts, seconds, start)
+  on_time_in_two_parts(firsts, seconds, start + 1)
+  latest_start_decides(first, firsts, start)
+  latest_start_decides(first, firsts, start + 1)
+  latest_start_decides(second, seconds, start + first.cycles)
+  latest_start_decides(second, seconds, start + first.cycles + 1)
+}
+
+// This is why admission only has to compare the latest start with the clock.
+pub proof fn latest_start_decides(load: Load, pieces: [Work], start: Int) {
+  require load.describes(pieces)
+  claim is_on_time(pieces, start) == (start <= load.latest_start)
+
+  earlier_is_safe(pieces, start, load.latest_start)
+  earlier_is_safe(pieces, load.latest_start + 1, start)
+}
+
+proof fn earlier_is_safe(pieces: [Work], early: Int, late: Int) {
+  claim if early <= late and is_on_time(pieces, late) { is_on_time(pieces, early) }
+
+  if pieces.size > 0 { earlier_is_safe(pieces[..pieces.size - 1], early, late) }
+}
+
+proof fn on_time_in_two_parts(firsts: [Work], seconds: [Work], start: Int) {
+  claim is_on_time(firsts + seconds, start)
+    == (is_on_time(firsts, start)
+      and is_on_time(seconds, start + firsts.sum(piece => piece.cycles)))
+
+  if seconds.size > 0 {
+    on_time_in_two_parts(firsts, seconds[..seconds.size - 1], start)
+  }
+}
