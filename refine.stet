@@ -1,13 +1,124 @@
 // A real-time scheduler for jobs that have a mandatory stage and optional refinements.
+//
+// It simulates one processor, which can switch jobs at any cycle, at no cost. Time only passes in
+// `step`, and in the methods that call it.
 
 pub module
 
-import ./core/job
+import ./core/job as jobs
+import ./core/progress { Progress }
+import ./core/spare_tree { SpareTree }
 
-pub const end_of_time = job.end_of_time
+pub const end_of_time = jobs.end_of_time
 
-pub type Time = job.Time
-pub type Cycles = job.Cycles
-pub type Value = job.Value
-pub type Stage = job.Stage
-pub type Job = job.Job
+pub type Time = jobs.Time
+pub type Cycles = jobs.Cycles
+pub type Value = jobs.Value
+pub type Stage = jobs.Stage
+pub type Job = jobs.Job
+pub type JobId = jobs.JobId
+pub type Slice = jobs.Slice
+pub type Answer = jobs.Answer
+
+pub type Event = ran(Slice) | returned(Answer)
+
+// The job's mandatory stage takes `needed` cycles, and only `room` could be found by its deadline.
+pub data Refused { needed: Cycles, room: Int }
+
+Refused is Shown {
+  fn text(self) -> Text {
+    "it needs {@needed.with_noun("cycle", "cycles")}, and there's room for {@room}"
+  }
+}
+
+pub type Scheduler {
+  pub readonly now: Time,
+  next_id: JobId = 0,
+  tree: SpareTree,
+
+  // Indexed by the tree's slots. A slot that isn't in the tree still holds the last job it had.
+  progress: List<Progress> = [],
+}
+
+pub fn Scheduler.new(now: Time = 0) -> Scheduler { Scheduler { now, tree: SpareTree.new() } }
+
+// The number of jobs that have been accepted and haven't returned yet.
+pub fn Scheduler.open_jobs(self) -> Int { @tree.size() }
+
+// The longest mandatory stage that would be accepted now with this deadline.
+pub fn Scheduler.room_by(self, deadline: Time) -> Int {
+  if deadline <= @now { 0 } else { @tree.mandatory_room(@now, deadline) }
+}
+
+// Accepts a job if all of the mandatory work still fits with it included. It may start at once.
+pub fn Scheduler.submit(edit self, job: Job) -> JobId fails Refused {
+  claim fails == (job.mandatory.cycles > (old self).room_by(job.deadline))
+  claim if fails { identical(self, old self) }
+
+  room = @room_by(job.deadline)
+  if job.mandatory.cycles > room { fail Refused { needed: job.mandatory.cycles, room } }
+
+  id = @next_id
+  @next_id += 1
+  progress = Progress.new(id, job)
+  slot = @tree.insert(job.deadline, progress.summary())
+  if slot < @progress.size { @progress[slot] = progress } else { @progress.push(progress) }
+  id
+}
+
+// Returns the next thing that happens by `until`. If nothing more does, it moves the clock on to
+// `until` and returns none. The clock never goes back.
+pub fn Scheduler.step(edit self, until: Time) -> Event? {
+  slot = @tree.first else {
+    @now = max(@now, until)
+    return none
+  }
+
+  edit job = @progress[slot]
+  if not job.has_planned_work() {
+    @tree.remove_first()
+    return :returned(job.answer(@now))
+  }
+
+  if @now >= until { return none }
+  slice = job.run(@now, until)
+  @now = slice.end
+  @tree.update(slot, job.summary())
+  :ran(slice)
+}
+
+// Moves the clock on to `until`, and returns the answers that come by then, in order.
+pub fn Scheduler.run_until(edit self, until: Time) -> List<Answer> {
+  var answers = List<Answer>()
+  while @step(until) is some(event) {
+    if event is :returned(answer) { answers.push(answer) }
+  }
+
+  answers
+}
+
+// Runs until every open job has returned, and leaves the clock there.
+pub fn Scheduler.run_all(edit self) -> List<Answer> {
+  var answers = List<Answer>()
+  while @open_jobs() > 0 {
+    if @step(end_of_time) is some(:returned(answer)) { answers.push(answer) }
+  }
+
+  answers
+}
+
+// The time that's reserved for each unfinished mandatory stage, in order, and as late as possible.
+// A stage runs sooner than this unless refinements need the time.
+pub fn Scheduler.reservations(self) -> List<Slice> {
+  var reserved = List<Slice>(), next_start: Time = end_of_time
+  for slot in reverse @tree.slots() {
+    job = @progress[slot]
+    if job.mandatory_left() == 0 { continue }
+    end = min(job.deadline, next_start)
+    next_start = end - job.mandatory_left()
+    reserved.push(Slice { job: job.id, stage: 0, start: next_start, end })
+  }
+
+  reserved.reverse()
+  reserved
+}

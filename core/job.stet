@@ -1,4 +1,4 @@
-// What a caller asks the scheduler to do.
+// What a caller asks the scheduler to do, and what it's told in return.
 
 // The clock's last cycle, which is 146 years away at 1 GHz. It's half of an Int's range, so that
 // two spans of time can always be added.
@@ -21,3 +21,13 @@ fn has_countable_value(mandatory: Stage, refinements: [Stage]) -> Bool {
   for stage in refinements { total = total.checked_add(stage.value) else return false }
   true
 }
+
+// Accepted jobs are numbered in order, from 0.
+pub type JobId = Int
+
+// A stretch of time that's given to one stage, from `start` up to but not including `end`. Stage 0
+// is the mandatory one, and stage n is the nth refinement.
+pub data Slice { job: JobId, stage: Size, start: Time, end: Time }
+
+// What a job returns. It finished every stage up to `best_stage`, and `value` is their sum.
+pub data Answer { job: JobId, best_stage: Size, value: Value, returned_at: Time }

@@ -1,0 +1,31 @@
+import refine { Answer, Cycles, Job, Scheduler, Slice, Stage, Time, Value }
+
+// A job whose mandatory stage is worth 1. Each refinement is given as its cycles and its value.
+pub fn job(deadline: Time, cycles: Cycles, refinements: [(Int, Int)] = []) -> Job {
+  Job {
+    deadline,
+    mandatory: Stage { cycles, value: 1 },
+    refinements: refinements.map(((length, value)) => Stage { cycles: length, value }),
+  }
+}
+
+pub fn scheduler_with(jobs: [Job]) -> Scheduler {
+  var scheduler = Scheduler.new()
+  for each_job in jobs { _ = scheduler.submit(each_job) }
+  scheduler
+}
+
+// Writes slices as in "2.0@5-9", which is job 2's stage 0, from cycle 5 until cycle 9.
+pub fn timeline(slices: [Slice]) -> Text {
+  slices.map(slice => "{slice.job}.{slice.stage}@{slice.start}-{slice.end}").join(" ")
+}
+
+// Moves the clock on, and returns the timeline of what ran.
+pub fn watch(edit scheduler: Scheduler, until: Time) -> Text {
+  var slices = List<Slice>()
+  while scheduler.step(until) is some(event) {
+    if event is :ran(slice) { slices.push(slice) }
+  }
+
+  timeline(slices)
+}
