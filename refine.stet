@@ -61,7 +61,7 @@ pub fn Scheduler.submit(edit self, job: Job) -> JobId fails Refused {
   id = @next_id
   @next_id += 1
   progress = Progress.new(id, job)
-  slot = @tree.insert(job.deadline, progress.summary())
+  slot = @tree.insert(progress.demand())
   if slot < @progress.size { @progress[slot] = progress } else { @progress.push(progress) }
   id
 }
@@ -83,7 +83,7 @@ pub fn Scheduler.step(edit self, until: Time) -> Event? {
   if @now >= until { return none }
   slice = job.run(@now, until)
   @now = slice.end
-  @tree.update(slot, job.summary())
+  @tree.update(slot, job.demand())
   :ran(slice)
 }
 

@@ -21,6 +21,11 @@ pub fn Load.then(self, later: Load) -> Load {
   }
 }
 
+// The load of this work when `cycles` of other work come first, whose own deadlines don't matter.
+pub fn Load.after(self, cycles: Int) -> Load {
+  Load { cycles: cycles + @cycles, latest_start: @latest_start - cycles }
+}
+
 pub data Work { cycles: Int, deadline: Time }
 
 // Whether every piece meets its deadline, if they run in order from `start`.

@@ -1,7 +1,7 @@
 // How far one accepted job has got.
 import ./job { Answer, Job, JobId, Slice, Stage, Time, Value }
-import ./load { Load }
-import ./spare_tree { Summary }
+import ./rate { priceless }
+import ./spare_tree { Demand }
 
 pub type Progress {
   pub readonly id: JobId,
@@ -26,8 +26,9 @@ pub fn Progress.mandatory_left(self) -> Int {
 
 pub fn Progress.has_planned_work(self) -> Bool { @finished < @stages.size }
 
-pub fn Progress.summary(self) -> Summary {
-  Summary { mandatory: Load.due(@mandatory_left(), @deadline) }
+pub fn Progress.demand(self) -> Demand {
+  mandatory = @mandatory_left()
+  Demand { deadline: @deadline, mandatory, planned: mandatory, weakest: priceless }
 }
 
 // Works on the next stage from `now`, until it's finished or the clock reaches `until`.

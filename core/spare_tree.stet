@@ -5,6 +5,7 @@
 // never has to be rebalanced, and is never deeper than a key has bits.
 import ./job { Time }
 import ./load { Load, no_load }
+import ./rate { Rate, priceless }
 
 // A job's number while it's in the tree. Slots count up from 0, and are reused.
 pub type Slot = u32
@@ -20,12 +21,35 @@ type Position = u32
 // Fork 0 only exists to hold the root.
 const root: Position = 0
 
-pub data Summary { mandatory: Load }
+// The cycles that one job still wants. `planned` counts the mandatory ones too, and `weakest` is
+// the rate of the refinement that it would give up first.
+pub data Demand { deadline: Time, mandatory: Int, planned: Int, weakest: Rate }
 
-const no_jobs = Summary { mandatory: no_load }
+type Weakest { rate: Rate, slot: Slot }
+type Summary { mandatory: Load, planned: Load, weakest: Weakest }
+
+const nothing_to_give_up = Weakest { rate: priceless, slot: 0 }
+const no_jobs = Summary { mandatory: no_load, planned: no_load, weakest: nothing_to_give_up }
+
+// In a tie, the job that's due later is the weaker.
+fn Weakest.then(self, later: Weakest) -> Weakest {
+  if @rate.is_below(later.rate) { self } else { later }
+}
+
+fn Summary.of(demand: Demand, slot: Slot) -> Summary {
+  Summary {
+    mandatory: Load.due(demand.mandatory, demand.deadline),
+    planned: Load.due(demand.planned, demand.deadline),
+    weakest: Weakest { rate: demand.weakest, slot },
+  }
+}
 
 fn Summary.then(self, later: Summary) -> Summary {
-  Summary { mandatory: @mandatory.then(later.mandatory) }
+  Summary {
+    mandatory: @mandatory.then(later.mandatory),
+    planned: @planned.then(later.planned),
+    weakest: @weakest.then(later.weakest),
+  }
 }
 
 type Node = empty | leaf(Slot) | fork(u32)
@@ -54,8 +78,8 @@ pub fn SpareTree.new() -> SpareTree { SpareTree {} }
 
 pub fn SpareTree.size(self) -> Int { @leaves.size - @free_slots.size }
 
-// The summary of all the jobs.
-pub fn SpareTree.total(self) -> Summary { @branches[root].summary }
+// The load of all the planned work.
+pub fn SpareTree.planned(self) -> Load { @branches[root].summary.planned }
 
 // The most mandatory cycles that a new job with this deadline could bring, with no mandatory work
 // made late. It's negative if the deadline has passed.
@@ -76,8 +100,43 @@ pub fn SpareTree.mandatory_room(self, now: Time, deadline: Time) -> Int {
   min(deadline, after.latest_start) - cycles_before - now
 }
 
-pub fn SpareTree.insert(edit self, deadline: Time, summary: Summary) -> Slot {
-  key = @key_for(deadline)
+// The most cycles that could be added to this job's plan, with no planned work made late.
+pub fn SpareTree.planned_room(self, now: Time, slot: Slot) -> Int {
+  var position = @leaves[slot].position
+  var load = @branches[position].summary.planned
+  while position != root {
+    sibling = @branches[position ^ 1].summary.planned
+    load = if is_later_half(position) { load.after(sibling.cycles) } else { load.then(sibling) }
+    position = @forks[position / 2].position
+  }
+
+  load.latest_start - now
+}
+
+// Finds the last job that the plan would make late, and returns the job with the weakest refinement
+// up to and including that one. Returns none if the plan makes no job late.
+pub fn SpareTree.weakest_in_overload(self, now: Time) -> Slot? {
+  if @planned().latest_start >= now { return none }
+
+  var position = root, cycles_before = 0, weakest = nothing_to_give_up
+  while @branches[position].node is :fork(fork) {
+    earlier = @branches[2 * fork].summary
+    later = @branches[2 * fork + 1].summary
+    position = 2 * fork
+    if later.planned.latest_start - earlier.planned.cycles - cycles_before < now {
+      cycles_before += earlier.planned.cycles
+      weakest = weakest.then(earlier.weakest)
+      position += 1
+    }
+  }
+
+  weakest = weakest.then(@branches[position].summary.weakest)
+  if not weakest.rate.is_below(priceless) { panic("the mandatory work fits by itself") }
+  weakest.slot
+}
+
+pub fn SpareTree.insert(edit self, demand: Demand) -> Slot {
+  key = @key_for(demand.deadline)
   @next_serial += 1
 
   var position = root
@@ -86,13 +145,14 @@ pub fn SpareTree.insert(edit self, deadline: Time, summary: Summary) -> Slot {
 
   slot = store(edit @leaves, edit @free_slots, Leaf { key, position })
   @branches[position].node = :leaf(slot)
-  @refresh(position, summary)
+  @refresh(position, Summary.of(demand, slot))
   if @first is not some(first) or key < @leaves[first].key { @first = slot }
   slot
 }
 
-pub fn SpareTree.update(edit self, slot: Slot, summary: Summary) {
-  @refresh(@leaves[slot].position, summary)
+// The job's deadline must be the one that it was inserted with.
+pub fn SpareTree.update(edit self, slot: Slot, demand: Demand) {
+  @refresh(@leaves[slot].position, Summary.of(demand, slot))
 }
 
 pub fn SpareTree.remove_first(edit self) {
