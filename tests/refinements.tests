@@ -1,0 +1,75 @@
+import refine { Answer, Scheduler, end_of_time }
+import ./helpers { job, scheduler_with, timeline, watch }
+
+// The best stage that each job reaches, in the order the jobs were accepted.
+fn best_stages(edit scheduler: Scheduler) -> List<Int> {
+  scheduler.run_all().sorted_by(answer => answer.job).map(answer => Int(answer.best_stage))
+}
+
+test "a stage that ends on the deadline counts, and one that would end after it never starts" {
+  var scheduler = scheduler_with([job(10, 2, [(3, 40), (5, 20), (1, 2)])])
+  expect scheduler.run_all() == [Answer { job: 0, best_stage: 2, value: 61, returned_at: 10 }]
+}
+
+test "refinements push mandatory work back to its reservation, and no further" {
+  var scheduler = scheduler_with([job(20, 1, [(4, 90), (5, 80), (1, 7)]), job(22, 12)])
+  expect timeline(scheduler.reservations()) == "0.0@9-10 1.0@10-22"
+  expect watch(edit scheduler, 22) == "0.0@0-1 0.1@1-5 0.2@5-10 1.0@10-22"
+}
+
+test "value per cycle wins, and not value alone" {
+  var scheduler =
+    scheduler_with([job(13, 1, [(10, 50)]), job(13, 1, [(5, 30)]), job(13, 1, [(5, 30)])])
+  expect best_stages(edit scheduler) == [0, 1, 1]
+}
+
+test "a better refinement that can wait leaves the early cycles to one that can't" {
+  var scheduler = scheduler_with([job(100, 1, [(9, 900)]), job(10, 1, [(9, 1)])])
+  expect best_stages(edit scheduler) == [1, 1]
+}
+
+test "a poor refinement fills a gap that a better one is too long for" {
+  var scheduler =
+    scheduler_with([job(103, 1, [(60, 600)]), job(103, 1, [(60, 540)]), job(50, 1, [(40, 4)])])
+  expect best_stages(edit scheduler) == [1, 0, 1]
+}
+
+test "a tie goes to the earlier deadline, and then to the job that came first" {
+  var scheduler = scheduler_with([job(9, 1, [(4, 8)]), job(8, 1, [(4, 8)]), job(8, 1, [(4, 8)])])
+  expect best_stages(edit scheduler) == [0, 1, 0]
+}
+
+test "mandatory work takes over from a refinement, whose unfinished cycles count for nothing" {
+  var scheduler = scheduler_with([job(20, 2, [(18, 1000)])])
+  expect watch(edit scheduler, 19) == "0.0@0-2 0.1@2-19"
+  _ = scheduler.submit(job(20, 1))
+  expect scheduler.run_all().map(answer => (answer.job, answer.value)) == [(0, 1), (1, 1)]
+}
+
+test "a refinement that's nearly done is rated by the cycles that it still needs" {
+  var scheduler = scheduler_with([job(104, 1, [(100, 100)])])
+  _ = scheduler.run_until(99)
+  _ = scheduler.submit(job(104, 1, [(4, 40)]))
+  expect best_stages(edit scheduler) == [1, 0]
+}
+
+test "a refinement that lost its place runs after all, if what beat it is dropped" {
+  var scheduler = scheduler_with([job(50, 2, [(40, 40)]), job(100, 1, [(90, 900)])])
+  _ = scheduler.run_until(1)
+  _ = scheduler.submit(job(100, 20))
+  expect best_stages(edit scheduler) == [1, 0, 0]
+}
+
+test "a rich stage after a poor one is rated as the poor one" {
+  var scheduler = scheduler_with([job(12, 1, [(9, 9), (1, 8)]), job(12, 1, [(10, 20)])])
+  expect best_stages(edit scheduler) == [0, 1]
+}
+
+test "jobs may together ask for more cycles than an Int can count" {
+  var scheduler = Scheduler.new()
+  for value in [5, 9, 2, 7, 3] {
+    _ = scheduler.submit(job(end_of_time, 1, [(end_of_time - 5, value), (Int.max_value(), 1)]))
+  }
+
+  expect best_stages(edit scheduler) == [0, 1, 0, 0, 0]
+}
