@@ -1,0 +1,111 @@
+// The plain version of the scheduler: no tree and no running totals. It plans afresh before every
+// cycle, and shares only its data types with the real one.
+import refine { Answer, Job, Slice, Stage }
+
+type OpenJob { id: Int, deadline: Int, stages: List<Stage>, left: List<Int>, planned: Int }
+type Offer { at: Int, stage: Int, value: Int, cycles: Int }
+
+pub type PlainScheduler { pub now: Int, open: List<OpenJob>, next_id: Int }
+
+// What happened while the clock ran. Each slice is one cycle long.
+pub data History { slices: List<Slice> = [], answers: List<Answer> = [] }
+
+pub fn PlainScheduler.new() -> PlainScheduler { PlainScheduler { now: 0, open: [], next_id: 0 } }
+
+fn OpenJob.finished(self) -> Int { @left.count(cycles => cycles == 0) }
+
+// Whether every deadline is met if each job runs this many of its stages.
+fn PlainScheduler.fits(self, stage_count: fn(OpenJob) -> Int) -> Bool {
+  var clock = @now
+  for job in @open {
+    clock += job.left[..stage_count(job)].sum()
+    if clock > job.deadline { return false }
+  }
+
+  true
+}
+
+pub fn PlainScheduler.submit(edit self, job: Job) -> Int? {
+  stages = [job.mandatory] + job.refinements
+  left = stages.map(stage => Int(stage.cycles))
+  at = @open.count(other => other.deadline <= job.deadline)
+  @open.insert(at, OpenJob {
+    id: @next_id,
+    deadline: job.deadline,
+    stages,
+    left,
+    planned: left.size,
+  })
+
+  if not @fits(_ => 1) {
+    _ = @open.remove(at)
+    return none
+  }
+
+  @next_id += 1
+  @next_id - 1
+}
+
+fn is_better(a: Offer, b: Offer) -> Bool { a.value * b.cycles > b.value * a.cycles }
+
+fn PlainScheduler.offer(self, at: Int, stage: Int) -> Offer {
+  job = @open[at]
+  var offer = Offer { at, stage, value: job.stages[stage].value, cycles: job.left[stage] }
+  if stage == job.finished() { return offer }
+  for earlier in job.stages[1..stage] {
+    other = Offer { at, stage, value: earlier.value, cycles: earlier.cycles }
+    if is_better(offer, other) { offer = other }
+  }
+
+  offer
+}
+
+fn PlainScheduler.try_one_more(edit self, at: Int) {
+  @open[at].planned += 1
+  if not @fits(job => job.planned) { @open[at].planned -= 1 }
+}
+
+fn PlainScheduler.plan(edit self) {
+  var offers = List<Offer>()
+  for at in 0..@open.size {
+    kept = max(@open[at].finished(), 1)
+    for stage in kept..@open[at].planned { offers.push(@offer(at, stage)) }
+    @open[at].planned = kept
+  }
+
+  offers.sort_with(is_better)
+  for offer in offers {
+    if @open[offer.at].planned == offer.stage { @try_one_more(offer.at) }
+  }
+}
+
+// Returns the jobs at the front that have nothing more to run.
+fn PlainScheduler.close_jobs(edit self, edit history: History) {
+  while not @open.is_empty() {
+    done = @open[0].finished()
+    if @open[0].planned == done and done < @open[0].stages.size { @try_one_more(0) }
+    if @open[0].planned > done { return }
+
+    job = @open.remove(0)
+    value = job.stages[..done].sum(stage => stage.value)
+    history.answers.push(Answer { job: job.id, best_stage: done - 1, value, returned_at: @now })
+  }
+}
+
+pub fn PlainScheduler.run_until(edit self, until: Int) -> History {
+  var history = History {}
+  loop {
+    @plan()
+    @close_jobs(edit history)
+    if @now >= until { return history }
+
+    if not @open.is_empty() {
+      edit job = @open[0]
+      stage = job.finished()
+      job.left[stage] -= 1
+      history.slices.push(Slice { job: job.id, stage, start: @now, end: @now + 1 })
+    }
+
+    @now += 1
+  }
+}
