@@ -1,0 +1,172 @@
+// Checks the rules in NOTES.md from a caller's side, using only the jobs and the events. Unlike the
+// plain version, this knows nothing of how the plan is made.
+import random
+import refine { Answer, Event, Job, Scheduler, Slice, Stage, Time, end_of_time }
+import ./helpers { job, scheduler_with }
+
+type Account { deadline: Time, stages: List<Stage>, left: List<Int>, has_returned: Bool = false }
+type Audit { scheduler: Scheduler, accounts: List<Account> = [], busy_until: Time = 0 }
+
+// Work fits on one processor exactly when no deadline has more due by it than there's time for.
+fn fits(now: Time, work: [(Time, Int)]) -> Bool {
+  work.all(((deadline, _)) => {
+    var due: i128 = 0
+    for (other, cycles) in work {
+      if other <= deadline { due += cycles }
+    }
+
+    due <= deadline - now
+  })
+}
+
+fn Audit.owed(self) -> List<(Time, Int)> {
+  @accounts
+    .filter(account => account.left[0] > 0)
+    .map(account => (account.deadline, account.left[0]))
+}
+
+fn Audit.submit(edit self, offered: Job) {
+  could_fit = fits(@scheduler.now, @owed() + [(offered.deadline, Int(offered.mandatory.cycles))])
+  id = @scheduler.submit(offered) catch _ {
+    expect not could_fit
+    return
+  }
+
+  expect could_fit and id == @accounts.size
+  stages = [offered.mandatory] + offered.refinements
+  left = stages.map(stage => Int(stage.cycles))
+  @accounts.push(Account { deadline: offered.deadline, stages, left })
+}
+
+fn Audit.record_slice(edit self, slice: Slice) {
+  edit account = @accounts[slice.job]
+  expect not account.has_returned
+  expect @busy_until <= slice.start < slice.end <= account.deadline
+  expect account.left.find_where(cycles => cycles > 0) == slice.stage
+  account.left[slice.stage] -= slice.end - slice.start
+  expect account.left[slice.stage] >= 0
+  @busy_until = slice.end
+}
+
+fn Audit.record_answer(edit self, answer: Answer) {
+  edit account = @accounts[answer.job]
+  finished = account.left.count(cycles => cycles == 0)
+  expect not account.has_returned and finished > 0
+  expect answer.returned_at == @scheduler.now and answer.returned_at <= account.deadline
+  expect answer.best_stage == finished - 1
+  expect answer.value == account.stages[..finished].sum(stage => stage.value)
+  account.has_returned = true
+}
+
+// The reservations cover just what's owed, and each is held back by its deadline or by the next.
+fn Audit.check_reservations(self) {
+  reserved = @scheduler.reservations()
+  expect Set.of(reserved.map(slice => slice.job)).size == reserved.size == @owed().size
+  for at, slice in reserved {
+    account = @accounts[slice.job]
+    expect slice.start >= @scheduler.now and slice.end - slice.start == account.left[0] > 0
+    expect slice.end == min(account.deadline, reserved.get(at + 1)?.start else end_of_time)
+  }
+}
+
+fn Audit.run_until(edit self, until: Time) {
+  @check_reservations()
+  @busy_until = @scheduler.now
+  while @scheduler.step(until) is some(event) {
+    match event {
+      :ran(slice) => @record_slice(slice)
+      :returned(answer) => @record_answer(answer)
+    }
+  }
+
+  expect @busy_until <= until and @scheduler.now == until
+  expect @accounts.all(account => account.has_returned or account.deadline > until)
+}
+
+// Each run has its own scale of time and of value, from single cycles to the largest allowed.
+test "every promise is kept, at every scale" (seed: u32) {
+  set_time_limit(120s)
+  var rng = random.new(seed), audit = Audit { scheduler: Scheduler.new() }
+  longest = 1 << rng.between(2, 62)
+  richest = 1 << rng.between(1, 60)
+  for _ in 0..40 {
+    now = audit.scheduler.now
+    refinements = List.filled_by(rng.below(5), _ => (1 + rng.below(longest), rng.below(richest)))
+    deadline = now + rng.below(min(longest, end_of_time / 8) * 8)
+    cycles = 1 + rng.below(longest / 2)
+    audit.submit(job(min(deadline, end_of_time), cycles, refinements))
+    if rng.chance(0.5) {
+      audit.run_until(now + rng.below(min(longest, (end_of_time - now) / 4)))
+    }
+  }
+
+  audit.run_until(end_of_time)
+}
+
+test "every promise is kept, for any jobs at all" (arrivals: List<(u8, Job)>) {
+  var audit = Audit { scheduler: Scheduler.new() }
+  for (pause, offered) in arrivals {
+    audit.run_until(audit.scheduler.now + pause)
+    audit.submit(offered)
+  }
+
+  audit.run_until(end_of_time)
+}
+
+test "a job that takes the last cycle of room is still on time" (seed: u32) {
+  set_time_limit(120s)
+  var rng = random.new(seed), audit = Audit { scheduler: Scheduler.new() }
+  for _ in 0..30 {
+    deadline = audit.scheduler.now + rng.below(300)
+    room = audit.scheduler.room_by(deadline)
+    audit.submit(job(deadline, room + 1))
+    cycles = if rng.chance(0.2) { room } else { min(room, 5) }
+    if room > 0 { audit.submit(job(deadline, cycles, [(9, 1000), (20, 500)])) }
+    audit.run_until(audit.scheduler.now + rng.below(30))
+  }
+
+  audit.run_until(end_of_time)
+}
+
+// The most that these jobs can earn together from cycle 0, found by trying every choice of stages.
+fn best_possible(jobs: [Job], chosen: [(Time, Int)]) -> Int? {
+  if not fits(0, chosen) { return none }
+  first = jobs.first() else return 0
+
+  var cycles = 0, value = 0, totals = List<Int>()
+  for stage in [first.mandatory] + first.refinements {
+    cycles += stage.cycles
+    value += stage.value
+    if best_possible(jobs[1..], chosen + [(first.deadline, cycles)]) is some(rest) {
+      totals.push(value + rest)
+    }
+  }
+
+  totals.max()
+}
+
+test "with diminishing refinements of one length, no schedule earns more" (seed: u32) {
+  set_time_limit(120s)
+  var rng = random.new(seed)
+  length = rng.between(1, 3)
+  jobs = List.filled_by(4, _ => {
+    values = List.filled_by(3, _ => rng.below(50)).sorted().reversed()
+    job(length * rng.between(4, 14), length, values.map(value => (length, value)))
+  })
+
+  var scheduler = scheduler_with(jobs)
+  expect best_possible(jobs, []) == scheduler.run_all().sum(answer => answer.value)
+}
+
+test "when there's time for everything, nothing is left out" (seed: u32) {
+  var rng = random.new(seed), jobs = List<Job>(), deadline = 0
+  for _ in 0..20 {
+    refinements = List.filled_by(3, _ => (rng.between(1, 9), rng.below(100)))
+    deadline += 2 + refinements.sum(((cycles, _)) => cycles)
+    jobs.push(job(deadline, 2, refinements))
+  }
+
+  rng.shuffle(edit jobs)
+  var scheduler = scheduler_with(jobs)
+  expect scheduler.run_all().count(answer => answer.best_stage == 3) == 20
+}
