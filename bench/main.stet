@@ -1,0 +1,59 @@
+// Times a million jobs, from submission to answer, with different numbers of them open at once.
+import random
+import refine { Job, Scheduler, Stage }
+
+const job_count = 1_000_000
+
+// A job takes 20 mandatory cycles on average, and has four refinements of 32 each.
+const mean_job_cycles = 150
+
+type Arrival { at: Int, job: Job }
+
+// Jobs come `gap` cycles apart on average, and each is due within `window` cycles.
+fn make_arrivals(gap: Int, window: Int) -> List<Arrival> {
+  var rng = random.new(1), at = 0, arrivals = List<Arrival>()
+  for _ in 0..job_count {
+    at += rng.between(0, 2 * gap)
+    var value = rng.between(100, 1000), refinements = List<Stage>()
+    mandatory = Stage { cycles: rng.between(5, 35), value }
+    for _ in 0..4 {
+      value = value * rng.between(30, 80) / 100
+      refinements.push(Stage { cycles: rng.between(5, 60), value })
+    }
+
+    deadline = at + rng.between(window / 5, window)
+    arrivals.push(Arrival { at, job: Job { deadline, mandatory, refinements } })
+  }
+
+  arrivals
+}
+
+fn time(name: Str, arrivals: [Arrival]) {
+  var scheduler = Scheduler.new(), value = 0, refused = 0, most_open = 0
+  start = Clock.monotonic()
+  for arrival in arrivals {
+    if arrival.at > scheduler.now {
+      while scheduler.step(arrival.at) is some(event) {
+        if event is :returned(answer) { value += answer.value }
+      }
+    }
+
+    _ = scheduler.submit(arrival.job) catch _ { refused += 1 }
+    most_open = max(most_open, scheduler.open_jobs())
+  }
+
+  value += scheduler.run_all().sum(answer => answer.value)
+  nanoseconds = (Clock.monotonic() - start).micros() * 1000 / arrivals.size
+  Console.print(
+    "{name.pad_end(14)} {nanoseconds} ns a job, {most_open} open at most, {refused} refused, value {value}"
+  )
+}
+
+fn main() {
+  time("time to spare", make_arrivals(2 * mean_job_cycles, 3000))
+  for window in [1000, 100_000, 10_000_000] {
+    time("overloaded", make_arrivals(mean_job_cycles / 3, window))
+  }
+
+  time("all at once", make_arrivals(0, job_count * mean_job_cycles / 3))
+}
