@@ -7,7 +7,7 @@
 pub module
 
 import ./core/job as jobs
-import ./core/progress { Progress }
+import ./core/progress { Bid, Progress }
 import ./core/spare_tree { Slot, SpareTree }
 
 pub const end_of_time = jobs.end_of_time
@@ -32,8 +32,6 @@ Refused is Shown {
   }
 }
 
-type DroppedStage { slot: Slot, stage: Size }
-
 pub type Scheduler {
   pub readonly now: Time,
   next_id: JobId = 0,
@@ -42,8 +40,8 @@ pub type Scheduler {
   // Indexed by the tree's slots. A slot that isn't in the tree still holds the last job it had.
   progress: List<Progress> = [],
 
-  // Only `settle_plan` uses this. It's kept here so that its memory is reused.
-  dropped: List<DroppedStage> = [],
+  // The refinements that are waiting for `settle_plan` to decide whether they're in the plan.
+  bids: Heap<Bid> = Heap(),
 }
 
 pub fn Scheduler.new(now: Time = 0) -> Scheduler { Scheduler { now, tree: SpareTree.new() } }
@@ -52,26 +50,23 @@ pub fn Scheduler.new(now: Time = 0) -> Scheduler { Scheduler { now, tree: SpareT
 pub fn Scheduler.open_jobs(self) -> Int { @tree.size() }
 
 // The longest mandatory stage that would be accepted now with this deadline.
-pub fn Scheduler.room_by(self, deadline: Time) -> Int {
-  if deadline <= @now { 0 } else { @tree.mandatory_room(@now, deadline) }
-}
+pub fn Scheduler.room_by(self, deadline: Time) -> Int { @tree.room_by(@now, deadline).mandatory }
 
 // Accepts a job if all of the mandatory work still fits with it included. It may start at once.
 pub fn Scheduler.submit(edit self, job: Job) -> JobId fails Refused {
   claim fails == (job.mandatory.cycles > (old self).room_by(job.deadline))
   claim if fails { identical(self, old self) }
 
-  room = @room_by(job.deadline)
-  if job.mandatory.cycles > room { fail Refused { needed: job.mandatory.cycles, room } }
-
-  // The plan is normally left overloaded until the next step, so that jobs that come together are
-  // weighed together. But its total has to stay countable.
-  if @tree.planned().cycles > end_of_time { @settle_plan() }
+  room = @tree.room_by(@now, job.deadline)
+  if job.mandatory.cycles > room.mandatory {
+    fail Refused { needed: job.mandatory.cycles, room: room.mandatory }
+  }
 
   id = @next_id
   @next_id += 1
   progress = Progress.new(id, job, room)
   slot = @tree.insert(progress.demand())
+  if progress.next_bid(slot) is some(bid) { @bids.push(bid, Bid.beats) }
   if slot < @progress.size { @progress[slot] = progress } else { @progress.push(progress) }
   id
 }
@@ -85,8 +80,7 @@ pub fn Scheduler.step(edit self, until: Time) -> Event? {
     return none
   }
 
-  // A refinement that lost its place gets a last chance, since whatever beat it may have gone too.
-  if not @progress[slot].has_planned_work() and not @try_to_plan_more(slot) {
+  if not @progress[slot].has_planned_work() and not @fill_gap(slot) {
     @tree.remove_first()
     return :returned(@progress[slot].answer(@now))
   }
@@ -135,31 +129,55 @@ pub fn Scheduler.reservations(self) -> List<Slice> {
   reserved
 }
 
-// Makes the plan fit. The outcome is the same as taking its refinements in order of rate, highest
-// first, and keeping each that fits, but this only visits those that the overload puts in doubt.
+// Makes the plan what it would be if its refinements and the new ones were taken in order of rate,
+// highest first, and each was kept if it fitted. Only those in doubt are visited.
 //
-// That's because the last late job only moves earlier as refinements are dropped. So they're
-// dropped in rising order of rate, and one that's never dropped fitted beside all that were better.
+// The best bid is always decided next, and can only push out weaker refinements, which then bid in
+// their turn. So each decision is final, and no refinement is pushed out twice.
 fn Scheduler.settle_plan(edit self) {
-  while @tree.weakest_in_overload(@now) is some(slot) {
-    edit job = @progress[slot]
-    job.plan_one_less()
-    @tree.update(slot, job.demand())
-    @dropped.push(DroppedStage { slot, stage: job.planned })
-  }
-
-  // Dropping a long stage may have left room for shorter ones that went before it.
-  while @dropped.pop() is some(dropped) {
-    if @progress[dropped.slot].planned == dropped.stage { _ = @try_to_plan_more(dropped.slot) }
-  }
+  while @tree.weakest_in_overload(@now) is some(slot) { @push_out(slot) }
+  while @bids.pop(Bid.beats) is some(bid) { @decide(bid) }
 }
 
-// Adds a job's next refinement to the plan, if it has one that fits in time that's still unplanned.
-fn Scheduler.try_to_plan_more(edit self, slot: Slot) -> Bool {
+fn Scheduler.decide(edit self, bid: Bid) {
+  // A job that was pushed out of several stages has a bid for each, but needs only the earliest.
+  if @progress[bid.slot].next_bid(bid.slot) != bid { return }
+
+  @progress[bid.slot].plan_one_more()
+  @update_tree(bid.slot)
+  while @tree.weakest_in_overload(@now) is some(slot) {
+    if slot == bid.slot {
+      @progress[slot].give_up()
+      @update_tree(slot)
+      return
+    }
+
+    @push_out(slot)
+  }
+
+  @place_bid(bid.slot)
+}
+
+// Takes a job's last refinement out of the plan, and has it bid to come back.
+fn Scheduler.push_out(edit self, slot: Slot) {
+  @progress[slot].plan_one_less()
+  @update_tree(slot)
+  @place_bid(slot)
+}
+
+fn Scheduler.place_bid(edit self, slot: Slot) {
+  if @progress[slot].next_bid(slot) is some(bid) { @bids.push(bid, Bid.beats) }
+}
+
+fn Scheduler.update_tree(edit self, slot: Slot) { @tree.update(slot, @progress[slot].demand()) }
+
+// Gives the first job one more stage, if that fits in time that's still unplanned. The stage lost
+// its place earlier, but whatever beat it may have lost too since then.
+fn Scheduler.fill_gap(edit self, slot: Slot) -> Bool {
   edit job = @progress[slot]
   cycles = job.next_unplanned_cycles() else return false
-  if cycles > @tree.planned_room(@now, slot) { return false }
+  if cycles > @tree.planned().latest_start - @now { return false }
   job.plan_one_more()
-  @tree.update(slot, job.demand())
+  @update_tree(slot)
   true
 }

@@ -21,9 +21,11 @@ pub fn Load.then(self, later: Load) -> Load {
   }
 }
 
-// The load of this work when `cycles` of other work come first, whose own deadlines don't matter.
-pub fn Load.after(self, cycles: Int) -> Load {
-  Load { cycles: cycles + @cycles, latest_start: @latest_start - cycles }
+// The most cycles that can run after `before` and end by `deadline`, with none of `after` made
+// late.
+pub fn room_between(before: Load, after: Load, now: Time, deadline: Time) -> Int {
+  end = min(deadline, after.latest_start)
+  if end <= now { 0 } else { max(end - now - before.cycles, 0) }
 }
 
 pub data Work { cycles: Int, deadline: Time }

@@ -1,10 +1,20 @@
 // How far one accepted job has got, and how far it's planned to get.
 import ./job { Answer, Cycles, Job, JobId, Slice, Time, Value }
 import ./rate { Rate, priceless }
-import ./spare_tree { Demand }
+import ./spare_tree { Demand, Room, Slot }
 
 // A stage's rate is never above that of the one before it, since it can't run without that one.
 type RatedStage { cycles: Cycles, value: Value, rate: Rate }
+
+// A refinement's request for a place in the plan.
+pub data Bid { rate: Rate, deadline: Time, job: JobId, stage: Size, slot: Slot }
+
+// A tie goes to the job that runs first, as it does in the tree.
+pub fn Bid.beats(self, other: Bid) -> Bool {
+  if other.rate.is_below(@rate) { return true }
+  if @rate.is_below(other.rate) { return false }
+  (@deadline, @job, @stage) < (other.deadline, other.job, other.stage)
+}
 
 pub type Progress {
   pub readonly id: JobId,
@@ -17,29 +27,42 @@ pub type Progress {
   value: Value = 0,
 
   // The stages before this one are finished or in the plan, and still need `planned_cycles`.
-  pub readonly planned: Size,
+  planned: Size,
   planned_cycles: Int,
+
+  // The stages from this one on have been given up, and no longer bid.
+  wanted: Size,
 }
-  claim @finished <= @planned <= @stages.size and @planned > 0
+  claim @finished <= @planned <= @wanted <= @stages.size and @planned > 0
   claim @value == @stages[..@finished].sum(stage => stage.value)
 
-// Plans as many of the job's stages as fit in `room`, the time that other jobs' mandatory work
-// leaves it. That time never grows, so the rest are forgotten.
-pub fn Progress.new(id: JobId, job: Job, room: Int) -> Progress {
-  require job.mandatory.cycles <= room
+// Plans the mandatory stage, and the refinements that fit without pushing anything out.
+pub fn Progress.new(id: JobId, job: Job, room: Room) -> Progress {
+  stages = rated_stages(job, room.mandatory)
+  var planned = 1, planned_cycles: Int = stages[0].cycles
+  while planned < stages.size and planned_cycles + stages[planned].cycles <= room.unplanned {
+    planned_cycles += stages[planned].cycles
+    planned += 1
+  }
 
-  var stages = List<RatedStage>(), planned_cycles: Int = job.mandatory.cycles, rate = priceless
+  Progress { id, deadline: job.deadline, planned, planned_cycles, wanted: stages.size, stages }
+}
+
+// Leaves out the stages that don't fit in `room`, the time that other jobs' mandatory work leaves
+// this one. That time never grows, so they could never run.
+fn rated_stages(job: Job, room: Int) -> List<RatedStage> {
+  var stages = List<RatedStage>(), left = room - job.mandatory.cycles, rate = priceless
   stages.reserve(1 + job.refinements.size)
   stages.push(RatedStage { cycles: job.mandatory.cycles, value: job.mandatory.value, rate })
   for stage in job.refinements {
-    if stage.cycles > room - planned_cycles { break }
+    if stage.cycles > left { break }
+    left -= stage.cycles
     own_rate = Rate { value: stage.value, cycles: stage.cycles }
     if own_rate.is_below(rate) { rate = own_rate }
     stages.push(RatedStage { cycles: stage.cycles, value: stage.value, rate })
-    planned_cycles += stage.cycles
   }
 
-  Progress { id, deadline: job.deadline, planned: stages.size, planned_cycles, stages }
+  stages
 }
 
 pub fn Progress.mandatory_left(self) -> Int {
@@ -53,8 +76,14 @@ pub fn Progress.demand(self) -> Demand {
     deadline: @deadline,
     mandatory: @mandatory_left(),
     planned: @planned_cycles,
-    weakest: @weakest_rate(),
+    weakest: if @has_planned_work() { @rate(@planned - 1) } else { priceless },
   }
+}
+
+// The bid for the first stage that's not in the plan, unless that has been given up.
+pub fn Progress.next_bid(self, slot: Slot) -> Bid? {
+  if @planned == @wanted { return none }
+  Bid { rate: @rate(@planned), deadline: @deadline, job: @id, stage: @planned, slot }
 }
 
 // The cycles that it would take to add one more stage to the plan, if the job has one.
@@ -67,6 +96,7 @@ pub fn Progress.plan_one_more(edit self) {
 
   @planned_cycles += @cycles_left(@planned)
   @planned += 1
+  @wanted = max(@wanted, @planned)
 }
 
 // Takes the last refinement out of the plan. The mandatory stage can't be taken out.
@@ -75,6 +105,12 @@ pub fn Progress.plan_one_less(edit self) {
 
   @planned_cycles -= @cycles_left(@planned - 1)
   @planned -= 1
+}
+
+// Takes the last refinement out of the plan, and stops bidding for it and for those after it.
+pub fn Progress.give_up(edit self) {
+  @plan_one_less()
+  @wanted = @planned
 }
 
 // Works on the next stage from `now`, until it's finished or the clock reaches `until`.
@@ -101,13 +137,11 @@ pub fn Progress.answer(self, now: Time) -> Answer {
   Answer { job: @id, best_stage: @finished - 1, value: @value, returned_at: now }
 }
 
-// The rate of the last refinement in the plan. One that's next in line is rated by the cycles that
-// it still needs, since the cycles already spent can't be given to anything else.
-fn Progress.weakest_rate(self) -> Rate {
-  last = @planned - 1
-  if last == 0 or last < @finished { return priceless }
-  if last > @finished { return @stages[last].rate }
-  Rate { value: @stages[last].value, cycles: @cycles_left(last) }
+// A refinement that's next in line is rated by the cycles that it still needs, since those already
+// spent can't be given to anything else.
+fn Progress.rate(self, stage: Size) -> Rate {
+  if stage == 0 or stage > @finished { return @stages[stage].rate }
+  Rate { value: @stages[stage].value, cycles: @cycles_left(stage) }
 }
 
 fn Progress.cycles_left(self, stage: Size) -> Int {

@@ -4,7 +4,7 @@
 // It's a crit-bit tree: a fork splits its jobs at the highest bit in which their keys differ. It
 // never has to be rebalanced, and is never deeper than a key has bits.
 import ./job { Time }
-import ./load { Load, no_load }
+import ./load { Load, no_load, room_between }
 import ./rate { Rate, priceless }
 
 // A job's number while it's in the tree. Slots count up from 0, and are reused.
@@ -24,6 +24,10 @@ const root: Position = 0
 // The cycles that one job still wants. `planned` counts the mandatory ones too, and `weakest` is
 // the rate of the refinement that it would give up first.
 pub data Demand { deadline: Time, mandatory: Int, planned: Int, weakest: Rate }
+
+// The cycles that a new job could have by its deadline: `mandatory` if every refinement made way
+// for it, and `unplanned` if none did.
+pub data Room { mandatory: Int, unplanned: Int }
 
 type Weakest { rate: Rate, slot: Slot }
 type Summary { mandatory: Load, planned: Load, weakest: Weakest }
@@ -81,50 +85,37 @@ pub fn SpareTree.size(self) -> Int { @leaves.size - @free_slots.size }
 // The load of all the planned work.
 pub fn SpareTree.planned(self) -> Load { @branches[root].summary.planned }
 
-// The most mandatory cycles that a new job with this deadline could bring, with no mandatory work
-// made late. It's negative if the deadline has passed.
-pub fn SpareTree.mandatory_room(self, now: Time, deadline: Time) -> Int {
+pub fn SpareTree.room_by(self, now: Time, deadline: Time) -> Room {
   key = @key_for(deadline)
-  var position = root, cycles_before = 0, after = no_load
+  var position = root, before = no_jobs, after = no_jobs
   while @step_toward(key, position) is some(next) {
-    sibling = @branches[next ^ 1].summary.mandatory
-    if is_later_half(next) { cycles_before += sibling.cycles } else { after = sibling.then(after) }
+    sibling = @branches[next ^ 1].summary
+    if is_later_half(next) { before = before.then(sibling) } else { after = sibling.then(after) }
     position = next
   }
 
   if @key_at(position) is some(neighbor) {
-    load = @branches[position].summary.mandatory
-    if neighbor < key { cycles_before += load.cycles } else { after = load.then(after) }
+    nearest = @branches[position].summary
+    if neighbor < key { before = before.then(nearest) } else { after = nearest.then(after) }
   }
 
-  min(deadline, after.latest_start) - cycles_before - now
-}
-
-// The most cycles that could be added to this job's plan, with no planned work made late.
-pub fn SpareTree.planned_room(self, now: Time, slot: Slot) -> Int {
-  var position = @leaves[slot].position
-  var load = @branches[position].summary.planned
-  while position != root {
-    sibling = @branches[position ^ 1].summary.planned
-    load = if is_later_half(position) { load.after(sibling.cycles) } else { load.then(sibling) }
-    position = @forks[position / 2].position
+  Room {
+    mandatory: room_between(before.mandatory, after.mandatory, now, deadline),
+    unplanned: room_between(before.planned, after.planned, now, deadline),
   }
-
-  load.latest_start - now
 }
 
-// Finds the last job that the plan would make late, and returns the job with the weakest refinement
-// up to and including that one. Returns none if the plan makes no job late.
+// Finds the first job that the plan would make late, and returns the job with the weakest
+// refinement up to and including that one. Returns none if the plan makes no job late.
 pub fn SpareTree.weakest_in_overload(self, now: Time) -> Slot? {
   if @planned().latest_start >= now { return none }
 
-  var position = root, cycles_before = 0, weakest = nothing_to_give_up
+  var position = root, start: Int = now, weakest = nothing_to_give_up
   while @branches[position].node is :fork(fork) {
-    earlier = @branches[2 * fork].summary
-    later = @branches[2 * fork + 1].summary
     position = 2 * fork
-    if later.planned.latest_start - earlier.planned.cycles - cycles_before < now {
-      cycles_before += earlier.planned.cycles
+    earlier = @branches[position].summary
+    if earlier.planned.latest_start >= start {
+      start += earlier.planned.cycles
       weakest = weakest.then(earlier.weakest)
       position += 1
     }

@@ -29,9 +29,9 @@ fn demand_of(deadline: Time, wish: Wish) -> Demand {
 
 fn least(numbers: [Int]) -> Int { numbers.min() else panic("there's at least one number") }
 
-fn plain_mandatory_room(demands: [Demand], deadline: Time) -> Int {
+fn plain_room(demands: [Demand], deadline: Time, cycles: fn(Demand) -> Int) -> Int {
   ends = demands.map(demand => demand.deadline).filter(end => end > deadline) + [deadline]
-  least(ends.map(end => end - demands.filter(d => d.deadline <= end).sum(d => d.mandatory)))
+  max(least(ends.map(end => end - demands.filter(d => d.deadline <= end).sum(cycles))), 0)
 }
 
 // How long before its deadline each job would end, if the plan ran from cycle 0.
@@ -45,21 +45,18 @@ fn expect_same_answers(tree: SpareTree, entries: [Entry], probe: Time) {
   expect tree.size() == entries.size and tree.first == entries.first()?.slot
   expect tree.planned().cycles == demands.sum(demand => demand.planned)
   for deadline in demands.map(demand => demand.deadline) + [probe, 0, end_of_time] {
-    expect tree.mandatory_room(0, deadline) == plain_mandatory_room(demands, deadline)
+    room = tree.room_by(0, deadline)
+    expect room.mandatory == plain_room(demands, deadline, demand => demand.mandatory)
+    expect room.unplanned == plain_room(demands, deadline, demand => demand.planned)
   }
 
-  spare = margins(demands)
-  for at, entry in entries {
-    expect tree.planned_room(0, entry.slot) == least(spare[at..])
-  }
-
-  last_late = spare.find_last_where(margin => margin < 0) else {
+  first_late = margins(demands).find_where(margin => margin < 0) else {
     expect tree.weakest_in_overload(0) is none
     return
   }
 
   var weakest = entries[0]
-  for entry in entries[..last_late + 1] {
+  for entry in entries[..first_late + 1] {
     if not weakest.demand.weakest.is_below(entry.demand.weakest) { weakest = entry }
   }
 
