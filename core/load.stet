@@ -8,6 +8,7 @@ pub data Load { cycles: Int, latest_start: Int }
 pub const no_load = Load { cycles: 0, latest_start: end_of_time }
 
 pub fn Load.due(cycles: Int, deadline: Time) -> Load {
+  require cycles >= 0
   claim result.describes([Work { cycles, deadline }])
 
   Load { cycles, latest_start: deadline - cycles }
@@ -32,7 +33,7 @@ pub data Work { cycles: Int, deadline: Time }
 
 // Whether every piece meets its deadline, if they run in order from `start`.
 pub spec fn is_on_time(pieces: [Work], start: Int) -> Bool {
-  last = pieces.last() else return true
+  last = pieces.last() else return start <= end_of_time
   is_on_time(pieces[..pieces.size - 1], start)
     and start + pieces.sum(piece => piece.cycles) <= last.deadline
 }
@@ -43,6 +44,8 @@ pub spec fn Load.describes(self, pieces: [Work]) -> Bool {
     and is_on_time(pieces, @latest_start)
     and not is_on_time(pieces, @latest_start + 1)
 }
+
+pub proof fn no_load_is_exact() { claim no_load.describes([]) }
 
 // This is why a tree can work out each branch's load from its two halves.
 pub proof fn joining_is_exact(first: Load, firsts: [Work], second: Load, seconds: [Work]) {
@@ -65,6 +68,24 @@ pub proof fn latest_start_decides(load: Load, pieces: [Work], start: Int) {
 
   earlier_is_safe(pieces, start, load.latest_start)
   earlier_is_safe(pieces, load.latest_start + 1, start)
+}
+
+// New work fits between two loads exactly when it's no longer than the room between them.
+pub proof fn room_is_exact(
+  before: Load,
+  befores: [Work],
+  after: Load,
+  afters: [Work],
+  now: Time,
+  new: Work,
+) {
+  require before.describes(befores), after.describes(afters)
+  require is_on_time(befores, now), before.cycles >= 0, new.cycles > 0
+  claim is_on_time(befores + [new] + afters, now)
+    == (new.cycles <= room_between(before, after, now, new.deadline))
+
+  on_time_in_two_parts(befores + [new], afters, now)
+  latest_start_decides(after, afters, now + before.cycles + new.cycles)
 }
 
 proof fn earlier_is_safe(pieces: [Work], early: Int, late: Int) {

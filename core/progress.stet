@@ -35,9 +35,15 @@ pub type Progress {
 }
   claim @finished <= @planned <= @wanted <= @stages.size and @planned > 0
   claim @value == @stages[..@finished].sum(stage => stage.value)
+  claim every pub method {
+    identical(@stages, old @stages) and @deadline == old @deadline
+  }
 
 // Plans the mandatory stage, and the refinements that fit without pushing anything out.
 pub fn Progress.new(id: JobId, job: Job, room: Room) -> Progress {
+  claim result.finished == 0 and result.spent == 0 and result.deadline == job.deadline
+  claim starts_like(result.stages, job)
+
   stages = rated_stages(job, room.mandatory)
   var planned = 1, planned_cycles: Int = stages[0].cycles
   while planned < stages.size and planned_cycles + stages[planned].cycles <= room.unplanned {
@@ -51,10 +57,14 @@ pub fn Progress.new(id: JobId, job: Job, room: Room) -> Progress {
 // Leaves out the stages that don't fit in `room`, the time that other jobs' mandatory work leaves
 // this one. That time never grows, so they could never run.
 fn rated_stages(job: Job, room: Int) -> List<RatedStage> {
+  claim starts_like(result, job)
+
   var stages = List<RatedStage>(), left = room - job.mandatory.cycles, rate = priceless
   stages.reserve(1 + job.refinements.size)
   stages.push(RatedStage { cycles: job.mandatory.cycles, value: job.mandatory.value, rate })
-  for stage in job.refinements {
+  for at, stage in job.refinements {
+    invariant stages.size == at + 1 and starts_like(stages, job)
+
     if stage.cycles > left { break }
     left -= stage.cycles
     own_rate = Rate { value: stage.value, cycles: stage.cycles }
@@ -118,6 +128,15 @@ pub fn Progress.run(edit self, now: Time, until: Time) -> Slice {
   require now < until, @has_planned_work()
   require @cycles_left(@finished) <= @deadline - now
 
+  // A stage only counts once slices that end by the deadline have given it all of its cycles.
+  spec given = old @spent + result.end - result.start
+  claim result.stage == old @finished and result.start == now and result.end <= @deadline
+  claim if given == @stages[result.stage].cycles {
+    @finished == result.stage + 1 and @spent == 0
+  } else {
+    @finished == result.stage and @spent == given
+  }
+
   stage = @finished
   cycles = min(@cycles_left(stage), until - now)
   @spent += cycles
@@ -133,6 +152,8 @@ pub fn Progress.run(edit self, now: Time, until: Time) -> Slice {
 
 pub fn Progress.answer(self, now: Time) -> Answer {
   require @finished > 0, now <= @deadline
+  claim result.best_stage + 1 == @finished
+  claim result.value == @stages[..result.best_stage + 1].sum(stage => stage.value)
 
   Answer { job: @id, best_stage: @finished - 1, value: @value, returned_at: now }
 }
@@ -146,4 +167,12 @@ fn Progress.rate(self, stage: Size) -> Rate {
 
 fn Progress.cycles_left(self, stage: Size) -> Int {
   @stages[stage].cycles - if stage == @finished { @spent } else { 0 }
+}
+
+// Whether these are the job's own stages, from the mandatory one on, though some may be left off.
+spec fn starts_like(stages: [RatedStage], job: Job) -> Bool {
+  1 <= stages.size <= job.refinements.size + 1 and every at in 0..stages.size {
+    given = if at == 0 { job.mandatory } else { job.refinements[at - 1] }
+    stages[at].cycles == given.cycles and stages[at].value == given.value
+  }
 }
