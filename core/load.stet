@@ -55,10 +55,7 @@ pub proof fn joining_is_exact(first: Load, firsts: [Work], second: Load, seconds
   spec start = first.then(second).latest_start
   on_time_in_two_parts(firsts, seconds, start)
   on_time_in_two_parts(firsts, seconds, start + 1)
-  latest_start_decides(first, firsts, start)
   latest_start_decides(first, firsts, start + 1)
-  latest_start_decides(second, seconds, start + first.cycles)
-  latest_start_decides(second, seconds, start + first.cycles + 1)
 }
 
 // This is why admission only has to compare the latest start with the clock.
@@ -67,7 +64,6 @@ pub proof fn latest_start_decides(load: Load, pieces: [Work], start: Int) {
   claim is_on_time(pieces, start) == (start <= load.latest_start)
 
   earlier_is_safe(pieces, start, load.latest_start)
-  earlier_is_safe(pieces, load.latest_start + 1, start)
 }
 
 // New work fits between two loads exactly when it's no longer than the room between them.

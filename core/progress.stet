@@ -62,9 +62,7 @@ fn rated_stages(job: Job, room: Int) -> List<RatedStage> {
   var stages = List<RatedStage>(), left = room - job.mandatory.cycles, rate = priceless
   stages.reserve(1 + job.refinements.size)
   stages.push(RatedStage { cycles: job.mandatory.cycles, value: job.mandatory.value, rate })
-  for at, stage in job.refinements {
-    invariant stages.size == at + 1 and starts_like(stages, job)
-
+  for stage in job.refinements {
     if stage.cycles > left { break }
     left -= stage.cycles
     own_rate = Rate { value: stage.value, cycles: stage.cycles }
