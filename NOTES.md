@@ -21,3 +21,18 @@
 5. Spare cycles go to the refinements that offer the most value per cycle, and my job isn't sent
    back while its next refinement fits in time that nothing else is planned for.
 6. The processor does one thing at a time, and runs my job's stages in order.
+
+## Other rules
+- A job may start as soon as it's accepted, and can't be withdrawn.
+- A stage that ends exactly at the deadline is on time. A deadline that's now or past leaves no room.
+- Jobs that are due together run in the order they came.
+- Between refinements of equal value per cycle, the one whose job runs first wins.
+- Jobs that are submitted with no `step` between them are weighed together.
+- A refinement that's next in its job is rated by the cycles that it still needs. Any later one is
+  rated no higher than the refinements before it, since it can't run without them.
+- A refinement that loses its place doesn't compete again. It still runs if it fits in unplanned
+  time when its job is first in line.
+- A refinement that's cut short adds no value.
+- A job answers as soon as it's first in line with nothing more to run, which may be well before its
+  deadline.
+- Asking to run until a time that has passed leaves the clock where it is.
