@@ -151,7 +151,7 @@ test "with diminishing refinements of one length, no schedule earns more" (seed:
   length = rng.between(1, 3)
   jobs = List.filled_by(4, _ => {
     values = List.filled_by(3, _ => rng.below(50)).sorted().reversed()
-    job(length * rng.between(4, 14), length, values.map(value => (length, value)))
+    job(rng.between(4 * length, 14 * length), length, values.map(value => (length, value)))
   })
 
   var scheduler = scheduler_with(jobs)
