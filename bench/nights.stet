@@ -1,0 +1,77 @@
+// Times three nights of a million jobs each, which differ in how far ahead their deadlines are.
+// The jobs are made a few at a time, and only the time in the scheduler is counted.
+import random
+import refine { Answer, Job, Scheduler, Stage }
+
+const job_count = 1_000_000
+
+// A job offers this much work on average, counting the one in a hundred that's long.
+const mean_job_cycles = 279
+
+// The first four fifths of each spell's jobs come in a rush, and the rest in a lull.
+const spell = 250_000
+
+type Burst { at: Int, jobs: List<Job> }
+type Night { window: Int, rng: random.Rng, at: Int = 0, made: Int = 0 }
+
+fn Night.next_job(edit self) -> Job {
+  scale = if @rng.below(100) == 0 { 100 } else { 1 }
+  var value = @rng.between(100, 1000), refinements = List<Stage>()
+  mandatory = Stage { cycles: @rng.between(5, 35), value }
+  for _ in 0..@rng.between(2, 6) {
+    value = value * @rng.between(30, 80) / 100
+    refinements.push(Stage { cycles: scale * @rng.between(5, 60), value: scale * value })
+  }
+
+  @made += 1
+  Job { deadline: @at + @rng.between(50, @window), mandatory, refinements }
+}
+
+fn Night.next_burst(edit self) -> Burst {
+  size = min(@rng.between(1, 8), job_count - @made)
+  is_rush = @made % spell < spell * 4 / 5
+  gap = if is_rush { mean_job_cycles / 4 } else { mean_job_cycles * 4 / 3 }
+  @at += @rng.between(0, 2 * gap * size)
+  Burst { at: @at, jobs: List.filled_by(size, _ => @next_job()) }
+}
+
+// `digest` changes if any answer does, so that two builds can be compared.
+type Tally { value: Int = 0, digest: u64 = 0, refused: Int = 0, most_open: Int = 0 }
+
+fn Tally.read(edit self, answers: [Answer]) {
+  for answer in answers {
+    @value += answer.value
+    for part in [answer.job, answer.best_stage, answer.returned_at] {
+      @digest = @digest *% 1_000_003 +% u64(part)
+    }
+  }
+}
+
+fn time(window: Int) {
+  var night = Night { window, rng: random.new(1) }, scheduler = Scheduler.new()
+  var tally = Tally {}, elapsed = 0s
+  while night.made < job_count {
+    bursts = List.filled_by(100, _ => night.next_burst())
+    start = Clock.monotonic()
+    for burst in bursts {
+      tally.read(scheduler.run_until(burst.at))
+      for job in burst.jobs {
+        _ = scheduler.submit(job) catch _ { tally.refused += 1 }
+      }
+
+      tally.most_open = max(tally.most_open, scheduler.open_jobs())
+    }
+
+    if night.made == job_count { tally.read(scheduler.run_all()) }
+    elapsed += Clock.monotonic() - start
+  }
+
+  Log.line("due within {window}: {elapsed.micros() * 1000 / job_count} ns a job")
+  Console.print(
+    "{tally.most_open} open at most, {tally.refused} refused, value {tally.value}, digest {tally.digest.hex(16)}"
+  )
+}
+
+fn main() {
+  for window in [5000, 200_000, 5_000_000] { time(window) }
+}
