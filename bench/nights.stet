@@ -1,7 +1,8 @@
 // Times three nights of a million jobs each, which differ in how far ahead their deadlines are.
 // The jobs are made a few at a time, and only the time in the scheduler is counted.
 import random
-import refine { Answer, Job, Scheduler, Stage }
+import refine { Job, Scheduler, Stage }
+import ./tally { Tally }
 
 const job_count = 1_000_000
 
@@ -35,18 +36,6 @@ fn Night.next_burst(edit self) -> Burst {
   Burst { at: @at, jobs: List.filled_by(size, _ => @next_job()) }
 }
 
-// `digest` changes if any answer does, so that two builds can be compared.
-type Tally { value: Int = 0, digest: u64 = 0, refused: Int = 0, most_open: Int = 0 }
-
-fn Tally.read(edit self, answers: [Answer]) {
-  for answer in answers {
-    @value += answer.value
-    for part in [answer.job, answer.best_stage, answer.returned_at] {
-      @digest = @digest *% 1_000_003 +% u64(part)
-    }
-  }
-}
-
 fn time(window: Int) {
   var night = Night { window, rng: random.new(1) }, scheduler = Scheduler.new()
   var tally = Tally {}, elapsed = 0s
@@ -66,10 +55,7 @@ fn time(window: Int) {
     elapsed += Clock.monotonic() - start
   }
 
-  Log.line("due within {window}: {elapsed.micros() * 1000 / job_count} ns a job")
-  Console.print(
-    "{tally.most_open} open at most, {tally.refused} refused, value {tally.value}, digest {tally.digest.hex(16)}"
-  )
+  tally.report("due within {window}", elapsed, job_count)
 }
 
 fn main() {

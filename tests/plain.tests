@@ -1,6 +1,6 @@
 // The plain version of the scheduler: no tree and no running totals. It plans afresh before every
-// cycle, and shares only its data types with the real one.
-import refine { Answer, Job, Slice, Stage }
+// cycle, or every event, and shares only its data types with the real one.
+import refine { Answer, Event, Job, Slice, Stage }
 
 type OpenJob { id: Int, deadline: Int, stages: List<Stage>, left: List<Int>, planned: Int }
 type Offer { at: Int, stage: Int, value: Int, cycles: Int }
@@ -16,9 +16,9 @@ fn OpenJob.finished(self) -> Int { @left.count(cycles => cycles == 0) }
 
 // Whether every deadline is met if each job runs this many of its stages.
 fn PlainScheduler.fits(self, stage_count: fn(OpenJob) -> Int) -> Bool {
-  var clock = @now
+  var clock: i128 = @now
   for job in @open {
-    clock += job.left[..stage_count(job)].sum()
+    for cycles in job.left[..stage_count(job)] { clock += cycles }
     if clock > job.deadline { return false }
   }
 
@@ -46,7 +46,7 @@ pub fn PlainScheduler.submit(edit self, job: Job) -> Int? {
   @next_id - 1
 }
 
-fn is_better(a: Offer, b: Offer) -> Bool { a.value * b.cycles > b.value * a.cycles }
+fn is_better(a: Offer, b: Offer) -> Bool { i128(a.value) * b.cycles > i128(b.value) * a.cycles }
 
 fn PlainScheduler.offer(self, at: Int, stage: Int) -> Offer {
   job = @open[at]
@@ -79,24 +79,23 @@ fn PlainScheduler.plan(edit self) {
   }
 }
 
-// Returns the jobs at the front that have nothing more to run.
-fn PlainScheduler.close_jobs(edit self, edit history: History) {
-  while not @open.is_empty() {
-    done = @open[0].finished()
-    if @open[0].planned == done and done < @open[0].stages.size { @try_one_more(0) }
-    if @open[0].planned > done { return }
+// Has the first job answer, if it has nothing more to run.
+fn PlainScheduler.close_first(edit self) -> Answer? {
+  if @open.is_empty() { return none }
+  done = @open[0].finished()
+  if @open[0].planned == done and done < @open[0].stages.size { @try_one_more(0) }
+  if @open[0].planned > done { return none }
 
-    job = @open.remove(0)
-    value = job.stages[..done].sum(stage => stage.value)
-    history.answers.push(Answer { job: job.id, best_stage: done - 1, value, returned_at: @now })
-  }
+  job = @open.remove(0)
+  value = job.stages[..done].sum(stage => stage.value)
+  Answer { job: job.id, best_stage: done - 1, value, returned_at: @now }
 }
 
 pub fn PlainScheduler.run_until(edit self, until: Int) -> History {
   var history = History {}
   loop {
     @plan()
-    @close_jobs(edit history)
+    while @close_first() is some(answer) { history.answers.push(answer) }
     if @now >= until { return history }
 
     if not @open.is_empty() {
@@ -108,4 +107,29 @@ pub fn PlainScheduler.run_until(edit self, until: Int) -> History {
 
     @now += 1
   }
+}
+
+// Runs a stage at a time and not a cycle at a time, so it can follow jobs of any length.
+pub fn PlainScheduler.step(edit self, until: Int) -> Event? {
+  @plan()
+  if @close_first() is some(answer) { return :returned(answer) }
+  if @open.is_empty() { @now = max(@now, until) }
+  if @now >= until { return none }
+
+  edit job = @open[0]
+  stage = job.finished()
+  cycles = min(job.left[stage], until - @now)
+  job.left[stage] -= cycles
+  @now += cycles
+  :ran(Slice { job: job.id, stage, start: @now - cycles, end: @now })
+}
+
+pub fn PlainScheduler.room_by(self, deadline: Int) -> Int {
+  var room = deadline - @now, owed = 0
+  for job in @open {
+    owed += job.left[0]
+    room = min(room, max(job.deadline, deadline) - @now - owed)
+  }
+
+  max(room, 0)
 }

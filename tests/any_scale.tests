@@ -1,0 +1,83 @@
+// Compares the scheduler with the plain version an event at a time, with numbers of every size, and
+// with calls in any order.
+import random
+import refine { Answer, Job, Refused, Scheduler, Stage, end_of_time }
+import ./plain { PlainScheduler }
+
+type Pair { real: Scheduler, plain: PlainScheduler }
+
+fn Pair.new(now: Int) -> Pair {
+  var plain = PlainScheduler.new()
+  plain.now = now
+  Pair { real: Scheduler.new(now), plain }
+}
+
+fn Pair.submit(edit self, job: Job) {
+  room = @plain.room_by(job.deadline)
+  expect @real.room_by(job.deadline) == room
+  match @plain.submit(job) {
+    some(id) => expect @real.submit(job) == id
+    none => expect @real.submit(job) fails Refused { needed: job.mandatory.cycles, room }
+  }
+}
+
+fn Pair.step(edit self, until: Int) {
+  expect @real.step(until) == @plain.step(until) and @real.now == @plain.now
+}
+
+fn Pair.run_until(edit self, until: Int) {
+  var answers = List<Answer>()
+  while @plain.step(until) is some(event) {
+    if event is :returned(answer) { answers.push(answer) }
+  }
+
+  expect @real.run_until(until) == answers and @real.now == @plain.now
+}
+
+// Stages are small multiples of `length` and `worth`, so that their rates often tie. With `blur`,
+// they're up to that much more, and their rates then differ by less than a float could tell.
+type Scale { length: Int, worth: Int, blur: Int }
+
+fn Scale.any(edit rng: random.Rng) -> Scale {
+  Scale { length: any_size(edit rng, 54), worth: any_size(edit rng, 55), blur: rng.below(3) }
+}
+
+fn any_size(edit rng: random.Rng, most_bits: Int) -> Int {
+  1 + rng.below(1 << rng.below(if rng.chance(0.7) { 28 } else { most_bits }))
+}
+
+fn Scale.stage(self, edit rng: random.Rng) -> Stage {
+  Stage {
+    cycles: @length * rng.between(1, 4) + rng.between(0, @blur),
+    value: @worth * rng.between(0, 4) + rng.between(0, @blur),
+  }
+}
+
+fn Scale.later(self, now: Int, most_lengths: Int, edit rng: random.Rng) -> Int {
+  min(now + @length * rng.below(most_lengths) + rng.between(0, @blur), end_of_time)
+}
+
+test "it does what the plain version does, at every scale" (seed: u32) {
+  set_time_limit(120s)
+  var rng = random.new(seed), scale = Scale.any(edit rng), pair = Pair.new(any_size(edit rng, 62))
+  for _ in 0..50 {
+    if rng.chance(0.02) { scale = Scale.any(edit rng) }
+    now = pair.real.now
+    pair.submit(Job {
+      deadline: scale.later(now, 80, edit rng),
+      mandatory: scale.stage(edit rng),
+      refinements: List.filled_by(
+        rng.below(if rng.chance(0.1) { 20 } else { 5 }),
+        _ => scale.stage(edit rng),
+      ),
+    })
+
+    match rng.below(4) {
+      0 => pair.run_until(scale.later(now, 25, edit rng))
+      1 => for _ in 0..rng.below(5) { pair.step(scale.later(now, 25, edit rng)) }
+      else => {}
+    }
+  }
+
+  pair.run_until(end_of_time)
+}
