@@ -24,6 +24,7 @@ fn any_job(deadline: Int, refinements: Int, scale: Int, edit rng: random.Rng) ->
     value: rng.below(1000 * scale),
   })
 
+  // allow(slow-guard): the jobs are made before the clock starts.
   Job { deadline, mandatory: stages[0], refinements: stages[1..] }
 }
 

@@ -1,3 +1,5 @@
+import random
+
 test "rates that a float couldn't tell apart are ordered" {
   most = Int.max_value()
   lower = Rate { value: most, cycles: most - 1 }
@@ -13,4 +15,47 @@ test "equal fractions tie" {
 test "every real rate is below priceless" (rate: Rate) {
   expect rate.is_below(priceless) == (rate.cycles > 0)
   expect not priceless.is_below(rate)
+}
+
+fn expect_ranks_agree(a: Rate, b: Rate) {
+  (first, second) = (a.rank(), b.rank())
+  expect first < top_rank - 1
+  if not are_close(first, second) or (is_exact(first) and is_exact(second)) {
+    expect (first < second) == a.is_below(b) and (second < first) == b.is_below(a)
+  }
+}
+
+test "the highest and lowest rates have ranks in order" {
+  most = Int.max_value()
+  first = Rate { value: each(0, 1, most), cycles: each(1, most) }
+  expect_ranks_agree(first, Rate { value: each(0, 1, most), cycles: each(1, most) })
+}
+
+// The second rate is as near to the first as its cycles allow, on one side or the other.
+test "ranks order rates that are nearly equal" (seed: u32) {
+  var rng = random.new(seed)
+  for _ in 0..200 {
+    bits = rng.between(1, if rng.chance(0.5) { 14 } else { 62 })
+    first = Rate { value: rng.below(1 << rng.between(1, bits)), cycles: 1 + rng.below(1 << bits) }
+    cycles = 1 + rng.below(1 << rng.between(1, 62 - rng.below(2) * (62 - bits)))
+    value = Int.of(i128(first.value) * cycles / first.cycles + rng.below(2)) else continue
+    expect_ranks_agree(first, Rate { value, cycles })
+  }
+}
+
+test "neighboring fractions on either side of the limit for exact ranks aren't confused" {
+  for n in 2800..3000 {
+    expect_ranks_agree(Rate { value: n + 1, cycles: n }, Rate { value: n + 2, cycles: n + 1 })
+  }
+}
+
+test "a rate has the same rank whether it's written in small numbers or large" (
+  value: u32,
+  cycles: u32,
+) {
+  small = Rate { value: value >> 4, cycles: 1 + (cycles >> 5) }
+  expect are_close(
+    small.rank(),
+    Rate { value: small.value << 30, cycles: small.cycles << 30 }.rank(),
+  )
 }
