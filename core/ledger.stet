@@ -1,0 +1,220 @@
+// How far each open job has got, and how far it's planned to get. The records are packed into one
+// list, so that a job needs no allocation and takes only a cache line or two.
+import hint
+import ./job { Answer, Job, JobId, Slice, Time }
+import ./rate { Rank, Rate, are_close, is_exact, top_rank }
+import ./word { Word }
+
+// Where a job's record begins. Slots are reused.
+pub type Slot = Int
+
+// A record begins with these words. The stages before `finished` are done, and those before
+// `planned` are done or in the plan. `spent` counts all of the cycles that the job has had.
+const id_at = 0
+const leaf_at = 1
+const stage_count_at = 2
+const planned_at = 3
+const finished_at = 4
+const spent_at = 5
+const header_size = 6
+
+// Each stage then has these. Its cycles and value include those of the stages before it.
+const cycles_at = 0
+const value_at = 1
+const rank_at = 2
+const stage_size = 3
+
+// A refinement is rated no higher than those before it, since it can't run without them. If one of
+// them sets its rate, its rank's word holds this plus that stage's number.
+const rated_as = top_rank + 1
+
+// No record begins here, so it ends a list of free ones.
+const no_slot = 0
+
+pub type Ledger<W: Word> {
+  words: List<W>,
+
+  // The first free record of each size class. A free record's first word is the next one's slot.
+  free: List<Slot> = [],
+}
+
+pub fn Ledger.new() -> Ledger<W> { Ledger { words: [0] } }
+
+pub fn Ledger.widened(self) -> Ledger<Int> {
+  Ledger { words: @words.map(word => word.int()), free: @free }
+}
+
+inline fn Ledger.get(self, at: Int) -> Int { @words[at].int() }
+inline fn Ledger.set(edit self, at: Int, number: Int) { @words[at] = W.from(number) }
+inline fn stage_at(slot: Slot, stage: Int) -> Int { slot + header_size + stage_size * stage }
+
+pub inline fn Ledger.id(self, slot: Slot) -> JobId { @get(slot + id_at) }
+pub inline fn Ledger.stage_count(self, slot: Slot) -> Int { @get(slot + stage_count_at) }
+pub inline fn Ledger.planned(self, slot: Slot) -> Int { @get(slot + planned_at) }
+
+pub inline fn Ledger.set_planned(edit self, slot: Slot, stages: Int) {
+  @set(slot + planned_at, stages)
+}
+
+// The tree's leaf that has this job.
+pub inline fn Ledger.leaf(self, slot: Slot) -> Int { @get(slot + leaf_at) }
+pub inline fn Ledger.set_leaf(edit self, slot: Slot, leaf: Int) { @set(slot + leaf_at, leaf) }
+
+// How many of a job's stages could ever run, and their total value.
+pub data Reach { stages: Int, value: Int }
+
+// Leaves out the stages that don't fit in `room`, the time that other jobs' mandatory work leaves
+// this one. That time never grows, so they could never run.
+pub inline fn Reach.of(job: Job, room: Int) -> Reach {
+  var stages = 1, value: Int = job.mandatory.value, left = room - job.mandatory.cycles
+  for stage in job.refinements {
+    if stage.cycles > left { break }
+    left -= stage.cycles
+    value += stage.value
+    stages += 1
+  }
+
+  Reach { stages, value }
+}
+
+// Whether a new record's numbers would fit in this ledger's words, provided that its cycles do.
+pub inline fn Ledger.can_hold(self, id: JobId, reach: Reach) -> Bool {
+  max(max(id, reach.value), @words.size + record_size(reach.stages)) <= W.most
+}
+
+// Records a job's first few stages, of which only the mandatory one is planned.
+pub inline fn Ledger.open(edit self, id: JobId, job: Job, stage_count: Int) -> Slot {
+  slot = @allocate(stage_count)
+  @set(slot + id_at, id)
+  @set(slot + stage_count_at, stage_count)
+  @set(slot + planned_at, 1)
+  @set(slot + finished_at, 0)
+  @set(slot + spent_at, 0)
+
+  var cycles: Int = job.mandatory.cycles, value: Int = job.mandatory.value
+  var poorest = 0, lowest: Int = top_rank
+  @set_stage(slot, 0, cycles, value, top_rank)
+  for number in 1..stage_count {
+    stage = job.refinements[number - 1]
+    rate = Rate { value: stage.value, cycles: stage.cycles }
+    rank = rate.rank()
+    var is_poorest = rank < lowest
+    if are_close(rank, lowest) & (not is_exact(rank & lowest)) {
+      hint.cold_path()
+      is_poorest = rate.is_below(@own_rate(slot, poorest))
+    }
+
+    poorest = if is_poorest { number } else { poorest }
+    lowest = if is_poorest { rank } else { lowest }
+    cycles += stage.cycles
+    value += stage.value
+    @set_stage(slot, number, cycles, value, if is_poorest { rank } else { rated_as + poorest })
+  }
+
+  slot
+}
+
+inline fn Ledger.set_stage(edit self, slot: Slot, stage: Int, cycles: Int, value: Int, rank: Int) {
+  @set(stage_at(slot, stage) + cycles_at, cycles)
+  @set(stage_at(slot, stage) + value_at, value)
+  @set(stage_at(slot, stage) + rank_at, rank)
+}
+
+// The cycles that the job still needs to finish this stage.
+pub inline fn Ledger.cycles_through(self, slot: Slot, stage: Int) -> Int {
+  max(@get(stage_at(slot, stage) + cycles_at) - @get(slot + spent_at), 0)
+}
+
+pub inline fn Ledger.mandatory_left(self, slot: Slot) -> Int { @cycles_through(slot, 0) }
+
+pub inline fn Ledger.planned_left(self, slot: Slot) -> Int {
+  @cycles_through(slot, @planned(slot) - 1)
+}
+
+// The cycles that a refinement still needs.
+pub inline fn Ledger.cycles_left(self, slot: Slot, stage: Int) -> Int {
+  @cycles_through(slot, stage) - @cycles_through(slot, stage - 1)
+}
+
+// The rate of an unfinished refinement. One that's next in line is rated by the cycles that it
+// still needs, since those already spent can't be given to anything else.
+pub fn Ledger.rate(self, slot: Slot, stage: Int) -> Rate {
+  if stage > @get(slot + finished_at) { return @own_rate(slot, @rated_by(slot, stage)) }
+  Rate { value: @own_rate(slot, stage).value, cycles: @cycles_left(slot, stage) }
+}
+
+// The rank of a stage's rate, or the top rank if it's mandatory or finished.
+pub inline fn Ledger.rank(self, slot: Slot, stage: Int) -> Int {
+  finished = @get(slot + finished_at)
+  if (finished > 0) & (stage <= finished) {
+    return if stage < finished { top_rank } else { @rate(slot, stage).rank() }
+  }
+
+  @get(stage_at(slot, @rated_by(slot, stage)) + rank_at)
+}
+
+// The rank of the refinement that the job would give up first.
+pub inline fn Ledger.weakest_rank(self, slot: Slot) -> Int { @rank(slot, @planned(slot) - 1) }
+
+inline fn Ledger.rated_by(self, slot: Slot, stage: Int) -> Int {
+  word = @get(stage_at(slot, stage) + rank_at)
+  if word >= rated_as { word - rated_as } else { stage }
+}
+
+fn Ledger.own_rate(self, slot: Slot, refinement: Int) -> Rate {
+  (own, before) = (stage_at(slot, refinement), stage_at(slot, refinement - 1))
+  Rate {
+    value: @get(own + value_at) - @get(before + value_at),
+    cycles: @get(own + cycles_at) - @get(before + cycles_at),
+  }
+}
+
+// Works on the next stage from `now`, until it's finished or the clock reaches `until`.
+pub inline fn Ledger.run(edit self, slot: Slot, now: Time, until: Time, deadline: Time) -> Slice {
+  stage = @get(slot + finished_at)
+  left = @cycles_through(slot, stage)
+  if left > deadline - now { panic("no stage runs unless it can finish by its deadline") }
+
+  cycles = min(left, until - now)
+  @set(slot + spent_at, @get(slot + spent_at) + cycles)
+  @set(slot + finished_at, stage + Int(cycles == left))
+  Slice { job: @id(slot), stage, start: now, end: now + cycles }
+}
+
+// Returns the job's answer, and frees its record.
+pub inline fn Ledger.close(edit self, slot: Slot, now: Time, deadline: Time) -> Answer {
+  best_stage = @get(slot + finished_at) - 1
+  if best_stage < 0 or now > deadline { panic("a job answers in time, after its mandatory stage") }
+
+  value = @get(stage_at(slot, best_stage) + value_at)
+  answer = Answer { job: @id(slot), best_stage, value, returned_at: now }
+  class = size_class(@stage_count(slot))
+  @set(slot, @free[class])
+  @free[class] = slot
+  answer
+}
+
+// Up to this many stages, a record has just the space that it needs. A larger one has space for a
+// power of two, so that jobs of many different lengths can reuse each other's records.
+const most_snug_stages = 16
+
+inline fn size_class(stages: Int) -> Int {
+  if stages <= most_snug_stages { stages } else { most_snug_stages + u64(stages - 1).bit_width() }
+}
+
+inline fn record_size(stages: Int) -> Int {
+  stage_at(0, if stages <= most_snug_stages { stages } else { 1 << u64(stages - 1).bit_width() })
+}
+
+inline fn Ledger.allocate(edit self, stages: Int) -> Slot {
+  class = size_class(stages)
+  if class >= @free.size { @free.grow_to(class + 1, no_slot) }
+  slot = @free[class]
+  if slot == no_slot {
+    @words.grow_by(record_size(stages), 0)
+    return @words.size - record_size(stages)
+  }
+
+  @free[class] = @get(slot)
+  slot
+}

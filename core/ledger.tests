@@ -1,0 +1,62 @@
+import ./job { Stage, end_of_time }
+
+fn job_of(refinements: [(Int, Int)]) -> Job {
+  Job {
+    deadline: end_of_time,
+    mandatory: Stage { cycles: 2, value: 1 },
+    refinements: refinements.map(((cycles, value)) => Stage { cycles, value }),
+  }
+}
+
+fn Ledger.open_whole(edit self, id: JobId, job: Job) -> Slot {
+  @open(id, job, 1 + job.refinements.size)
+}
+
+test "stages that could never fit are left out" {
+  job = job_of([(3, 40), (5, 20), (1, 2)])
+  expect Reach.of(job, 9) == Reach { stages: 2, value: 41 }
+  expect Reach.of(job, 10) == Reach { stages: 3, value: 61 }
+}
+
+test "an answer adds up the finished stages, and not one that was cut short" {
+  var ledger = Ledger<u32>.new()
+  slot = ledger.open_whole(7, job_of([(3, 40), (5, 20)]))
+  expect ledger.run(slot, 0, 50, 10) == Slice { job: 7, stage: 0, start: 0, end: 2 }
+  expect ledger.run(slot, 2, 50, 10) == Slice { job: 7, stage: 1, start: 2, end: 5 }
+  expect ledger.run(slot, 5, 9, 10) == Slice { job: 7, stage: 2, start: 5, end: 9 }
+  expect ledger.rate(slot, 2) == Rate { value: 20, cycles: 1 } and ledger.rank(slot, 1) == top_rank
+  expect ledger.close(slot, 9, 10) == Answer { job: 7, best_stage: 1, value: 41, returned_at: 9 }
+}
+
+// At the larger scale, the rates differ by less than their ranks can tell.
+test "a refinement is rated as the poorest so far" (offsets: List<(u8, u8)>) {
+  scale = each(1, 1 << 40)
+  job = job_of(offsets.map(((cycles, value)) => (scale + cycles, scale + value)))
+  var ledger = Ledger<Int>.new()
+  slot = ledger.open_whole(0, job)
+  rates = job.refinements.map(stage => Rate { value: stage.value, cycles: stage.cycles })
+  for stage in 1..=rates.size {
+    rate = ledger.rate(slot, stage)
+    expect rates[..stage].has(rate) and not rates[..stage].any(other => other.is_below(rate))
+    expect ledger.rank(slot, stage) == rate.rank()
+  }
+}
+
+test "a steady turnover of jobs needs no more memory, however their lengths vary" {
+  var ledger = Ledger<u32>.new()
+  for length in 64..128 {
+    slot = ledger.open_whole(length, job_of(List.filled(length, (1, 1))))
+    _ = ledger.run(slot, 0, 2, 2)
+    expect ledger.close(slot, 2, 2).job == length
+  }
+
+  expect ledger.words.size == 1 + record_size(128)
+}
+
+test "32 bits hold ids and values up to the largest u32" {
+  ledger = Ledger<u32>.new()
+  expect ledger.can_hold((1 << 32) - 1, Reach { stages: 1, value: (1 << 32) - 1 })
+  expect not ledger.can_hold(1 << 32, Reach { stages: 1, value: 0 })
+  expect not ledger.can_hold(0, Reach { stages: 1, value: 1 << 32 })
+  expect not ledger.can_hold(0, Reach { stages: 1 << 31, value: 0 })
+}
