@@ -25,6 +25,8 @@ fn Night.next_job(edit self) -> Job {
   }
 
   @made += 1
+
+  // allow(slow-guard): the jobs are made while the clock is stopped.
   Job { deadline: @at + @rng.between(50, @window), mandatory, refinements }
 }
 

@@ -31,3 +31,14 @@ pub data Slice { job: JobId, stage: Size, start: Time, end: Time }
 
 // What a job returns. It finished every stage up to `best_stage`, and `value` is their sum.
 pub data Answer { job: JobId, best_stage: Size, value: Value, returned_at: Time }
+
+pub type Event = ran(Slice) | returned(Answer)
+
+// The job's mandatory stage takes `needed` cycles, and only `room` could be found by its deadline.
+pub data Refused { needed: Cycles, room: Int }
+
+Refused is Shown {
+  fn text(self) -> Text {
+    "it needs {@needed.with_noun("cycle", "cycles")}, and there's room for {@room}"
+  }
+}

@@ -1,122 +1,173 @@
+import random
 import ./job { end_of_time }
+import ./load { Load, no_load, room_between }
+import ./rate { priceless }
 
-// Near deadlines often tie, and those that can be anywhere try the keys' high bits.
+// Near deadlines often tie, and those that can be anywhere try the words' high bits.
 type Deadline = near(u8) | anywhere(Time)
 
 data Wish { mandatory: u8, optional: u8, value: u8 }
 type Change = insert(Deadline, Wish) | update(u8, Wish) | remove_first
-data Entry { slot: Slot, demand: Demand }
+data Entry { slot: Slot, deadline: Time, wish: Wish }
 
-fn Deadline.time(self) -> Time {
-  match self {
-    :near(time) => Int(time)
-    :anywhere(time) => time
+// A tree, and the sorted list that it should agree with. Values are multiplied by `scale`.
+type Pair<W: Word> {
+  tree: SpareTree<W, 4>,
+  entries: List<Entry> = [],
+  leaves: Map<Slot, Int> = Map(),
+  now: Time = 0,
+  scale: Int = 1,
+}
+
+fn Pair.time(self, deadline: Deadline) -> Time {
+  match deadline {
+    :near(time) => @now + time
+    :anywhere(time) => max(time % (W.horizon + 1), @now)
   }
 }
 
-fn demand_of(deadline: Time, wish: Wish) -> Demand {
-  Demand {
-    deadline,
-    mandatory: wish.mandatory,
-    planned: Int(wish.mandatory) + wish.optional,
-    weakest: if wish.optional > 0 {
-      Rate { value: wish.value, cycles: wish.optional }
-    } else {
-      priceless
-    },
+fn Wish.cycles(self) -> Both {
+  Both { mandatory: @mandatory, planned: Int(@mandatory) + @optional }
+}
+
+fn Pair.rate(self, wish: Wish) -> Rate {
+  if wish.optional == 0 { return priceless }
+  Rate { value: @scale + wish.value, cycles: @scale + wish.optional }
+}
+
+fn Pair.rank(self, wish: Wish) -> Int {
+  if wish.optional == 0 { top_rank } else { @rate(wish).rank() }
+}
+
+fn Pair.apply(edit self, change: Change) {
+  match change {
+    :insert(given, wish) => {
+      (slot, deadline) = (@leaves.size + 1, @time(given))
+      demand = Demand { slot, deadline, cycles: wish.cycles(), rank: @rank(wish) }
+      @tree.insert(@now, @tree.find(@now, deadline), demand, (placed, leaf) => {
+        @leaves[placed] = leaf
+      })
+
+      @entries.push(Entry { slot, deadline, wish })
+      @entries.sort_by(entry => entry.deadline)
+    }
+    :update(pick, wish) => if not @entries.is_empty() {
+      at = Int(pick) % @entries.size
+      entry = @entries[at]
+      place = @tree.place_of(entry.slot, @leaves[entry.slot])
+      @tree.drop_work(place, entry.wish.optional, top_rank)
+      @tree.add_work(place, wish.optional, @rank(wish))
+      @entries[at].wish = Wish { ..wish, mandatory: entry.wish.mandatory }
+    }
+    :remove_first => if not @entries.is_empty() {
+      wish = @entries.remove(0).wish
+      @now += wish.cycles().planned
+      @tree.delay_mandatory(wish.optional)
+      @tree.remove_first(@now)
+      if @entries.first() is some(first) {
+        spare = load_of(@entries, cycles => cycles.planned).latest_start - @now
+        expect @tree.can_spare(spare) and not @tree.can_spare(spare + 1)
+        @tree.catch_up(@rank(first.wish))
+      }
+    }
   }
 }
 
-fn least(numbers: [Int]) -> Int { numbers.min() else panic("there's at least one number") }
-
-fn plain_room(demands: [Demand], deadline: Time, cycles: fn(Demand) -> Int) -> Int {
-  ends = demands.map(demand => demand.deadline).filter(end => end > deadline) + [deadline]
-  max(least(ends.map(end => end - demands.filter(d => d.deadline <= end).sum(cycles))), 0)
-}
-
-// How long before its deadline each job would end, if the plan ran from cycle 0.
-fn margins(demands: [Demand]) -> List<Int> {
-  List.filled_by(demands.size, at => demands[at].deadline - demands[..at + 1].sum(d => d.planned))
-}
-
-fn expect_same_answers(tree: SpareTree, entries: [Entry], probe: Time) {
-  demands = entries.map(entry => entry.demand)
-  expect tree.slots() == entries.map(entry => entry.slot)
-  expect tree.size() == entries.size and tree.first == entries.first()?.slot
-  expect tree.planned().cycles == demands.sum(demand => demand.planned)
-  for deadline in demands.map(demand => demand.deadline) + [probe, 0, end_of_time] {
-    room = tree.room_by(0, deadline)
-    expect room.mandatory == plain_room(demands, deadline, demand => demand.mandatory)
-    expect room.unplanned == plain_room(demands, deadline, demand => demand.planned)
+fn load_of(entries: [Entry], part: fn(Both) -> Int) -> Load {
+  var load = no_load
+  for entry in entries {
+    load = load.then(Load.due(part(entry.wish.cycles()), entry.deadline))
   }
 
-  first_late = margins(demands).find_where(margin => margin < 0) else {
-    expect tree.weakest_in_overload(0) is none
+  load
+}
+
+fn Pair.plain_room(self, deadline: Time, part: fn(Both) -> Int) -> Int {
+  at = @entries.count(entry => entry.deadline <= deadline)
+  room_between(load_of(@entries[..at], part), load_of(@entries[at..], part), @now, deadline)
+}
+
+fn Pair.expect_same_answers(edit self, probe: Deadline) {
+  places = @tree.places()
+  expect places.map(place => @tree.slot(place)) == @entries.map(entry => entry.slot)
+  expect @tree.size == @entries.size and (places.is_empty() or @tree.first() == places[0])
+  for deadline in @entries.map(entry => entry.deadline) + [@time(probe), @now, end_of_time] {
+    if deadline < @now { continue }
+    room = @tree.find(@now, deadline).room
+    expect max(room.mandatory, 0) == @plain_room(deadline, cycles => cycles.mandatory)
+    expect max(room.planned, 0) == @plain_room(deadline, cycles => cycles.planned)
+  }
+
+  var clock: Int = @now, weakest = 0
+  for at, entry in @entries {
+    if not @rate(@entries[weakest].wish).is_below(@rate(entry.wish)) { weakest = at }
+    clock += entry.wish.cycles().planned
+    if clock <= entry.deadline { continue }
+
+    // Admission never lets mandatory work alone be late, but these generated jobs may be.
+    expect @tree.is_overloaded()
+    if @entries[weakest].wish.optional == 0 { return }
+    rates = Map.of(@entries, other => (other.slot, @rate(other.wish)))
+    expect @tree.weakest_in_overload(slot => rates[slot]) == places[weakest]
     return
   }
 
-  var weakest = entries[0]
-  for entry in entries[..first_late + 1] {
-    if not weakest.demand.weakest.is_below(entry.demand.weakest) { weakest = entry }
-  }
-
-  // Admission never lets mandatory work alone be late, but these generated jobs may be.
-  if weakest.demand.weakest != priceless { expect tree.weakest_in_overload(0) == weakest.slot }
+  expect @entries.is_empty() or not @tree.is_overloaded()
 }
 
-test "the tree agrees with a sorted list" (changes: List<Change>, probe: Deadline) {
-  var tree = SpareTree.new(), entries = List<Entry>()
+// At the larger scale, no rank is exact, and all of them are close.
+fn compare<W: Word>(changes: [Change], probe: Deadline, is_large: Bool) {
+  var pair = Pair<W> { tree: SpareTree.new(), scale: if is_large { 1 << 40 } else { 1 } }
   for change in changes {
-    match change {
-      :insert(deadline, wish) => {
-        demand = demand_of(deadline.time(), wish)
-        entries.push(Entry { slot: tree.insert(demand), demand })
-        entries.sort_by(entry => entry.demand.deadline)
-      }
-      :update(pick, wish) => if not entries.is_empty() {
-        edit entry = entries[Int(pick) % entries.size]
-        entry.demand = demand_of(entry.demand.deadline, wish)
-        tree.update(entry.slot, entry.demand)
-      }
-      :remove_first => if not entries.is_empty() {
-        tree.remove_first()
-        _ = entries.remove(0)
-      }
+    pair.apply(change)
+    pair.expect_same_answers(probe)
+  }
+}
+
+test "the tree agrees with a sorted list" (changes: List<Change>, probe: Deadline, is_large: Bool) {
+  compare<u32>(changes, probe, is_large)
+  compare<Int>(changes, probe, is_large)
+}
+
+// Generated lists are short, so this is what makes the tree grow by several levels, and shrink
+// again.
+test "a deep tree agrees with a sorted list" (seed: u32, is_large: Bool) {
+  set_time_limit(120s)
+  var rng = random.new(seed)
+  changes = List.filled_by(60, n => {
+    wish = Wish {
+      mandatory: u8(rng.below(4)),
+      optional: u8(rng.below(24)),
+      value: u8(rng.below(9)),
     }
 
-    expect_same_answers(tree, entries, probe.time())
-  }
+    if rng.chance(0.2) {
+      Change.update(u8(rng.below(256)), wish)
+    } else if rng.chance(if n < 30 { 0.9 } else { 0.1 }) {
+      Change.insert(:near(u8(rng.below(256))), wish)
+    } else {
+      Change.remove_first
+    }
+  })
+
+  compare<u32>(changes, :near(100), is_large)
 }
 
 const small_wish = Wish { mandatory: 1, optional: 0, value: 0 }
 
-fn SpareTree.depth(self, slot: Slot) -> Int {
-  var position = @leaves[slot].position, depth = 0
-  while position != root {
-    position = @forks[position / 2].position
-    depth += 1
-  }
-
-  depth
-}
-
 test "rising, falling and equal deadlines all make a shallow tree" {
   slope = each(1, -1, 0)
-  var tree = SpareTree.new()
-  for n in 0..1024 {
-    deadline = 5000 + slope * n
-    _ = tree.insert(demand_of(deadline, small_wish))
-  }
-
-  expect tree.slots().all(slot => tree.depth(slot) <= 12)
+  var pair = Pair<u32> { tree: SpareTree.new() }
+  for n in 0..1024 { pair.apply(:insert(:anywhere(5000 + slope * n), small_wish)) }
+  expect pair.tree.height <= 9
 }
 
 test "a steady turnover of jobs needs no more memory" {
-  var tree = SpareTree.new()
-  for deadline in 0..1000 {
-    _ = tree.insert(demand_of(deadline, small_wish))
-    if tree.size() > 3 { tree.remove_first() }
+  var pair = Pair<u32> { tree: SpareTree.new() }
+  for _ in 0..1000 {
+    pair.apply(:insert(:near(10), small_wish))
+    if pair.tree.size > 3 { pair.apply(:remove_first) }
   }
 
-  expect tree.leaves.size == 4 and tree.branches.size == 8
+  expect pair.tree.nodes.size == 3
 }

@@ -1,0 +1,234 @@
+// The plan, which is all of the mandatory work and the best refinements that fit around it.
+import hint
+import ./job { Answer, Event, Job, JobId, Refused, Slice, Time, end_of_time }
+import ./ledger { Ledger, Reach, Slot }
+import ./rate { are_close, is_exact }
+import ./spare_tree { Both, Demand, Place, SpareTree }
+import ./word { Word }
+
+// A refinement's request for a place in the plan. If it's the job's last bid and it wins, the job
+// bids for its next stage.
+type Bid { rank: Int, deadline: Time, slot: Slot, stage: Int, is_last: Bool }
+
+// Its numbers are stored as Ws, and its tree has n of them in a row.
+pub type Plan<W: Word, n> {
+  ledger: Ledger<W>,
+  tree: SpareTree<W, n>,
+
+  // The refinements that are waiting for `settle` to decide whether they're in the plan.
+  bids: Heap<Bid> = Heap(),
+  has_new_jobs: Bool = false,
+}
+
+pub fn Plan.new() -> Plan<W, n> { Plan { ledger: Ledger.new(), tree: SpareTree.new() } }
+
+pub fn Plan.open_jobs(self) -> Int { @tree.size }
+
+pub simd fn Plan.room_by(self, now: Time, deadline: Time) -> Int {
+  @tree.find(now, max(deadline, now)).room.mandatory
+}
+
+// Returns false, and changes nothing, if there's time for the job but its numbers can't be stored.
+pub simd fn Plan.submit(edit self, now: Time, id: JobId, job: Job) -> Bool fails Refused {
+  spot = @tree.find(now, max(job.deadline, now))
+  room = spot.room.mandatory
+  if job.mandatory.cycles > room { fail Refused { needed: job.mandatory.cycles, room } }
+
+  reach = Reach.of(job, room)
+  if not @tree.can_hold(now, job.deadline) or not @ledger.can_hold(id, reach) { return false }
+
+  if not @has_new_jobs and @tree.size > 0 {
+    @tree.catch_up(@ledger.weakest_rank(@tree.slot(@tree.first())))
+  }
+
+  @has_new_jobs = true
+  slot = @ledger.open(id, job, reach.stages)
+  var planned = 1
+  while planned < reach.stages and @ledger.cycles_through(slot, planned) <= spot.room.planned {
+    planned += 1
+  }
+
+  @ledger.set_planned(slot, planned)
+  @tree.insert(
+    now,
+    spot,
+    demand_of(@ledger, slot, job.deadline),
+    (placed, leaf) => @ledger.set_leaf(placed, leaf),
+  )
+  @bid_for_next_stage(slot, job.deadline)
+  true
+}
+
+inline fn demand_of<W: Word>(ledger: Ledger<W>, slot: Slot, deadline: Time) -> Demand {
+  cycles = Both { mandatory: ledger.mandatory_left(slot), planned: ledger.planned_left(slot) }
+  Demand { slot, deadline, cycles, rank: ledger.weakest_rank(slot) }
+}
+
+// Counts time from now, if that lets this deadline be stored with as much again to spare. The
+// margin is so that no job is moved more than twice.
+pub fn Plan.move_epoch_for(edit self, now: Time, deadline: Time) {
+  if not @tree.can_hold(now, deadline) and deadline - now <= W.horizon / 2 {
+    @tree = replanted(@tree, edit @ledger, now)
+  }
+}
+
+pub fn Plan.widened<W: Word, n, m>(self, now: Time) -> Plan<Int, m> {
+  var ledger = @ledger.widened()
+  tree: SpareTree<Int, m> = replanted(@tree, edit ledger, now)
+  Plan { ledger, tree, bids: @bids, has_new_jobs: @has_new_jobs }
+}
+
+simd fn replanted<V: Word, W: Word, m, n>(
+  from: SpareTree<V, m>,
+  edit ledger: Ledger<W>,
+  now: Time,
+) -> SpareTree<W, n> {
+  var tree = SpareTree<W, n>.new()
+  for place in from.places() {
+    demand = demand_of(ledger, from.slot(place), from.deadline(place))
+    tree.insert(
+      now,
+      tree.find(now, demand.deadline),
+      demand,
+      (slot, leaf) => ledger.set_leaf(slot, leaf),
+    )
+  }
+
+  tree
+}
+
+// Returns the next thing that happens by `until`, if anything does, and moves the clock on.
+pub simd fn Plan.step(edit self, edit now: Time, until: Time) -> Event? {
+  if @has_new_jobs { @settle() }
+  if @tree.size == 0 {
+    now = max(now, until)
+    return none
+  }
+
+  first = @tree.first()
+  (slot, deadline) = (@tree.slot(first), @tree.deadline(first))
+  if @ledger.planned_left(slot) == 0 and not @fill_gap(first, slot) {
+    @tree.remove_first(now)
+    return :returned(@ledger.close(slot, now, deadline))
+  }
+
+  if now >= until { return none }
+  slice = @ledger.run(slot, now, until, deadline)
+  if slice.stage > 0 { @tree.delay_mandatory(slice.end - now) }
+  now = slice.end
+  :ran(slice)
+}
+
+// Gives the first job one more stage, if that fits in time that's still unplanned. The stage lost
+// its place earlier, but whatever beat it may have lost too since then.
+inline fn Plan.fill_gap(edit self, first: Place, slot: Slot) -> Bool {
+  stage = @ledger.planned(slot)
+  if stage == @ledger.stage_count(slot) { return false }
+  if not @tree.can_spare(@ledger.cycles_left(slot, stage)) { return false }
+  @plan_one_more(first, slot)
+  true
+}
+
+pub fn Plan.reservations(self) -> List<Slice> {
+  var reserved = List<Slice>(), next_start: Time = end_of_time
+  for place in reverse @tree.places() {
+    slot = @tree.slot(place)
+    if @ledger.mandatory_left(slot) == 0 { continue }
+    end = min(@tree.deadline(place), next_start)
+    next_start = end - @ledger.mandatory_left(slot)
+    reserved.push(Slice { job: @ledger.id(slot), stage: 0, start: next_start, end })
+  }
+
+  reserved.reverse()
+  reserved
+}
+
+// Makes the plan what it would be if its refinements and the new ones were taken in order of rate,
+// highest first, and each was kept if it fitted. Only those in doubt are visited.
+//
+// The best bid is always decided next, and can only push out weaker refinements, which then bid in
+// their turn. So each decision is final, and no refinement is pushed out twice.
+simd fn Plan.settle(edit self) {
+  @has_new_jobs = false
+  while @tree.is_overloaded() { @push_out(@weakest_in_overload()) }
+  while @bids.pop((a, b) => beats(@ledger, a, b)) is some(bid) { @decide(bid) }
+}
+
+inline fn Plan.decide(edit self, bid: Bid) {
+  // A job that was pushed out of several stages has a bid for each, and this one's predecessor may
+  // have lost.
+  if @ledger.planned(bid.slot) != bid.stage { return }
+
+  place = @tree.place_of(bid.slot, @ledger.leaf(bid.slot))
+  @plan_one_more(place, bid.slot)
+  while @tree.is_overloaded() {
+    weakest = @weakest_in_overload()
+    if weakest == place {
+      @plan_one_less(place, bid.slot)
+      return
+    }
+
+    @push_out(weakest)
+  }
+
+  if bid.is_last { @bid_for_next_stage(bid.slot, bid.deadline) }
+}
+
+inline fn Plan.weakest_in_overload(edit self) -> Place {
+  @tree.weakest_in_overload(slot => @ledger.rate(slot, @ledger.planned(slot) - 1))
+}
+
+// Takes a job's last refinement out of the plan, and has it bid to come back.
+inline fn Plan.push_out(edit self, place: Place) {
+  slot = @tree.slot(place)
+  stage = @ledger.planned(slot) - 1
+  @place_bid(Bid {
+    rank: @ledger.rank(slot, stage),
+    deadline: @tree.deadline(place),
+    slot,
+    stage,
+    is_last: false,
+  })
+
+  @plan_one_less(place, slot)
+}
+
+inline fn Plan.plan_one_more(edit self, place: Place, slot: Slot) {
+  stage = @ledger.planned(slot)
+  @ledger.set_planned(slot, stage + 1)
+  @tree.add_work(place, @ledger.cycles_left(slot, stage), @ledger.rank(slot, stage))
+}
+
+inline fn Plan.plan_one_less(edit self, place: Place, slot: Slot) {
+  stage = @ledger.planned(slot) - 1
+  @ledger.set_planned(slot, stage)
+  @tree.drop_work(place, @ledger.cycles_left(slot, stage), @ledger.rank(slot, stage - 1))
+}
+
+inline fn Plan.bid_for_next_stage(edit self, slot: Slot, deadline: Time) {
+  stage = @ledger.planned(slot)
+  if stage < @ledger.stage_count(slot) {
+    @place_bid(Bid { rank: @ledger.rank(slot, stage), deadline, slot, stage, is_last: true })
+  }
+}
+
+inline fn Plan.place_bid(edit self, bid: Bid) { @bids.push(bid, (a, b) => beats(@ledger, a, b)) }
+
+inline fn beats<W: Word>(ledger: Ledger<W>, bid: Bid, other: Bid) -> Bool {
+  if are_close(bid.rank, other.rank) { return wins_close_call(ledger, bid, other) }
+  bid.rank > other.rank
+}
+
+// A tie goes to the job that runs first, as it does in the tree.
+fn wins_close_call<W: Word>(ledger: Ledger<W>, bid: Bid, other: Bid) -> Bool {
+  hint.no_inline()
+
+  if not is_exact(bid.rank & other.rank) {
+    (rate, other_rate) = (ledger.rate(bid.slot, bid.stage), ledger.rate(other.slot, other.stage))
+    if other_rate.is_below(rate) { return true }
+    if rate.is_below(other_rate) { return false }
+  }
+
+  if bid.deadline != other.deadline { return bid.deadline < other.deadline }
+  (ledger.id(bid.slot), bid.stage) < (ledger.id(other.slot), other.stage)
+}
