@@ -82,17 +82,23 @@ pub inline fn Ledger.can_hold(self, id: JobId, reach: Reach) -> Bool {
   max(max(id, reach.value), @words.size + record_size(reach.stages)) <= W.most
 }
 
-// Records a job's first few stages, of which only the mandatory one is planned.
-pub inline fn Ledger.open(edit self, id: JobId, job: Job, stage_count: Int) -> Slot {
+// Records a job's first few stages. It plans the mandatory one, and as many refinements as pass
+// `is_planned`, which is given the cycles up to the end of one, and its rank.
+pub inline fn Ledger.open(
+  edit self,
+  id: JobId,
+  job: Job,
+  stage_count: Int,
+  is_planned: fn(Int, Int) -> Bool,
+) -> Slot {
   slot = @allocate(stage_count)
   @set(slot + id_at, id)
   @set(slot + stage_count_at, stage_count)
-  @set(slot + planned_at, 1)
   @set(slot + finished_at, 0)
   @set(slot + spent_at, 0)
 
   var cycles: Int = job.mandatory.cycles, value: Int = job.mandatory.value
-  var poorest = 0, lowest: Int = top_rank
+  var planned = 1, poorest = 0, lowest: Int = top_rank
   @set_stage(slot, 0, cycles, value, top_rank)
   for number in 1..stage_count {
     stage = job.refinements[number - 1]
@@ -109,8 +115,10 @@ pub inline fn Ledger.open(edit self, id: JobId, job: Job, stage_count: Int) -> S
     cycles += stage.cycles
     value += stage.value
     @set_stage(slot, number, cycles, value, if is_poorest { rank } else { rated_as + poorest })
+    planned += Int(is_planned(cycles, lowest))
   }
 
+  @set_planned(slot, planned)
   slot
 }
 

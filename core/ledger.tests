@@ -9,7 +9,7 @@ fn job_of(refinements: [(Int, Int)]) -> Job {
 }
 
 fn Ledger.open_whole(edit self, id: JobId, job: Job) -> Slot {
-  @open(id, job, 1 + job.refinements.size)
+  @open(id, job, 1 + job.refinements.size, (_, _) => false)
 }
 
 test "stages that could never fit are left out" {

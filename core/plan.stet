@@ -42,13 +42,14 @@ pub simd fn Plan.submit(edit self, now: Time, id: JobId, job: Job) -> Bool fails
   }
 
   @has_new_jobs = true
-  slot = @ledger.open(id, job, reach.stages)
-  var planned = 1
-  while planned < reach.stages and @ledger.cycles_through(slot, planned) <= spot.room.planned {
-    planned += 1
-  }
 
-  @ledger.set_planned(slot, planned)
+  // `settle` gives the same plan whichever refinements start in it, but is quickest if they're the
+  // ones that will stay. Those are usually the ones that fit, or that beat something before them.
+  headroom = @tree.headroom()
+  slot = @ledger.open(id, job, reach.stages, (cycles, rank) => {
+    ((cycles <= spot.room.planned) | (rank > spot.rival)) & (cycles <= headroom)
+  })
+
   @tree.insert(
     now,
     spot,

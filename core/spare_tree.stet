@@ -29,9 +29,10 @@ pub data Demand { slot: Slot, deadline: Time, cycles: Both, rank: Int }
 // Where a job is. Inserting another job may move it.
 pub data Place { leaf: u32, lane: u32 }
 
-// Where a new job would go. `room` is the cycles that it could have by its deadline, and `before`
-// is the leaf's work that would come before it.
-pub data Spot { place: Place, room: Both, before: Both }
+// Where a new job would go. `room` is the cycles that it could have by its deadline, `before` is
+// the leaf's work that would come before it, and `rival` is the lowest rank of any earlier
+// refinement.
+pub data Spot { place: Place, room: Both, before: Both, rival: Int }
 
 // A lane describes one job in a leaf, and all of a child's jobs in any other node.
 type Node<W: Word, n> {
@@ -82,6 +83,9 @@ pub type SpareTree<W: Word, n> {
 
   // When the root's work did start, if it had run without a break until now.
   start: Both = Both { mandatory: 0, planned: 0 },
+
+  // The cycles from the epoch to the end of the plan.
+  length: Int = 0,
 
   // Whether the root's latest start may be that of a job that has been removed.
   is_out_of_date: Bool = false,
@@ -164,6 +168,12 @@ pub inline fn SpareTree.can_hold(self, now: Time, deadline: Time) -> Bool {
   deadline - (if @size == 0 { now } else { @epoch }) <= W.horizon
 }
 
+// The cycles that can be added before the plan runs past the horizon. Mandatory work may take it up
+// to another horizon further.
+pub inline fn SpareTree.headroom(self) -> Int {
+  W.horizon - if @size == 0 { 0 } else { @length }
+}
+
 // The work in a node that comes before one of its children.
 inline fn SpareTree.work_before_child(self, index: Int, lane: Int) -> Both {
   node = @nodes[index]
@@ -185,15 +195,17 @@ pub inline fn SpareTree.find(self, now: Time, deadline: Time) -> Spot {
       place: Place { leaf: @root, lane: 0 },
       room: twice(deadline - now),
       before: twice(0),
+      rival: top_rank,
     }
   }
 
   due = W.from(min(deadline - @epoch, W.horizon))
-  var index: Int = @root, start = @start, room = twice(deadline - now)
+  var index: Int = @root, start = @start, room = twice(deadline - now), rival: Int = top_rank
   for _ in 0..@height {
     lane =
       min(rows.mask_above(@nodes[index].deadlines, due).count_ones(), Int(@headers[index].size) - 1)
     room = @room_before_lanes(index, lane, start, room)
+    rival = min(rival, least_from(@nodes[index].ranks, lane + 1))
     start = start.plus(@work_before_child(index, lane))
     index = @nodes[index].children[lane].int()
   }
@@ -215,6 +227,7 @@ pub inline fn SpareTree.find(self, now: Time, deadline: Time) -> Spot {
     place: Place { leaf: u32(index), lane: u32(lane) },
     room: @room_before_lanes(index, lane, start, room),
     before,
+    rival: min(rival, least_from(@nodes[index].ranks, lane)),
   }
 }
 
@@ -235,7 +248,8 @@ pub inline fn SpareTree.insert(
   demand: Demand,
   placed: fn(Slot, Int),
 ) {
-  if @size == 0 { (@epoch, @start) = (now, twice(W.bias)) }
+  if @size == 0 { (@epoch, @start, @length) = (now, twice(W.bias), 0) }
+  @length += demand.cycles.planned
   @size += 1
 
   leaf = spot.place.leaf
@@ -297,12 +311,14 @@ inline fn SpareTree.climb(
 
 // Gives a job more planned cycles. `rank` is that of its weakest refinement from now on.
 pub inline fn SpareTree.add_work(edit self, place: Place, cycles: Int, rank: Int) {
+  @length += cycles
   rows.lower(edit @nodes[place.leaf].planned, Int(place.lane) + 1, cycles)
   rows.put(edit @nodes[place.leaf].ranks, place.lane, rank)
   @climb(place.leaf, (edit parent, lane) => rows.lower(edit parent.planned, lane, cycles), false)
 }
 
 pub inline fn SpareTree.drop_work(edit self, place: Place, cycles: Int, rank: Int) {
+  @length -= cycles
   rows.raise(edit @nodes[place.leaf].planned, Int(place.lane) + 1, cycles)
   rows.put(edit @nodes[place.leaf].ranks, place.lane, rank)
   @climb(place.leaf, (edit parent, lane) => rows.raise(edit parent.planned, lane, cycles), false)

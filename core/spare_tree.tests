@@ -93,9 +93,12 @@ fn Pair.expect_same_answers(edit self, probe: Deadline) {
   expect @tree.size == @entries.size and (places.is_empty() or @tree.first() == places[0])
   for deadline in @entries.map(entry => entry.deadline) + [@time(probe), @now, end_of_time] {
     if deadline < @now { continue }
-    room = @tree.find(@now, deadline).room
-    expect max(room.mandatory, 0) == @plain_room(deadline, cycles => cycles.mandatory)
-    expect max(room.planned, 0) == @plain_room(deadline, cycles => cycles.planned)
+    spot = @tree.find(@now, deadline)
+    expect max(spot.room.mandatory, 0) == @plain_room(deadline, cycles => cycles.mandatory)
+    expect max(spot.room.planned, 0) == @plain_room(deadline, cycles => cycles.planned)
+
+    earlier = @entries.filter(entry => entry.deadline <= deadline)
+    expect spot.rival == (earlier.map(entry => @rank(entry.wish)).min() else top_rank)
   }
 
   var clock: Int = @now, weakest = 0
