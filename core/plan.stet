@@ -3,12 +3,24 @@ import hint
 import ./job { Answer, Event, Job, JobId, Refused, Slice, Time, end_of_time }
 import ./ledger { Ledger, Reach, Slot }
 import ./rate { are_close, is_exact }
-import ./spare_tree { Both, Demand, Place, SpareTree }
+import ./spare_tree { Both, Demand, Overload, Place, SpareTree }
 import ./word { Word }
 
-// A refinement's request for a place in the plan. If it's the job's last bid and it wins, the job
-// bids for its next stage.
-type Bid { rank: Int, deadline: Time, slot: Slot, stage: Int, is_last: Bool }
+// A refinement's request for a place in the plan.
+type Bid {
+  rank: Int,
+  deadline: Time,
+  slot: Slot,
+  stage: Int,
+  cycles: Int,
+
+  // If it was pushed out, a job that's no earlier than its own, and up to which the plan has only
+  // stronger refinements. It can't come back unless that job has its cycles to spare.
+  barrier: Place?,
+}
+
+// A refinement that was pushed out, and what its barrier had to spare just afterward.
+type Loser { bid: Bid, spare: Int }
 
 // Its numbers are stored as Ws, and its tree has n of them in a row.
 pub type Plan<W: Word, n> {
@@ -18,6 +30,9 @@ pub type Plan<W: Word, n> {
   // The refinements that are waiting for `settle` to decide whether they're in the plan.
   bids: Heap<Bid> = Heap(),
   has_new_jobs: Bool = false,
+
+  // The bids that will lose unless something else is pushed out, and so needn't be put in order.
+  losers: List<Loser> = [],
 }
 
 pub fn Plan.new() -> Plan<W, n> { Plan { ledger: Ledger.new(), tree: SpareTree.new() } }
@@ -151,47 +166,76 @@ pub fn Plan.reservations(self) -> List<Slice> {
 // their turn. So each decision is final, and no refinement is pushed out twice.
 simd fn Plan.settle(edit self) {
   @has_new_jobs = false
-  while @tree.is_overloaded() { @push_out(@weakest_in_overload()) }
-  while @bids.pop((a, b) => beats(@ledger, a, b)) is some(bid) { @decide(bid) }
-}
+  while @tree.is_overloaded() { @losers.push(@push_out(@first_overload())) }
+  @sift_losers()
+  while @bids.pop((a, b) => beats(@ledger, a, b)) is some(bid) {
+    if bid.barrier is some(job) and @tree.spare_at(job) < bid.cycles { continue }
 
-inline fn Plan.decide(edit self, bid: Bid) {
-  // A job that was pushed out of several stages has a bid for each, and this one's predecessor may
-  // have lost.
-  if @ledger.planned(bid.slot) != bid.stage { return }
-
-  place = @tree.place_of(bid.slot, @ledger.leaf(bid.slot))
-  @plan_one_more(place, bid.slot)
-  while @tree.is_overloaded() {
-    weakest = @weakest_in_overload()
-    if weakest == place {
-      @plan_one_less(place, bid.slot)
-      return
-    }
-
-    @push_out(weakest)
+    // A job that was pushed out of several stages has a bid for each, and an earlier one may have
+    // lost.
+    if @ledger.planned(bid.slot) == bid.stage { @decide(bid) }
   }
 
-  if bid.is_last { @bid_for_next_stage(bid.slot, bid.deadline) }
+  @losers.clear()
 }
 
-inline fn Plan.weakest_in_overload(edit self) -> Place {
-  @tree.weakest_in_overload(slot => @ledger.rate(slot, @ledger.planned(slot) - 1))
+// Lets each loser bid if it has a chance. Take the strongest of it and those pushed out after it.
+// Whatever went later still was weaker, and so came after that one's barrier. So that barrier holds
+// for both, and has just as much to spare as it had then.
+inline fn Plan.sift_losers(edit self) {
+  var strongest = @losers.last() else return
+  var kept = @losers.size
+  for at in reverse 0..@losers.size {
+    loser = @losers[at]
+    if beats(@ledger, loser.bid, strongest.bid) { strongest = loser }
+    bid = Bid { ..loser.bid, barrier: strongest.bid.barrier }
+    if bid.cycles <= strongest.spare {
+      @place_bid(bid)
+    } else {
+      kept -= 1
+      @losers[kept].bid = bid
+    }
+  }
+
+  @losers.remove_range(0, kept)
 }
 
-// Takes a job's last refinement out of the plan, and has it bid to come back.
-inline fn Plan.push_out(edit self, place: Place) {
+simd fn Plan.decide(edit self, bid: Bid) {
+  place = @tree.place_of(bid.slot, @ledger.leaf(bid.slot))
+  if @tree.first_late_with(place, bid.cycles) is some(late)
+      and @tree.lowest_rank_through(late) > (bid.rank | 1) {
+    return
+  }
+
+  @plan_one_more(place, bid.slot)
+  while @tree.is_overloaded() {
+    overload = @first_overload()
+    pushed = @push_out(overload)
+    if overload.weakest == place { return }
+
+    @place_bid(pushed.bid)
+    while @losers.pop() is some(loser) {
+      if beats(@ledger, bid, loser.bid) { @place_bid(loser.bid) }
+    }
+  }
+
+  // If this stage had been pushed out, any after it would have bids already.
+  if bid.barrier is none { @bid_for_next_stage(bid.slot, bid.deadline) }
+}
+
+inline fn Plan.first_overload(edit self) -> Overload {
+  @tree.first_overload(slot => @ledger.rate(slot, @ledger.planned(slot) - 1))
+}
+
+// Takes the weakest refinement in an overload out of the plan.
+inline fn Plan.push_out(edit self, overload: Overload) -> Loser {
+  place = overload.weakest
   slot = @tree.slot(place)
   stage = @ledger.planned(slot) - 1
-  @place_bid(Bid {
-    rank: @ledger.rank(slot, stage),
-    deadline: @tree.deadline(place),
-    slot,
-    stage,
-    is_last: false,
-  })
-
-  @plan_one_less(place, slot)
+  bid = bid_for(@ledger, slot, stage, @tree.deadline(place), overload.late)
+  @ledger.set_planned(slot, stage)
+  @tree.drop_work(place, bid.cycles, @ledger.rank(slot, stage - 1))
+  Loser { bid, spare: overload.spare + bid.cycles }
 }
 
 inline fn Plan.plan_one_more(edit self, place: Place, slot: Slot) {
@@ -200,20 +244,33 @@ inline fn Plan.plan_one_more(edit self, place: Place, slot: Slot) {
   @tree.add_work(place, @ledger.cycles_left(slot, stage), @ledger.rank(slot, stage))
 }
 
-inline fn Plan.plan_one_less(edit self, place: Place, slot: Slot) {
-  stage = @ledger.planned(slot) - 1
-  @ledger.set_planned(slot, stage)
-  @tree.drop_work(place, @ledger.cycles_left(slot, stage), @ledger.rank(slot, stage - 1))
-}
-
 inline fn Plan.bid_for_next_stage(edit self, slot: Slot, deadline: Time) {
   stage = @ledger.planned(slot)
-  if stage < @ledger.stage_count(slot) {
-    @place_bid(Bid { rank: @ledger.rank(slot, stage), deadline, slot, stage, is_last: true })
+  if stage < @ledger.stage_count(slot) { @place_bid(bid_for(@ledger, slot, stage, deadline, none)) }
+}
+
+inline fn bid_for<W: Word>(
+  ledger: Ledger<W>,
+  slot: Slot,
+  stage: Int,
+  deadline: Time,
+  barrier: Place?,
+) -> Bid {
+  Bid {
+    rank: ledger.rank(slot, stage),
+    deadline,
+    slot,
+    stage,
+    cycles: ledger.cycles_left(slot, stage),
+    barrier,
   }
 }
 
-inline fn Plan.place_bid(edit self, bid: Bid) { @bids.push(bid, (a, b) => beats(@ledger, a, b)) }
+fn Plan.place_bid(edit self, bid: Bid) {
+  hint.no_inline()
+
+  @bids.push(bid, (a, b) => beats(@ledger, a, b))
+}
 
 inline fn beats<W: Word>(ledger: Ledger<W>, bid: Bid, other: Bid) -> Bool {
   if are_close(bid.rank, other.rank) { return wins_close_call(ledger, bid, other) }

@@ -36,6 +36,8 @@ pub inline fn highest_lane(mask: u64) -> Int { Int(mask.bit_width()) - 1 }
 // Leaves out the lanes below this one.
 pub inline fn from_lane(mask: u64, lane: Int) -> u64 { (mask >> lane) << lane }
 
+pub inline fn below_lane(mask: u64, lane: Int) -> u64 { mask & ((u64(1) << lane) - 1) }
+
 pub inline fn least<W: Word, n>(row: [W; n]) -> Int {
   var found = W.from(W.most)
   for k in 0..n { found = min(found, row[k]) }

@@ -7,7 +7,7 @@ import hint
 import ./job { Time }
 import ./ledger { Slot }
 import ./rate { Rate, is_exact, top_rank }
-import ./rows { from_lane, highest_lane, least, least_below, least_from, lowest_lane }
+import ./rows { below_lane, from_lane, highest_lane, least, least_below, least_from, lowest_lane }
 import ./word { Word }
 
 // A number for the mandatory work alone, and one for all of the planned work, which includes it.
@@ -33,6 +33,10 @@ pub data Place { leaf: u32, lane: u32 }
 // the leaf's work that would come before it, and `rival` is the lowest rank of any earlier
 // refinement.
 pub data Spot { place: Place, room: Both, before: Both, rival: Int }
+
+// The first job that the plan would make late, how many cycles it has to spare, which is less than
+// none, and the job that has the weakest refinement up to and including it.
+pub data Overload { late: Place, spare: Int, weakest: Place }
 
 // A lane describes one job in a leaf, and all of a child's jobs in any other node.
 type Node<W: Word, n> {
@@ -362,9 +366,59 @@ pub inline fn SpareTree.can_spare(edit self, cycles: Int) -> Bool {
   cycles <= @spare()
 }
 
-// Finds the first job that the plan would make late, and returns the job with the weakest
-// refinement up to and including that one. In a tie, the job that runs later is the weaker.
-pub inline fn SpareTree.weakest_in_overload(edit self, rate_of: fn(Slot) -> Rate) -> Place {
+// When a leaf's planned work did start.
+inline fn SpareTree.start_of(self, leaf: u32) -> Int {
+  var index = leaf, start = @start.planned
+  for _ in 0..@height {
+    header = @headers[index]
+    start += header.latest_start.planned - @nodes[header.parent].planned[header.lane].int()
+    index = header.parent
+  }
+
+  start
+}
+
+// How long before its deadline a job is planned to end.
+pub inline fn SpareTree.spare_at(self, place: Place) -> Int {
+  @nodes[place.leaf].planned[place.lane].int() - @start_of(place.leaf)
+}
+
+// The first job that would be late if this one had that many more cycles.
+pub inline fn SpareTree.first_late_with(self, place: Place, cycles: Int) -> Place? {
+  var index = place.leaf, level = 0, start = @start_of(place.leaf) + cycles
+  var late = below_lane(rows.mask_below(@nodes[index].planned, W.from(start)), Int(place.lane) + 1)
+  while late == 0 {
+    if level == @height { return none }
+    header = @headers[index]
+    index = header.parent
+    start -= header.latest_start.planned - @nodes[index].planned[header.lane].int()
+    late = below_lane(rows.mask_below(@nodes[index].planned, W.from(start)), header.lane)
+    level += 1
+  }
+
+  for _ in 0..level {
+    start += @work_before_child(index, highest_lane(late)).planned
+    index = u32(@nodes[index].children[highest_lane(late)].int())
+    late = rows.mask_below(@nodes[index].planned, W.from(start))
+  }
+
+  Place { leaf: index, lane: u32(highest_lane(late)) }
+}
+
+// The lowest rank of any refinement up to and including this job's.
+pub inline fn SpareTree.lowest_rank_through(self, place: Place) -> Int {
+  var index = place.leaf, lowest = least_from(@nodes[index].ranks, place.lane)
+  for _ in 0..@height {
+    header = @headers[index]
+    index = header.parent
+    lowest = min(lowest, least_from(@nodes[index].ranks, Int(header.lane) + 1))
+  }
+
+  lowest
+}
+
+// The plan must be overloaded. Between equal rates, the job that runs later has the weaker one.
+pub inline fn SpareTree.first_overload(edit self, rate_of: fn(Slot) -> Rate) -> Overload {
   // The best so far is in `holder`, at `holder_level`, in a lane from `holder_start` on.
   var lowest: Int = top_rank, holder = 0, holder_level = 0, holder_start = 0
   var index: Int = @root, start = @start.planned, lane = 0
@@ -385,9 +439,11 @@ pub inline fn SpareTree.weakest_in_overload(edit self, rate_of: fn(Slot) -> Rate
   }
 
   if lowest == top_rank { panic("the mandatory work fits by itself") }
+  late = Place { leaf: u32(index), lane: u32(lane) }
+  spare = @nodes[index].planned[lane].int() - start
   if not is_exact(lowest) {
     hint.cold_path()
-    return @weakest_by_rate(Place { leaf: u32(index), lane: u32(lane) }, lowest, rate_of)
+    return Overload { late, spare, weakest: @weakest_by_rate(late, lowest, rate_of) }
   }
 
   lane = lowest_lane(from_lane(rows.mask_equal(@nodes[holder].ranks, W.from(lowest)), holder_start))
@@ -396,7 +452,7 @@ pub inline fn SpareTree.weakest_in_overload(edit self, rate_of: fn(Slot) -> Rate
     lane = lowest_lane(rows.mask_equal(@nodes[holder].ranks, W.from(lowest)))
   }
 
-  Place { leaf: u32(holder), lane: u32(lane) }
+  Overload { late, spare, weakest: Place { leaf: u32(holder), lane: u32(lane) } }
 }
 
 // Finds the weakest refinement up to and including `last`, where the lowest rank isn't exact.

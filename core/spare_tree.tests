@@ -101,6 +101,20 @@ fn Pair.expect_same_answers(edit self, probe: Deadline) {
     expect spot.rival == (earlier.map(entry => @rank(entry.wish)).min() else top_rank)
   }
 
+  var end: Int = @now, lowest: Int = top_rank, spares = List<Int>()
+  for at, entry in @entries {
+    end += entry.wish.cycles().planned
+    lowest = min(lowest, @rank(entry.wish))
+    spares.push(entry.deadline - end)
+    expect @tree.spare_at(places[at]) == spares[at]
+      and @tree.lowest_rank_through(places[at]) == lowest
+  }
+
+  for at, place in places {
+    late = spares[at..].find_where(spare => spare < 20)
+    expect @tree.first_late_with(place, 20) == late.map(later => places[at + later])
+  }
+
   var clock: Int = @now, weakest = 0
   for at, entry in @entries {
     if not @rate(@entries[weakest].wish).is_below(@rate(entry.wish)) { weakest = at }
@@ -111,7 +125,8 @@ fn Pair.expect_same_answers(edit self, probe: Deadline) {
     expect @tree.is_overloaded()
     if @entries[weakest].wish.optional == 0 { return }
     rates = Map.of(@entries, other => (other.slot, @rate(other.wish)))
-    expect @tree.weakest_in_overload(slot => rates[slot]) == places[weakest]
+    expect @tree.first_overload(slot => rates[slot])
+      == Overload { late: places[at], spare: entry.deadline - clock, weakest: places[weakest] }
     return
   }
 
