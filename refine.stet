@@ -2,7 +2,7 @@
 //
 // It keeps a plan, which is all of the mandatory work and the best refinements that fit around it,
 // and runs that in order of deadline. It simulates one processor, which can switch jobs at any
-// cycle, at no cost. Time only passes in `step`, and in the methods that call it.
+// cycle, at no cost. Time only passes in `step`, `run_until` and `run_all`.
 
 pub module
 
@@ -90,22 +90,19 @@ pub fn Scheduler.step(edit self, until: Time) -> Event? {
 
 // Moves the clock on to `until`, and returns the answers that come by then, in order.
 pub fn Scheduler.run_until(edit self, until: Time) -> List<Answer> {
-  var answers = List<Answer>()
-  while @step(until) is some(event) {
-    if event is :returned(answer) { answers.push(answer) }
-  }
-
+  answers = @run(until)
+  @now = max(@now, until)
   answers
 }
 
 // Runs until every open job has returned, and leaves the clock there.
-pub fn Scheduler.run_all(edit self) -> List<Answer> {
-  var answers = List<Answer>()
-  while @open_jobs() > 0 {
-    if @step(end_of_time) is some(:returned(answer)) { answers.push(answer) }
-  }
+pub fn Scheduler.run_all(edit self) -> List<Answer> { @run(end_of_time) }
 
-  answers
+fn Scheduler.run(edit self, until: Time) -> List<Answer> {
+  match edit @plan {
+    :narrow(plan) => plan.run(edit @now, until)
+    :wide(plan) => plan.run(edit @now, until)
+  }
 }
 
 // The time that's reserved for each unfinished mandatory stage, in order, and as late as possible.

@@ -189,6 +189,16 @@ pub inline fn Ledger.run(edit self, slot: Slot, now: Time, until: Time, deadline
   Slice { job: @id(slot), stage, start: now, end: now + cycles }
 }
 
+// Runs all of the job's planned stages from `now`, and returns when they end.
+pub inline fn Ledger.run_planned(edit self, slot: Slot, now: Time, deadline: Time) -> Time {
+  left = @planned_left(slot)
+  if left > deadline - now { panic("no stage runs unless it can finish by its deadline") }
+
+  @set(slot + finished_at, @planned(slot))
+  @set(slot + spent_at, @get(slot + spent_at) + left)
+  now + left
+}
+
 // Returns the job's answer, and frees its record.
 pub inline fn Ledger.close(edit self, slot: Slot, now: Time, deadline: Time) -> Answer {
   best_stage = @get(slot + finished_at) - 1

@@ -6,6 +6,9 @@ import ./rate { are_close, is_exact }
 import ./spare_tree { Both, Demand, Overload, Place, SpareTree }
 import ./word { Word }
 
+// How many answers a list has space for at first, so that it seldom has to grow.
+const usual_answers = 16
+
 // A refinement's request for a place in the plan.
 type Bid {
   rank: Int,
@@ -129,10 +132,46 @@ pub simd fn Plan.step(edit self, edit now: Time, until: Time) -> Event? {
   }
 
   if now >= until { return none }
+  :ran(@run_stage(slot, edit now, until, deadline))
+}
+
+// Does what `step` does until nothing more happens by `until`, or there are no more jobs. It runs a
+// job's planned stages in one go if they end in time.
+pub simd fn Plan.run(edit self, edit now: Time, until: Time) -> List<Answer> {
+  if @has_new_jobs { @settle() }
+  var answers = List<Answer>()
+  while @tree.size > 0 {
+    first = @tree.first()
+    (slot, deadline) = (@tree.slot(first), @tree.deadline(first))
+    cycles = @ledger.planned_left(slot)
+    if cycles > max(until - now, 0) {
+      while now < until { _ = @run_stage(slot, edit now, until, deadline) }
+      break
+    }
+
+    @tree.delay_mandatory(cycles - @ledger.mandatory_left(slot))
+    now = @ledger.run_planned(slot, now, deadline)
+    if @fill_gap(first, slot) { continue }
+
+    @tree.remove_first(now)
+    if answers.is_empty() { answers.reserve(usual_answers) }
+    answers.push(@ledger.close(slot, now, deadline))
+  }
+
+  answers
+}
+
+inline fn Plan.run_stage(
+  edit self,
+  slot: Slot,
+  edit now: Time,
+  until: Time,
+  deadline: Time,
+) -> Slice {
   slice = @ledger.run(slot, now, until, deadline)
-  if slice.stage > 0 { @tree.delay_mandatory(slice.end - now) }
+  @tree.delay_mandatory(if slice.stage > 0 { slice.end - now } else { 0 })
   now = slice.end
-  :ran(slice)
+  slice
 }
 
 // Gives the first job one more stage, if that fits in time that's still unplanned. The stage lost
@@ -238,7 +277,7 @@ inline fn Plan.push_out(edit self, overload: Overload) -> Loser {
   Loser { bid, spare: overload.spare + bid.cycles }
 }
 
-inline fn Plan.plan_one_more(edit self, place: Place, slot: Slot) {
+simd fn Plan.plan_one_more(edit self, place: Place, slot: Slot) {
   stage = @ledger.planned(slot)
   @ledger.set_planned(slot, stage + 1)
   @tree.add_work(place, @ledger.cycles_left(slot, stage), @ledger.rank(slot, stage))
