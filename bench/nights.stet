@@ -61,5 +61,9 @@ fn time(window: Int) {
 }
 
 fn main() {
-  for window in [5000, 200_000, 5_000_000] { time(window) }
+  // Name a window or two to time only those.
+  named = Env.args().filter_map(arg => arg.to_int())
+  for window in if named.is_empty() { [5000, 200_000, 5_000_000].list() } else { named } {
+    time(window)
+  }
 }

@@ -127,7 +127,7 @@ pub simd fn Plan.step(edit self, edit now: Time, until: Time) -> Event? {
   first = @tree.first()
   (slot, deadline) = (@tree.slot(first), @tree.deadline(first))
   if @ledger.planned_left(slot) == 0 and not @fill_gap(first, slot) {
-    @tree.remove_first(now)
+    @tree.remove_first()
     return :returned(@ledger.close(slot, now, deadline))
   }
 
@@ -153,7 +153,7 @@ pub simd fn Plan.run(edit self, edit now: Time, until: Time) -> List<Answer> {
     now = @ledger.run_planned(slot, now, deadline)
     if @fill_gap(first, slot) { continue }
 
-    @tree.remove_first(now)
+    @tree.remove_first()
     if answers.is_empty() { answers.reserve(usual_answers) }
     answers.push(@ledger.close(slot, now, deadline))
   }
@@ -205,7 +205,7 @@ pub fn Plan.reservations(self) -> List<Slice> {
 // their turn. So each decision is final, and no refinement is pushed out twice.
 simd fn Plan.settle(edit self) {
   @has_new_jobs = false
-  while @tree.is_overloaded() { @losers.push(@push_out(@first_overload())) }
+  while @first_overload() is some(overload) { @losers.push(@push_out(overload)) }
   @sift_losers()
   while @bids.pop((a, b) => beats(@ledger, a, b)) is some(bid) {
     if bid.barrier is some(job) and @tree.spare_at(job) < bid.cycles { continue }
@@ -247,8 +247,7 @@ simd fn Plan.decide(edit self, bid: Bid) {
   }
 
   @plan_one_more(place, bid.slot)
-  while @tree.is_overloaded() {
-    overload = @first_overload()
+  while @first_overload() is some(overload) {
     pushed = @push_out(overload)
     if overload.weakest == place { return }
 
@@ -262,7 +261,7 @@ simd fn Plan.decide(edit self, bid: Bid) {
   if bid.barrier is none { @bid_for_next_stage(bid.slot, bid.deadline) }
 }
 
-inline fn Plan.first_overload(edit self) -> Overload {
+inline fn Plan.first_overload(edit self) -> Overload? {
   @tree.first_overload(slot => @ledger.rate(slot, @ledger.planned(slot) - 1))
 }
 

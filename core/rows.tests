@@ -11,6 +11,7 @@ test "a row is searched as a list would be" (row: [u32; 8], pick: u8) {
   expect least_below(row, lane) == (row[..lane].min() else u32.max_value())
   expect least_from(row, lane) == (row[lane..].min() else u32.max_value())
   expect least(row) == min(least_below(row, lane), least_from(row, lane))
+  expect least_except(row, lane) == min(least_below(row, lane), least_from(row, lane + 1))
 }
 
 test "a row's changes leave the other lanes alone" {
@@ -18,7 +19,6 @@ test "a row's changes leave the other lanes alone" {
   raise(edit row, 2, 5)
   lower(edit row, 1, 15)
   expect row == [0, 25, 30, 40]
-  put(edit row, 2, 7)
-  insert(edit row, 1, 9)
-  expect row == [0, 9, 25, 7]
+  make_gap(edit row, 1)
+  expect row == [0, 25, 25, 30]
 }

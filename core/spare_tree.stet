@@ -19,6 +19,10 @@ inline fn Both.plus(self, other: Both) -> Both {
   Both { mandatory: @mandatory + other.mandatory, planned: @planned + other.planned }
 }
 
+inline fn Both.min(self, other: Both) -> Both {
+  Both { mandatory: min(@mandatory, other.mandatory), planned: min(@planned, other.planned) }
+}
+
 inline fn Both.minus(self, other: Both) -> Both {
   Both { mandatory: @mandatory - other.mandatory, planned: @planned - other.planned }
 }
@@ -53,16 +57,17 @@ type Node<W: Word, n> {
 
   // A job's slot, or a node's index.
   children: [W; n],
+  header: Header = Header {},
 }
 
-// A node's other fields are kept apart, so that its rows fill whole cache lines.
+// It takes 64 bytes, so that the rows of a list of nodes all begin on cache lines.
 type Header {
-  size: u32 = 0,
+  size: Int = 0,
   parent: u32 = 0,
   lane: u32 = 0,
 
   // The least of the node's latest starts, as its parent last saw them. The parent's lane is lower
-  // than this by the work that comes before the node.
+  // than this by the work that comes before the node. The root doesn't keep it.
   latest_start: Both = Both { mandatory: 0, planned: 0 },
 
   // Only worked out when ranks can't tell, and forgotten when the node changes.
@@ -73,7 +78,6 @@ type Weakest { place: Place, rate: Rate }
 
 pub type SpareTree<W: Word, n> {
   nodes: List<Node<W, n>>,
-  headers: List<Header> = [Header {}],
   free: List<u32> = [],
   root: u32 = 0,
   first_leaf: u32 = 0,
@@ -90,9 +94,6 @@ pub type SpareTree<W: Word, n> {
 
   // The cycles from the epoch to the end of the plan.
   length: Int = 0,
-
-  // Whether the root's latest start may be that of a job that has been removed.
-  is_out_of_date: Bool = false,
 }
 
 fn Node.empty() -> Node<W, n> {
@@ -104,22 +105,33 @@ inline fn Node.latest_start(self, lane: Int) -> Both {
   Both { mandatory: @mandatory[lane].int(), planned: @planned[lane].int() }
 }
 
-inline fn Node.insert(
-  edit self,
-  lane: Int,
-  deadline: Int,
-  latest_start: Both,
-  rank: Int,
-  child: Int,
-) {
-  rows.insert(edit @deadlines, lane, deadline)
-  rows.insert(edit @mandatory, lane, latest_start.mandatory)
-  rows.insert(edit @planned, lane, latest_start.planned)
-  rows.insert(edit @ranks, lane, rank)
-  rows.insert(edit @children, lane, child)
+inline fn Node.least_start(self) -> Both {
+  Both { mandatory: least(@mandatory), planned: least(@planned) }
 }
 
-inline fn Node.clear(edit self, lane: Int) {
+inline fn Node.set_latest_start(edit self, lane: Int, latest_start: Both) {
+  @mandatory[lane] = W.from(latest_start.mandatory)
+  @planned[lane] = W.from(latest_start.planned)
+}
+
+// Makes the lanes below `end` wait for this much more work.
+inline fn Node.delay(edit self, end: Int, cycles: Both) {
+  rows.lower(edit @mandatory, end, cycles.mandatory)
+  rows.lower(edit @planned, end, cycles.planned)
+}
+
+inline fn Node.make_gap(edit self, lane: Int) {
+  rows.make_gap(edit @deadlines, lane)
+  rows.make_gap(edit @mandatory, lane)
+  rows.make_gap(edit @planned, lane)
+  rows.make_gap(edit @ranks, lane)
+  rows.make_gap(edit @children, lane)
+  @header.size += 1
+}
+
+inline fn Node.remove_earliest(edit self) {
+  lane = @header.size - 1
+  @header.size = lane
   @deadlines[lane] = 0
   @mandatory[lane] = W.from(W.most)
   @planned[lane] = W.from(W.most)
@@ -134,7 +146,7 @@ pub fn SpareTree.new() -> SpareTree<W, n> {
 }
 
 pub inline fn SpareTree.first(self) -> Place {
-  Place { leaf: @first_leaf, lane: @headers[@first_leaf].size - 1 }
+  Place { leaf: @first_leaf, lane: u32(@nodes[@first_leaf].header.size - 1) }
 }
 
 pub inline fn SpareTree.slot(self, place: Place) -> Slot {
@@ -146,7 +158,7 @@ pub inline fn SpareTree.deadline(self, place: Place) -> Time {
 }
 
 pub inline fn SpareTree.place_of(self, slot: Slot, leaf: Int) -> Place {
-  lane = lowest_lane(rows.mask_equal(@nodes[leaf].children, W.from(slot)))
+  lane = lowest_lane(rows.mask_equal(@nodes[leaf].children, slot))
   Place { leaf: u32(leaf), lane: u32(lane) }
 }
 
@@ -155,13 +167,13 @@ pub fn SpareTree.places(self) -> List<Place> {
   var level: List<u32> = [@root]
   for _ in 0..@height {
     level = level.flat_map(index => {
-      @nodes[index].children[..@headers[index].size].reversed().map(child => u32(child.int()))
+      @nodes[index].children[..@nodes[index].header.size].reversed().map(child => u32(child.int()))
     })
   }
 
   var places = List<Place>()
   for leaf in level {
-    for lane in reverse 0..@headers[leaf].size { places.push(Place { leaf, lane }) }
+    for lane in reverse 0..@nodes[leaf].header.size { places.push(Place { leaf, lane: u32(lane) }) }
   }
 
   places
@@ -181,7 +193,7 @@ pub inline fn SpareTree.headroom(self) -> Int {
 // The work in a node that comes before one of its children.
 inline fn SpareTree.work_before_child(self, index: Int, lane: Int) -> Both {
   node = @nodes[index]
-  @headers[node.children[lane].int()].latest_start.minus(node.latest_start(lane))
+  @nodes[node.children[lane].int()].header.latest_start.minus(node.latest_start(lane))
 }
 
 // The work in a leaf up to and including one of its jobs.
@@ -203,11 +215,11 @@ pub inline fn SpareTree.find(self, now: Time, deadline: Time) -> Spot {
     }
   }
 
-  due = W.from(min(deadline - @epoch, W.horizon))
+  due = min(deadline - @epoch, W.horizon)
   var index: Int = @root, start = @start, room = twice(deadline - now), rival: Int = top_rank
   for _ in 0..@height {
     lane =
-      min(rows.mask_above(@nodes[index].deadlines, due).count_ones(), Int(@headers[index].size) - 1)
+      min(rows.mask_above(@nodes[index].deadlines, due).count_ones(), @nodes[index].header.size - 1)
     room = @room_before_lanes(index, lane, start, room)
     rival = min(rival, least_from(@nodes[index].ranks, lane + 1))
     start = start.plus(@work_before_child(index, lane))
@@ -215,7 +227,7 @@ pub inline fn SpareTree.find(self, now: Time, deadline: Time) -> Spot {
   }
 
   lane = rows.mask_above(@nodes[index].deadlines, due).count_ones()
-  before = if lane < @headers[index].size {
+  before = if lane < @nodes[index].header.size {
     @work_through_job(index, lane)
   } else {
     twice(now - @epoch + W.bias).minus(start)
@@ -256,121 +268,132 @@ pub inline fn SpareTree.insert(
   @length += demand.cycles.planned
   @size += 1
 
-  leaf = spot.place.leaf
-  deadline = demand.deadline - @epoch
-  latest_start = twice(deadline + W.bias).minus(spot.before).minus(demand.cycles)
-  edit node = @nodes[leaf]
-  node.insert(spot.place.lane, deadline, latest_start, demand.rank, demand.slot)
-  rows.lower(edit node.mandatory, spot.place.lane, demand.cycles.mandatory)
-  rows.lower(edit node.planned, spot.place.lane, demand.cycles.planned)
-  @headers[leaf].size += 1
+  (leaf, deadline) = (spot.place.leaf, demand.deadline - @epoch)
+  var index = leaf, lane: Int = spot.place.lane
+  var own = twice(deadline + W.bias).minus(spot.before).minus(demand.cycles)
+  edit home = @nodes[leaf]
+  home.make_gap(lane)
+  home.deadlines[lane] = W.from(deadline)
+  home.ranks[lane] = W.from(demand.rank)
+  home.children[lane] = W.from(demand.slot)
   placed(demand.slot, leaf)
 
-  @climb(leaf, (edit parent, lane) => {
-    rows.lower(edit parent.mandatory, lane, demand.cycles.mandatory)
-    rows.lower(edit parent.planned, lane, demand.cycles.planned)
-  }, true)
+  // Each lane is written after its row has been read, since a vector can't be read just after part
+  // of it was written. What it replaces is no lower, or is a copy of the next lane.
+  for _ in 0..@height {
+    edit node = @nodes[index]
+    node.delay(lane, demand.cycles)
+    lowest = node.least_start().min(own)
+    node.set_latest_start(lane, own)
+    change = lowest.minus(replace(edit node.header.latest_start, lowest))
+    node.header.weakest = none
+    (index, lane) = (node.header.parent, node.header.lane)
 
-  if @headers[leaf].size == n {
+    edit parent = @nodes[index]
+    own = parent.latest_start(lane).plus(change)
+    parent.ranks[lane] = min(parent.ranks[lane], W.from(demand.rank))
+  }
+
+  @nodes[index].delay(lane, demand.cycles)
+  @nodes[index].set_latest_start(lane, own)
+  if @nodes[leaf].header.size == n {
     hint.cold_path()
     earlier = @split_upward(leaf)
     for slot in @nodes[earlier].children[..n / 2] { placed(slot.int(), earlier) }
   }
 }
 
-// Tells a leaf's ancestors that it has changed. `shift` moves the latest starts of the later jobs.
-inline fn SpareTree.climb(
-  edit self,
-  leaf: Int,
-  shift: fn(edit Node<W, n>, Int),
-  with_mandatory: Bool,
-) {
-  var index = leaf
-  for level in 0..=@height {
-    edit header = @headers[index]
-    header.weakest = none
-    before = header.latest_start
-    header.latest_start.planned = least(@nodes[index].planned)
-    if with_mandatory {
-      header.latest_start.mandatory = least(@nodes[index].mandatory)
-    }
-
-    if level == @height { break }
-
-    change = header.latest_start.minus(before)
-    rank = least(@nodes[index].ranks)
-    lane = Int(header.lane)
-    edit parent = @nodes[header.parent]
-    latest_start = parent.latest_start(lane).plus(change)
-    shift(edit parent, lane)
-    rows.put(edit parent.planned, lane, latest_start.planned)
-    if with_mandatory {
-      rows.put(edit parent.mandatory, lane, latest_start.mandatory)
-    }
-
-    rows.put(edit parent.ranks, lane, rank)
-    index = header.parent
-  }
-}
-
 // Gives a job more planned cycles. `rank` is that of its weakest refinement from now on.
 pub inline fn SpareTree.add_work(edit self, place: Place, cycles: Int, rank: Int) {
   @length += cycles
-  rows.lower(edit @nodes[place.leaf].planned, Int(place.lane) + 1, cycles)
-  rows.put(edit @nodes[place.leaf].ranks, place.lane, rank)
-  @climb(place.leaf, (edit parent, lane) => rows.lower(edit parent.planned, lane, cycles), false)
+  @change_work(place, -cycles, rank, (edit row, lane) => rows.lower(edit row, lane, cycles))
 }
 
 pub inline fn SpareTree.drop_work(edit self, place: Place, cycles: Int, rank: Int) {
   @length -= cycles
-  rows.raise(edit @nodes[place.leaf].planned, Int(place.lane) + 1, cycles)
-  rows.put(edit @nodes[place.leaf].ranks, place.lane, rank)
-  @climb(place.leaf, (edit parent, lane) => rows.raise(edit parent.planned, lane, cycles), false)
+  @change_work(place, cycles, rank, (edit row, lane) => rows.raise(edit row, lane + 1, cycles))
+}
+
+// Moves a job's latest start by `gain`. `shift` has to do that for the lanes below a given one, and
+// leave that one no lower than it will end up.
+inline fn SpareTree.change_work(
+  edit self,
+  place: Place,
+  gain: Int,
+  rank: Int,
+  shift: fn(edit [W; n], Int),
+) {
+  var index = place.leaf, lane: Int = place.lane, change = gain, own_rank = rank
+  for _ in 0..@height {
+    edit node = @nodes[index]
+    own = node.planned[lane].int() + change
+    shift(edit node.planned, lane)
+    lowest = min(least(node.planned), own)
+    lowest_rank = min(rows.least_except(node.ranks, lane), own_rank)
+    node.planned[lane] = W.from(own)
+    node.ranks[lane] = W.from(own_rank)
+    change = lowest - replace(edit node.header.latest_start.planned, lowest)
+    node.header.weakest = none
+    (index, lane, own_rank) = (node.header.parent, node.header.lane, lowest_rank)
+  }
+
+  edit root = @nodes[index]
+  own = root.planned[lane].int() + change
+  shift(edit root.planned, lane)
+  root.planned[lane] = W.from(own)
+  root.ranks[lane] = W.from(own_rank)
 }
 
 // Notes that the first job has spent these cycles on refinements, while the mandatory work waited.
 pub inline fn SpareTree.delay_mandatory(edit self, cycles: Int) { @start.mandatory += cycles }
 
-// Removes the first job, which has just finished its planned work. The nodes above it aren't told
-// until `catch_up`.
-pub inline fn SpareTree.remove_first(edit self, now: Time) {
-  first = @first()
-  @is_out_of_date |= @deadline(first) - now == @spare()
-  @nodes[first.leaf].clear(first.lane)
-  @headers[first.leaf].size = first.lane
+// Removes the first job, which has finished its planned work. The nodes above it aren't told until
+// `catch_up`.
+pub inline fn SpareTree.remove_first(edit self) {
+  edit leaf = @nodes[@first_leaf]
+  leaf.remove_earliest()
   @size -= 1
-  if (first.lane == 0) & (@height > 0) { @remove_first_leaf() }
+  if (leaf.header.size == 0) & (@height > 0) { @remove_first_leaf() }
 }
 
 // Brings the nodes above the first job up to date, which has to be done between running jobs and
 // inserting one. `rank` is that of the first job's weakest refinement, which running can change.
 pub inline fn SpareTree.catch_up(edit self, rank: Int) {
-  first = @first()
-  rows.put(edit @nodes[first.leaf].ranks, first.lane, rank)
-  @climb(first.leaf, (edit _, _) => {}, true)
-  @is_out_of_date = false
-}
-
-// How much longer the first job could take with no job made late. It's negative in an overload.
-inline fn SpareTree.spare(self) -> Int { @headers[@root].latest_start.planned - @start.planned }
-
-pub inline fn SpareTree.is_overloaded(self) -> Bool { @spare() < 0 }
-
-// Whether the first job could have this many more cycles, with no job made late.
-pub inline fn SpareTree.can_spare(edit self, cycles: Int) -> Bool {
-  if @is_out_of_date & (cycles > @spare()) {
-    @climb(@first_leaf, (edit _, _) => {}, false)
-    @is_out_of_date = false
+  var index = @first_leaf, lane: Int = @first().lane, own_rank = rank, change = twice(0)
+  for _ in 0..@height {
+    edit node = @nodes[index]
+    node.set_latest_start(lane, node.latest_start(lane).plus(change))
+    node.ranks[lane] = W.from(own_rank)
+    lowest = node.least_start()
+    change = lowest.minus(replace(edit node.header.latest_start, lowest))
+    node.header.weakest = none
+    (index, lane, own_rank) = (node.header.parent, node.header.lane, least(node.ranks))
   }
 
-  cycles <= @spare()
+  edit root = @nodes[index]
+  root.set_latest_start(lane, root.latest_start(lane).plus(change))
+  root.ranks[lane] = W.from(own_rank)
+}
+
+// Whether the first job could have this many more cycles, with no job made late.
+pub inline fn SpareTree.can_spare(self, cycles: Int) -> Bool {
+  var index: Int = @root, start = @start.planned + cycles
+  for _ in 0..@height {
+    // The earliest lane may be held back by a job that has been removed.
+    earliest = @nodes[index].header.size - 1
+    if below_lane(rows.mask_below(@nodes[index].planned, start), earliest) != 0 { return false }
+    start += @work_before_child(index, earliest).planned
+    index = @nodes[index].children[earliest].int()
+  }
+
+  rows.mask_below(@nodes[index].planned, start) == 0
 }
 
 // When a leaf's planned work did start.
 inline fn SpareTree.start_of(self, leaf: u32) -> Int {
   var index = leaf, start = @start.planned
   for _ in 0..@height {
-    header = @headers[index]
+    header = @nodes[index].header
     start += header.latest_start.planned - @nodes[header.parent].planned[header.lane].int()
     index = header.parent
   }
@@ -386,20 +409,20 @@ pub inline fn SpareTree.spare_at(self, place: Place) -> Int {
 // The first job that would be late if this one had that many more cycles.
 pub inline fn SpareTree.first_late_with(self, place: Place, cycles: Int) -> Place? {
   var index = place.leaf, level = 0, start = @start_of(place.leaf) + cycles
-  var late = below_lane(rows.mask_below(@nodes[index].planned, W.from(start)), Int(place.lane) + 1)
+  var late = below_lane(rows.mask_below(@nodes[index].planned, start), Int(place.lane) + 1)
   while late == 0 {
     if level == @height { return none }
-    header = @headers[index]
+    header = @nodes[index].header
     index = header.parent
     start -= header.latest_start.planned - @nodes[index].planned[header.lane].int()
-    late = below_lane(rows.mask_below(@nodes[index].planned, W.from(start)), header.lane)
+    late = below_lane(rows.mask_below(@nodes[index].planned, start), header.lane)
     level += 1
   }
 
   for _ in 0..level {
     start += @work_before_child(index, highest_lane(late)).planned
     index = u32(@nodes[index].children[highest_lane(late)].int())
-    late = rows.mask_below(@nodes[index].planned, W.from(start))
+    late = rows.mask_below(@nodes[index].planned, start)
   }
 
   Place { leaf: index, lane: u32(highest_lane(late)) }
@@ -409,7 +432,7 @@ pub inline fn SpareTree.first_late_with(self, place: Place, cycles: Int) -> Plac
 pub inline fn SpareTree.lowest_rank_through(self, place: Place) -> Int {
   var index = place.leaf, lowest = least_from(@nodes[index].ranks, place.lane)
   for _ in 0..@height {
-    header = @headers[index]
+    header = @nodes[index].header
     index = header.parent
     lowest = min(lowest, least_from(@nodes[index].ranks, Int(header.lane) + 1))
   }
@@ -417,14 +440,17 @@ pub inline fn SpareTree.lowest_rank_through(self, place: Place) -> Int {
   lowest
 }
 
-// The plan must be overloaded. Between equal rates, the job that runs later has the weaker one.
-pub inline fn SpareTree.first_overload(edit self, rate_of: fn(Slot) -> Rate) -> Overload {
+// Between equal rates, the job that runs later has the weaker one.
+pub inline fn SpareTree.first_overload(edit self, rate_of: fn(Slot) -> Rate) -> Overload? {
+  var late_lanes = rows.mask_below(@nodes[@root].planned, @start.planned)
+  if late_lanes == 0 { return none }
+
   // The best so far is in `holder`, at `holder_level`, in a lane from `holder_start` on.
   var lowest: Int = top_rank, holder = 0, holder_level = 0, holder_start = 0
   var index: Int = @root, start = @start.planned, lane = 0
   for level in reverse 0..=@height {
     node = @nodes[index]
-    lane = highest_lane(rows.mask_below(node.planned, W.from(start)))
+    lane = highest_lane(late_lanes)
     earlier = lane + Int(level > 0)
     rank = least_from(node.ranks, earlier)
     is_lowest = rank <= lowest
@@ -435,7 +461,8 @@ pub inline fn SpareTree.first_overload(edit self, rate_of: fn(Slot) -> Rate) -> 
     if level == 0 { break }
 
     index = node.children[lane].int()
-    start += @headers[index].latest_start.planned - node.planned[lane].int()
+    start += @nodes[index].header.latest_start.planned - node.planned[lane].int()
+    late_lanes = rows.mask_below(@nodes[index].planned, start)
   }
 
   if lowest == top_rank { panic("the mandatory work fits by itself") }
@@ -446,10 +473,10 @@ pub inline fn SpareTree.first_overload(edit self, rate_of: fn(Slot) -> Rate) -> 
     return Overload { late, spare, weakest: @weakest_by_rate(late, lowest, rate_of) }
   }
 
-  lane = lowest_lane(from_lane(rows.mask_equal(@nodes[holder].ranks, W.from(lowest)), holder_start))
+  lane = lowest_lane(from_lane(rows.mask_equal(@nodes[holder].ranks, lowest), holder_start))
   for _ in 0..holder_level {
     holder = @nodes[holder].children[lane].int()
-    lane = lowest_lane(rows.mask_equal(@nodes[holder].ranks, W.from(lowest)))
+    lane = lowest_lane(rows.mask_equal(@nodes[holder].ranks, lowest))
   }
 
   Overload { late, spare, weakest: Place { leaf: u32(holder), lane: u32(lane) } }
@@ -464,8 +491,8 @@ fn SpareTree.weakest_by_rate(
 ) -> Place {
   var index = last.leaf, weakest = @weakest_in(index, 0, last.lane, rank, none, rate_of)
   for level in 1..=@height {
-    earlier = Int(@headers[index].lane) + 1
-    index = @headers[index].parent
+    earlier = Int(@nodes[index].header.lane) + 1
+    index = @nodes[index].header.parent
     weakest = @weakest_in(index, level, earlier, rank, weakest, rate_of)
   }
 
@@ -484,20 +511,20 @@ simd fn SpareTree.weakest_in(
   rate_of: fn(Slot) -> Rate,
 ) -> Weakest? {
   var weakest = later
-  var lanes = from_lane(rows.mask_below(@nodes[index].ranks, W.from(rank + 2)), start)
+  var lanes = from_lane(rows.mask_below(@nodes[index].ranks, rank + 2), start)
   while lanes != 0 {
     lane = lowest_lane(lanes)
     lanes &= lanes - 1
     child = @nodes[index].children[lane].int()
-    if level > 0 and @headers[child].weakest is none {
+    if level > 0 and @nodes[child].header.weakest is none {
       // allow(may-not-terminate): each call goes down a level of the tree.
-      @headers[child].weakest = @weakest_in(u32(child), level - 1, 0, rank, none, rate_of)
+      @nodes[child].header.weakest = @weakest_in(u32(child), level - 1, 0, rank, none, rate_of)
     }
 
     found = if level == 0 {
       Weakest { place: Place { leaf: index, lane: u32(lane) }, rate: rate_of(child) }
     } else {
-      @headers[child].weakest else panic("a lane's rank is that of a job below it")
+      @nodes[child].header.weakest else panic("a lane's rank is that of a job below it")
     }
 
     if weakest is not some(so_far) or found.rate.is_below(so_far.rate) { weakest = found }
@@ -511,10 +538,10 @@ simd fn SpareTree.split_upward(edit self, leaf: u32) -> u32 {
   earlier = @split(leaf, 0)
   if leaf == @first_leaf { @first_leaf = earlier }
 
-  var index = @headers[leaf].parent, level = 1
-  while @headers[index].size == n {
+  var index = @nodes[leaf].header.parent, level = 1
+  while @nodes[index].header.size == n {
     _ = @split(index, level)
-    index = @headers[index].parent
+    index = @nodes[index].header.parent
     level += 1
   }
 
@@ -546,14 +573,13 @@ inline fn SpareTree.split(edit self, later: u32, level: Int) -> u32 {
     rows.raise(edit from.planned, half, moved_work.planned)
   })
 
-  @headers[later].size = u32(half)
-  @headers[earlier].size = u32(half)
+  @nodes[later].header.size = half
+  @nodes[earlier].header.size = half
   if level > 0 { @adopt(earlier, 0) }
 
-  (parent, lane) = (@headers[later].parent, Int(@headers[later].lane))
+  (parent, lane) = (@nodes[later].header.parent, Int(@nodes[later].header.lane))
   work_before = @work_before_child(parent, lane)
-  @nodes[parent].insert(lane, 0, twice(0), 0, 0)
-  @headers[parent].size += 1
+  @nodes[parent].make_gap(lane)
   @describe(later, parent, lane, work_before.plus(moved_work))
   @describe(earlier, parent, lane + 1, work_before)
   @adopt(parent, lane)
@@ -561,20 +587,21 @@ inline fn SpareTree.split(edit self, later: u32, level: Int) -> u32 {
 }
 
 // Fills in a node's lane in its parent.
-inline fn SpareTree.describe(edit self, index: u32, parent: u32, lane: Int, work_before: Both) {
-  own = Both { mandatory: least(@nodes[index].mandatory), planned: least(@nodes[index].planned) }
-  @headers[index].latest_start = own
-  @nodes[parent].deadlines[lane] = @nodes[index].deadlines[Int(@headers[index].size) - 1]
-  @nodes[parent].mandatory[lane] = W.from(own.mandatory - work_before.mandatory)
-  @nodes[parent].planned[lane] = W.from(own.planned - work_before.planned)
+simd fn SpareTree.describe(edit self, index: u32, parent: u32, lane: Int, work_before: Both) {
+  own = @nodes[index].least_start()
+  @nodes[index].header.latest_start = own
+  @nodes[index].header.weakest = none
+  @nodes[parent].deadlines[lane] = @nodes[index].deadlines[@nodes[index].header.size - 1]
+  @nodes[parent].set_latest_start(lane, own.minus(work_before))
   @nodes[parent].ranks[lane] = W.from(least(@nodes[index].ranks))
   @nodes[parent].children[lane] = W.from(index)
 }
 
 // Tells a node's children where they are, from this lane on.
 fn SpareTree.adopt(edit self, parent: u32, start: Int) {
-  for lane in start..Int(@headers[parent].size) {
-    edit header = @headers[@nodes[parent].children[lane].int()]
+  for lane in start..@nodes[parent].header.size {
+    child = @nodes[parent].children[lane].int()
+    edit header = @nodes[child].header
     (header.parent, header.lane) = (parent, u32(lane))
   }
 }
@@ -583,21 +610,15 @@ fn SpareTree.adopt(edit self, parent: u32, start: Int) {
 fn SpareTree.grow(edit self) {
   root = @allocate()
   @describe(@root, root, 0, twice(0))
-  @headers[root].size = 1
-  @headers[root].latest_start = @headers[@root].latest_start
+  @nodes[root].header.size = 1
   @adopt(root, 0)
   @root = root
   @height += 1
 }
 
 fn SpareTree.allocate(edit self) -> u32 {
-  if @free.pop() is some(index) {
-    @headers[index] = Header {}
-    return index
-  }
-
+  if @free.pop() is some(index) { return index }
   @nodes.push(Node.empty())
-  @headers.push(Header {})
   u32(@nodes.size - 1)
 }
 
@@ -607,17 +628,16 @@ fn SpareTree.remove_first_leaf(edit self) {
   hint.no_inline()
 
   var index = @first_leaf
-  while @headers[index].size == 0 {
+  while @nodes[index].header.size == 0 {
     @free.push(index)
-    index = @headers[index].parent
-    @headers[index].size -= 1
-    @nodes[index].clear(@headers[index].size)
+    index = @nodes[index].header.parent
+    @nodes[index].remove_earliest()
   }
 
-  while @height > 0 and @headers[@root].size == 1 { @shrink() }
+  while @height > 0 and @nodes[@root].header.size == 1 { @shrink() }
   @first_leaf = @root
   for _ in 0..@height {
-    @first_leaf = u32(@nodes[@first_leaf].children[Int(@headers[@first_leaf].size) - 1].int())
+    @first_leaf = u32(@nodes[@first_leaf].children[@nodes[@first_leaf].header.size - 1].int())
   }
 }
 
@@ -626,7 +646,7 @@ fn SpareTree.shrink(edit self) {
   @start = @start.plus(@work_before_child(@root, 0))
   @free.push(@root)
   child = u32(@nodes[@root].children[0].int())
-  @nodes[@root].clear(0)
+  @nodes[@root].remove_earliest()
   @root = child
   @height -= 1
 }

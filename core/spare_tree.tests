@@ -63,7 +63,7 @@ fn Pair.apply(edit self, change: Change) {
       wish = @entries.remove(0).wish
       @now += wish.cycles().planned
       @tree.delay_mandatory(wish.optional)
-      @tree.remove_first(@now)
+      @tree.remove_first()
       if @entries.first() is some(first) {
         spare = load_of(@entries, cycles => cycles.planned).latest_start - @now
         expect @tree.can_spare(spare) and not @tree.can_spare(spare + 1)
@@ -122,7 +122,6 @@ fn Pair.expect_same_answers(edit self, probe: Deadline) {
     if clock <= entry.deadline { continue }
 
     // Admission never lets mandatory work alone be late, but these generated jobs may be.
-    expect @tree.is_overloaded()
     if @entries[weakest].wish.optional == 0 { return }
     rates = Map.of(@entries, other => (other.slot, @rate(other.wish)))
     expect @tree.first_overload(slot => rates[slot])
@@ -130,7 +129,7 @@ fn Pair.expect_same_answers(edit self, probe: Deadline) {
     return
   }
 
-  expect @entries.is_empty() or not @tree.is_overloaded()
+  expect @tree.first_overload(_ => priceless) is none
 }
 
 // At the larger scale, no rank is exact, and all of them are close.
