@@ -56,6 +56,12 @@ pub inline fn Ledger.set_planned(edit self, slot: Slot, stages: Int) {
   @set(slot + planned_at, stages)
 }
 
+// Starts to load a record of a usual size into the cache.
+pub inline fn Ledger.prefetch(self, slot: Slot) {
+  @words.prefetch(slot)
+  @words.prefetch(slot + 16)
+}
+
 // The tree's leaf that has this job.
 pub inline fn Ledger.leaf(self, slot: Slot) -> Int { @get(slot + leaf_at) }
 pub inline fn Ledger.set_leaf(edit self, slot: Slot, leaf: Int) { @set(slot + leaf_at, leaf) }

@@ -1,44 +1,29 @@
 // The plan, which is all of the mandatory work and the best refinements that fit around it.
-import hint
+import ./bids { Bid, Bids }
 import ./job { Answer, Event, Job, JobId, Refused, Slice, Time, end_of_time }
 import ./ledger { Ledger, Reach, Slot }
-import ./rate { are_close, is_exact }
 import ./spare_tree { Both, Demand, Overload, Place, SpareTree }
 import ./word { Word }
 
 // How many answers a list has space for at first, so that it seldom has to grow.
 const usual_answers = 16
 
-// A refinement's request for a place in the plan.
-type Bid {
-  rank: Int,
-  deadline: Time,
-  slot: Slot,
-  stage: Int,
-  cycles: Int,
-
-  // If it was pushed out, a job that's no earlier than its own, and up to which the plan has only
-  // stronger refinements. It can't come back unless that job has its cycles to spare.
-  barrier: Place?,
-}
-
-// A refinement that was pushed out, and what its barrier had to spare just afterward.
-type Loser { bid: Bid, spare: Int }
+// How many jobs ahead of the one that's running to fetch a record.
+const prefetch_distance = 4
 
 // Its numbers are stored as Ws, and its tree has n of them in a row.
 pub type Plan<W: Word, n> {
   ledger: Ledger<W>,
   tree: SpareTree<W, n>,
+  bids: Bids,
 
-  // The refinements that are waiting for `settle` to decide whether they're in the plan.
-  bids: Heap<Bid> = Heap(),
+  // Whether any have come since the plan was last settled.
   has_new_jobs: Bool = false,
-
-  // The bids that will lose unless something else is pushed out, and so needn't be put in order.
-  losers: List<Loser> = [],
 }
 
-pub fn Plan.new() -> Plan<W, n> { Plan { ledger: Ledger.new(), tree: SpareTree.new() } }
+pub fn Plan.new() -> Plan<W, n> {
+  Plan { ledger: Ledger.new(), tree: SpareTree.new(), bids: Bids.new() }
+}
 
 pub fn Plan.open_jobs(self) -> Int { @tree.size }
 
@@ -143,6 +128,11 @@ pub simd fn Plan.run(edit self, edit now: Time, until: Time) -> List<Answer> {
   while @tree.size > 0 {
     first = @tree.first()
     (slot, deadline) = (@tree.slot(first), @tree.deadline(first))
+    @ledger.prefetch(@tree.slot(Place {
+      ..first,
+      lane: max(first.lane, prefetch_distance) - prefetch_distance,
+    }))
+
     cycles = @ledger.planned_left(slot)
     if cycles > max(until - now, 0) {
       while now < until { _ = @run_stage(slot, edit now, until, deadline) }
@@ -205,38 +195,15 @@ pub fn Plan.reservations(self) -> List<Slice> {
 // their turn. So each decision is final, and no refinement is pushed out twice.
 simd fn Plan.settle(edit self) {
   @has_new_jobs = false
-  while @first_overload() is some(overload) { @losers.push(@push_out(overload)) }
-  @sift_losers()
-  while @bids.pop((a, b) => beats(@ledger, a, b)) is some(bid) {
+  while @first_overload() is some(overload) { @bids.add_loser(@push_out(overload)) }
+  @bids.sift_losers(@ledger)
+  while @bids.take_best(@ledger) is some(bid) {
     if bid.barrier is some(job) and @tree.spare_at(job) < bid.cycles { continue }
 
     // A job that was pushed out of several stages has a bid for each, and an earlier one may have
     // lost.
     if @ledger.planned(bid.slot) == bid.stage { @decide(bid) }
   }
-
-  @losers.clear()
-}
-
-// Lets each loser bid if it has a chance. Take the strongest of it and those pushed out after it.
-// Whatever went later still was weaker, and so came after that one's barrier. So that barrier holds
-// for both, and has just as much to spare as it had then.
-inline fn Plan.sift_losers(edit self) {
-  var strongest = @losers.last() else return
-  var kept = @losers.size
-  for at in reverse 0..@losers.size {
-    loser = @losers[at]
-    if beats(@ledger, loser.bid, strongest.bid) { strongest = loser }
-    bid = Bid { ..loser.bid, barrier: strongest.bid.barrier }
-    if bid.cycles <= strongest.spare {
-      @place_bid(bid)
-    } else {
-      kept -= 1
-      @losers[kept].bid = bid
-    }
-  }
-
-  @losers.remove_range(0, kept)
 }
 
 simd fn Plan.decide(edit self, bid: Bid) {
@@ -251,10 +218,8 @@ simd fn Plan.decide(edit self, bid: Bid) {
     pushed = @push_out(overload)
     if overload.weakest == place { return }
 
-    @place_bid(pushed.bid)
-    while @losers.pop() is some(loser) {
-      if beats(@ledger, bid, loser.bid) { @place_bid(loser.bid) }
-    }
+    @bids.place(@ledger, pushed)
+    @bids.recall_weaker(@ledger, bid)
   }
 
   // If this stage had been pushed out, any after it would have bids already.
@@ -266,14 +231,18 @@ inline fn Plan.first_overload(edit self) -> Overload? {
 }
 
 // Takes the weakest refinement in an overload out of the plan.
-inline fn Plan.push_out(edit self, overload: Overload) -> Loser {
+inline fn Plan.push_out(edit self, overload: Overload) -> Bid {
   place = overload.weakest
   slot = @tree.slot(place)
+  @ledger.prefetch(slot)
   stage = @ledger.planned(slot) - 1
-  bid = bid_for(@ledger, slot, stage, @tree.deadline(place), overload.late)
+  bid = @bid_for(slot, stage, @tree.deadline(place))
   @ledger.set_planned(slot, stage)
   @tree.drop_work(place, bid.cycles, @ledger.rank(slot, stage - 1))
-  Loser { bid, spare: overload.spare + bid.cycles }
+
+  // The leaf's weakest job is likely to be wanted soon, and a large plan doesn't fit in the cache.
+  if @tree.is_large() { @ledger.prefetch(@tree.weakest_in_leaf(place.leaf)) }
+  Bid { ..bid, barrier: overload.late, spare: overload.spare + bid.cycles }
 }
 
 simd fn Plan.plan_one_more(edit self, place: Place, slot: Slot) {
@@ -284,47 +253,15 @@ simd fn Plan.plan_one_more(edit self, place: Place, slot: Slot) {
 
 inline fn Plan.bid_for_next_stage(edit self, slot: Slot, deadline: Time) {
   stage = @ledger.planned(slot)
-  if stage < @ledger.stage_count(slot) { @place_bid(bid_for(@ledger, slot, stage, deadline, none)) }
+  if stage < @ledger.stage_count(slot) { @bids.place(@ledger, @bid_for(slot, stage, deadline)) }
 }
 
-inline fn bid_for<W: Word>(
-  ledger: Ledger<W>,
-  slot: Slot,
-  stage: Int,
-  deadline: Time,
-  barrier: Place?,
-) -> Bid {
+inline fn Plan.bid_for(self, slot: Slot, stage: Int, deadline: Time) -> Bid {
   Bid {
-    rank: ledger.rank(slot, stage),
+    rank: @ledger.rank(slot, stage),
     deadline,
     slot,
     stage,
-    cycles: ledger.cycles_left(slot, stage),
-    barrier,
+    cycles: @ledger.cycles_left(slot, stage),
   }
-}
-
-fn Plan.place_bid(edit self, bid: Bid) {
-  hint.no_inline()
-
-  @bids.push(bid, (a, b) => beats(@ledger, a, b))
-}
-
-inline fn beats<W: Word>(ledger: Ledger<W>, bid: Bid, other: Bid) -> Bool {
-  if are_close(bid.rank, other.rank) { return wins_close_call(ledger, bid, other) }
-  bid.rank > other.rank
-}
-
-// A tie goes to the job that runs first, as it does in the tree.
-fn wins_close_call<W: Word>(ledger: Ledger<W>, bid: Bid, other: Bid) -> Bool {
-  hint.no_inline()
-
-  if not is_exact(bid.rank & other.rank) {
-    (rate, other_rate) = (ledger.rate(bid.slot, bid.stage), ledger.rate(other.slot, other.stage))
-    if other_rate.is_below(rate) { return true }
-    if rate.is_below(other_rate) { return false }
-  }
-
-  if bid.deadline != other.deadline { return bid.deadline < other.deadline }
-  (ledger.id(bid.slot), bid.stage) < (ledger.id(other.slot), other.stage)
 }

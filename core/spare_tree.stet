@@ -162,6 +162,14 @@ pub inline fn SpareTree.place_of(self, slot: Slot, leaf: Int) -> Place {
   Place { leaf: u32(leaf), lane: u32(lane) }
 }
 
+pub inline fn SpareTree.is_large(self) -> Bool { @height > 1 }
+
+// A job in this leaf whose refinement has the lowest rank.
+pub inline fn SpareTree.weakest_in_leaf(self, leaf: u32) -> Slot {
+  node = @nodes[leaf]
+  node.children[lowest_lane(rows.mask_equal(node.ranks, least(node.ranks)))].int()
+}
+
 // Lists the jobs, from the earliest deadline to the latest.
 pub fn SpareTree.places(self) -> List<Place> {
   var level: List<u32> = [@root]
