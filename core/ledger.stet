@@ -110,17 +110,19 @@ pub inline fn Ledger.open(
     stage = job.refinements[number - 1]
     rate = Rate { value: stage.value, cycles: stage.cycles }
     rank = rate.rank()
-    var is_poorest = rank < lowest
-    if are_close(rank, lowest) & (not is_exact(rank & lowest)) {
+
+    // Whether it's the poorest so far can't be predicted, so that's a 0 or a 1, and not a branch.
+    var is_poorest = Int(rank < lowest)
+    if are_close(rank, lowest) and not is_exact(rank & lowest) {
       hint.cold_path()
-      is_poorest = rate.is_below(@own_rate(slot, poorest))
+      is_poorest = Int(rate.is_below(@own_rate(slot, poorest)))
     }
 
-    poorest = if is_poorest { number } else { poorest }
-    lowest = if is_poorest { rank } else { lowest }
+    poorest += is_poorest * (number - poorest)
+    lowest += is_poorest * (rank - lowest)
     cycles += stage.cycles
     value += stage.value
-    @set_stage(slot, number, cycles, value, if is_poorest { rank } else { rated_as + poorest })
+    @set_stage(slot, number, cycles, value, max(lowest, (1 - is_poorest) * (rated_as + poorest)))
     planned += Int(is_planned(cycles, lowest))
   }
 

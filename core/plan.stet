@@ -28,13 +28,13 @@ pub fn Plan.new() -> Plan<W, n> {
 pub fn Plan.open_jobs(self) -> Int { @tree.size }
 
 pub simd fn Plan.room_by(self, now: Time, deadline: Time) -> Int {
-  @tree.find(now, max(deadline, now)).room.mandatory
+  @tree.find(now, max(deadline, now)).room
 }
 
 // Returns false, and changes nothing, if there's time for the job but its numbers can't be stored.
 pub simd fn Plan.submit(edit self, now: Time, id: JobId, job: Job) -> Bool fails Refused {
   spot = @tree.find(now, max(job.deadline, now))
-  room = spot.room.mandatory
+  room = spot.room
   if job.mandatory.cycles > room { fail Refused { needed: job.mandatory.cycles, room } }
 
   reach = Reach.of(job, room)
@@ -50,7 +50,7 @@ pub simd fn Plan.submit(edit self, now: Time, id: JobId, job: Job) -> Bool fails
   // ones that will stay. Those are usually the ones that fit, or that beat something before them.
   headroom = @tree.headroom()
   slot = @ledger.open(id, job, reach.stages, (cycles, rank) => {
-    ((cycles <= spot.room.planned) | (rank > spot.rival)) & (cycles <= headroom)
+    ((cycles <= spot.unplanned) | (rank > spot.rival)) & (cycles <= headroom)
   })
 
   @tree.insert(

@@ -33,10 +33,22 @@ pub data Demand { slot: Slot, deadline: Time, cycles: Both, rank: Int }
 // Where a job is. Inserting another job may move it.
 pub data Place { leaf: u32, lane: u32 }
 
-// Where a new job would go. `room` is the cycles that it could have by its deadline, `before` is
-// the leaf's work that would come before it, and `rival` is the lowest rank of any earlier
-// refinement.
-pub data Spot { place: Place, room: Both, before: Both, rival: Int }
+// Where a new job would go.
+pub data Spot {
+  place: Place,
+
+  // The cycles that it could have by its deadline if every refinement made way for it.
+  room: Int,
+
+  // Cycles that it could have if none did. There may be more.
+  unplanned: Int,
+
+  // The lowest rank of the refinements near it or before it.
+  rival: Int,
+
+  // The leaf's work that would come before it.
+  before: Both,
+}
 
 // The first job that the plan would make late, how many cycles it has to spare, which is less than
 // none, and the job that has the weakest refinement up to and including it.
@@ -214,27 +226,27 @@ inline fn SpareTree.work_through_job(self, leaf: Int, lane: Int) -> Both {
 pub inline fn SpareTree.find(self, now: Time, deadline: Time) -> Spot {
   require deadline >= now
 
+  window = deadline - now
   if @size == 0 {
-    return Spot {
-      place: Place { leaf: @root, lane: 0 },
-      room: twice(deadline - now),
-      before: twice(0),
-      rival: top_rank,
-    }
+    place = Place { leaf: @root, lane: 0 }
+    return Spot { place, room: window, unplanned: window, rival: top_rank, before: twice(0) }
   }
 
   due = min(deadline - @epoch, W.horizon)
-  var index: Int = @root, start = @start, room = twice(deadline - now), rival: Int = top_rank
+  var index: Int = @root, start = @start, room = window, rival: Int = top_rank
+  var lane = rows.mask_above(@nodes[index].deadlines, due).count_ones()
+  unplanned = least_below(@nodes[index].planned, lane + min(@height, 1)) - start.planned
+  if @height == 0 { rival = least_from(@nodes[index].ranks, lane) }
   for _ in 0..@height {
-    lane =
-      min(rows.mask_above(@nodes[index].deadlines, due).count_ones(), @nodes[index].header.size - 1)
-    room = @room_before_lanes(index, lane, start, room)
-    rival = min(rival, least_from(@nodes[index].ranks, lane + 1))
+    node = @nodes[index]
+    lane = min(lane, node.header.size - 1)
+    room = node.room_before(lane, start.mandatory, room)
+    rival = node.ranks[lane].int()
     start = start.plus(@work_before_child(index, lane))
-    index = @nodes[index].children[lane].int()
+    index = node.children[lane].int()
+    lane = rows.mask_above(@nodes[index].deadlines, due).count_ones()
   }
 
-  lane = rows.mask_above(@nodes[index].deadlines, due).count_ones()
   before = if lane < @nodes[index].header.size {
     @work_through_job(index, lane)
   } else {
@@ -242,26 +254,19 @@ pub inline fn SpareTree.find(self, now: Time, deadline: Time) -> Spot {
   }
 
   own = twice(deadline - @epoch + W.bias).minus(start).minus(before)
-  room = Both {
-    mandatory: min(room.mandatory, own.mandatory),
-    planned: min(room.planned, own.planned),
-  }
-
   Spot {
     place: Place { leaf: u32(index), lane: u32(lane) },
-    room: @room_before_lanes(index, lane, start, room),
+    room: @nodes[index].room_before(lane, start.mandatory, min(room, own.mandatory)),
+    unplanned: min(unplanned, own.planned),
+    rival,
     before,
-    rival: min(rival, least_from(@nodes[index].ranks, lane)),
   }
 }
 
-// Cuts `room` down to what the jobs in the lanes below `end` can spare.
-inline fn SpareTree.room_before_lanes(self, index: Int, end: Int, start: Both, room: Both) -> Both {
-  if end == 0 { return room }
-  Both {
-    mandatory: min(room.mandatory, least_below(@nodes[index].mandatory, end) - start.mandatory),
-    planned: min(room.planned, least_below(@nodes[index].planned, end) - start.planned),
-  }
+// Cuts `room` down to what the mandatory work in the lanes below `end` can spare.
+inline fn Node.room_before(self, end: Int, start: Int, room: Int) -> Int {
+  spare = least_below(@mandatory, end) - start
+  if end > 0 { min(room, spare) } else { room }
 }
 
 // Calls `placed` with the slot and the leaf of the new job, and of any that move to another leaf.

@@ -94,11 +94,8 @@ fn Pair.expect_same_answers(edit self, probe: Deadline) {
   for deadline in @entries.map(entry => entry.deadline) + [@time(probe), @now, end_of_time] {
     if deadline < @now { continue }
     spot = @tree.find(@now, deadline)
-    expect max(spot.room.mandatory, 0) == @plain_room(deadline, cycles => cycles.mandatory)
-    expect max(spot.room.planned, 0) == @plain_room(deadline, cycles => cycles.planned)
-
-    earlier = @entries.filter(entry => entry.deadline <= deadline)
-    expect spot.rival == (earlier.map(entry => @rank(entry.wish)).min() else top_rank)
+    expect max(spot.room, 0) == @plain_room(deadline, cycles => cycles.mandatory)
+    expect spot.unplanned <= @plain_room(deadline, cycles => cycles.planned)
   }
 
   var end: Int = @now, lowest: Int = top_rank, spares = List<Int>()
