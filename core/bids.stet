@@ -91,17 +91,20 @@ inline fn Bids.enqueue<W: Word>(edit self, ledger: Ledger<W>, ticket: Ticket) {
 
 inline fn beats<W: Word>(bids: [Bid], ledger: Ledger<W>, ticket: Ticket, other: Ticket) -> Bool {
   if are_close(ticket.rank, other.rank) {
-    return bids[ticket.index].beats(bids[other.index], ledger)
+    return bids[ticket.index].wins_close_call(bids[other.index], ledger)
   }
 
   ticket.rank > other.rank
 }
 
+pub inline fn Bid.beats<W: Word>(self, other: Bid, ledger: Ledger<W>) -> Bool {
+  if are_close(@rank, other.rank) { @wins_close_call(other, ledger) } else { @rank > other.rank }
+}
+
 // A tie goes to the job that runs first, as it does in the tree.
-fn Bid.beats<W: Word>(self, other: Bid, ledger: Ledger<W>) -> Bool {
+fn Bid.wins_close_call<W: Word>(self, other: Bid, ledger: Ledger<W>) -> Bool {
   hint.no_inline()
 
-  if not are_close(@rank, other.rank) { return @rank > other.rank }
   if not is_exact(@rank & other.rank) {
     (rate, other_rate) = (ledger.rate(@slot, @stage), ledger.rate(other.slot, other.stage))
     if other_rate.is_below(rate) { return true }

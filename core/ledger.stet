@@ -59,7 +59,8 @@ pub inline fn Ledger.set_planned(edit self, slot: Slot, stages: Int) {
 // Starts to load a record of a usual size into the cache.
 pub inline fn Ledger.prefetch(self, slot: Slot) {
   @words.prefetch(slot)
-  @words.prefetch(slot + 16)
+  @words.prefetch(slot + 12)
+  @words.prefetch(slot + 24)
 }
 
 // The tree's leaf that has this job.
@@ -242,5 +243,6 @@ inline fn Ledger.allocate(edit self, stages: Int) -> Slot {
   }
 
   @free[class] = @get(slot)
+  @prefetch(@free[class])
   slot
 }

@@ -2,7 +2,8 @@
 import ./bids { Bid, Bids }
 import ./job { Answer, Event, Job, JobId, Refused, Slice, Time, end_of_time }
 import ./ledger { Ledger, Reach, Slot }
-import ./spare_tree { Both, Demand, Overload, Place, SpareTree }
+import ./rate { top_rank }
+import ./spare_tree { Both, Demand, Late, Place, SpareTree }
 import ./word { Word }
 
 // How many answers a list has space for at first, so that it seldom has to grow.
@@ -195,7 +196,13 @@ pub fn Plan.reservations(self) -> List<Slice> {
 // their turn. So each decision is final, and no refinement is pushed out twice.
 simd fn Plan.settle(edit self) {
   @has_new_jobs = false
-  while @first_overload() is some(overload) { @bids.add_loser(@push_out(overload)) }
+  while @tree.first_late() is some(late) {
+    weakest = @weakest_through(late, top_rank) else panic("the mandatory work fits by itself")
+    loser = @last_planned(weakest, late)
+    @push_out(weakest, loser)
+    @bids.add_loser(loser)
+  }
+
   @bids.sift_losers(@ledger)
   while @bids.take_best(@ledger) is some(bid) {
     if bid.barrier is some(job) and @tree.spare_at(job) < bid.cycles { continue }
@@ -208,41 +215,40 @@ simd fn Plan.settle(edit self) {
 
 simd fn Plan.decide(edit self, bid: Bid) {
   place = @tree.place_of(bid.slot, @ledger.leaf(bid.slot))
-  if @tree.first_late_with(place, bid.cycles) is some(late)
-      and @tree.lowest_rank_through(late) > (bid.rank | 1) {
-    return
+  while @tree.first_late_with(place, bid.cycles) is some(late) {
+    weakest = @weakest_through(late, (bid.rank | 1) + 1) else return
+    rival = @last_planned(weakest, late)
+    if not bid.beats(rival, @ledger) { return }
+
+    @push_out(weakest, rival)
+    @bids.place(@ledger, rival)
+    @bids.recall_weaker(@ledger, bid)
   }
 
   @plan_one_more(place, bid.slot)
-  while @first_overload() is some(overload) {
-    pushed = @push_out(overload)
-    if overload.weakest == place { return }
-
-    @bids.place(@ledger, pushed)
-    @bids.recall_weaker(@ledger, bid)
-  }
 
   // If this stage had been pushed out, any after it would have bids already.
   if bid.barrier is none { @bid_for_next_stage(bid.slot, bid.deadline) }
 }
 
-inline fn Plan.first_overload(edit self) -> Overload? {
-  @tree.first_overload(slot => @ledger.rate(slot, @ledger.planned(slot) - 1))
+inline fn Plan.weakest_through(edit self, late: Late, limit: Int) -> Place? {
+  @tree.weakest_through(late.place, limit, slot => @ledger.rate(slot, @ledger.planned(slot) - 1))
 }
 
-// Takes the weakest refinement in an overload out of the plan.
-inline fn Plan.push_out(edit self, overload: Overload) -> Bid {
-  place = overload.weakest
+// The bid that a job's last planned refinement would make, if it were pushed out for `late`.
+inline fn Plan.last_planned(self, place: Place, late: Late) -> Bid {
   slot = @tree.slot(place)
   @ledger.prefetch(slot)
-  stage = @ledger.planned(slot) - 1
-  bid = @bid_for(slot, stage, @tree.deadline(place))
-  @ledger.set_planned(slot, stage)
-  @tree.drop_work(place, bid.cycles, @ledger.rank(slot, stage - 1))
+  bid = @bid_for(slot, @ledger.planned(slot) - 1, @tree.deadline(place))
+  Bid { ..bid, barrier: late.place, spare: late.spare + bid.cycles }
+}
+
+inline fn Plan.push_out(edit self, place: Place, bid: Bid) {
+  @ledger.set_planned(bid.slot, bid.stage)
+  @tree.drop_work(place, bid.cycles, @ledger.rank(bid.slot, bid.stage - 1))
 
   // The leaf's weakest job is likely to be wanted soon, and a large plan doesn't fit in the cache.
   if @tree.is_large() { @ledger.prefetch(@tree.weakest_in_leaf(place.leaf)) }
-  Bid { ..bid, barrier: overload.late, spare: overload.spare + bid.cycles }
 }
 
 simd fn Plan.plan_one_more(edit self, place: Place, slot: Slot) {

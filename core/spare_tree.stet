@@ -50,9 +50,8 @@ pub data Spot {
   before: Both,
 }
 
-// The first job that the plan would make late, how many cycles it has to spare, which is less than
-// none, and the job that has the weakest refinement up to and including it.
-pub data Overload { late: Place, spare: Int, weakest: Place }
+// A job that would be late, and how many cycles it has to spare, which is less than none.
+pub data Late { place: Place, spare: Int }
 
 // A lane describes one job in a leaf, and all of a child's jobs in any other node.
 type Node<W: Word, n> {
@@ -233,15 +232,19 @@ pub inline fn SpareTree.find(self, now: Time, deadline: Time) -> Spot {
   }
 
   due = min(deadline - @epoch, W.horizon)
-  var index: Int = @root, start = @start, room = window, rival: Int = top_rank
+  var index: Int = @root, start = @start, room = window
   var lane = rows.mask_above(@nodes[index].deadlines, due).count_ones()
   unplanned = least_below(@nodes[index].planned, lane + min(@height, 1)) - start.planned
-  if @height == 0 { rival = least_from(@nodes[index].ranks, lane) }
+  rival = if @height == 0 {
+    least_from(@nodes[index].ranks, lane)
+  } else {
+    @nodes[index].ranks[min(lane, @nodes[index].header.size - 1)].int()
+  }
+
   for _ in 0..@height {
     node = @nodes[index]
     lane = min(lane, node.header.size - 1)
     room = node.room_before(lane, start.mandatory, room)
-    rival = node.ranks[lane].int()
     start = start.plus(@work_before_child(index, lane))
     index = node.children[lane].int()
     lane = rows.mask_above(@nodes[index].deadlines, due).count_ones()
@@ -419,80 +422,83 @@ pub inline fn SpareTree.spare_at(self, place: Place) -> Int {
   @nodes[place.leaf].planned[place.lane].int() - @start_of(place.leaf)
 }
 
-// The first job that would be late if this one had that many more cycles.
-pub inline fn SpareTree.first_late_with(self, place: Place, cycles: Int) -> Place? {
+// The first job that the plan would make late.
+pub inline fn SpareTree.first_late(self) -> Late? {
+  lanes = rows.mask_below(@nodes[@root].planned, @start.planned)
+  if lanes == 0 { none } else { @first_late_under(@root, @height, @start.planned, lanes) }
+}
+
+// The first job from this one on that would be late if this one had that many more cycles.
+pub inline fn SpareTree.first_late_with(self, place: Place, cycles: Int) -> Late? {
   var index = place.leaf, level = 0, start = @start_of(place.leaf) + cycles
-  var late = below_lane(rows.mask_below(@nodes[index].planned, start), Int(place.lane) + 1)
-  while late == 0 {
+  var lanes = below_lane(rows.mask_below(@nodes[index].planned, start), Int(place.lane) + 1)
+  while lanes == 0 {
     if level == @height { return none }
     header = @nodes[index].header
     index = header.parent
     start -= header.latest_start.planned - @nodes[index].planned[header.lane].int()
-    late = below_lane(rows.mask_below(@nodes[index].planned, start), header.lane)
+    lanes = below_lane(rows.mask_below(@nodes[index].planned, start), header.lane)
     level += 1
   }
 
+  @first_late_under(index, level, start, lanes)
+}
+
+// Follows the earliest of a node's late lanes down to a job, where its work starts at `top_start`.
+inline fn SpareTree.first_late_under(
+  self,
+  top: u32,
+  level: Int,
+  top_start: Int,
+  lanes: u64,
+) -> Late {
+  var index: Int = top, start = top_start, lane = highest_lane(lanes)
   for _ in 0..level {
-    start += @work_before_child(index, highest_lane(late)).planned
-    index = u32(@nodes[index].children[highest_lane(late)].int())
-    late = rows.mask_below(@nodes[index].planned, start)
+    start += @work_before_child(index, lane).planned
+    index = @nodes[index].children[lane].int()
+    lane = highest_lane(rows.mask_below(@nodes[index].planned, start))
   }
 
-  Place { leaf: index, lane: u32(highest_lane(late)) }
-}
-
-// The lowest rank of any refinement up to and including this job's.
-pub inline fn SpareTree.lowest_rank_through(self, place: Place) -> Int {
-  var index = place.leaf, lowest = least_from(@nodes[index].ranks, place.lane)
-  for _ in 0..@height {
-    header = @nodes[index].header
-    index = header.parent
-    lowest = min(lowest, least_from(@nodes[index].ranks, Int(header.lane) + 1))
+  Late {
+    place: Place { leaf: u32(index), lane: u32(lane) },
+    spare: @nodes[index].planned[lane].int() - start,
   }
-
-  lowest
 }
 
-// Between equal rates, the job that runs later has the weaker one.
-pub inline fn SpareTree.first_overload(edit self, rate_of: fn(Slot) -> Rate) -> Overload? {
-  var late_lanes = rows.mask_below(@nodes[@root].planned, @start.planned)
-  if late_lanes == 0 { return none }
-
-  // The best so far is in `holder`, at `holder_level`, in a lane from `holder_start` on.
-  var lowest: Int = top_rank, holder = 0, holder_level = 0, holder_start = 0
-  var index: Int = @root, start = @start.planned, lane = 0
-  for level in reverse 0..=@height {
-    node = @nodes[index]
-    lane = highest_lane(late_lanes)
-    earlier = lane + Int(level > 0)
-    rank = least_from(node.ranks, earlier)
-    is_lowest = rank <= lowest
-    holder = if is_lowest { index } else { holder }
-    holder_level = if is_lowest { level } else { holder_level }
-    holder_start = if is_lowest { earlier } else { holder_start }
+// Finds the job with the weakest refinement up to and including `last`, unless there's none with a
+// rank below `limit`. Between equal rates, the job that runs later has the weaker one.
+pub inline fn SpareTree.weakest_through(
+  edit self,
+  last: Place,
+  limit: Int,
+  rate_of: fn(Slot) -> Rate,
+) -> Place? {
+  // The lowest so far is in `holder`, at `holder_level`, in a lane from `holder_start` on.
+  var holder: Int = last.leaf, holder_level = 0, holder_start: Int = last.lane
+  var index = holder, lowest = least_from(@nodes[index].ranks, last.lane)
+  for level in 0..@height {
+    earlier = Int(@nodes[index].header.lane) + 1
+    index = @nodes[index].header.parent
+    rank = least_from(@nodes[index].ranks, earlier)
+    holder = if rank < lowest { index } else { holder }
+    holder_level = if rank < lowest { level + 1 } else { holder_level }
+    holder_start = if rank < lowest { earlier } else { holder_start }
     lowest = min(lowest, rank)
-    if level == 0 { break }
-
-    index = node.children[lane].int()
-    start += @nodes[index].header.latest_start.planned - node.planned[lane].int()
-    late_lanes = rows.mask_below(@nodes[index].planned, start)
   }
 
-  if lowest == top_rank { panic("the mandatory work fits by itself") }
-  late = Place { leaf: u32(index), lane: u32(lane) }
-  spare = @nodes[index].planned[lane].int() - start
+  if lowest >= limit { return none }
   if not is_exact(lowest) {
     hint.cold_path()
-    return Overload { late, spare, weakest: @weakest_by_rate(late, lowest, rate_of) }
+    return @weakest_by_rate(last, lowest, rate_of)
   }
 
-  lane = lowest_lane(from_lane(rows.mask_equal(@nodes[holder].ranks, lowest), holder_start))
+  var lane = lowest_lane(from_lane(rows.mask_equal(@nodes[holder].ranks, lowest), holder_start))
   for _ in 0..holder_level {
     holder = @nodes[holder].children[lane].int()
     lane = lowest_lane(rows.mask_equal(@nodes[holder].ranks, lowest))
   }
 
-  Overload { late, spare, weakest: Place { leaf: u32(holder), lane: u32(lane) } }
+  Place { leaf: u32(holder), lane: u32(lane) }
 }
 
 // Finds the weakest refinement up to and including `last`, where the lowest rank isn't exact.

@@ -98,35 +98,23 @@ fn Pair.expect_same_answers(edit self, probe: Deadline) {
     expect spot.unplanned <= @plain_room(deadline, cycles => cycles.planned)
   }
 
-  var end: Int = @now, lowest: Int = top_rank, spares = List<Int>()
+  rates = Map.of(@entries, entry => (entry.slot, @rate(entry.wish)))
+  var end: Int = @now, weakest = 0, margins = List<Late>()
   for at, entry in @entries {
     end += entry.wish.cycles().planned
-    lowest = min(lowest, @rank(entry.wish))
-    spares.push(entry.deadline - end)
-    expect @tree.spare_at(places[at]) == spares[at]
-      and @tree.lowest_rank_through(places[at]) == lowest
-  }
+    margins.push(Late { place: places[at], spare: entry.deadline - end })
+    expect @tree.spare_at(places[at]) == entry.deadline - end
 
-  for at, place in places {
-    late = spares[at..].find_where(spare => spare < 20)
-    expect @tree.first_late_with(place, 20) == late.map(later => places[at + later])
-  }
-
-  var clock: Int = @now, weakest = 0
-  for at, entry in @entries {
     if not @rate(@entries[weakest].wish).is_below(@rate(entry.wish)) { weakest = at }
-    clock += entry.wish.cycles().planned
-    if clock <= entry.deadline { continue }
-
-    // Admission never lets mandatory work alone be late, but these generated jobs may be.
-    if @entries[weakest].wish.optional == 0 { return }
-    rates = Map.of(@entries, other => (other.slot, @rate(other.wish)))
-    expect @tree.first_overload(slot => rates[slot])
-      == Overload { late: places[at], spare: entry.deadline - clock, weakest: places[weakest] }
-    return
+    found = @tree.weakest_through(places[at], top_rank, slot => rates[slot])
+    expect found == if @entries[weakest].wish.optional > 0 { places[weakest] } else { none }
   }
 
-  expect @tree.first_overload(_ => priceless) is none
+  expect @tree.first_late() == margins.first_where(margin => margin.spare < 0)
+  for at, place in places {
+    tighter = margins[at..].map(margin => Late { ..margin, spare: margin.spare - 20 })
+    expect @tree.first_late_with(place, 20) == tighter.first_where(margin => margin.spare < 0)
+  }
 }
 
 // At the larger scale, no rank is exact, and all of them are close.
