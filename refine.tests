@@ -1,0 +1,47 @@
+// The change from 32-bit words to Ints, which callers shouldn't be able to notice.
+import ./tests/helpers { job, scheduler_with, watch }
+
+const horizon = 1 << 30
+
+fn Scheduler.is_narrow(self) -> Bool { @plan is :narrow(_) }
+
+test "a narrow plan can be overloaded by a whole horizon of mandatory work" {
+  var scheduler = scheduler_with([job(horizon, 1, [(horizon - 1, 9)])])
+  expect watch(edit scheduler, 1) == "0.0@0-1"
+  _ = scheduler.submit(job(horizon, 1, [(horizon - 2, 10)]))
+  _ = scheduler.submit(job(horizon - 1, horizon - 2))
+  expect scheduler.is_narrow() and scheduler.room_by(end_of_time) == end_of_time - horizon
+  expect scheduler.run_all().map(answer => (answer.job, answer.value)) == [(2, 1), (0, 1), (1, 1)]
+}
+
+test "a busy plan stays narrow however far the clock goes" {
+  var scheduler = Scheduler.new(now: 1 << 50), answers = 0
+  for _ in 0..40 {
+    _ = scheduler.submit(job(scheduler.now + horizon / 2, horizon / 16, [(horizon / 4, 1)]))
+    answers += scheduler.run_until(scheduler.now + horizon / 8).size
+    expect scheduler.open_jobs() > 0
+  }
+
+  expect scheduler.is_narrow() and answers + scheduler.run_all().size == 40
+}
+
+test "jobs on either side of a change to Ints are still weighed together" {
+  var scheduler = scheduler_with([job(12, 1, [(9, 9)]), job(12, 1, [(9, 5)])])
+  _ = scheduler.submit(each(job(horizon + 1, 1), job(99, 1, [(1, 1 << 32)])))
+  _ = scheduler.submit(job(12, 1, [(9, 10)]))
+  expect not scheduler.is_narrow()
+  expect watch(edit scheduler, 12) == "0.0@0-1 1.0@1-2 3.0@2-3 3.1@3-12"
+}
+
+test "a refused job leaves the plan narrow, however large it is" {
+  var scheduler = Scheduler.new()
+  expect scheduler.submit(job(1 << 40, 1 << 41)) fails Refused { .. }
+  expect scheduler.is_narrow()
+}
+
+test "ids carry on past 32 bits" {
+  var scheduler = Scheduler.new()
+  scheduler.next_id = (1 << 32) - 1
+  for _ in 0..2 { _ = scheduler.submit(job(10, 1)) }
+  expect scheduler.run_all().map(answer => answer.job) == [(1 << 32) - 1, 1 << 32]
+}
