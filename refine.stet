@@ -47,8 +47,8 @@ pub fn Scheduler.room_by(self, deadline: Time) -> Int {
 
 // Accepts a job if all of the mandatory work still fits with it included. It may start at once.
 pub fn Scheduler.submit(edit self, job: Job) -> JobId fails Refused {
-  tested claim fails == (job.mandatory.cycles > (old self).room_by(job.deadline))
-  tested claim if fails { identical(self, old self) }
+  claim fails == (job.mandatory.cycles > (old self).room_by(job.deadline))
+  claim if fails { identical(self, old self) }
 
   is_stored = match edit @plan {
     :narrow(plan) => plan.submit(@now, @next_id, job)

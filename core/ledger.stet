@@ -51,6 +51,16 @@ inline fn stage_at(slot: Slot, stage: Int) -> Int { slot + header_size + stage_s
 pub inline fn Ledger.id(self, slot: Slot) -> JobId { @get(slot + id_at) }
 pub inline fn Ledger.stage_count(self, slot: Slot) -> Int { @get(slot + stage_count_at) }
 pub inline fn Ledger.planned(self, slot: Slot) -> Int { @get(slot + planned_at) }
+inline fn Ledger.finished(self, slot: Slot) -> Int { @get(slot + finished_at) }
+inline fn Ledger.spent(self, slot: Slot) -> Int { @get(slot + spent_at) }
+
+inline fn Ledger.total_cycles(self, slot: Slot, stage: Int) -> Int {
+  @get(stage_at(slot, stage) + cycles_at)
+}
+
+inline fn Ledger.total_value(self, slot: Slot, stage: Int) -> Int {
+  @get(stage_at(slot, stage) + value_at)
+}
 
 pub inline fn Ledger.set_planned(edit self, slot: Slot, stages: Int) {
   @set(slot + planned_at, stages)
@@ -98,6 +108,13 @@ pub inline fn Ledger.open(
   stage_count: Int,
   is_planned: fn(Int, Int) -> Bool,
 ) -> Slot {
+  tested claim @finished(result) == 0 and @spent(result) == 0
+  tested claim every stage in 0..stage_count {
+    before = job.refinements[..stage]
+    @total_cycles(result, stage) == job.mandatory.cycles + before.sum(other => other.cycles)
+      and @total_value(result, stage) == job.mandatory.value + before.sum(other => other.value)
+  }
+
   slot = @allocate(stage_count)
   @set(slot + id_at, id)
   @set(slot + stage_count_at, stage_count)
@@ -139,7 +156,7 @@ inline fn Ledger.set_stage(edit self, slot: Slot, stage: Int, cycles: Int, value
 
 // The cycles that the job still needs to finish this stage.
 pub inline fn Ledger.cycles_through(self, slot: Slot, stage: Int) -> Int {
-  max(@get(stage_at(slot, stage) + cycles_at) - @get(slot + spent_at), 0)
+  max(@total_cycles(slot, stage) - @spent(slot), 0)
 }
 
 pub inline fn Ledger.mandatory_left(self, slot: Slot) -> Int { @cycles_through(slot, 0) }
@@ -156,13 +173,13 @@ pub inline fn Ledger.cycles_left(self, slot: Slot, stage: Int) -> Int {
 // The rate of an unfinished refinement. One that's next in line is rated by the cycles that it
 // still needs, since those already spent can't be given to anything else.
 pub fn Ledger.rate(self, slot: Slot, stage: Int) -> Rate {
-  if stage > @get(slot + finished_at) { return @own_rate(slot, @rated_by(slot, stage)) }
+  if stage > @finished(slot) { return @own_rate(slot, @rated_by(slot, stage)) }
   Rate { value: @own_rate(slot, stage).value, cycles: @cycles_left(slot, stage) }
 }
 
 // The rank of a stage's rate, or the top rank if it's mandatory or finished.
 pub inline fn Ledger.rank(self, slot: Slot, stage: Int) -> Int {
-  finished = @get(slot + finished_at)
+  finished = @finished(slot)
   if (finished > 0) & (stage <= finished) {
     return if stage < finished { top_rank } else { @rate(slot, stage).rank() }
   }
@@ -179,41 +196,54 @@ inline fn Ledger.rated_by(self, slot: Slot, stage: Int) -> Int {
 }
 
 fn Ledger.own_rate(self, slot: Slot, refinement: Int) -> Rate {
-  (own, before) = (stage_at(slot, refinement), stage_at(slot, refinement - 1))
   Rate {
-    value: @get(own + value_at) - @get(before + value_at),
-    cycles: @get(own + cycles_at) - @get(before + cycles_at),
+    value: @total_value(slot, refinement) - @total_value(slot, refinement - 1),
+    cycles: @total_cycles(slot, refinement) - @total_cycles(slot, refinement - 1),
   }
 }
 
 // Works on the next stage from `now`, until it's finished or the clock reaches `until`.
 pub inline fn Ledger.run(edit self, slot: Slot, now: Time, until: Time, deadline: Time) -> Slice {
-  stage = @get(slot + finished_at)
+  // A stage only counts once slices that end by the deadline have given it all of its cycles.
+  claim result.stage == (old self).finished(slot) and result.start == now and result.end <= deadline
+  claim @spent(slot) == (old self).spent(slot) + result.end - result.start
+  claim if now <= until {
+    @finished(slot)
+      == result.stage + Int(@spent(slot) >= (old self).total_cycles(slot, result.stage))
+  }
+
+  stage = @finished(slot)
   left = @cycles_through(slot, stage)
   if left > deadline - now { panic("no stage runs unless it can finish by its deadline") }
 
   cycles = min(left, until - now)
-  @set(slot + spent_at, @get(slot + spent_at) + cycles)
+  @set(slot + spent_at, @spent(slot) + cycles)
   @set(slot + finished_at, stage + Int(cycles == left))
   Slice { job: @id(slot), stage, start: now, end: now + cycles }
 }
 
 // Runs all of the job's planned stages from `now`, and returns when they end.
 pub inline fn Ledger.run_planned(edit self, slot: Slot, now: Time, deadline: Time) -> Time {
+  claim result <= deadline and @spent(slot) == (old self).spent(slot) + result - now
+  claim @spent(slot) >= (old self).total_cycles(slot, @finished(slot) - 1)
+
   left = @planned_left(slot)
   if left > deadline - now { panic("no stage runs unless it can finish by its deadline") }
 
   @set(slot + finished_at, @planned(slot))
-  @set(slot + spent_at, @get(slot + spent_at) + left)
+  @set(slot + spent_at, @spent(slot) + left)
   now + left
 }
 
 // Returns the job's answer, and frees its record.
 pub inline fn Ledger.close(edit self, slot: Slot, now: Time, deadline: Time) -> Answer {
-  best_stage = @get(slot + finished_at) - 1
+  claim result.best_stage + 1 == (old self).finished(slot)
+  claim result.value == (old self).total_value(slot, result.best_stage)
+
+  best_stage = @finished(slot) - 1
   if best_stage < 0 or now > deadline { panic("a job answers in time, after its mandatory stage") }
 
-  value = @get(stage_at(slot, best_stage) + value_at)
+  value = @total_value(slot, best_stage)
   answer = Answer { job: @id(slot), best_stage, value, returned_at: now }
   class = size_class(@stage_count(slot))
   @set(slot, @free[class])

@@ -1,4 +1,5 @@
-// The arithmetic of reserving time as late as possible.
+// The arithmetic of reserving time as late as possible, written plainly and proved. The tree does
+// the same sums a row at a time, and its tests compare it with these.
 import ./job { Time, end_of_time }
 
 // Sums up pieces of work that run one after another. If they begin at `latest_start`, each is
