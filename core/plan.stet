@@ -83,6 +83,7 @@ pub fn Plan.widened<W: Word, n, m>(self, now: Time) -> Plan<Int, m> {
   Plan { ledger, tree, bids: @bids, has_new_jobs: @has_new_jobs }
 }
 
+// Makes a new tree of the same jobs, whose epoch is now.
 simd fn replanted<V: Word, W: Word, m, n>(
   from: SpareTree<V, m>,
   edit ledger: Ledger<W>,
@@ -129,10 +130,8 @@ pub simd fn Plan.run(edit self, edit now: Time, until: Time) -> List<Answer> {
   while @tree.size > 0 {
     first = @tree.first()
     (slot, deadline) = (@tree.slot(first), @tree.deadline(first))
-    @ledger.prefetch(@tree.slot(Place {
-      ..first,
-      lane: max(first.lane, prefetch_distance) - prefetch_distance,
-    }))
+    soon = Place { ..first, lane: first.lane - min(first.lane, prefetch_distance) }
+    @ledger.prefetch(@tree.slot(soon))
 
     cycles = @ledger.planned_left(slot)
     if cycles > max(until - now, 0) {
@@ -213,10 +212,12 @@ simd fn Plan.settle(edit self) {
   }
 }
 
+// Pushes out weaker refinements until the bid fits, or only stronger ones are in its way.
 simd fn Plan.decide(edit self, bid: Bid) {
   place = @tree.place_of(bid.slot, @ledger.leaf(bid.slot))
   while @tree.first_late_with(place, bid.cycles) is some(late) {
-    weakest = @weakest_through(late, (bid.rank | 1) + 1) else return
+    clearly_stronger = (bid.rank | 1) + 1
+    weakest = @weakest_through(late, clearly_stronger) else return
     rival = @last_planned(weakest, late)
     if not bid.beats(rival, @ledger) { return }
 

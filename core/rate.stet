@@ -1,11 +1,8 @@
 // Value per cycle, kept as a fraction so that comparing two is exact.
 import hint
-import ./job { Value }
+import ./job { Cycles, Value }
 
-pub data Rate { value: Value, cycles: Int } where cycles >= 0
-
-// Higher than the rate of any real stage. It's the rate of work that may not be given up.
-pub const priceless = Rate { value: 1, cycles: 0 }
+pub data Rate { value: Value, cycles: Cycles }
 
 pub fn Rate.is_below(self, other: Rate) -> Bool {
   i128(@value) * other.cycles < i128(other.value) * @cycles
@@ -28,8 +25,6 @@ const dropped_bits = 52 - fraction_bits
 const exponent_offset = 1023 - 64
 
 pub inline fn Rate.rank(self) -> Rank {
-  require @cycles > 0
-
   if (@value | @cycles) >= 1 << 28 { return @large_rank() }
 
   // The quotient of numbers this small can't be near enough to a 24-bit float to round up to it.
@@ -40,8 +35,6 @@ pub inline fn Rate.rank(self) -> Rank {
 }
 
 fn Rate.large_rank(self) -> Rank {
-  require @cycles > 0
-
   hint.no_inline()
 
   if @value == 0 { return 1 }

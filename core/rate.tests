@@ -12,9 +12,8 @@ test "equal fractions tie" {
   expect not half.is_below(two_quarters) and not two_quarters.is_below(half)
 }
 
-test "every real rate is below priceless" (rate: Rate) {
-  expect rate.is_below(priceless) == (rate.cycles > 0)
-  expect not priceless.is_below(rate)
+test "every rate is clearly below the top rank" (rate: Rate) {
+  expect rate.rank() < top_rank and not are_close(rate.rank(), top_rank)
 }
 
 fn expect_ranks_agree(a: Rate, b: Rate) {

@@ -3,29 +3,15 @@
 //
 // Lanes run from the latest deadline to the earliest. So the first job is in the last lane that's
 // in use, where it can be removed without moving the others.
+
+part tree_nodes, tree_searches, tree_shape
+
 import hint
 import ./job { Time }
 import ./ledger { Slot }
 import ./rate { Rate, is_exact, top_rank }
 import ./rows { below_lane, from_lane, highest_lane, least, least_below, least_from, lowest_lane }
 import ./word { Word }
-
-// A number for the mandatory work alone, and one for all of the planned work, which includes it.
-pub data Both { mandatory: Int, planned: Int }
-
-inline fn twice(number: Int) -> Both { Both { mandatory: number, planned: number } }
-
-inline fn Both.plus(self, other: Both) -> Both {
-  Both { mandatory: @mandatory + other.mandatory, planned: @planned + other.planned }
-}
-
-inline fn Both.min(self, other: Both) -> Both {
-  Both { mandatory: min(@mandatory, other.mandatory), planned: min(@planned, other.planned) }
-}
-
-inline fn Both.minus(self, other: Both) -> Both {
-  Both { mandatory: @mandatory - other.mandatory, planned: @planned - other.planned }
-}
 
 // What one job still needs, and the rank of the refinement that it would give up first.
 pub data Demand { slot: Slot, deadline: Time, cycles: Both, rank: Int }
@@ -43,49 +29,12 @@ pub data Spot {
   // Cycles that it could have if none did. There may be more.
   unplanned: Int,
 
-  // The lowest rank of the refinements near it or before it.
+  // The lowest rank of the refinements near it, or before it if the root is a leaf.
   rival: Int,
 
   // The leaf's work that would come before it.
   before: Both,
 }
-
-// A job that would be late, and how many cycles it has to spare, which is less than none.
-pub data Late { place: Place, spare: Int }
-
-// A lane describes one job in a leaf, and all of a child's jobs in any other node.
-type Node<W: Word, n> {
-  // The earliest deadline. Along the path to the first job it may be out of date, and isn't read.
-  deadlines: [W; n],
-
-  // The latest that the node's work could start, with none of the lane's jobs made late. Work that
-  // has already run still counts, so that running a job doesn't change these.
-  mandatory: [W; n],
-  planned: [W; n],
-
-  // The lowest rank of any planned refinement.
-  ranks: [W; n],
-
-  // A job's slot, or a node's index.
-  children: [W; n],
-  header: Header = Header {},
-}
-
-// It takes 64 bytes, so that the rows of a list of nodes all begin on cache lines.
-type Header {
-  size: Int = 0,
-  parent: u32 = 0,
-  lane: u32 = 0,
-
-  // The least of the node's latest starts, as its parent last saw them. The parent's lane is lower
-  // than this by the work that comes before the node. The root doesn't keep it.
-  latest_start: Both = Both { mandatory: 0, planned: 0 },
-
-  // Only worked out when ranks can't tell, and forgotten when the node changes.
-  weakest: Weakest? = none,
-}
-
-type Weakest { place: Place, rate: Rate }
 
 pub type SpareTree<W: Word, n> {
   nodes: List<Node<W, n>>,
@@ -107,51 +56,8 @@ pub type SpareTree<W: Word, n> {
   length: Int = 0,
 }
 
-fn Node.empty() -> Node<W, n> {
-  most = [W.from(W.most); n]
-  Node { deadlines: [0; n], mandatory: most, planned: most, ranks: most, children: [0; n] }
-}
-
-inline fn Node.latest_start(self, lane: Int) -> Both {
-  Both { mandatory: @mandatory[lane].int(), planned: @planned[lane].int() }
-}
-
-inline fn Node.least_start(self) -> Both {
-  Both { mandatory: least(@mandatory), planned: least(@planned) }
-}
-
-inline fn Node.set_latest_start(edit self, lane: Int, latest_start: Both) {
-  @mandatory[lane] = W.from(latest_start.mandatory)
-  @planned[lane] = W.from(latest_start.planned)
-}
-
-// Makes the lanes below `end` wait for this much more work.
-inline fn Node.delay(edit self, end: Int, cycles: Both) {
-  rows.lower(edit @mandatory, end, cycles.mandatory)
-  rows.lower(edit @planned, end, cycles.planned)
-}
-
-inline fn Node.make_gap(edit self, lane: Int) {
-  rows.make_gap(edit @deadlines, lane)
-  rows.make_gap(edit @mandatory, lane)
-  rows.make_gap(edit @planned, lane)
-  rows.make_gap(edit @ranks, lane)
-  rows.make_gap(edit @children, lane)
-  @header.size += 1
-}
-
-inline fn Node.remove_earliest(edit self) {
-  lane = @header.size - 1
-  @header.size = lane
-  @deadlines[lane] = 0
-  @mandatory[lane] = W.from(W.most)
-  @planned[lane] = W.from(W.most)
-  @ranks[lane] = W.from(W.most)
-  @children[lane] = 0
-}
-
 pub fn SpareTree.new() -> SpareTree<W, n> {
-  require 4 <= n <= 64
+  require 4 <= n <= 64, n % 4 == 0
 
   SpareTree { nodes: [Node.empty()] }
 }
@@ -173,13 +79,8 @@ pub inline fn SpareTree.place_of(self, slot: Slot, leaf: Int) -> Place {
   Place { leaf: u32(leaf), lane: u32(lane) }
 }
 
+// Whether it's likely to have too many jobs for the cache.
 pub inline fn SpareTree.is_large(self) -> Bool { @height > 1 }
-
-// A job in this leaf whose refinement has the lowest rank.
-pub inline fn SpareTree.weakest_in_leaf(self, leaf: u32) -> Slot {
-  node = @nodes[leaf]
-  node.children[lowest_lane(rows.mask_equal(node.ranks, least(node.ranks)))].int()
-}
 
 // Lists the jobs, from the earliest deadline to the latest.
 pub fn SpareTree.places(self) -> List<Place> {
@@ -234,6 +135,8 @@ pub inline fn SpareTree.find(self, now: Time, deadline: Time) -> Spot {
   due = min(deadline - @epoch, W.horizon)
   var index: Int = @root, start = @start, room = window
   var lane = rows.mask_above(@nodes[index].deadlines, due).count_ones()
+
+  // These two only guide a guess, so the root's view is near enough.
   unplanned = least_below(@nodes[index].planned, lane + min(@height, 1)) - start.planned
   rival = if @height == 0 {
     least_from(@nodes[index].ranks, lane)
@@ -264,12 +167,6 @@ pub inline fn SpareTree.find(self, now: Time, deadline: Time) -> Spot {
     rival,
     before,
   }
-}
-
-// Cuts `room` down to what the mandatory work in the lanes below `end` can spare.
-inline fn Node.room_before(self, end: Int, start: Int, room: Int) -> Int {
-  spare = least_below(@mandatory, end) - start
-  if end > 0 { min(room, spare) } else { room }
 }
 
 // Calls `placed` with the slot and the leaf of the new job, and of any that move to another leaf.
@@ -389,283 +286,4 @@ pub inline fn SpareTree.catch_up(edit self, rank: Int) {
   edit root = @nodes[index]
   root.set_latest_start(lane, root.latest_start(lane).plus(change))
   root.ranks[lane] = W.from(own_rank)
-}
-
-// Whether the first job could have this many more cycles, with no job made late.
-pub inline fn SpareTree.can_spare(self, cycles: Int) -> Bool {
-  var index: Int = @root, start = @start.planned + cycles
-  for _ in 0..@height {
-    // The earliest lane may be held back by a job that has been removed.
-    earliest = @nodes[index].header.size - 1
-    if below_lane(rows.mask_below(@nodes[index].planned, start), earliest) != 0 { return false }
-    start += @work_before_child(index, earliest).planned
-    index = @nodes[index].children[earliest].int()
-  }
-
-  rows.mask_below(@nodes[index].planned, start) == 0
-}
-
-// When a leaf's planned work did start.
-inline fn SpareTree.start_of(self, leaf: u32) -> Int {
-  var index = leaf, start = @start.planned
-  for _ in 0..@height {
-    header = @nodes[index].header
-    start += header.latest_start.planned - @nodes[header.parent].planned[header.lane].int()
-    index = header.parent
-  }
-
-  start
-}
-
-// How long before its deadline a job is planned to end.
-pub inline fn SpareTree.spare_at(self, place: Place) -> Int {
-  @nodes[place.leaf].planned[place.lane].int() - @start_of(place.leaf)
-}
-
-// The first job that the plan would make late.
-pub inline fn SpareTree.first_late(self) -> Late? {
-  lanes = rows.mask_below(@nodes[@root].planned, @start.planned)
-  if lanes == 0 { none } else { @first_late_under(@root, @height, @start.planned, lanes) }
-}
-
-// The first job from this one on that would be late if this one had that many more cycles.
-pub inline fn SpareTree.first_late_with(self, place: Place, cycles: Int) -> Late? {
-  var index = place.leaf, level = 0, start = @start_of(place.leaf) + cycles
-  var lanes = below_lane(rows.mask_below(@nodes[index].planned, start), Int(place.lane) + 1)
-  while lanes == 0 {
-    if level == @height { return none }
-    header = @nodes[index].header
-    index = header.parent
-    start -= header.latest_start.planned - @nodes[index].planned[header.lane].int()
-    lanes = below_lane(rows.mask_below(@nodes[index].planned, start), header.lane)
-    level += 1
-  }
-
-  @first_late_under(index, level, start, lanes)
-}
-
-// Follows the earliest of a node's late lanes down to a job, where its work starts at `top_start`.
-inline fn SpareTree.first_late_under(
-  self,
-  top: u32,
-  level: Int,
-  top_start: Int,
-  lanes: u64,
-) -> Late {
-  var index: Int = top, start = top_start, lane = highest_lane(lanes)
-  for _ in 0..level {
-    start += @work_before_child(index, lane).planned
-    index = @nodes[index].children[lane].int()
-    lane = highest_lane(rows.mask_below(@nodes[index].planned, start))
-  }
-
-  Late {
-    place: Place { leaf: u32(index), lane: u32(lane) },
-    spare: @nodes[index].planned[lane].int() - start,
-  }
-}
-
-// Finds the job with the weakest refinement up to and including `last`, unless there's none with a
-// rank below `limit`. Between equal rates, the job that runs later has the weaker one.
-pub inline fn SpareTree.weakest_through(
-  edit self,
-  last: Place,
-  limit: Int,
-  rate_of: fn(Slot) -> Rate,
-) -> Place? {
-  // The lowest so far is in `holder`, at `holder_level`, in a lane from `holder_start` on.
-  var holder: Int = last.leaf, holder_level = 0, holder_start: Int = last.lane
-  var index = holder, lowest = least_from(@nodes[index].ranks, last.lane)
-  for level in 0..@height {
-    earlier = Int(@nodes[index].header.lane) + 1
-    index = @nodes[index].header.parent
-    rank = least_from(@nodes[index].ranks, earlier)
-    holder = if rank < lowest { index } else { holder }
-    holder_level = if rank < lowest { level + 1 } else { holder_level }
-    holder_start = if rank < lowest { earlier } else { holder_start }
-    lowest = min(lowest, rank)
-  }
-
-  if lowest >= limit { return none }
-  if not is_exact(lowest) {
-    hint.cold_path()
-    return @weakest_by_rate(last, lowest, rate_of)
-  }
-
-  var lane = lowest_lane(from_lane(rows.mask_equal(@nodes[holder].ranks, lowest), holder_start))
-  for _ in 0..holder_level {
-    holder = @nodes[holder].children[lane].int()
-    lane = lowest_lane(rows.mask_equal(@nodes[holder].ranks, lowest))
-  }
-
-  Place { leaf: u32(holder), lane: u32(lane) }
-}
-
-// Finds the weakest refinement up to and including `last`, where the lowest rank isn't exact.
-fn SpareTree.weakest_by_rate(
-  edit self,
-  last: Place,
-  rank: Int,
-  rate_of: fn(Slot) -> Rate,
-) -> Place {
-  var index = last.leaf, weakest = @weakest_in(index, 0, last.lane, rank, none, rate_of)
-  for level in 1..=@height {
-    earlier = Int(@nodes[index].header.lane) + 1
-    index = @nodes[index].header.parent
-    weakest = @weakest_in(index, level, earlier, rank, weakest, rate_of)
-  }
-
-  weakest?.place else panic("some refinement has the lowest rank")
-}
-
-// Compares `later` with the refinements in a node's lanes from `start` on whose ranks are close to
-// `rank`. None of those lanes has a lower rank.
-simd fn SpareTree.weakest_in(
-  edit self,
-  index: u32,
-  level: Int,
-  start: Int,
-  rank: Int,
-  later: Weakest?,
-  rate_of: fn(Slot) -> Rate,
-) -> Weakest? {
-  var weakest = later
-  var lanes = from_lane(rows.mask_below(@nodes[index].ranks, rank + 2), start)
-  while lanes != 0 {
-    lane = lowest_lane(lanes)
-    lanes &= lanes - 1
-    child = @nodes[index].children[lane].int()
-    if level > 0 and @nodes[child].header.weakest is none {
-      // allow(may-not-terminate): each call goes down a level of the tree.
-      @nodes[child].header.weakest = @weakest_in(u32(child), level - 1, 0, rank, none, rate_of)
-    }
-
-    found = if level == 0 {
-      Weakest { place: Place { leaf: index, lane: u32(lane) }, rate: rate_of(child) }
-    } else {
-      @nodes[child].header.weakest else panic("a lane's rank is that of a job below it")
-    }
-
-    if weakest is not some(so_far) or found.rate.is_below(so_far.rate) { weakest = found }
-  }
-
-  weakest
-}
-
-// Splits a full leaf, and any nodes above it that fill up in turn. Returns the new leaf.
-simd fn SpareTree.split_upward(edit self, leaf: u32) -> u32 {
-  earlier = @split(leaf, 0)
-  if leaf == @first_leaf { @first_leaf = earlier }
-
-  var index = @nodes[leaf].header.parent, level = 1
-  while @nodes[index].header.size == n {
-    _ = @split(index, level)
-    index = @nodes[index].header.parent
-    level += 1
-  }
-
-  earlier
-}
-
-// Moves a node's earlier half to a new node beside it, and returns that.
-inline fn SpareTree.split(edit self, later: u32, level: Int) -> u32 {
-  if later == @root { @grow() }
-
-  half = n / 2
-  moved_work = if level == 0 {
-    @work_through_job(later, half)
-  } else {
-    @work_before_child(later, half - 1)
-  }
-
-  earlier = @allocate()
-  @nodes.edit_two(later, earlier, (from, to) => {
-    for k in 0..half {
-      to.deadlines[k] = replace(edit from.deadlines[half + k], 0)
-      to.mandatory[k] = replace(edit from.mandatory[half + k], W.from(W.most))
-      to.planned[k] = replace(edit from.planned[half + k], W.from(W.most))
-      to.ranks[k] = replace(edit from.ranks[half + k], W.from(W.most))
-      to.children[k] = replace(edit from.children[half + k], 0)
-    }
-
-    rows.raise(edit from.mandatory, half, moved_work.mandatory)
-    rows.raise(edit from.planned, half, moved_work.planned)
-  })
-
-  @nodes[later].header.size = half
-  @nodes[earlier].header.size = half
-  if level > 0 { @adopt(earlier, 0) }
-
-  (parent, lane) = (@nodes[later].header.parent, Int(@nodes[later].header.lane))
-  work_before = @work_before_child(parent, lane)
-  @nodes[parent].make_gap(lane)
-  @describe(later, parent, lane, work_before.plus(moved_work))
-  @describe(earlier, parent, lane + 1, work_before)
-  @adopt(parent, lane)
-  earlier
-}
-
-// Fills in a node's lane in its parent.
-simd fn SpareTree.describe(edit self, index: u32, parent: u32, lane: Int, work_before: Both) {
-  own = @nodes[index].least_start()
-  @nodes[index].header.latest_start = own
-  @nodes[index].header.weakest = none
-  @nodes[parent].deadlines[lane] = @nodes[index].deadlines[@nodes[index].header.size - 1]
-  @nodes[parent].set_latest_start(lane, own.minus(work_before))
-  @nodes[parent].ranks[lane] = W.from(least(@nodes[index].ranks))
-  @nodes[parent].children[lane] = W.from(index)
-}
-
-// Tells a node's children where they are, from this lane on.
-fn SpareTree.adopt(edit self, parent: u32, start: Int) {
-  for lane in start..@nodes[parent].header.size {
-    child = @nodes[parent].children[lane].int()
-    edit header = @nodes[child].header
-    (header.parent, header.lane) = (parent, u32(lane))
-  }
-}
-
-// Puts a new root above the old one.
-fn SpareTree.grow(edit self) {
-  root = @allocate()
-  @describe(@root, root, 0, twice(0))
-  @nodes[root].header.size = 1
-  @adopt(root, 0)
-  @root = root
-  @height += 1
-}
-
-fn SpareTree.allocate(edit self) -> u32 {
-  if @free.pop() is some(index) { return index }
-  @nodes.push(Node.empty())
-  u32(@nodes.size - 1)
-}
-
-// Frees the first leaf, which is empty, with any nodes that leaves empty, and a root with one
-// child.
-fn SpareTree.remove_first_leaf(edit self) {
-  hint.no_inline()
-
-  var index = @first_leaf
-  while @nodes[index].header.size == 0 {
-    @free.push(index)
-    index = @nodes[index].header.parent
-    @nodes[index].remove_earliest()
-  }
-
-  while @height > 0 and @nodes[@root].header.size == 1 { @shrink() }
-  @first_leaf = @root
-  for _ in 0..@height {
-    @first_leaf = u32(@nodes[@first_leaf].children[@nodes[@first_leaf].header.size - 1].int())
-  }
-}
-
-// Makes the root's only child the root.
-fn SpareTree.shrink(edit self) {
-  @start = @start.plus(@work_before_child(@root, 0))
-  @free.push(@root)
-  child = u32(@nodes[@root].children[0].int())
-  @nodes[@root].remove_earliest()
-  @root = child
-  @height -= 1
 }

@@ -1,7 +1,6 @@
 import random
 import ./job { end_of_time }
 import ./load { Load, no_load, room_between }
-import ./rate { priceless }
 
 // Near deadlines often tie, and those that can be anywhere try the words' high bits.
 type Deadline = near(u8) | anywhere(Time)
@@ -29,6 +28,9 @@ fn Pair.time(self, deadline: Deadline) -> Time {
 fn Wish.cycles(self) -> Both {
   Both { mandatory: @mandatory, planned: Int(@mandatory) + @optional }
 }
+
+// Higher than any rate that a wish can have.
+const priceless = Rate { value: Int.max_value(), cycles: 1 }
 
 fn Pair.rate(self, wish: Wish) -> Rate {
   if wish.optional == 0 { return priceless }

@@ -1,0 +1,173 @@
+// Finding where the plan is short of time, and which refinement should make way.
+
+part of spare_tree
+
+// A job that would be late, and how many cycles it has to spare, which is less than none.
+pub data Late { place: Place, spare: Int }
+
+// Whether the first job could have this many more cycles, with no job made late.
+pub inline fn SpareTree.can_spare(self, cycles: Int) -> Bool {
+  var index: Int = @root, start = @start.planned + cycles
+  for _ in 0..@height {
+    // The earliest lane may be held back by a job that has been removed.
+    earliest = @nodes[index].header.size - 1
+    if below_lane(rows.mask_below(@nodes[index].planned, start), earliest) != 0 { return false }
+    start += @work_before_child(index, earliest).planned
+    index = @nodes[index].children[earliest].int()
+  }
+
+  rows.mask_below(@nodes[index].planned, start) == 0
+}
+
+// When a leaf's planned work did start.
+inline fn SpareTree.start_of(self, leaf: u32) -> Int {
+  var index = leaf, start = @start.planned
+  for _ in 0..@height {
+    header = @nodes[index].header
+    start += header.latest_start.planned - @nodes[header.parent].planned[header.lane].int()
+    index = header.parent
+  }
+
+  start
+}
+
+// How long before its deadline a job is planned to end.
+pub inline fn SpareTree.spare_at(self, place: Place) -> Int {
+  @nodes[place.leaf].planned[place.lane].int() - @start_of(place.leaf)
+}
+
+// The first job that the plan would make late.
+pub inline fn SpareTree.first_late(self) -> Late? {
+  lanes = rows.mask_below(@nodes[@root].planned, @start.planned)
+  if lanes == 0 { none } else { @first_late_under(@root, @height, @start.planned, lanes) }
+}
+
+// The first job from this one on that would be late if this one had that many more cycles.
+pub inline fn SpareTree.first_late_with(self, place: Place, cycles: Int) -> Late? {
+  var index = place.leaf, level = 0, start = @start_of(place.leaf) + cycles
+  var lanes = below_lane(rows.mask_below(@nodes[index].planned, start), Int(place.lane) + 1)
+  while lanes == 0 {
+    if level == @height { return none }
+    header = @nodes[index].header
+    index = header.parent
+    start -= header.latest_start.planned - @nodes[index].planned[header.lane].int()
+    lanes = below_lane(rows.mask_below(@nodes[index].planned, start), header.lane)
+    level += 1
+  }
+
+  @first_late_under(index, level, start, lanes)
+}
+
+// Follows the earliest of a node's late lanes down to a job, where its work starts at `top_start`.
+inline fn SpareTree.first_late_under(
+  self,
+  top: u32,
+  level: Int,
+  top_start: Int,
+  lanes: u64,
+) -> Late {
+  var index: Int = top, start = top_start, lane = highest_lane(lanes)
+  for _ in 0..level {
+    start += @work_before_child(index, lane).planned
+    index = @nodes[index].children[lane].int()
+    lane = highest_lane(rows.mask_below(@nodes[index].planned, start))
+  }
+
+  Late {
+    place: Place { leaf: u32(index), lane: u32(lane) },
+    spare: @nodes[index].planned[lane].int() - start,
+  }
+}
+
+// Finds the job with the weakest refinement up to and including `last`, unless there's none with a
+// rank below `limit`. Between equal rates, the job that runs later has the weaker one.
+pub inline fn SpareTree.weakest_through(
+  edit self,
+  last: Place,
+  limit: Int,
+  rate_of: fn(Slot) -> Rate,
+) -> Place? {
+  // The lowest so far is in `holder`, at `holder_level`, in a lane from `holder_start` on.
+  var holder: Int = last.leaf, holder_level = 0, holder_start: Int = last.lane
+  var index = holder, lowest = least_from(@nodes[index].ranks, last.lane)
+  for level in 0..@height {
+    earlier = Int(@nodes[index].header.lane) + 1
+    index = @nodes[index].header.parent
+    rank = least_from(@nodes[index].ranks, earlier)
+    holder = if rank < lowest { index } else { holder }
+    holder_level = if rank < lowest { level + 1 } else { holder_level }
+    holder_start = if rank < lowest { earlier } else { holder_start }
+    lowest = min(lowest, rank)
+  }
+
+  if lowest >= limit { return none }
+  if not is_exact(lowest) {
+    hint.cold_path()
+    return @weakest_by_rate(last, lowest, rate_of)
+  }
+
+  var lane = lowest_lane(from_lane(rows.mask_equal(@nodes[holder].ranks, lowest), holder_start))
+  for _ in 0..holder_level {
+    holder = @nodes[holder].children[lane].int()
+    lane = lowest_lane(rows.mask_equal(@nodes[holder].ranks, lowest))
+  }
+
+  Place { leaf: u32(holder), lane: u32(lane) }
+}
+
+// Finds the weakest refinement up to and including `last`, where the lowest rank isn't exact.
+fn SpareTree.weakest_by_rate(
+  edit self,
+  last: Place,
+  rank: Int,
+  rate_of: fn(Slot) -> Rate,
+) -> Place {
+  var index = last.leaf, weakest = @weakest_in(index, 0, last.lane, rank, none, rate_of)
+  for level in 1..=@height {
+    earlier = Int(@nodes[index].header.lane) + 1
+    index = @nodes[index].header.parent
+    weakest = @weakest_in(index, level, earlier, rank, weakest, rate_of)
+  }
+
+  weakest?.place else panic("some refinement has the lowest rank")
+}
+
+// Compares `later` with the refinements in a node's lanes from `start` on whose ranks are close to
+// `rank`. None of those lanes has a lower rank.
+simd fn SpareTree.weakest_in(
+  edit self,
+  index: u32,
+  level: Int,
+  start: Int,
+  rank: Int,
+  later: Weakest?,
+  rate_of: fn(Slot) -> Rate,
+) -> Weakest? {
+  var weakest = later
+  var lanes = from_lane(rows.mask_below(@nodes[index].ranks, rank + 2), start)
+  while lanes != 0 {
+    lane = lowest_lane(lanes)
+    lanes &= lanes - 1
+    child = @nodes[index].children[lane].int()
+    if level > 0 and @nodes[child].header.weakest is none {
+      // allow(may-not-terminate): each call goes down a level of the tree.
+      @nodes[child].header.weakest = @weakest_in(u32(child), level - 1, 0, rank, none, rate_of)
+    }
+
+    found = if level == 0 {
+      Weakest { place: Place { leaf: index, lane: u32(lane) }, rate: rate_of(child) }
+    } else {
+      @nodes[child].header.weakest else panic("a lane's rank is that of a job below it")
+    }
+
+    if weakest is not some(so_far) or found.rate.is_below(so_far.rate) { weakest = found }
+  }
+
+  weakest
+}
+
+// A job in this leaf whose refinement has the lowest rank.
+pub inline fn SpareTree.weakest_in_leaf(self, leaf: u32) -> Slot {
+  node = @nodes[leaf]
+  node.children[lowest_lane(rows.mask_equal(node.ranks, least(node.ranks)))].int()
+}
