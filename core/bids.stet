@@ -1,5 +1,4 @@
 // The refinements that are waiting to hear whether they're in the plan.
-import hint
 import ./job { Time }
 import ./ledger { Ledger, Slot }
 import ./rate { are_close, is_exact }
@@ -103,8 +102,6 @@ pub inline fn Bid.beats<W: Word>(self, other: Bid, ledger: Ledger<W>) -> Bool {
 
 // A tie goes to the job that runs first, as it does in the tree.
 fn Bid.wins_close_call<W: Word>(self, other: Bid, ledger: Ledger<W>) -> Bool {
-  hint.no_inline()
-
   if not is_exact(@rank & other.rank) {
     (rate, other_rate) = (ledger.rate(@slot, @stage), ledger.rate(other.slot, other.stage))
     if other_rate.is_below(rate) { return true }

@@ -1,6 +1,5 @@
 // How far each open job has got, and how far it's planned to get. The records are packed into one
 // list, so that a job needs no allocation and takes only a cache line or two.
-import hint
 import ./job { Answer, Job, JobId, Slice, Time }
 import ./rate { Rank, Rate, are_close, is_exact, top_rank }
 import ./word { Word }
@@ -132,7 +131,6 @@ pub inline fn Ledger.open(
     // Whether it's the poorest so far can't be predicted, so that's a 0 or a 1, and not a branch.
     var is_poorest = Int(rank < lowest)
     if are_close(rank, lowest) and not is_exact(rank & lowest) {
-      hint.cold_path()
       is_poorest = Int(rate.is_below(@own_rate(slot, poorest)))
     }
 

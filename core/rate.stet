@@ -1,5 +1,4 @@
 // Value per cycle, kept as a fraction so that comparing two is exact.
-import hint
 import ./job { Cycles, Value }
 
 pub data Rate { value: Value, cycles: Cycles }
@@ -35,8 +34,6 @@ pub inline fn Rate.rank(self) -> Rank {
 }
 
 fn Rate.large_rank(self) -> Rank {
-  hint.no_inline()
-
   if @value == 0 { return 1 }
   shift = 25 + Int(u64(@cycles).bit_width()) - Int(u64(@value).bit_width())
   scaled = (i128(@value) << max(shift, 0)) / (i128(@cycles) << max(-shift, 0))

@@ -6,7 +6,6 @@
 
 part tree_nodes, tree_searches, tree_shape
 
-import hint
 import ./job { Time }
 import ./ledger { Slot }
 import ./rate { Rate, is_exact, top_rank }
@@ -210,7 +209,6 @@ pub inline fn SpareTree.insert(
   @nodes[index].delay(lane, demand.cycles)
   @nodes[index].set_latest_start(lane, own)
   if @nodes[leaf].header.size == n {
-    hint.cold_path()
     earlier = @split_upward(leaf)
     for slot in @nodes[earlier].children[..n / 2] { placed(slot.int(), earlier) }
   }

@@ -101,10 +101,7 @@ pub inline fn SpareTree.weakest_through(
   }
 
   if lowest >= limit { return none }
-  if not is_exact(lowest) {
-    hint.cold_path()
-    return @weakest_by_rate(last, lowest, rate_of)
-  }
+  if not is_exact(lowest) { return @weakest_by_rate(last, lowest, rate_of) }
 
   var lane = lowest_lane(from_lane(rows.mask_equal(@nodes[holder].ranks, lowest), holder_start))
   for _ in 0..holder_level {

@@ -94,8 +94,6 @@ fn SpareTree.allocate(edit self) -> u32 {
 
 // Frees the first leaf, which is empty, along with the nodes above it that are no longer needed.
 fn SpareTree.remove_first_leaf(edit self) {
-  hint.no_inline()
-
   var index = @first_leaf
   while @nodes[index].header.size == 0 {
     @free.push(index)
