@@ -43,45 +43,43 @@ pub fn Ledger.widened(self) -> Ledger<Int> {
   Ledger { words: @words.map(word => word.int()), free: @free }
 }
 
-inline fn Ledger.get(self, at: Int) -> Int { @words[at].int() }
-inline fn Ledger.set(edit self, at: Int, number: Int) { @words[at] = W.from(number) }
-inline fn stage_at(slot: Slot, stage: Int) -> Int { slot + header_size + stage_size * stage }
+fn Ledger.get(self, at: Int) -> Int { @words[at].int() }
+fn Ledger.set(edit self, at: Int, number: Int) { @words[at] = W.from(number) }
+fn stage_at(slot: Slot, stage: Int) -> Int { slot + header_size + stage_size * stage }
 
-pub inline fn Ledger.id(self, slot: Slot) -> JobId { @get(slot + id_at) }
-pub inline fn Ledger.stage_count(self, slot: Slot) -> Int { @get(slot + stage_count_at) }
-pub inline fn Ledger.planned(self, slot: Slot) -> Int { @get(slot + planned_at) }
-inline fn Ledger.finished(self, slot: Slot) -> Int { @get(slot + finished_at) }
-inline fn Ledger.spent(self, slot: Slot) -> Int { @get(slot + spent_at) }
+pub fn Ledger.id(self, slot: Slot) -> JobId { @get(slot + id_at) }
+pub fn Ledger.stage_count(self, slot: Slot) -> Int { @get(slot + stage_count_at) }
+pub fn Ledger.planned(self, slot: Slot) -> Int { @get(slot + planned_at) }
+fn Ledger.finished(self, slot: Slot) -> Int { @get(slot + finished_at) }
+fn Ledger.spent(self, slot: Slot) -> Int { @get(slot + spent_at) }
 
-inline fn Ledger.total_cycles(self, slot: Slot, stage: Int) -> Int {
+fn Ledger.total_cycles(self, slot: Slot, stage: Int) -> Int {
   @get(stage_at(slot, stage) + cycles_at)
 }
 
-inline fn Ledger.total_value(self, slot: Slot, stage: Int) -> Int {
+fn Ledger.total_value(self, slot: Slot, stage: Int) -> Int {
   @get(stage_at(slot, stage) + value_at)
 }
 
-pub inline fn Ledger.set_planned(edit self, slot: Slot, stages: Int) {
-  @set(slot + planned_at, stages)
-}
+pub fn Ledger.set_planned(edit self, slot: Slot, stages: Int) { @set(slot + planned_at, stages) }
 
 // Starts to load a record of a usual size into the cache.
-pub inline fn Ledger.prefetch(self, slot: Slot) {
+pub fn Ledger.prefetch(self, slot: Slot) {
   @words.prefetch(slot)
   @words.prefetch(slot + 12)
   @words.prefetch(slot + 24)
 }
 
 // The tree's leaf that has this job.
-pub inline fn Ledger.leaf(self, slot: Slot) -> Int { @get(slot + leaf_at) }
-pub inline fn Ledger.set_leaf(edit self, slot: Slot, leaf: Int) { @set(slot + leaf_at, leaf) }
+pub fn Ledger.leaf(self, slot: Slot) -> Int { @get(slot + leaf_at) }
+pub fn Ledger.set_leaf(edit self, slot: Slot, leaf: Int) { @set(slot + leaf_at, leaf) }
 
 // How many of a job's stages could ever run, and their total value.
 pub data Reach { stages: Int, value: Int }
 
 // Leaves out the stages that don't fit in `room`, the time that other jobs' mandatory work leaves
 // this one. That time never grows, so they could never run.
-pub inline fn Reach.of(job: Job, room: Int) -> Reach {
+pub fn Reach.of(job: Job, room: Int) -> Reach {
   var stages = 1, value: Int = job.mandatory.value, left = room - job.mandatory.cycles
   for stage in job.refinements {
     if stage.cycles > left { break }
@@ -94,7 +92,7 @@ pub inline fn Reach.of(job: Job, room: Int) -> Reach {
 }
 
 // Whether a new record's numbers would fit in this ledger's words, provided that its cycles do.
-pub inline fn Ledger.can_hold(self, id: JobId, reach: Reach) -> Bool {
+pub fn Ledger.can_hold(self, id: JobId, reach: Reach) -> Bool {
   max(max(id, reach.value), @words.size + record_size(reach.stages)) <= W.most
 }
 
@@ -146,25 +144,23 @@ pub inline fn Ledger.open(
   slot
 }
 
-inline fn Ledger.set_stage(edit self, slot: Slot, stage: Int, cycles: Int, value: Int, rank: Int) {
+fn Ledger.set_stage(edit self, slot: Slot, stage: Int, cycles: Int, value: Int, rank: Int) {
   @set(stage_at(slot, stage) + cycles_at, cycles)
   @set(stage_at(slot, stage) + value_at, value)
   @set(stage_at(slot, stage) + rank_at, rank)
 }
 
 // The cycles that the job still needs to finish this stage.
-pub inline fn Ledger.cycles_through(self, slot: Slot, stage: Int) -> Int {
+pub fn Ledger.cycles_through(self, slot: Slot, stage: Int) -> Int {
   max(@total_cycles(slot, stage) - @spent(slot), 0)
 }
 
-pub inline fn Ledger.mandatory_left(self, slot: Slot) -> Int { @cycles_through(slot, 0) }
+pub fn Ledger.mandatory_left(self, slot: Slot) -> Int { @cycles_through(slot, 0) }
 
-pub inline fn Ledger.planned_left(self, slot: Slot) -> Int {
-  @cycles_through(slot, @planned(slot) - 1)
-}
+pub fn Ledger.planned_left(self, slot: Slot) -> Int { @cycles_through(slot, @planned(slot) - 1) }
 
 // The cycles that a refinement still needs.
-pub inline fn Ledger.cycles_left(self, slot: Slot, stage: Int) -> Int {
+pub fn Ledger.cycles_left(self, slot: Slot, stage: Int) -> Int {
   @cycles_through(slot, stage) - @cycles_through(slot, stage - 1)
 }
 
@@ -186,9 +182,9 @@ pub inline fn Ledger.rank(self, slot: Slot, stage: Int) -> Int {
 }
 
 // The rank of the refinement that the job would give up first.
-pub inline fn Ledger.weakest_rank(self, slot: Slot) -> Int { @rank(slot, @planned(slot) - 1) }
+pub fn Ledger.weakest_rank(self, slot: Slot) -> Int { @rank(slot, @planned(slot) - 1) }
 
-inline fn Ledger.rated_by(self, slot: Slot, stage: Int) -> Int {
+fn Ledger.rated_by(self, slot: Slot, stage: Int) -> Int {
   word = @get(stage_at(slot, stage) + rank_at)
   if word >= rated_as { word - rated_as } else { stage }
 }
@@ -253,11 +249,11 @@ pub inline fn Ledger.close(edit self, slot: Slot, now: Time, deadline: Time) -> 
 // power of two, so that jobs of many different lengths can reuse each other's records.
 const most_snug_stages = 16
 
-inline fn size_class(stages: Int) -> Int {
+fn size_class(stages: Int) -> Int {
   if stages <= most_snug_stages { stages } else { most_snug_stages + u64(stages - 1).bit_width() }
 }
 
-inline fn record_size(stages: Int) -> Int {
+fn record_size(stages: Int) -> Int {
   stage_at(0, if stages <= most_snug_stages { stages } else { 1 << u64(stages - 1).bit_width() })
 }
 

@@ -33,12 +33,12 @@ pub inline fn mask_equal<W: Word, n>(row: [W; n], number: Int) -> u64 {
   mask_where(row, word => word == wanted)
 }
 
-pub inline fn lowest_lane(mask: u64) -> Int { mask.trailing_zeros() }
-pub inline fn highest_lane(mask: u64) -> Int { Int(mask.bit_width()) - 1 }
+pub fn lowest_lane(mask: u64) -> Int { mask.trailing_zeros() }
+pub fn highest_lane(mask: u64) -> Int { Int(mask.bit_width()) - 1 }
 
 // These keep only the lanes from this one on, or only those below it.
-pub inline fn from_lane(mask: u64, lane: Int) -> u64 { (mask >> lane) << lane }
-pub inline fn below_lane(mask: u64, lane: Int) -> u64 { mask & ((u64(1) << lane) - 1) }
+pub fn from_lane(mask: u64, lane: Int) -> u64 { (mask >> lane) << lane }
+pub fn below_lane(mask: u64, lane: Int) -> u64 { mask & ((u64(1) << lane) - 1) }
 
 // The least of the lanes that count, or the largest word if none does.
 inline fn least_where<W: Word, n>(row: [W; n], counts: fn(W) -> Bool) -> Int {

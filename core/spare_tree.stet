@@ -61,15 +61,13 @@ pub fn SpareTree.new() -> SpareTree<W, n> {
   SpareTree { nodes: [Node.empty()] }
 }
 
-pub inline fn SpareTree.first(self) -> Place {
+pub fn SpareTree.first(self) -> Place {
   Place { leaf: @first_leaf, lane: u32(@nodes[@first_leaf].header.size - 1) }
 }
 
-pub inline fn SpareTree.slot(self, place: Place) -> Slot {
-  @nodes[place.leaf].children[place.lane].int()
-}
+pub fn SpareTree.slot(self, place: Place) -> Slot { @nodes[place.leaf].children[place.lane].int() }
 
-pub inline fn SpareTree.deadline(self, place: Place) -> Time {
+pub fn SpareTree.deadline(self, place: Place) -> Time {
   @epoch + @nodes[place.leaf].deadlines[place.lane].int()
 }
 
@@ -79,7 +77,7 @@ pub inline fn SpareTree.place_of(self, slot: Slot, leaf: Int) -> Place {
 }
 
 // Whether it's likely to have too many jobs for the cache.
-pub inline fn SpareTree.is_large(self) -> Bool { @height > 1 }
+pub fn SpareTree.is_large(self) -> Bool { @height > 1 }
 
 // Lists the jobs, from the earliest deadline to the latest.
 pub fn SpareTree.places(self) -> List<Place> {
@@ -99,24 +97,24 @@ pub fn SpareTree.places(self) -> List<Place> {
 }
 
 // Whether this deadline is near enough to be stored.
-pub inline fn SpareTree.can_hold(self, now: Time, deadline: Time) -> Bool {
+pub fn SpareTree.can_hold(self, now: Time, deadline: Time) -> Bool {
   deadline - (if @size == 0 { now } else { @epoch }) <= W.horizon
 }
 
 // The cycles that can be added before the plan runs past the horizon. Mandatory work may take it up
 // to another horizon further.
-pub inline fn SpareTree.headroom(self) -> Int {
+pub fn SpareTree.headroom(self) -> Int {
   W.horizon - if @size == 0 { 0 } else { @length }
 }
 
 // The work in a node that comes before one of its children.
-inline fn SpareTree.work_before_child(self, index: Int, lane: Int) -> Both {
+fn SpareTree.work_before_child(self, index: Int, lane: Int) -> Both {
   node = @nodes[index]
   @nodes[node.children[lane].int()].header.latest_start.minus(node.latest_start(lane))
 }
 
 // The work in a leaf up to and including one of its jobs.
-inline fn SpareTree.work_through_job(self, leaf: Int, lane: Int) -> Both {
+fn SpareTree.work_through_job(self, leaf: Int, lane: Int) -> Both {
   node = @nodes[leaf]
   twice(node.deadlines[lane].int() + W.bias).minus(node.latest_start(lane))
 }
@@ -256,7 +254,7 @@ inline fn SpareTree.change_work(
 }
 
 // Notes that the first job has spent these cycles on refinements, while the mandatory work waited.
-pub inline fn SpareTree.delay_mandatory(edit self, cycles: Int) { @start.mandatory += cycles }
+pub fn SpareTree.delay_mandatory(edit self, cycles: Int) { @start.mandatory += cycles }
 
 // Removes the first job, which has finished its planned work. The nodes above it aren't told until
 // `catch_up`.

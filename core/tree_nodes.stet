@@ -5,17 +5,17 @@ part of spare_tree
 // A number for the mandatory work alone, and one for all of the planned work, which includes it.
 pub data Both { mandatory: Int, planned: Int }
 
-inline fn twice(number: Int) -> Both { Both { mandatory: number, planned: number } }
+fn twice(number: Int) -> Both { Both { mandatory: number, planned: number } }
 
-inline fn Both.plus(self, other: Both) -> Both {
+fn Both.plus(self, other: Both) -> Both {
   Both { mandatory: @mandatory + other.mandatory, planned: @planned + other.planned }
 }
 
-inline fn Both.min(self, other: Both) -> Both {
+fn Both.min(self, other: Both) -> Both {
   Both { mandatory: min(@mandatory, other.mandatory), planned: min(@planned, other.planned) }
 }
 
-inline fn Both.minus(self, other: Both) -> Both {
+fn Both.minus(self, other: Both) -> Both {
   Both { mandatory: @mandatory - other.mandatory, planned: @planned - other.planned }
 }
 
@@ -60,7 +60,7 @@ fn Node.empty() -> Node<W, n> {
   Node { deadlines: [0; n], mandatory: most, planned: most, ranks: most, children: [0; n] }
 }
 
-inline fn Node.latest_start(self, lane: Int) -> Both {
+fn Node.latest_start(self, lane: Int) -> Both {
   Both { mandatory: @mandatory[lane].int(), planned: @planned[lane].int() }
 }
 
@@ -68,7 +68,7 @@ inline fn Node.least_start(self) -> Both {
   Both { mandatory: least(@mandatory), planned: least(@planned) }
 }
 
-inline fn Node.set_latest_start(edit self, lane: Int, latest_start: Both) {
+fn Node.set_latest_start(edit self, lane: Int, latest_start: Both) {
   @mandatory[lane] = W.from(latest_start.mandatory)
   @planned[lane] = W.from(latest_start.planned)
 }
@@ -88,7 +88,7 @@ inline fn Node.make_gap(edit self, lane: Int) {
   @header.size += 1
 }
 
-inline fn Node.remove_earliest(edit self) {
+fn Node.remove_earliest(edit self) {
   lane = @header.size - 1
   @header.size = lane
   @deadlines[lane] = 0
