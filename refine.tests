@@ -1,4 +1,5 @@
 // The change from 32-bit words to Ints, which callers shouldn't be able to notice.
+import random
 import ./tests/helpers { job, scheduler_with, watch }
 
 const horizon = 1 << 30
@@ -44,4 +45,42 @@ test "ids carry on past 32 bits" {
   scheduler.next_id = (1 << 32) - 1
   for _ in 0..2 { _ = scheduler.submit(job(10, 1)) }
   expect scheduler.run_all().map(answer => answer.job) == [(1 << 32) - 1, 1 << 32]
+}
+
+fn Scheduler.widen(edit self) {
+  if @plan is :narrow(plan) { @plan = :wide(plan.widened(@now)) }
+}
+
+fn Scheduler.step_until(edit self, until: Time) -> List<Answer> {
+  var answers = List<Answer>()
+  while @step(until) is some(event) {
+    if event is :returned(answer) { answers.push(answer) }
+  }
+
+  answers
+}
+
+// It takes thousands of jobs to make three levels of full-sized nodes, which is more than the plain
+// version can follow. So a narrow plan that's stepped, as it is against that, sets the answers.
+test "a full-sized tree gives the same answers by either path, in either word" (seed: u32) {
+  set_time_limit(120s)
+  var rng = random.new(seed), stepped = Scheduler.new(), other = Scheduler.new(), most_open = 0
+  change_at = rng.below(60)
+  for burst in 0..50 {
+    for _ in 0..120 {
+      refinements = List.filled_by(rng.below(4), _ => (rng.between(1, 60), rng.below(500)))
+      offered = job(stepped.now + rng.below(100_000), rng.between(1, 25), refinements)
+      id = stepped.submit(offered) catch _ { -1 }
+      expect (other.submit(offered) catch _ { -1 }) == id
+    }
+
+    if burst == change_at { other.widen() }
+    most_open = max(most_open, stepped.open_jobs())
+    until = stepped.now + rng.below(1000)
+    expect other.run_until(until) == stepped.step_until(until)
+    expect other.reservations() == stepped.reservations()
+  }
+
+  expect most_open > 64 * 64 and stepped.is_narrow()
+  expect other.run_all() == stepped.step_until(end_of_time)
 }

@@ -3,7 +3,13 @@ import ../tests/helpers { job }
 import ../tests/plain { PlainScheduler }
 
 // With four lanes to a node, a few dozen jobs make a tree as deep as a night's would be.
-type Pair { real: Plan<u32, 4>, plain: PlainScheduler, now: Time = 0, next_id: JobId = 0 }
+type Pair<W: Word> { real: Plan<W, 4>, plain: PlainScheduler, now: Time = 0, next_id: JobId = 0 }
+
+fn Pair.new() -> Pair<W> { Pair { real: Plan.new(), plain: PlainScheduler.new() } }
+
+fn Pair.widened(self) -> Pair<Int> {
+  Pair { real: @real.widened(@now), plain: @plain, now: @now, next_id: @next_id }
+}
 
 fn Pair.submit(edit self, offered: Job) {
   expect @real.room_by(@now, offered.deadline) == @plain.room_by(offered.deadline)
@@ -13,7 +19,7 @@ fn Pair.submit(edit self, offered: Job) {
   @next_id += Int(is_accepted)
 }
 
-fn Pair.run_until(edit self, until: Time) {
+fn Pair.step_until(edit self, until: Time) {
   loop {
     event = @real.step(edit @now, until)
     expect event == @plain.step(until)
@@ -21,23 +27,88 @@ fn Pair.run_until(edit self, until: Time) {
   }
 }
 
-// At the largest scale few ranks are exact, and the epoch has to move every few bursts.
-test "a deep plan does what the plain version does" (seed: u32) {
-  set_time_limit(120s)
-  var rng = random.new(seed), pair = Pair { real: Plan.new(), plain: PlainScheduler.new() }
-  scale = rng.choice([1, 1, 1009, 1_000_003]) else panic("there are scales to choose from")
-  for _ in 0..15 {
-    for _ in 0..rng.between(1, 8) {
-      length = if rng.chance(0.1) { 10 * scale } else { scale }
-      refinements = List.filled_by(rng.below(4), _ => {
-        (length * rng.between(1, 12), length * rng.below(12) + rng.below(2))
-      })
-
-      pair.submit(job(pair.now + scale * rng.below(500), scale * rng.between(1, 4), refinements))
-    }
-
-    pair.run_until(pair.now + scale * rng.below(if rng.chance(0.2) { 300 } else { 40 }))
+fn Pair.run_until(edit self, until: Time) {
+  var answers = List<Answer>()
+  while @plain.step(until) is some(event) {
+    if event is :returned(answer) { answers.push(answer) }
   }
 
-  pair.run_until(end_of_time)
+  expect @real.run(edit @now, until) == answers
+
+  // With nothing to run, it's the scheduler that moves the clock on.
+  if @real.open_jobs() == 0 { @now = max(@now, until) }
+  expect @now == @plain.now
+}
+
+// Lengths are multiples of `scale`. The clock moves by `run` this often, and otherwise by `step`.
+type Night { rng: random.Rng, scale: Int, run_share: F64 }
+
+fn Night.new(seed: u32, scales: [Int], run_share: F64) -> Night {
+  var rng = random.new(seed)
+  scale = rng.choice(scales) else panic("there are scales to choose from")
+  Night { rng, scale, run_share }
+}
+
+fn Night.burst<W: Word>(edit self, edit pair: Pair<W>) {
+  for _ in 0..@rng.between(1, 8) {
+    length = if @rng.chance(0.1) { 10 * @scale } else { @scale }
+    refinements = List.filled_by(@rng.below(4), _ => {
+      (length * @rng.between(1, 12), length * @rng.below(12) + @rng.below(2))
+    })
+
+    pair.submit(job(pair.now + @scale * @rng.below(500), @scale * @rng.between(1, 4), refinements))
+  }
+}
+
+fn Night.wait<W: Word>(edit self, edit pair: Pair<W>, until: Time) {
+  if @rng.chance(@run_share) { pair.run_until(until) } else { pair.step_until(until) }
+}
+
+fn Night.play<W: Word>(edit self, edit pair: Pair<W>, bursts: Int) {
+  for _ in 0..bursts {
+    @burst(edit pair)
+    pause = @scale * @rng.below(if @rng.chance(0.2) { 300 } else { 40 })
+    @wait(edit pair, pair.now + pause)
+  }
+}
+
+fn Night.play_out<W: Word>(edit self, take pair: Pair<W>, bursts: Int) {
+  var playing = pair
+  @play(edit playing, bursts)
+  @wait(edit playing, end_of_time)
+  expect playing.real.open_jobs() == 0
+}
+
+// At the largest scale few ranks are exact, and the epoch has to move every few bursts.
+const narrow_scales = [1, 1, 1009, 1_000_003]
+
+test "a deep plan does what the plain version does" (seed: u32) {
+  set_time_limit(120s)
+  var night = Night.new(seed, narrow_scales, run_share: 0.0)
+  night.play_out(Pair<u32>.new(), 15)
+}
+
+test "a deep plan does the same when it runs whole jobs at once" (seed: u32) {
+  set_time_limit(120s)
+  var night = Night.new(seed, narrow_scales, run_share: 0.8)
+  night.play_out(Pair<u32>.new(), 15)
+}
+
+test "a deep plan does the same in Ints" (seed: u32) {
+  set_time_limit(120s)
+  var night = Night.new(seed, [1, 1_000_003, (1 << 49) + 1], run_share: 0.5)
+  night.play_out(Pair<Int>.new(), 15)
+}
+
+// The change comes with a stage half run, and often with bids that are still to be settled.
+test "a deep plan does the same across the change to Ints" (seed: u32, is_in_burst: Bool) {
+  set_time_limit(120s)
+  var night = Night.new(seed, narrow_scales, run_share: 0.5), narrow = Pair<u32>.new()
+  night.play(edit narrow, 8)
+  if is_in_burst { night.burst(edit narrow) }
+
+  var wide = narrow.widened()
+  if night.rng.chance(0.5) { night.wait(edit wide, wide.now + night.scale * 20) }
+  night.scale *= if night.rng.chance(0.5) { 1 << 20 } else { 1 }
+  night.play_out(wide, 6)
 }
