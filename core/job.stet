@@ -22,6 +22,54 @@ fn has_countable_value(mandatory: Stage, refinements: [Stage]) -> Bool {
   true
 }
 
+pub spec fn Job.stage_count(self) -> Int { 1 + @refinements.size }
+
+// The cycles that it takes to finish every stage up to this one, or them all if there are fewer.
+pub spec fn Job.cycles_through(self, stage: Int) -> Int {
+  opaque
+
+  if stage < 0 { return 0 }
+  @mandatory.cycles + @refinements[..min(stage, @refinements.size)].sum(other => other.cycles)
+}
+
+// The sum of the values of every stage up to this one.
+pub spec fn Job.value_through(self, stage: Int) -> Int {
+  opaque
+
+  if stage < 0 { return 0 }
+  @mandatory.value + @refinements[..min(stage, @refinements.size)].sum(other => other.value)
+}
+
+// Whether these cycles, given to the job's stages in order, finish exactly this many of them.
+pub spec fn Job.finishes(self, cycles: Int, stages: Int) -> Bool {
+  0 <= stages <= @stage_count()
+    and @cycles_through(stages - 1) <= cycles
+    and (stages == @stage_count() or cycles < @cycles_through(stages))
+}
+
+pub proof fn totals_start(job: Job) {
+  claim job.cycles_through(-1) == 0 and job.cycles_through(0) == job.mandatory.cycles
+  claim job.value_through(0) == job.mandatory.value
+}
+
+pub proof fn totals_step(job: Job, stage: Int) {
+  require 1 <= stage < job.stage_count()
+  claim job.cycles_through(stage)
+    == job.cycles_through(stage - 1) + job.refinements[stage - 1].cycles
+  claim job.value_through(stage) == job.value_through(stage - 1) + job.refinements[stage - 1].value
+}
+
+pub proof fn totals_rise(job: Job, earlier: Int, later: Int) {
+  require -1 <= earlier <= later < job.stage_count()
+  decreases later - earlier
+  claim job.cycles_through(later) - job.cycles_through(earlier) >= later - earlier
+
+  if earlier < later {
+    totals_rise(job, earlier, later - 1)
+    if later == 0 { totals_start(job) } else { totals_step(job, later) }
+  }
+}
+
 // Accepted jobs are numbered in order, from 0.
 pub type JobId = Int
 

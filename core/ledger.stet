@@ -1,6 +1,9 @@
 // How far each open job has got, and how far it's planned to get. The records are packed into one
 // list, so that a job needs no allocation and takes only a cache line or two.
-import ./job { Answer, Job, JobId, Slice, Time }
+
+part proofs/ledger_layout
+
+import ./job { Answer, Job, JobId, Slice, Time, totals_rise, totals_start, totals_step }
 import ./rate { Rank, Rate, are_close, is_exact, top_rank }
 import ./word { Word }
 
@@ -30,27 +33,110 @@ const rated_as = top_rank + 1
 // No record begins here, so it ends a list of free ones.
 const no_slot = 0
 
+// What a record's words stand for. The claims are about these, and no build stores them.
+pub data Record { id: JobId, job: Job, stage_count: Int, planned: Int, finished: Int, spent: Int }
+
+// A job has finished just the stages that its cycles cover, which are no more than are planned, and
+// has no more planned than it has.
+pub spec fn Record.is_sound(self) -> Bool {
+  0 <= @finished <= @planned
+    and 1 <= @planned <= @stage_count <= @job.stage_count()
+    and 0 <= @spent <= @job.cycles_through(@stage_count - 1)
+    and @job.finishes(@spent, @finished)
+}
+
+// The cycles that the job still needs to finish this stage.
+pub spec fn Record.left_through(self, stage: Int) -> Int {
+  max(@job.cycles_through(stage) - @spent, 0)
+}
+
+pub spec fn Record.mandatory_left(self) -> Int { @left_through(0) }
+pub spec fn Record.planned_left(self) -> Int { @left_through(@planned - 1) }
+
+pub spec fn Record.cycles_left(self, stage: Int) -> Int {
+  @left_through(stage) - @left_through(stage - 1)
+}
+
 pub type Ledger<W: Word> {
   words: List<W>,
 
   // The first free record of each size class. A free record's first word is the next one's slot.
   free: List<Slot> = [],
+  pub readonly records: ProofOnly<SpecMap<Slot, Record>> = proof_only(SpecMap()),
+  blocks: ProofOnly<SpecMap<Slot, Block>> = proof_only(SpecMap()),
+}
+  claim every pub method { @is_valid() }
+
+// Whether the words hold every record, each in a block of its own.
+pub spec fn Ledger.is_valid(self) -> Bool {
+  opaque
+
+  @has_tidy_blocks() and @has_free_lists() and @spells_records()
 }
 
-pub fn Ledger.new() -> Ledger<W> { Ledger { words: [0] } }
+pub spec fn Ledger.is_open(self, slot: Slot) -> Bool { @is_valid() and @records.has(slot) }
+
+// Whether this is `before` with one record changed or added, and all the others left alone.
+pub spec fn Ledger.updates(self, before: Ledger<W>, slot: Slot, record: Record) -> Bool {
+  identical(@records, before.records.with_entry(slot, record))
+}
+
+pub proof fn record_is_sound<W: Word>(ledger: Ledger<W>, slot: Slot) {
+  require ledger.is_open(slot)
+  claim ledger.records[slot].is_sound()
+
+  look_up(ledger, slot)
+}
+
+pub fn Ledger.new() -> Ledger<W> {
+  claim result.is_valid() and result.records.is_empty()
+
+  Ledger { words: [0] }
+}
 
 pub fn Ledger.widened(self) -> Ledger<Int> {
-  Ledger { words: @words.map(word => word.int()), free: @free }
+  proved require @is_valid()
+  claim result.is_valid() and identical(result.records, @records)
+
+  wide = Ledger {
+    words: @words.map(word => word.int()),
+    free: @free,
+    records: @records,
+    blocks: @blocks,
+  }
+
+  proof widening_keeps_valid(self, wide)
+  wide
 }
 
 fn Ledger.get(self, at: Int) -> Int { @words[at].int() }
 fn Ledger.set(edit self, at: Int, number: Int) { @words[at] = W.from(number) }
 fn stage_at(slot: Slot, stage: Int) -> Int { slot + header_size + stage_size * stage }
 
-pub fn Ledger.id(self, slot: Slot) -> JobId { @get(slot + id_at) }
-pub fn Ledger.stage_count(self, slot: Slot) -> Int { @get(slot + stage_count_at) }
-pub fn Ledger.planned(self, slot: Slot) -> Int { @get(slot + planned_at) }
-fn Ledger.finished(self, slot: Slot) -> Int { @get(slot + finished_at) }
+pub fn Ledger.id(self, slot: Slot) -> JobId {
+  claim if @is_open(slot) { result == @records[slot].id } by { look_up(self, slot) }
+
+  @get(slot + id_at)
+}
+
+pub fn Ledger.stage_count(self, slot: Slot) -> Int {
+  claim if @is_open(slot) { result == @records[slot].stage_count } by { look_up(self, slot) }
+
+  @get(slot + stage_count_at)
+}
+
+pub fn Ledger.planned(self, slot: Slot) -> Int {
+  claim if @is_open(slot) { result == @records[slot].planned } by { look_up(self, slot) }
+
+  @get(slot + planned_at)
+}
+
+pub fn Ledger.finished(self, slot: Slot) -> Int {
+  claim if @is_open(slot) { result == @records[slot].finished } by { look_up(self, slot) }
+
+  @get(slot + finished_at)
+}
+
 fn Ledger.spent(self, slot: Slot) -> Int { @get(slot + spent_at) }
 
 fn Ledger.total_cycles(self, slot: Slot, stage: Int) -> Int {
@@ -61,7 +147,19 @@ fn Ledger.total_value(self, slot: Slot, stage: Int) -> Int {
   @get(stage_at(slot, stage) + value_at)
 }
 
-pub fn Ledger.set_planned(edit self, slot: Slot, stages: Int) { @set(slot + planned_at, stages) }
+pub fn Ledger.set_planned(edit self, slot: Slot, stages: Int) {
+  spec was = old @records[slot]
+
+  proved require @is_open(slot)
+  proved require max(@records[slot].finished, 1) <= stages <= @records[slot].stage_count
+  claim @updates(old self, slot, Record { ..was, planned: stages })
+
+  spec before = self
+  proof look_up(self, slot)
+  @set(slot + planned_at, stages)
+  @records = proof_only(@records.with_entry(slot, Record { ..was, planned: stages }))
+  proof new_header_keeps_valid(before, self, slot)
+}
 
 // Starts to load a record of a usual size into the cache.
 pub fn Ledger.prefetch(self, slot: Slot) {
@@ -72,7 +170,16 @@ pub fn Ledger.prefetch(self, slot: Slot) {
 
 // The tree's leaf that has this job.
 pub fn Ledger.leaf(self, slot: Slot) -> Int { @get(slot + leaf_at) }
-pub fn Ledger.set_leaf(edit self, slot: Slot, leaf: Int) { @set(slot + leaf_at, leaf) }
+
+pub fn Ledger.set_leaf(edit self, slot: Slot, leaf: Int) {
+  proved require @is_open(slot)
+  claim identical(@records, old @records)
+
+  spec before = self
+  proof look_up(self, slot)
+  @set(slot + leaf_at, leaf)
+  proof new_header_keeps_valid(before, self, slot)
+}
 
 // How many of a job's stages could ever run, and their total value.
 pub data Reach { stages: Int, value: Int }
@@ -80,6 +187,8 @@ pub data Reach { stages: Int, value: Int }
 // Leaves out the stages that don't fit in `room`, the time that other jobs' mandatory work leaves
 // this one. That time never grows, so they could never run.
 pub fn Reach.of(job: Job, room: Int) -> Reach {
+  claim 1 <= result.stages <= job.stage_count()
+
   var stages = 1, value: Int = job.mandatory.value, left = room - job.mandatory.cycles
   for stage in job.refinements {
     if stage.cycles > left { break }
@@ -105,14 +214,21 @@ pub inline fn Ledger.open(
   stage_count: Int,
   is_planned: fn(Int, Int) -> Bool,
 ) -> Slot {
-  tested claim @finished(result) == 0 and @spent(result) == 0
-  tested claim every stage in 0..stage_count {
-    before = job.refinements[..stage]
-    @total_cycles(result, stage) == job.mandatory.cycles + before.sum(other => other.cycles)
-      and @total_value(result, stage) == job.mandatory.value + before.sum(other => other.value)
-  }
+  proved require @is_valid() and 1 <= stage_count <= job.stage_count()
+  claim not old @records.has(result) and @records.has(result)
+  claim @updates(old self, result, Record {
+    id,
+    job,
+    stage_count,
+    planned: @records[result].planned,
+    finished: 0,
+    spent: 0,
+  })
 
   slot = @allocate(stage_count)
+  spec before = self
+  proof block_has_room(self, slot, stage_count)
+  proof totals_start(job)
   @set(slot + id_at, id)
   @set(slot + stage_count_at, stage_count)
   @set(slot + finished_at, 0)
@@ -122,6 +238,14 @@ pub inline fn Ledger.open(
   var planned = 1, poorest = 0, lowest: Int = top_rank
   @set_stage(slot, 0, cycles, value, top_rank)
   for number in 1..stage_count {
+    invariant @differs_within(before, slot, stage_at(slot, stage_count))
+    invariant identical(@records, before.records)
+    invariant @word(slot + id_at) == id and @word(slot + stage_count_at) == stage_count
+    invariant @word(slot + finished_at) == 0 and @word(slot + spent_at) == 0
+    invariant @spells_totals(slot, job, number) and 1 <= planned <= number
+    invariant cycles == job.cycles_through(number - 1) and value == job.value_through(number - 1)
+
+    proof totals_step(job, number)
     stage = job.refinements[number - 1]
     rate = Rate { value: stage.value, cycles: stage.cycles }
     rank = rate.rank()
@@ -140,7 +264,11 @@ pub inline fn Ledger.open(
     planned += Int(is_planned(cycles, lowest))
   }
 
-  @set_planned(slot, planned)
+  @set(slot + planned_at, planned)
+  spec record = Record { id, job, stage_count, planned, finished: 0, spent: 0 }
+  @records = proof_only(@records.with_entry(slot, record))
+  proof totals_rise(job, 0, stage_count - 1)
+  proof new_record_keeps_valid(before, self, slot)
   slot
 }
 
@@ -152,15 +280,33 @@ fn Ledger.set_stage(edit self, slot: Slot, stage: Int, cycles: Int, value: Int, 
 
 // The cycles that the job still needs to finish this stage.
 pub fn Ledger.cycles_through(self, slot: Slot, stage: Int) -> Int {
+  claim if @is_open(slot) and 0 <= stage < @records[slot].stage_count {
+    result == @records[slot].left_through(stage)
+  } by {
+    look_up(self, slot)
+  }
+
   max(@total_cycles(slot, stage) - @spent(slot), 0)
 }
 
-pub fn Ledger.mandatory_left(self, slot: Slot) -> Int { @cycles_through(slot, 0) }
+pub fn Ledger.mandatory_left(self, slot: Slot) -> Int {
+  claim if @is_open(slot) { result == @records[slot].mandatory_left() } by { look_up(self, slot) }
 
-pub fn Ledger.planned_left(self, slot: Slot) -> Int { @cycles_through(slot, @planned(slot) - 1) }
+  @cycles_through(slot, 0)
+}
+
+pub fn Ledger.planned_left(self, slot: Slot) -> Int {
+  claim if @is_open(slot) { result == @records[slot].planned_left() } by { look_up(self, slot) }
+
+  @cycles_through(slot, @planned(slot) - 1)
+}
 
 // The cycles that a refinement still needs.
 pub fn Ledger.cycles_left(self, slot: Slot, stage: Int) -> Int {
+  claim if @is_open(slot) and 1 <= stage < @records[slot].stage_count {
+    result == @records[slot].cycles_left(stage)
+  }
+
   @cycles_through(slot, stage) - @cycles_through(slot, stage - 1)
 }
 
@@ -198,42 +344,79 @@ fn Ledger.own_rate(self, slot: Slot, refinement: Int) -> Rate {
 
 // Works on the next stage from `now`, until it's finished or the clock reaches `until`.
 pub inline fn Ledger.run(edit self, slot: Slot, now: Time, until: Time, deadline: Time) -> Slice {
-  // A stage only counts once slices that end by the deadline have given it all of its cycles.
-  claim result.stage == (old self).finished(slot) and result.start == now and result.end <= deadline
-  claim @spent(slot) == (old self).spent(slot) + result.end - result.start
-  claim if now <= until {
-    @finished(slot)
-      == result.stage + Int(@spent(slot) >= (old self).total_cycles(slot, result.stage))
-  }
+  spec was = old @records[slot]
 
+  proved require @is_open(slot) and now < until
+  proved require 0 < @records[slot].planned_left() <= deadline - now
+  claim result.job == was.id and result.stage == was.finished and result.start == now
+  claim result.end == min(until, now + was.left_through(was.finished))
+  claim now < result.end <= now + was.planned_left()
+  claim @records.has(slot)
+  claim @updates(old self, slot, Record {
+    ..was,
+    finished: @records[slot].finished,
+    spent: was.spent + result.end - now,
+  })
+
+  spec before = self
+  proof look_up(self, slot)
+  proof next_stage_is_planned(was)
   stage = @finished(slot)
   left = @cycles_through(slot, stage)
   if left > deadline - now { panic("no stage runs unless it can finish by its deadline") }
 
   cycles = min(left, until - now)
-  @set(slot + spent_at, @spent(slot) + cycles)
-  @set(slot + finished_at, stage + Int(cycles == left))
+  (finished, spent) = (stage + Int(cycles == left), @spent(slot) + cycles)
+  @set_progress(slot, finished, spent)
   Slice { job: @id(slot), stage, start: now, end: now + cycles }
 }
 
 // Runs all of the job's planned stages from `now`, and returns when they end.
 pub inline fn Ledger.run_planned(edit self, slot: Slot, now: Time, deadline: Time) -> Time {
-  claim result <= deadline and @spent(slot) == (old self).spent(slot) + result - now
-  claim @spent(slot) >= (old self).total_cycles(slot, @finished(slot) - 1)
+  spec was = old @records[slot]
 
+  proved require @is_open(slot) and @records[slot].planned_left() <= deadline - now
+  claim result == now + was.planned_left()
+  claim @updates(old self, slot, Record {
+    ..was,
+    finished: was.planned,
+    spent: was.spent + was.planned_left(),
+  })
+
+  proof look_up(self, slot)
+  proof next_stage_is_planned(was)
   left = @planned_left(slot)
   if left > deadline - now { panic("no stage runs unless it can finish by its deadline") }
 
-  @set(slot + finished_at, @planned(slot))
-  @set(slot + spent_at, @spent(slot) + left)
+  @set_progress(slot, @planned(slot), @spent(slot) + left)
   now + left
+}
+
+inline fn Ledger.set_progress(edit self, slot: Slot, finished: Int, spent: Int) {
+  spec record = Record { ..old @records[slot], finished, spent }
+
+  proved require @is_open(slot) and record.is_sound()
+  claim @is_valid() and @updates(old self, slot, record)
+
+  spec before = self
+  proof look_up(self, slot)
+  @set(slot + finished_at, finished)
+  @set(slot + spent_at, spent)
+  @records = proof_only(@records.with_entry(slot, record))
+  proof new_header_keeps_valid(before, self, slot)
 }
 
 // Returns the job's answer, and frees its record.
 pub inline fn Ledger.close(edit self, slot: Slot, now: Time, deadline: Time) -> Answer {
-  claim result.best_stage + 1 == (old self).finished(slot)
-  claim result.value == (old self).total_value(slot, result.best_stage)
+  spec was = old @records[slot]
 
+  proved require @is_open(slot) and @records[slot].finished > 0 and now <= deadline
+  claim result.job == was.id and result.returned_at == now and result.best_stage + 1 == was.finished
+  claim result.value == was.job.value_through(result.best_stage)
+  claim identical(@records, (old @records).without(slot))
+
+  spec before = self
+  proof look_up(self, slot)
   best_stage = @finished(slot) - 1
   if best_stage < 0 or now > deadline { panic("a job answers in time, after its mandatory stage") }
 
@@ -242,6 +425,9 @@ pub inline fn Ledger.close(edit self, slot: Slot, now: Time, deadline: Time) -> 
   class = size_class(@stage_count(slot))
   @set(slot, @free[class])
   @free[class] = slot
+  @records = proof_only(@records.without(slot))
+  @blocks = proof_only(@blocks.with_entry(slot, Block { class, is_free: true }))
+  proof freeing_keeps_valid(before, self, slot)
   answer
 }
 
@@ -250,23 +436,40 @@ pub inline fn Ledger.close(edit self, slot: Slot, now: Time, deadline: Time) -> 
 const most_snug_stages = 16
 
 fn size_class(stages: Int) -> Int {
+  claim if stages >= 1 { result == class_of(stages) }
+
   if stages <= most_snug_stages { stages } else { most_snug_stages + u64(stages - 1).bit_width() }
 }
 
 fn record_size(stages: Int) -> Int {
+  claim if stages >= 1 { result == block_size(class_of(stages)) }
+
   stage_at(0, if stages <= most_snug_stages { stages } else { 1 << u64(stages - 1).bit_width() })
 }
 
 inline fn Ledger.allocate(edit self, stages: Int) -> Slot {
+  proved require @is_valid() and stages >= 1
+  claim @is_valid() and identical(@records, old @records) and not @records.has(result)
+  claim @blocks.get(result) == Block { class: class_of(stages), is_free: false }
+
+  spec first = self
   class = size_class(stages)
   if class >= @free.size { @free.grow_to(class + 1, no_slot) }
+  proof more_classes_keep_valid(first, self)
+
+  spec before = self
   slot = @free[class]
   if slot == no_slot {
+    end = @words.size
     @words.grow_by(record_size(stages), 0)
-    return @words.size - record_size(stages)
+    @blocks = proof_only(@blocks.with_entry(end, Block { class, is_free: false }))
+    proof new_block_keeps_valid(before, self, class)
+    return end
   }
 
   @free[class] = @get(slot)
   @prefetch(@free[class])
+  @blocks = proof_only(@blocks.with_entry(slot, Block { class, is_free: false }))
+  proof reuse_keeps_valid(before, self, class)
   slot
 }
