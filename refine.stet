@@ -6,8 +6,8 @@
 
 pub module
 
+import ./core/any_plan { AnyPlan }
 import ./core/job as jobs
-import ./core/plan { Plan }
 
 pub const end_of_time = jobs.end_of_time
 
@@ -22,94 +22,40 @@ pub type Answer = jobs.Answer
 pub type Event = jobs.Event
 pub type Refused = jobs.Refused
 
-// A plan starts with 32-bit words, and changes to Ints for good when a job's numbers need them.
-type AnyPlan = narrow(Plan<u32, 64>) | wide(Plan<Int, 32>)
-
 pub type Scheduler { pub readonly now: Time, next_id: JobId = 0, plan: AnyPlan }
 
-pub fn Scheduler.new(now: Time = 0) -> Scheduler { Scheduler { now, plan: :narrow(Plan.new()) } }
+pub fn Scheduler.new(now: Time = 0) -> Scheduler { Scheduler { now, plan: AnyPlan.new() } }
 
 // The number of jobs that have been accepted and haven't returned yet.
-pub fn Scheduler.open_jobs(self) -> Int {
-  match @plan {
-    :narrow(plan) => plan.open_jobs()
-    :wide(plan) => plan.open_jobs()
-  }
-}
+pub fn Scheduler.open_jobs(self) -> Int { @plan.open_jobs() }
 
 // The longest mandatory stage that would be accepted now with this deadline.
-pub fn Scheduler.room_by(self, deadline: Time) -> Int {
-  match @plan {
-    :narrow(plan) => plan.room_by(@now, deadline)
-    :wide(plan) => plan.room_by(@now, deadline)
-  }
-}
+pub fn Scheduler.room_by(self, deadline: Time) -> Int { @plan.room_by(@now, deadline) }
 
 // Accepts a job if all of the mandatory work still fits with it included. It may start at once.
 pub fn Scheduler.submit(edit self, job: Job) -> JobId fails Refused {
   claim fails == (job.mandatory.cycles > (old self).room_by(job.deadline))
   claim if fails { identical(self, old self) }
 
-  is_stored = match edit @plan {
-    :narrow(plan) => plan.submit(@now, @next_id, job)
-    :wide(plan) => plan.submit(@now, @next_id, job)
-  }
-
-  if not is_stored {
-    @store_after_all(job) catch _ { panic("there's as much room as before") }
-  }
-
+  @plan.submit(@now, @next_id, job)
   @next_id += 1
   @next_id - 1
 }
 
-// Stores a job that there's time for, but whose numbers were too large for the narrow plan.
-fn Scheduler.store_after_all(edit self, job: Job) {
-  if edit @plan is :narrow(plan) {
-    plan.move_epoch_for(@now, job.deadline)
-    if plan.submit(@now, @next_id, job) { return }
-
-    var wide: Plan<Int, 32> = plan.widened(@now)
-    if wide.submit(@now, @next_id, job) {
-      @plan = :wide(wide)
-      return
-    }
-  }
-
-  panic("a wide plan can store any job")
-}
-
 // Returns the next thing that happens by `until`. If nothing more does, it moves the clock on to
 // `until` and returns none. The clock never goes back.
-pub fn Scheduler.step(edit self, until: Time) -> Event? {
-  match edit @plan {
-    :narrow(plan) => plan.step(edit @now, until)
-    :wide(plan) => plan.step(edit @now, until)
-  }
-}
+pub fn Scheduler.step(edit self, until: Time) -> Event? { @plan.step(edit @now, until) }
 
 // Moves the clock on to `until`, and returns the answers that come by then, in order.
 pub fn Scheduler.run_until(edit self, until: Time) -> List<Answer> {
-  answers = @run(until)
+  answers = @plan.run(edit @now, until)
   @now = max(@now, until)
   answers
 }
 
 // Runs until every open job has returned, and leaves the clock there.
-pub fn Scheduler.run_all(edit self) -> List<Answer> { @run(end_of_time) }
-
-fn Scheduler.run(edit self, until: Time) -> List<Answer> {
-  match edit @plan {
-    :narrow(plan) => plan.run(edit @now, until)
-    :wide(plan) => plan.run(edit @now, until)
-  }
-}
+pub fn Scheduler.run_all(edit self) -> List<Answer> { @plan.run(edit @now, end_of_time) }
 
 // The time that's reserved for each unfinished mandatory stage, in order, and as late as possible.
 // A stage runs sooner than this unless refinements need the time.
-pub fn Scheduler.reservations(self) -> List<Slice> {
-  match @plan {
-    :narrow(plan) => plan.reservations()
-    :wide(plan) => plan.reservations()
-  }
-}
+pub fn Scheduler.reservations(self) -> List<Slice> { @plan.reservations() }

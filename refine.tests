@@ -47,10 +47,6 @@ test "ids carry on past 32 bits" {
   expect scheduler.run_all().map(answer => answer.job) == [(1 << 32) - 1, 1 << 32]
 }
 
-fn Scheduler.widen(edit self) {
-  if @plan is :narrow(plan) { @plan = :wide(plan.widened(@now)) }
-}
-
 fn Scheduler.step_until(edit self, until: Time) -> List<Answer> {
   var answers = List<Answer>()
   while @step(until) is some(event) {
@@ -74,7 +70,7 @@ test "a full-sized tree gives the same answers by either path, in either word" (
       expect (other.submit(offered) catch _ { -1 }) == id
     }
 
-    if burst == change_at { other.widen() }
+    if burst == change_at { other.plan.widen(other.now) }
     most_open = max(most_open, stepped.open_jobs())
     until = stepped.now + rng.below(1000)
     expect other.run_until(until) == stepped.step_until(until)

@@ -22,18 +22,18 @@ pub type Plan<W: Word, n> {
   has_new_jobs: Bool = false,
 }
 
-pub fn Plan.new() -> Plan<W, n> {
+internal fn Plan.new() -> Plan<W, n> {
   Plan { ledger: Ledger.new(), tree: SpareTree.new(), bids: Bids.new() }
 }
 
-pub fn Plan.open_jobs(self) -> Int { @tree.size }
+internal fn Plan.open_jobs(self) -> Int { @tree.size }
 
-pub simd fn Plan.room_by(self, now: Time, deadline: Time) -> Int {
+internal simd fn Plan.room_by(self, now: Time, deadline: Time) -> Int {
   @tree.find(now, max(deadline, now)).room
 }
 
 // Returns false, and changes nothing, if there's time for the job but its numbers can't be stored.
-pub simd fn Plan.submit(edit self, now: Time, id: JobId, job: Job) -> Bool fails Refused {
+internal simd fn Plan.submit(edit self, now: Time, id: JobId, job: Job) -> Bool fails Refused {
   spot = @tree.find(now, max(job.deadline, now))
   room = spot.room
   if job.mandatory.cycles > room { fail Refused { needed: job.mandatory.cycles, room } }
@@ -71,13 +71,13 @@ inline fn demand_of<W: Word>(ledger: Ledger<W>, slot: Slot, deadline: Time) -> D
 
 // Counts time from now, if that lets this deadline be stored with as much again to spare. The
 // margin is so that no job is moved more than twice.
-pub fn Plan.move_epoch_for(edit self, now: Time, deadline: Time) {
+internal fn Plan.move_epoch_for(edit self, now: Time, deadline: Time) {
   if not @tree.can_hold(now, deadline) and deadline - now <= W.horizon / 2 {
     @tree = replanted(@tree, edit @ledger, now)
   }
 }
 
-pub fn Plan.widened<W: Word, n, m>(self, now: Time) -> Plan<Int, m> {
+internal fn Plan.widened<W: Word, n, m>(self, now: Time) -> Plan<Int, m> {
   var ledger = @ledger.widened()
   tree: SpareTree<Int, m> = replanted(@tree, edit ledger, now)
   Plan { ledger, tree, bids: @bids, has_new_jobs: @has_new_jobs }
@@ -104,7 +104,7 @@ simd fn replanted<V: Word, W: Word, m, n>(
 }
 
 // Returns the next thing that happens by `until`, if anything does, and moves the clock on.
-pub simd fn Plan.step(edit self, edit now: Time, until: Time) -> Event? {
+internal simd fn Plan.step(edit self, edit now: Time, until: Time) -> Event? {
   if @has_new_jobs { @settle() }
   if @tree.size == 0 {
     now = max(now, until)
@@ -124,7 +124,7 @@ pub simd fn Plan.step(edit self, edit now: Time, until: Time) -> Event? {
 
 // Does what `step` does until nothing more happens by `until`, or there are no more jobs. It runs a
 // job's planned stages in one go if they end in time.
-pub simd fn Plan.run(edit self, edit now: Time, until: Time) -> List<Answer> {
+internal simd fn Plan.run(edit self, edit now: Time, until: Time) -> List<Answer> {
   if @has_new_jobs { @settle() }
   var answers = List<Answer>()
   while @tree.size > 0 {
@@ -174,7 +174,7 @@ inline fn Plan.fill_gap(edit self, first: Place, slot: Slot) -> Bool {
   true
 }
 
-pub fn Plan.reservations(self) -> List<Slice> {
+internal fn Plan.reservations(self) -> List<Slice> {
   var reserved = List<Slice>(), next_start: Time = end_of_time
   for place in reverse @tree.places() {
     slot = @tree.slot(place)

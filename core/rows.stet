@@ -18,27 +18,27 @@ inline fn mask_where<W: Word, n>(row: [W; n], passes: fn(W) -> Bool) -> u64 {
   mask
 }
 
-pub inline fn mask_below<W: Word, n>(row: [W; n], limit: Int) -> u64 {
+internal inline fn mask_below<W: Word, n>(row: [W; n], limit: Int) -> u64 {
   bound = W.from(limit)
   mask_where(row, word => word < bound)
 }
 
-pub inline fn mask_above<W: Word, n>(row: [W; n], limit: Int) -> u64 {
+internal inline fn mask_above<W: Word, n>(row: [W; n], limit: Int) -> u64 {
   bound = W.from(limit)
   mask_where(row, word => word > bound)
 }
 
-pub inline fn mask_equal<W: Word, n>(row: [W; n], number: Int) -> u64 {
+internal inline fn mask_equal<W: Word, n>(row: [W; n], number: Int) -> u64 {
   wanted = W.from(number)
   mask_where(row, word => word == wanted)
 }
 
-pub fn lowest_lane(mask: u64) -> Int { mask.trailing_zeros() }
-pub fn highest_lane(mask: u64) -> Int { Int(mask.bit_width()) - 1 }
+internal fn lowest_lane(mask: u64) -> Int { mask.trailing_zeros() }
+internal fn highest_lane(mask: u64) -> Int { Int(mask.bit_width()) - 1 }
 
 // These keep only the lanes from this one on, or only those below it.
-pub fn from_lane(mask: u64, lane: Int) -> u64 { (mask >> lane) << lane }
-pub fn below_lane(mask: u64, lane: Int) -> u64 { mask & ((u64(1) << lane) - 1) }
+internal fn from_lane(mask: u64, lane: Int) -> u64 { (mask >> lane) << lane }
+internal fn below_lane(mask: u64, lane: Int) -> u64 { mask & ((u64(1) << lane) - 1) }
 
 // The least of the lanes that count, or the largest word if none does.
 inline fn least_where<W: Word, n>(row: [W; n], counts: fn(W) -> Bool) -> Int {
@@ -50,32 +50,32 @@ inline fn least_where<W: Word, n>(row: [W; n], counts: fn(W) -> Bool) -> Int {
   found.int()
 }
 
-pub inline fn least<W: Word, n>(row: [W; n]) -> Int { least_where(row, _ => true) }
+internal inline fn least<W: Word, n>(row: [W; n]) -> Int { least_where(row, _ => true) }
 
-pub inline fn least_below<W: Word, n>(row: [W; n], end: Int) -> Int {
+internal inline fn least_below<W: Word, n>(row: [W; n], end: Int) -> Int {
   bound = W.from(end)
   least_where(row, k => k < bound)
 }
 
-pub inline fn least_from<W: Word, n>(row: [W; n], start: Int) -> Int {
+internal inline fn least_from<W: Word, n>(row: [W; n], start: Int) -> Int {
   bound = W.from(start)
   least_where(row, k => k >= bound)
 }
 
-pub inline fn least_except<W: Word, n>(row: [W; n], lane: Int) -> Int {
+internal inline fn least_except<W: Word, n>(row: [W; n], lane: Int) -> Int {
   skipped = W.from(lane)
   least_where(row, k => k != skipped)
 }
 
 // Adds to each lane below `end`.
-pub inline fn raise<W: Word, n>(edit row: [W; n], end: Int, amount: Int) {
+internal inline fn raise<W: Word, n>(edit row: [W; n], end: Int, amount: Int) {
   (bound, change) = (W.from(end), W.from(amount))
   for k in 0..n {
     if W.from(k) < bound { row[k] += change }
   }
 }
 
-pub inline fn lower<W: Word, n>(edit row: [W; n], end: Int, amount: Int) {
+internal inline fn lower<W: Word, n>(edit row: [W; n], end: Int, amount: Int) {
   (bound, change) = (W.from(end), W.from(amount))
   for k in 0..n {
     if W.from(k) < bound { row[k] -= change }
@@ -83,7 +83,7 @@ pub inline fn lower<W: Word, n>(edit row: [W; n], end: Int, amount: Int) {
 }
 
 // Copies each lane from `start` on into the next, and drops the last.
-pub inline fn make_gap<W: Word, n>(edit row: [W; n], start: Int) {
+internal inline fn make_gap<W: Word, n>(edit row: [W; n], start: Int) {
   bound = W.from(start)
   before = row
   for k in 0..n {

@@ -55,32 +55,34 @@ pub type SpareTree<W: Word, n> {
   length: Int = 0,
 }
 
-pub fn SpareTree.new() -> SpareTree<W, n> {
+internal fn SpareTree.new() -> SpareTree<W, n> {
   require 4 <= n <= 64, n % 4 == 0
 
   SpareTree { nodes: [Node.empty()] }
 }
 
-pub fn SpareTree.first(self) -> Place {
+internal fn SpareTree.first(self) -> Place {
   Place { leaf: @first_leaf, lane: u32(@nodes[@first_leaf].header.size - 1) }
 }
 
-pub fn SpareTree.slot(self, place: Place) -> Slot { @nodes[place.leaf].children[place.lane].int() }
+internal fn SpareTree.slot(self, place: Place) -> Slot {
+  @nodes[place.leaf].children[place.lane].int()
+}
 
-pub fn SpareTree.deadline(self, place: Place) -> Time {
+internal fn SpareTree.deadline(self, place: Place) -> Time {
   @epoch + @nodes[place.leaf].deadlines[place.lane].int()
 }
 
-pub inline fn SpareTree.place_of(self, slot: Slot, leaf: Int) -> Place {
+internal inline fn SpareTree.place_of(self, slot: Slot, leaf: Int) -> Place {
   lane = lowest_lane(rows.mask_equal(@nodes[leaf].children, slot))
   Place { leaf: u32(leaf), lane: u32(lane) }
 }
 
 // Whether it's likely to have too many jobs for the cache.
-pub fn SpareTree.is_large(self) -> Bool { @height > 1 }
+internal fn SpareTree.is_large(self) -> Bool { @height > 1 }
 
 // Lists the jobs, from the earliest deadline to the latest.
-pub fn SpareTree.places(self) -> List<Place> {
+internal fn SpareTree.places(self) -> List<Place> {
   var level: List<u32> = [@root]
   for _ in 0..@height {
     level = level.flat_map(index => {
@@ -97,13 +99,13 @@ pub fn SpareTree.places(self) -> List<Place> {
 }
 
 // Whether this deadline is near enough to be stored.
-pub fn SpareTree.can_hold(self, now: Time, deadline: Time) -> Bool {
+internal fn SpareTree.can_hold(self, now: Time, deadline: Time) -> Bool {
   deadline - (if @size == 0 { now } else { @epoch }) <= W.horizon
 }
 
 // The cycles that can be added before the plan runs past the horizon. Mandatory work may take it up
 // to another horizon further.
-pub fn SpareTree.headroom(self) -> Int {
+internal fn SpareTree.headroom(self) -> Int {
   W.horizon - if @size == 0 { 0 } else { @length }
 }
 
@@ -120,7 +122,7 @@ fn SpareTree.work_through_job(self, leaf: Int, lane: Int) -> Both {
 }
 
 // A job goes after any others that have the same deadline.
-pub inline fn SpareTree.find(self, now: Time, deadline: Time) -> Spot {
+internal inline fn SpareTree.find(self, now: Time, deadline: Time) -> Spot {
   require deadline >= now
 
   window = deadline - now
@@ -167,7 +169,7 @@ pub inline fn SpareTree.find(self, now: Time, deadline: Time) -> Spot {
 }
 
 // Calls `placed` with the slot and the leaf of the new job, and of any that move to another leaf.
-pub inline fn SpareTree.insert(
+internal inline fn SpareTree.insert(
   edit self,
   now: Time,
   spot: Spot,
@@ -213,12 +215,12 @@ pub inline fn SpareTree.insert(
 }
 
 // Gives a job more planned cycles. `rank` is that of its weakest refinement from now on.
-pub inline fn SpareTree.add_work(edit self, place: Place, cycles: Int, rank: Int) {
+internal inline fn SpareTree.add_work(edit self, place: Place, cycles: Int, rank: Int) {
   @length += cycles
   @change_work(place, -cycles, rank, (edit row, lane) => rows.lower(edit row, lane, cycles))
 }
 
-pub inline fn SpareTree.drop_work(edit self, place: Place, cycles: Int, rank: Int) {
+internal inline fn SpareTree.drop_work(edit self, place: Place, cycles: Int, rank: Int) {
   @length -= cycles
   @change_work(place, cycles, rank, (edit row, lane) => rows.raise(edit row, lane + 1, cycles))
 }
@@ -254,11 +256,11 @@ inline fn SpareTree.change_work(
 }
 
 // Notes that the first job has spent these cycles on refinements, while the mandatory work waited.
-pub fn SpareTree.delay_mandatory(edit self, cycles: Int) { @start.mandatory += cycles }
+internal fn SpareTree.delay_mandatory(edit self, cycles: Int) { @start.mandatory += cycles }
 
 // Removes the first job, which has finished its planned work. The nodes above it aren't told until
 // `catch_up`.
-pub inline fn SpareTree.remove_first(edit self) {
+internal inline fn SpareTree.remove_first(edit self) {
   edit leaf = @nodes[@first_leaf]
   leaf.remove_earliest()
   @size -= 1
@@ -267,7 +269,7 @@ pub inline fn SpareTree.remove_first(edit self) {
 
 // Brings the nodes above the first job up to date, which has to be done between running jobs and
 // inserting one. `rank` is that of the first job's weakest refinement, which running can change.
-pub inline fn SpareTree.catch_up(edit self, rank: Int) {
+internal inline fn SpareTree.catch_up(edit self, rank: Int) {
   var index = @first_leaf, lane: Int = @first().lane, own_rank = rank, change = twice(0)
   for _ in 0..@height {
     edit node = @nodes[index]

@@ -6,7 +6,7 @@ part of spare_tree
 pub data Late { place: Place, spare: Int }
 
 // Whether the first job could have this many more cycles, with no job made late.
-pub inline fn SpareTree.can_spare(self, cycles: Int) -> Bool {
+internal inline fn SpareTree.can_spare(self, cycles: Int) -> Bool {
   var index: Int = @root, start = @start.planned + cycles
   for _ in 0..@height {
     // The earliest lane may be held back by a job that has been removed.
@@ -32,18 +32,18 @@ inline fn SpareTree.start_of(self, leaf: u32) -> Int {
 }
 
 // How long before its deadline a job is planned to end.
-pub inline fn SpareTree.spare_at(self, place: Place) -> Int {
+internal inline fn SpareTree.spare_at(self, place: Place) -> Int {
   @nodes[place.leaf].planned[place.lane].int() - @start_of(place.leaf)
 }
 
 // The first job that the plan would make late.
-pub inline fn SpareTree.first_late(self) -> Late? {
+internal inline fn SpareTree.first_late(self) -> Late? {
   lanes = rows.mask_below(@nodes[@root].planned, @start.planned)
   if lanes == 0 { none } else { @first_late_under(@root, @height, @start.planned, lanes) }
 }
 
 // The first job from this one on that would be late if this one had that many more cycles.
-pub inline fn SpareTree.first_late_with(self, place: Place, cycles: Int) -> Late? {
+internal inline fn SpareTree.first_late_with(self, place: Place, cycles: Int) -> Late? {
   var index = place.leaf, level = 0, start = @start_of(place.leaf) + cycles
   var lanes = below_lane(rows.mask_below(@nodes[index].planned, start), Int(place.lane) + 1)
   while lanes == 0 {
@@ -81,7 +81,7 @@ inline fn SpareTree.first_late_under(
 
 // Finds the job with the weakest refinement up to and including `last`, unless there's none with a
 // rank below `limit`. Between equal rates, the job that runs later has the weaker one.
-pub inline fn SpareTree.weakest_through(
+internal inline fn SpareTree.weakest_through(
   edit self,
   last: Place,
   limit: Int,
@@ -164,7 +164,7 @@ simd fn SpareTree.weakest_in(
 }
 
 // A job in this leaf whose refinement has the lowest rank.
-pub inline fn SpareTree.weakest_in_leaf(self, leaf: u32) -> Slot {
+internal inline fn SpareTree.weakest_in_leaf(self, leaf: u32) -> Slot {
   node = @nodes[leaf]
   node.children[lowest_lane(rows.mask_equal(node.ranks, least(node.ranks)))].int()
 }
