@@ -8,6 +8,7 @@ test "a row is searched as a list would be" (row: [u32; 8], pick: u8) {
   same = mask_equal(row, row[lane])
   expect lowest_lane(same) == row.find(row[lane]) and lowest_lane(from_lane(same, lane)) == lane
   expect highest_lane(same) == row.find_last_where(word => word == row[lane])
+  expect first_at_most(row, row[lane]) == row.find_where(word => word <= row[lane])
   expect least_below(row, lane) == (row[..lane].min() else u32.max_value())
   expect least_from(row, lane) == (row[lane..].min() else u32.max_value())
   expect least(row) == min(least_below(row, lane), least_from(row, lane))

@@ -133,7 +133,7 @@ internal inline fn SpareTree.find(self, now: Time, deadline: Time) -> Spot {
 
   due = min(deadline - @epoch, W.horizon)
   var index: Int = @root, start = @start, room = window
-  var lane = rows.mask_above(@nodes[index].deadlines, due).count_ones()
+  var lane = rows.first_at_most(@nodes[index].deadlines, due)
 
   // These two only guide a guess, so the root's view is near enough.
   unplanned = least_below(@nodes[index].planned, lane + min(@height, 1)) - start.planned
@@ -149,7 +149,7 @@ internal inline fn SpareTree.find(self, now: Time, deadline: Time) -> Spot {
     room = node.room_before(lane, start.mandatory, room)
     start = start.plus(@work_before_child(index, lane))
     index = node.children[lane].int()
-    lane = rows.mask_above(@nodes[index].deadlines, due).count_ones()
+    lane = rows.first_at_most(@nodes[index].deadlines, due)
   }
 
   before = if lane < @nodes[index].header.size {
