@@ -5,7 +5,9 @@
 // in use, where it can be removed without moving the others.
 
 part tree_nodes, tree_searches, tree_shape
+part proofs/tree_model, proofs/tree_bounds
 
+import ./booking { Booking, Part, is_in_order }
 import ./job { Time }
 import ./ledger { Slot }
 import ./rate { Rate, is_exact, top_rank }
@@ -46,36 +48,147 @@ pub type SpareTree<W: Word, n> {
   pub readonly size: Int = 0,
 
   // Times are stored as cycles since this one, and latest starts have the word's bias added too.
-  epoch: Time = 0,
+  pub readonly epoch: Time = 0,
 
   // When the root's work did start, if it had run without a break until now.
   start: Both = Both { mandatory: 0, planned: 0 },
 
   // The cycles from the epoch to the end of the plan.
   length: Int = 0,
+  pub readonly bookings: ProofOnly<List<Booking>> = proof_only([]),
+
+  // These have an item for each node.
+  spans: ProofOnly<List<Span>> = proof_only([Span { level: 0, low: 0, high: 0 }]),
+  origins: ProofOnly<List<Origin>> = proof_only([Origin { mandatory: 0, planned: 0 }]),
+}
+
+// Whether the nodes hold just what `bookings` says.
+internal spec fn SpareTree.is_valid(self) -> Bool {
+  opaque
+
+  claim if result { @size == @bookings.size } by {
+    if @has_shape() { look_at(self, @root) }
+  }
+
+  @has_layout(no_node) and @has_starts(:mandatory) and @has_starts(:planned)
+}
+
+internal spec fn SpareTree.booking(self, position: Int) -> Booking {
+  if 0 <= position < @bookings.size { return @bookings[position] }
+  Booking { slot: 0, deadline: 0, mandatory_end: 0, planned_end: 0 }
+}
+
+// The position of the job that's at a place, or -1 if there's none.
+internal spec fn SpareTree.position(self, place: Place) -> Int {
+  position = @high(place.leaf) - 1 - place.lane
+  if @level(place.leaf) == 0 and @low(place.leaf) <= position { position } else { -1 }
+}
+
+internal spec fn SpareTree.has_job(self, place: Place) -> Bool { 0 <= @position(place) < @size }
+
+// When the work of a job at this position would begin.
+internal spec fn SpareTree.begin(self, part: Part, position: Int, now: Int) -> Int {
+  if position == 0 { now } else { @booking(position - 1).end(part) }
+}
+
+internal spec fn SpareTree.can_all_spare(
+  self,
+  part: Part,
+  from: Int,
+  to: Int,
+  cycles: Int,
+) -> Bool {
+  every j in from..to { @booking(j).spare(part) >= cycles }
+}
+
+// Whether one of these jobs has just this much to spare after the mandatory work.
+internal spec fn SpareTree.has_one_with(self, from: Int, to: Int, spare: Int) -> Bool {
+  any j in from..to { @booking(j).spare(:mandatory) == spare }
+}
+
+// Whether `room` is the least of `limit` and what mandatory work can spare from a position on.
+internal spec fn SpareTree.has_room(self, from: Int, limit: Int, room: Int) -> Bool {
+  room <= limit
+    and @can_all_spare(:mandatory, from, @size, room)
+    and (room == limit or @has_one_with(from, @size, room))
+}
+
+internal spec fn SpareTree.is_due_after(self, from: Int, time: Int) -> Bool {
+  every j in from..@size { @booking(j).deadline > time }
+}
+
+// The position that a new job would have at a spot.
+internal spec fn SpareTree.gap(self, spot: Spot) -> Int { @high(spot.place.leaf) - spot.place.lane }
+
+// Whether a job with this deadline belongs at a spot.
+internal spec fn SpareTree.is_spot(self, spot: Spot, now: Int, deadline: Int) -> Bool {
+  (leaf, gap) = (spot.place.leaf, @gap(spot))
+  @level(leaf) == 0
+    and 0 <= @low(leaf) <= gap <= @size
+    and (gap == 0 or (gap > @low(leaf) and @booking(gap - 1).deadline <= deadline))
+    and @is_due_after(gap, deadline)
+    and spot.before.mandatory == @work_in_leaf(:mandatory, spot, now)
+    and spot.before.planned == @work_in_leaf(:planned, spot, now)
+}
+
+spec fn SpareTree.work_in_leaf(self, part: Part, spot: Spot, now: Int) -> Int {
+  if @size == 0 { return 0 }
+  @begin(part, @gap(spot), now) - @epoch + W.bias - @origin(part, spot.place.leaf)
 }
 
 internal fn SpareTree.new() -> SpareTree<W, n> {
   require 4 <= n <= 64, n % 4 == 0
+  claim result.is_valid() and result.size == 0
 
   SpareTree { nodes: [Node.empty()] }
 }
 
 internal fn SpareTree.first(self) -> Place {
+  claim if @is_valid() and @size > 0 { @position(result) == 0 } by {
+    read_lane(self, @first_leaf, 0)
+  }
+
   Place { leaf: @first_leaf, lane: u32(@nodes[@first_leaf].header.size - 1) }
 }
 
 internal fn SpareTree.slot(self, place: Place) -> Slot {
+  claim if @is_valid() and @has_job(place) { result == @booking(@position(place)).slot } by {
+    read_lane(self, place.leaf, 0)
+    read_lane(self, place.leaf, place.lane)
+  }
+
   @nodes[place.leaf].children[place.lane].int()
 }
 
 internal fn SpareTree.deadline(self, place: Place) -> Time {
+  claim if @is_valid() and @has_job(place) { result == @booking(@position(place)).deadline } by {
+    read_lane(self, place.leaf, 0)
+    read_lane(self, place.leaf, place.lane)
+  }
+
   @epoch + @nodes[place.leaf].deadlines[place.lane].int()
 }
 
 internal inline fn SpareTree.place_of(self, slot: Slot, leaf: Int) -> Place {
+  proved require @is_valid()
+  claim @has_job(result) and @booking(@position(result)).slot == slot
+
   lane = lowest_lane(rows.mask_equal(@nodes[leaf].children, slot))
-  Place { leaf: u32(leaf), lane: u32(lane) }
+  place = @checked(Place { leaf: u32(leaf), lane: u32(lane) })
+  proof read_lane(self, leaf, 0)
+  proof read_lane(self, leaf, lane)
+  place
+}
+
+// For a place that comes from the ranks or from a record's leaf, neither of which is proved.
+inline fn SpareTree.checked(self, place: Place) -> Place {
+  proved require @is_valid()
+  claim result == place and @has_job(place)
+
+  header = @nodes[place.leaf].header
+  if not header.is_leaf or place.lane >= header.size { panic("a job is where it was looked for") }
+  proof read_lane(self, place.leaf, 0)
+  place
 }
 
 // Whether it's likely to have too many jobs for the cache.
@@ -83,19 +196,33 @@ internal fn SpareTree.is_large(self) -> Bool { @height > 1 }
 
 // Lists the jobs, from the earliest deadline to the latest.
 internal fn SpareTree.places(self) -> List<Place> {
-  var level: List<u32> = [@root]
-  for _ in 0..@height {
-    level = level.flat_map(index => {
-      @nodes[index].children[..@nodes[index].header.size].reversed().map(child => u32(child.int()))
-    })
-  }
+  proved require @is_valid()
+  claim result.size == @size and every j in 0..@size { @position(result[j]) == j }
 
   var places = List<Place>()
-  for leaf in level {
-    for lane in reverse 0..@nodes[leaf].header.size { places.push(Place { leaf, lane: u32(lane) }) }
-  }
-
+  proof read_lane(self, @root, 0)
+  @list_places(@root, @height, edit places)
   places
+}
+
+fn SpareTree.list_places(self, index: u32, level: Int, edit places: List<Place>) {
+  decreases level
+  proved require @is_valid() and @level(index) == level >= 0 and places.size == @low(index)
+  proved require every j in 0..places.size { @position(places[j]) == j }
+  claim places.size == @high(index) and every j in 0..places.size { @position(places[j]) == j }
+
+  proof read_lane(self, index, 0)
+  for lane in reverse 0..@nodes[index].header.size {
+    invariant places.size == @edge(index, lane)
+    invariant every j in 0..places.size { @position(places[j]) == j }
+
+    proof read_lane(self, index, lane)
+    if level > 0 {
+      @list_places(u32(@nodes[index].children[lane].int()), level - 1, edit places)
+    } else {
+      places.push(Place { leaf: index, lane: u32(lane) })
+    }
+  }
 }
 
 // Whether this deadline is near enough to be stored.
@@ -123,8 +250,14 @@ fn SpareTree.work_through_job(self, leaf: Int, lane: Int) -> Both {
 
 // A job goes after any others that have the same deadline.
 internal inline fn SpareTree.find(self, now: Time, deadline: Time) -> Spot {
-  require deadline >= now
+  spec gap = @gap(result)
 
+  require deadline >= now
+  proved require @is_valid() and (@size == 0 or @epoch <= now)
+  claim @is_spot(result, now, deadline)
+  claim @has_room(gap, deadline - max(now, @begin(:mandatory, gap, now)), result.room)
+
+  proof read_lane(self, @root, 0)
   window = deadline - now
   if @size == 0 {
     place = Place { leaf: @root, lane: 0 }
@@ -143,13 +276,33 @@ internal inline fn SpareTree.find(self, now: Time, deadline: Time) -> Spot {
     @nodes[index].ranks[min(lane, @nodes[index].header.size - 1)].int()
   }
 
-  for _ in 0..@height {
+  for depth in 0..@height {
+    invariant @level(index) == @height - depth
+    invariant start.mandatory == @origin(:mandatory, index)
+      and start.planned == @origin(:planned, index)
+    invariant 0 <= lane <= n and (lane == n or @cell(index, lane).due <= due)
+    invariant every k in 0..lane { @cell(index, k).due > due }
+    invariant @is_due_after(@high(index), deadline) and @has_room(@high(index), window, room)
+    invariant @low(index) == 0 or @booking(@low(index)).deadline <= deadline
+
+    proof read_lane(self, index, 0)
     node = @nodes[index]
     lane = min(lane, node.header.size - 1)
-    room = node.room_before(lane, start.mandatory, room)
+    proof read_lane(self, index, lane)
+    proof lane_divides_jobs(self, index, lane, deadline)
+    room = @room_before(index, lane, start.mandatory, room)
     start = start.plus(@work_before_child(index, lane))
     index = node.children[lane].int()
     lane = rows.first_at_most(@nodes[index].deadlines, due)
+  }
+
+  proof {
+    read_lane(self, index, 0)
+    read_lane(self, index, @count(index))
+    read_lane(self, index, @count(index) - 1)
+    prove lane <= @count(index)
+    read_lane(self, index, lane)
+    lane_divides_jobs(self, index, lane, deadline)
   }
 
   before = if lane < @nodes[index].header.size {
@@ -161,11 +314,39 @@ internal inline fn SpareTree.find(self, now: Time, deadline: Time) -> Spot {
   own = twice(deadline - @epoch + W.bias).minus(start).minus(before)
   Spot {
     place: Place { leaf: u32(index), lane: u32(lane) },
-    room: @nodes[index].room_before(lane, start.mandatory, min(room, own.mandatory)),
+    room: @room_before(index, lane, start.mandatory, min(room, own.mandatory)),
     unplanned: min(unplanned, own.planned),
     rival,
     before,
   }
+}
+
+// Cuts `room` down to what the mandatory work in a node's lanes below `end` can spare.
+inline fn SpareTree.room_before(self, index: Int, end: Int, start: Int, room: Int) -> Int {
+  proved require @is_valid() and @is_live(index) and 0 <= end <= @count(index)
+  proved require start == @origin(:mandatory, index)
+  proved require end == 0 or @level(index) == 0 or @edge(index, end) > 0
+  claim result <= room and @can_all_spare(:mandatory, @edge(index, end), @high(index), result)
+  claim result == room or @has_one_with(@edge(index, end), @high(index), result)
+
+  spare = least_below(@nodes[index].mandatory, end) - start
+  proof read_lane(self, index, 0)
+  proof lanes_can_spare(self, :mandatory, index, end, spare)
+  prove every k in 0..end {
+    if @latest(:mandatory, index, k) == spare + start {
+      @has_one_with(@edge(index, end), @high(index), spare)
+    }
+  } by {
+    read_lane(self, index, k)
+    prove @edge(index, end) <= @edge(index, k + 1) by {
+      unfold @is_valid()
+      edges_fall(self, index, k + 1, end)
+    }
+
+    lane_is_tight(self, index, k)
+  }
+
+  if end > 0 { min(room, spare) } else { room }
 }
 
 // Calls `placed` with the slot and the leaf of the new job, and of any that move to another leaf.

@@ -43,7 +43,8 @@ type Node<W: Word, n> {
 type Header {
   size: Int = 0,
   parent: u32 = 0,
-  lane: u32 = 0,
+  lane: u8 = 0,
+  is_leaf: Bool = true,
 
   // The least of the node's latest starts, as its parent last saw them. The parent's lane is lower
   // than this by the work that comes before the node. The root doesn't keep it.
@@ -96,10 +97,4 @@ fn Node.remove_earliest(edit self) {
   @planned[lane] = W.from(W.most)
   @ranks[lane] = W.from(W.most)
   @children[lane] = 0
-}
-
-// Cuts `room` down to what the mandatory work in the lanes below `end` can spare.
-inline fn Node.room_before(self, end: Int, start: Int, room: Int) -> Int {
-  spare = least_below(@mandatory, end) - start
-  if end > 0 { min(room, spare) } else { room }
 }

@@ -7,27 +7,56 @@ pub data Late { place: Place, spare: Int }
 
 // Whether the first job could have this many more cycles, with no job made late.
 internal inline fn SpareTree.can_spare(self, cycles: Int) -> Bool {
+  proved require @is_valid() and @size > 0
+  claim if result { @can_all_spare(:planned, 0, @size, cycles) }
+
+  proof read_lane(self, @root, 0)
   var index: Int = @root, start = @start.planned + cycles
-  for _ in 0..@height {
+  for depth in 0..@height {
+    invariant @level(index) == @height - depth and @low(index) == 0
+    invariant start == @origin(:planned, index) + cycles
+    invariant @can_all_spare(:planned, @high(index), @size, cycles)
+
+    proof read_lane(self, index, 0)
+
     // The earliest lane may be held back by a job that has been removed.
     earliest = @nodes[index].header.size - 1
     if below_lane(rows.mask_below(@nodes[index].planned, start), earliest) != 0 { return false }
+    proof read_lane(self, index, earliest)
+    proof lanes_can_spare(self, :planned, index, earliest, cycles)
     start += @work_before_child(index, earliest).planned
     index = @nodes[index].children[earliest].int()
   }
 
-  rows.mask_below(@nodes[index].planned, start) == 0
+  lanes = rows.mask_below(@nodes[index].planned, start)
+  proof read_lane(self, index, 0)
+  proof if lanes == 0 {
+    lanes_can_spare(self, :planned, index, @count(index), cycles)
+  }
+
+  lanes == 0
 }
 
 // When a leaf's planned work did start.
 inline fn SpareTree.start_of(self, leaf: u32) -> Int {
+  claim if @is_valid() and @level(leaf) == 0 { result == @origin(:planned, leaf) }
+
+  spec is_leaf = @is_valid() and @level(leaf) == 0
+  proof if is_leaf { read_parent(self, leaf) }
   var index = leaf, start = @start.planned
-  for _ in 0..@height {
+  for level in 0..@height {
+    invariant if is_leaf {
+      @level(index) == level
+        and start - @start.planned == @origin(:planned, leaf) - @origin(:planned, index)
+    }
+
+    proof if is_leaf { read_parent(self, index) }
     header = @nodes[index].header
     start += header.latest_start.planned - @nodes[header.parent].planned[header.lane].int()
     index = header.parent
   }
 
+  proof if is_leaf { read_parent(self, index) }
   start
 }
 
@@ -38,17 +67,39 @@ internal inline fn SpareTree.spare_at(self, place: Place) -> Int {
 
 // The first job that the plan would make late.
 internal inline fn SpareTree.first_late(self) -> Late? {
+  proved require @is_valid()
+  claim if result is none { @can_all_spare(:planned, 0, @size, 0) }
+
   lanes = rows.mask_below(@nodes[@root].planned, @start.planned)
+  proof read_lane(self, @root, 0)
+  proof if lanes == 0 { lanes_can_spare(self, :planned, @root, @count(@root), 0) }
   if lanes == 0 { none } else { @first_late_under(@root, @height, @start.planned, lanes) }
 }
 
 // The first job from this one on that would be late if this one had that many more cycles.
 internal inline fn SpareTree.first_late_with(self, place: Place, cycles: Int) -> Late? {
+  proved require @is_valid() and @has_job(place)
+  claim if result is none { @can_all_spare(:planned, @position(place), @size, cycles) }
+
+  proof read_lane(self, place.leaf, 0)
+  spec var end = place.lane + 1
   var index = place.leaf, level = 0, start = @start_of(place.leaf) + cycles
   var lanes = below_lane(rows.mask_below(@nodes[index].planned, start), Int(place.lane) + 1)
   while lanes == 0 {
+    invariant @level(index) == level >= 0 and start == @origin(:planned, index) + cycles
+    invariant 0 <= end <= @count(index) and end <= n
+    invariant @can_all_spare(:planned, @position(place), @edge(index, end), cycles)
+    invariant if lanes == 0 {
+      every k in 0..end { @latest(:planned, index, k) >= start }
+    }
+
+    decreases @height - level
+
+    proof read_parent(self, index)
+    proof lanes_can_spare(self, :planned, index, end, cycles)
     if level == @height { return none }
     header = @nodes[index].header
+    spec end = header.lane
     index = header.parent
     start -= header.latest_start.planned - @nodes[index].planned[header.lane].int()
     lanes = below_lane(rows.mask_below(@nodes[index].planned, start), header.lane)

@@ -30,6 +30,7 @@ inline fn SpareTree.split(edit self, later: u32, level: Int) -> u32 {
   }
 
   earlier = @allocate()
+  @nodes[earlier].header.is_leaf = level == 0
   @nodes.edit_two(later, earlier, (from, to) => {
     for k in 0..half {
       to.deadlines[k] = replace(edit from.deadlines[half + k], 0)
@@ -72,7 +73,7 @@ fn SpareTree.adopt(edit self, parent: u32, start: Int) {
   for lane in start..@nodes[parent].header.size {
     child = @nodes[parent].children[lane].int()
     edit header = @nodes[child].header
-    (header.parent, header.lane) = (parent, u32(lane))
+    (header.parent, header.lane) = (parent, u8(lane))
   }
 }
 
@@ -81,6 +82,7 @@ fn SpareTree.grow(edit self) {
   root = @allocate()
   @describe(@root, root, 0, twice(0))
   @nodes[root].header.size = 1
+  @nodes[root].header.is_leaf = false
   @adopt(root, 0)
   @root = root
   @height += 1
