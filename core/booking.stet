@@ -22,3 +22,36 @@ pub spec fn is_in_order(bookings: [Booking]) -> Bool {
     every earlier in 0..later { bookings[earlier].deadline <= bookings[later].deadline }
   }
 }
+
+// The bookings, once the job at `from` has more work, which those after it wait for.
+pub spec fn delayed(bookings: [Booking], from: Int, mandatory: Int, planned: Int) -> [Booking] {
+  opaque
+
+  require 0 <= from <= bookings.size
+  claim result.size == bookings.size
+  claim every j in 0..result.size {
+    result[j] == if j < from { bookings[j] } else { bookings[j].delayed(mandatory, planned) }
+  }
+
+  bookings[..from] + bookings[from..].map(booking => booking.delayed(mandatory, planned))
+}
+
+// The bookings with a new job, whose work those after it wait for.
+pub spec fn inserted(
+  bookings: [Booking],
+  at: Int,
+  new: Booking,
+  mandatory: Int,
+  planned: Int,
+) -> [Booking] {
+  opaque
+
+  require 0 <= at <= bookings.size
+  claim result.size == bookings.size + 1 and result[at] == new
+  claim every j in 0..result.size {
+    j == at
+      or result[j] == if j < at { bookings[j] } else { bookings[j - 1].delayed(mandatory, planned) }
+  }
+
+  bookings[..at] + [new] + bookings[at..].map(booking => booking.delayed(mandatory, planned))
+}

@@ -3,7 +3,7 @@ import ./bids { Bid, Bids }
 import ./job { Answer, Event, Job, JobId, Refused, Slice, Time, end_of_time }
 import ./ledger { Ledger, Reach, Slot }
 import ./rate { top_rank }
-import ./spare_tree { Both, Demand, Late, Place, SpareTree }
+import ./spare_tree { Both, Demand, Late, Place, SpareTree, Spot }
 import ./word { Word }
 
 // How many answers a list has space for at first, so that it seldom has to grow.
@@ -54,14 +54,24 @@ internal simd fn Plan.submit(edit self, now: Time, id: JobId, job: Job) -> Bool 
     ((cycles <= spot.unplanned) | (rank > spot.rival)) & (cycles <= headroom)
   })
 
-  @tree.insert(
-    now,
-    spot,
-    demand_of(@ledger, slot, job.deadline),
-    (placed, leaf) => @ledger.set_leaf(placed, leaf),
-  )
+  plant(edit @tree, edit @ledger, now, spot, demand_of(@ledger, slot, job.deadline))
   @bid_for_next_stage(slot, job.deadline)
   true
+}
+
+// Puts a job in the tree, and has each record say which leaf its job is in now.
+inline fn plant<W: Word, n>(
+  edit tree: SpareTree<W, n>,
+  edit ledger: Ledger<W>,
+  now: Time,
+  spot: Spot,
+  demand: Demand,
+) {
+  ledger.set_leaf(demand.slot, spot.place.leaf)
+  leaf = tree.insert(now, spot, demand) else return
+  for lane in 0..n / 2 {
+    ledger.set_leaf(tree.slot(Place { leaf, lane: u32(lane) }), leaf)
+  }
 }
 
 inline fn demand_of<W: Word>(ledger: Ledger<W>, slot: Slot, deadline: Time) -> Demand {
@@ -92,12 +102,7 @@ simd fn replanted<V: Word, W: Word, m, n>(
   var tree = SpareTree<W, n>.new()
   for place in from.places() {
     demand = demand_of(ledger, from.slot(place), from.deadline(place))
-    tree.insert(
-      now,
-      tree.find(now, demand.deadline),
-      demand,
-      (slot, leaf) => ledger.set_leaf(slot, leaf),
-    )
+    plant(edit tree, edit ledger, now, tree.find(now, demand.deadline), demand)
   }
 
   tree

@@ -168,3 +168,16 @@ internal inline fn make_gap<W: Word, n>(edit row: [W; n], start: Int) {
     row[k] = if W.from(k) > bound { before[max(k - 1, 0)] } else { before[k] }
   }
 }
+
+// Moves the upper half of a row to the lower half of another, and leaves `filler` in its place.
+internal inline fn move_half<W: Word, n>(edit from: [W; n], edit to: [W; n], filler: Int) {
+  claim every k in 0..n {
+    to[k] == if k < n / 2 { (old from)[n / 2 + k] } else { (old to)[k] }
+  }
+
+  claim every k in 0..n {
+    from[k].int() == if k < n / 2 { (old from)[k].int() } else { filler }
+  }
+
+  for k in 0..n / 2 { to[k] = replace(edit from[n / 2 + k], W.from(filler)) }
+}

@@ -4,14 +4,16 @@
 // Lanes run from the latest deadline to the earliest. So the first job is in the last lane that's
 // in use, where it can be removed without moving the others.
 
-part tree_nodes, tree_searches, tree_shape
-part proofs/tree_model, proofs/tree_bounds
+part tree_changes, tree_nodes, tree_searches, tree_shape
+part proofs/tree_model, proofs/tree_bounds, proofs/tree_walks, proofs/tree_reshaping
 
-import ./booking { Booking, Part, is_in_order }
+import ./booking { Booking, Part, delayed, inserted, is_in_order }
 import ./job { Time }
 import ./ledger { Slot }
 import ./rate { Rate, is_exact, top_rank }
-import ./rows { below_lane, from_lane, highest_lane, least, least_below, least_from, lowest_lane }
+import ./rows {
+  below_lane, from_lane, highest_lane, least, least_below, least_except, least_from, lowest_lane,
+}
 import ./word { Word }
 
 // What one job still needs, and the rank of the refinement that it would give up first.
@@ -347,122 +349,4 @@ inline fn SpareTree.room_before(self, index: Int, end: Int, start: Int, room: In
   }
 
   if end > 0 { min(room, spare) } else { room }
-}
-
-// Calls `placed` with the slot and the leaf of the new job, and of any that move to another leaf.
-internal inline fn SpareTree.insert(
-  edit self,
-  now: Time,
-  spot: Spot,
-  demand: Demand,
-  placed: fn(Slot, Int),
-) {
-  if @size == 0 { (@epoch, @start, @length) = (now, twice(W.bias), 0) }
-  @length += demand.cycles.planned
-  @size += 1
-
-  (leaf, deadline) = (spot.place.leaf, demand.deadline - @epoch)
-  var index = leaf, lane: Int = spot.place.lane
-  var own = twice(deadline + W.bias).minus(spot.before).minus(demand.cycles)
-  edit home = @nodes[leaf]
-  home.make_gap(lane)
-  home.deadlines[lane] = W.from(deadline)
-  home.ranks[lane] = W.from(demand.rank)
-  home.children[lane] = W.from(demand.slot)
-  placed(demand.slot, leaf)
-
-  // Each lane is written after its row has been read, since a vector can't be read just after part
-  // of it was written. What it replaces is no lower, or is a copy of the next lane.
-  for _ in 0..@height {
-    edit node = @nodes[index]
-    node.delay(lane, demand.cycles)
-    lowest = node.least_start().min(own)
-    node.set_latest_start(lane, own)
-    change = lowest.minus(replace(edit node.header.latest_start, lowest))
-    node.header.weakest = none
-    (index, lane) = (node.header.parent, node.header.lane)
-
-    edit parent = @nodes[index]
-    own = parent.latest_start(lane).plus(change)
-    parent.ranks[lane] = min(parent.ranks[lane], W.from(demand.rank))
-  }
-
-  @nodes[index].delay(lane, demand.cycles)
-  @nodes[index].set_latest_start(lane, own)
-  if @nodes[leaf].header.size == n {
-    earlier = @split_upward(leaf)
-    for slot in @nodes[earlier].children[..n / 2] { placed(slot.int(), earlier) }
-  }
-}
-
-// Gives a job more planned cycles. `rank` is that of its weakest refinement from now on.
-internal inline fn SpareTree.add_work(edit self, place: Place, cycles: Int, rank: Int) {
-  @length += cycles
-  @change_work(place, -cycles, rank, (edit row, lane) => rows.lower(edit row, lane, cycles))
-}
-
-internal inline fn SpareTree.drop_work(edit self, place: Place, cycles: Int, rank: Int) {
-  @length -= cycles
-  @change_work(place, cycles, rank, (edit row, lane) => rows.raise(edit row, lane + 1, cycles))
-}
-
-// Moves a job's latest start by `gain`. `shift` has to do that for the lanes below a given one, and
-// leave that one no lower than it will end up.
-inline fn SpareTree.change_work(
-  edit self,
-  place: Place,
-  gain: Int,
-  rank: Int,
-  shift: fn(edit [W; n], Int),
-) {
-  var index = place.leaf, lane: Int = place.lane, change = gain, own_rank = rank
-  for _ in 0..@height {
-    edit node = @nodes[index]
-    own = node.planned[lane].int() + change
-    shift(edit node.planned, lane)
-    lowest = min(least(node.planned), own)
-    lowest_rank = min(rows.least_except(node.ranks, lane), own_rank)
-    node.planned[lane] = W.from(own)
-    node.ranks[lane] = W.from(own_rank)
-    change = lowest - replace(edit node.header.latest_start.planned, lowest)
-    node.header.weakest = none
-    (index, lane, own_rank) = (node.header.parent, node.header.lane, lowest_rank)
-  }
-
-  edit root = @nodes[index]
-  own = root.planned[lane].int() + change
-  shift(edit root.planned, lane)
-  root.planned[lane] = W.from(own)
-  root.ranks[lane] = W.from(own_rank)
-}
-
-// Notes that the first job has spent these cycles on refinements, while the mandatory work waited.
-internal fn SpareTree.delay_mandatory(edit self, cycles: Int) { @start.mandatory += cycles }
-
-// Removes the first job, which has finished its planned work. The nodes above it aren't told until
-// `catch_up`.
-internal inline fn SpareTree.remove_first(edit self) {
-  edit leaf = @nodes[@first_leaf]
-  leaf.remove_earliest()
-  @size -= 1
-  if (leaf.header.size == 0) & (@height > 0) { @remove_first_leaf() }
-}
-
-// Brings the nodes above the first job up to date, which has to be done between running jobs and
-// inserting one. `rank` is that of the first job's weakest refinement, which running can change.
-internal inline fn SpareTree.catch_up(edit self, rank: Int) {
-  var index = @first_leaf, lane: Int = @first().lane, own_rank = rank, change = twice(0)
-  for _ in 0..@height {
-    edit node = @nodes[index]
-    node.set_latest_start(lane, node.latest_start(lane).plus(change))
-    node.ranks[lane] = W.from(own_rank)
-    lowest = node.least_start()
-    change = lowest.minus(replace(edit node.header.latest_start, lowest))
-    node.header.weakest = none
-    (index, lane, own_rank) = (node.header.parent, node.header.lane, least(node.ranks))
-  }
-
-  edit root = @nodes[index]
-  root.set_latest_start(lane, root.latest_start(lane).plus(change))
-  root.ranks[lane] = W.from(own_rank)
 }

@@ -46,9 +46,11 @@ fn Pair.apply(edit self, change: Change) {
     :insert(given, wish) => {
       (slot, deadline) = (@leaves.size + 1, @time(given))
       demand = Demand { slot, deadline, cycles: wish.cycles(), rank: @rank(wish) }
-      @tree.insert(@now, @tree.find(@now, deadline), demand, (placed, leaf) => {
-        @leaves[placed] = leaf
-      })
+      spot = @tree.find(@now, deadline)
+      @leaves[slot] = spot.place.leaf
+      if @tree.insert(@now, spot, demand) is some(leaf) {
+        for lane in 0..2 { @leaves[@tree.slot(Place { leaf, lane: u32(lane) })] = leaf }
+      }
 
       @entries.push(Entry { slot, deadline, wish })
       @entries.sort_by(entry => entry.deadline)

@@ -138,6 +138,10 @@ internal inline fn SpareTree.weakest_through(
   limit: Int,
   rate_of: fn(Slot) -> Rate,
 ) -> Place? {
+  proved require @is_valid()
+  claim @keeps_places_of(old self) and identical(@bookings, old @bookings)
+  claim if result is some(place) { @has_job(place) }
+
   // The lowest so far is in `holder`, at `holder_level`, in a lane from `holder_start` on.
   var holder: Int = last.leaf, holder_level = 0, holder_start: Int = last.lane
   var index = holder, lowest = least_from(@nodes[index].ranks, last.lane)
@@ -152,7 +156,12 @@ internal inline fn SpareTree.weakest_through(
   }
 
   if lowest >= limit { return none }
-  if not is_exact(lowest) { return @weakest_by_rate(last, lowest, rate_of) }
+  if not is_exact(lowest) {
+    spec before = self
+    place = @weakest_by_rate(last, lowest, rate_of)
+    proof ranks_are_free(before, self)
+    return @checked(place)
+  }
 
   var lane = lowest_lane(from_lane(rows.mask_equal(@nodes[holder].ranks, lowest), holder_start))
   for _ in 0..holder_level {
@@ -160,7 +169,7 @@ internal inline fn SpareTree.weakest_through(
     lane = lowest_lane(rows.mask_equal(@nodes[holder].ranks, lowest))
   }
 
-  Place { leaf: u32(holder), lane: u32(lane) }
+  @checked(Place { leaf: u32(holder), lane: u32(lane) })
 }
 
 // Finds the weakest refinement up to and including `last`, where the lowest rank isn't exact.
@@ -170,8 +179,12 @@ fn SpareTree.weakest_by_rate(
   rank: Int,
   rate_of: fn(Slot) -> Rate,
 ) -> Place {
+  claim @has_all_but_ranks_of(old self)
+
   var index = last.leaf, weakest = @weakest_in(index, 0, last.lane, rank, none, rate_of)
-  for level in 1..=@height {
+  for level in 1..@height + 1 {
+    invariant @has_all_but_ranks_of(old self)
+
     earlier = Int(@nodes[index].header.lane) + 1
     index = @nodes[index].header.parent
     weakest = @weakest_in(index, level, earlier, rank, weakest, rate_of)
@@ -191,9 +204,13 @@ simd fn SpareTree.weakest_in(
   later: Weakest?,
   rate_of: fn(Slot) -> Rate,
 ) -> Weakest? {
+  claim @has_all_but_ranks_of(old self)
+
   var weakest = later
   var lanes = from_lane(rows.mask_below(@nodes[index].ranks, rank + 2), start)
   while lanes != 0 {
+    invariant @has_all_but_ranks_of(old self)
+
     lane = lowest_lane(lanes)
     lanes &= lanes - 1
     child = @nodes[index].children[lane].int()

@@ -5,60 +5,122 @@ part of spare_tree
 
 // Splits a full leaf, and any nodes above it that fill up in turn. Returns the new leaf.
 simd fn SpareTree.split_upward(edit self, leaf: u32) -> u32 {
-  earlier = @split(leaf, 0)
-  if leaf == @first_leaf { @first_leaf = earlier }
+  proved require @is_valid_but_for(leaf) and @level(leaf) == 0 and @count(leaf) == n
+  claim @is_valid() and @epoch == old @epoch and identical(@bookings, old @bookings)
+  claim @level(result) == 0 and @low(result) >= 0 and @high(result) == @low(result) + n / 2 <= @size
 
+  earlier = @split(leaf, 0)
   var index = @nodes[leaf].header.parent, level = 1
+  proof look_up_from(self, leaf)
   while @nodes[index].header.size == n {
+    invariant @is_valid_but_for(index) and @level(index) == level >= 1
+    invariant @epoch == old @epoch and identical(@bookings, old @bookings)
+    invariant @level(earlier) == 0 and @high(earlier) == @low(earlier) + n / 2
+
     _ = @split(index, level)
     index = @nodes[index].header.parent
     level += 1
   }
 
+  proof look_at(self, earlier)
+  proof roomy_is_valid(self, index)
   earlier
 }
 
 // Moves a node's earlier half to a new node beside it, and returns that.
 inline fn SpareTree.split(edit self, later: u32, level: Int) -> u32 {
+  proved require @is_valid_but_for(later) and @level(later) == level >= 0 and @count(later) == n
+  claim @is_valid_but_for(@parent(later)) and @level(@parent(later)) == level + 1
+  claim @epoch == old @epoch and identical(@bookings, old @bookings)
+  claim level > 0 or (@level(result) == 0 and @high(result) == @low(result) + n / 2)
+  claim every i in 0..old @spans.size {
+    i == later or not (old self).is_live(i) or @span(i) == (old self).span(i)
+  }
+
   if later == @root { @grow() }
 
-  half = n / 2
   moved_work = if level == 0 {
-    @work_through_job(later, half)
+    @work_through_job(later, n / 2)
   } else {
-    @work_before_child(later, half - 1)
+    @work_before_child(later, n / 2 - 1)
   }
 
   earlier = @allocate()
-  @nodes[earlier].header.is_leaf = level == 0
-  @nodes.edit_two(later, earlier, (from, to) => {
-    for k in 0..half {
-      to.deadlines[k] = replace(edit from.deadlines[half + k], 0)
-      to.mandatory[k] = replace(edit from.mandatory[half + k], W.from(W.most))
-      to.planned[k] = replace(edit from.planned[half + k], W.from(W.most))
-      to.ranks[k] = replace(edit from.ranks[half + k], W.from(W.most))
-      to.children[k] = replace(edit from.children[half + k], 0)
-    }
-
-    rows.raise(edit from.mandatory, half, moved_work.mandatory)
-    rows.raise(edit from.planned, half, moved_work.planned)
-  })
-
-  @nodes[later].header.size = half
-  @nodes[earlier].header.size = half
-  if level > 0 { @adopt(earlier, 0) }
-
+  spec before = self
+  proof look_at_split(self, later, earlier)
   (parent, lane) = (@nodes[later].header.parent, Int(@nodes[later].header.lane))
   work_before = @work_before_child(parent, lane)
+  @divide(later, earlier, level, moved_work)
+
+  spec divided = self
+  @enter_halves(later, earlier, work_before, moved_work)
+
+  spec entered = self
+  if level > 0 { @adopt(earlier, 0) }
+
+  spec adopted = self
+  @adopt(parent, lane)
+  proof {
+    stages_make_split(
+      before, divided, entered, adopted, self, later, earlier, moved_work, work_before,
+    )
+    split_keeps_valid(before, self, later, earlier, moved_work)
+  }
+
+  earlier
+}
+
+// Moves the earlier half of a node's lanes to an empty node.
+inline fn SpareTree.divide(edit self, later: u32, earlier: u32, level: Int, moved_work: Both) {
+  proved require @spans.size == @nodes.size == @origins.size and level == @level(later)
+  proved require later < @nodes.size and earlier < @nodes.size
+  claim @has_divided(old self, later, earlier, moved_work)
+
+  spec (span, middle) = (@span(later), @edge(later, n / 2))
+  spec origin = @origins[later]
+  @spans = proof_only(
+    @spans
+      .with_item_at(earlier, Span { ..span, high: middle })
+      .with_item_at(later, Span { ..span, low: middle })
+  )
+  @origins =
+    proof_only(@origins.with_item_at(earlier, origin).with_item_at(later, origin.plus(moved_work)))
+  @nodes.edit_two(later, earlier, (from, to) => from.give_earlier_half(edit to, moved_work))
+  @nodes[earlier].header.is_leaf = level == 0
+}
+
+// Gives each half of a node that has been divided a lane in their parent.
+inline fn SpareTree.enter_halves(
+  edit self,
+  later: u32,
+  earlier: u32,
+  work_before: Both,
+  moved_work: Both,
+) {
+  proved require later != earlier and @parent(later) != later and @parent(later) != earlier
+  claim @has_entered(old self, later, earlier, work_before, moved_work)
+
+  (parent, lane) = (@nodes[later].header.parent, Int(@nodes[later].header.lane))
   @nodes[parent].make_gap(lane)
   @describe(later, parent, lane, work_before.plus(moved_work))
   @describe(earlier, parent, lane + 1, work_before)
-  @adopt(parent, lane)
-  earlier
+  if later == @first_leaf { @first_leaf = earlier }
 }
 
 // Fills in a node's lane in its parent.
 simd fn SpareTree.describe(edit self, index: u32, parent: u32, lane: Int, work_before: Both) {
+  proved require index != parent
+  claim identical(self, SpareTree { ..old self, nodes: @nodes }) and @nodes.size == old @nodes.size
+  claim index < @nodes.size and parent < @nodes.size and 0 <= lane < n
+  claim @describes(index, parent, lane, work_before)
+  claim every i in 0..@nodes.size {
+    i == index or i == parent or identical(@nodes[i], (old @nodes)[i])
+  }
+
+  claim @has_links_of(old self, index) and identical(@header(parent), (old self).header(parent))
+  claim every k in 0..n { @cell(index, k) == (old self).cell(index, k) }
+  claim every k in 0..n { k == lane or @cell(parent, k) == (old self).cell(parent, k) }
+
   own = @nodes[index].least_start()
   @nodes[index].header.latest_start = own
   @nodes[index].header.weakest = none
@@ -70,7 +132,11 @@ simd fn SpareTree.describe(edit self, index: u32, parent: u32, lane: Int, work_b
 
 // Tells a node's children where they are, from this lane on.
 fn SpareTree.adopt(edit self, parent: u32, start: Int) {
+  claim @has_adopted(old self, parent, start, max(start, (old self).count(parent)))
+
   for lane in start..@nodes[parent].header.size {
+    invariant @has_adopted(old self, parent, start, lane)
+
     child = @nodes[parent].children[lane].int()
     edit header = @nodes[child].header
     (header.parent, header.lane) = (parent, u8(lane))
@@ -79,43 +145,122 @@ fn SpareTree.adopt(edit self, parent: u32, start: Int) {
 
 // Puts a new root above the old one.
 fn SpareTree.grow(edit self) {
+  proved require @is_valid_but_for(@root) and @count(@root) == n
+  claim @is_splittable(old @root) and @count(old @root) == n
+  claim @epoch == old @epoch and identical(@bookings, old @bookings)
+  claim every i in 0..old @spans.size {
+    not (old self).is_live(i) or @span(i) == (old self).span(i)
+  }
+
+  proof look_at(self, @root)
   root = @allocate()
+  spec before = self
+  proof look_at(self, root)
   @describe(@root, root, 0, twice(0))
   @nodes[root].header.size = 1
   @nodes[root].header.is_leaf = false
-  @adopt(root, 0)
+  @nodes[@root].header.parent = root
+  @nodes[@root].header.lane = 0
+  @spans = proof_only(@spans.with_item_at(root, Span { level: @height + 1, low: 0, high: @size }))
+  @origins = proof_only(@origins.with_item_at(root, @origins[@root]))
   @root = root
   @height += 1
+  proof growing_keeps_sound(before, self)
 }
 
+// Returns an empty node, which is neither in the tree nor among the free ones.
 fn SpareTree.allocate(edit self) -> u32 {
-  if @free.pop() is some(index) { return index }
+  proved require @is_sound()
+  claim @is_sound() and @has_spare_node(result) and @reads_like(old self)
+
+  spec before = self
+  if @free.pop() is some(index) {
+    proof allocation_keeps_sound(before, self, index)
+    return index
+  }
+
   @nodes.push(Node.empty())
+  @spans = proof_only(@spans + [Span { level: free_level, low: 0, high: 0 }])
+  @origins = proof_only(@origins + [Origin { mandatory: 0, planned: 0 }])
+  proof allocation_keeps_sound(before, self, @nodes.size - 1)
   u32(@nodes.size - 1)
 }
 
 // Frees the first leaf, which is empty, along with the nodes above it that are no longer needed.
 fn SpareTree.remove_first_leaf(edit self) {
+  proved require @is_tidy_but_for(@first_leaf) and @has_ends() and @height > 0
+  claim @is_tidy_but_for(no_node) and @has_ends()
+  claim @epoch == old @epoch and identical(@bookings, old @bookings)
+
   var index = @first_leaf
   while @nodes[index].header.size == 0 {
-    @free.push(index)
-    index = @nodes[index].header.parent
-    @nodes[index].remove_earliest()
+    invariant @is_tidy_but_for(index) and @is_live(index) and @low(index) == 0 and @height > 0
+    invariant @count(@root) >= if index == @root { 1 } else { 2 }
+    invariant @epoch == old @epoch and identical(@bookings, old @bookings)
+
+    parent = @nodes[index].header.parent
+    @unlink(index)
+    index = parent
   }
 
-  while @height > 0 and @nodes[@root].header.size == 1 { @shrink() }
-  @first_leaf = @root
-  for _ in 0..@height {
-    @first_leaf = u32(@nodes[@first_leaf].children[@nodes[@first_leaf].header.size - 1].int())
+  proof none_is_empty(self, index)
+  while @height > 0 and @nodes[@root].header.size == 1 {
+    invariant @is_tidy_but_for(no_node)
+    invariant @epoch == old @epoch and identical(@bookings, old @bookings)
+
+    @shrink()
   }
+
+  spec before = self
+  proof look_at_count(self, no_node, @root)
+  var first = @root
+  for depth in 0..@height {
+    invariant @level(first) == @height - depth and @low(first) == 0
+
+    proof look_at_count(self, no_node, first)
+    proof look_at_lane(self, first, @count(first) - 1)
+    first = u32(@nodes[first].children[@nodes[first].header.size - 1].int())
+  }
+
+  @first_leaf = first
+  proof first_leaf_is_free(before, self)
+}
+
+// Frees an empty node, which is its parent's earliest child.
+inline fn SpareTree.unlink(edit self, index: u32) {
+  spec parent = (old self).parent(index)
+
+  proved require @is_tidy_but_for(index) and @is_live(index) and index != @root
+  proved require @count(index) == 0 and @low(index) == 0
+  claim @is_tidy_but_for(parent) and @is_live(parent) and @low(parent) == 0
+  claim @root == old @root and @height == old @height
+  claim @count(@root) == (old self).count(@root) - Int(parent == @root)
+  claim @epoch == old @epoch and identical(@bookings, old @bookings)
+
+  spec before = self
+  proof look_up_from(self, index)
+  @free.push(index)
+  @nodes[@nodes[index].header.parent].remove_earliest()
+  @spans = proof_only(@spans.with_item_at(index, Span { level: free_level, low: 0, high: 0 }))
+  proof unlinking_keeps_tidy(before, self, index)
 }
 
 // Makes the root's only child the root.
 fn SpareTree.shrink(edit self) {
+  proved require @is_tidy_but_for(no_node) and @height > 0 and @count(@root) == 1
+  claim @is_tidy_but_for(no_node) and @height == old @height - 1
+  claim @epoch == old @epoch and identical(@bookings, old @bookings)
+
+  spec before = self
+  proof look_at_lane(self, @root, 0)
+  proof look_at_start(self, :mandatory, no_lag(), @root, 0)
+  proof look_at_start(self, :planned, no_lag(), @root, 0)
   @start = @start.plus(@work_before_child(@root, 0))
   @free.push(@root)
   child = u32(@nodes[@root].children[0].int())
   @nodes[@root].remove_earliest()
+  @spans = proof_only(@spans.with_item_at(@root, Span { level: free_level, low: 0, high: 0 }))
   @root = child
   @height -= 1
+  proof shrinking_keeps_tidy(before, self)
 }

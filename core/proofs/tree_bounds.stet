@@ -2,6 +2,13 @@
 
 part of spare_tree
 
+proof fn look_inside<W: Word, n>(tree: SpareTree<W, n>) {
+  require tree.is_valid()
+  claim tree.has_layout(no_node) and tree.has_starts(:mandatory) and tree.has_starts(:planned)
+
+  unfold tree.is_valid()
+}
+
 // All that a search needs to know of one lane.
 proof fn read_lane<W: Word, n>(tree: SpareTree<W, n>, i: Int, k: Int) {
   require tree.is_valid(), 0 <= k < n

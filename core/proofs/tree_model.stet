@@ -32,6 +32,25 @@ spec fn Node.cell(self, lane: Int) -> Cell {
   }
 }
 
+spec fn Node.has_least(self, least: Both) -> Bool {
+  (every k in 0..n {
+    least.mandatory <= @mandatory[k].int() and least.planned <= @planned[k].int()
+  })
+    and (any k in 0..n { least.mandatory == @mandatory[k].int() })
+    and any k in 0..n { least.planned == @planned[k].int() }
+}
+
+// Whether nothing has changed but the latest starts and the ranks.
+spec fn Node.has_links_of(self, before: Node<W, n>) -> Bool {
+  identical(@children, before.children)
+    and identical(@deadlines, before.deadlines)
+    and identical(@header, Header {
+      ..before.header,
+      latest_start: @header.latest_start,
+      weakest: @header.weakest,
+    })
+}
+
 spec fn unused_cell(most: Int) -> Cell { Cell { child: 0, due: 0, mandatory: most, planned: most } }
 
 spec fn SpareTree.cell(self, i: Int, lane: Int) -> Cell {

@@ -1,0 +1,1439 @@
+// Why splitting a node, or freeing one, leaves the tree valid.
+
+part of spare_tree
+
+spec fn Origin.plus(self, work: Both) -> Origin {
+  Origin { mandatory: @mandatory + work.mandatory, planned: @planned + work.planned }
+}
+
+spec fn Cell.plus(self, work: Both) -> Cell {
+  Cell { ..self, mandatory: @mandatory + work.mandatory, planned: @planned + work.planned }
+}
+
+// Whether the tree is valid, except that this node may be full.
+spec fn SpareTree.is_valid_but_for(self, full: Int) -> Bool { @is_sound() and @has_layout(full) }
+
+// The same, except that the root may have just been put above this node.
+spec fn SpareTree.is_splittable(self, full: Int) -> Bool {
+  @is_sound()
+    and @is_filled()
+    and @has_space_but_in(full)
+    and @has_order()
+    and @level(@first_leaf) == 0
+    and @low(@first_leaf) == 0
+    and @is_live(full)
+    and full != @root
+    and (@count(@root) >= 2 or @parent(full) == @root)
+}
+
+spec fn SpareTree.has_spare_node(self, i: Int) -> Bool {
+  0 <= i < @nodes.size and not @is_live(i) and every j in 0..@free.size { @free[j] != i }
+}
+
+proof fn roomy_is_valid<W: Word, n>(tree: SpareTree<W, n>, i: Int) {
+  require tree.is_valid_but_for(i), tree.count(i) != n
+  claim tree.is_valid()
+
+  look_at(tree, i)
+  prove tree.has_space_but_in(no_node) by {
+    unfold tree.has_space_but_in(i)
+    unfold tree.has_space_but_in(no_node)
+  }
+
+  unfold tree.is_valid()
+}
+
+spec fn SpareTree.has_totals_of(self, before: SpareTree<W, n>) -> Bool {
+  @root == before.root
+    and @height == before.height
+    and @size == before.size
+    and @epoch == before.epoch
+    and @start == before.start
+    and identical(@bookings, before.bookings)
+}
+
+// Whether nothing has changed but the free nodes.
+spec fn SpareTree.reads_like(self, before: SpareTree<W, n>) -> Bool {
+  @has_totals_of(before)
+    and @first_leaf == before.first_leaf
+    and @nodes.size >= before.nodes.size
+    and (not before.is_filled() or @is_filled())
+    and (not before.has_order() or @has_order())
+    and (every full in 0..before.nodes.size {
+      not before.has_space_but_in(full) or @has_space_but_in(full)
+    })
+    and every i in 0..before.nodes.size {
+      @span(i) == before.span(i) and identical(@nodes[i], before.nodes[i])
+    }
+}
+
+// A lane's rules still hold if all that they read is as it was.
+proof fn lane_is_untouched<W: Word, n>(
+  before: SpareTree<W, n>,
+  after: SpareTree<W, n>,
+  i: Int,
+  k: Int,
+) {
+  spec child = before.child(i, k)
+
+  require before.is_sound(), 0 <= k < n
+  require identical(after.bookings, before.bookings), after.epoch == before.epoch
+  require after.cell(i, k) == before.cell(i, k), (k < after.count(i)) == (k < before.count(i))
+  require k >= before.count(i)
+    or (after.level(i) == before.level(i)
+      and after.edge(i, k + 1) == before.edge(i, k + 1)
+      and after.has_origin_of(before, i)
+      and (before.level(i) == 0
+        or (after.has_origin_of(before, child)
+          and after.header(child).latest_start == before.header(child).latest_start)))
+
+  claim after.lane_is_sound(i, k)
+
+  look_at_sound(before, i, k)
+}
+
+spec fn SpareTree.has_origin_of(self, before: SpareTree<W, n>, i: Int) -> Bool {
+  @origin(:mandatory, i) == before.origin(:mandatory, i)
+    and @origin(:planned, i) == before.origin(:planned, i)
+}
+
+spec fn SpareTree.lane_is_sound(self, i: Int, k: Int) -> Bool {
+  @lane_has_job(i, k)
+    and if k < @count(i) {
+      @latest(:mandatory, i, k) == @right_start(:mandatory, i, k)
+        and @latest(:planned, i, k) == @right_start(:planned, i, k)
+    } else {
+      @cell(i, k).mandatory == W.most and @cell(i, k).planned == W.most
+    }
+}
+
+spec fn SpareTree.node_is_sound(self, i: Int) -> Bool {
+  not @is_live(i) or i == @root or (@knows_least(:mandatory, i) and @knows_least(:planned, i))
+}
+
+spec fn SpareTree.root_has_start(self) -> Bool {
+  @origin(:mandatory, @root) == @start.mandatory and @origin(:planned, @root) == @start.planned
+}
+
+proof fn look_at_sound<W: Word, n>(tree: SpareTree<W, n>, i: Int, k: Int) {
+  require tree.is_sound(), 0 <= k < n
+  claim tree.lane_is_sound(i, k) and tree.root_has_start()
+  claim tree.has_root() and tree.node_has_shape(i)
+
+  look_at(tree, i)
+  look_at_job(tree, i, k)
+  look_at_start(tree, :mandatory, no_lag(), i, k)
+  look_at_start(tree, :planned, no_lag(), i, k)
+}
+
+// A node still knows its least if no lane has fallen, and none has risen unless it has the first
+// job.
+proof fn least_stays<W: Word, n>(before: SpareTree<W, n>, after: SpareTree<W, n>, i: Int) {
+  require before.is_sound(), before.is_live(i), i != before.root
+  require after.header(i).latest_start == before.header(i).latest_start
+  require after.low(i) == 0 or before.low(i) != 0
+  require every k in 0..n {
+    after.cell(i, k) == before.cell(i, k)
+      or (after.low(i) == 0 and after.cell(i, k) == unused_cell(W.most))
+  }
+
+  claim after.node_is_sound(i)
+
+  look_at(before, i)
+  look_at_least(before, :mandatory, no_lag(), i)
+  look_at_least(before, :planned, no_lag(), i)
+  prove after.knows_least(:mandatory, i)
+  prove after.knows_least(:planned, i)
+}
+
+proof fn parts_make_shape<W: Word, n>(tree: SpareTree<W, n>) {
+  require tree.has_root(), tree.has_free_list()
+  require every i in 0..tree.nodes.size { tree.node_has_shape(i) }
+  require every i in 0..tree.nodes.size {
+    every k in 0..n { tree.lane_has_shape(i, k) }
+  }
+
+  claim tree.has_shape()
+
+  unfold tree.has_shape()
+}
+
+proof fn parts_make_sound<W: Word, n>(tree: SpareTree<W, n>) {
+  require tree.has_shape(), tree.root_has_start()
+  require every i in 0..tree.nodes.size { tree.node_is_sound(i) }
+  require every i in 0..tree.nodes.size {
+    every k in 0..n { tree.lane_is_sound(i, k) }
+  }
+
+  claim tree.is_sound()
+
+  prove every i in 0..tree.nodes.size { not tree.covers(i, -1) } by { look_at(tree, i) }
+  prove tree.has_jobs() by { unfold tree.has_jobs() }
+  prove tree.has_starts(:mandatory) by { unfold tree.has_starts_but_for(:mandatory, no_lag()) }
+  prove tree.has_starts(:planned) by { unfold tree.has_starts_but_for(:planned, no_lag()) }
+}
+
+proof fn look_at_free<W: Word, n>(tree: SpareTree<W, n>) {
+  require tree.has_shape()
+  claim tree.has_root() and tree.has_free_list()
+
+  unfold tree.has_shape()
+}
+
+proof fn order_stays<W: Word, n>(before: SpareTree<W, n>, after: SpareTree<W, n>) {
+  require after.epoch == before.epoch, identical(after.bookings, before.bookings)
+  claim after.has_order() == before.has_order()
+
+  unfold before.has_order()
+  unfold after.has_order()
+}
+
+// Which nodes are free, and which is the first leaf, don't matter to the others.
+proof fn same_nodes_are_sound<W: Word, n>(before: SpareTree<W, n>, after: SpareTree<W, n>) {
+  require before.is_sound(), after.has_totals_of(before), after.has_free_list()
+  require after.spans.size == after.nodes.size == after.origins.size,
+    after.nodes.size >= before.nodes.size
+  require every i in 0..after.nodes.size {
+    after.span(i) == before.span(i)
+      and identical(after.header(i), before.header(i))
+      and after.has_origin_of(before, i)
+      and every k in 0..n { after.cell(i, k) == before.cell(i, k) }
+  }
+
+  claim after.is_sound()
+  claim if before.is_filled() { after.is_filled() }
+  claim every full in -1..before.nodes.size {
+    if before.has_space_but_in(full) { after.has_space_but_in(full) }
+  } by {
+    unfold before.has_space_but_in(full)
+    unfold after.has_space_but_in(full)
+  }
+
+  look_at(before, before.root)
+  prove every i in 0..after.nodes.size { after.node_has_shape(i) } by { look_up_from(before, i) }
+  prove every i in 0..after.nodes.size {
+    every k in 0..n { after.lane_has_shape(i, k) }
+  } by {
+    look_at_lane(before, i, k)
+  }
+
+  prove every i in 0..after.nodes.size { after.node_is_sound(i) } by {
+    if before.is_live(i) and i != before.root { least_stays(before, after, i) }
+  }
+
+  prove every i in 0..after.nodes.size {
+    every k in 0..n { after.lane_is_sound(i, k) }
+  } by {
+    look_at_lane(before, i, k)
+    lane_is_untouched(before, after, i, k)
+  }
+
+  look_at_sound(before, before.root, 0)
+  parts_make_shape(after)
+  parts_make_sound(after)
+  prove if before.is_filled() { after.is_filled() } by {
+    unfold before.is_filled()
+    unfold after.is_filled()
+  }
+}
+
+proof fn allocation_keeps_sound<W: Word, n>(
+  before: SpareTree<W, n>,
+  after: SpareTree<W, n>,
+  new: Int,
+) {
+  require before.is_sound(), after.has_totals_of(before), after.first_leaf == before.first_leaf
+  require if before.free.size > 0 {
+    new == before.free[before.free.size - 1]
+      and after.free == before.free[..before.free.size - 1]
+      and identical(after, SpareTree { ..before, free: after.free })
+  } else {
+    new == before.nodes.size
+      and after.free.size == 0
+      and after.nodes.size == new + 1
+      and (every i in 0..new { identical(after.nodes[i], before.nodes[i]) })
+      and identical(after.nodes[new].header, Header {})
+      and (every k in 0..n { after.cell(new, k) == unused_cell(W.most) })
+      and after.spans == before.spans + [Span { level: free_level, low: 0, high: 0 }]
+      and after.origins == before.origins + [Origin { mandatory: 0, planned: 0 }]
+  }
+
+  claim after.is_sound() and after.has_spare_node(new) and after.reads_like(before)
+
+  look_at_free(before)
+  order_stays(before, after)
+  same_nodes_are_sound(before, after)
+}
+
+// Whether a lane sums up a node, which waits for this much of its parent's work.
+spec fn SpareTree.describes(self, i: Int, parent: Int, lane: Int, work_before: Both) -> Bool {
+  least = @header(i).latest_start
+  0 <= i < @nodes.size
+    and @nodes[i].has_least(least)
+    and @cell(parent, lane) == Cell {
+      child: i,
+      due: @cell(i, @count(i) - 1).due,
+      mandatory: least.mandatory - work_before.mandatory,
+      planned: least.planned - work_before.planned,
+    }
+}
+
+proof fn least_is_known<W: Word, n>(tree: SpareTree<W, n>, i: Int) {
+  require 0 <= i < tree.nodes.size, tree.nodes[i].has_least(tree.header(i).latest_start)
+  claim tree.node_is_sound(i)
+
+  prove tree.knows_least(:mandatory, i)
+  prove tree.knows_least(:planned, i)
+}
+
+spec fn SpareTree.has_grown(self, before: SpareTree<W, n>) -> Bool {
+  child = before.root
+  @has_totals_of(SpareTree { ..before, root: @root, height: @height })
+    and @height == before.height + 1
+    and @first_leaf == before.first_leaf
+    and identical(@free, before.free)
+    and before.has_spare_node(@root)
+    and @nodes.size == before.nodes.size == before.spans.size == before.origins.size
+    and child < @nodes.size
+    and @spans == before.spans.with_item_at(@root, Span { level: @height, low: 0, high: @size })
+    and @origins == before.origins.with_item_at(@root, before.origins[child])
+    and (every i in 0..@nodes.size {
+      i == child or i == @root or identical(@nodes[i], before.nodes[i])
+    })
+    and @describes(child, @root, 0, twice(0))
+    and @count(@root) == 1
+    and not @header(@root).is_leaf
+    and @count(child) == before.count(child)
+    and @header(child).is_leaf == before.header(child).is_leaf
+    and @parent(child) == @root
+    and @lane(child) == 0
+    and (every k in 0..n { @cell(child, k) == before.cell(child, k) })
+    and every k in 1..n { @cell(@root, k) == before.cell(@root, k) }
+}
+
+proof fn growing_keeps_sound<W: Word, n>(before: SpareTree<W, n>, after: SpareTree<W, n>) {
+  spec (child, root) = (before.root, after.root)
+
+  require before.is_valid_but_for(child), before.count(child) == n, after.has_grown(before)
+
+  claim after.is_splittable(child)
+
+  look_at_free(before)
+  look_at(before, root)
+  look_at_lane(before, child, 0)
+  prove every i in 0..after.nodes.size { after.node_has_shape(i) } by {
+    look_up_from(before, i)
+    look_at_lane(before, i, max(before.count(i) - 1, 0))
+  }
+
+  prove every i in 0..after.nodes.size {
+    every k in 0..n { after.lane_has_shape(i, k) }
+  } by {
+    look_at_lane(before, i, k)
+    look_at_lane(before, i, max(k - 1, 0))
+  }
+
+  prove every i in 0..after.nodes.size { after.node_is_sound(i) } by {
+    if i == child {
+      least_is_known(after, i)
+    } else {
+      if before.is_live(i) { least_stays(before, after, i) }
+    }
+  }
+
+  prove every i in 0..after.nodes.size {
+    every k in 0..n { after.lane_is_sound(i, k) }
+  } by {
+    look_at_lane(before, i, k)
+    if i != root or k > 0 { lane_is_untouched(before, after, i, k) }
+  }
+
+  look_at_sound(before, child, 0)
+  parts_make_shape(after)
+  parts_make_sound(after)
+  order_stays(before, after)
+  prove after.is_filled() by {
+    prove every i in 0..after.nodes.size {
+      not after.is_live(i) or after.low(i) < after.high(i)
+    } by {
+      look_at_size(before, i)
+      look_at_size(before, child)
+      look_up_from(before, i)
+    }
+
+    unfold after.is_filled()
+  }
+
+  prove after.has_space_but_in(child) by {
+    unfold before.has_space_but_in(child)
+    unfold after.has_space_but_in(child)
+  }
+}
+
+// The three stages of a split. First the lanes are shared out.
+spec fn SpareTree.has_divided(
+  self,
+  before: SpareTree<W, n>,
+  later: Int,
+  earlier: Int,
+  moved: Both,
+) -> Bool {
+  (span, middle) = (before.span(later), before.edge(later, n / 2))
+  @has_totals_of(before)
+    and @has_frame_of(before)
+    and before.nodes.size == before.spans.size == before.origins.size
+    and 0 <= later < before.nodes.size
+    and 0 <= earlier < before.nodes.size
+    and identical(
+      @spans,
+      before.spans
+        .with_item_at(earlier, Span { ..span, high: middle })
+        .with_item_at(later, Span { ..span, low: middle }),
+    )
+    and identical(
+      @origins,
+      before.origins
+        .with_item_at(earlier, before.origins[later])
+        .with_item_at(later, before.origins[later].plus(moved)),
+    )
+    and (every i in 0..@nodes.size {
+      i == later or i == earlier or identical(@nodes[i], before.nodes[i])
+    })
+    and identical(@header(later), Header { ..before.header(later), size: n / 2 })
+    and @count(earlier) == n / 2
+    and @header(earlier).is_leaf == (span.level == 0)
+    and (every k in 0..n {
+      @cell(later, k)
+        == if k < n / 2 { before.cell(later, k).plus(moved) } else { unused_cell(W.most) }
+    })
+    and every k in 0..n {
+      @cell(earlier, k)
+        == if k < n / 2 { before.cell(later, n / 2 + k) } else { before.cell(earlier, k) }
+    }
+}
+
+// Then the parent gets a lane for each half.
+spec fn SpareTree.has_entered(
+  self,
+  before: SpareTree<W, n>,
+  later: Int,
+  earlier: Int,
+  work_before: Both,
+  moved: Both,
+) -> Bool {
+  (parent, lane) = (before.parent(later), before.lane(later))
+  identical(self, SpareTree { ..before, nodes: @nodes, first_leaf: @first_leaf })
+    and @first_leaf == (if later == before.first_leaf { earlier } else { before.first_leaf })
+    and @nodes.size == before.nodes.size
+    and (every i in 0..@nodes.size {
+      i == later or i == earlier or i == parent or identical(@nodes[i], before.nodes[i])
+    })
+    and @has_links_of(before, later)
+    and @has_links_of(before, earlier)
+    and identical(@header(parent), Header { ..before.header(parent), size: @header(parent).size })
+    and @count(parent) == before.count(parent) + 1
+    and @describes(later, parent, lane, work_before.plus(moved))
+    and @describes(earlier, parent, lane + 1, work_before)
+    and (every k in 0..n { @cell(later, k) == before.cell(later, k) })
+    and (every k in 0..n { @cell(earlier, k) == before.cell(earlier, k) })
+    and every k in 0..n {
+      k == lane
+        or k == lane + 1
+        or @cell(parent, k) == before.cell(parent, if k > lane { k - 1 } else { k })
+    }
+}
+
+spec fn SpareTree.is_adopted(self, i: Int, parent: Int, start: Int, end: Int) -> Bool {
+  @parent(i) == parent and start <= @lane(i) < end and @child(parent, @lane(i)) == i
+}
+
+// Last, the children that have moved are told where they are.
+spec fn SpareTree.has_adopted(
+  self,
+  before: SpareTree<W, n>,
+  parent: Int,
+  start: Int,
+  end: Int,
+) -> Bool {
+  identical(self, SpareTree { ..before, nodes: @nodes })
+    and @nodes.size == before.nodes.size
+    and (every i in 0..@nodes.size {
+      header = Header {
+        ..before.nodes[i].header,
+        parent: @nodes[i].header.parent,
+        lane: @nodes[i].header.lane,
+      }
+
+      identical(@nodes[i], Node { ..before.nodes[i], header })
+        and (@has_links_of(before, i) or @is_adopted(i, parent, start, end))
+    })
+    and every k in start..end { @is_adopted(before.child(parent, k), parent, start, end) }
+}
+
+proof fn look_at_split<W: Word, n>(tree: SpareTree<W, n>, later: Int, earlier: Int) {
+  spec (parent, lane) = (tree.parent(later), tree.lane(later))
+
+  require tree.is_splittable(later), tree.count(later) == n, tree.has_spare_node(earlier)
+
+  claim tree.has_root() and tree.node_has_shape(later) and tree.node_has_shape(parent)
+  claim tree.count(earlier) == 0 and tree.count(parent) < n and tree.lane_has_shape(parent, lane)
+  claim tree.low(later) < tree.edge(later, n / 2) < tree.high(later)
+  claim tree.lane_is_sound(parent, lane)
+
+  look_up_from(tree, later)
+  look_at(tree, earlier)
+  look_at_space(tree, later, parent)
+  look_at_sound(tree, parent, lane)
+  look_at_lane(tree, later, n / 2)
+  look_at_lane(tree, later, n / 2 - 1)
+}
+
+// Where a lane was before a split, as a node and a lane. Two of the parent's lanes were one.
+spec fn SpareTree.source_lane(self, later: Int, earlier: Int, i: Int, k: Int) -> Int {
+  if i == earlier {
+    n / 2 + k
+  } else if i == @parent(later) and k > @lane(later) {
+    k - 1
+  } else {
+    k
+  }
+}
+
+// Where each node is in its parent after a split.
+spec fn SpareTree.is_relinked(
+  self,
+  before: SpareTree<W, n>,
+  later: Int,
+  earlier: Int,
+  i: Int,
+) -> Bool {
+  (parent, lane) = (before.parent(later), before.lane(later))
+  if i == earlier { return @parent(i) == parent and @lane(i) == lane + 1 }
+  if not before.is_live(i) or i == before.root { return true }
+  if before.parent(i) == later and before.lane(i) >= n / 2 {
+    return @parent(i) == earlier and @lane(i) == before.lane(i) - n / 2
+  }
+
+  @parent(i) == before.parent(i)
+    and @lane(i) == before.lane(i) + Int(before.parent(i) == parent and before.lane(i) > lane)
+}
+
+// What a split does to one node, apart from its links.
+spec fn SpareTree.is_split_node(
+  self,
+  before: SpareTree<W, n>,
+  later: Int,
+  earlier: Int,
+  moved: Both,
+  i: Int,
+) -> Bool {
+  (span, middle) = (before.span(later), before.edge(later, n / 2))
+  if i != later and i != earlier {
+    return @span(i) == before.span(i)
+      and @has_origin_of(before, i)
+      and @count(i) == before.count(i) + Int(i == before.parent(later))
+      and @header(i).is_leaf == before.header(i).is_leaf
+      and @header(i).latest_start == before.header(i).latest_start
+  }
+
+  @span(i)
+      == (if i == later { Span { ..span, low: middle } } else { Span { ..span, high: middle } })
+    and @origin(:mandatory, i)
+      == before.origin(:mandatory, later) + (if i == later { moved.mandatory } else { 0 })
+    and @origin(:planned, i)
+      == before.origin(:planned, later) + (if i == later { moved.planned } else { 0 })
+    and @count(i) == n / 2
+    and @header(i).is_leaf == (span.level == 0)
+}
+
+// What a split does to one lane.
+spec fn SpareTree.is_split_lane(
+  self,
+  before: SpareTree<W, n>,
+  later: Int,
+  earlier: Int,
+  moved: Both,
+  i: Int,
+  k: Int,
+) -> Bool {
+  (parent, lane) = (before.parent(later), before.lane(later))
+  if i == later {
+    return @cell(i, k)
+      == if k < n / 2 { before.cell(i, k).plus(moved) } else { unused_cell(W.most) }
+  }
+
+  if i == earlier and k < n / 2 { return @cell(i, k) == before.cell(later, n / 2 + k) }
+  if i != parent or k < lane { return @cell(i, k) == before.cell(i, k) }
+  if k > lane + 1 { return @cell(i, k) == before.cell(i, k - 1) }
+  half = if k == lane { later } else { earlier }
+  @cell(i, k) == Cell {
+    child: half,
+    due: @cell(half, n / 2 - 1).due,
+    mandatory: @least(:mandatory, half) - @origin(:mandatory, half) + before.origin(:mandatory, i),
+    planned: @least(:planned, half) - @origin(:planned, half) + before.origin(:planned, i),
+  }
+}
+
+// A whole split.
+spec fn SpareTree.is_split(
+  self,
+  before: SpareTree<W, n>,
+  later: Int,
+  earlier: Int,
+  moved: Both,
+) -> Bool {
+  opaque
+
+  (every i in 0..@nodes.size { @is_split_node(before, later, earlier, moved, i) })
+    and (every i in 0..@nodes.size { @is_relinked(before, later, earlier, i) })
+    and every i in 0..@nodes.size {
+      every k in 0..n { @is_split_lane(before, later, earlier, moved, i, k) }
+    }
+}
+
+spec fn SpareTree.is_sound_split(
+  self,
+  before: SpareTree<W, n>,
+  later: Int,
+  earlier: Int,
+  moved: Both,
+) -> Bool {
+  before.is_splittable(later)
+    and before.count(later) == n
+    and before.has_spare_node(earlier)
+    and @is_split(before, later, earlier, moved)
+    and @has_totals_of(before)
+    and identical(@free, before.free)
+    and @nodes.size == before.nodes.size == @spans.size == @origins.size
+    and @first_leaf == (if later == before.first_leaf { earlier } else { before.first_leaf })
+    and 0 <= later < @nodes.size
+    and @nodes[later].has_least(@header(later).latest_start)
+    and @nodes[earlier].has_least(@header(earlier).latest_start)
+}
+
+proof fn look_at_split_node<W: Word, n>(
+  before: SpareTree<W, n>,
+  after: SpareTree<W, n>,
+  later: Int,
+  earlier: Int,
+  moved: Both,
+  i: Int,
+) {
+  require after.is_sound_split(before, later, earlier, moved)
+  claim after.is_split_node(before, later, earlier, moved, i)
+  claim after.is_relinked(before, later, earlier, i)
+
+  look_at_split(before, later, earlier)
+  unfold after.is_split(before, later, earlier, moved)
+}
+
+proof fn look_at_split_lane<W: Word, n>(
+  before: SpareTree<W, n>,
+  after: SpareTree<W, n>,
+  later: Int,
+  earlier: Int,
+  moved: Both,
+  i: Int,
+  k: Int,
+) {
+  require after.is_sound_split(before, later, earlier, moved), 0 <= i < after.nodes.size, 0 <= k < n
+  claim after.is_split_lane(before, later, earlier, moved, i, k)
+
+  unfold after.is_split(before, later, earlier, moved)
+}
+
+// Whether a lane is one of the two that a split adds to the parent.
+spec fn SpareTree.is_new_lane(self, later: Int, i: Int, k: Int) -> Bool {
+  i == @parent(later) and @lane(later) <= k <= @lane(later) + 1
+}
+
+// Apart from the two new lanes, each one has the child and the jobs that it had.
+proof fn split_moves_lane<W: Word, n>(
+  before: SpareTree<W, n>,
+  after: SpareTree<W, n>,
+  later: Int,
+  earlier: Int,
+  moved: Both,
+  i: Int,
+  k: Int,
+) {
+  spec (source, was) =
+    (if i == earlier { later } else { i }, before.source_lane(later, earlier, i, k))
+  spec child = after.child(i, k)
+
+  require after.is_sound_split(before, later, earlier, moved), 0 <= i < after.nodes.size
+  require 0 <= k < after.count(i)
+
+  claim k < n and 0 <= was < before.count(source) and after.level(i) == before.level(source) >= 0
+  claim if before.is_new_lane(later, i, k) {
+    child == if k == before.lane(later) { later } else { earlier }
+  } else {
+    child == before.child(source, was)
+      and (after.level(i) == 0 or (child != later and child != earlier))
+      and after.edge(i, k + 1) == before.edge(source, was + 1)
+  }
+
+  look_at_split(before, later, earlier)
+  look_at_split_node(before, after, later, earlier, moved, i)
+  look_at(before, i)
+  look_at_split_lane(before, after, later, earlier, moved, i, k)
+  look_at_lane(before, source, was)
+  look_at_split_node(before, after, later, earlier, moved, child)
+}
+
+proof fn split_lane_has_shape<W: Word, n>(
+  before: SpareTree<W, n>,
+  after: SpareTree<W, n>,
+  later: Int,
+  earlier: Int,
+  moved: Both,
+  i: Int,
+  k: Int,
+) {
+  spec (source, was) =
+    (if i == earlier { later } else { i }, before.source_lane(later, earlier, i, k))
+  spec child = after.child(i, k)
+
+  require after.is_sound_split(before, later, earlier, moved), 0 <= i < after.nodes.size
+  require 0 <= k < after.count(i), after.level(i) > 0
+
+  claim after.lane_has_shape(i, k)
+
+  look_at_split(before, later, earlier)
+  split_moves_lane(before, after, later, earlier, moved, i, k)
+  look_at_child(before, source, was)
+  look_at_size(before, before.child(source, was))
+  look_at_split_node(before, after, later, earlier, moved, child)
+  prove after.level(child) == after.level(i) - 1 and after.low(child) < after.high(child)
+  prove after.parent(child) == i and after.lane(child) == k
+  if k == 0 {
+    look_at_split_node(before, after, later, earlier, moved, i)
+  } else {
+    split_moves_lane(before, after, later, earlier, moved, i, k - 1)
+    look_at_split_node(before, after, later, earlier, moved, after.child(i, k - 1))
+  }
+
+  prove after.high(child) == after.edge(i, k)
+}
+
+proof fn split_node_has_shape<W: Word, n>(
+  before: SpareTree<W, n>,
+  after: SpareTree<W, n>,
+  later: Int,
+  earlier: Int,
+  moved: Both,
+  i: Int,
+) {
+  require after.is_sound_split(before, later, earlier, moved), 0 <= i < after.nodes.size
+  claim after.node_has_shape(i)
+
+  look_at_split(before, later, earlier)
+  look_up_from(before, i)
+  look_at_size(before, i)
+  look_at_split_node(before, after, later, earlier, moved, i)
+  if after.is_live(i) {
+    last = after.count(i) - 1
+    prove after.edge(i, last + 1) == after.low(i) by {
+      split_moves_lane(before, after, later, earlier, moved, i, last)
+      look_at_split_node(before, after, later, earlier, moved, earlier)
+    }
+
+    (parent, lane) = (after.parent(i), after.lane(i))
+    if i != after.root {
+      prove after.level(parent) == after.level(i) + 1 and lane < after.count(parent) <= n by {
+        look_at_split_node(before, after, later, earlier, moved, parent)
+      }
+
+      prove after.child(parent, lane) == i by {
+        look_at_split_lane(before, after, later, earlier, moved, parent, lane)
+      }
+    }
+  }
+}
+
+proof fn split_lane_is_sound<W: Word, n>(
+  before: SpareTree<W, n>,
+  after: SpareTree<W, n>,
+  later: Int,
+  earlier: Int,
+  moved: Both,
+  i: Int,
+  k: Int,
+) {
+  spec (source, was) =
+    (if i == earlier { later } else { i }, before.source_lane(later, earlier, i, k))
+  spec child = after.child(i, k)
+
+  require after.is_sound_split(before, later, earlier, moved), 0 <= i < after.nodes.size, 0 <= k < n
+
+  claim after.lane_is_sound(i, k)
+
+  look_at_split(before, later, earlier)
+  look_at_split_node(before, after, later, earlier, moved, i)
+  look_at_split_lane(before, after, later, earlier, moved, i, k)
+  if k >= after.count(i) {
+    look_at_sound(before, i, if i == earlier { k } else { was })
+    prove after.lane_is_sound(i, k)
+  } else {
+    split_moves_lane(before, after, later, earlier, moved, i, k)
+    look_at_split_node(before, after, later, earlier, moved, child)
+    if before.is_new_lane(later, i, k) {
+      look_at_split_lane(before, after, later, earlier, moved, child, n / 2 - 1)
+      look_at_sound(before, later, if child == later { n / 2 - 1 } else { n - 1 })
+      prove after.lane_is_sound(i, k)
+    } else {
+      look_at_sound(before, source, was)
+      prove after.lane_is_sound(i, k)
+    }
+  }
+}
+
+// The lower of the two new lanes is the one that they replace, unless that was out of date.
+proof fn halves_share_least<W: Word, n>(
+  before: SpareTree<W, n>,
+  after: SpareTree<W, n>,
+  later: Int,
+  earlier: Int,
+  moved: Both,
+  part: Part,
+) {
+  spec was = before.least(part, later)
+  spec lower = min(after.least(part, later) - moved.of_part(part), after.least(part, earlier))
+
+  require after.is_sound_split(before, later, earlier, moved)
+
+  claim was <= lower and (part is :planned or before.low(later) == 0 or was == lower)
+
+  look_at_split(before, later, earlier)
+  look_at_least(before, part, no_lag(), later)
+  prove every k in 0..n / 2 {
+    after.latest(part, later, k) == before.latest(part, later, k) + moved.of_part(part)
+      and after.latest(part, earlier, k) == before.latest(part, later, n / 2 + k)
+  } by {
+    look_at_split_lane(before, after, later, earlier, moved, later, k)
+    look_at_split_lane(before, after, later, earlier, moved, earlier, k)
+  }
+
+  prove every k in n / 2..n {
+    after.latest(part, later, k) == W.most and after.latest(part, earlier, k) == W.most
+  } by {
+    look_at_split_lane(before, after, later, earlier, moved, later, k)
+    look_at_split_lane(before, after, later, earlier, moved, earlier, k)
+    look_at_sound(before, earlier, k)
+  }
+
+  look_at_exact_least(after, part, later)
+  look_at_exact_least(after, part, earlier)
+  prove was <= before.latest(part, later, 0) and was <= before.latest(part, later, n / 2)
+  prove after.latest(part, later, 0) <= W.most and after.latest(part, earlier, 0) <= W.most
+  prove was <= after.least(part, later) - moved.of_part(part)
+  prove was <= after.least(part, earlier)
+  prove every k in 0..n { lower <= before.latest(part, later, k) } by {
+    if k < n / 2 {
+      prove after.least(part, later) <= after.latest(part, later, k)
+    } else {
+      prove after.least(part, earlier) <= after.latest(part, earlier, k - n / 2)
+    }
+  }
+}
+
+proof fn look_at_exact_least<W: Word, n>(tree: SpareTree<W, n>, part: Part, i: Int) {
+  require 0 <= i < tree.nodes.size, tree.nodes[i].has_least(tree.header(i).latest_start)
+  claim every k in 0..n { tree.least(part, i) <= tree.latest(part, i, k) }
+  claim any k in 0..n { tree.least(part, i) == tree.latest(part, i, k) }
+}
+
+proof fn split_parent_is_sound<W: Word, n>(
+  before: SpareTree<W, n>,
+  after: SpareTree<W, n>,
+  later: Int,
+  earlier: Int,
+  moved: Both,
+  part: Part,
+) {
+  spec (parent, lane) = (before.parent(later), before.lane(later))
+
+  require after.is_sound_split(before, later, earlier, moved), parent != before.root
+
+  claim after.knows_least(part, parent)
+
+  look_at_split(before, later, earlier)
+  look_up_from(before, later)
+  look_at_least(before, part, no_lag(), parent)
+  least = before.least(part, parent)
+  prove after.least(part, parent) == least and after.low(parent) == before.low(parent) by {
+    look_at_split_node(before, after, later, earlier, moved, parent)
+  }
+
+  lower = min(after.latest(part, parent, lane), after.latest(part, parent, lane + 1))
+  was = before.latest(part, parent, lane)
+  prove was <= lower and (part is :planned or before.low(later) == 0 or was == lower) by {
+    halves_share_least(before, after, later, earlier, moved, part)
+    look_at_split_node(before, after, later, earlier, moved, later)
+    look_at_split_node(before, after, later, earlier, moved, earlier)
+    look_at_split_lane(before, after, later, earlier, moved, parent, lane)
+    look_at_split_lane(before, after, later, earlier, moved, parent, lane + 1)
+  }
+
+  prove every k in 0..n { least <= after.latest(part, parent, k) } by {
+    look_at_split_lane(before, after, later, earlier, moved, parent, k)
+    prove least <= before.latest(part, parent, before.source_lane(later, earlier, parent, k))
+  }
+
+  prove every k in 0..n {
+    if part is :mandatory and before.low(parent) != 0 and least == before.latest(part, parent, k) {
+      any j in 0..n { least == after.latest(part, parent, j) }
+    }
+  } by {
+    // An unused lane is only the least if they're all as high as it is.
+    look_at_sound(before, parent, k)
+    if k == lane or k >= before.count(parent) {
+      prove least <= was <= W.most
+      prove least == lower
+    } else {
+      moved_to = if k > lane { k + 1 } else { k }
+      look_at_split_lane(before, after, later, earlier, moved, parent, moved_to)
+      prove least == after.latest(part, parent, moved_to)
+    }
+  }
+}
+
+proof fn split_node_is_sound<W: Word, n>(
+  before: SpareTree<W, n>,
+  after: SpareTree<W, n>,
+  later: Int,
+  earlier: Int,
+  moved: Both,
+  i: Int,
+) {
+  require after.is_sound_split(before, later, earlier, moved), 0 <= i < after.nodes.size
+  claim after.node_is_sound(i)
+
+  look_at_split_node(before, after, later, earlier, moved, i)
+  if i == later or i == earlier {
+    least_is_known(after, i)
+  } else {
+    if before.is_live(i) and i != before.root {
+      if i == before.parent(later) {
+        split_parent_is_sound(before, after, later, earlier, moved, :mandatory)
+        split_parent_is_sound(before, after, later, earlier, moved, :planned)
+      } else {
+        prove every k in 0..n { after.cell(i, k) == before.cell(i, k) } by {
+          look_at_split_lane(before, after, later, earlier, moved, i, k)
+        }
+
+        least_stays(before, after, i)
+      }
+    }
+  }
+}
+
+proof fn split_keeps_valid<W: Word, n>(
+  before: SpareTree<W, n>,
+  after: SpareTree<W, n>,
+  later: Int,
+  earlier: Int,
+  moved: Both,
+) {
+  spec parent = before.parent(later)
+
+  require after.is_sound_split(before, later, earlier, moved)
+
+  claim after.is_valid_but_for(parent) and after.parent(later) == parent
+  claim after.level(parent) == before.level(later) + 1
+    and after.level(earlier) == before.level(later)
+  claim before.level(later) > 0 or after.high(earlier) == after.low(earlier) + n / 2
+  claim every i in 0..after.nodes.size {
+    i == later or i == earlier or after.span(i) == before.span(i)
+  } by {
+    look_at_split_node(before, after, later, earlier, moved, i)
+  }
+
+  look_at_split(before, later, earlier)
+  look_at_split_node(before, after, later, earlier, moved, later)
+  look_at_split_node(before, after, later, earlier, moved, earlier)
+  look_at_split_node(before, after, later, earlier, moved, parent)
+  prove after.has_root() and after.root_has_start() and after.has_ends() by {
+    look_at_sound(before, before.root, 0)
+    look_at_split_node(before, after, later, earlier, moved, before.root)
+    look_at_split_node(before, after, later, earlier, moved, before.first_leaf)
+  }
+
+  prove every j in 0..after.free.size {
+    after.free[j] < after.nodes.size and not after.is_live(after.free[j])
+  } by {
+    look_at_free(before)
+    look_at_split_node(before, after, later, earlier, moved, after.free[j])
+  }
+
+  prove after.has_free_list() by { look_at_free(before) }
+  prove every i in 0..after.nodes.size { after.node_has_shape(i) } by {
+    split_node_has_shape(before, after, later, earlier, moved, i)
+  }
+
+  prove every i in 0..after.nodes.size {
+    every k in 0..n { after.lane_has_shape(i, k) }
+  } by {
+    split_lane_has_shape(before, after, later, earlier, moved, i, k)
+  }
+
+  parts_make_shape(after)
+  prove every i in 0..after.nodes.size { after.node_is_sound(i) } by {
+    split_node_is_sound(before, after, later, earlier, moved, i)
+  }
+
+  prove every i in 0..after.nodes.size {
+    every k in 0..n { after.lane_is_sound(i, k) }
+  } by {
+    split_lane_is_sound(before, after, later, earlier, moved, i, k)
+  }
+
+  parts_make_sound(after)
+  order_stays(before, after)
+  prove after.is_filled() and after.has_space_but_in(parent) by {
+    prove every i in 0..after.nodes.size {
+      (not after.is_live(i) or after.low(i) < after.high(i)) and (i == parent or after.count(i) < n)
+    } by {
+      look_at_split_node(before, after, later, earlier, moved, i)
+      look_at_size(before, i)
+      look_at_space(before, later, i)
+      look_up_from(before, later)
+    }
+
+    unfold after.is_filled()
+    unfold after.has_space_but_in(parent)
+  }
+}
+
+proof fn stages_make_split<W: Word, n>(
+  before: SpareTree<W, n>,
+  divided: SpareTree<W, n>,
+  entered: SpareTree<W, n>,
+  adopted: SpareTree<W, n>,
+  after: SpareTree<W, n>,
+  later: Int,
+  earlier: Int,
+  moved: Both,
+  work_before: Both,
+) {
+  spec (parent, lane) = (before.parent(later), before.lane(later))
+
+  require before.is_splittable(later), before.count(later) == n, before.has_spare_node(earlier)
+  require work_before.mandatory
+    == before.origin(:mandatory, later) - before.origin(:mandatory, parent)
+  require work_before.planned == before.origin(:planned, later) - before.origin(:planned, parent)
+  require divided.has_divided(before, later, earlier, moved)
+  require entered.has_entered(divided, later, earlier, work_before, moved)
+  require adopted.has_adopted(entered, earlier, 0, if before.level(later) > 0 { n / 2 } else { 0 })
+  require after.has_adopted(adopted, parent, lane, before.count(parent) + 1)
+
+  claim after.is_sound_split(before, later, earlier, moved)
+
+  look_at_split(before, later, earlier)
+  prove every i in 0..after.nodes.size {
+    after.is_split_node(before, later, earlier, moved, i)
+  } by {
+    look_at_adoption(
+      entered,
+      adopted,
+      earlier,
+      0,
+      if before.level(later) > 0 { n / 2 } else { 0 },
+      i,
+      0,
+    )
+    look_at_adoption(adopted, after, parent, lane, before.count(parent) + 1, i, 0)
+    cases i == later, i == earlier, i == parent
+  }
+
+  prove every i in 0..after.nodes.size {
+    every k in 0..n {
+      after.cell(i, k) == entered.cell(i, k) and adopted.cell(i, k) == entered.cell(i, k)
+    }
+  }
+
+  prove every i in 0..after.nodes.size {
+    every k in 0..n { after.is_split_lane(before, later, earlier, moved, i, k) }
+  } by {
+    prove after.is_split_node(before, later, earlier, moved, later)
+    prove after.is_split_node(before, later, earlier, moved, earlier)
+    prove after.header(later).latest_start == entered.header(later).latest_start
+    prove after.header(earlier).latest_start == entered.header(earlier).latest_start
+    cases i == later, i == earlier, i == parent
+  }
+
+  prove every i in 0..after.nodes.size { after.is_relinked(before, later, earlier, i) } by {
+    look_up_from(before, i)
+    look_at_child(before, later, n / 2 + adopted.lane(i))
+    look_at_child(before, parent, max(after.lane(i) - 1, 0))
+    look_at_adoption(
+      entered,
+      adopted,
+      earlier,
+      0,
+      if before.level(later) > 0 { n / 2 } else { 0 },
+      i,
+      before.lane(i) - n / 2,
+    )
+    look_at_adoption(
+      adopted,
+      after,
+      parent,
+      lane,
+      before.count(parent) + 1,
+      i,
+      if i == earlier { lane + 1 } else { before.lane(i) + 1 },
+    )
+    prove i == earlier
+      or (entered.parent(i) == before.parent(i) and entered.lane(i) == before.lane(i))
+    prove after.is_split_lane(before, later, earlier, moved, earlier, min(adopted.lane(i), n - 1))
+    prove after.is_split_lane(before, later, earlier, moved, parent, min(after.lane(i), n - 1))
+    prove after.is_split_lane(
+      before,
+      later,
+      earlier,
+      moved,
+      earlier,
+      max(before.lane(i) - n / 2, 0).clamp(0, n - 1),
+    )
+    prove after.is_split_lane(before, later, earlier, moved, parent, min(before.lane(i) + 1, n - 1))
+    prove after.is_split_lane(before, later, earlier, moved, parent, lane + 1)
+  }
+
+  prove after.is_split(before, later, earlier, moved) by {
+    unfold after.is_split(before, later, earlier, moved)
+  }
+}
+
+proof fn look_at_adoption<W: Word, n>(
+  before: SpareTree<W, n>,
+  after: SpareTree<W, n>,
+  parent: Int,
+  start: Int,
+  end: Int,
+  i: Int,
+  k: Int,
+) {
+  require after.has_adopted(before, parent, start, end), 0 <= i < after.nodes.size
+  claim after.count(i) == before.count(i) and after.header(i).is_leaf == before.header(i).is_leaf
+  claim after.header(i).latest_start == before.header(i).latest_start
+  claim after.has_links_of(before, i) or after.is_adopted(i, parent, start, end)
+  claim if start <= k < end {
+    after.is_adopted(before.child(parent, k), parent, start, end)
+  }
+}
+
+spec fn SpareTree.has_none_empty_but(self, empty: Int) -> Bool {
+  opaque
+
+  every i in 0..@nodes.size {
+    i == empty or not @is_live(i) or @height == 0 or @count(i) > 0
+  }
+}
+
+// Whether no node is full, and none is empty but perhaps this one.
+spec fn SpareTree.is_tidy_but_for(self, empty: Int) -> Bool {
+  @is_sound() and @has_order() and @has_space_but_in(no_node) and @has_none_empty_but(empty)
+}
+
+proof fn look_at_count<W: Word, n>(tree: SpareTree<W, n>, empty: Int, i: Int) {
+  require tree.is_tidy_but_for(empty)
+  claim tree.has_root() and tree.node_has_shape(i) and tree.count(i) < n
+  claim i == empty or not tree.is_live(i) or tree.height == 0 or tree.count(i) > 0
+
+  look_at(tree, i)
+  look_at_space(tree, no_node, i)
+  unfold tree.has_none_empty_but(empty)
+}
+
+proof fn node_covers_a_job<W: Word, n>(tree: SpareTree<W, n>, i: Int) {
+  require tree.is_tidy_but_for(no_node), tree.is_live(i), tree.height > 0
+  decreases tree.level(i)
+  claim tree.low(i) < tree.high(i)
+
+  look_at_count(tree, no_node, i)
+  look_at_lane(tree, i, 0)
+  if tree.level(i) > 0 { node_covers_a_job(tree, tree.child(i, 0)) }
+}
+
+proof fn tidy_is_valid<W: Word, n>(tree: SpareTree<W, n>, empty: Int) {
+  require tree.is_tidy_but_for(empty), tree.has_ends()
+  require empty == no_node or tree.height == 0 or tree.count(empty) > 0
+  claim tree.is_valid()
+
+  none_is_empty(tree, empty)
+  prove every i in 0..tree.nodes.size {
+    not tree.is_live(i) or tree.height == 0 or tree.low(i) < tree.high(i)
+  } by {
+    node_covers_a_job(tree, i)
+  }
+
+  prove tree.is_filled() by { unfold tree.is_filled() }
+  unfold tree.is_valid()
+}
+
+proof fn none_is_empty<W: Word, n>(tree: SpareTree<W, n>, empty: Int) {
+  require tree.has_none_empty_but(empty),
+    empty == no_node or tree.height == 0 or tree.count(empty) > 0
+  claim tree.has_none_empty_but(no_node)
+
+  unfold tree.has_none_empty_but(empty)
+  unfold tree.has_none_empty_but(no_node)
+}
+
+spec fn Span.closing_up(self) -> Span {
+  Span { level: @level, low: max(@low - 1, 0), high: @high - 1 }
+}
+
+// Whether a node has lost its earliest lane, and no other node has been touched.
+spec fn SpareTree.has_lost_lane(self, before: SpareTree<W, n>, loser: Int) -> Bool {
+  @nodes.size == before.nodes.size
+    and @epoch == before.epoch
+    and identical(@origins, before.origins)
+    and (every i in 0..@nodes.size { i == loser or identical(@nodes[i], before.nodes[i]) })
+    and identical(@header(loser), Header { ..before.header(loser), size: @header(loser).size })
+    and @count(loser) == before.count(loser) - 1
+    and every k in 0..n {
+      @cell(loser, k)
+        == if k == @count(loser) { unused_cell(W.most) } else { before.cell(loser, k) }
+    }
+}
+
+spec fn SpareTree.has_removed_first(self, before: SpareTree<W, n>) -> Bool {
+  before.is_valid()
+    and before.size > 0
+    and @has_lost_lane(before, before.first_leaf)
+    and @has_frame_of(before)
+    and @start == before.start
+    and @size == before.size - 1
+    and identical(@bookings, before.bookings[1..])
+    and @spans.size == before.spans.size
+    and every i in 0..@spans.size { @spans[i] == before.spans[i].closing_up() }
+}
+
+// Where a lane's jobs are once the first has gone.
+proof fn lane_closes_up<W: Word, n>(
+  before: SpareTree<W, n>,
+  after: SpareTree<W, n>,
+  i: Int,
+  k: Int,
+) {
+  spec (leaf, child) = (before.first_leaf, before.child(i, k))
+
+  require after.has_removed_first(before), 0 <= i < after.nodes.size, 0 <= k < n
+
+  claim before.is_sound() and before.has_root() and before.node_has_shape(i) and before.has_ends()
+  claim after.span(i) == before.span(i).closing_up() and before.count(i) < n
+  claim i == leaf
+    or (identical(after.header(i), before.header(i)) and after.cell(i, k) == before.cell(i, k))
+  claim not before.is_live(i) or (before.low(i) < before.high(i) and before.count(i) > 0)
+  claim before.level(i) != 0 or (i == leaf) == (before.low(i) == 0)
+  claim if before.level(i) > 0 and k < before.count(i) {
+    before.lane_has_shape(i, k)
+      and before.low(i) <= before.low(child) < before.high(child) <= before.high(i)
+      and (k == before.count(i) - 1 or before.low(child) > 0)
+      and after.span(child) == before.span(child).closing_up()
+      and after.edge(i, k) == after.high(child)
+      and after.edge(i, k + 1) == after.low(child)
+      and after.parent(child) == i
+      and after.lane(child) == k
+      and after.header(child).latest_start == before.header(child).latest_start
+  }
+
+  unfold before.is_valid()
+  read_lane(before, i, k)
+  read_lane(before, i, 0)
+  read_lane(before, leaf, 0)
+  covers_once(before, i, leaf, 0)
+  if before.level(i) > 0 and k < before.count(i) {
+    look_at_lane(before, i, k)
+    read_lane(before, i, k + 1)
+    if k > 0 { read_lane(before, i, k - 1) }
+  }
+}
+
+proof fn removal_keeps_tidy<W: Word, n>(before: SpareTree<W, n>, after: SpareTree<W, n>) {
+  spec leaf = before.first_leaf
+
+  require after.has_removed_first(before)
+
+  claim after.is_tidy_but_for(leaf) and after.has_ends()
+
+  unfold before.is_valid()
+  look_at_free(before)
+  lane_closes_up(before, after, leaf, 0)
+  lane_closes_up(before, after, before.root, 0)
+  prove every i in 0..after.nodes.size { after.node_has_shape(i) } by {
+    look_up_from(before, i)
+    lane_closes_up(before, after, i, max(before.count(i) - 1, 0))
+    if before.is_live(i) and i != before.root {
+      lane_closes_up(before, after, before.parent(i), before.lane(i))
+    }
+  }
+
+  prove every i in 0..after.nodes.size {
+    every k in 0..n { after.lane_has_shape(i, k) }
+  } by {
+    lane_closes_up(before, after, i, k)
+  }
+
+  parts_make_shape(after)
+  prove every i in 0..after.nodes.size { after.node_is_sound(i) } by {
+    lane_closes_up(before, after, i, 0)
+    if before.is_live(i) and i != before.root { least_stays(before, after, i) }
+  }
+
+  prove every i in 0..after.nodes.size {
+    every k in 0..n { after.lane_is_sound(i, k) }
+  } by {
+    lane_closes_up(before, after, i, k)
+    look_at_sound(before, i, k)
+  }
+
+  look_at_sound(before, before.root, 0)
+  parts_make_sound(after)
+  prove after.has_order() by {
+    unfold before.has_order()
+    unfold after.has_order()
+  }
+
+  prove after.has_space_but_in(no_node) and after.has_none_empty_but(leaf) by {
+    prove every i in 0..after.nodes.size {
+      after.count(i) < n and (i == leaf or not after.is_live(i) or after.count(i) > 0)
+    } by {
+      lane_closes_up(before, after, i, 0)
+    }
+
+    unfold after.has_space_but_in(no_node)
+    unfold after.has_none_empty_but(leaf)
+  }
+}
+
+// Whether a node is free, and the one that held its lane has lost that.
+spec fn SpareTree.has_freed(self, before: SpareTree<W, n>, freed: u32, loser: Int) -> Bool {
+  @has_lost_lane(before, loser)
+    and @size == before.size
+    and identical(@bookings, before.bookings)
+    and freed < before.spans.size
+    and @spans == before.spans.with_item_at(freed, Span { level: free_level, low: 0, high: 0 })
+    and @free == before.free + [freed]
+}
+
+proof fn unlinking_keeps_tidy<W: Word, n>(
+  before: SpareTree<W, n>,
+  after: SpareTree<W, n>,
+  empty: u32,
+) {
+  spec parent = before.parent(empty)
+
+  require before.is_tidy_but_for(empty), before.is_live(empty), empty != before.root
+  require before.count(empty) == 0, before.low(empty) == 0
+  require after.has_freed(before, empty, parent), after.has_totals_of(before)
+
+  claim after.is_tidy_but_for(parent)
+
+  look_at_free(before)
+  look_up_from(before, empty)
+  prove before.lane(empty) == before.count(parent) - 1
+  prove every i in 0..after.nodes.size { after.node_has_shape(i) } by {
+    look_up_from(before, i)
+    look_at_lane(before, i, max(after.count(i) - 1, 0))
+  }
+
+  prove every i in 0..after.nodes.size {
+    every k in 0..n { after.lane_has_shape(i, k) }
+  } by {
+    look_at_lane(before, i, k)
+    look_at_lane(before, i, max(k - 1, 0))
+  }
+
+  parts_make_shape(after)
+  prove every i in 0..after.nodes.size { after.node_is_sound(i) } by {
+    if before.is_live(i) and i != before.root { least_stays(before, after, i) }
+  }
+
+  prove every i in 0..after.nodes.size {
+    every k in 0..n { after.lane_is_sound(i, k) }
+  } by {
+    look_at_lane(before, i, k)
+    if i != parent or k != after.count(i) { lane_is_untouched(before, after, i, k) }
+  }
+
+  look_at_sound(before, before.root, 0)
+  parts_make_sound(after)
+  order_stays(before, after)
+  prove after.has_space_but_in(no_node) and after.has_none_empty_but(parent) by {
+    prove every i in 0..after.nodes.size {
+      after.count(i) < n and (i == parent or not after.is_live(i) or after.count(i) > 0)
+    } by {
+      look_at_count(before, empty, i)
+    }
+
+    unfold after.has_space_but_in(no_node)
+    unfold after.has_none_empty_but(parent)
+  }
+}
+
+proof fn shrinking_keeps_tidy<W: Word, n>(before: SpareTree<W, n>, after: SpareTree<W, n>) {
+  spec root = before.root
+
+  require before.is_tidy_but_for(no_node), before.height > 0, before.count(root) == 1
+  require after.has_freed(before, root, root), after.root == before.child(root, 0)
+  require after.height == before.height - 1, after.root_has_start()
+
+  claim after.is_tidy_but_for(no_node)
+
+  look_at_free(before)
+  look_at_lane(before, root, 0)
+  prove every i in 0..after.nodes.size { after.node_has_shape(i) } by {
+    look_up_from(before, i)
+    look_up_from(before, before.parent(i))
+    look_at_lane(before, i, max(before.count(i) - 1, 0))
+  }
+
+  prove every i in 0..after.nodes.size {
+    every k in 0..n { after.lane_has_shape(i, k) }
+  } by {
+    look_at_lane(before, i, k)
+    look_at_lane(before, i, max(k - 1, 0))
+  }
+
+  parts_make_shape(after)
+  prove every i in 0..after.nodes.size { after.node_is_sound(i) } by {
+    if before.is_live(i) and i != root { least_stays(before, after, i) }
+  }
+
+  prove every i in 0..after.nodes.size {
+    every k in 0..n { after.lane_is_sound(i, k) }
+  } by {
+    look_at_lane(before, i, k)
+    if i != root or k != 0 { lane_is_untouched(before, after, i, k) }
+  }
+
+  parts_make_sound(after)
+  order_stays(before, after)
+  prove after.has_space_but_in(no_node) and after.has_none_empty_but(no_node) by {
+    prove every i in 0..after.nodes.size {
+      after.count(i) < n and (not after.is_live(i) or after.count(i) > 0)
+    } by {
+      look_at_count(before, no_node, i)
+    }
+
+    unfold after.has_space_but_in(no_node)
+    unfold after.has_none_empty_but(no_node)
+  }
+}
+
+proof fn first_leaf_is_free<W: Word, n>(before: SpareTree<W, n>, after: SpareTree<W, n>) {
+  require before.is_tidy_but_for(no_node),
+    identical(after, SpareTree { ..before, first_leaf: after.first_leaf })
+  claim after.is_tidy_but_for(no_node)
+
+  look_at_free(before)
+  same_nodes_are_sound(before, after)
+  order_stays(before, after)
+  prove after.has_none_empty_but(no_node) by {
+    unfold before.has_none_empty_but(no_node)
+    unfold after.has_none_empty_but(no_node)
+  }
+}
