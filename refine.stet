@@ -6,8 +6,13 @@
 
 pub module
 
-import ./core/any_plan { AnyPlan }
+import ./core/any_plan { AnyPlan, idle_plan_can_wait, plan_is_on_time }
 import ./core/job as jobs
+import ./core/load { is_on_time }
+import ./core/open_job {
+  OpenJob, are_due_after, has_added, have_answered, have_run, have_stepped, owed_work, turn_start,
+  would_overload,
+}
 
 pub const end_of_time = jobs.end_of_time
 
@@ -22,40 +27,101 @@ pub type Answer = jobs.Answer
 pub type Event = jobs.Event
 pub type Refused = jobs.Refused
 
+// The claims are in the words of core/open_job.stet.
 pub type Scheduler { pub readonly now: Time, next_id: JobId = 0, plan: AnyPlan }
+  claim @plan.is_valid(@now)
 
-pub fn Scheduler.new(now: Time = 0) -> Scheduler { Scheduler { now, plan: AnyPlan.new() } }
+  // The mandatory work that's still owed can always meet its deadlines.
+  claim is_on_time(owed_work(@open()), @now)
+
+  // No id is used twice. A job stops being open when it answers, so it can't answer again.
+  claim every open in @open() { open.id < @next_id }
+  claim @open().all_distinct(open => open.id)
+
+// The jobs that have been accepted and haven't answered, in the order that they'll run.
+spec fn Scheduler.open(self) -> [OpenJob] { @plan.open() }
+
+pub fn Scheduler.new(now: Time = 0) -> Scheduler {
+  claim result.now == now and result.open().is_empty()
+
+  plan = AnyPlan.new()
+  proof idle_plan_can_wait(plan, 0, now)
+  Scheduler { now, plan }
+}
 
 // The number of jobs that have been accepted and haven't returned yet.
-pub fn Scheduler.open_jobs(self) -> Int { @plan.open_jobs() }
+pub fn Scheduler.open_jobs(self) -> Int {
+  claim result == @open().size
+
+  @plan.open_jobs(proof_only(@now))
+}
 
 // The longest mandatory stage that would be accepted now with this deadline.
-pub fn Scheduler.room_by(self, deadline: Time) -> Int { @plan.room_by(@now, deadline) }
+pub fn Scheduler.room_by(self, deadline: Time) -> Int {
+  claim result >= 0
+  claim every cycles: Cycles {
+    would_overload(@open(), @now, cycles, deadline) == (cycles > result)
+  }
+
+  @plan.room_by(@now, deadline)
+}
 
 // Accepts a job if all of the mandatory work still fits with it included. It may start at once.
 pub fn Scheduler.submit(edit self, job: Job) -> JobId fails Refused {
+  spec was = (old self).open()
+
+  claim fails == would_overload(was, @now, job.mandatory.cycles, job.deadline)
   claim fails == (job.mandatory.cycles > (old self).room_by(job.deadline))
   claim if fails { identical(self, old self) }
+  claim if succeeds {
+    has_added(was, OpenJob { id: result, job, spent: 0 }, @open())
+  }
+
+  claim if succeeds {
+    result == old @next_id and @next_id == result + 1 and @now == old @now
+  }
 
   @plan.submit(@now, @next_id, job)
+  proof plan_is_on_time(@plan, @now)
   @next_id += 1
   @next_id - 1
 }
 
 // Returns the next thing that happens by `until`. If nothing more does, it moves the clock on to
 // `until` and returns none. The clock never goes back.
-pub fn Scheduler.step(edit self, until: Time) -> Event? { @plan.step(edit @now, until) }
+pub fn Scheduler.step(edit self, until: Time) -> Event? {
+  claim have_stepped((old self).open(), old @now, until, result, @now, @open())
+
+  event = @plan.step(edit @now, until)
+  proof plan_is_on_time(@plan, @now)
+  event
+}
 
 // Moves the clock on to `until`, and returns the answers that come by then, in order.
 pub fn Scheduler.run_until(edit self, until: Time) -> List<Answer> {
+  claim have_run((old self).open(), old @now, result, @now, @open())
+  claim @now == max(old @now, until) and are_due_after(@open(), until)
+
   answers = @plan.run(edit @now, until)
+  proof if @now < until { idle_plan_can_wait(@plan, @now, until) }
   @now = max(@now, until)
+  proof plan_is_on_time(@plan, @now)
   answers
 }
 
 // Runs until every open job has returned, and leaves the clock there.
-pub fn Scheduler.run_all(edit self) -> List<Answer> { @plan.run(edit @now, end_of_time) }
+pub fn Scheduler.run_all(edit self) -> List<Answer> {
+  claim have_answered((old self).open(), old @now, result) and result.size == (old self).open().size
+  claim @open().is_empty() and @now == turn_start(result, old @now, result.size)
+
+  answers = @plan.run(edit @now, end_of_time)
+  prove @plan.open().is_empty() by {
+    if not @plan.open().is_empty() { prove @plan.open()[0].job.deadline <= end_of_time }
+  }
+
+  answers
+}
 
 // The time that's reserved for each unfinished mandatory stage, in order, and as late as possible.
 // A stage runs sooner than this unless refinements need the time.
-pub fn Scheduler.reservations(self) -> List<Slice> { @plan.reservations() }
+pub fn Scheduler.reservations(self) -> List<Slice> { @plan.reservations(proof_only(@now)) }

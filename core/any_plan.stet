@@ -2,14 +2,59 @@
 //
 // The generic code behind this is `internal`, so that it's only proved for these two shapes. If it
 // were `pub`, it would be proved for several other sizes of row as well.
-import ./job { Answer, Event, Job, JobId, Refused, Slice, Time }
-import ./plan { Plan }
+import ./job { Answer, Cycles, Event, Job, JobId, Refused, Slice, Time }
+import ./load { is_on_time }
+import ./open_job {
+  OpenJob, are_due_after, has_added, have_run, have_stepped, owed_work, turn_start, would_overload,
+}
+import ./plan { Plan, idle_stays_valid, valid_is_on_time }
 
 pub type AnyPlan = narrow(Plan<u32, 64>) | wide(Plan<Int, 32>)
 
-pub fn AnyPlan.new() -> AnyPlan { :narrow(Plan.new()) }
+pub spec fn AnyPlan.open(self) -> [OpenJob] {
+  match self {
+    :narrow(plan) => plan.open
+    :wide(plan) => plan.open
+  }
+}
 
-pub fn AnyPlan.open_jobs(self) -> Int {
+pub spec fn AnyPlan.is_valid(self, now: Int) -> Bool {
+  opaque
+
+  match self {
+    :narrow(plan) => plan.is_valid(now)
+    :wide(plan) => plan.is_valid(now)
+  }
+}
+
+pub proof fn plan_is_on_time(any_plan: AnyPlan, now: Time) {
+  require any_plan.is_valid(now)
+  claim is_on_time(owed_work(any_plan.open()), now)
+
+  unfold any_plan.is_valid(now)
+  if any_plan is :narrow(plan) { valid_is_on_time(plan, now) }
+  if any_plan is :wide(plan) { valid_is_on_time(plan, now) }
+}
+
+pub proof fn idle_plan_can_wait(any_plan: AnyPlan, now: Int, later: Int) {
+  require any_plan.is_valid(now), any_plan.open().is_empty()
+  claim any_plan.is_valid(later)
+
+  unfold any_plan.is_valid(now)
+  unfold any_plan.is_valid(later)
+  if any_plan is :narrow(plan) { idle_stays_valid(plan, now, later) }
+  if any_plan is :wide(plan) { idle_stays_valid(plan, now, later) }
+}
+
+pub fn AnyPlan.new() -> AnyPlan {
+  claim result.is_valid(0) and result.open().is_empty()
+
+  :narrow(Plan.new())
+}
+
+pub fn AnyPlan.open_jobs(self, now: ProofOnly<Time>) -> Int {
+  claim if @is_valid(now) { result == @open().size }
+
   match self {
     :narrow(plan) => plan.open_jobs()
     :wide(plan) => plan.open_jobs()
@@ -17,6 +62,12 @@ pub fn AnyPlan.open_jobs(self) -> Int {
 }
 
 pub fn AnyPlan.room_by(self, now: Time, deadline: Time) -> Int {
+  proved require @is_valid(now)
+  claim result >= 0
+  claim every cycles: Cycles {
+    would_overload(@open(), now, cycles, deadline) == (cycles > result)
+  }
+
   match self {
     :narrow(plan) => plan.room_by(now, deadline)
     :wide(plan) => plan.room_by(now, deadline)
@@ -24,18 +75,31 @@ pub fn AnyPlan.room_by(self, now: Time, deadline: Time) -> Int {
 }
 
 pub fn AnyPlan.submit(edit self, now: Time, id: JobId, job: Job) fails Refused {
+  spec was = (old self).open()
+
+  proved require @is_valid(now)
+  claim @is_valid(now) and fails == would_overload(was, now, job.mandatory.cycles, job.deadline)
+  claim if fails {
+    identical(self, old self)
+  } else {
+    has_added(was, OpenJob { id, job, spent: 0 }, @open())
+  }
+
   is_stored = match edit self {
     :narrow(plan) => plan.submit(now, id, job)
     :wide(plan) => plan.submit(now, id, job)
   }
 
-  if not is_stored {
-    @store_after_all(now, id, job) catch _ { panic("there's as much room as before") }
-  }
+  if not is_stored { @store_after_all(now, id, job) }
 }
 
 // Stores a job that there's time for, but whose numbers were too large for the narrow plan.
-fn AnyPlan.store_after_all(edit self, now: Time, id: JobId, job: Job) {
+fn AnyPlan.store_after_all(edit self, now: Time, id: JobId, job: Job) fails Refused {
+  spec was = (old self).open()
+
+  proved require @is_valid(now) and not would_overload(was, now, job.mandatory.cycles, job.deadline)
+  claim succeeds and @is_valid(now) and has_added(was, OpenJob { id, job, spent: 0 }, @open())
+
   if edit self is :narrow(plan) {
     plan.move_epoch_for(now, job.deadline)
     if plan.submit(now, id, job) { return }
@@ -47,10 +111,16 @@ fn AnyPlan.store_after_all(edit self, now: Time, id: JobId, job: Job) {
 }
 
 pub fn AnyPlan.widen(edit self, now: Time) {
+  proved require @is_valid(now)
+  claim @is_valid(now) and identical(@open(), (old self).open()) and self is :wide(_)
+
   if self is :narrow(plan) { self = :wide(plan.widened(now)) }
 }
 
 pub fn AnyPlan.step(edit self, edit now: Time, until: Time) -> Event? {
+  proved require @is_valid(now)
+  claim @is_valid(now) and have_stepped((old self).open(), old now, until, result, now, @open())
+
   match edit self {
     :narrow(plan) => plan.step(edit now, until)
     :wide(plan) => plan.step(edit now, until)
@@ -58,13 +128,24 @@ pub fn AnyPlan.step(edit self, edit now: Time, until: Time) -> Event? {
 }
 
 pub fn AnyPlan.run(edit self, edit now: Time, until: Time) -> List<Answer> {
+  proved require @is_valid(now)
+  claim @is_valid(now) and have_run((old self).open(), old now, result, now, @open())
+  claim are_due_after(@open(), until) and now <= max(old now, until)
+  claim if @open().is_empty() {
+    now == turn_start(result, old now, result.size)
+  } else {
+    now >= until
+  }
+
   match edit self {
     :narrow(plan) => plan.run(edit now, until)
     :wide(plan) => plan.run(edit now, until)
   }
 }
 
-pub fn AnyPlan.reservations(self) -> List<Slice> {
+pub fn AnyPlan.reservations(self, now: ProofOnly<Time>) -> List<Slice> {
+  proved require @is_valid(now)
+
   match self {
     :narrow(plan) => plan.reservations()
     :wide(plan) => plan.reservations()

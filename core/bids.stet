@@ -1,6 +1,6 @@
 // The refinements that are waiting to hear whether they're in the plan.
 import ./job { Time }
-import ./ledger { Ledger, Slot }
+import ./ledger { Ledger, Record, Slot }
 import ./rate { are_close, is_exact }
 import ./spare_tree { Place }
 import ./word { Word }
@@ -25,16 +25,28 @@ pub data Bid {
 data Ticket { rank: u32, index: u32 }
 
 pub type Bids {
-  all: List<Bid> = [],
+  pub readonly all: List<Bid> = [],
   queue: Heap<Ticket> = Heap(),
 
   // Bids that will lose unless something else is pushed out, and so needn't be put in order.
   set_aside: List<Ticket> = [],
 }
 
+// Whether a bid is for a refinement of an open job, and asks for the cycles that it still needs.
+pub spec fn Bid.is_open(self, records: SpecMap<Slot, Record>) -> Bool {
+  record = records.get(@slot) else return false
+  1 <= @stage < record.stage_count and @cycles == record.cycles_left(@stage)
+}
+
+pub spec fn Bids.are_open(self, records: SpecMap<Slot, Record>) -> Bool {
+  every j in 0..@all.size { @all[j].is_open(records) }
+}
+
 pub fn Bids.new() -> Bids { Bids {} }
 
 pub inline fn Bids.place<W: Word>(edit self, ledger: Ledger<W>, bid: Bid) {
+  claim @all == old @all + [bid]
+
   @all.push(bid)
   @enqueue(ledger, Ticket { rank: u32(bid.rank), index: u32(@all.size - 1) })
 }
@@ -45,6 +57,8 @@ pub inline fn Bids.add_loser(edit self, bid: Bid) { @all.push(bid) }
 
 // Queues the losers that have a chance, and sets the rest aside.
 pub inline fn Bids.sift_losers<W: Word>(edit self, ledger: Ledger<W>) {
+  claim if (old self).are_open(ledger.records) { @are_open(ledger.records) }
+
   start = @queue.size  // Every bid before the losers is in the queue.
   if @all.size == start { return }
 
@@ -53,6 +67,8 @@ pub inline fn Bids.sift_losers<W: Word>(edit self, ledger: Ledger<W>) {
   // ever.
   var strongest = @ticket(@all.size - 1)
   for index in reverse start..@all.size {
+    invariant if (old self).are_open(ledger.records) { @are_open(ledger.records) }
+
     ticket = @ticket(index)
     is_stronger = index < strongest.index and beats(@all, ledger, ticket, strongest)
     strongest = if is_stronger { ticket } else { strongest }
@@ -67,6 +83,8 @@ pub inline fn Bids.sift_losers<W: Word>(edit self, ledger: Ledger<W>) {
 
 // Queues the bids that were set aside, apart from those whose turn came before this one's.
 pub inline fn Bids.recall_weaker<W: Word>(edit self, ledger: Ledger<W>, bid: Bid) {
+  claim identical(@all, old @all)
+
   while @set_aside.pop() is some(ticket) {
     if bid.beats(@all[ticket.index], ledger) { @enqueue(ledger, ticket) }
   }
@@ -74,6 +92,12 @@ pub inline fn Bids.recall_weaker<W: Word>(edit self, ledger: Ledger<W>, bid: Bid
 
 // Takes the best bid. When there are none left, it forgets those that were set aside.
 pub inline fn Bids.take_best<W: Word>(edit self, ledger: Ledger<W>) -> Bid? {
+  claim if result is some(bid) {
+    identical(@all, old @all) and @all.has(bid)
+  } else {
+    @all.is_empty()
+  }
+
   if @queue.pop((a, b) => beats(@all, ledger, a, b)) is some(ticket) { return @all[ticket.index] }
   @all.clear()
   @set_aside.clear()

@@ -30,7 +30,7 @@ pub fn room_between(before: Load, after: Load, now: Time, deadline: Time) -> Int
   if end <= now { 0 } else { max(end - now - before.cycles, 0) }
 }
 
-pub data Work { cycles: Int, deadline: Time }
+pub spec data Work { cycles: Int, deadline: Time }
 
 // Whether every piece meets its deadline, if they run in order from `start`.
 pub spec fn is_on_time(pieces: [Work], start: Int) -> Bool {

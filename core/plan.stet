@@ -1,9 +1,20 @@
 // The plan, which is all of the mandatory work and the best refinements that fit around it.
+
+part proofs/plan_books
+
 import ./bids { Bid, Bids }
-import ./job { Answer, Event, Job, JobId, Refused, Slice, Time, end_of_time }
-import ./ledger { Ledger, Reach, Slot }
+import ./booking { Booking, Part, delayed, inserted, is_in_order }
+import ./job {
+  Answer, Cycles, Event, Job, JobId, Refused, Slice, Time, end_of_time, totals_rise, totals_start,
+}
+import ./ledger { Ledger, Reach, Record, Slot, next_stage_is_planned, record_is_sound }
+import ./load { is_on_time }
+import ./open_job {
+  OpenJob, are_due_after, has_added, have_answered, have_run, have_stepped, is_overloaded_at,
+  owed_by, owed_work, turn_start, worked_on, would_overload,
+}
 import ./rate { top_rank }
-import ./spare_tree { Both, Demand, Late, Place, SpareTree, Spot }
+import ./spare_tree { Both, Demand, Late, Place, SpareTree, Spot, look_at_order }
 import ./word { Word }
 
 // How many answers a list has space for at first, so that it seldom has to grow.
@@ -20,43 +31,122 @@ pub type Plan<W: Word, n> {
 
   // Whether any have come since the plan was last settled.
   has_new_jobs: Bool = false,
+
+  // The jobs, in the order that they'll run.
+  pub readonly open: ProofOnly<List<OpenJob>> = proof_only([]),
+}
+
+// Whether the ledger and the tree both hold the open jobs, and their mandatory work fits. Unless
+// there are new jobs, so does all that's planned.
+internal spec fn Plan.is_valid(self, now: Int) -> Bool {
+  if @has_new_jobs { @is_sound(now) } else { @is_settled(now) }
+}
+
+internal proof fn valid_is_on_time<W: Word, n>(plan: Plan<W, n>, now: Time) {
+  require plan.is_valid(now)
+  claim is_on_time(owed_work(plan.open), now)
+
+  booked_is_on_time(plan.books(now), plan.open.size)
+}
+
+internal proof fn idle_stays_valid<W: Word, n>(plan: Plan<W, n>, now: Int, later: Int) {
+  require plan.is_valid(now), plan.open.is_empty()
+  claim plan.is_valid(later)
+
+  nothing_agrees(plan.books(later))
 }
 
 internal fn Plan.new() -> Plan<W, n> {
-  Plan { ledger: Ledger.new(), tree: SpareTree.new(), bids: Bids.new() }
+  claim result.is_valid(0) and result.open.is_empty()
+
+  plan: Plan<W, n> = Plan { ledger: Ledger.new(), tree: SpareTree.new(), bids: Bids.new() }
+  proof nothing_agrees(plan.books(0))
+  plan
 }
 
 internal fn Plan.open_jobs(self) -> Int { @tree.size }
 
 internal simd fn Plan.room_by(self, now: Time, deadline: Time) -> Int {
-  @tree.find(now, max(deadline, now)).room
+  proved require @is_valid(now)
+  claim result >= 0
+  claim every cycles: Cycles {
+    would_overload(@open, now, cycles, deadline) == (cycles > result)
+  }
+
+  spot = @tree.find(now, max(deadline, now))
+  proof spot_has_room(self, now, max(deadline, now), spot)
+  prove every cycles: Cycles {
+    would_overload(@open, now, cycles, deadline) == (cycles > spot.room)
+  } by {
+    room_is_exact(@books(now), @tree.gap(spot), deadline, spot.room, cycles)
+  }
+
+  spot.room
 }
 
 // Returns false, and changes nothing, if there's time for the job but its numbers can't be stored.
 internal simd fn Plan.submit(edit self, now: Time, id: JobId, job: Job) -> Bool fails Refused {
+  proved require @is_valid(now)
+  claim @is_valid(now)
+    and fails == would_overload(old @open, now, job.mandatory.cycles, job.deadline)
+  claim if succeeds and result {
+    has_added(old @open, OpenJob { id, job, spent: 0 }, @open)
+  } else {
+    identical(self, old self)
+  }
+
   spot = @tree.find(now, max(job.deadline, now))
   room = spot.room
+  spec gap = @tree.gap(spot)
+  proof spot_has_room(self, now, max(job.deadline, now), spot)
+  proof room_is_exact(@books(now), gap, job.deadline, room, job.mandatory.cycles)
   if job.mandatory.cycles > room { fail Refused { needed: job.mandatory.cycles, room } }
 
   reach = Reach.of(job, room)
   if not @tree.can_hold(now, job.deadline) or not @ledger.can_hold(id, reach) { return false }
 
+  proof owed_is_booked(@books(now), gap, job.deadline, @open.size)
   if not @has_new_jobs and @tree.size > 0 {
     @tree.catch_up(@ledger.weakest_rank(@tree.slot(@tree.first())))
   }
 
   @has_new_jobs = true
+  @admit(now, spot, id, job, reach.stages)
+  true
+}
+
+inline fn Plan.admit(edit self, now: Time, spot: Spot, id: JobId, job: Job, stages: Int) {
+  spec gap = (old self).tree.gap(spot)
+
+  proved require @is_sound(now) and @has_new_jobs and 1 <= stages <= job.stage_count()
+  proved require @tree.is_spot(spot, now, job.deadline) and @tree.can_hold(now, job.deadline)
+  proved require @books(now).has_room(gap, job.deadline, spot.room)
+    and job.mandatory.cycles <= spot.room
+  claim @is_sound(now) and @has_new_jobs
+  claim @open == (old @open)[..gap] + [OpenJob { id, job, spent: 0 }] + (old @open)[gap..]
 
   // `settle` gives the same plan whichever refinements start in it, but is quickest if they're the
   // ones that will stay. Those are usually the ones that fit, or that beat something before them.
+  spec before = self
   headroom = @tree.headroom()
-  slot = @ledger.open(id, job, reach.stages, (cycles, rank) => {
+  slot = @ledger.open(id, job, stages, (cycles, rank) => {
     ((cycles <= spot.unplanned) | (rank > spot.rival)) & (cycles <= headroom)
   })
 
+  prove every j in 0..@tree.size { @ledger.records.has(@tree.bookings[j].slot) } by {
+    look_at(before, now, j)
+  }
+
   plant(edit @tree, edit @ledger, now, spot, demand_of(@ledger, slot, job.deadline))
-  @bid_for_next_stage(slot, job.deadline)
-  true
+  @open = proof_only(@open[..gap] + [OpenJob { id, job, spent: 0 }] + @open[gap..])
+  proof {
+    record_is_sound(@ledger, slot)
+    totals_start(job)
+    opening_agrees(before.books(now), @books(now), gap, slot, @ledger.records[slot])
+    prove fits(@tree.bookings, :mandatory)
+  }
+
+  @bid_for_next_stage(proof_only(now), slot, job.deadline)
 }
 
 // Puts a job in the tree, and has each record say which leaf its job is in now.
@@ -67,9 +157,18 @@ inline fn plant<W: Word, n>(
   spot: Spot,
   demand: Demand,
 ) {
+  proved require tree.is_valid() and tree.is_spot(spot, now, demand.deadline)
+  proved require tree.can_hold(now, demand.deadline) and ledger.is_open(demand.slot)
+  proved require every j in 0..tree.size { ledger.records.has(tree.bookings[j].slot) }
+  claim tree.has_inserted(old tree, now, spot, demand)
+  claim ledger.is_valid() and identical(ledger.records, old ledger.records)
+
   ledger.set_leaf(demand.slot, spot.place.leaf)
   leaf = tree.insert(now, spot, demand) else return
+  prove every j in 0..tree.size { ledger.records.has(tree.bookings[j].slot) }
   for lane in 0..n / 2 {
+    invariant ledger.is_valid() and identical(ledger.records, old ledger.records)
+
     ledger.set_leaf(tree.slot(Place { leaf, lane: u32(lane) }), leaf)
   }
 }
@@ -82,15 +181,26 @@ inline fn demand_of<W: Word>(ledger: Ledger<W>, slot: Slot, deadline: Time) -> D
 // Counts time from now, if that lets this deadline be stored with as much again to spare. The
 // margin is so that no job is moved more than twice.
 internal fn Plan.move_epoch_for(edit self, now: Time, deadline: Time) {
+  proved require @is_valid(now)
+  claim @is_valid(now) and identical(@open, old @open)
+
   if not @tree.can_hold(now, deadline) and deadline - now <= W.horizon / 2 {
-    @tree = replanted(@tree, edit @ledger, now)
+    proof look_at_order(@tree)
+    @tree = replanted(@tree, edit @ledger, now, proof_only(@books(now)))
   }
 }
 
 internal fn Plan.widened<W: Word, n, m>(self, now: Time) -> Plan<Int, m> {
+  proved require @is_valid(now)
+  claim result.is_valid(now) and identical(result.open, @open)
+
   var ledger = @ledger.widened()
-  tree: SpareTree<Int, m> = replanted(@tree, edit ledger, now)
-  Plan { ledger, tree, bids: @bids, has_new_jobs: @has_new_jobs }
+  prove every j in 0..@tree.size { @tree.bookings[j].deadline <= end_of_time } by {
+    look_at(self, now, j)
+  }
+
+  tree: SpareTree<Int, m> = replanted(@tree, edit ledger, now, proof_only(@books(now)))
+  Plan { ledger, tree, bids: @bids, has_new_jobs: @has_new_jobs, open: @open }
 }
 
 // Makes a new tree of the same jobs, whose epoch is now.
@@ -98,11 +208,34 @@ simd fn replanted<V: Word, W: Word, m, n>(
   from: SpareTree<V, m>,
   edit ledger: Ledger<W>,
   now: Time,
+  books: ProofOnly<Books>,
 ) -> SpareTree<W, n> {
+  proved require from.is_valid() and ledger.is_valid() and books.agree() and books.now == now
+  proved require identical(books.bookings, from.bookings)
+    and identical(books.records, ledger.records)
+  proved require every j in 0..from.size { from.bookings[j].deadline <= now + W.horizon }
+  claim result.is_valid()
+    and result.bookings == from.bookings
+    and (result.size == 0 or result.epoch == now)
+  claim ledger.is_valid() and identical(ledger.records, old ledger.records)
+
   var tree = SpareTree<W, n>.new()
-  for place in from.places() {
+  proof look_at_order(from)
+  for at, place in from.places() {
+    invariant tree.is_valid()
+      and tree.bookings == from.bookings[..at]
+      and (at == 0 or tree.epoch == now)
+    invariant ledger.is_valid() and identical(ledger.records, books.records)
+
+    proof read(books, at)
     demand = demand_of(ledger, from.slot(place), from.deadline(place))
-    plant(edit tree, edit ledger, now, tree.find(now, demand.deadline), demand)
+    spot = tree.find(now, demand.deadline)
+    prove tree.gap(spot) == at by {
+      prove tree.booking(tree.gap(spot)).deadline <= demand.deadline
+    }
+
+    prove every j in 0..at { ledger.records.has(tree.bookings[j].slot) } by { read(books, j) }
+    plant(edit tree, edit ledger, now, spot, demand)
   }
 
   tree
@@ -110,50 +243,96 @@ simd fn replanted<V: Word, W: Word, m, n>(
 
 // Returns the next thing that happens by `until`, if anything does, and moves the clock on.
 internal simd fn Plan.step(edit self, edit now: Time, until: Time) -> Event? {
-  if @has_new_jobs { @settle() }
+  proved require @is_valid(now)
+  claim @is_valid(now) and have_stepped(old @open, old now, until, result, now, @open)
+
+  if @has_new_jobs { @settle(proof_only(now)) }
   if @tree.size == 0 {
     now = max(now, until)
+    proof nothing_agrees(@books(now))
     return none
   }
 
   first = @tree.first()
+  proof look_at(self, now, 0)
   (slot, deadline) = (@tree.slot(first), @tree.deadline(first))
-  if @ledger.planned_left(slot) == 0 and not @fill_gap(first, slot) {
-    @tree.remove_first()
-    return :returned(@ledger.close(slot, now, deadline))
+  if @ledger.planned_left(slot) == 0 and not @fill_gap(now, first, slot) {
+    return :returned(@answer(now, slot, deadline))
   }
 
-  if now >= until { return none }
+  proof look_at(self, now, 0)
+  if now >= until {
+    proof none_is_due(self, now)
+    return none
+  }
+
   :ran(@run_stage(slot, edit now, until, deadline))
 }
 
 // Does what `step` does until nothing more happens by `until`, or there are no more jobs. It runs a
 // job's planned stages in one go if they end in time.
 internal simd fn Plan.run(edit self, edit now: Time, until: Time) -> List<Answer> {
-  if @has_new_jobs { @settle() }
+  proved require @is_valid(now)
+  claim @is_valid(now) and have_run(old @open, old now, result, now, @open)
+  claim are_due_after(@open, until) and now <= max(old now, until)
+  claim if @open.is_empty() {
+    now == turn_start(result, old now, result.size)
+  } else {
+    now >= until
+  }
+
+  if @has_new_jobs { @settle(proof_only(now)) }
   var answers = List<Answer>()
   while @tree.size > 0 {
+    invariant @is_settled(now) and have_run(old @open, old now, answers, now, @open)
+    invariant now <= max(old now, until)
+    invariant @tree.size > 0 or now == turn_start(answers, old now, answers.size)
+
     first = @tree.first()
+    proof look_at(self, now, 0)
     (slot, deadline) = (@tree.slot(first), @tree.deadline(first))
     soon = Place { ..first, lane: first.lane - min(first.lane, prefetch_distance) }
     @ledger.prefetch(@tree.slot(soon))
 
-    cycles = @ledger.planned_left(slot)
-    if cycles > max(until - now, 0) {
-      while now < until { _ = @run_stage(slot, edit now, until, deadline) }
-      break
+    spec (jobs, start) = (@open, now)
+    if @ledger.planned_left(slot) > max(until - now, 0) {
+      @run_part_way(slot, edit now, until, deadline)
+      proof working_on(old @open, old now, answers, start, jobs, now)
+      return answers
     }
 
-    @tree.delay_mandatory(cycles - @ledger.mandatory_left(slot))
-    now = @ledger.run_planned(slot, now, deadline)
-    if @fill_gap(first, slot) { continue }
+    @run_planned(slot, edit now, deadline)
+    proof working_on(old @open, old now, answers, start, jobs, now)
+    if @fill_gap(now, first, slot) { continue }
 
-    @tree.remove_first()
+    spec (finished, earlier) = (@open, answers)
     if answers.is_empty() { answers.reserve(usual_answers) }
-    answers.push(@ledger.close(slot, now, deadline))
+    answers.push(@answer(now, slot, deadline))
+    proof answering(old @open, old now, earlier, now, finished, answers[earlier.size])
   }
 
   answers
+}
+
+// Runs the first job until a time that's before its planned stages end.
+inline fn Plan.run_part_way(edit self, slot: Slot, edit now: Time, until: Time, deadline: Time) {
+  proved require @is_first(now, slot, deadline) and @tree.booking(0).planned_end > max(now, until)
+  claim @is_settled(now)
+    and now == max(old now, until)
+    and @open == worked_on(old @open, now - old now)
+  claim are_due_after(@open, now)
+
+  while now < until {
+    invariant @is_first(now, slot, deadline) and @tree.booking(0).planned_end > max(now, until)
+    invariant now <= max(old now, until)
+      and now >= old now
+      and @open == worked_on(old @open, now - old now)
+    decreases until - now
+
+    _ = @run_stage(slot, edit now, until, deadline)
+  }
+
+  proof none_is_due(self, now)
 }
 
 inline fn Plan.run_stage(
@@ -163,23 +342,85 @@ inline fn Plan.run_stage(
   until: Time,
   deadline: Time,
 ) -> Slice {
+  proved require @is_first(now, slot, deadline)
+    and now < until
+    and now < @tree.booking(0).planned_end
+  claim @is_first(now, slot, deadline)
+    and @tree.booking(0).planned_end == (old self).tree.booking(0).planned_end
+  claim (old @open)[0].can_run(result)
+    and result.start == old now
+    and result.end == now
+    and now <= until
+  claim @open == worked_on(old @open, now - old now)
+
+  spec before = self
+  proof look_at(self, now, 0)
+  proof next_stage_is_planned(@ledger.records[slot])
   slice = @ledger.run(slot, now, until, deadline)
   @tree.delay_mandatory(if slice.stage > 0 { slice.end - now } else { 0 })
+  @open = proof_only(worked_on(@open, slice.end - now))
+  proof running_keeps_settled(before, self, now, slice.end)
   now = slice.end
   slice
 }
 
+inline fn Plan.run_planned(edit self, slot: Slot, edit now: Time, deadline: Time) {
+  proved require @is_first(now, slot, deadline)
+  claim @is_first(now, slot, deadline) and @tree.keeps_places_of(old @tree)
+  claim now == (old self).tree.booking(0).planned_end and now == @tree.booking(0).planned_end
+  claim now >= old now and @open == worked_on(old @open, now - old now)
+
+  spec before = self
+  proof read(@books(now), 0)
+  @tree.delay_mandatory(@ledger.planned_left(slot) - @ledger.mandatory_left(slot))
+  end = @ledger.run_planned(slot, now, deadline)
+  @open = proof_only(worked_on(@open, end - now))
+  proof running_keeps_settled(before, self, now, end)
+  now = end
+}
+
+// Has the first job answer, which has no more planned work.
+inline fn Plan.answer(edit self, now: Time, slot: Slot, deadline: Time) -> Answer {
+  proved require @is_first(now, slot, deadline) and @tree.booking(0).planned_end == now
+  claim @is_settled(now) and @open == (old @open)[1..]
+  claim (old @open)[0].is_answered_by(result) and result.returned_at == now
+
+  spec before = self
+  proof look_at(self, now, 0)
+  proof next_stage_is_planned(@ledger.records[slot])
+  @tree.remove_first()
+  answer = @ledger.close(slot, now, deadline)
+  @open = proof_only(@open[1..])
+  proof closing_agrees(before.books(now), @books(now))
+  answer
+}
+
 // Gives the first job one more stage, if that fits in time that's still unplanned. The stage lost
 // its place earlier, but whatever beat it may have lost too since then.
-inline fn Plan.fill_gap(edit self, first: Place, slot: Slot) -> Bool {
+inline fn Plan.fill_gap(edit self, now: Time, first: Place, slot: Slot) -> Bool {
+  spec deadline = (old self).tree.booking(0).deadline
+
+  proved require @is_first(now, slot, deadline) and @tree.position(first) == 0
+  proved require @tree.booking(0).planned_end == now
+  claim @is_first(now, slot, deadline) and identical(@open, old @open)
+  claim if result {
+    @tree.booking(0).planned_end > now
+  } else {
+    @tree.booking(0).planned_end == now
+  }
+
+  proof look_at(self, now, 0)
+  proof next_stage_is_planned(@ledger.records[slot])
   stage = @ledger.planned(slot)
   if stage == @ledger.stage_count(slot) { return false }
   if not @tree.can_spare(@ledger.cycles_left(slot, stage)) { return false }
-  @plan_one_more(first, slot)
+  @plan_one_more(proof_only(now), first, slot)
   true
 }
 
 internal fn Plan.reservations(self) -> List<Slice> {
+  proved require @tree.is_valid()
+
   var reserved = List<Slice>(), next_start: Time = end_of_time
   for place in reverse @tree.places() {
     slot = @tree.slot(place)
@@ -198,72 +439,125 @@ internal fn Plan.reservations(self) -> List<Slice> {
 //
 // The best bid is always decided next, and can only push out weaker refinements, which then bid in
 // their turn. So each decision is final, and no refinement is pushed out twice.
-simd fn Plan.settle(edit self) {
+simd fn Plan.settle(edit self, now: ProofOnly<Time>) {
+  proved require @is_sound(now)
+  claim @is_settled(now) and identical(@open, old @open)
+
   @has_new_jobs = false
   while @tree.first_late() is some(late) {
+    invariant @is_sound(now) and identical(@open, old @open) and not @has_new_jobs
+
     weakest = @weakest_through(late, top_rank) else panic("the mandatory work fits by itself")
-    loser = @last_planned(weakest, late)
-    @push_out(weakest, loser)
+    loser = @last_planned(now, weakest, late)
+    @push_out(now, weakest, loser)
     @bids.add_loser(loser)
   }
 
   @bids.sift_losers(@ledger)
   while @bids.take_best(@ledger) is some(bid) {
+    invariant @is_sound(now) and identical(@open, old @open) and not @has_new_jobs
+    invariant fits(@tree.bookings, :planned)
+
     if bid.barrier is some(job) and @tree.spare_at(job) < bid.cycles { continue }
 
     // A job that was pushed out of several stages has a bid for each, and an earlier one may have
     // lost.
-    if @ledger.planned(bid.slot) == bid.stage { @decide(bid) }
+    if @ledger.planned(bid.slot) == bid.stage { @decide(now, bid) }
   }
 }
 
 // Pushes out weaker refinements until the bid fits, or only stronger ones are in its way.
-simd fn Plan.decide(edit self, bid: Bid) {
+simd fn Plan.decide(edit self, now: ProofOnly<Time>, bid: Bid) {
+  proved require @is_sound(now) and fits(@tree.bookings, :planned) and @is_next(bid)
+  claim @is_sound(now) and fits(@tree.bookings, :planned)
+  claim identical(@open, old @open) and @has_new_jobs == old @has_new_jobs
+
   place = @tree.place_of(bid.slot, @ledger.leaf(bid.slot))
   while @tree.first_late_with(place, bid.cycles) is some(late) {
+    invariant @is_sound(now) and fits(@tree.bookings, :planned)
+    invariant @is_next(bid) and @holds(place, bid.slot)
+    invariant identical(@open, old @open) and @has_new_jobs == old @has_new_jobs
+
     clearly_stronger = (bid.rank | 1) + 1
     weakest = @weakest_through(late, clearly_stronger) else return
-    rival = @last_planned(weakest, late)
-    if not bid.beats(rival, @ledger) { return }
+    rival = @last_planned(now, weakest, late)
 
-    @push_out(weakest, rival)
+    // It can't run without its own job's earlier stages.
+    if rival.slot == bid.slot or not bid.beats(rival, @ledger) { return }
+
+    @push_out(now, weakest, rival)
     @bids.place(@ledger, rival)
     @bids.recall_weaker(@ledger, bid)
   }
 
-  @plan_one_more(place, bid.slot)
+  @plan_one_more(now, place, bid.slot)
 
   // If this stage had been pushed out, any after it would have bids already.
-  if bid.barrier is none { @bid_for_next_stage(bid.slot, bid.deadline) }
+  if bid.barrier is none { @bid_for_next_stage(now, bid.slot, bid.deadline) }
 }
 
 inline fn Plan.weakest_through(edit self, late: Late, limit: Int) -> Place? {
+  proved require @tree.is_valid()
+  claim identical(self, Plan { ..old self, tree: @tree }) and @tree.keeps_places_of(old @tree)
+  claim identical(@tree.bookings, old @tree.bookings)
+  claim if result is some(place) { @tree.has_job(place) }
+
   @tree.weakest_through(late.place, limit, slot => @ledger.rate(slot, @ledger.planned(slot) - 1))
 }
 
 // The bid that a job's last planned refinement would make, if it were pushed out for `late`.
-inline fn Plan.last_planned(self, place: Place, late: Late) -> Bid {
+inline fn Plan.last_planned(self, now: ProofOnly<Time>, place: Place, late: Late) -> Bid {
+  proved require @is_sound(now) and @tree.has_job(place)
+  claim @holds(place, result.slot) and @is_last(result)
+
+  proof look_at(self, now, @tree.position(place))
   slot = @tree.slot(place)
   @ledger.prefetch(slot)
-  bid = @bid_for(slot, @ledger.planned(slot) - 1, @tree.deadline(place))
+  stage = @ledger.planned(slot) - 1
+  if stage < max(@ledger.finished(slot), 1) { panic("only an unfinished refinement is pushed out") }
+
+  bid = @bid_for(slot, stage, @tree.deadline(place))
   Bid { ..bid, barrier: late.place, spare: late.spare + bid.cycles }
 }
 
-inline fn Plan.push_out(edit self, place: Place, bid: Bid) {
+inline fn Plan.push_out(edit self, now: ProofOnly<Time>, place: Place, bid: Bid) {
+  proved require @is_sound(now) and @holds(place, bid.slot) and @is_last(bid)
+  claim @is_sound(now) and @has_replanned(old self, bid.slot, bid.stage) and bid.cycles >= 0
+  claim @tree.bookings
+    == delayed(old @tree.bookings, (old self).tree.position(place), 0, -bid.cycles)
+
+  spec before = self
+  proof record_is_sound(@ledger, bid.slot)
+  proof totals_rise(@ledger.records[bid.slot].job, bid.stage - 1, bid.stage)
   @ledger.set_planned(bid.slot, bid.stage)
   @tree.drop_work(place, bid.cycles, @ledger.rank(bid.slot, bid.stage - 1))
+  proof replanning_keeps_sound(before, self, now, place, bid.slot, bid.stage, -bid.cycles)
 
   // The leaf's weakest job is likely to be wanted soon, and a large plan doesn't fit in the cache.
   if @tree.is_large() { @ledger.prefetch(@tree.weakest_in_leaf(place.leaf)) }
 }
 
-simd fn Plan.plan_one_more(edit self, place: Place, slot: Slot) {
+simd fn Plan.plan_one_more(edit self, now: ProofOnly<Time>, place: Place, slot: Slot) {
+  spec was = old @ledger.records[slot]
+  spec cycles = was.cycles_left(was.planned)
+
+  proved require @is_sound(now) and @holds(place, slot) and was.planned < was.stage_count
+  claim @is_sound(now) and @has_replanned(old self, slot, was.planned + 1)
+  claim @tree.bookings == delayed(old @tree.bookings, (old self).tree.position(place), 0, cycles)
+
+  spec before = self
+  proof record_is_sound(@ledger, slot)
   stage = @ledger.planned(slot)
   @ledger.set_planned(slot, stage + 1)
   @tree.add_work(place, @ledger.cycles_left(slot, stage), @ledger.rank(slot, stage))
+  proof replanning_keeps_sound(before, self, now, place, slot, stage + 1, cycles)
 }
 
-inline fn Plan.bid_for_next_stage(edit self, slot: Slot, deadline: Time) {
+inline fn Plan.bid_for_next_stage(edit self, now: ProofOnly<Time>, slot: Slot, deadline: Time) {
+  proved require @is_sound(now) and @ledger.records.has(slot)
+  claim @is_sound(now) and identical(self, Plan { ..old self, bids: @bids })
+
+  proof record_is_sound(@ledger, slot)
   stage = @ledger.planned(slot)
   if stage < @ledger.stage_count(slot) { @bids.place(@ledger, @bid_for(slot, stage, deadline)) }
 }

@@ -7,29 +7,40 @@ internal spec fn SpareTree.keeps_places_of(self, before: SpareTree<W, n>) -> Boo
   @is_valid() and @epoch == before.epoch and identical(@spans, before.spans)
 }
 
-// If the job's leaf fills up, half of its jobs move to a new leaf, which this returns.
-internal inline fn SpareTree.insert(edit self, now: Time, spot: Spot, demand: Demand) -> u32? {
-  spec before = old self
-  spec gap = before.gap(spot)
-  spec new = Booking {
+// The booking of a new job, which begins where the one before it ends.
+internal spec fn SpareTree.booking_for(self, now: Int, spot: Spot, demand: Demand) -> Booking {
+  Booking {
     slot: demand.slot,
     deadline: demand.deadline,
-    mandatory_end: before.begin(:mandatory, gap, now) + demand.cycles.mandatory,
-    planned_end: before.begin(:planned, gap, now) + demand.cycles.planned,
+    mandatory_end: @begin(:mandatory, @gap(spot), now) + demand.cycles.mandatory,
+    planned_end: @begin(:planned, @gap(spot), now) + demand.cycles.planned,
   }
+}
 
-  proved require @is_valid()
-    and @is_spot(spot, now, demand.deadline)
-    and @can_hold(now, demand.deadline)
-  claim @is_valid() and @epoch == if before.size == 0 { now } else { before.epoch }
-  claim identical(
-    @bookings,
-    inserted(before.bookings, gap, new, demand.cycles.mandatory, demand.cycles.planned),
-  )
+internal spec fn SpareTree.has_inserted(
+  self,
+  before: SpareTree<W, n>,
+  now: Int,
+  spot: Spot,
+  demand: Demand,
+) -> Bool {
+  (gap, new, cycles) = (before.gap(spot), before.booking_for(now, spot, demand), demand.cycles)
+  @is_valid()
+    and @epoch == (if before.size == 0 { now } else { before.epoch })
+    and 0 <= gap <= before.bookings.size
+    and identical(@bookings, inserted(before.bookings, gap, new, cycles.mandatory, cycles.planned))
+}
+
+// If the job's leaf fills up, half of its jobs move to a new leaf, which this returns.
+internal inline fn SpareTree.insert(edit self, now: Time, spot: Spot, demand: Demand) -> u32? {
+  proved require @is_valid() and @is_spot(spot, now, demand.deadline)
+  proved require @can_hold(now, demand.deadline)
+  claim @has_inserted(old self, now, spot, demand)
   claim if result is some(leaf) {
     every lane in 0..n / 2 { @has_job(Place { leaf, lane: u32(lane) }) }
   }
 
+  spec (gap, new) = (@gap(spot), @booking_for(now, spot, demand))
   proof read_lane(self, spot.place.leaf, 0)
   proof read_parent(self, spot.place.leaf)
   proof read_lane(self, @root, 0)

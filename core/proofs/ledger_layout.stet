@@ -127,11 +127,12 @@ proof fn look_up<W: Word>(ledger: Ledger<W>, slot: Slot) {
 }
 
 // What running the next stage, or all that are planned, does to a record.
-proof fn next_stage_is_planned(record: Record) {
+pub proof fn next_stage_is_planned(record: Record) {
   require record.is_sound()
 
   spec (job, finished, planned) = (record.job, record.finished, record.planned)
   claim (record.planned_left() == 0) == (finished == planned)
+  claim (record.mandatory_left() == 0) == (finished > 0)
   claim if finished < planned {
     0 < record.left_through(finished) <= record.planned_left()
       and (finished + 1 == job.stage_count()
@@ -143,6 +144,7 @@ proof fn next_stage_is_planned(record: Record) {
     or job.cycles_through(planned - 1) < job.cycles_through(planned)
 
   totals_rise(job, planned - 1, record.stage_count - 1)
+  if finished > 0 { totals_rise(job, 0, finished - 1) }
   if planned < job.stage_count() { totals_rise(job, planned - 1, planned) }
   if finished < planned { totals_rise(job, finished, planned - 1) }
   if finished + 1 < job.stage_count() { totals_rise(job, finished, finished + 1) }

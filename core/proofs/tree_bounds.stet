@@ -9,6 +9,15 @@ proof fn look_inside<W: Word, n>(tree: SpareTree<W, n>) {
   unfold tree.is_valid()
 }
 
+internal proof fn look_at_order<W: Word, n>(tree: SpareTree<W, n>) {
+  require tree.is_valid()
+  claim is_in_order(tree.bookings)
+  claim every j in 0..tree.size { tree.bookings[j].deadline <= tree.epoch + W.horizon }
+
+  look_inside(tree)
+  unfold tree.has_order()
+}
+
 // All that a search needs to know of one lane.
 proof fn read_lane<W: Word, n>(tree: SpareTree<W, n>, i: Int, k: Int) {
   require tree.is_valid(), 0 <= k < n
