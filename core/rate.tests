@@ -58,3 +58,11 @@ test "a rate has the same rank whether it's written in small numbers or large" (
     Rate { value: small.value << 30, cycles: small.cycles << 30 }.rank(),
   )
 }
+
+// The proof would still hold if the check turned down every float, but ranks would be slow to find,
+// and none would be exact.
+test "the float's rounding is accepted for small numbers" (value: u32, cycles: u32) {
+  rate = Rate { value: 1 + (value >> each(9, 21)), cycles: 1 + (cycles >> each(5, 21)) }
+  expect rate.is_seen_to_round_to(rate.rank_by_integers() / 2)
+  expect rate.rank() == rate.rank_by_integers() + Int(rate.value * rate.cycles < 1 << 23)
+}
