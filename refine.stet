@@ -29,7 +29,7 @@ pub type Refused = jobs.Refused
 
 // The claims are in the words of core/open_job.stet.
 pub type Scheduler { pub readonly now: Time, next_id: JobId = 0, plan: AnyPlan }
-  claim @plan.is_valid(@now)
+  claim @plan.is_valid(@now) and @next_id >= 0
 
   // The mandatory work that's still owed can always meet its deadlines.
   claim is_on_time(owed_work(@open()), @now)

@@ -77,7 +77,7 @@ pub fn AnyPlan.room_by(self, now: Time, deadline: Time) -> Int {
 pub fn AnyPlan.submit(edit self, now: Time, id: JobId, job: Job) fails Refused {
   spec was = (old self).open()
 
-  proved require @is_valid(now)
+  proved require @is_valid(now) and id >= 0
   claim @is_valid(now) and fails == would_overload(was, now, job.mandatory.cycles, job.deadline)
   claim if fails {
     identical(self, old self)
@@ -97,7 +97,8 @@ pub fn AnyPlan.submit(edit self, now: Time, id: JobId, job: Job) fails Refused {
 fn AnyPlan.store_after_all(edit self, now: Time, id: JobId, job: Job) fails Refused {
   spec was = (old self).open()
 
-  proved require @is_valid(now) and not would_overload(was, now, job.mandatory.cycles, job.deadline)
+  proved require @is_valid(now) and id >= 0
+  proved require not would_overload(was, now, job.mandatory.cycles, job.deadline)
   claim succeeds and @is_valid(now) and has_added(was, OpenJob { id, job, spent: 0 }, @open())
 
   if edit self is :narrow(plan) {
@@ -106,8 +107,7 @@ fn AnyPlan.store_after_all(edit self, now: Time, id: JobId, job: Job) fails Refu
   }
 
   @widen(now)
-  if edit self is :wide(plan) and plan.submit(now, id, job) { return }
-  panic("a wide plan can store any job")
+  if edit self is :wide(plan) { _ = plan.submit(now, id, job) }
 }
 
 pub fn AnyPlan.widen(edit self, now: Time) {
@@ -147,7 +147,7 @@ pub fn AnyPlan.reservations(self, now: ProofOnly<Time>) -> List<Slice> {
   proved require @is_valid(now)
 
   match self {
-    :narrow(plan) => plan.reservations()
-    :wide(plan) => plan.reservations()
+    :narrow(plan) => plan.reservations(now)
+    :wide(plan) => plan.reservations(now)
   }
 }

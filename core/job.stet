@@ -17,8 +17,17 @@ pub data Job { deadline: Time, mandatory: Stage, refinements: List<Stage> = [] }
   where has_countable_value(mandatory, refinements), "a job's values must add up to an Int"
 
 fn has_countable_value(mandatory: Stage, refinements: [Stage]) -> Bool {
+  claim if result {
+    mandatory.value + refinements.sum(stage => stage.value) <= Int.max_value()
+  }
+
   var total = mandatory.value
-  for stage in refinements { total = total.checked_add(stage.value) else return false }
+  for at, stage in refinements {
+    invariant total == mandatory.value + refinements[..at].sum(other => other.value)
+
+    total = total.checked_add(stage.value) else return false
+  }
+
   true
 }
 
@@ -49,7 +58,8 @@ pub spec fn Job.finishes(self, cycles: Int, stages: Int) -> Bool {
 
 pub proof fn totals_start(job: Job) {
   claim job.cycles_through(-1) == 0 and job.cycles_through(0) == job.mandatory.cycles
-  claim job.value_through(0) == job.mandatory.value
+  claim job.value_through(-1) == 0 and job.value_through(0) == job.mandatory.value
+  claim job.value_through(job.stage_count() - 1) <= Int.max_value()
 }
 
 pub proof fn totals_step(job: Job, stage: Int) {
@@ -63,6 +73,7 @@ pub proof fn totals_rise(job: Job, earlier: Int, later: Int) {
   require -1 <= earlier <= later < job.stage_count()
   decreases later - earlier
   claim job.cycles_through(later) - job.cycles_through(earlier) >= later - earlier
+  claim job.value_through(later) >= job.value_through(earlier)
 
   if earlier < later {
     totals_rise(job, earlier, later - 1)

@@ -1,10 +1,12 @@
 // How far each open job has got, and how far it's planned to get. The records are packed into one
 // list, so that a job needs no allocation and takes only a cache line or two.
 
+must only panic explicitly
+
 part proofs/ledger_layout
 
 import ./job { Answer, Job, JobId, Slice, Time, totals_rise, totals_start, totals_step }
-import ./rate { Rank, Rate, are_close, is_exact, top_rank }
+import ./rate { Rank, Rate, are_close, is_exact, ranks_are_wrong, top_rank }
 import ./word { Word }
 
 // Where a job's record begins. Slots are reused.
@@ -38,7 +40,7 @@ pub data Record { id: JobId, job: Job, stage_count: Int, planned: Int, finished:
 
 // A job has finished just the stages that its cycles cover, which are no more than are planned, and
 // has no more planned than it has.
-pub spec fn Record.is_sound(self) -> Bool {
+internal spec fn Record.is_sound(self) -> Bool {
   0 <= @finished <= @planned
     and 1 <= @planned <= @stage_count <= @job.stage_count()
     and 0 <= @spent <= @job.cycles_through(@stage_count - 1)
@@ -46,14 +48,14 @@ pub spec fn Record.is_sound(self) -> Bool {
 }
 
 // The cycles that the job still needs to finish this stage.
-pub spec fn Record.left_through(self, stage: Int) -> Int {
+internal spec fn Record.left_through(self, stage: Int) -> Int {
   max(@job.cycles_through(stage) - @spent, 0)
 }
 
-pub spec fn Record.mandatory_left(self) -> Int { @left_through(0) }
-pub spec fn Record.planned_left(self) -> Int { @left_through(@planned - 1) }
+internal spec fn Record.mandatory_left(self) -> Int { @left_through(0) }
+internal spec fn Record.planned_left(self) -> Int { @left_through(@planned - 1) }
 
-pub spec fn Record.cycles_left(self, stage: Int) -> Int {
+internal spec fn Record.cycles_left(self, stage: Int) -> Int {
   @left_through(stage) - @left_through(stage - 1)
 }
 
@@ -68,33 +70,50 @@ pub type Ledger<W: Word> {
   claim every pub method { @is_valid() }
 
 // Whether the words hold every record, each in a block of its own.
-pub spec fn Ledger.is_valid(self) -> Bool {
+internal spec fn Ledger.is_valid(self) -> Bool {
   opaque
 
   @has_tidy_blocks() and @has_free_lists() and @spells_records()
 }
 
-pub spec fn Ledger.is_open(self, slot: Slot) -> Bool { @is_valid() and @records.has(slot) }
+internal spec fn Ledger.is_open(self, slot: Slot) -> Bool { @is_valid() and @records.has(slot) }
 
 // Whether this is `before` with one record changed or added, and all the others left alone.
-pub spec fn Ledger.updates(self, before: Ledger<W>, slot: Slot, record: Record) -> Bool {
+internal spec fn Ledger.updates(self, before: Ledger<W>, slot: Slot, record: Record) -> Bool {
   identical(@records, before.records.with_entry(slot, record))
 }
 
-pub proof fn record_is_sound<W: Word>(ledger: Ledger<W>, slot: Slot) {
+internal proof fn record_is_sound<W: Word>(ledger: Ledger<W>, slot: Slot) {
   require ledger.is_open(slot)
-  claim ledger.records[slot].is_sound()
+
+  spec record = ledger.records[slot]
+  claim record.is_sound() and record.job.cycles_through(record.stage_count - 1) <= W.horizon
+  claim 0 < slot <= W.most
 
   look_up(ledger, slot)
 }
 
-pub fn Ledger.new() -> Ledger<W> {
+internal fn Ledger.new() -> Ledger<W> {
   claim result.is_valid() and result.records.is_empty()
 
   Ledger { words: [0] }
 }
 
-pub fn Ledger.widened(self) -> Ledger<Int> {
+// What the tree asks about a job when ranks can't tell which refinement is the weakest.
+pub trait Rates {
+  spec has_job(self, slot: Slot) -> Bool
+
+  // The rate of the refinement that the job would give up first.
+  weakest_rate(self, slot: Slot) -> Rate uses nothing
+    proved require @has_job(slot)
+}
+
+pub Ledger<W: Word> is Rates {
+  spec fn has_job(self, slot: Slot) -> Bool { @is_open(slot) }
+  fn weakest_rate(self, slot: Slot) -> Rate { @rate(slot, @weakest_stage(slot)) }
+}
+
+internal fn Ledger.widened(self) -> Ledger<Int> {
   proved require @is_valid()
   claim result.is_valid() and identical(result.records, @records)
 
@@ -109,45 +128,53 @@ pub fn Ledger.widened(self) -> Ledger<Int> {
   wide
 }
 
-fn Ledger.get(self, at: Int) -> Int { @words[at].int() }
-fn Ledger.set(edit self, at: Int, number: Int) { @words[at] = W.from(number) }
-fn stage_at(slot: Slot, stage: Int) -> Int { slot + header_size + stage_size * stage }
+inline fn Ledger.get(self, at: Int) -> Int { @words[at].int() }
+inline fn Ledger.set(edit self, at: Int, number: Int) { @words[at] = W.from(number) }
+inline fn stage_at(slot: Slot, stage: Int) -> Int { slot + header_size + stage_size * stage }
 
-pub fn Ledger.id(self, slot: Slot) -> JobId {
-  claim if @is_open(slot) { result == @records[slot].id } by { look_up(self, slot) }
+internal fn Ledger.id(self, slot: Slot) -> JobId {
+  proved require @is_open(slot)
+  claim result == @records[slot].id
 
+  proof look_up(self, slot)
   @get(slot + id_at)
 }
 
-pub fn Ledger.stage_count(self, slot: Slot) -> Int {
-  claim if @is_open(slot) { result == @records[slot].stage_count } by { look_up(self, slot) }
+internal fn Ledger.stage_count(self, slot: Slot) -> Int {
+  proved require @is_open(slot)
+  claim result == @records[slot].stage_count
 
+  proof look_up(self, slot)
   @get(slot + stage_count_at)
 }
 
-pub fn Ledger.planned(self, slot: Slot) -> Int {
-  claim if @is_open(slot) { result == @records[slot].planned } by { look_up(self, slot) }
+internal fn Ledger.planned(self, slot: Slot) -> Int {
+  proved require @is_open(slot)
+  claim result == @records[slot].planned
 
+  proof look_up(self, slot)
   @get(slot + planned_at)
 }
 
-pub fn Ledger.finished(self, slot: Slot) -> Int {
-  claim if @is_open(slot) { result == @records[slot].finished } by { look_up(self, slot) }
+fn Ledger.finished(self, slot: Slot) -> Int {
+  proved require @is_open(slot)
+  claim result == @records[slot].finished
 
+  proof look_up(self, slot)
   @get(slot + finished_at)
 }
 
-fn Ledger.spent(self, slot: Slot) -> Int { @get(slot + spent_at) }
+inline fn Ledger.spent(self, slot: Slot) -> Int { @get(slot + spent_at) }
 
-fn Ledger.total_cycles(self, slot: Slot, stage: Int) -> Int {
+inline fn Ledger.total_cycles(self, slot: Slot, stage: Int) -> Int {
   @get(stage_at(slot, stage) + cycles_at)
 }
 
-fn Ledger.total_value(self, slot: Slot, stage: Int) -> Int {
+inline fn Ledger.total_value(self, slot: Slot, stage: Int) -> Int {
   @get(stage_at(slot, stage) + value_at)
 }
 
-pub fn Ledger.set_planned(edit self, slot: Slot, stages: Int) {
+internal fn Ledger.set_planned(edit self, slot: Slot, stages: Int) {
   spec was = old @records[slot]
 
   proved require @is_open(slot)
@@ -161,17 +188,22 @@ pub fn Ledger.set_planned(edit self, slot: Slot, stages: Int) {
   proof new_header_keeps_valid(before, self, slot)
 }
 
-// Starts to load a record of a usual size into the cache.
-pub fn Ledger.prefetch(self, slot: Slot) {
+// Starts to load a record of a usual size into the cache. It's only a hint, so any slot will do.
+internal fn Ledger.prefetch(self, slot: Slot) {
   @words.prefetch(slot)
-  @words.prefetch(slot + 12)
-  @words.prefetch(slot + 24)
+  @words.prefetch(slot +% 12)
+  @words.prefetch(slot +% 24)
 }
 
 // The tree's leaf that has this job.
-pub fn Ledger.leaf(self, slot: Slot) -> Int { @get(slot + leaf_at) }
+internal fn Ledger.leaf(self, slot: Slot) -> Int {
+  proved require @is_open(slot)
 
-pub fn Ledger.set_leaf(edit self, slot: Slot, leaf: Int) {
+  proof look_up(self, slot)
+  @get(slot + leaf_at)
+}
+
+internal fn Ledger.set_leaf(edit self, slot: Slot, leaf: u32) {
   proved require @is_open(slot)
   claim identical(@records, old @records)
 
@@ -182,15 +214,23 @@ pub fn Ledger.set_leaf(edit self, slot: Slot, leaf: Int) {
 }
 
 // How many of a job's stages could ever run, and their total value.
-pub data Reach { stages: Int, value: Int }
+pub data Reach { stages: Size, value: Int }
 
 // Leaves out the stages that don't fit in `room`, the time that other jobs' mandatory work leaves
 // this one. That time never grows, so they could never run.
-pub fn Reach.of(job: Job, room: Int) -> Reach {
-  claim 1 <= result.stages <= job.stage_count()
+internal fn Reach.of(job: Job, room: Int) -> Reach {
+  proved require job.mandatory.cycles <= room
+  claim 1 <= result.stages <= job.stage_count() and job.cycles_through(result.stages - 1) <= room
+  claim result.value == job.value_through(result.stages - 1)
 
+  proof totals_start(job)
   var stages = 1, value: Int = job.mandatory.value, left = room - job.mandatory.cycles
-  for stage in job.refinements {
+  for at, stage in job.refinements {
+    invariant stages == at + 1 and value == job.value_through(at)
+    invariant 0 <= left and left == room - job.cycles_through(at)
+
+    proof totals_step(job, at + 1)
+    proof totals_rise(job, at + 1, job.refinements.size)
     if stage.cycles > left { break }
     left -= stage.cycles
     value += stage.value
@@ -200,21 +240,30 @@ pub fn Reach.of(job: Job, room: Int) -> Reach {
   Reach { stages, value }
 }
 
+internal spec fn Ledger.has_room_for(self, id: JobId, stages: Size, value: Int) -> Bool {
+  max(max(id, value), @words.size + block_size(class_of(stages))) <= W.most
+}
+
 // Whether a new record's numbers would fit in this ledger's words, provided that its cycles do.
-pub fn Ledger.can_hold(self, id: JobId, reach: Reach) -> Bool {
+internal fn Ledger.can_hold(self, id: JobId, reach: Reach) -> Bool {
+  claim result == @has_room_for(id, reach.stages, reach.value)
+
   max(max(id, reach.value), @words.size + record_size(reach.stages)) <= W.most
 }
 
-// Records a job's first few stages. It plans the mandatory one, and as many refinements as pass
-// `is_planned`, which is given the cycles up to the end of one, and its rank.
-pub inline fn Ledger.open(
+// Records a job's first few stages. It plans the mandatory one, and as many refinements as fit in
+// `headroom` and pass `is_planned`, which is given the cycles up to the end of one, and its rank.
+internal inline fn Ledger.open(
   edit self,
   id: JobId,
   job: Job,
-  stage_count: Int,
+  stage_count: Size,
+  headroom: Int,
   is_planned: fn(Int, Int) -> Bool,
 ) -> Slot {
   proved require @is_valid() and 1 <= stage_count <= job.stage_count()
+  proved require id >= 0 and @has_room_for(id, stage_count, job.value_through(stage_count - 1))
+  proved require job.cycles_through(stage_count - 1) <= W.horizon
   claim not old @records.has(result) and @records.has(result)
   claim @updates(old self, result, Record {
     id,
@@ -225,10 +274,13 @@ pub inline fn Ledger.open(
     spent: 0,
   })
 
+  claim @records[result].planned == 1 or @records[result].planned_left() <= headroom
+
   slot = @allocate(stage_count)
   spec before = self
   proof block_has_room(self, slot, stage_count)
   proof totals_start(job)
+  proof totals_rise(job, 0, stage_count - 1)
   @set(slot + id_at, id)
   @set(slot + stage_count_at, stage_count)
   @set(slot + finished_at, 0)
@@ -244,8 +296,16 @@ pub inline fn Ledger.open(
     invariant @word(slot + finished_at) == 0 and @word(slot + spent_at) == 0
     invariant @spells_totals(slot, job, number) and 1 <= planned <= number
     invariant cycles == job.cycles_through(number - 1) and value == job.value_through(number - 1)
+    invariant planned == 1 or job.cycles_through(planned - 1) <= headroom
+    invariant 0 <= lowest <= top_rank
+      and 0 <= poorest < number
+      and (poorest == 0) == (lowest == top_rank)
+    invariant @spells_ranks(slot, number) and @rank_word(slot, poorest) <= top_rank
 
     proof totals_step(job, number)
+    proof totals_rise(job, number, stage_count - 1)
+    proof totals_rise(job, planned, number)
+    proof totals_rise(job, -1, number - 1)
     stage = job.refinements[number - 1]
     rate = Rate { value: stage.value, cycles: stage.cycles }
     rank = rate.rank()
@@ -253,7 +313,8 @@ pub inline fn Ledger.open(
     // Whether it's the poorest so far can't be predicted, so that's a 0 or a 1, and not a branch.
     var is_poorest = Int(rank < lowest)
     if are_close(rank, lowest) and not is_exact(rank & lowest) {
-      is_poorest = Int(rate.is_below(@own_rate(slot, poorest)))
+      poor = job.refinements[poorest - 1]
+      is_poorest = Int(rate.is_below(Rate { value: poor.value, cycles: poor.cycles }))
     }
 
     poorest += is_poorest * (number - poorest)
@@ -261,64 +322,73 @@ pub inline fn Ledger.open(
     cycles += stage.cycles
     value += stage.value
     @set_stage(slot, number, cycles, value, max(lowest, (1 - is_poorest) * (rated_as + poorest)))
-    planned += Int(is_planned(cycles, lowest))
+    planned += Int(is_planned(cycles, lowest) & (cycles <= headroom))
   }
 
   @set(slot + planned_at, planned)
   spec record = Record { id, job, stage_count, planned, finished: 0, spent: 0 }
   @records = proof_only(@records.with_entry(slot, record))
-  proof totals_rise(job, 0, stage_count - 1)
   proof new_record_keeps_valid(before, self, slot)
   slot
 }
 
-fn Ledger.set_stage(edit self, slot: Slot, stage: Int, cycles: Int, value: Int, rank: Int) {
+inline fn Ledger.set_stage(edit self, slot: Slot, stage: Int, cycles: Int, value: Int, rank: Int) {
   @set(stage_at(slot, stage) + cycles_at, cycles)
   @set(stage_at(slot, stage) + value_at, value)
   @set(stage_at(slot, stage) + rank_at, rank)
 }
 
 // The cycles that the job still needs to finish this stage.
-pub fn Ledger.cycles_through(self, slot: Slot, stage: Int) -> Int {
-  claim if @is_open(slot) and 0 <= stage < @records[slot].stage_count {
-    result == @records[slot].left_through(stage)
-  } by {
-    look_up(self, slot)
-  }
+internal fn Ledger.cycles_through(self, slot: Slot, stage: Int) -> Int {
+  proved require @is_open(slot) and 0 <= stage < @records[slot].stage_count
+  claim result == @records[slot].left_through(stage)
 
+  proof look_up_stage(self, slot, stage)
   max(@total_cycles(slot, stage) - @spent(slot), 0)
 }
 
-pub fn Ledger.mandatory_left(self, slot: Slot) -> Int {
-  claim if @is_open(slot) { result == @records[slot].mandatory_left() } by { look_up(self, slot) }
+internal fn Ledger.mandatory_left(self, slot: Slot) -> Int {
+  proved require @is_open(slot)
+  claim result == @records[slot].mandatory_left()
 
+  proof look_up(self, slot)
   @cycles_through(slot, 0)
 }
 
-pub fn Ledger.planned_left(self, slot: Slot) -> Int {
-  claim if @is_open(slot) { result == @records[slot].planned_left() } by { look_up(self, slot) }
+internal fn Ledger.planned_left(self, slot: Slot) -> Int {
+  proved require @is_open(slot)
+  claim result == @records[slot].planned_left()
 
+  proof look_up(self, slot)
   @cycles_through(slot, @planned(slot) - 1)
 }
 
 // The cycles that a refinement still needs.
-pub fn Ledger.cycles_left(self, slot: Slot, stage: Int) -> Int {
-  claim if @is_open(slot) and 1 <= stage < @records[slot].stage_count {
-    result == @records[slot].cycles_left(stage)
-  }
+internal fn Ledger.cycles_left(self, slot: Slot, stage: Int) -> Int {
+  proved require @is_open(slot) and 1 <= stage < @records[slot].stage_count
+  claim result == @records[slot].cycles_left(stage) and 0 <= result < W.horizon
+  claim result > 0 or stage < @records[slot].finished
 
+  proof look_up_stage(self, slot, stage)
   @cycles_through(slot, stage) - @cycles_through(slot, stage - 1)
 }
 
 // The rate of an unfinished refinement. One that's next in line is rated by the cycles that it
 // still needs, since those already spent can't be given to anything else.
-pub fn Ledger.rate(self, slot: Slot, stage: Int) -> Rate {
+internal fn Ledger.rate(self, slot: Slot, stage: Int) -> Rate {
+  proved require @is_open(slot)
+    and max(@records[slot].finished, 1) <= stage < @records[slot].stage_count
+
+  proof look_up_stage(self, slot, stage)
   if stage > @finished(slot) { return @own_rate(slot, @rated_by(slot, stage)) }
   Rate { value: @own_rate(slot, stage).value, cycles: @cycles_left(slot, stage) }
 }
 
 // The rank of a stage's rate, or the top rank if it's mandatory or finished.
-pub inline fn Ledger.rank(self, slot: Slot, stage: Int) -> Int {
+internal inline fn Ledger.rank(self, slot: Slot, stage: Int) -> Rank {
+  proved require @is_open(slot) and 0 <= stage < @records[slot].stage_count
+
+  proof look_up_stage(self, slot, stage)
   finished = @finished(slot)
   if (finished > 0) & (stage <= finished) {
     return if stage < finished { top_rank } else { @rate(slot, stage).rank() }
@@ -327,15 +397,35 @@ pub inline fn Ledger.rank(self, slot: Slot, stage: Int) -> Int {
   @get(stage_at(slot, @rated_by(slot, stage)) + rank_at)
 }
 
-// The rank of the refinement that the job would give up first.
-pub fn Ledger.weakest_rank(self, slot: Slot) -> Int { @rank(slot, @planned(slot) - 1) }
+// The refinement that the job would give up first, which the ranks have said that it has.
+internal inline fn Ledger.weakest_stage(self, slot: Slot) -> Int {
+  proved require @is_open(slot)
+  claim result == @records[slot].planned - 1
+  claim max(@records[slot].finished, 1) <= result < @records[slot].stage_count
 
-fn Ledger.rated_by(self, slot: Slot, stage: Int) -> Int {
+  proof look_up(self, slot)
+  stage = @planned(slot) - 1
+  if stage < max(@finished(slot), 1) { ranks_are_wrong() }
+  stage
+}
+
+// The rank of the refinement that the job would give up first.
+internal fn Ledger.weakest_rank(self, slot: Slot) -> Rank {
+  proved require @is_open(slot)
+
+  proof look_up(self, slot)
+  @rank(slot, @planned(slot) - 1)
+}
+
+inline fn Ledger.rated_by(self, slot: Slot, stage: Int) -> Int {
   word = @get(stage_at(slot, stage) + rank_at)
   if word >= rated_as { word - rated_as } else { stage }
 }
 
 fn Ledger.own_rate(self, slot: Slot, refinement: Int) -> Rate {
+  proved require @is_open(slot) and 1 <= refinement < @records[slot].stage_count
+
+  proof look_up_stage(self, slot, refinement)
   Rate {
     value: @total_value(slot, refinement) - @total_value(slot, refinement - 1),
     cycles: @total_cycles(slot, refinement) - @total_cycles(slot, refinement - 1),
@@ -343,11 +433,11 @@ fn Ledger.own_rate(self, slot: Slot, refinement: Int) -> Rate {
 }
 
 // Works on the next stage from `now`, until it's finished or the clock reaches `until`.
-pub inline fn Ledger.run(edit self, slot: Slot, now: Time, until: Time, deadline: Time) -> Slice {
+internal inline fn Ledger.run(edit self, slot: Slot, now: Time, until: Time) -> Slice {
   spec was = old @records[slot]
 
   proved require @is_open(slot) and now < until
-  proved require 0 < @records[slot].planned_left() <= deadline - now
+  proved require 0 < @records[slot].planned_left() <= @records[slot].job.deadline - now
   claim result.job == was.id and result.stage == was.finished and result.start == now
   claim result.end == min(until, now + was.left_through(was.finished))
   claim now < result.end <= now + was.planned_left()
@@ -361,10 +451,9 @@ pub inline fn Ledger.run(edit self, slot: Slot, now: Time, until: Time, deadline
   spec before = self
   proof look_up(self, slot)
   proof next_stage_is_planned(was)
+  proof look_up_stage(self, slot, was.finished)
   stage = @finished(slot)
   left = @cycles_through(slot, stage)
-  if left > deadline - now { panic("no stage runs unless it can finish by its deadline") }
-
   cycles = min(left, until - now)
   (finished, spent) = (stage + Int(cycles == left), @spent(slot) + cycles)
   @set_progress(slot, finished, spent)
@@ -372,10 +461,11 @@ pub inline fn Ledger.run(edit self, slot: Slot, now: Time, until: Time, deadline
 }
 
 // Runs all of the job's planned stages from `now`, and returns when they end.
-pub inline fn Ledger.run_planned(edit self, slot: Slot, now: Time, deadline: Time) -> Time {
+internal inline fn Ledger.run_planned(edit self, slot: Slot, now: Time) -> Time {
   spec was = old @records[slot]
 
-  proved require @is_open(slot) and @records[slot].planned_left() <= deadline - now
+  proved require @is_open(slot)
+    and @records[slot].planned_left() <= @records[slot].job.deadline - now
   claim result == now + was.planned_left()
   claim @updates(old self, slot, Record {
     ..was,
@@ -386,8 +476,6 @@ pub inline fn Ledger.run_planned(edit self, slot: Slot, now: Time, deadline: Tim
   proof look_up(self, slot)
   proof next_stage_is_planned(was)
   left = @planned_left(slot)
-  if left > deadline - now { panic("no stage runs unless it can finish by its deadline") }
-
   @set_progress(slot, @planned(slot), @spent(slot) + left)
   now + left
 }
@@ -407,19 +495,19 @@ inline fn Ledger.set_progress(edit self, slot: Slot, finished: Int, spent: Int) 
 }
 
 // Returns the job's answer, and frees its record.
-pub inline fn Ledger.close(edit self, slot: Slot, now: Time, deadline: Time) -> Answer {
+internal inline fn Ledger.close(edit self, slot: Slot, now: Time) -> Answer {
   spec was = old @records[slot]
 
-  proved require @is_open(slot) and @records[slot].finished > 0 and now <= deadline
+  proved require @is_open(slot) and @records[slot].finished > 0
   claim result.job == was.id and result.returned_at == now and result.best_stage + 1 == was.finished
   claim result.value == was.job.value_through(result.best_stage)
   claim identical(@records, (old @records).without(slot))
 
   spec before = self
   proof look_up(self, slot)
+  proof look_up_stage(self, slot, was.finished - 1)
+  proof class_is_listed(self, slot)
   best_stage = @finished(slot) - 1
-  if best_stage < 0 or now > deadline { panic("a job answers in time, after its mandatory stage") }
-
   value = @total_value(slot, best_stage)
   answer = Answer { job: @id(slot), best_stage, value, returned_at: now }
   class = size_class(@stage_count(slot))
@@ -435,20 +523,20 @@ pub inline fn Ledger.close(edit self, slot: Slot, now: Time, deadline: Time) -> 
 // power of two, so that jobs of many different lengths can reuse each other's records.
 const most_snug_stages = 16
 
-fn size_class(stages: Int) -> Int {
-  claim if stages >= 1 { result == class_of(stages) }
+fn size_class(stages: Size) -> Int {
+  claim result == class_of(stages)
 
   if stages <= most_snug_stages { stages } else { most_snug_stages + u64(stages - 1).bit_width() }
 }
 
-fn record_size(stages: Int) -> Int {
-  claim if stages >= 1 { result == block_size(class_of(stages)) }
+fn record_size(stages: Size) -> Int {
+  claim result == block_size(class_of(stages)) and result < 1 << 60
 
   stage_at(0, if stages <= most_snug_stages { stages } else { 1 << u64(stages - 1).bit_width() })
 }
 
-inline fn Ledger.allocate(edit self, stages: Int) -> Slot {
-  proved require @is_valid() and stages >= 1
+inline fn Ledger.allocate(edit self, stages: Size) -> Slot {
+  proved require @is_valid() and @words.size + block_size(class_of(stages)) <= W.most
   claim @is_valid() and identical(@records, old @records) and not @records.has(result)
   claim @blocks.get(result) == Block { class: class_of(stages), is_free: false }
 
@@ -467,6 +555,7 @@ inline fn Ledger.allocate(edit self, stages: Int) -> Slot {
     return end
   }
 
+  proof free_block_is_inside(self, class)
   @free[class] = @get(slot)
   @prefetch(@free[class])
   @blocks = proof_only(@blocks.with_entry(slot, Block { class, is_free: false }))

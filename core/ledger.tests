@@ -9,7 +9,7 @@ fn job_of(refinements: [(Int, Int)]) -> Job {
 }
 
 fn Ledger.open_whole(edit self, id: JobId, job: Job) -> Slot {
-  @open(id, job, 1 + job.refinements.size, (_, _) => false)
+  @open(id, job, 1 + job.refinements.size, 0, (_, _) => false)
 }
 
 test "stages that could never fit are left out" {
@@ -21,11 +21,11 @@ test "stages that could never fit are left out" {
 test "an answer adds up the finished stages, and not one that was cut short" {
   var ledger = Ledger<u32>.new()
   slot = ledger.open_whole(7, job_of([(3, 40), (5, 20)]))
-  expect ledger.run(slot, 0, 50, 10) == Slice { job: 7, stage: 0, start: 0, end: 2 }
-  expect ledger.run(slot, 2, 50, 10) == Slice { job: 7, stage: 1, start: 2, end: 5 }
-  expect ledger.run(slot, 5, 9, 10) == Slice { job: 7, stage: 2, start: 5, end: 9 }
+  expect ledger.run(slot, 0, 50) == Slice { job: 7, stage: 0, start: 0, end: 2 }
+  expect ledger.run(slot, 2, 50) == Slice { job: 7, stage: 1, start: 2, end: 5 }
+  expect ledger.run(slot, 5, 9) == Slice { job: 7, stage: 2, start: 5, end: 9 }
   expect ledger.rate(slot, 2) == Rate { value: 20, cycles: 1 } and ledger.rank(slot, 1) == top_rank
-  expect ledger.close(slot, 9, 10) == Answer { job: 7, best_stage: 1, value: 41, returned_at: 9 }
+  expect ledger.close(slot, 9) == Answer { job: 7, best_stage: 1, value: 41, returned_at: 9 }
 }
 
 // At the larger scale, the rates differ by less than their ranks can tell.
@@ -46,8 +46,8 @@ test "a steady turnover of jobs needs no more memory, however their lengths vary
   var ledger = Ledger<u32>.new()
   for length in 64..128 {
     slot = ledger.open_whole(length, job_of(List.filled(length, (1, 1))))
-    _ = ledger.run(slot, 0, 2, 2)
-    expect ledger.close(slot, 2, 2).job == length
+    _ = ledger.run(slot, 0, 2)
+    expect ledger.close(slot, 2).job == length
   }
 
   expect ledger.words.size == 1 + record_size(128)

@@ -13,7 +13,7 @@ import ./open_job {
   OpenJob, are_due_after, has_added, have_answered, have_run, have_stepped, is_overloaded_at,
   owed_by, owed_work, turn_start, worked_on, would_overload,
 }
-import ./rate { top_rank }
+import ./rate { ranks_are_wrong, top_rank }
 import ./spare_tree { Both, Demand, Late, Place, SpareTree, Spot, look_at_order }
 import ./word { Word }
 
@@ -86,7 +86,7 @@ internal simd fn Plan.room_by(self, now: Time, deadline: Time) -> Int {
 
 // Returns false, and changes nothing, if there's time for the job but its numbers can't be stored.
 internal simd fn Plan.submit(edit self, now: Time, id: JobId, job: Job) -> Bool fails Refused {
-  proved require @is_valid(now)
+  proved require @is_valid(now) and id >= 0
   claim @is_valid(now)
     and fails == would_overload(old @open, now, job.mandatory.cycles, job.deadline)
   claim if succeeds and result {
@@ -94,6 +94,8 @@ internal simd fn Plan.submit(edit self, now: Time, id: JobId, job: Job) -> Bool 
   } else {
     identical(self, old self)
   }
+
+  claim if succeeds and W.most == Int.max_value() { result }
 
   spot = @tree.find(now, max(job.deadline, now))
   room = spot.room
@@ -106,6 +108,7 @@ internal simd fn Plan.submit(edit self, now: Time, id: JobId, job: Job) -> Bool 
   if not @tree.can_hold(now, job.deadline) or not @ledger.can_hold(id, reach) { return false }
 
   proof owed_is_booked(@books(now), gap, job.deadline, @open.size)
+  proof every_job_is_open(self, now)
   if not @has_new_jobs and @tree.size > 0 {
     @tree.catch_up(@ledger.weakest_rank(@tree.slot(@tree.first())))
   }
@@ -115,28 +118,26 @@ internal simd fn Plan.submit(edit self, now: Time, id: JobId, job: Job) -> Bool 
   true
 }
 
-inline fn Plan.admit(edit self, now: Time, spot: Spot, id: JobId, job: Job, stages: Int) {
+inline fn Plan.admit(edit self, now: Time, spot: Spot, id: JobId, job: Job, stages: Size) {
   spec gap = (old self).tree.gap(spot)
 
   proved require @is_sound(now) and @has_new_jobs and 1 <= stages <= job.stage_count()
   proved require @tree.is_spot(spot, now, job.deadline) and @tree.can_hold(now, job.deadline)
   proved require @books(now).has_room(gap, job.deadline, spot.room)
     and job.mandatory.cycles <= spot.room
+  proved require id >= 0 and @ledger.has_room_for(id, stages, job.value_through(stages - 1))
+  proved require job.cycles_through(stages - 1) <= W.horizon
   claim @is_sound(now) and @has_new_jobs
   claim @open == (old @open)[..gap] + [OpenJob { id, job, spent: 0 }] + (old @open)[gap..]
 
   // `settle` gives the same plan whichever refinements start in it, but is quickest if they're the
   // ones that will stay. Those are usually the ones that fit, or that beat something before them.
   spec before = self
-  headroom = @tree.headroom()
-  slot = @ledger.open(id, job, stages, (cycles, rank) => {
-    ((cycles <= spot.unplanned) | (rank > spot.rival)) & (cycles <= headroom)
+  slot = @ledger.open(id, job, stages, @tree.headroom(), (cycles, rank) => {
+    (cycles <= spot.unplanned) | (rank > spot.rival)
   })
 
-  prove every j in 0..@tree.size { @ledger.records.has(@tree.bookings[j].slot) } by {
-    look_at(before, now, j)
-  }
-
+  proof every_job_is_open(before, now)
   plant(edit @tree, edit @ledger, now, spot, demand_of(@ledger, slot, job.deadline))
   @open = proof_only(@open[..gap] + [OpenJob { id, job, spent: 0 }] + @open[gap..])
   proof {
@@ -174,6 +175,8 @@ inline fn plant<W: Word, n>(
 }
 
 inline fn demand_of<W: Word>(ledger: Ledger<W>, slot: Slot, deadline: Time) -> Demand {
+  proved require ledger.is_open(slot)
+
   cycles = Both { mandatory: ledger.mandatory_left(slot), planned: ledger.planned_left(slot) }
   Demand { slot, deadline, cycles, rank: ledger.weakest_rank(slot) }
 }
@@ -255,9 +258,9 @@ internal simd fn Plan.step(edit self, edit now: Time, until: Time) -> Event? {
 
   first = @tree.first()
   proof look_at(self, now, 0)
-  (slot, deadline) = (@tree.slot(first), @tree.deadline(first))
+  slot = @tree.slot(first)
   if @ledger.planned_left(slot) == 0 and not @fill_gap(now, first, slot) {
-    return :returned(@answer(now, slot, deadline))
+    return :returned(@answer(now, slot))
   }
 
   proof look_at(self, now, 0)
@@ -266,7 +269,7 @@ internal simd fn Plan.step(edit self, edit now: Time, until: Time) -> Event? {
     return none
   }
 
-  :ran(@run_stage(slot, edit now, until, deadline))
+  :ran(@run_stage(slot, edit now, until))
 }
 
 // Does what `step` does until nothing more happens by `until`, or there are no more jobs. It runs a
@@ -290,24 +293,24 @@ internal simd fn Plan.run(edit self, edit now: Time, until: Time) -> List<Answer
 
     first = @tree.first()
     proof look_at(self, now, 0)
-    (slot, deadline) = (@tree.slot(first), @tree.deadline(first))
+    slot = @tree.slot(first)
     soon = Place { ..first, lane: first.lane - min(first.lane, prefetch_distance) }
     @ledger.prefetch(@tree.slot(soon))
 
     spec (jobs, start) = (@open, now)
     if @ledger.planned_left(slot) > max(until - now, 0) {
-      @run_part_way(slot, edit now, until, deadline)
+      @run_part_way(slot, edit now, until)
       proof working_on(old @open, old now, answers, start, jobs, now)
       return answers
     }
 
-    @run_planned(slot, edit now, deadline)
+    @run_planned(slot, edit now)
     proof working_on(old @open, old now, answers, start, jobs, now)
     if @fill_gap(now, first, slot) { continue }
 
     spec (finished, earlier) = (@open, answers)
     if answers.is_empty() { answers.reserve(usual_answers) }
-    answers.push(@answer(now, slot, deadline))
+    answers.push(@answer(now, slot))
     proof answering(old @open, old now, earlier, now, finished, answers[earlier.size])
   }
 
@@ -315,37 +318,29 @@ internal simd fn Plan.run(edit self, edit now: Time, until: Time) -> List<Answer
 }
 
 // Runs the first job until a time that's before its planned stages end.
-inline fn Plan.run_part_way(edit self, slot: Slot, edit now: Time, until: Time, deadline: Time) {
-  proved require @is_first(now, slot, deadline) and @tree.booking(0).planned_end > max(now, until)
+inline fn Plan.run_part_way(edit self, slot: Slot, edit now: Time, until: Time) {
+  proved require @is_first(now, slot) and @tree.booking(0).planned_end > max(now, until)
   claim @is_settled(now)
     and now == max(old now, until)
     and @open == worked_on(old @open, now - old now)
   claim are_due_after(@open, now)
 
   while now < until {
-    invariant @is_first(now, slot, deadline) and @tree.booking(0).planned_end > max(now, until)
+    invariant @is_first(now, slot) and @tree.booking(0).planned_end > max(now, until)
     invariant now <= max(old now, until)
       and now >= old now
       and @open == worked_on(old @open, now - old now)
     decreases until - now
 
-    _ = @run_stage(slot, edit now, until, deadline)
+    _ = @run_stage(slot, edit now, until)
   }
 
   proof none_is_due(self, now)
 }
 
-inline fn Plan.run_stage(
-  edit self,
-  slot: Slot,
-  edit now: Time,
-  until: Time,
-  deadline: Time,
-) -> Slice {
-  proved require @is_first(now, slot, deadline)
-    and now < until
-    and now < @tree.booking(0).planned_end
-  claim @is_first(now, slot, deadline)
+inline fn Plan.run_stage(edit self, slot: Slot, edit now: Time, until: Time) -> Slice {
+  proved require @is_first(now, slot) and now < until and now < @tree.booking(0).planned_end
+  claim @is_first(now, slot)
     and @tree.booking(0).planned_end == (old self).tree.booking(0).planned_end
   claim (old @open)[0].can_run(result)
     and result.start == old now
@@ -356,7 +351,7 @@ inline fn Plan.run_stage(
   spec before = self
   proof look_at(self, now, 0)
   proof next_stage_is_planned(@ledger.records[slot])
-  slice = @ledger.run(slot, now, until, deadline)
+  slice = @ledger.run(slot, now, until)
   @tree.delay_mandatory(if slice.stage > 0 { slice.end - now } else { 0 })
   @open = proof_only(worked_on(@open, slice.end - now))
   proof running_keeps_settled(before, self, now, slice.end)
@@ -364,24 +359,24 @@ inline fn Plan.run_stage(
   slice
 }
 
-inline fn Plan.run_planned(edit self, slot: Slot, edit now: Time, deadline: Time) {
-  proved require @is_first(now, slot, deadline)
-  claim @is_first(now, slot, deadline) and @tree.keeps_places_of(old @tree)
+inline fn Plan.run_planned(edit self, slot: Slot, edit now: Time) {
+  proved require @is_first(now, slot)
+  claim @is_first(now, slot) and @tree.keeps_places_of(old @tree)
   claim now == (old self).tree.booking(0).planned_end and now == @tree.booking(0).planned_end
   claim now >= old now and @open == worked_on(old @open, now - old now)
 
   spec before = self
   proof read(@books(now), 0)
   @tree.delay_mandatory(@ledger.planned_left(slot) - @ledger.mandatory_left(slot))
-  end = @ledger.run_planned(slot, now, deadline)
+  end = @ledger.run_planned(slot, now)
   @open = proof_only(worked_on(@open, end - now))
   proof running_keeps_settled(before, self, now, end)
   now = end
 }
 
 // Has the first job answer, which has no more planned work.
-inline fn Plan.answer(edit self, now: Time, slot: Slot, deadline: Time) -> Answer {
-  proved require @is_first(now, slot, deadline) and @tree.booking(0).planned_end == now
+inline fn Plan.answer(edit self, now: Time, slot: Slot) -> Answer {
+  proved require @is_first(now, slot) and @tree.booking(0).planned_end == now
   claim @is_settled(now) and @open == (old @open)[1..]
   claim (old @open)[0].is_answered_by(result) and result.returned_at == now
 
@@ -389,7 +384,7 @@ inline fn Plan.answer(edit self, now: Time, slot: Slot, deadline: Time) -> Answe
   proof look_at(self, now, 0)
   proof next_stage_is_planned(@ledger.records[slot])
   @tree.remove_first()
-  answer = @ledger.close(slot, now, deadline)
+  answer = @ledger.close(slot, now)
   @open = proof_only(@open[1..])
   proof closing_agrees(before.books(now), @books(now))
   answer
@@ -398,11 +393,9 @@ inline fn Plan.answer(edit self, now: Time, slot: Slot, deadline: Time) -> Answe
 // Gives the first job one more stage, if that fits in time that's still unplanned. The stage lost
 // its place earlier, but whatever beat it may have lost too since then.
 inline fn Plan.fill_gap(edit self, now: Time, first: Place, slot: Slot) -> Bool {
-  spec deadline = (old self).tree.booking(0).deadline
-
-  proved require @is_first(now, slot, deadline) and @tree.position(first) == 0
+  proved require @is_first(now, slot) and @tree.position(first) == 0
   proved require @tree.booking(0).planned_end == now
-  claim @is_first(now, slot, deadline) and identical(@open, old @open)
+  claim @is_first(now, slot) and identical(@open, old @open)
   claim if result {
     @tree.booking(0).planned_end > now
   } else {
@@ -418,11 +411,16 @@ inline fn Plan.fill_gap(edit self, now: Time, first: Place, slot: Slot) -> Bool 
   true
 }
 
-internal fn Plan.reservations(self) -> List<Slice> {
-  proved require @tree.is_valid()
+internal fn Plan.reservations(self, now: ProofOnly<Time>) -> List<Slice> {
+  proved require @is_valid(now)
 
   var reserved = List<Slice>(), next_start: Time = end_of_time
-  for place in reverse @tree.places() {
+  proof if @tree.size > 0 { look_at(self, now, @tree.size - 1) }
+  for at, place in reverse @tree.places() {
+    invariant at == 0 or @books(now).begin(:mandatory, at) <= next_start
+
+    proof read(@books(now), at)
+    proof ends_rise(@books(now), 0, at)
     slot = @tree.slot(place)
     if @ledger.mandatory_left(slot) == 0 { continue }
     end = min(@tree.deadline(place), next_start)
@@ -447,7 +445,7 @@ simd fn Plan.settle(edit self, now: ProofOnly<Time>) {
   while @tree.first_late() is some(late) {
     invariant @is_sound(now) and identical(@open, old @open) and not @has_new_jobs
 
-    weakest = @weakest_through(late, top_rank) else panic("the mandatory work fits by itself")
+    weakest = @weakest_through(now, late, top_rank) else ranks_are_wrong()
     loser = @last_planned(now, weakest, late)
     @push_out(now, weakest, loser)
     @bids.add_loser(loser)
@@ -479,7 +477,7 @@ simd fn Plan.decide(edit self, now: ProofOnly<Time>, bid: Bid) {
     invariant identical(@open, old @open) and @has_new_jobs == old @has_new_jobs
 
     clearly_stronger = (bid.rank | 1) + 1
-    weakest = @weakest_through(late, clearly_stronger) else return
+    weakest = @weakest_through(now, late, clearly_stronger) else return
     rival = @last_planned(now, weakest, late)
 
     // It can't run without its own job's earlier stages.
@@ -496,13 +494,14 @@ simd fn Plan.decide(edit self, now: ProofOnly<Time>, bid: Bid) {
   if bid.barrier is none { @bid_for_next_stage(now, bid.slot, bid.deadline) }
 }
 
-inline fn Plan.weakest_through(edit self, late: Late, limit: Int) -> Place? {
-  proved require @tree.is_valid()
+inline fn Plan.weakest_through(edit self, now: ProofOnly<Time>, late: Late, limit: Int) -> Place? {
+  proved require @is_sound(now) and @tree.has_job(late.place) and limit <= top_rank + 1
   claim identical(self, Plan { ..old self, tree: @tree }) and @tree.keeps_places_of(old @tree)
-  claim identical(@tree.bookings, old @tree.bookings)
+  claim @tree.keeps_jobs_of(old @tree)
   claim if result is some(place) { @tree.has_job(place) }
 
-  @tree.weakest_through(late.place, limit, slot => @ledger.rate(slot, @ledger.planned(slot) - 1))
+  prove @tree.is_rated_by(@ledger) by { every_job_is_open(self, now) }
+  @tree.weakest_through(late.place, limit, @ledger)
 }
 
 // The bid that a job's last planned refinement would make, if it were pushed out for `late`.
@@ -513,10 +512,7 @@ inline fn Plan.last_planned(self, now: ProofOnly<Time>, place: Place, late: Late
   proof look_at(self, now, @tree.position(place))
   slot = @tree.slot(place)
   @ledger.prefetch(slot)
-  stage = @ledger.planned(slot) - 1
-  if stage < max(@ledger.finished(slot), 1) { panic("only an unfinished refinement is pushed out") }
-
-  bid = @bid_for(slot, stage, @tree.deadline(place))
+  bid = @bid_for(slot, @ledger.weakest_stage(slot), @tree.deadline(place))
   Bid { ..bid, barrier: late.place, spare: late.spare + bid.cycles }
 }
 
@@ -563,6 +559,8 @@ inline fn Plan.bid_for_next_stage(edit self, now: ProofOnly<Time>, slot: Slot, d
 }
 
 inline fn Plan.bid_for(self, slot: Slot, stage: Int, deadline: Time) -> Bid {
+  proved require @ledger.is_open(slot) and 1 <= stage < @ledger.records[slot].stage_count
+
   Bid {
     rank: @ledger.rank(slot, stage),
     deadline,

@@ -1,5 +1,7 @@
 // Value per cycle, kept as a fraction so that comparing two is exact.
 
+must only panic explicitly
+
 part proofs/rank_order
 
 import ./job { Cycles, Value }
@@ -20,6 +22,9 @@ pub type Rank = Int where 0 <= it <= top_rank
 
 // The rank of work that may not be given up.
 pub const top_rank = (1 << 31) - 1
+
+// That the tree's ranks are those of its jobs isn't proved, so what they pick is checked.
+pub fn ranks_are_wrong() -> never { panic("the ranks lead to a refinement that can be given up") }
 
 const fraction_bits = 23
 

@@ -9,15 +9,15 @@ part proofs/tree_model, proofs/tree_bounds, proofs/tree_walks, proofs/tree_resha
 
 import ./booking { Booking, Part, delayed, inserted, is_in_order }
 import ./job { Time }
-import ./ledger { Slot }
-import ./rate { Rate, is_exact, top_rank }
+import ./ledger { Rates, Slot }
+import ./rate { Rank, Rate, is_exact, ranks_are_wrong, top_rank }
 import ./rows {
   below_lane, from_lane, highest_lane, least, least_below, least_except, least_from, lowest_lane,
 }
 import ./word { Word }
 
 // What one job still needs, and the rank of the refinement that it would give up first.
-pub data Demand { slot: Slot, deadline: Time, cycles: Both, rank: Int }
+pub data Demand { slot: Slot, deadline: Time, cycles: Both, rank: Rank }
 
 // Where a job is. Inserting another job may move it.
 pub data Place { leaf: u32, lane: u32 }
@@ -172,25 +172,28 @@ internal fn SpareTree.deadline(self, place: Place) -> Time {
 }
 
 internal inline fn SpareTree.place_of(self, slot: Slot, leaf: Int) -> Place {
-  proved require @is_valid()
+  proved require @is_valid() and 0 <= slot <= W.most
   claim @has_job(result) and @booking(@position(result)).slot == slot
 
-  lane = lowest_lane(rows.mask_equal(@nodes[leaf].children, slot))
-  place = @checked(Place { leaf: u32(leaf), lane: u32(lane) })
-  proof read_lane(self, leaf, 0)
-  proof read_lane(self, leaf, lane)
-  place
+  // That a record has the right leaf isn't proved.
+  if u32.of(leaf) is some(index) and @nodes.get(index) is some(node) {
+    place = Place { leaf: index, lane: u32(lowest_lane(rows.mask_equal(node.children, slot))) }
+    if @is_job(place) {
+      proof read_lane(self, index, 0)
+      proof read_lane(self, index, place.lane)
+      return place
+    }
+  }
+
+  panic("a job is in the leaf that its record names")
 }
 
-// For a place that comes from the ranks or from a record's leaf, neither of which is proved.
-inline fn SpareTree.checked(self, place: Place) -> Place {
+inline fn SpareTree.is_job(self, place: Place) -> Bool {
   proved require @is_valid()
-  claim result == place and @has_job(place)
+  claim result == @has_job(place)
 
-  header = @nodes[place.leaf].header
-  if not header.is_leaf or place.lane >= header.size { panic("a job is where it was looked for") }
   proof read_lane(self, place.leaf, 0)
-  place
+  @nodes.get(place.leaf) is some(node) and node.header.is_leaf and place.lane < node.header.size
 }
 
 // Whether it's likely to have too many jobs for the cache.

@@ -91,6 +91,13 @@ fn Pair.plain_room(self, deadline: Time, part: fn(Both) -> Int) -> Int {
   room_between(load_of(@entries[..at], part), load_of(@entries[at..], part), @now, deadline)
 }
 
+type RateTable { rates: Map<Slot, Rate> }
+
+RateTable is Rates {
+  spec fn has_job(self, slot: Slot) -> Bool { @rates.has(slot) }
+  fn weakest_rate(self, slot: Slot) -> Rate { @rates[slot] }
+}
+
 fn Pair.expect_same_answers(edit self, probe: Deadline) {
   places = @tree.places()
   expect places.map(place => @tree.slot(place)) == @entries.map(entry => entry.slot)
@@ -102,7 +109,7 @@ fn Pair.expect_same_answers(edit self, probe: Deadline) {
     expect spot.unplanned <= @plain_room(deadline, cycles => cycles.planned)
   }
 
-  rates = Map.of(@entries, entry => (entry.slot, @rate(entry.wish)))
+  rates = RateTable { rates: Map.of(@entries, entry => (entry.slot, @rate(entry.wish))) }
   var end: Int = @now, weakest = 0, margins = List<Late>()
   for at, entry in @entries {
     end += entry.wish.cycles().planned
@@ -110,7 +117,7 @@ fn Pair.expect_same_answers(edit self, probe: Deadline) {
     expect @tree.spare_at(places[at]) == entry.deadline - end
 
     if not @rate(@entries[weakest].wish).is_below(@rate(entry.wish)) { weakest = at }
-    found = @tree.weakest_through(places[at], top_rank, slot => rates[slot])
+    found = @tree.weakest_through(places[at], top_rank, rates)
     expect found == if @entries[weakest].wish.optional > 0 { places[weakest] } else { none }
   }
 

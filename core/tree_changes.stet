@@ -4,7 +4,14 @@ part of spare_tree
 
 // Whether the tree is valid, and every job is where it was in `before`.
 internal spec fn SpareTree.keeps_places_of(self, before: SpareTree<W, n>) -> Bool {
-  @is_valid() and @epoch == before.epoch and identical(@spans, before.spans)
+  @is_valid()
+    and @epoch == before.epoch
+    and @height == before.height
+    and identical(@spans, before.spans)
+}
+
+internal spec fn SpareTree.keeps_jobs_of(self, before: SpareTree<W, n>) -> Bool {
+  @epoch == before.epoch and identical(@bookings, before.bookings)
 }
 
 // The booking of a new job, which begins where the one before it ends.
@@ -282,7 +289,7 @@ internal inline fn SpareTree.catch_up(edit self, rank: Int) {
   spec lag = Lag { position: 0, cycles: 0, level: 0 }
 
   proved require @is_valid() and @size > 0
-  claim @keeps_places_of(old self) and identical(@bookings, old @bookings)
+  claim @keeps_places_of(old self) and @keeps_jobs_of(old self)
   claim identical(@origins, old @origins)
 
   first = @first()

@@ -68,7 +68,11 @@ internal inline fn SpareTree.spare_at(self, place: Place) -> Int {
 // The first job that the plan would make late.
 internal inline fn SpareTree.first_late(self) -> Late? {
   proved require @is_valid()
-  claim if result is none { @can_all_spare(:planned, 0, @size, 0) }
+  claim if result is some(late) {
+    @has_job(late.place)
+  } else {
+    @can_all_spare(:planned, 0, @size, 0)
+  }
 
   lanes = rows.mask_below(@nodes[@root].planned, @start.planned)
   proof read_lane(self, @root, 0)
@@ -79,7 +83,11 @@ internal inline fn SpareTree.first_late(self) -> Late? {
 // The first job from this one on that would be late if this one had that many more cycles.
 internal inline fn SpareTree.first_late_with(self, place: Place, cycles: Int) -> Late? {
   proved require @is_valid() and @has_job(place)
-  claim if result is none { @can_all_spare(:planned, @position(place), @size, cycles) }
+  claim if result is some(late) {
+    @has_job(late.place)
+  } else {
+    @can_all_spare(:planned, @position(place), @size, cycles)
+  }
 
   proof read_lane(self, place.leaf, 0)
   spec var end = place.lane + 1
@@ -130,22 +138,31 @@ inline fn SpareTree.first_late_under(
   }
 }
 
+internal spec fn SpareTree.is_rated_by(self, rates: any Rates) -> Bool {
+  every j in 0..@size { rates.has_job(@booking(j).slot) }
+}
+
 // Finds the job with the weakest refinement up to and including `last`, unless there's none with a
 // rank below `limit`. Between equal rates, the job that runs later has the weaker one.
 internal inline fn SpareTree.weakest_through(
   edit self,
   last: Place,
   limit: Int,
-  rate_of: fn(Slot) -> Rate,
+  rates: any Rates,
 ) -> Place? {
-  proved require @is_valid()
-  claim @keeps_places_of(old self) and identical(@bookings, old @bookings)
+  proved require @is_valid() and @has_job(last) and @is_rated_by(rates) and limit <= top_rank + 1
+  claim @keeps_jobs_of(old self) and @keeps_places_of(old self)
   claim if result is some(place) { @has_job(place) }
 
   // The lowest so far is in `holder`, at `holder_level`, in a lane from `holder_start` on.
+  proof read_lane(self, last.leaf, 0)
   var holder: Int = last.leaf, holder_level = 0, holder_start: Int = last.lane
   var index = holder, lowest = least_from(@nodes[index].ranks, last.lane)
   for level in 0..@height {
+    invariant @level(index) == level and @level(holder) == holder_level >= 0
+    invariant 0 <= holder_start < n and lowest >= W.least
+
+    proof read_parent(self, index)
     earlier = Int(@nodes[index].header.lane) + 1
     index = @nodes[index].header.parent
     rank = least_from(@nodes[index].ranks, earlier)
@@ -156,41 +173,55 @@ internal inline fn SpareTree.weakest_through(
   }
 
   if lowest >= limit { return none }
-  if not is_exact(lowest) {
-    spec before = self
-    place = @weakest_by_rate(last, lowest, rate_of)
-    proof ranks_are_free(before, self)
-    return @checked(place)
-  }
+  if not is_exact(lowest) { return @weakest_by_rate(last, lowest, rates) }
 
-  var lane = lowest_lane(from_lane(rows.mask_equal(@nodes[holder].ranks, lowest), holder_start))
-  for _ in 0..holder_level {
+  var lane =
+    @lowest_in_use(holder, from_lane(rows.mask_equal(@nodes[holder].ranks, lowest), holder_start))
+  for depth in 0..holder_level {
+    invariant @level(holder) == holder_level - depth and 0 <= lane < @count(holder) and lane < n
+
+    proof read_lane(self, holder, lane)
     holder = @nodes[holder].children[lane].int()
-    lane = lowest_lane(rows.mask_equal(@nodes[holder].ranks, lowest))
+    lane = @lowest_in_use(holder, rows.mask_equal(@nodes[holder].ranks, lowest))
   }
 
-  @checked(Place { leaf: u32(holder), lane: u32(lane) })
+  proof read_lane(self, holder, lane)
+  Place { leaf: u32(holder), lane: u32(lane) }
+}
+
+// The lowest of the lanes that the ranks have picked.
+inline fn SpareTree.lowest_in_use(self, index: Int, lanes: u64) -> Int {
+  proved require @is_valid() and @is_live(index)
+  claim 0 <= result < @count(index) and result < n
+
+  proof read_lane(self, index, 0)
+  lane = lowest_lane(lanes)
+  if lane >= @nodes[index].header.size { ranks_are_wrong() }
+  lane
 }
 
 // Finds the weakest refinement up to and including `last`, where the lowest rank isn't exact.
-fn SpareTree.weakest_by_rate(
-  edit self,
-  last: Place,
-  rank: Int,
-  rate_of: fn(Slot) -> Rate,
-) -> Place {
-  claim @has_all_but_ranks_of(old self)
+fn SpareTree.weakest_by_rate(edit self, last: Place, rank: Int, rates: any Rates) -> Place {
+  proved require @is_valid()
+    and @has_job(last)
+    and @is_rated_by(rates)
+    and W.least <= rank <= top_rank
+  claim @keeps_jobs_of(old self) and @keeps_places_of(old self) and @has_job(result)
 
-  var index = last.leaf, weakest = @weakest_in(index, 0, last.lane, rank, none, rate_of)
-  for level in 1..@height + 1 {
-    invariant @has_all_but_ranks_of(old self)
+  proof read_lane(self, last.leaf, 0)
+  var index = last.leaf, weakest = @weakest_in(index, 0, last.lane, rank, none, rates)
+  for level in 0..@height {
+    invariant @keeps_jobs_of(old self) and @keeps_places_of(old self) and @level(index) == level
 
+    proof read_parent(self, index)
     earlier = Int(@nodes[index].header.lane) + 1
     index = @nodes[index].header.parent
-    weakest = @weakest_in(index, level, earlier, rank, weakest, rate_of)
+    weakest = @weakest_in(index, level + 1, earlier, rank, weakest, rates)
   }
 
-  weakest?.place else panic("some refinement has the lowest rank")
+  place = weakest?.place else ranks_are_wrong()
+  if not @is_job(place) { ranks_are_wrong() }
+  place
 }
 
 // Compares `later` with the refinements in a node's lanes from `start` on whose ranks are close to
@@ -202,27 +233,36 @@ simd fn SpareTree.weakest_in(
   start: Int,
   rank: Int,
   later: Weakest?,
-  rate_of: fn(Slot) -> Rate,
+  rates: any Rates,
 ) -> Weakest? {
-  claim @has_all_but_ranks_of(old self)
+  decreases level
+  proved require @is_valid() and @level(index) == level >= 0 and @is_rated_by(rates)
+  proved require 0 <= start < n and W.least <= rank <= top_rank
+  claim @keeps_jobs_of(old self) and @keeps_places_of(old self)
 
+  proof read_lane(self, index, 0)
   var weakest = later
   var lanes = from_lane(rows.mask_below(@nodes[index].ranks, rank + 2), start)
   while lanes != 0 {
-    invariant @has_all_but_ranks_of(old self)
+    invariant @keeps_jobs_of(old self) and @keeps_places_of(old self)
 
-    lane = lowest_lane(lanes)
+    lane = @lowest_in_use(index, lanes)
     lanes &= lanes - 1
+    proof read_lane(self, index, lane)
     child = @nodes[index].children[lane].int()
     if level > 0 and @nodes[child].header.weakest is none {
-      // allow(may-not-terminate): each call goes down a level of the tree.
-      @nodes[child].header.weakest = @weakest_in(u32(child), level - 1, 0, rank, none, rate_of)
+      // allow(deep-input): each call goes down a level of the tree.
+      below = @weakest_in(u32(child), level - 1, 0, rank, none, rates)
+      spec before = self
+      proof read_lane(self, child, 0)
+      @nodes[child].header.weakest = below
+      proof ranks_are_free(before, self)
     }
 
     found = if level == 0 {
-      Weakest { place: Place { leaf: index, lane: u32(lane) }, rate: rate_of(child) }
+      Weakest { place: Place { leaf: index, lane: u32(lane) }, rate: rates.weakest_rate(child) }
     } else {
-      @nodes[child].header.weakest else panic("a lane's rank is that of a job below it")
+      @nodes[child].header.weakest else ranks_are_wrong()
     }
 
     if weakest is not some(so_far) or found.rate.is_below(so_far.rate) { weakest = found }

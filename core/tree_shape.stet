@@ -6,7 +6,7 @@ part of spare_tree
 // Splits a full leaf, and any nodes above it that fill up in turn. Returns the new leaf.
 simd fn SpareTree.split_upward(edit self, leaf: u32) -> u32 {
   proved require @is_valid_but_for(leaf) and @level(leaf) == 0 and @count(leaf) == n
-  claim @is_valid() and @epoch == old @epoch and identical(@bookings, old @bookings)
+  claim @is_valid() and @keeps_jobs_of(old self)
   claim @level(result) == 0 and @low(result) >= 0 and @high(result) == @low(result) + n / 2 <= @size
 
   earlier = @split(leaf, 0)
@@ -14,7 +14,7 @@ simd fn SpareTree.split_upward(edit self, leaf: u32) -> u32 {
   proof look_up_from(self, leaf)
   while @nodes[index].header.size == n {
     invariant @is_valid_but_for(index) and @level(index) == level >= 1
-    invariant @epoch == old @epoch and identical(@bookings, old @bookings)
+    invariant @keeps_jobs_of(old self)
     invariant @level(earlier) == 0 and @high(earlier) == @low(earlier) + n / 2
 
     _ = @split(index, level)
@@ -31,7 +31,7 @@ simd fn SpareTree.split_upward(edit self, leaf: u32) -> u32 {
 inline fn SpareTree.split(edit self, later: u32, level: Int) -> u32 {
   proved require @is_valid_but_for(later) and @level(later) == level >= 0 and @count(later) == n
   claim @is_valid_but_for(@parent(later)) and @level(@parent(later)) == level + 1
-  claim @epoch == old @epoch and identical(@bookings, old @bookings)
+  claim @keeps_jobs_of(old self)
   claim level > 0 or (@level(result) == 0 and @high(result) == @low(result) + n / 2)
   claim every i in 0..old @spans.size {
     i == later or not (old self).is_live(i) or @span(i) == (old self).span(i)
@@ -147,7 +147,7 @@ fn SpareTree.adopt(edit self, parent: u32, start: Int) {
 fn SpareTree.grow(edit self) {
   proved require @is_valid_but_for(@root) and @count(@root) == n
   claim @is_splittable(old @root) and @count(old @root) == n
-  claim @epoch == old @epoch and identical(@bookings, old @bookings)
+  claim @keeps_jobs_of(old self)
   claim every i in 0..old @spans.size {
     not (old self).is_live(i) or @span(i) == (old self).span(i)
   }
@@ -190,13 +190,13 @@ fn SpareTree.allocate(edit self) -> u32 {
 fn SpareTree.remove_first_leaf(edit self) {
   proved require @is_tidy_but_for(@first_leaf) and @has_ends() and @height > 0
   claim @is_tidy_but_for(no_node) and @has_ends()
-  claim @epoch == old @epoch and identical(@bookings, old @bookings)
+  claim @keeps_jobs_of(old self)
 
   var index = @first_leaf
   while @nodes[index].header.size == 0 {
     invariant @is_tidy_but_for(index) and @is_live(index) and @low(index) == 0 and @height > 0
     invariant @count(@root) >= if index == @root { 1 } else { 2 }
-    invariant @epoch == old @epoch and identical(@bookings, old @bookings)
+    invariant @keeps_jobs_of(old self)
 
     parent = @nodes[index].header.parent
     @unlink(index)
@@ -206,7 +206,7 @@ fn SpareTree.remove_first_leaf(edit self) {
   proof none_is_empty(self, index)
   while @height > 0 and @nodes[@root].header.size == 1 {
     invariant @is_tidy_but_for(no_node)
-    invariant @epoch == old @epoch and identical(@bookings, old @bookings)
+    invariant @keeps_jobs_of(old self)
 
     @shrink()
   }
@@ -235,7 +235,7 @@ inline fn SpareTree.unlink(edit self, index: u32) {
   claim @is_tidy_but_for(parent) and @is_live(parent) and @low(parent) == 0
   claim @root == old @root and @height == old @height
   claim @count(@root) == (old self).count(@root) - Int(parent == @root)
-  claim @epoch == old @epoch and identical(@bookings, old @bookings)
+  claim @keeps_jobs_of(old self)
 
   spec before = self
   proof look_up_from(self, index)
@@ -249,7 +249,7 @@ inline fn SpareTree.unlink(edit self, index: u32) {
 fn SpareTree.shrink(edit self) {
   proved require @is_tidy_but_for(no_node) and @height > 0 and @count(@root) == 1
   claim @is_tidy_but_for(no_node) and @height == old @height - 1
-  claim @epoch == old @epoch and identical(@bookings, old @bookings)
+  claim @keeps_jobs_of(old self)
 
   spec before = self
   proof look_at_lane(self, @root, 0)

@@ -8,8 +8,8 @@ data Block { class: Int, is_free: Bool }
 spec fn class_of(stages: Int) -> Int {
   opaque
 
-  require 1 <= stages <= Int.max_value()
-  claim result >= 1
+  require 0 <= stages <= Int.max_value()
+  claim 0 <= result <= 80
 
   if stages <= most_snug_stages { stages } else { most_snug_stages + u64(stages - 1).bit_width() }
 }
@@ -30,7 +30,7 @@ spec fn Ledger.word(self, at: Int) -> Int {
 
 // The blocks are inside the list, and don't overlap.
 spec fn Ledger.has_tidy_blocks(self) -> Bool {
-  @words.size > no_slot
+  no_slot < @words.size <= W.most
     and (every slot, block in @blocks {
       no_slot < slot
         and slot + block_size(block.class) <= @words.size
@@ -70,8 +70,22 @@ spec fn Ledger.spells_totals(self, slot: Int, job: Job, stages: Int) -> Bool {
   }
 }
 
+spec fn Ledger.rank_word(self, slot: Int, stage: Int) -> Int {
+  @word(slot + header_size + stage_size * stage + rank_at)
+}
+
+// Each stage has a rank, or names an earlier refinement that has one.
+spec fn Ledger.spells_ranks(self, slot: Int, stages: Int) -> Bool {
+  every stage in 0..stages {
+    word = @rank_word(slot, stage)
+    0 <= word <= top_rank
+      or (1 <= word - rated_as < stage and 0 <= @rank_word(slot, word - rated_as) <= top_rank)
+  }
+}
+
 spec fn Ledger.spells_header(self, slot: Int, record: Record) -> Bool {
   record.is_sound()
+    and record.job.cycles_through(record.stage_count - 1) <= W.horizon
     and @word(slot + id_at) == record.id
     and @word(slot + stage_count_at) == record.stage_count
     and @word(slot + planned_at) == record.planned
@@ -84,6 +98,7 @@ spec fn Ledger.spells(self, slot: Int, record: Record) -> Bool {
 
   @spells_header(slot, record)
     and @spells_totals(slot, record.job, record.stage_count)
+    and @spells_ranks(slot, record.stage_count)
     and @blocks.get(slot) == Block { class: class_of(record.stage_count), is_free: false }
 }
 
@@ -107,7 +122,7 @@ proof fn class_has_room(stages: Int) {
 proof fn block_has_room<W: Word>(ledger: Ledger<W>, slot: Slot, stages: Int) {
   require ledger.is_valid(), 1 <= stages <= Int.max_value()
   require ledger.blocks.get(slot) == Block { class: class_of(stages), is_free: false }
-  claim 0 < slot and slot + header_size + stage_size * stages <= ledger.words.size
+  claim 0 < slot and slot + header_size + stage_size * stages <= ledger.words.size <= W.most
 
   class_has_room(stages)
 }
@@ -119,15 +134,55 @@ proof fn look_up<W: Word>(ledger: Ledger<W>, slot: Slot) {
   claim ledger.spells_header(slot, record)
   claim ledger.spells_totals(slot, record.job, record.stage_count)
   claim ledger.blocks.get(slot) == Block { class: class_of(record.stage_count), is_free: false }
-  claim 0 < slot and slot + header_size + stage_size * record.stage_count <= ledger.words.size
+  claim 0 < slot
+    and slot + header_size + stage_size * record.stage_count <= ledger.words.size <= W.most
+  claim ledger.spells_ranks(slot, record.stage_count)
 
   prove ledger.spells(slot, record) by { unfold ledger.is_valid() }
   unfold ledger.spells(slot, record)
   block_has_room(ledger, slot, record.stage_count)
 }
 
+proof fn look_up_stage<W: Word>(ledger: Ledger<W>, slot: Slot, stage: Int) {
+  require ledger.is_open(slot)
+
+  spec (record, job) = (ledger.records[slot], ledger.records[slot].job)
+
+  require 0 <= stage < record.stage_count
+
+  claim ledger.spells_header(slot, record) and ledger.spells_ranks(slot, record.stage_count)
+  claim ledger.spells_totals(slot, job, record.stage_count)
+  claim 0 < slot and slot + header_size + stage_size * record.stage_count <= ledger.words.size
+  claim stage <= job.cycles_through(stage - 1) < job.cycles_through(stage) <= W.horizon
+  claim 0 <= job.value_through(stage - 1) <= job.value_through(stage)
+  claim stage < record.finished or record.spent < job.cycles_through(stage)
+
+  look_up(ledger, slot)
+  totals_start(job)
+  totals_rise(job, -1, stage - 1)
+  totals_rise(job, stage - 1, stage)
+  totals_rise(job, stage, record.stage_count - 1)
+  if stage >= record.finished { totals_rise(job, record.finished, stage) }
+}
+
+proof fn class_is_listed<W: Word>(ledger: Ledger<W>, slot: Slot) {
+  require ledger.is_valid(), ledger.blocks.has(slot)
+
+  spec class = ledger.blocks[slot].class
+  claim 0 <= class < ledger.free.size and 0 <= ledger.free[class] <= W.most
+
+  unfold ledger.is_valid()
+}
+
+proof fn free_block_is_inside<W: Word>(ledger: Ledger<W>, class: Int) {
+  require ledger.is_valid(), 0 <= class < ledger.free.size
+  claim 0 <= ledger.free[class] < ledger.words.size
+
+  unfold ledger.is_valid()
+}
+
 // What running the next stage, or all that are planned, does to a record.
-pub proof fn next_stage_is_planned(record: Record) {
+internal proof fn next_stage_is_planned(record: Record) {
   require record.is_sound()
 
   spec (job, finished, planned) = (record.job, record.finished, record.planned)
@@ -152,7 +207,7 @@ pub proof fn next_stage_is_planned(record: Record) {
 
 // A record is still there if its block's words are.
 proof fn record_stays<V: Word, W: Word>(before: Ledger<V>, after: Ledger<W>, slot: Slot) {
-  require before.is_open(slot), before.blocks.has(slot)
+  require before.is_open(slot), before.blocks.has(slot), V.horizon <= W.horizon
   require after.blocks.get(slot) == before.blocks.get(slot)
   require every at in slot..slot + block_size(before.blocks[slot].class) {
     after.word(at) == before.word(at)
@@ -192,6 +247,7 @@ proof fn new_record_keeps_valid<W: Word>(before: Ledger<W>, after: Ledger<W>, sl
 
   require after.spells_header(slot, record)
   require after.spells_totals(slot, record.job, record.stage_count)
+  require after.spells_ranks(slot, record.stage_count)
   require before.blocks.get(slot) == Block { class: class_of(record.stage_count), is_free: false }
   require after.differs_within(before, slot, slot + header_size + stage_size * record.stage_count)
   require every other, kept in after.records {
@@ -263,7 +319,7 @@ proof fn new_block_keeps_valid<W: Word>(before: Ledger<W>, after: Ledger<W>, cla
   require before.is_valid(), 0 <= class < before.free.size
   require identical(after.records, before.records), identical(after.free, before.free)
   require identical(after.blocks, before.blocks.with_entry(slot, Block { class, is_free: false }))
-  require after.words.size == slot + block_size(class)
+  require after.words.size == slot + block_size(class), after.words.size <= W.most
   require every at in 0..slot { after.words[at] == before.words[at] }
 
   claim after.is_valid() and not after.records.has(slot)

@@ -74,11 +74,8 @@ spec fn Plan.holds(self, place: Place, slot: Slot) -> Bool {
     and @ledger.records.has(slot)
 }
 
-spec fn Plan.is_first(self, now: Int, slot: Slot, deadline: Int) -> Bool {
-  @is_settled(now)
-    and @tree.size > 0
-    and @tree.booking(0).slot == slot
-    and @tree.booking(0).deadline == deadline
+spec fn Plan.is_first(self, now: Int, slot: Slot) -> Bool {
+  @is_settled(now) and @tree.size > 0 and @tree.booking(0).slot == slot
 }
 
 // Whether a bid is for the stage after those that are planned.
@@ -86,11 +83,9 @@ spec fn Plan.is_next(self, bid: Bid) -> Bool {
   bid.is_open(@ledger.records) and bid.stage == @ledger.records[bid.slot].planned
 }
 
-// Whether it's for the last that's planned, which isn't finished.
+// Whether it's for the last that's planned.
 spec fn Plan.is_last(self, bid: Bid) -> Bool {
-  bid.is_open(@ledger.records)
-    and bid.stage == @ledger.records[bid.slot].planned - 1
-    and bid.stage >= @ledger.records[bid.slot].finished
+  bid.is_open(@ledger.records) and bid.stage == @ledger.records[bid.slot].planned - 1
 }
 
 // Whether nothing has changed but how many stages are planned for the job in a slot.
@@ -110,6 +105,13 @@ proof fn look_at<W: Word, n>(plan: Plan<W, n>, now: Int, j: Int) {
   claim plan.books(now).agree_on(j)
 
   read(plan.books(now), j)
+}
+
+proof fn every_job_is_open<W: Word, n>(plan: Plan<W, n>, now: Int) {
+  require plan.is_sound(now)
+  claim every j in 0..plan.tree.size { plan.ledger.records.has(plan.tree.bookings[j].slot) } by {
+    look_at(plan, now, j)
+  }
 }
 
 proof fn read(books: Books, j: Int) {
