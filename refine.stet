@@ -6,12 +6,13 @@
 
 pub module
 
+must only panic explicitly
+
 import ./core/any_plan { AnyPlan, idle_plan_can_wait, plan_is_on_time }
 import ./core/job as jobs
-import ./core/load { is_on_time }
 import ./core/open_job {
-  OpenJob, are_due_after, has_added, have_answered, have_run, have_stepped, owed_work, turn_start,
-  would_overload,
+  OpenJob, are_due_after, has_added, have_answered, have_run, have_stepped, is_on_time, owed_work,
+  turn_start, would_overload,
 }
 
 pub const end_of_time = jobs.end_of_time

@@ -3,9 +3,9 @@
 // The generic code behind this is `internal`, so that it's only proved for these two shapes. If it
 // were `pub`, it would be proved for several other sizes of row as well.
 import ./job { Answer, Cycles, Event, Job, JobId, Refused, Slice, Time }
-import ./load { is_on_time }
 import ./open_job {
-  OpenJob, are_due_after, has_added, have_run, have_stepped, owed_work, turn_start, would_overload,
+  OpenJob, are_due_after, has_added, have_run, have_stepped, is_on_time, owed_work, turn_start,
+  would_overload,
 }
 import ./plan { Plan, idle_stays_valid, valid_is_on_time }
 

@@ -1,7 +1,5 @@
 // The refinements that are waiting to hear whether they're in the plan.
 
-must only panic explicitly
-
 import ./job { Time }
 import ./ledger { Ledger, Record, Slot }
 import ./rate { Rank, are_close, is_exact }
@@ -50,6 +48,10 @@ spec fn Bids.are_in<W: Word>(self, ledger: Ledger<W>) -> Bool {
   ledger.is_valid() and @are_open(ledger.records)
 }
 
+internal spec fn Bids.have_no_barriers(self) -> Bool {
+  every j in 0..@all.size { @all[j].barrier is none }
+}
+
 // Whether each bid's barrier is one that some bid had before.
 internal spec fn Bids.have_barriers_of(self, before: Bids) -> Bool {
   @all.size == before.all.size and every j in 0..@all.size {
@@ -87,7 +89,8 @@ internal inline fn Bids.sift_losers<W: Word>(edit self, ledger: Ledger<W>) {
     invariant @are_in(ledger) and @have_barriers_of(old self) and strongest.index < @all.size
 
     ticket = @ticket(index)
-    is_stronger = index < strongest.index and beats(@all, ledger, ticket, strongest)
+    is_stronger =
+      index < strongest.index and Judge { bids: @all, ledger }.prefers(ticket, strongest)
     strongest = if is_stronger { ticket } else { strongest }
     @all[index].barrier = @all[strongest.index].barrier
     if @all[index].cycles <= @all[strongest.index].spare {
@@ -117,7 +120,8 @@ internal inline fn Bids.take_best<W: Word>(edit self, ledger: Ledger<W>) -> Bid?
     @all.is_empty()
   }
 
-  if @queue.pop((a, b) => beats(@all, ledger, a, b)) is some(ticket) { return bid_of(@all, ticket) }
+  judge = Judge { bids: @all, ledger }
+  if @queue.pop((a, b) => judge.prefers(a, b)) is some(ticket) { return bid_of(@all, ticket) }
   @all.clear()
   @set_aside.clear()
   none
@@ -140,14 +144,17 @@ inline fn Bids.enqueue<W: Word>(edit self, ledger: Ledger<W>, ticket: Ticket) {
   proved require @are_in(ledger)
   claim identical(@all, old @all)
 
-  @queue.push(ticket, (a, b) => beats(@all, ledger, a, b))
+  judge = Judge { bids: @all, ledger }
+  @queue.push(ticket, (a, b) => judge.prefers(a, b))
 }
 
-inline fn beats<W: Word>(bids: [Bid], ledger: Ledger<W>, ticket: Ticket, other: Ticket) -> Bool {
-  proved require ledger.is_valid() and every j in 0..bids.size { bids[j].is_open(ledger.records) }
+// What it takes to compare two tickets. The queue's closures only know what their types say.
+type Judge<W: Word> { bids: [Bid], ledger: read Ledger<W> }
+  claim @ledger.is_valid() and every j in 0..@bids.size { @bids[j].is_open(@ledger.records) }
 
+inline fn Judge.prefers(self, ticket: Ticket, other: Ticket) -> Bool {
   if are_close(ticket.rank, other.rank) {
-    return bid_of(bids, ticket).wins_close_call(bid_of(bids, other), ledger)
+    return bid_of(@bids, ticket).wins_close_call(bid_of(@bids, other), @ledger)
   }
 
   ticket.rank > other.rank

@@ -1,5 +1,6 @@
 // What the tree of spare time stands for, which is a list of the open jobs in the order that
 // they'll run. Only claims use it.
+import ./job { end_of_time }
 
 // The mandatory work alone, or all of the planned work, which includes it.
 pub type Part = mandatory | planned
@@ -54,4 +55,53 @@ pub spec fn inserted(
   }
 
   bookings[..at] + [new] + bookings[at..].map(booking => booking.delayed(mandatory, planned))
+}
+
+// How much of the work up to the end of a job is optional.
+pub spec fn Booking.optional(self) -> Int { @planned_end - @mandatory_end }
+
+// Whether the mandatory work fits between now and the horizon, and the optional work is no longer
+// than that. This is what keeps a tree's numbers inside its words.
+pub spec fn are_in_range(bookings: [Booking], epoch: Int, now: Int, horizon: Int) -> Bool {
+  opaque
+
+  epoch <= now
+    and (every j in 0..bookings.size {
+      now <= bookings[j].mandatory_end <= bookings[j].deadline <= min(epoch + horizon, end_of_time)
+        and 0 <= bookings[j].optional() <= horizon
+    })
+    and every later in 0..bookings.size {
+      every earlier in 0..later {
+        bookings[earlier].mandatory_end <= bookings[later].mandatory_end
+          and bookings[earlier].optional() <= bookings[later].optional()
+      }
+    }
+}
+
+// How much optional work comes before a position.
+pub spec fn optional_before(bookings: [Booking], position: Int) -> Int {
+  if 0 < position <= bookings.size { bookings[position - 1].optional() } else { 0 }
+}
+
+pub proof fn look_at_range(
+  bookings: [Booking],
+  epoch: Int,
+  now: Int,
+  horizon: Int,
+  j: Int,
+  k: Int,
+) {
+  require are_in_range(bookings, epoch, now, horizon)
+  claim epoch <= now
+  claim if 0 <= j < bookings.size {
+    now <= bookings[j].mandatory_end <= bookings[j].deadline <= min(epoch + horizon, end_of_time)
+      and 0 <= bookings[j].optional() <= horizon
+  }
+
+  claim if 0 <= j <= k < bookings.size {
+    bookings[j].mandatory_end <= bookings[k].mandatory_end
+      and bookings[j].optional() <= bookings[k].optional()
+  }
+
+  unfold are_in_range(bookings, epoch, now, horizon)
 }

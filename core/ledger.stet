@@ -1,8 +1,6 @@
 // How far each open job has got, and how far it's planned to get. The records are packed into one
 // list, so that a job needs no allocation and takes only a cache line or two.
 
-must only panic explicitly
-
 part proofs/ledger_layout
 
 import ./job { Answer, Job, JobId, Slice, Time, totals_rise, totals_start, totals_step }

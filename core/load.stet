@@ -1,6 +1,7 @@
-// The arithmetic of reserving time as late as possible, written plainly and proved. The tree does
-// the same sums a row at a time, and its tests compare it with these.
+// The arithmetic of reserving time as late as possible, written plainly. It's the reference for the
+// tree's tests, and no caller runs it. The scheduler's claims use the same `is_on_time`.
 import ./job { Time, end_of_time }
+import ./open_job { Work, is_on_time }
 
 // Sums up pieces of work that run one after another. If they begin at `latest_start`, each is
 // packed as late as it can go, so the time before then is spare.
@@ -28,15 +29,6 @@ pub fn Load.then(self, later: Load) -> Load {
 pub fn room_between(before: Load, after: Load, now: Time, deadline: Time) -> Int {
   end = min(deadline, after.latest_start)
   if end <= now { 0 } else { max(end - now - before.cycles, 0) }
-}
-
-pub spec data Work { cycles: Int, deadline: Time }
-
-// Whether every piece meets its deadline, if they run in order from `start`.
-pub spec fn is_on_time(pieces: [Work], start: Int) -> Bool {
-  last = pieces.last() else return start <= end_of_time
-  is_on_time(pieces[..pieces.size - 1], start)
-    and start + pieces.sum(piece => piece.cycles) <= last.deadline
 }
 
 // Whether this load has the pieces' total, and the very last start that leaves none of them late.

@@ -1,7 +1,6 @@
 // The words in which the scheduler's promises are stated. They know nothing of plans or trees, and
 // only claims use them.
-import ./job { Answer, Event, Job, Slice, end_of_time }
-import ./load { Work }
+import ./job { Answer, Event, Job, Slice, Time, end_of_time }
 
 // A job that has been accepted and hasn't answered, and the cycles that it has had so far.
 pub spec data OpenJob { id: Int, job: Job, spent: Int }
@@ -32,6 +31,15 @@ pub spec fn OpenJob.is_answered_by(self, answer: Answer) -> Bool {
 // The jobs, once the first has had this many more cycles.
 pub spec fn worked_on(jobs: [OpenJob], cycles: Int) -> [OpenJob] {
   if jobs.is_empty() { jobs } else { jobs.with_item_at(0, jobs[0].having_run(cycles)) }
+}
+
+pub spec data Work { cycles: Int, deadline: Time }
+
+// Whether every piece meets its deadline, if they run in order from `start`.
+pub spec fn is_on_time(pieces: [Work], start: Int) -> Bool {
+  last = pieces.last() else return start <= end_of_time
+  is_on_time(pieces[..pieces.size - 1], start)
+    and start + pieces.sum(piece => piece.cycles) <= last.deadline
 }
 
 // The mandatory work that's still owed, in the order that it will run.

@@ -8,13 +8,14 @@ import ./job {
   Answer, Cycles, Event, Job, JobId, Refused, Slice, Time, end_of_time, totals_rise, totals_start,
 }
 import ./ledger { Ledger, Reach, Record, Slot, next_stage_is_planned, record_is_sound }
-import ./load { is_on_time }
 import ./open_job {
   OpenJob, are_due_after, has_added, have_answered, have_run, have_stepped, is_overloaded_at,
-  owed_by, owed_work, turn_start, worked_on, would_overload,
+  owed_by, is_on_time, owed_work, turn_start, worked_on, would_overload,
 }
 import ./rate { ranks_are_wrong, top_rank }
-import ./spare_tree { Both, Demand, Late, Place, SpareTree, Spot, look_at_order }
+import ./spare_tree {
+  Both, Demand, Late, Place, SpareTree, Spot, look_at_order, look_at_times, valid_is_in_range,
+}
 import ./word { Word }
 
 // How many answers a list has space for at first, so that it seldom has to grow.
@@ -39,7 +40,11 @@ pub type Plan<W: Word, n> {
 // Whether the ledger and the tree both hold the open jobs, and their mandatory work fits. Unless
 // there are new jobs, so does all that's planned.
 internal spec fn Plan.is_valid(self, now: Int) -> Bool {
-  if @has_new_jobs { @is_sound(now) } else { @is_settled(now) }
+  if @has_new_jobs {
+    @is_sound(now) and @tree.size > 0 and @bids.have_no_barriers()
+  } else {
+    @is_settled(now)
+  }
 }
 
 internal proof fn valid_is_on_time<W: Word, n>(plan: Plan<W, n>, now: Time) {
@@ -127,7 +132,8 @@ inline fn Plan.admit(edit self, now: Time, spot: Spot, id: JobId, job: Job, stag
     and job.mandatory.cycles <= spot.room
   proved require id >= 0 and @ledger.has_room_for(id, stages, job.value_through(stages - 1))
   proved require job.cycles_through(stages - 1) <= W.horizon
-  claim @is_sound(now) and @has_new_jobs
+  proved require @bids.have_no_barriers()
+  claim @is_valid(now) and @has_new_jobs
   claim @open == (old @open)[..gap] + [OpenJob { id, job, spent: 0 }] + (old @open)[gap..]
 
   // `settle` gives the same plan whichever refinements start in it, but is quickest if they're the
@@ -137,12 +143,18 @@ inline fn Plan.admit(edit self, now: Time, spot: Spot, id: JobId, job: Job, stag
     (cycles <= spot.unplanned) | (rank > spot.rival)
   })
 
-  proof every_job_is_open(before, now)
+  proof {
+    every_job_is_open(before, now)
+    record_is_sound(@ledger, slot)
+    totals_start(job)
+    totals_rise(job, 0, @ledger.records[slot].planned - 1)
+    valid_is_in_range(@tree)
+    look_at_times(@tree, @tree.size - 1, 0)
+  }
+
   plant(edit @tree, edit @ledger, now, spot, demand_of(@ledger, slot, job.deadline))
   @open = proof_only(@open[..gap] + [OpenJob { id, job, spent: 0 }] + @open[gap..])
   proof {
-    record_is_sound(@ledger, slot)
-    totals_start(job)
     opening_agrees(before.books(now), @books(now), gap, slot, @ledger.records[slot])
     prove fits(@tree.bookings, :mandatory)
   }
@@ -161,6 +173,7 @@ inline fn plant<W: Word, n>(
   proved require tree.is_valid() and tree.is_spot(spot, now, demand.deadline)
   proved require tree.can_hold(now, demand.deadline) and ledger.is_open(demand.slot)
   proved require every j in 0..tree.size { ledger.records.has(tree.bookings[j].slot) }
+  proved require tree.can_take(now, spot, demand)
   claim tree.has_inserted(old tree, now, spot, demand)
   claim ledger.is_valid() and identical(ledger.records, old ledger.records)
 
@@ -188,7 +201,6 @@ internal fn Plan.move_epoch_for(edit self, now: Time, deadline: Time) {
   claim @is_valid(now) and identical(@open, old @open)
 
   if not @tree.can_hold(now, deadline) and deadline - now <= W.horizon / 2 {
-    proof look_at_order(@tree)
     @tree = replanted(@tree, edit @ledger, now, proof_only(@books(now)))
   }
 }
@@ -198,10 +210,6 @@ internal fn Plan.widened<W: Word, n, m>(self, now: Time) -> Plan<Int, m> {
   claim result.is_valid(now) and identical(result.open, @open)
 
   var ledger = @ledger.widened()
-  prove every j in 0..@tree.size { @tree.bookings[j].deadline <= end_of_time } by {
-    look_at(self, now, j)
-  }
-
   tree: SpareTree<Int, m> = replanted(@tree, edit ledger, now, proof_only(@books(now)))
   Plan { ledger, tree, bids: @bids, has_new_jobs: @has_new_jobs, open: @open }
 }
@@ -216,21 +224,27 @@ simd fn replanted<V: Word, W: Word, m, n>(
   proved require from.is_valid() and ledger.is_valid() and books.agree() and books.now == now
   proved require identical(books.bookings, from.bookings)
     and identical(books.records, ledger.records)
-  proved require every j in 0..from.size { from.bookings[j].deadline <= now + W.horizon }
+  proved require (from.size == 0 or from.now == now) and V.horizon <= W.horizon
   claim result.is_valid()
     and result.bookings == from.bookings
-    and (result.size == 0 or result.epoch == now)
+    and (result.size == 0 or result.now == now)
   claim ledger.is_valid() and identical(ledger.records, old ledger.records)
 
   var tree = SpareTree<W, n>.new()
   proof look_at_order(from)
+  proof valid_is_in_range(from)
   for at, place in from.places() {
     invariant tree.is_valid()
       and tree.bookings == from.bookings[..at]
-      and (at == 0 or tree.epoch == now)
+      and (at == 0 or (tree.epoch == now and tree.now == now))
     invariant ledger.is_valid() and identical(ledger.records, books.records)
 
-    proof read(books, at)
+    proof {
+      read(books, at)
+      record_is_sound(ledger, books.bookings[at].slot)
+      look_at_times(from, at, at)
+    }
+
     demand = demand_of(ledger, from.slot(place), from.deadline(place))
     spot = tree.find(now, demand.deadline)
     prove tree.gap(spot) == at by {
@@ -294,8 +308,7 @@ internal simd fn Plan.run(edit self, edit now: Time, until: Time) -> List<Answer
     first = @tree.first()
     proof look_at(self, now, 0)
     slot = @tree.slot(first)
-    soon = Place { ..first, lane: first.lane - min(first.lane, prefetch_distance) }
-    @ledger.prefetch(@tree.slot(soon))
+    @ledger.prefetch(@tree.slot(@tree.soon_after(first, prefetch_distance)))
 
     spec (jobs, start) = (@open, now)
     if @ledger.planned_left(slot) > max(until - now, 0) {
@@ -349,10 +362,10 @@ inline fn Plan.run_stage(edit self, slot: Slot, edit now: Time, until: Time) -> 
   claim @open == worked_on(old @open, now - old now)
 
   spec before = self
-  proof look_at(self, now, 0)
+  proof read(@books(now), 0)
   proof next_stage_is_planned(@ledger.records[slot])
   slice = @ledger.run(slot, now, until)
-  @tree.delay_mandatory(if slice.stage > 0 { slice.end - now } else { 0 })
+  @tree.delay_mandatory(if slice.stage > 0 { slice.end - now } else { 0 }, proof_only(slice.end))
   @open = proof_only(worked_on(@open, slice.end - now))
   proof running_keeps_settled(before, self, now, slice.end)
   now = slice.end
@@ -367,8 +380,9 @@ inline fn Plan.run_planned(edit self, slot: Slot, edit now: Time) {
 
   spec before = self
   proof read(@books(now), 0)
-  @tree.delay_mandatory(@ledger.planned_left(slot) - @ledger.mandatory_left(slot))
+  optional = @ledger.planned_left(slot) - @ledger.mandatory_left(slot)
   end = @ledger.run_planned(slot, now)
+  @tree.delay_mandatory(optional, proof_only(end))
   @open = proof_only(worked_on(@open, end - now))
   proof running_keeps_settled(before, self, now, end)
   now = end
@@ -438,12 +452,13 @@ internal fn Plan.reservations(self, now: ProofOnly<Time>) -> List<Slice> {
 // The best bid is always decided next, and can only push out weaker refinements, which then bid in
 // their turn. So each decision is final, and no refinement is pushed out twice.
 simd fn Plan.settle(edit self, now: ProofOnly<Time>) {
-  proved require @is_sound(now)
+  proved require @is_valid(now) and @has_new_jobs
   claim @is_settled(now) and identical(@open, old @open)
 
   @has_new_jobs = false
   while @tree.first_late() is some(late) {
     invariant @is_sound(now) and identical(@open, old @open) and not @has_new_jobs
+    invariant @has_barriers()
 
     weakest = @weakest_through(now, late, top_rank) else ranks_are_wrong()
     loser = @last_planned(now, weakest, late)
@@ -454,6 +469,7 @@ simd fn Plan.settle(edit self, now: ProofOnly<Time>) {
   @bids.sift_losers(@ledger)
   while @bids.take_best(@ledger) is some(bid) {
     invariant @is_sound(now) and identical(@open, old @open) and not @has_new_jobs
+    invariant @has_barriers()
     invariant fits(@tree.bookings, :planned)
 
     if bid.barrier is some(job) and @tree.spare_at(job) < bid.cycles { continue }
@@ -467,13 +483,16 @@ simd fn Plan.settle(edit self, now: ProofOnly<Time>) {
 // Pushes out weaker refinements until the bid fits, or only stronger ones are in its way.
 simd fn Plan.decide(edit self, now: ProofOnly<Time>, bid: Bid) {
   proved require @is_sound(now) and fits(@tree.bookings, :planned) and @is_next(bid)
-  claim @is_sound(now) and fits(@tree.bookings, :planned)
+  proved require @has_barriers()
+  claim @is_sound(now) and fits(@tree.bookings, :planned) and @has_barriers()
   claim identical(@open, old @open) and @has_new_jobs == old @has_new_jobs
 
+  proof record_is_sound(@ledger, bid.slot)
+  proof bid_is_short(@ledger, bid)
   place = @tree.place_of(bid.slot, @ledger.leaf(bid.slot))
   while @tree.first_late_with(place, bid.cycles) is some(late) {
     invariant @is_sound(now) and fits(@tree.bookings, :planned)
-    invariant @is_next(bid) and @holds(place, bid.slot)
+    invariant @is_next(bid) and @holds(place, bid.slot) and @has_barriers()
     invariant identical(@open, old @open) and @has_new_jobs == old @has_new_jobs
 
     clearly_stronger = (bid.rank | 1) + 1
@@ -506,8 +525,8 @@ inline fn Plan.weakest_through(edit self, now: ProofOnly<Time>, late: Late, limi
 
 // The bid that a job's last planned refinement would make, if it were pushed out for `late`.
 inline fn Plan.last_planned(self, now: ProofOnly<Time>, place: Place, late: Late) -> Bid {
-  proved require @is_sound(now) and @tree.has_job(place)
-  claim @holds(place, result.slot) and @is_last(result)
+  proved require @is_sound(now) and @tree.has_job(place) and @tree.has_late(late)
+  claim @holds(place, result.slot) and @is_last(result) and result.barrier == late.place
 
   proof look_at(self, now, @tree.position(place))
   slot = @tree.slot(place)
@@ -525,12 +544,14 @@ inline fn Plan.push_out(edit self, now: ProofOnly<Time>, place: Place, bid: Bid)
   spec before = self
   proof record_is_sound(@ledger, bid.slot)
   proof totals_rise(@ledger.records[bid.slot].job, bid.stage - 1, bid.stage)
+  proof totals_rise(@ledger.records[bid.slot].job, 0, bid.stage - 1)
+  proof look_at(self, now, @tree.position(place))
   @ledger.set_planned(bid.slot, bid.stage)
   @tree.drop_work(place, bid.cycles, @ledger.rank(bid.slot, bid.stage - 1))
   proof replanning_keeps_sound(before, self, now, place, bid.slot, bid.stage, -bid.cycles)
 
   // The leaf's weakest job is likely to be wanted soon, and a large plan doesn't fit in the cache.
-  if @tree.is_large() { @ledger.prefetch(@tree.weakest_in_leaf(place.leaf)) }
+  if @tree.is_large() { @ledger.prefetch(@tree.weakest_near(place)) }
 }
 
 simd fn Plan.plan_one_more(edit self, now: ProofOnly<Time>, place: Place, slot: Slot) {
@@ -538,6 +559,7 @@ simd fn Plan.plan_one_more(edit self, now: ProofOnly<Time>, place: Place, slot: 
   spec cycles = was.cycles_left(was.planned)
 
   proved require @is_sound(now) and @holds(place, slot) and was.planned < was.stage_count
+  proved require @tree.can_all_spare(:planned, @tree.position(place), @tree.size, cycles)
   claim @is_sound(now) and @has_replanned(old self, slot, was.planned + 1)
   claim @tree.bookings == delayed(old @tree.bookings, (old self).tree.position(place), 0, cycles)
 
@@ -552,6 +574,9 @@ simd fn Plan.plan_one_more(edit self, now: ProofOnly<Time>, place: Place, slot: 
 inline fn Plan.bid_for_next_stage(edit self, now: ProofOnly<Time>, slot: Slot, deadline: Time) {
   proved require @is_sound(now) and @ledger.records.has(slot)
   claim @is_sound(now) and identical(self, Plan { ..old self, bids: @bids })
+  claim every j in 0..@bids.all.size {
+    @bids.all[j].barrier == if j < old @bids.all.size { (old @bids.all)[j].barrier } else { none }
+  }
 
   proof record_is_sound(@ledger, slot)
   stage = @ledger.planned(slot)

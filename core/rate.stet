@@ -1,7 +1,5 @@
 // Value per cycle, kept as a fraction so that comparing two is exact.
 
-must only panic explicitly
-
 part proofs/rank_order
 
 import ./job { Cycles, Value }

@@ -3,6 +3,8 @@
 // inlined into a `simd fn`.
 import ./word { Word }
 
+spec fn fits<W: Word>(number: Int) -> Bool { W.least <= number <= W.most }
+
 // A mask has bit k set if lane k passed the test. It's quickest to make it a vector at a time.
 inline fn mask_where<W: Word, n>(row: [W; n], passes: fn(W) -> Bool) -> u64 {
   require n <= 64, n % 4 == 0
@@ -37,13 +39,15 @@ proof fn shifted_bits_join(mask: u64, bits: u64, shift: Int) {
 }
 
 internal inline fn mask_below<W: Word, n>(row: [W; n], limit: Int) -> u64 {
-  claim every k in 0..n { has_bit(result, k) == (row[k].int() < limit) }
+  proved require fits<W>(limit)
+  claim every k in 0..64 { has_bit(result, k) == (k < n and row[k].int() < limit) }
 
   bound = W.from(limit)
   mask_where(row, word => word < bound)
 }
 
 internal inline fn mask_above<W: Word, n>(row: [W; n], limit: Int) -> u64 {
+  proved require fits<W>(limit)
   claim every k in 0..64 { has_bit(result, k) == (k < n and row[k].int() > limit) }
 
   bound = W.from(limit)
@@ -52,6 +56,7 @@ internal inline fn mask_above<W: Word, n>(row: [W; n], limit: Int) -> u64 {
 
 // The first lane that isn't above `limit`, or n if they all are.
 internal inline fn first_at_most<W: Word, n>(row: [W; n], limit: Int) -> Int {
+  proved require fits<W>(limit)
   claim 0 <= result <= n and (result == n or row[result].int() <= limit)
   claim every k in 0..result { row[k].int() > limit }
 
@@ -61,6 +66,7 @@ internal inline fn first_at_most<W: Word, n>(row: [W; n], limit: Int) -> Int {
 }
 
 internal inline fn mask_equal<W: Word, n>(row: [W; n], number: Int) -> u64 {
+  proved require fits<W>(number)
   claim every k in 0..n { has_bit(result, k) == (row[k].int() == number) }
 
   wanted = W.from(number)
@@ -74,21 +80,30 @@ internal fn lowest_lane(mask: u64) -> Int {
   mask.trailing_zeros()
 }
 
-internal fn highest_lane(mask: u64) -> Int { Int(mask.bit_width()) - 1 }
+internal fn highest_lane(mask: u64) -> Int {
+  claim mask == 0 or has_bit(mask, result)
+  claim every k in result + 1..64 { not has_bit(mask, k) }
+
+  Int(mask.bit_width()) - 1
+}
 
 // These keep only the lanes from this one on, or only those below it.
-internal fn from_lane(mask: u64, lane: Int) -> u64 { (mask >> lane) << lane }
+internal fn from_lane(mask: u64, lane: Int) -> u64 {
+  proved require 0 <= lane < 64
+
+  (mask >> lane) << lane
+}
 
 internal fn below_lane(mask: u64, lane: Int) -> u64 {
-  claim if result == 0 {
-    every k in 0..lane { not has_bit(mask, k) }
-  }
+  proved require 0 <= lane < 64
+  claim every k in 0..64 { has_bit(result, k) == (k < lane and has_bit(mask, k)) }
 
   mask & ((u64(1) << lane) - 1)
 }
 
 // The least of the lanes that count, or the largest word if none does.
 inline fn least_where<W: Word, n>(row: [W; n], counts: fn(W) -> Bool) -> Int {
+  claim fits<W>(result)
   claim every k in 0..n { not counts(W.from(k)) or result <= row[k].int() }
   claim result == W.most or any k in 0..n { counts(W.from(k)) and result == row[k].int() }
 
@@ -112,6 +127,8 @@ internal inline fn least<W: Word, n>(row: [W; n]) -> Int {
 }
 
 internal inline fn least_below<W: Word, n>(row: [W; n], end: Int) -> Int {
+  proved require 0 <= end <= n
+  claim end > 0 or result == W.most
   claim every k in 0..n { k >= end or result <= row[k].int() }
   claim end <= 0 or any k in 0..n { k < end and result == row[k].int() }
 
@@ -121,11 +138,15 @@ internal inline fn least_below<W: Word, n>(row: [W; n], end: Int) -> Int {
 }
 
 internal inline fn least_from<W: Word, n>(row: [W; n], start: Int) -> Int {
+  proved require 0 <= start <= n
+  claim fits<W>(result)
+
   bound = W.from(start)
   least_where(row, k => k >= bound)
 }
 
 internal inline fn least_except<W: Word, n>(row: [W; n], lane: Int) -> Int {
+  proved require 0 <= lane < n
   claim every k in 0..n { k == lane or result <= row[k].int() }
   claim result == W.most or any k in 0..n { k != lane and result == row[k].int() }
 
@@ -135,6 +156,8 @@ internal inline fn least_except<W: Word, n>(row: [W; n], lane: Int) -> Int {
 
 // Adds to each lane below `end`.
 internal inline fn raise<W: Word, n>(edit row: [W; n], end: Int, amount: Int) {
+  proved require 0 <= end <= n and fits<W>(amount)
+  proved require every k in 0..end { fits<W>(row[k].int() + amount) }
   claim every k in 0..n {
     row[k].int() == (old row)[k].int() + if k < end { amount } else { 0 }
   }
@@ -146,6 +169,8 @@ internal inline fn raise<W: Word, n>(edit row: [W; n], end: Int, amount: Int) {
 }
 
 internal inline fn lower<W: Word, n>(edit row: [W; n], end: Int, amount: Int) {
+  proved require 0 <= end <= n and fits<W>(amount)
+  proved require every k in 0..end { fits<W>(row[k].int() - amount) }
   claim every k in 0..n {
     row[k].int() == (old row)[k].int() - if k < end { amount } else { 0 }
   }
@@ -158,6 +183,7 @@ internal inline fn lower<W: Word, n>(edit row: [W; n], end: Int, amount: Int) {
 
 // Copies each lane from `start` on into the next, and drops the last.
 internal inline fn make_gap<W: Word, n>(edit row: [W; n], start: Int) {
+  proved require 0 <= start < n
   claim every k in 0..n {
     row[k] == (old row)[if k > start { max(k - 1, 0) } else { k }]
   }
@@ -171,6 +197,7 @@ internal inline fn make_gap<W: Word, n>(edit row: [W; n], start: Int) {
 
 // Moves the upper half of a row to the lower half of another, and leaves `filler` in its place.
 internal inline fn move_half<W: Word, n>(edit from: [W; n], edit to: [W; n], filler: Int) {
+  proved require fits<W>(filler)
   claim every k in 0..n {
     to[k] == if k < n / 2 { (old from)[n / 2 + k] } else { (old to)[k] }
   }

@@ -5,10 +5,16 @@
 // in use, where it can be removed without moving the others.
 
 part tree_changes, tree_nodes, tree_searches, tree_shape
-part proofs/tree_model, proofs/tree_bounds, proofs/tree_walks, proofs/tree_reshaping
+part proofs/tree_model
+part proofs/tree_bounds
+part proofs/tree_walks
+part proofs/tree_reshaping
+part proofs/tree_ranges
 
-import ./booking { Booking, Part, delayed, inserted, is_in_order }
-import ./job { Time }
+import ./booking {
+  Booking, Part, are_in_range, delayed, inserted, is_in_order, look_at_range, optional_before,
+}
+import ./job { Time, end_of_time }
 import ./ledger { Rates, Slot }
 import ./rate { Rank, Rate, is_exact, ranks_are_wrong, top_rank }
 import ./rows {
@@ -53,15 +59,18 @@ pub type SpareTree<W: Word, n> {
   pub readonly epoch: Time = 0,
 
   // When the root's work did start, if it had run without a break until now.
-  start: Both = Both { mandatory: 0, planned: 0 },
+  start: Both,
 
   // The cycles from the epoch to the end of the plan.
   length: Int = 0,
   pub readonly bookings: ProofOnly<List<Booking>> = proof_only([]),
 
+  // How far the first job has run.
+  pub readonly now: ProofOnly<Int> = proof_only(0),
+
   // These have an item for each node.
   spans: ProofOnly<List<Span>> = proof_only([Span { level: 0, low: 0, high: 0 }]),
-  origins: ProofOnly<List<Origin>> = proof_only([Origin { mandatory: 0, planned: 0 }]),
+  origins: ProofOnly<List<Origin>>,
 }
 
 // Whether the nodes hold just what `bookings` says.
@@ -72,7 +81,11 @@ internal spec fn SpareTree.is_valid(self) -> Bool {
     if @has_shape() { look_at(self, @root) }
   }
 
-  @has_layout(no_node) and @has_starts(:mandatory) and @has_starts(:planned)
+  @has_layout(no_node) and @is_sound()
+}
+
+internal spec fn SpareTree.is_in_range(self) -> Bool {
+  are_in_range(@bookings, @epoch, @now, W.horizon)
 }
 
 internal spec fn SpareTree.booking(self, position: Int) -> Booking {
@@ -142,32 +155,44 @@ internal fn SpareTree.new() -> SpareTree<W, n> {
   require 4 <= n <= 64, n % 4 == 0
   claim result.is_valid() and result.size == 0
 
-  SpareTree { nodes: [Node.empty()] }
+  origin: ProofOnly<List<Origin>> = proof_only([Origin { mandatory: W.bias, planned: W.bias }])
+  SpareTree { nodes: [Node.empty()], start: twice(W.bias), origins: origin }
 }
 
 internal fn SpareTree.first(self) -> Place {
-  claim if @is_valid() and @size > 0 { @position(result) == 0 } by {
-    read_lane(self, @first_leaf, 0)
-  }
+  proved require @is_valid() and @size > 0
+  claim @position(result) == 0
 
+  proof read_lane(self, @first_leaf, 0)
   Place { leaf: @first_leaf, lane: u32(@nodes[@first_leaf].header.size - 1) }
 }
 
 internal fn SpareTree.slot(self, place: Place) -> Slot {
-  claim if @is_valid() and @has_job(place) { result == @booking(@position(place)).slot } by {
-    read_lane(self, place.leaf, 0)
-    read_lane(self, place.leaf, place.lane)
-  }
+  proved require @is_valid() and @has_job(place)
+  claim result == @booking(@position(place)).slot
 
+  proof read_lane(self, place.leaf, 0)
+  proof read_lane(self, place.leaf, place.lane)
   @nodes[place.leaf].children[place.lane].int()
 }
 
-internal fn SpareTree.deadline(self, place: Place) -> Time {
-  claim if @is_valid() and @has_job(place) { result == @booking(@position(place)).deadline } by {
-    read_lane(self, place.leaf, 0)
-    read_lane(self, place.leaf, place.lane)
-  }
+// The job that's this many behind the first, or the last in the same leaf if that's nearer.
+internal inline fn SpareTree.soon_after(self, first: Place, distance: u32) -> Place {
+  proved require @is_valid() and @has_job(first)
+  claim @has_job(result)
 
+  proof read_lane(self, first.leaf, 0)
+  Place { ..first, lane: first.lane - min(first.lane, distance) }
+}
+
+internal fn SpareTree.deadline(self, place: Place) -> Time {
+  proved require @is_valid() and @has_job(place)
+  claim result == @booking(@position(place)).deadline
+
+  proof read_lane(self, place.leaf, 0)
+  proof read_lane(self, place.leaf, place.lane)
+  proof valid_is_in_range(self)
+  proof look_at_times(self, @position(place), 0)
   @epoch + @nodes[place.leaf].deadlines[place.lane].int()
 }
 
@@ -223,6 +248,7 @@ fn SpareTree.list_places(self, index: u32, level: Int, edit places: List<Place>)
 
     proof read_lane(self, index, lane)
     if level > 0 {
+      // allow(deep-input): each call goes down a level of the tree.
       @list_places(u32(@nodes[index].children[lane].int()), level - 1, edit places)
     } else {
       places.push(Place { leaf: index, lane: u32(lane) })
@@ -238,17 +264,54 @@ internal fn SpareTree.can_hold(self, now: Time, deadline: Time) -> Bool {
 // The cycles that can be added before the plan runs past the horizon. Mandatory work may take it up
 // to another horizon further.
 internal fn SpareTree.headroom(self) -> Int {
+  proved require @is_valid()
+  claim optional_before(@bookings, @size) + result <= W.horizon
+
+  proof look_inside(self)
+  proof look_at_times(self, @size - 1, 0)
   W.horizon - if @size == 0 { 0 } else { @length }
 }
 
 // The work in a node that comes before one of its children.
 fn SpareTree.work_before_child(self, index: Int, lane: Int) -> Both {
+  spec child = @child(index, lane)
+
+  proved require @has_ranges() and @level(index) > 0 and 0 <= lane < @count(index)
+  claim result.mandatory == @origin(:mandatory, child) - @origin(:mandatory, index)
+  claim result.planned == @origin(:planned, child) - @origin(:planned, index)
+  claim @origin_fits(child) and @origin_fits(index)
+
+  proof {
+    look_at_lane(self, index, lane)
+    look_at_size(self, child)
+    lane_is_in_range(self, :mandatory, index, lane)
+    lane_is_in_range(self, :planned, index, lane)
+    lane_is_in_range(self, :mandatory, child, 0)
+    lane_is_in_range(self, :planned, child, 0)
+  }
+
   node = @nodes[index]
   @nodes[node.children[lane].int()].header.latest_start.minus(node.latest_start(lane))
 }
 
 // The work in a leaf up to and including one of its jobs.
 fn SpareTree.work_through_job(self, leaf: Int, lane: Int) -> Both {
+  spec job = @booking(@edge(leaf, lane + 1))
+
+  proved require @has_ranges() and @has_jobs() and @level(leaf) == 0 and 0 <= lane < @count(leaf)
+  claim result.mandatory == job.mandatory_end - @epoch + W.bias - @origin(:mandatory, leaf)
+  claim result.planned == job.planned_end - @epoch + W.bias - @origin(:planned, leaf)
+  claim 0 <= result.mandatory <= 2 * W.horizon and 0 <= result.planned <= 2 * W.horizon
+
+  proof {
+    look_at_lane(self, leaf, lane)
+    look_at_job(self, leaf, lane)
+    lane_is_in_range(self, :mandatory, leaf, lane)
+    lane_is_in_range(self, :planned, leaf, lane)
+    origin_is_in_range(self, :mandatory, leaf, @edge(leaf, lane + 1))
+    origin_is_in_range(self, :planned, leaf, @edge(leaf, lane + 1))
+  }
+
   node = @nodes[leaf]
   twice(node.deadlines[lane].int() + W.bias).minus(node.latest_start(lane))
 }
@@ -257,8 +320,7 @@ fn SpareTree.work_through_job(self, leaf: Int, lane: Int) -> Both {
 internal inline fn SpareTree.find(self, now: Time, deadline: Time) -> Spot {
   spec gap = @gap(result)
 
-  require deadline >= now
-  proved require @is_valid() and (@size == 0 or @epoch <= now)
+  proved require @is_valid() and (@size == 0 or @now == now) and deadline >= now
   claim @is_spot(result, now, deadline)
   claim @has_room(gap, deadline - max(now, @begin(:mandatory, gap, now)), result.room)
 
@@ -269,12 +331,17 @@ internal inline fn SpareTree.find(self, now: Time, deadline: Time) -> Spot {
     return Spot { place, room: window, unplanned: window, rival: top_rank, before: twice(0) }
   }
 
+  proof read_origin(self, @root)
+  prove every k in 0..n { @latest(:planned, @root, k) >= W.bias - W.horizon } by {
+    lane_is_in_range(self, :planned, @root, k)
+  }
+
   due = min(deadline - @epoch, W.horizon)
   var index: Int = @root, start = @start, room = window
   var lane = rows.first_at_most(@nodes[index].deadlines, due)
 
   // These two only guide a guess, so the root's view is near enough.
-  unplanned = least_below(@nodes[index].planned, lane + min(@height, 1)) - start.planned
+  unplanned = least_below(@nodes[index].planned, min(lane + min(@height, 1), n)) - start.planned
   rival = if @height == 0 {
     least_from(@nodes[index].ranks, lane)
   } else {
@@ -308,6 +375,9 @@ internal inline fn SpareTree.find(self, now: Time, deadline: Time) -> Spot {
     prove lane <= @count(index)
     read_lane(self, index, lane)
     lane_divides_jobs(self, index, lane, deadline)
+    read_origin(self, index)
+    look_inside(self)
+    look_at_times(self, @high(index) - lane - 1, 0)
   }
 
   before = if lane < @nodes[index].header.size {
@@ -329,13 +399,18 @@ internal inline fn SpareTree.find(self, now: Time, deadline: Time) -> Spot {
 // Cuts `room` down to what the mandatory work in a node's lanes below `end` can spare.
 inline fn SpareTree.room_before(self, index: Int, end: Int, start: Int, room: Int) -> Int {
   proved require @is_valid() and @is_live(index) and 0 <= end <= @count(index)
-  proved require start == @origin(:mandatory, index)
+  proved require start == @origin(:mandatory, index) and @size > 0
   proved require end == 0 or @level(index) == 0 or @edge(index, end) > 0
   claim result <= room and @can_all_spare(:mandatory, @edge(index, end), @high(index), result)
   claim result == room or @has_one_with(@edge(index, end), @high(index), result)
 
-  spare = least_below(@nodes[index].mandatory, end) - start
   proof read_lane(self, index, 0)
+  proof read_origin(self, index)
+  prove every k in 0..end { @latest(:mandatory, index, k) - start >= -W.horizon } by {
+    lane_is_in_range(self, :mandatory, index, k)
+  }
+
+  spare = least_below(@nodes[index].mandatory, end) - start
   proof lanes_can_spare(self, :mandatory, index, end, spare)
   prove every k in 0..end {
     if @latest(:mandatory, index, k) == spare + start {

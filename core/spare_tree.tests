@@ -66,7 +66,7 @@ fn Pair.apply(edit self, change: Change) {
     :remove_first => if not @entries.is_empty() {
       wish = @entries.remove(0).wish
       @now += wish.cycles().planned
-      @tree.delay_mandatory(wish.optional)
+      @tree.delay_mandatory(wish.optional, proof_only(@now))
       @tree.remove_first()
       if @entries.first() is some(first) {
         spare = load_of(@entries, cycles => cycles.planned).latest_start - @now

@@ -7,15 +7,15 @@ pub data Both { mandatory: Int, planned: Int }
 
 fn twice(number: Int) -> Both { Both { mandatory: number, planned: number } }
 
-fn Both.plus(self, other: Both) -> Both {
+inline fn Both.plus(self, other: Both) -> Both {
   Both { mandatory: @mandatory + other.mandatory, planned: @planned + other.planned }
 }
 
-fn Both.min(self, other: Both) -> Both {
+inline fn Both.min(self, other: Both) -> Both {
   Both { mandatory: min(@mandatory, other.mandatory), planned: min(@planned, other.planned) }
 }
 
-fn Both.minus(self, other: Both) -> Both {
+inline fn Both.minus(self, other: Both) -> Both {
   Both { mandatory: @mandatory - other.mandatory, planned: @planned - other.planned }
 }
 
@@ -61,7 +61,7 @@ fn Node.empty() -> Node<W, n> {
   Node { deadlines: [0; n], mandatory: most, planned: most, ranks: most, children: [0; n] }
 }
 
-fn Node.latest_start(self, lane: Int) -> Both {
+inline fn Node.latest_start(self, lane: Int) -> Both {
   Both { mandatory: @mandatory[lane].int(), planned: @planned[lane].int() }
 }
 
@@ -71,69 +71,62 @@ inline fn Node.least_start(self) -> Both {
   Both { mandatory: least(@mandatory), planned: least(@planned) }
 }
 
-fn Node.set_latest_start(edit self, lane: Int, latest_start: Both) {
+inline fn Node.set_latest_start(edit self, lane: Int, latest_start: Both) {
+  proved require 0 <= lane < n
+  proved require is_near_bias<W>(latest_start.mandatory) and is_near_bias<W>(latest_start.planned)
+
   @mandatory[lane] = W.from(latest_start.mandatory)
   @planned[lane] = W.from(latest_start.planned)
 }
 
-// Makes the lanes below `end` wait for this much more work.
-inline fn Node.delay(edit self, end: Int, cycles: Both) {
-  rows.lower(edit @mandatory, end, cycles.mandatory)
-  rows.lower(edit @planned, end, cycles.planned)
-}
-
-// Gives a lane its latest starts, and makes those below it wait for more work. Returns how far that
-// moves the least of them.
+// Gives a lane its latest starts, and makes those below it wait for more work. Returns the least of
+// them all. The lane is written after its row has been read, since a vector can't be read just
+// after part of it was written.
 inline fn Node.retime(edit self, lane: Int, cycles: Both, own: Both) -> Both {
-  claim @has_links_of(old self) and @has_least(@header.latest_start)
-  claim result == @header.latest_start.minus(old @header.latest_start)
-  claim @cell(lane).mandatory == own.mandatory and @cell(lane).planned == own.planned
-  claim every k in 0..n {
-    k == lane
-      or (@mandatory[k].int()
-          == (old @mandatory)[k].int() - (if k < lane { cycles.mandatory } else { 0 })
-        and @planned[k].int()
-          == (old @planned)[k].int() - (if k < lane { cycles.planned } else { 0 }))
-  }
+  proved require will_fit(@mandatory, lane, cycles.mandatory, own.mandatory)
+  proved require will_fit(@planned, lane, cycles.planned, own.planned)
+  proved require 0 <= cycles.mandatory <= cycles.planned <= 2 * W.horizon
+  claim identical(self, Node { ..old self, mandatory: @mandatory, planned: @planned })
+  claim is_retimed(old @mandatory, @mandatory, lane, cycles.mandatory, own.mandatory)
+  claim is_retimed(old @planned, @planned, lane, cycles.planned, own.planned)
+  claim @has_least(result) and is_near_bias<W>(result.mandatory) and is_near_bias<W>(result.planned)
 
-  @delay(lane, cycles)
+  rows.lower(edit @mandatory, lane, cycles.mandatory)
+  rows.lower(edit @planned, lane, cycles.planned)
   others = Both { mandatory: least_except(@mandatory, lane), planned: least_except(@planned, lane) }
-  lowest = others.min(own)
   @set_latest_start(lane, own)
-  @header.weakest = none
-  lowest.minus(replace(edit @header.latest_start, lowest))
+  others.min(own)
 }
 
-// Moves a lane's latest starts, and gives it a new rank. Returns how far the least of them has
-// moved since the parent was last told.
-inline fn Node.refresh(edit self, lane: Int, change: Both, rank: Int) -> Both {
-  claim @has_links_of(old self) and @has_least(@header.latest_start)
-  claim result == @header.latest_start.minus(old @header.latest_start)
-  claim every k in 0..n {
-    @mandatory[k].int()
-        == (old @mandatory)[k].int() + (if k == lane { change.mandatory } else { 0 })
-      and @planned[k].int()
-        == (old @planned)[k].int() + (if k == lane { change.planned } else { 0 })
-  }
+// The same for planned work alone, which may be dropped as well as added.
+inline fn Node.replan(edit self, lane: Int, cycles: Int, is_drop: Bool, own: Int) -> Int {
+  spec delay = if is_drop { -cycles } else { cycles }
 
-  @set_latest_start(lane, @latest_start(lane).plus(change))
-  @ranks[lane] = W.from(rank)
-  lowest = @least_start()
-  @header.weakest = none
-  lowest.minus(replace(edit @header.latest_start, lowest))
-}
+  proved require will_fit(@planned, lane, delay, own) and 0 <= cycles <= W.horizon
+  claim identical(self, Node { ..old self, planned: @planned })
+  claim is_retimed(old @planned, @planned, lane, delay, own) and is_near_bias<W>(result)
+  claim (every k in 0..n { result <= @planned[k].int() })
+    and any k in 0..n { result == @planned[k].int() }
 
-// Makes the lanes below this one wait for more planned work, or for less. It leaves that lane no
-// lower than it will end up.
-inline fn Node.shift_planned(edit self, lane: Int, cycles: Int, is_drop: Bool) {
   if is_drop {
-    rows.raise(edit @planned, lane + 1, cycles)
+    rows.raise(edit @planned, lane, cycles)
   } else {
     rows.lower(edit @planned, lane, cycles)
   }
+
+  others = least_except(@planned, lane)
+  @planned[lane] = W.from(own)
+  min(others, own)
+}
+
+// Notes the least of a node's latest starts, once it has changed. Returns how far that has moved.
+inline fn Header.update(edit self, lowest: Both) -> Both {
+  @weakest = none
+  lowest.minus(replace(edit @latest_start, lowest))
 }
 
 inline fn Node.make_gap(edit self, lane: Int) {
+  proved require 0 <= lane < n and @header.size < n
   claim identical(@header, Header { ..old @header, size: @header.size })
   claim @header.size == old @header.size + 1
   claim every k in 0..n {
@@ -151,6 +144,7 @@ inline fn Node.make_gap(edit self, lane: Int) {
 // Moves the earlier half of a full node's lanes to an empty one. The rest no longer wait for their
 // work.
 inline fn Node.give_earlier_half(edit self, edit to: Node<W, n>, moved_work: Both) {
+  proved require @can_give_half(moved_work)
   claim identical(@header, Header { ..old @header, size: n / 2 })
   claim identical(to.header, Header { ..old to.header, size: n / 2 })
   claim every k in 0..n {
@@ -172,6 +166,7 @@ inline fn Node.give_earlier_half(edit self, edit to: Node<W, n>, moved_work: Bot
 }
 
 fn Node.remove_earliest(edit self) {
+  proved require 1 <= @header.size <= n
   claim identical(@header, Header { ..old @header, size: @header.size })
   claim @header.size == old @header.size - 1
   claim every k in 0..n {

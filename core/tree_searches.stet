@@ -7,10 +7,11 @@ pub data Late { place: Place, spare: Int }
 
 // Whether the first job could have this many more cycles, with no job made late.
 internal inline fn SpareTree.can_spare(self, cycles: Int) -> Bool {
-  proved require @is_valid() and @size > 0
+  proved require @is_valid() and @size > 0 and 0 <= cycles < W.horizon
   claim if result { @can_all_spare(:planned, 0, @size, cycles) }
 
   proof read_lane(self, @root, 0)
+  proof read_origin(self, @root)
   var index: Int = @root, start = @start.planned + cycles
   for depth in 0..@height {
     invariant @level(index) == @height - depth and @low(index) == 0
@@ -18,6 +19,7 @@ internal inline fn SpareTree.can_spare(self, cycles: Int) -> Bool {
     invariant @can_all_spare(:planned, @high(index), @size, cycles)
 
     proof read_lane(self, index, 0)
+    proof read_origin(self, index)
 
     // The earliest lane may be held back by a job that has been removed.
     earliest = @nodes[index].header.size - 1
@@ -28,8 +30,9 @@ internal inline fn SpareTree.can_spare(self, cycles: Int) -> Bool {
     index = @nodes[index].children[earliest].int()
   }
 
-  lanes = rows.mask_below(@nodes[index].planned, start)
   proof read_lane(self, index, 0)
+  proof read_origin(self, index)
+  lanes = rows.mask_below(@nodes[index].planned, start)
   proof if lanes == 0 {
     lanes_can_spare(self, :planned, index, @count(index), cycles)
   }
@@ -39,73 +42,95 @@ internal inline fn SpareTree.can_spare(self, cycles: Int) -> Bool {
 
 // When a leaf's planned work did start.
 inline fn SpareTree.start_of(self, leaf: u32) -> Int {
-  claim if @is_valid() and @level(leaf) == 0 { result == @origin(:planned, leaf) }
+  proved require @is_on_time() and @level(leaf) == 0
+  claim result == @origin(:planned, leaf) and W.bias <= result <= W.bias + W.horizon
 
-  spec is_leaf = @is_valid() and @level(leaf) == 0
-  proof if is_leaf { read_parent(self, leaf) }
+  proof read_on_time(self, leaf)
+  proof read_on_time(self, @root)
   var index = leaf, start = @start.planned
   for level in 0..@height {
-    invariant if is_leaf {
-      @level(index) == level
-        and start - @start.planned == @origin(:planned, leaf) - @origin(:planned, index)
-    }
+    invariant @level(index) == level
+    invariant start - @start.planned == @origin(:planned, leaf) - @origin(:planned, index)
 
-    proof if is_leaf { read_parent(self, index) }
+    proof read_on_time(self, index)
+    proof read_on_time(self, @parent(index))
     header = @nodes[index].header
     start += header.latest_start.planned - @nodes[header.parent].planned[header.lane].int()
     index = header.parent
   }
 
-  proof if is_leaf { read_parent(self, index) }
+  proof read_parent(self, index)
   start
+}
+
+// Whether it has jobs, and none of them is planned to be late.
+internal spec fn SpareTree.is_on_time(self) -> Bool {
+  @is_valid() and @size > 0 and @can_all_spare(:planned, 0, @size, 0)
 }
 
 // How long before its deadline a job is planned to end.
 internal inline fn SpareTree.spare_at(self, place: Place) -> Int {
+  proved require @is_on_time() and @has_job(place)
+
+  proof read_on_time(self, place.leaf)
+  proof lane_is_in_range(self, :planned, place.leaf, place.lane)
   @nodes[place.leaf].planned[place.lane].int() - @start_of(place.leaf)
+}
+
+internal spec fn SpareTree.has_late(self, late: Late) -> Bool {
+  @has_job(late.place) and -2 * W.horizon <= late.spare < 0
 }
 
 // The first job that the plan would make late.
 internal inline fn SpareTree.first_late(self) -> Late? {
-  proved require @is_valid()
-  claim if result is some(late) {
-    @has_job(late.place)
-  } else {
-    @can_all_spare(:planned, 0, @size, 0)
+  proved require @is_valid() and @size > 0
+  claim if result is some(late) { @has_late(late) } else { @can_all_spare(:planned, 0, @size, 0) }
+
+  proof read_lane(self, @root, 0)
+  proof read_origin(self, @root)
+  lanes = rows.mask_below(@nodes[@root].planned, @start.planned)
+  if lanes == 0 {
+    proof lanes_can_spare(self, :planned, @root, @count(@root), 0)
+    return none
   }
 
-  lanes = rows.mask_below(@nodes[@root].planned, @start.planned)
-  proof read_lane(self, @root, 0)
-  proof if lanes == 0 { lanes_can_spare(self, :planned, @root, @count(@root), 0) }
-  if lanes == 0 { none } else { @first_late_under(@root, @height, @start.planned, lanes) }
+  lane = highest_lane(lanes)
+  proof highest_is_first_late(self, @root, lanes, lane, 0)
+  @first_late_under(@root, @height, @start.planned, lane)
 }
 
 // The first job from this one on that would be late if this one had that many more cycles.
 internal inline fn SpareTree.first_late_with(self, place: Place, cycles: Int) -> Late? {
-  proved require @is_valid() and @has_job(place)
+  proved require @is_on_time() and @has_job(place) and 0 <= cycles < W.horizon
   claim if result is some(late) {
-    @has_job(late.place)
+    @has_late(late)
   } else {
     @can_all_spare(:planned, @position(place), @size, cycles)
   }
 
-  proof read_lane(self, place.leaf, 0)
+  proof read_on_time(self, place.leaf)
   spec var end = place.lane + 1
   var index = place.leaf, level = 0, start = @start_of(place.leaf) + cycles
   var lanes = below_lane(rows.mask_below(@nodes[index].planned, start), Int(place.lane) + 1)
   while lanes == 0 {
     invariant @level(index) == level >= 0 and start == @origin(:planned, index) + cycles
-    invariant 0 <= end <= @count(index) and end <= n
+    invariant 0 <= end <= @count(index) and end <= n and (level == 0 or end < @count(index))
     invariant @can_all_spare(:planned, @position(place), @edge(index, end), cycles)
-    invariant if lanes == 0 {
-      every k in 0..end { @latest(:planned, index, k) >= start }
+    invariant every k in 0..64 {
+      has_bit(lanes, k) == (k < end and @latest(:planned, index, k) < start)
     }
 
     decreases @height - level
 
-    proof read_parent(self, index)
+    proof read_on_time(self, index)
+    prove every k in 0..end { @latest(:planned, index, k) >= start } by {
+      prove not has_bit(lanes, k)
+    }
+
     proof lanes_can_spare(self, :planned, index, end, cycles)
     if level == @height { return none }
+
+    proof read_on_time(self, @parent(index))
     header = @nodes[index].header
     spec end = header.lane
     index = header.parent
@@ -114,7 +139,11 @@ internal inline fn SpareTree.first_late_with(self, place: Place, cycles: Int) ->
     level += 1
   }
 
-  @first_late_under(index, level, start, lanes)
+  lane = highest_lane(lanes)
+  proof read_lane(self, index, lane)
+  proof if level > 0 { read_lane(self, index, lane + 1) }
+  prove @starts_in_time(@edge(index, lane + 1))
+  @first_late_under(index, level, start, lane)
 }
 
 // Follows the earliest of a node's late lanes down to a job, where its work starts at `top_start`.
@@ -123,15 +152,35 @@ inline fn SpareTree.first_late_under(
   top: u32,
   level: Int,
   top_start: Int,
-  lanes: u64,
+  top_lane: Int,
 ) -> Late {
-  var index: Int = top, start = top_start, lane = highest_lane(lanes)
-  for _ in 0..level {
+  spec cycles = top_start - @origin(:planned, top)
+
+  proved require @is_valid() and @size > 0 and @level(top) == level and 0 <= cycles < W.horizon
+  proved require @is_first_late(top, top_lane, cycles)
+  claim @has_late(result)
+
+  var index: Int = top, start = top_start, lane = top_lane
+  for depth in 0..level {
+    invariant @level(index) == level - depth and start == @origin(:planned, index) + cycles
+    invariant @is_first_late(index, lane, cycles)
+
+    spec (parent, parent_lane) = (index, lane)
+    proof read_origin(self, index)
+    proof read_lane(self, index, 0)
+    proof read_lane(self, index, lane)
+    proof timely_origin_is_low(self, @child(index, lane))
     start += @work_before_child(index, lane).planned
     index = @nodes[index].children[lane].int()
-    lane = highest_lane(rows.mask_below(@nodes[index].planned, start))
+    lanes = rows.mask_below(@nodes[index].planned, start)
+    lane = highest_lane(lanes)
+    proof late_lane_has_cause(self, parent, parent_lane, cycles, lanes)
+    proof highest_is_first_late(self, index, lanes, lane, cycles)
   }
 
+  proof read_origin(self, index)
+  proof read_lane(self, index, 0)
+  proof lane_is_in_range(self, :planned, index, lane)
   Late {
     place: Place { leaf: u32(index), lane: u32(lane) },
     spare: @nodes[index].planned[lane].int() - start,
@@ -271,8 +320,11 @@ simd fn SpareTree.weakest_in(
   weakest
 }
 
-// A job in this leaf whose refinement has the lowest rank.
-internal inline fn SpareTree.weakest_in_leaf(self, leaf: u32) -> Slot {
-  node = @nodes[leaf]
+// A job in the same leaf whose refinement has the lowest rank.
+internal inline fn SpareTree.weakest_near(self, place: Place) -> Slot {
+  proved require @is_valid() and @has_job(place)
+
+  proof read_lane(self, place.leaf, 0)
+  node = @nodes[place.leaf]
   node.children[lowest_lane(rows.mask_equal(node.ranks, least(node.ranks)))].int()
 }

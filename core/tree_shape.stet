@@ -10,14 +10,15 @@ simd fn SpareTree.split_upward(edit self, leaf: u32) -> u32 {
   claim @level(result) == 0 and @low(result) >= 0 and @high(result) == @low(result) + n / 2 <= @size
 
   earlier = @split(leaf, 0)
-  var index = @nodes[leaf].header.parent, level = 1
   proof look_up_from(self, leaf)
+  var index = @nodes[leaf].header.parent, level = 1
   while @nodes[index].header.size == n {
-    invariant @is_valid_but_for(index) and @level(index) == level >= 1
+    invariant @is_valid_but_for(index) and @level(index) == level >= 1 and index < @nodes.size
     invariant @keeps_jobs_of(old self)
     invariant @level(earlier) == 0 and @high(earlier) == @low(earlier) + n / 2
 
     _ = @split(index, level)
+    proof look_up_from(self, index)
     index = @nodes[index].header.parent
     level += 1
   }
@@ -30,7 +31,9 @@ simd fn SpareTree.split_upward(edit self, leaf: u32) -> u32 {
 // Moves a node's earlier half to a new node beside it, and returns that.
 inline fn SpareTree.split(edit self, later: u32, level: Int) -> u32 {
   proved require @is_valid_but_for(later) and @level(later) == level >= 0 and @count(later) == n
-  claim @is_valid_but_for(@parent(later)) and @level(@parent(later)) == level + 1
+  claim @is_valid_but_for(@parent(later))
+    and @level(@parent(later)) == level + 1
+    and @level(later) == level
   claim @keeps_jobs_of(old self)
   claim level > 0 or (@level(result) == 0 and @high(result) == @low(result) + n / 2)
   claim every i in 0..old @spans.size {
@@ -39,15 +42,28 @@ inline fn SpareTree.split(edit self, later: u32, level: Int) -> u32 {
 
   if later == @root { @grow() }
 
+  proof look_at_lane(self, later, n / 2 - 1)
   moved_work = if level == 0 {
     @work_through_job(later, n / 2)
   } else {
     @work_before_child(later, n / 2 - 1)
   }
 
+  prove @is_moved_work(later, moved_work)
   earlier = @allocate()
   spec before = self
-  proof look_at_split(self, later, earlier)
+  proof {
+    look_at_split(self, later, earlier)
+    prove @is_moved_work(later, moved_work)
+    halves_will_fit(self, :mandatory, later, moved_work)
+    halves_will_fit(self, :planned, later, moved_work)
+    prove every k in 0..n {
+      @cell(earlier, k).mandatory == W.most and @cell(earlier, k).planned == W.most
+    } by {
+      look_at_sound(self, earlier, k)
+    }
+  }
+
   (parent, lane) = (@nodes[later].header.parent, Int(@nodes[later].header.lane))
   work_before = @work_before_child(parent, lane)
   @divide(later, earlier, level, moved_work)
@@ -56,6 +72,14 @@ inline fn SpareTree.split(edit self, later: u32, level: Int) -> u32 {
   @enter_halves(later, earlier, work_before, moved_work)
 
   spec entered = self
+  prove every k in 0..n / 2 { level == 0 or 0 <= @child(earlier, k) < @nodes.size } by {
+    look_at_child(before, later, n / 2 + k)
+  }
+
+  prove every k in lane..@count(parent) { 0 <= @child(parent, k) < @nodes.size } by {
+    look_at_child(before, parent, max(k - 1, 0))
+  }
+
   if level > 0 { @adopt(earlier, 0) }
 
   spec adopted = self
@@ -73,7 +97,8 @@ inline fn SpareTree.split(edit self, later: u32, level: Int) -> u32 {
 // Moves the earlier half of a node's lanes to an empty node.
 inline fn SpareTree.divide(edit self, later: u32, earlier: u32, level: Int, moved_work: Both) {
   proved require @spans.size == @nodes.size == @origins.size and level == @level(later)
-  proved require later < @nodes.size and earlier < @nodes.size
+  proved require later < @nodes.size and earlier < @nodes.size and later != earlier
+  proved require @nodes[later].can_give_half(moved_work)
   claim @has_divided(old self, later, earlier, moved_work)
 
   spec (span, middle) = (@span(later), @edge(later, n / 2))
@@ -98,6 +123,12 @@ inline fn SpareTree.enter_halves(
   moved_work: Both,
 ) {
   proved require later != earlier and @parent(later) != later and @parent(later) != earlier
+  proved require later < @nodes.size and earlier < @nodes.size and @parent(later) < @nodes.size
+  proved require @lane(later) < @count(@parent(later)) < n
+  proved require -2 * W.horizon <= work_before.mandatory + moved_work.mandatory <= 2 * W.horizon
+  proved require -2 * W.horizon <= work_before.planned + moved_work.planned <= 2 * W.horizon
+  proved require @nodes[later].fits_after(work_before.plus(moved_work))
+  proved require @nodes[earlier].fits_after(work_before)
   claim @has_entered(old self, later, earlier, work_before, moved_work)
 
   (parent, lane) = (@nodes[later].header.parent, Int(@nodes[later].header.lane))
@@ -109,9 +140,9 @@ inline fn SpareTree.enter_halves(
 
 // Fills in a node's lane in its parent.
 simd fn SpareTree.describe(edit self, index: u32, parent: u32, lane: Int, work_before: Both) {
-  proved require index != parent
+  proved require index != parent and index < @nodes.size and parent < @nodes.size and 0 <= lane < n
+  proved require @nodes[index].fits_after(work_before)
   claim identical(self, SpareTree { ..old self, nodes: @nodes }) and @nodes.size == old @nodes.size
-  claim index < @nodes.size and parent < @nodes.size and 0 <= lane < n
   claim @describes(index, parent, lane, work_before)
   claim every i in 0..@nodes.size {
     i == index or i == parent or identical(@nodes[i], (old @nodes)[i])
@@ -122,6 +153,8 @@ simd fn SpareTree.describe(edit self, index: u32, parent: u32, lane: Int, work_b
   claim every k in 0..n { k == lane or @cell(parent, k) == (old self).cell(parent, k) }
 
   own = @nodes[index].least_start()
+  prove own.mandatory <= @nodes[index].mandatory[0].int()
+    and own.planned <= @nodes[index].planned[0].int()
   @nodes[index].header.latest_start = own
   @nodes[index].header.weakest = none
   @nodes[parent].deadlines[lane] = @nodes[index].deadlines[@nodes[index].header.size - 1]
@@ -132,6 +165,8 @@ simd fn SpareTree.describe(edit self, index: u32, parent: u32, lane: Int, work_b
 
 // Tells a node's children where they are, from this lane on.
 fn SpareTree.adopt(edit self, parent: u32, start: Int) {
+  proved require parent < @nodes.size and 0 <= start and @count(parent) <= n
+  proved require every k in start..@count(parent) { 0 <= @child(parent, k) < @nodes.size }
   claim @has_adopted(old self, parent, start, max(start, (old self).count(parent)))
 
   for lane in start..@nodes[parent].header.size {
@@ -156,6 +191,13 @@ fn SpareTree.grow(edit self) {
   root = @allocate()
   spec before = self
   proof look_at(self, root)
+  prove every k in 0..n {
+    is_near_bias<W>(@latest(:mandatory, @root, k)) and is_near_bias<W>(@latest(:planned, @root, k))
+  } by {
+    lane_is_in_range(self, :mandatory, @root, k)
+    lane_is_in_range(self, :planned, @root, k)
+  }
+
   @describe(@root, root, 0, twice(0))
   @nodes[root].header.size = 1
   @nodes[root].header.is_leaf = false
@@ -179,36 +221,42 @@ fn SpareTree.allocate(edit self) -> u32 {
     return index
   }
 
+  index = u32.of(@nodes.size) else panic("a tree has fewer than 2^32 nodes")
   @nodes.push(Node.empty())
   @spans = proof_only(@spans + [Span { level: free_level, low: 0, high: 0 }])
   @origins = proof_only(@origins + [Origin { mandatory: 0, planned: 0 }])
-  proof allocation_keeps_sound(before, self, @nodes.size - 1)
-  u32(@nodes.size - 1)
+  proof allocation_keeps_sound(before, self, index)
+  index
 }
 
 // Frees the first leaf, which is empty, along with the nodes above it that are no longer needed.
 fn SpareTree.remove_first_leaf(edit self) {
-  proved require @is_tidy_but_for(@first_leaf) and @has_ends() and @height > 0
+  proved require @is_tidy_but_for(@first_leaf) and @has_ends() and @height > 0 and @size > 0
   claim @is_tidy_but_for(no_node) and @has_ends()
   claim @keeps_jobs_of(old self)
 
+  proof look_at(self, @first_leaf)
   var index = @first_leaf
   while @nodes[index].header.size == 0 {
     invariant @is_tidy_but_for(index) and @is_live(index) and @low(index) == 0 and @height > 0
+    invariant @size > 0 and index < @nodes.size
     invariant @count(@root) >= if index == @root { 1 } else { 2 }
     invariant @keeps_jobs_of(old self)
 
     parent = @nodes[index].header.parent
     @unlink(index)
     index = parent
+    proof look_at(self, index)
   }
 
   proof none_is_empty(self, index)
+  proof look_at(self, @root)
   while @height > 0 and @nodes[@root].header.size == 1 {
-    invariant @is_tidy_but_for(no_node)
+    invariant @is_tidy_but_for(no_node) and @root < @nodes.size
     invariant @keeps_jobs_of(old self)
 
     @shrink()
+    proof look_at(self, @root)
   }
 
   spec before = self
@@ -231,7 +279,8 @@ inline fn SpareTree.unlink(edit self, index: u32) {
   spec parent = (old self).parent(index)
 
   proved require @is_tidy_but_for(index) and @is_live(index) and index != @root
-  proved require @count(index) == 0 and @low(index) == 0
+  proved require @count(index) == 0 and @low(index) == 0 and @size > 0
+  claim @size == old @size
   claim @is_tidy_but_for(parent) and @is_live(parent) and @low(parent) == 0
   claim @root == old @root and @height == old @height
   claim @count(@root) == (old self).count(@root) - Int(parent == @root)
@@ -253,8 +302,8 @@ fn SpareTree.shrink(edit self) {
 
   spec before = self
   proof look_at_lane(self, @root, 0)
-  proof look_at_start(self, :mandatory, no_lag(), @root, 0)
-  proof look_at_start(self, :planned, no_lag(), @root, 0)
+  proof look_at_sound(self, @root, 0)
+  proof tidy_is_filled(self)
   @start = @start.plus(@work_before_child(@root, 0))
   @free.push(@root)
   child = u32(@nodes[@root].children[0].int())

@@ -1,8 +1,6 @@
 // The integers that a plan is stored in. Most plans fit in 32 bits, which takes half the memory and
 // half the vectors. The rest use Ints.
 
-must only panic explicitly
-
 import ./job { end_of_time }
 
 pub trait Word: Plain + Number {

@@ -56,7 +56,7 @@ spec fn Plan.books(self, now: Int) -> Books {
 spec fn Plan.is_sound(self, now: Int) -> Bool {
   @ledger.is_valid()
     and @tree.is_valid()
-    and (@tree.size == 0 or @tree.epoch <= now)
+    and (@tree.size == 0 or @tree.now == now)
     and @books(now).agree()
     and fits(@tree.bookings, :mandatory)
     and @bids.are_open(@ledger.records)
@@ -78,6 +78,13 @@ spec fn Plan.is_first(self, now: Int, slot: Slot) -> Bool {
   @is_settled(now) and @tree.size > 0 and @tree.booking(0).slot == slot
 }
 
+// Whether there are jobs, and each bid's barrier is one of them.
+spec fn Plan.has_barriers(self) -> Bool {
+  @tree.size > 0 and every j in 0..@bids.all.size {
+    @bids.all[j].barrier is not some(place) or @tree.has_job(place)
+  }
+}
+
 // Whether a bid is for the stage after those that are planned.
 spec fn Plan.is_next(self, bid: Bid) -> Bool {
   bid.is_open(@ledger.records) and bid.stage == @ledger.records[bid.slot].planned
@@ -95,6 +102,7 @@ spec fn Plan.has_replanned(self, before: Plan<W, n>, slot: Slot, planned: Int) -
     and @ledger.updates(before.ledger, slot, Record { ..before.ledger.records[slot], planned })
     and @tree.keeps_places_of(before.tree)
     and @tree.size == before.tree.size
+    and @tree.now == before.tree.now
     and identical(@open, before.open)
     and identical(@bids, before.bids)
     and @has_new_jobs == before.has_new_jobs
@@ -112,6 +120,18 @@ proof fn every_job_is_open<W: Word, n>(plan: Plan<W, n>, now: Int) {
   claim every j in 0..plan.tree.size { plan.ledger.records.has(plan.tree.bookings[j].slot) } by {
     look_at(plan, now, j)
   }
+}
+
+proof fn bid_is_short<W: Word>(ledger: Ledger<W>, bid: Bid) {
+  require ledger.is_valid(), bid.is_open(ledger.records)
+  claim 0 <= bid.cycles < W.horizon
+
+  record = ledger.records[bid.slot]
+  record_is_sound(ledger, bid.slot)
+  totals_start(record.job)
+  totals_rise(record.job, -1, bid.stage - 1)
+  totals_rise(record.job, bid.stage - 1, bid.stage)
+  totals_rise(record.job, bid.stage, record.stage_count - 1)
 }
 
 proof fn read(books: Books, j: Int) {
@@ -378,7 +398,7 @@ proof fn running_keeps_settled<W: Word, n>(
   spec (slot, cycles) = (before.tree.booking(0).slot, now - start)
 
   require before.is_settled(start), before.tree.size > 0, before.ledger.records.has(slot)
-  require after.ledger.is_open(slot), after.tree.keeps_places_of(before.tree)
+  require after.ledger.is_open(slot), after.tree.keeps_places_of(before.tree), after.tree.now == now
 
   spec (was, record) = (before.ledger.records[slot], after.ledger.records[slot])
 

@@ -4,7 +4,7 @@ part of spare_tree
 
 proof fn look_inside<W: Word, n>(tree: SpareTree<W, n>) {
   require tree.is_valid()
-  claim tree.has_layout(no_node) and tree.has_starts(:mandatory) and tree.has_starts(:planned)
+  claim tree.has_layout(no_node) and tree.is_sound()
 
   unfold tree.is_valid()
 }

@@ -40,15 +40,21 @@ spec fn Node.has_least(self, least: Both) -> Bool {
     and any k in 0..n { least.planned == @planned[k].int() }
 }
 
-// Whether nothing has changed but the latest starts and the ranks.
-spec fn Node.has_links_of(self, before: Node<W, n>) -> Bool {
-  identical(@children, before.children)
-    and identical(@deadlines, before.deadlines)
-    and identical(@header, Header {
-      ..before.header,
-      latest_start: @header.latest_start,
-      weakest: @header.weakest,
-    })
+spec fn is_retimed<W: Word, n>(
+  before: [W; n],
+  after: [W; n],
+  lane: Int,
+  cycles: Int,
+  own: Int,
+) -> Bool {
+  every k in 0..n {
+    after[k].int()
+      == if k == lane {
+        own
+      } else {
+        before[k].int() - if k < lane { cycles } else { 0 }
+      }
+  }
 }
 
 spec fn unused_cell(most: Int) -> Cell { Cell { child: 0, due: 0, mandatory: most, planned: most } }
@@ -119,7 +125,8 @@ spec fn SpareTree.lane_has_shape(self, i: Int, k: Int) -> Bool {
 }
 
 spec fn SpareTree.has_root(self) -> Bool {
-  @spans.size == @nodes.size
+  @nodes.size <= 1 << 32
+    and @spans.size == @nodes.size
     and @origins.size == @nodes.size
     and @size == @bookings.size
     and @level(@root) == @height
@@ -190,12 +197,17 @@ spec fn SpareTree.lane_has_start(self, part: Part, lag: Lag, i: Int, k: Int) -> 
     or @latest(part, i, k) == @right_start(part, i, k)
 }
 
-// A node's header is no higher than any lane. For mandatory work it's the least of them, except
-// above the first job, where it may be that of a job that has gone.
+// The least that a job which has gone can seem to have to spare. It was on time, and mandatory work
+// has only waited while the clock ran.
+spec fn SpareTree.stale_floor(self, part: Part) -> Int {
+  if part is :planned { 0 } else { @epoch - @now }
+}
+
+// A node's header is the least of its lanes. Above the first job, it may be that of one that has
+// gone.
 spec fn SpareTree.knows_least(self, part: Part, i: Int) -> Bool {
   (every k in 0..n { @least(part, i) <= @latest(part, i, k) })
-    and (part is :planned
-      or @low(i) == 0
+    and ((@low(i) == 0 and @least(part, i) - @origin(part, i) >= @stale_floor(part))
       or any k in 0..n { @least(part, i) == @latest(part, i, k) })
 }
 
@@ -220,7 +232,11 @@ spec fn SpareTree.has_starts(self, part: Part) -> Bool { @has_starts_but_for(par
 
 // Whether the nodes hold the bookings, however full or empty they are.
 spec fn SpareTree.is_sound(self) -> Bool {
-  @has_shape() and @has_jobs() and @has_starts(:mandatory) and @has_starts(:planned)
+  @has_shape()
+    and @has_jobs()
+    and @is_timely()
+    and @has_starts(:mandatory)
+    and @has_starts(:planned)
 }
 
 spec fn SpareTree.is_filled(self) -> Bool {

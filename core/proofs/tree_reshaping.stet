@@ -49,6 +49,8 @@ spec fn SpareTree.has_totals_of(self, before: SpareTree<W, n>) -> Bool {
     and @size == before.size
     and @epoch == before.epoch
     and @start == before.start
+    and @now == before.now
+    and @length == before.length
     and identical(@bookings, before.bookings)
 }
 
@@ -63,7 +65,9 @@ spec fn SpareTree.reads_like(self, before: SpareTree<W, n>) -> Bool {
       not before.has_space_but_in(full) or @has_space_but_in(full)
     })
     and every i in 0..before.nodes.size {
-      @span(i) == before.span(i) and identical(@nodes[i], before.nodes[i])
+      @span(i) == before.span(i)
+        and @has_origin_of(before, i)
+        and identical(@nodes[i], before.nodes[i])
     }
 }
 
@@ -132,9 +136,14 @@ proof fn least_stays<W: Word, n>(before: SpareTree<W, n>, after: SpareTree<W, n>
   require before.is_sound(), before.is_live(i), i != before.root
   require after.header(i).latest_start == before.header(i).latest_start
   require after.low(i) == 0 or before.low(i) != 0
+  require after.has_origin_of(before, i), after.epoch == before.epoch, after.now == before.now
   require every k in 0..n {
     after.cell(i, k) == before.cell(i, k)
-      or (after.low(i) == 0 and after.cell(i, k) == unused_cell(W.most))
+      or (after.low(i) == 0
+        and after.cell(i, k) == unused_cell(W.most)
+        and before.cell(i, k).mandatory - before.origin(:mandatory, i)
+          >= before.stale_floor(:mandatory)
+        and before.cell(i, k).planned - before.origin(:planned, i) >= before.stale_floor(:planned))
   }
 
   claim after.node_is_sound(i)
@@ -159,7 +168,8 @@ proof fn parts_make_shape<W: Word, n>(tree: SpareTree<W, n>) {
 }
 
 proof fn parts_make_sound<W: Word, n>(tree: SpareTree<W, n>) {
-  require tree.has_shape(), tree.root_has_start()
+  require tree.has_shape(), tree.root_has_start(), tree.is_in_range(), tree.has_length()
+  require every i in 0..tree.nodes.size { tree.has_origins(i) }
   require every i in 0..tree.nodes.size { tree.node_is_sound(i) }
   require every i in 0..tree.nodes.size {
     every k in 0..n { tree.lane_is_sound(i, k) }
@@ -168,6 +178,9 @@ proof fn parts_make_sound<W: Word, n>(tree: SpareTree<W, n>) {
   claim tree.is_sound()
 
   prove every i in 0..tree.nodes.size { not tree.covers(i, -1) } by { look_at(tree, i) }
+
+  look_at(tree, tree.root)
+  origins_make_timely(tree)
   prove tree.has_jobs() by { unfold tree.has_jobs() }
   prove tree.has_starts(:mandatory) by { unfold tree.has_starts_but_for(:mandatory, no_lag()) }
   prove tree.has_starts(:planned) by { unfold tree.has_starts_but_for(:planned, no_lag()) }
@@ -192,7 +205,7 @@ proof fn order_stays<W: Word, n>(before: SpareTree<W, n>, after: SpareTree<W, n>
 proof fn same_nodes_are_sound<W: Word, n>(before: SpareTree<W, n>, after: SpareTree<W, n>) {
   require before.is_sound(), after.has_totals_of(before), after.has_free_list()
   require after.spans.size == after.nodes.size == after.origins.size,
-    after.nodes.size >= before.nodes.size
+    before.nodes.size <= after.nodes.size <= 1 << 32
   require every i in 0..after.nodes.size {
     after.span(i) == before.span(i)
       and identical(after.header(i), before.header(i))
@@ -230,6 +243,8 @@ proof fn same_nodes_are_sound<W: Word, n>(before: SpareTree<W, n>, after: SpareT
 
   look_at_sound(before, before.root, 0)
   parts_make_shape(after)
+  prove every i in 0..after.nodes.size { after.has_origins(i) } by { look_at_origin(before, i) }
+
   parts_make_sound(after)
   prove if before.is_filled() { after.is_filled() } by {
     unfold before.is_filled()
@@ -249,6 +264,7 @@ proof fn allocation_keeps_sound<W: Word, n>(
       and identical(after, SpareTree { ..before, free: after.free })
   } else {
     new == before.nodes.size
+      and new < 1 << 32
       and after.free.size == 0
       and after.nodes.size == new + 1
       and (every i in 0..new { identical(after.nodes[i], before.nodes[i]) })
@@ -350,6 +366,10 @@ proof fn growing_keeps_sound<W: Word, n>(before: SpareTree<W, n>, after: SpareTr
 
   look_at_sound(before, child, 0)
   parts_make_shape(after)
+  prove every i in 0..after.nodes.size { after.has_origins(i) } by {
+    look_at_origin(before, if i == root { child } else { i })
+  }
+
   parts_make_sound(after)
   order_stays(before, after)
   prove after.is_filled() by {
@@ -601,6 +621,7 @@ spec fn SpareTree.is_sound_split(
   before.is_splittable(later)
     and before.count(later) == n
     and before.has_spare_node(earlier)
+    and before.is_moved_work(later, moved)
     and @is_split(before, later, earlier, moved)
     and @has_totals_of(before)
     and identical(@free, before.free)
@@ -802,7 +823,10 @@ proof fn halves_share_least<W: Word, n>(
 
   require after.is_sound_split(before, later, earlier, moved)
 
-  claim was <= lower and (part is :planned or before.low(later) == 0 or was == lower)
+  claim was == lower
+    or (was < lower
+      and before.low(later) == 0
+      and was - before.origin(part, later) >= before.stale_floor(part))
 
   look_at_split(before, later, earlier)
   look_at_least(before, part, no_lag(), later)
@@ -861,13 +885,17 @@ proof fn split_parent_is_sound<W: Word, n>(
   look_up_from(before, later)
   look_at_least(before, part, no_lag(), parent)
   least = before.least(part, parent)
-  prove after.least(part, parent) == least and after.low(parent) == before.low(parent) by {
+  prove after.least(part, parent) == least
+      and after.low(parent) == before.low(parent)
+      and after.has_origin_of(before, parent) by {
     look_at_split_node(before, after, later, earlier, moved, parent)
   }
 
   lower = min(after.latest(part, parent, lane), after.latest(part, parent, lane + 1))
   was = before.latest(part, parent, lane)
-  prove was <= lower and (part is :planned or before.low(later) == 0 or was == lower) by {
+  is_stale =
+    before.low(parent) == 0 and least - before.origin(part, parent) >= before.stale_floor(part)
+  prove was == lower or (was < lower and (is_stale or least != was)) by {
     halves_share_least(before, after, later, earlier, moved, part)
     look_at_split_node(before, after, later, earlier, moved, later)
     look_at_split_node(before, after, later, earlier, moved, earlier)
@@ -881,7 +909,7 @@ proof fn split_parent_is_sound<W: Word, n>(
   }
 
   prove every k in 0..n {
-    if part is :mandatory and before.low(parent) != 0 and least == before.latest(part, parent, k) {
+    if not is_stale and least == before.latest(part, parent, k) {
       any j in 0..n { least == after.latest(part, parent, j) }
     }
   } by {
@@ -939,7 +967,9 @@ proof fn split_keeps_valid<W: Word, n>(
 
   require after.is_sound_split(before, later, earlier, moved)
 
-  claim after.is_valid_but_for(parent) and after.parent(later) == parent
+  claim after.is_valid_but_for(parent)
+    and after.parent(later) == parent
+    and after.level(later) == before.level(later)
   claim after.level(parent) == before.level(later) + 1
     and after.level(earlier) == before.level(later)
   claim before.level(later) > 0 or after.high(earlier) == after.low(earlier) + n / 2
@@ -988,6 +1018,11 @@ proof fn split_keeps_valid<W: Word, n>(
     split_lane_is_sound(before, after, later, earlier, moved, i, k)
   }
 
+  prove every i in 0..after.nodes.size { after.has_origins(i) } by {
+    look_at_split_node(before, after, later, earlier, moved, i)
+    look_at_origin(before, if i == earlier { later } else { i })
+  }
+
   parts_make_sound(after)
   order_stays(before, after)
   prove after.is_filled() and after.has_space_but_in(parent) by {
@@ -1022,6 +1057,7 @@ proof fn stages_make_split<W: Word, n>(
   require work_before.mandatory
     == before.origin(:mandatory, later) - before.origin(:mandatory, parent)
   require work_before.planned == before.origin(:planned, later) - before.origin(:planned, parent)
+  require before.is_moved_work(later, moved)
   require divided.has_divided(before, later, earlier, moved)
   require entered.has_entered(divided, later, earlier, work_before, moved)
   require adopted.has_adopted(entered, earlier, 0, if before.level(later) > 0 { n / 2 } else { 0 })
@@ -1156,19 +1192,26 @@ proof fn node_covers_a_job<W: Word, n>(tree: SpareTree<W, n>, i: Int) {
   if tree.level(i) > 0 { node_covers_a_job(tree, tree.child(i, 0)) }
 }
 
-proof fn tidy_is_valid<W: Word, n>(tree: SpareTree<W, n>, empty: Int) {
-  require tree.is_tidy_but_for(empty), tree.has_ends()
-  require empty == no_node or tree.height == 0 or tree.count(empty) > 0
-  claim tree.is_valid()
+proof fn tidy_is_filled<W: Word, n>(tree: SpareTree<W, n>) {
+  require tree.is_tidy_but_for(no_node)
+  claim tree.is_filled()
 
-  none_is_empty(tree, empty)
   prove every i in 0..tree.nodes.size {
     not tree.is_live(i) or tree.height == 0 or tree.low(i) < tree.high(i)
   } by {
     node_covers_a_job(tree, i)
   }
 
-  prove tree.is_filled() by { unfold tree.is_filled() }
+  unfold tree.is_filled()
+}
+
+proof fn tidy_is_valid<W: Word, n>(tree: SpareTree<W, n>, empty: Int) {
+  require tree.is_tidy_but_for(empty), tree.has_ends()
+  require empty == no_node or tree.height == 0 or tree.count(empty) > 0
+  claim tree.is_valid()
+
+  none_is_empty(tree, empty)
+  tidy_is_filled(tree)
   unfold tree.is_valid()
 }
 
@@ -1189,6 +1232,8 @@ spec fn Span.closing_up(self) -> Span {
 spec fn SpareTree.has_lost_lane(self, before: SpareTree<W, n>, loser: Int) -> Bool {
   @nodes.size == before.nodes.size
     and @epoch == before.epoch
+    and @now == before.now
+    and @length == before.length
     and identical(@origins, before.origins)
     and (every i in 0..@nodes.size { i == loser or identical(@nodes[i], before.nodes[i]) })
     and identical(@header(loser), Header { ..before.header(loser), size: @header(loser).size })
@@ -1202,6 +1247,7 @@ spec fn SpareTree.has_lost_lane(self, before: SpareTree<W, n>, loser: Int) -> Bo
 spec fn SpareTree.has_removed_first(self, before: SpareTree<W, n>) -> Bool {
   before.is_valid()
     and before.size > 0
+    and before.booking(0).planned_end == before.now
     and @has_lost_lane(before, before.first_leaf)
     and @has_frame_of(before)
     and @start == before.start
@@ -1258,10 +1304,16 @@ proof fn removal_keeps_tidy<W: Word, n>(before: SpareTree<W, n>, after: SpareTre
   require after.has_removed_first(before)
 
   claim after.is_tidy_but_for(leaf) and after.has_ends()
+  claim after.height == 0 or after.size > 0 by {
+    read_lane(before, before.root, 0)
+    read_lane(before, before.root, 1)
+  }
 
   unfold before.is_valid()
   look_at_free(before)
   lane_closes_up(before, after, leaf, 0)
+  look_at_times(before, 0, 0)
+  look_at_sound(before, leaf, before.count(leaf) - 1)
   lane_closes_up(before, after, before.root, 0)
   prove every i in 0..after.nodes.size { after.node_has_shape(i) } by {
     look_up_from(before, i)
@@ -1291,6 +1343,16 @@ proof fn removal_keeps_tidy<W: Word, n>(before: SpareTree<W, n>, after: SpareTre
   }
 
   look_at_sound(before, before.root, 0)
+  prove after.is_in_range() by {
+    unfold are_in_range(before.bookings, before.epoch, before.now, W.horizon)
+    unfold are_in_range(after.bookings, after.epoch, after.now, W.horizon)
+  }
+
+  prove every i in 0..after.nodes.size { after.has_origins(i) } by {
+    look_at_origin(before, i)
+    look_at(before, i)
+  }
+
   parts_make_sound(after)
   prove after.has_order() by {
     unfold before.has_order()
@@ -1319,6 +1381,19 @@ spec fn SpareTree.has_freed(self, before: SpareTree<W, n>, freed: u32, loser: In
     and @free == before.free + [freed]
 }
 
+proof fn empty_node_is_stale<W: Word, n>(tree: SpareTree<W, n>, part: Part, empty: Int) {
+  require tree.is_sound(), tree.is_live(empty), empty != tree.root, tree.size > 0
+  require tree.count(empty) == 0, tree.low(empty) == 0
+  claim tree.least(part, empty) - tree.origin(part, empty) >= tree.stale_floor(part)
+
+  look_at_least(tree, part, no_lag(), empty)
+  look_at(tree, empty)
+  origin_is_in_range(tree, part, empty, 0)
+  prove every k in 0..n { tree.latest(part, empty, k) == W.most } by {
+    look_at_sound(tree, empty, k)
+  }
+}
+
 proof fn unlinking_keeps_tidy<W: Word, n>(
   before: SpareTree<W, n>,
   after: SpareTree<W, n>,
@@ -1327,7 +1402,7 @@ proof fn unlinking_keeps_tidy<W: Word, n>(
   spec parent = before.parent(empty)
 
   require before.is_tidy_but_for(empty), before.is_live(empty), empty != before.root
-  require before.count(empty) == 0, before.low(empty) == 0
+  require before.count(empty) == 0, before.low(empty) == 0, before.size > 0
   require after.has_freed(before, empty, parent), after.has_totals_of(before)
 
   claim after.is_tidy_but_for(parent)
@@ -1335,6 +1410,9 @@ proof fn unlinking_keeps_tidy<W: Word, n>(
   look_at_free(before)
   look_up_from(before, empty)
   prove before.lane(empty) == before.count(parent) - 1
+  look_at_sound(before, parent, before.lane(empty))
+  empty_node_is_stale(before, :mandatory, empty)
+  empty_node_is_stale(before, :planned, empty)
   prove every i in 0..after.nodes.size { after.node_has_shape(i) } by {
     look_up_from(before, i)
     look_at_lane(before, i, max(after.count(i) - 1, 0))
@@ -1360,6 +1438,8 @@ proof fn unlinking_keeps_tidy<W: Word, n>(
   }
 
   look_at_sound(before, before.root, 0)
+  prove every i in 0..after.nodes.size { after.has_origins(i) } by { look_at_origin(before, i) }
+
   parts_make_sound(after)
   order_stays(before, after)
   prove after.has_space_but_in(no_node) and after.has_none_empty_but(parent) by {
@@ -1409,6 +1489,8 @@ proof fn shrinking_keeps_tidy<W: Word, n>(before: SpareTree<W, n>, after: SpareT
     look_at_lane(before, i, k)
     if i != root or k != 0 { lane_is_untouched(before, after, i, k) }
   }
+
+  prove every i in 0..after.nodes.size { after.has_origins(i) } by { look_at_origin(before, i) }
 
   parts_make_sound(after)
   order_stays(before, after)

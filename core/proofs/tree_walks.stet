@@ -50,6 +50,8 @@ spec fn SpareTree.has_times_of(self, before: SpareTree<W, n>) -> Bool {
   identical(@bookings, before.bookings)
     and identical(@origins, before.origins)
     and @start == before.start
+    and @now == before.now
+    and @length == before.length
 }
 
 spec fn SpareTree.has_jobs_of(self, before: SpareTree<W, n>) -> Bool {
@@ -118,6 +120,7 @@ proof fn layout_stays<W: Word, n>(before: SpareTree<W, n>, after: SpareTree<W, n
 spec fn SpareTree.is_put_off(self, before: SpareTree<W, n>, part: Part, cycles: Int) -> Bool {
   @has_layout_of(before)
     and @has_rows_of(before, part, no_node)
+    and @stale_floor(part) <= before.stale_floor(part) - cycles
     and @start.of_part(part) == before.start.of_part(part) + cycles
     and (every i in 0..@nodes.size { @origin(part, i) == before.origin(part, i) + cycles })
     and every j in 0..@size {
@@ -322,6 +325,7 @@ proof fn walk_starts<W: Word, n>(
   require after.has_layout_of(before),
     identical(after.nodes, before.nodes),
     after.start == before.start
+  require after.now == before.now
   require every i in 0..after.nodes.size {
     after.origin(part, i)
       == before.origin(part, i) + if before.low(i) > position { cycles } else { 0 }
@@ -382,6 +386,8 @@ spec fn SpareTree.has_booked(
     and @size == before.size + 1
     and @epoch == before.epoch
     and @start == before.start
+    and @now == before.now
+    and @length == before.length + cycles.planned
     and 0 <= gap <= before.bookings.size
     and identical(@spans, before.spans_with(gap))
     and identical(@origins, before.origins_after(max(gap - 1, 0), cycles.mandatory, cycles.planned))
@@ -555,8 +561,10 @@ proof fn restart_keeps_valid<W: Word, n>(before: SpareTree<W, n>, after: SpareTr
     start: after.start,
     length: after.length,
     origins: after.origins,
+    now: after.now,
   })
 
+  require after.now == after.epoch, after.start == twice(W.bias)
   require after.origin(:mandatory, after.root) == after.start.mandatory
   require after.origin(:planned, after.root) == after.start.planned
   claim after.is_valid()
@@ -594,6 +602,12 @@ proof fn restart_keeps_valid<W: Word, n>(before: SpareTree<W, n>, after: SpareTr
   }
 
   prove after.has_order() by { unfold after.has_order() }
+  prove after.is_in_range() by {
+    unfold are_in_range(after.bookings, after.epoch, after.now, W.horizon)
+  }
+
+  look_at(before, before.root)
+  origins_make_timely(after)
   prove after.has_space_but_in(no_node) by { unfold after.has_space_but_in(no_node) }
   prove after.has_starts(:mandatory) by { unfold after.has_starts_but_for(:mandatory, no_lag()) }
   prove after.has_starts(:planned) by { unfold after.has_starts_but_for(:planned, no_lag()) }
