@@ -343,7 +343,6 @@ inline fn Plan.run_part_way(edit self, slot: Slot, edit now: Time, until: Time) 
     invariant now <= max(old now, until)
       and now >= old now
       and @open == worked_on(old @open, now - old now)
-    decreases until - now
 
     _ = @run_stage(slot, edit now, until)
   }

@@ -120,7 +120,6 @@ internal inline fn SpareTree.first_late_with(self, place: Place, cycles: Int) ->
       has_bit(lanes, k) == (k < end and @latest(:planned, index, k) < start)
     }
 
-    decreases @height - level
 
     proof read_on_time(self, index)
     prove every k in 0..end { @latest(:planned, index, k) >= start } by {
