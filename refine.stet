@@ -8,7 +8,7 @@ pub module
 
 must only panic explicitly
 
-import ./core/any_plan { AnyPlan, idle_plan_can_wait, plan_is_on_time }
+import ./core/any_plan { AnyPlan, plan_is_on_time }
 import ./core/job as jobs
 import ./core/open_job {
   OpenJob, are_due_after, has_added, have_answered, have_run, have_stepped, is_on_time, owed_work,
@@ -45,9 +45,7 @@ spec fn Scheduler.open(self) -> [OpenJob] { @plan.open() }
 pub fn Scheduler.new(now: Time = 0) -> Scheduler {
   claim result.now == now and result.open().is_empty()
 
-  plan = AnyPlan.new()
-  proof idle_plan_can_wait(plan, 0, now)
-  Scheduler { now, plan }
+  Scheduler { now, plan: AnyPlan.new() }
 }
 
 // The number of jobs that have been accepted and haven't returned yet.
@@ -104,7 +102,6 @@ pub fn Scheduler.run_until(edit self, until: Time) -> List<Answer> {
   claim @now == max(old @now, until) and are_due_after(@open(), until)
 
   answers = @plan.run(edit @now, until)
-  proof if @now < until { idle_plan_can_wait(@plan, @now, until) }
   @now = max(@now, until)
   proof plan_is_on_time(@plan, @now)
   answers
@@ -115,12 +112,7 @@ pub fn Scheduler.run_all(edit self) -> List<Answer> {
   claim have_answered((old self).open(), old @now, result) and result.size == (old self).open().size
   claim @open().is_empty() and @now == turn_start(result, old @now, result.size)
 
-  answers = @plan.run(edit @now, end_of_time)
-  prove @plan.open().is_empty() by {
-    if not @plan.open().is_empty() { prove @plan.open()[0].job.deadline <= end_of_time }
-  }
-
-  answers
+  @plan.run(edit @now, end_of_time)
 }
 
 // The time that's reserved for each unfinished mandatory stage, in order, and as late as possible.

@@ -7,7 +7,7 @@ import ./open_job {
   OpenJob, are_due_after, has_added, have_run, have_stepped, is_on_time, owed_work, turn_start,
   would_overload,
 }
-import ./plan { Plan, idle_stays_valid, valid_is_on_time }
+import ./plan { Plan, valid_is_on_time }
 
 pub type AnyPlan = narrow(Plan<u32, 64>) | wide(Plan<Int, 32>)
 
@@ -31,19 +31,8 @@ pub proof fn plan_is_on_time(any_plan: AnyPlan, now: Time) {
   require any_plan.is_valid(now)
   claim is_on_time(owed_work(any_plan.open()), now)
 
-  unfold any_plan.is_valid(now)
   if any_plan is :narrow(plan) { valid_is_on_time(plan, now) }
   if any_plan is :wide(plan) { valid_is_on_time(plan, now) }
-}
-
-pub proof fn idle_plan_can_wait(any_plan: AnyPlan, now: Int, later: Int) {
-  require any_plan.is_valid(now), any_plan.open().is_empty()
-  claim any_plan.is_valid(later)
-
-  unfold any_plan.is_valid(now)
-  unfold any_plan.is_valid(later)
-  if any_plan is :narrow(plan) { idle_stays_valid(plan, now, later) }
-  if any_plan is :wide(plan) { idle_stays_valid(plan, now, later) }
 }
 
 pub fn AnyPlan.new() -> AnyPlan {

@@ -82,26 +82,3 @@ pub spec fn are_in_range(bookings: [Booking], epoch: Int, now: Int, horizon: Int
 pub spec fn optional_before(bookings: [Booking], position: Int) -> Int {
   if 0 < position <= bookings.size { bookings[position - 1].optional() } else { 0 }
 }
-
-pub proof fn look_at_range(
-  bookings: [Booking],
-  epoch: Int,
-  now: Int,
-  horizon: Int,
-  j: Int,
-  k: Int,
-) {
-  require are_in_range(bookings, epoch, now, horizon)
-  claim epoch <= now
-  claim if 0 <= j < bookings.size {
-    now <= bookings[j].mandatory_end <= bookings[j].deadline <= min(epoch + horizon, end_of_time)
-      and 0 <= bookings[j].optional() <= horizon
-  }
-
-  claim if 0 <= j <= k < bookings.size {
-    bookings[j].mandatory_end <= bookings[k].mandatory_end
-      and bookings[j].optional() <= bookings[k].optional()
-  }
-
-  unfold are_in_range(bookings, epoch, now, horizon)
-}

@@ -22,11 +22,7 @@ fn has_countable_value(mandatory: Stage, refinements: [Stage]) -> Bool {
   }
 
   var total = mandatory.value
-  for at, stage in refinements {
-    invariant total == mandatory.value + refinements[..at].sum(other => other.value)
-
-    total = total.checked_add(stage.value) else return false
-  }
+  for stage in refinements { total = total.checked_add(stage.value) else return false }
 
   true
 }
@@ -75,10 +71,7 @@ pub proof fn totals_rise(job: Job, earlier: Int, later: Int) {
   claim job.cycles_through(later) - job.cycles_through(earlier) >= later - earlier
   claim job.value_through(later) >= job.value_through(earlier)
 
-  if earlier < later {
-    totals_rise(job, earlier, later - 1)
-    if later == 0 { totals_start(job) } else { totals_step(job, later) }
-  }
+  if earlier < later { totals_rise(job, earlier, later - 1) }
 }
 
 // Accepted jobs are numbered in order, from 0.

@@ -87,8 +87,6 @@ internal proof fn record_is_sound<W: Word>(ledger: Ledger<W>, slot: Slot) {
   spec record = ledger.records[slot]
   claim record.is_sound() and record.job.cycles_through(record.stage_count - 1) <= W.horizon
   claim 0 < slot <= W.most
-
-  look_up(ledger, slot)
 }
 
 internal fn Ledger.new() -> Ledger<W> {
@@ -134,7 +132,6 @@ internal fn Ledger.id(self, slot: Slot) -> JobId {
   proved require @is_open(slot)
   claim result == @records[slot].id
 
-  proof look_up(self, slot)
   @get(slot + id_at)
 }
 
@@ -142,7 +139,6 @@ internal fn Ledger.stage_count(self, slot: Slot) -> Int {
   proved require @is_open(slot)
   claim result == @records[slot].stage_count
 
-  proof look_up(self, slot)
   @get(slot + stage_count_at)
 }
 
@@ -150,7 +146,6 @@ internal fn Ledger.planned(self, slot: Slot) -> Int {
   proved require @is_open(slot)
   claim result == @records[slot].planned
 
-  proof look_up(self, slot)
   @get(slot + planned_at)
 }
 
@@ -158,7 +153,6 @@ fn Ledger.finished(self, slot: Slot) -> Int {
   proved require @is_open(slot)
   claim result == @records[slot].finished
 
-  proof look_up(self, slot)
   @get(slot + finished_at)
 }
 
@@ -180,7 +174,6 @@ internal fn Ledger.set_planned(edit self, slot: Slot, stages: Int) {
   claim @updates(old self, slot, Record { ..was, planned: stages })
 
   spec before = self
-  proof look_up(self, slot)
   @set(slot + planned_at, stages)
   @records = proof_only(@records.with_entry(slot, Record { ..was, planned: stages }))
   proof new_header_keeps_valid(before, self, slot)
@@ -197,7 +190,6 @@ internal fn Ledger.prefetch(self, slot: Slot) {
 internal fn Ledger.leaf(self, slot: Slot) -> Int {
   proved require @is_open(slot)
 
-  proof look_up(self, slot)
   @get(slot + leaf_at)
 }
 
@@ -206,7 +198,6 @@ internal fn Ledger.set_leaf(edit self, slot: Slot, leaf: u32) {
   claim identical(@records, old @records)
 
   spec before = self
-  proof look_up(self, slot)
   @set(slot + leaf_at, leaf)
   proof new_header_keeps_valid(before, self, slot)
 }
@@ -225,10 +216,7 @@ internal fn Reach.of(job: Job, room: Int) -> Reach {
   var stages = 1, value: Int = job.mandatory.value, left = room - job.mandatory.cycles
   for at, stage in job.refinements {
     invariant stages == at + 1 and value == job.value_through(at)
-    invariant 0 <= left and left == room - job.cycles_through(at)
 
-    proof totals_step(job, at + 1)
-    proof totals_rise(job, at + 1, job.refinements.size)
     if stage.cycles > left { break }
     left -= stage.cycles
     value += stage.value
@@ -276,7 +264,6 @@ internal inline fn Ledger.open(
 
   slot = @allocate(stage_count)
   spec before = self
-  proof block_has_room(self, slot, stage_count)
   proof totals_start(job)
   proof totals_rise(job, 0, stage_count - 1)
   @set(slot + id_at, id)
@@ -289,7 +276,6 @@ internal inline fn Ledger.open(
   @set_stage(slot, 0, cycles, value, top_rank)
   for number in 1..stage_count {
     invariant @differs_within(before, slot, stage_at(slot, stage_count))
-    invariant identical(@records, before.records)
     invariant @word(slot + id_at) == id and @word(slot + stage_count_at) == stage_count
     invariant @word(slot + finished_at) == 0 and @word(slot + spent_at) == 0
     invariant @spells_totals(slot, job, number) and 1 <= planned <= number
@@ -302,8 +288,6 @@ internal inline fn Ledger.open(
 
     proof totals_step(job, number)
     proof totals_rise(job, number, stage_count - 1)
-    proof totals_rise(job, planned, number)
-    proof totals_rise(job, -1, number - 1)
     stage = job.refinements[number - 1]
     rate = Rate { value: stage.value, cycles: stage.cycles }
     rank = rate.rank()
@@ -349,7 +333,6 @@ internal fn Ledger.mandatory_left(self, slot: Slot) -> Int {
   proved require @is_open(slot)
   claim result == @records[slot].mandatory_left()
 
-  proof look_up(self, slot)
   @cycles_through(slot, 0)
 }
 
@@ -357,7 +340,6 @@ internal fn Ledger.planned_left(self, slot: Slot) -> Int {
   proved require @is_open(slot)
   claim result == @records[slot].planned_left()
 
-  proof look_up(self, slot)
   @cycles_through(slot, @planned(slot) - 1)
 }
 
@@ -377,7 +359,6 @@ internal fn Ledger.rate(self, slot: Slot, stage: Int) -> Rate {
   proved require @is_open(slot)
     and max(@records[slot].finished, 1) <= stage < @records[slot].stage_count
 
-  proof look_up_stage(self, slot, stage)
   if stage > @finished(slot) { return @own_rate(slot, @rated_by(slot, stage)) }
   Rate { value: @own_rate(slot, stage).value, cycles: @cycles_left(slot, stage) }
 }
@@ -386,7 +367,6 @@ internal fn Ledger.rate(self, slot: Slot, stage: Int) -> Rate {
 internal inline fn Ledger.rank(self, slot: Slot, stage: Int) -> Rank {
   proved require @is_open(slot) and 0 <= stage < @records[slot].stage_count
 
-  proof look_up_stage(self, slot, stage)
   finished = @finished(slot)
   if (finished > 0) & (stage <= finished) {
     return if stage < finished { top_rank } else { @rate(slot, stage).rank() }
@@ -401,7 +381,6 @@ internal inline fn Ledger.weakest_stage(self, slot: Slot) -> Int {
   claim result == @records[slot].planned - 1
   claim max(@records[slot].finished, 1) <= result < @records[slot].stage_count
 
-  proof look_up(self, slot)
   stage = @planned(slot) - 1
   if stage < max(@finished(slot), 1) { ranks_are_wrong() }
   stage
@@ -411,7 +390,6 @@ internal inline fn Ledger.weakest_stage(self, slot: Slot) -> Int {
 internal fn Ledger.weakest_rank(self, slot: Slot) -> Rank {
   proved require @is_open(slot)
 
-  proof look_up(self, slot)
   @rank(slot, @planned(slot) - 1)
 }
 
@@ -449,7 +427,6 @@ internal inline fn Ledger.run(edit self, slot: Slot, now: Time, until: Time) -> 
   spec before = self
   proof look_up(self, slot)
   proof next_stage_is_planned(was)
-  proof look_up_stage(self, slot, was.finished)
   stage = @finished(slot)
   left = @cycles_through(slot, stage)
   cycles = min(left, until - now)
@@ -503,8 +480,6 @@ internal inline fn Ledger.close(edit self, slot: Slot, now: Time) -> Answer {
 
   spec before = self
   proof look_up(self, slot)
-  proof look_up_stage(self, slot, was.finished - 1)
-  proof class_is_listed(self, slot)
   best_stage = @finished(slot) - 1
   value = @total_value(slot, best_stage)
   answer = Answer { job: @id(slot), best_stage, value, returned_at: now }
@@ -538,10 +513,8 @@ inline fn Ledger.allocate(edit self, stages: Size) -> Slot {
   claim @is_valid() and identical(@records, old @records) and not @records.has(result)
   claim @blocks.get(result) == Block { class: class_of(stages), is_free: false }
 
-  spec first = self
   class = size_class(stages)
   if class >= @free.size { @free.grow_to(class + 1, no_slot) }
-  proof more_classes_keep_valid(first, self)
 
   spec before = self
   slot = @free[class]
@@ -553,7 +526,6 @@ inline fn Ledger.allocate(edit self, stages: Size) -> Slot {
     return end
   }
 
-  proof free_block_is_inside(self, class)
   @free[class] = @get(slot)
   @prefetch(@free[class])
   @blocks = proof_only(@blocks.with_entry(slot, Block { class, is_free: false }))

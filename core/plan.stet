@@ -54,19 +54,10 @@ internal proof fn valid_is_on_time<W: Word, n>(plan: Plan<W, n>, now: Time) {
   booked_is_on_time(plan.books(now), plan.open.size)
 }
 
-internal proof fn idle_stays_valid<W: Word, n>(plan: Plan<W, n>, now: Int, later: Int) {
-  require plan.is_valid(now), plan.open.is_empty()
-  claim plan.is_valid(later)
-
-  nothing_agrees(plan.books(later))
-}
-
 internal fn Plan.new() -> Plan<W, n> {
   claim result.is_valid(0) and result.open.is_empty()
 
-  plan: Plan<W, n> = Plan { ledger: Ledger.new(), tree: SpareTree.new(), bids: Bids.new() }
-  proof nothing_agrees(plan.books(0))
-  plan
+  Plan { ledger: Ledger.new(), tree: SpareTree.new(), bids: Bids.new() }
 }
 
 internal fn Plan.open_jobs(self) -> Int { @tree.size }
@@ -79,7 +70,6 @@ internal simd fn Plan.room_by(self, now: Time, deadline: Time) -> Int {
   }
 
   spot = @tree.find(now, max(deadline, now))
-  proof spot_has_room(self, now, max(deadline, now), spot)
   prove every cycles: Cycles {
     would_overload(@open, now, cycles, deadline) == (cycles > spot.room)
   } by {
@@ -144,12 +134,9 @@ inline fn Plan.admit(edit self, now: Time, spot: Spot, id: JobId, job: Job, stag
   })
 
   proof {
-    every_job_is_open(before, now)
     record_is_sound(@ledger, slot)
-    totals_start(job)
     totals_rise(job, 0, @ledger.records[slot].planned - 1)
     valid_is_in_range(@tree)
-    look_at_times(@tree, @tree.size - 1, 0)
   }
 
   plant(edit @tree, edit @ledger, now, spot, demand_of(@ledger, slot, job.deadline))
@@ -179,10 +166,7 @@ inline fn plant<W: Word, n>(
 
   ledger.set_leaf(demand.slot, spot.place.leaf)
   leaf = tree.insert(now, spot, demand) else return
-  prove every j in 0..tree.size { ledger.records.has(tree.bookings[j].slot) }
   for lane in 0..n / 2 {
-    invariant ledger.is_valid() and identical(ledger.records, old ledger.records)
-
     ledger.set_leaf(tree.slot(Place { leaf, lane: u32(lane) }), leaf)
   }
 }
@@ -232,12 +216,10 @@ simd fn replanted<V: Word, W: Word, m, n>(
 
   var tree = SpareTree<W, n>.new()
   proof look_at_order(from)
-  proof valid_is_in_range(from)
   for at, place in from.places() {
     invariant tree.is_valid()
       and tree.bookings == from.bookings[..at]
       and (at == 0 or (tree.epoch == now and tree.now == now))
-    invariant ledger.is_valid() and identical(ledger.records, books.records)
 
     proof {
       read(books, at)
@@ -251,7 +233,7 @@ simd fn replanted<V: Word, W: Word, m, n>(
       prove tree.booking(tree.gap(spot)).deadline <= demand.deadline
     }
 
-    prove every j in 0..at { ledger.records.has(tree.bookings[j].slot) } by { read(books, j) }
+    prove every j in 0..at { ledger.records.has(tree.bookings[j].slot) }
     plant(edit tree, edit ledger, now, spot, demand)
   }
 
@@ -266,7 +248,6 @@ internal simd fn Plan.step(edit self, edit now: Time, until: Time) -> Event? {
   if @has_new_jobs { @settle(proof_only(now)) }
   if @tree.size == 0 {
     now = max(now, until)
-    proof nothing_agrees(@books(now))
     return none
   }
 
@@ -277,7 +258,6 @@ internal simd fn Plan.step(edit self, edit now: Time, until: Time) -> Event? {
     return :returned(@answer(now, slot))
   }
 
-  proof look_at(self, now, 0)
   if now >= until {
     proof none_is_due(self, now)
     return none
@@ -310,21 +290,16 @@ internal simd fn Plan.run(edit self, edit now: Time, until: Time) -> List<Answer
     slot = @tree.slot(first)
     @ledger.prefetch(@tree.slot(@tree.soon_after(first, prefetch_distance)))
 
-    spec (jobs, start) = (@open, now)
     if @ledger.planned_left(slot) > max(until - now, 0) {
       @run_part_way(slot, edit now, until)
-      proof working_on(old @open, old now, answers, start, jobs, now)
       return answers
     }
 
     @run_planned(slot, edit now)
-    proof working_on(old @open, old now, answers, start, jobs, now)
     if @fill_gap(now, first, slot) { continue }
 
-    spec (finished, earlier) = (@open, answers)
     if answers.is_empty() { answers.reserve(usual_answers) }
     answers.push(@answer(now, slot))
-    proof answering(old @open, old now, earlier, now, finished, answers[earlier.size])
   }
 
   answers
@@ -338,14 +313,7 @@ inline fn Plan.run_part_way(edit self, slot: Slot, edit now: Time, until: Time) 
     and @open == worked_on(old @open, now - old now)
   claim are_due_after(@open, now)
 
-  while now < until {
-    invariant @is_first(now, slot) and @tree.booking(0).planned_end > max(now, until)
-    invariant now <= max(old now, until)
-      and now >= old now
-      and @open == worked_on(old @open, now - old now)
-
-    _ = @run_stage(slot, edit now, until)
-  }
+  while now < until { _ = @run_stage(slot, edit now, until) }
 
   proof none_is_due(self, now)
 }
@@ -415,8 +383,6 @@ inline fn Plan.fill_gap(edit self, now: Time, first: Place, slot: Slot) -> Bool 
     @tree.booking(0).planned_end == now
   }
 
-  proof look_at(self, now, 0)
-  proof next_stage_is_planned(@ledger.records[slot])
   stage = @ledger.planned(slot)
   if stage == @ledger.stage_count(slot) { return false }
   if not @tree.can_spare(@ledger.cycles_left(slot, stage)) { return false }
@@ -456,8 +422,8 @@ simd fn Plan.settle(edit self, now: ProofOnly<Time>) {
 
   @has_new_jobs = false
   while @tree.first_late() is some(late) {
+    // Only the plan changes, and never the open jobs.
     invariant @is_sound(now) and identical(@open, old @open) and not @has_new_jobs
-    invariant @has_barriers()
 
     weakest = @weakest_through(now, late, top_rank) else ranks_are_wrong()
     loser = @last_planned(now, weakest, late)
@@ -467,9 +433,9 @@ simd fn Plan.settle(edit self, now: ProofOnly<Time>) {
 
   @bids.sift_losers(@ledger)
   while @bids.take_best(@ledger) is some(bid) {
-    invariant @is_sound(now) and identical(@open, old @open) and not @has_new_jobs
-    invariant @has_barriers()
+    // From here on, all that's planned can finish in time.
     invariant fits(@tree.bookings, :planned)
+    invariant @has_barriers()
 
     if bid.barrier is some(job) and @tree.spare_at(job) < bid.cycles { continue }
 
@@ -492,7 +458,6 @@ simd fn Plan.decide(edit self, now: ProofOnly<Time>, bid: Bid) {
   while @tree.first_late_with(place, bid.cycles) is some(late) {
     invariant @is_sound(now) and fits(@tree.bookings, :planned)
     invariant @is_next(bid) and @holds(place, bid.slot) and @has_barriers()
-    invariant identical(@open, old @open) and @has_new_jobs == old @has_new_jobs
 
     clearly_stronger = (bid.rank | 1) + 1
     weakest = @weakest_through(now, late, clearly_stronger) else return
@@ -518,7 +483,6 @@ inline fn Plan.weakest_through(edit self, now: ProofOnly<Time>, late: Late, limi
   claim @tree.keeps_jobs_of(old @tree)
   claim if result is some(place) { @tree.has_job(place) }
 
-  prove @tree.is_rated_by(@ledger) by { every_job_is_open(self, now) }
   @tree.weakest_through(late.place, limit, @ledger)
 }
 
@@ -527,7 +491,6 @@ inline fn Plan.last_planned(self, now: ProofOnly<Time>, place: Place, late: Late
   proved require @is_sound(now) and @tree.has_job(place) and @tree.has_late(late)
   claim @holds(place, result.slot) and @is_last(result) and result.barrier == late.place
 
-  proof look_at(self, now, @tree.position(place))
   slot = @tree.slot(place)
   @ledger.prefetch(slot)
   bid = @bid_for(slot, @ledger.weakest_stage(slot), @tree.deadline(place))
@@ -541,7 +504,6 @@ inline fn Plan.push_out(edit self, now: ProofOnly<Time>, place: Place, bid: Bid)
     == delayed(old @tree.bookings, (old self).tree.position(place), 0, -bid.cycles)
 
   spec before = self
-  proof record_is_sound(@ledger, bid.slot)
   proof totals_rise(@ledger.records[bid.slot].job, bid.stage - 1, bid.stage)
   proof totals_rise(@ledger.records[bid.slot].job, 0, bid.stage - 1)
   proof look_at(self, now, @tree.position(place))
@@ -563,7 +525,6 @@ simd fn Plan.plan_one_more(edit self, now: ProofOnly<Time>, place: Place, slot: 
   claim @tree.bookings == delayed(old @tree.bookings, (old self).tree.position(place), 0, cycles)
 
   spec before = self
-  proof record_is_sound(@ledger, slot)
   stage = @ledger.planned(slot)
   @ledger.set_planned(slot, stage + 1)
   @tree.add_work(place, @ledger.cycles_left(slot, stage), @ledger.rank(slot, stage))

@@ -20,22 +20,13 @@ inline fn mask_where<W: Word, n>(row: [W; n], passes: fn(W) -> Bool) -> u64 {
         has_bit(bits, j) == (j < k and passes(row[n / 4 * part + j]))
       }
 
-      proof set_bit_if(bits, k, passes(row[n / 4 * part + k]))
       bits |= if passes(row[n / 4 * part + k]) { u64(1) << k } else { 0 }
     }
 
-    proof shifted_bits_join(mask, bits, n / 4 * part)
     mask |= bits << (n / 4 * part)
   }
 
   mask
-}
-
-proof fn shifted_bits_join(mask: u64, bits: u64, shift: Int) {
-  require 0 <= shift < 64
-  claim every k in 0..64 {
-    has_bit(mask | (bits <<% shift), k) == (has_bit(mask, k) or has_bit(bits, k - shift))
-  }
 }
 
 internal inline fn mask_below<W: Word, n>(row: [W; n], limit: Int) -> u64 {
@@ -61,7 +52,6 @@ internal inline fn first_at_most<W: Word, n>(row: [W; n], limit: Int) -> Int {
   claim every k in 0..result { row[k].int() > limit }
 
   above = mask_above(row, limit)
-  prove every k in 0..64 { has_bit(~above, k) != has_bit(above, k) }
   lowest_lane(~above)
 }
 
@@ -109,9 +99,6 @@ inline fn least_where<W: Word, n>(row: [W; n], counts: fn(W) -> Bool) -> Int {
 
   var found = W.from(W.most)
   for k in 0..n {
-    invariant every j in 0..k { not counts(W.from(j)) or found <= row[j] }
-    invariant found.int() == W.most or any j in 0..k { counts(W.from(j)) and found == row[j] }
-
     found = min(found, if counts(W.from(k)) { row[k] } else { W.from(W.most) })
   }
 
@@ -132,7 +119,6 @@ internal inline fn least_below<W: Word, n>(row: [W; n], end: Int) -> Int {
   claim every k in 0..n { k >= end or result <= row[k].int() }
   claim end <= 0 or any k in 0..n { k < end and result == row[k].int() }
 
-  prove row[0].int() <= W.most
   bound = W.from(end)
   least_where(row, k => k < bound)
 }

@@ -11,9 +11,7 @@ part proofs/tree_walks
 part proofs/tree_reshaping
 part proofs/tree_ranges
 
-import ./booking {
-  Booking, Part, are_in_range, delayed, inserted, is_in_order, look_at_range, optional_before,
-}
+import ./booking { Booking, Part, are_in_range, delayed, inserted, is_in_order, optional_before }
 import ./job { Time, end_of_time }
 import ./ledger { Rates, Slot }
 import ./rate { Rank, Rate, is_exact, ranks_are_wrong, top_rank }
@@ -171,7 +169,6 @@ internal fn SpareTree.slot(self, place: Place) -> Slot {
   proved require @is_valid() and @has_job(place)
   claim result == @booking(@position(place)).slot
 
-  proof read_lane(self, place.leaf, 0)
   proof read_lane(self, place.leaf, place.lane)
   @nodes[place.leaf].children[place.lane].int()
 }
@@ -181,7 +178,6 @@ internal inline fn SpareTree.soon_after(self, first: Place, distance: u32) -> Pl
   proved require @is_valid() and @has_job(first)
   claim @has_job(result)
 
-  proof read_lane(self, first.leaf, 0)
   Place { ..first, lane: first.lane - min(first.lane, distance) }
 }
 
@@ -189,10 +185,6 @@ internal fn SpareTree.deadline(self, place: Place) -> Time {
   proved require @is_valid() and @has_job(place)
   claim result == @booking(@position(place)).deadline
 
-  proof read_lane(self, place.leaf, 0)
-  proof read_lane(self, place.leaf, place.lane)
-  proof valid_is_in_range(self)
-  proof look_at_times(self, @position(place), 0)
   @epoch + @nodes[place.leaf].deadlines[place.lane].int()
 }
 
@@ -204,7 +196,6 @@ internal inline fn SpareTree.place_of(self, slot: Slot, leaf: Int) -> Place {
   if u32.of(leaf) is some(index) and @nodes.get(index) is some(node) {
     place = Place { leaf: index, lane: u32(lowest_lane(rows.mask_equal(node.children, slot))) }
     if @is_job(place) {
-      proof read_lane(self, index, 0)
       proof read_lane(self, index, place.lane)
       return place
     }
@@ -217,7 +208,6 @@ inline fn SpareTree.is_job(self, place: Place) -> Bool {
   proved require @is_valid()
   claim result == @has_job(place)
 
-  proof read_lane(self, place.leaf, 0)
   @nodes.get(place.leaf) is some(node) and node.header.is_leaf and place.lane < node.header.size
 }
 
@@ -230,7 +220,6 @@ internal fn SpareTree.places(self) -> List<Place> {
   claim result.size == @size and every j in 0..@size { @position(result[j]) == j }
 
   var places = List<Place>()
-  proof read_lane(self, @root, 0)
   @list_places(@root, @height, edit places)
   places
 }
@@ -241,10 +230,8 @@ fn SpareTree.list_places(self, index: u32, level: Int, edit places: List<Place>)
   proved require every j in 0..places.size { @position(places[j]) == j }
   claim places.size == @high(index) and every j in 0..places.size { @position(places[j]) == j }
 
-  proof read_lane(self, index, 0)
   for lane in reverse 0..@nodes[index].header.size {
     invariant places.size == @edge(index, lane)
-    invariant every j in 0..places.size { @position(places[j]) == j }
 
     proof read_lane(self, index, lane)
     if level > 0 {
@@ -267,8 +254,6 @@ internal fn SpareTree.headroom(self) -> Int {
   proved require @is_valid()
   claim optional_before(@bookings, @size) + result <= W.horizon
 
-  proof look_inside(self)
-  proof look_at_times(self, @size - 1, 0)
   W.horizon - if @size == 0 { 0 } else { @length }
 }
 
@@ -304,12 +289,8 @@ fn SpareTree.work_through_job(self, leaf: Int, lane: Int) -> Both {
   claim 0 <= result.mandatory <= 2 * W.horizon and 0 <= result.planned <= 2 * W.horizon
 
   proof {
-    look_at_lane(self, leaf, lane)
-    look_at_job(self, leaf, lane)
     lane_is_in_range(self, :mandatory, leaf, lane)
     lane_is_in_range(self, :planned, leaf, lane)
-    origin_is_in_range(self, :mandatory, leaf, @edge(leaf, lane + 1))
-    origin_is_in_range(self, :planned, leaf, @edge(leaf, lane + 1))
   }
 
   node = @nodes[leaf]

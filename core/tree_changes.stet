@@ -49,22 +49,13 @@ internal inline fn SpareTree.insert(edit self, now: Time, spot: Spot, demand: De
   }
 
   spec (gap, new) = (@gap(spot), @booking_for(now, spot, demand))
-  proof read_lane(self, spot.place.leaf, 0)
   proof read_parent(self, spot.place.leaf)
-  proof read_lane(self, @root, 0)
   if @size == 0 { @restart(now) }
 
   spec started = self
   proof {
-    look_inside(self)
     valid_headers_fit(self)
-    look_at_times(self, gap - 1, @size - 1)
     look_at_times(self, @size - 1, 0)
-    look_at_origin(self, spot.place.leaf)
-    if @size > 0 { read_origin(self, spot.place.leaf) }
-    if gap < @size {
-      prove @booking(@size - 1).spare(:mandatory) >= demand.cycles.mandatory
-    }
   }
 
   (leaf, deadline) = (spot.place.leaf, demand.deadline - @epoch)
@@ -93,7 +84,6 @@ inline fn SpareTree.restart(edit self, now: Time) {
   claim @origin(:mandatory, @root) == W.bias and @origin(:planned, @root) == W.bias
 
   spec before = self
-  proof read_lane(self, @root, 0)
   (@epoch, @start, @length) = (now, twice(W.bias), 0)
   @origins = proof_only(@origins.with_item_at(@root, Origin { mandatory: W.bias, planned: W.bias }))
   @now = proof_only(now)
@@ -110,8 +100,6 @@ inline fn SpareTree.book(edit self, spot: Spot, demand: Demand, new: ProofOnly<B
   claim @has_booked(old self, spot, new, demand.cycles)
 
   spec (gap, cycles) = (@gap(spot), demand.cycles)
-  proof look_at(self, spot.place.leaf)
-  proof look_at_space(self, no_node, spot.place.leaf)
   @origins = proof_only(@origins_after(max(gap - 1, 0), cycles.mandatory, cycles.planned))
   @spans = proof_only(@spans_with(gap))
   @bookings = proof_only(inserted(@bookings, gap, new, cycles.mandatory, cycles.planned))
@@ -144,7 +132,6 @@ inline fn SpareTree.delay_from(
   claim @is_valid_but_for(place.leaf) and @has_jobs_of(old self)
 
   var index = place.leaf, lane: Int = place.lane, own = latest_start
-  proof look_at(self, index)
   for level in 0..@height {
     invariant @has_layout(place.leaf) and @has_jobs_of(old self) and @headers_fit(level)
     invariant @is_due(:mandatory, mandatory.at(level), index, lane, own.mandatory)
@@ -153,7 +140,6 @@ inline fn SpareTree.delay_from(
     spec before = self
     proof step_will_fit(self, :mandatory, mandatory.at(level), index, lane)
     proof step_will_fit(self, :planned, planned.at(level), index, lane)
-    prove @header_fits(index)
     edit node = @nodes[index]
     lowest = node.retime(lane, demand.cycles, own)
     change = node.header.update(lowest)
@@ -190,14 +176,6 @@ internal inline fn SpareTree.add_work(edit self, place: Place, cycles: Int, rank
   claim @keeps_places_of(old self) and @now == old @now
   claim identical(@bookings, delayed(old @bookings, (old self).position(place), 0, cycles))
 
-  proof {
-    valid_is_in_range(self)
-    look_at_times(self, @position(place) - 1, @position(place))
-    look_at_times(self, @position(place), @size - 1)
-    look_at_times(self, @size - 1, 0)
-    prove @booking(@size - 1).spare(:planned) >= cycles
-  }
-
   @change_work(place, cycles, rank, is_drop: false)
 }
 
@@ -208,13 +186,6 @@ internal inline fn SpareTree.drop_work(edit self, place: Place, cycles: Int, ran
   proved require 0 <= cycles <= @booking(position).optional() - optional_before(@bookings, position)
   claim @keeps_places_of(old self) and @now == old @now
   claim identical(@bookings, delayed(old @bookings, position, 0, -cycles))
-
-  proof {
-    valid_is_in_range(self)
-    look_at_times(self, position - 1, position)
-    look_at_times(self, position, position)
-    look_at_times(self, @size - 1, 0)
-  }
 
   @change_work(place, cycles, rank, is_drop: true)
 }
@@ -293,20 +264,15 @@ internal fn SpareTree.delay_mandatory(edit self, cycles: Int, now: ProofOnly<Int
   claim identical(@bookings, delayed(old @bookings, 0, cycles, 0))
 
   spec before = self
-  proof read_lane(self, @root, 0)
-  proof read_origin(self, @root)
-  proof look_at_times(self, 0, 0)
   @start.mandatory += cycles
   @now = now
   @origins = proof_only(@origins_after(-1, cycles, 0))
   @bookings = proof_only(delayed(@bookings, 0, cycles, 0))
   proof {
-    look_inside(before)
     running_keeps_timely(before, self, cycles)
     layout_stays(before, self, no_node)
     starts_stay(before, self, :mandatory, cycles)
     starts_stay(before, self, :planned, 0)
-    unfold @is_valid()
   }
 }
 
@@ -320,7 +286,6 @@ internal inline fn SpareTree.remove_first(edit self) {
     and identical(@bookings, (old @bookings)[1..])
 
   spec before = self
-  proof read_lane(self, @first_leaf, 0)
   @nodes[@first_leaf].remove_earliest()
   @size -= 1
   @bookings = proof_only(@bookings[1..])
@@ -329,8 +294,6 @@ internal inline fn SpareTree.remove_first(edit self) {
   if (@nodes[@first_leaf].header.size == 0) & (@height > 0) {
     @remove_first_leaf()
     proof tidy_is_valid(self, no_node)
-  } else {
-    proof tidy_is_valid(self, @first_leaf)
   }
 }
 

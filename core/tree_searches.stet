@@ -10,8 +10,6 @@ internal inline fn SpareTree.can_spare(self, cycles: Int) -> Bool {
   proved require @is_valid() and @size > 0 and 0 <= cycles < W.horizon
   claim if result { @can_all_spare(:planned, 0, @size, cycles) }
 
-  proof read_lane(self, @root, 0)
-  proof read_origin(self, @root)
   var index: Int = @root, start = @start.planned + cycles
   for depth in 0..@height {
     invariant @level(index) == @height - depth and @low(index) == 0
@@ -46,7 +44,6 @@ inline fn SpareTree.start_of(self, leaf: u32) -> Int {
   claim result == @origin(:planned, leaf) and W.bias <= result <= W.bias + W.horizon
 
   proof read_on_time(self, leaf)
-  proof read_on_time(self, @root)
   var index = leaf, start = @start.planned
   for level in 0..@height {
     invariant @level(index) == level
@@ -59,7 +56,6 @@ inline fn SpareTree.start_of(self, leaf: u32) -> Int {
     index = header.parent
   }
 
-  proof read_parent(self, index)
   start
 }
 
@@ -72,8 +68,6 @@ internal spec fn SpareTree.is_on_time(self) -> Bool {
 internal inline fn SpareTree.spare_at(self, place: Place) -> Int {
   proved require @is_on_time() and @has_job(place)
 
-  proof read_on_time(self, place.leaf)
-  proof lane_is_in_range(self, :planned, place.leaf, place.lane)
   @nodes[place.leaf].planned[place.lane].int() - @start_of(place.leaf)
 }
 
@@ -86,8 +80,6 @@ internal inline fn SpareTree.first_late(self) -> Late? {
   proved require @is_valid() and @size > 0
   claim if result is some(late) { @has_late(late) } else { @can_all_spare(:planned, 0, @size, 0) }
 
-  proof read_lane(self, @root, 0)
-  proof read_origin(self, @root)
   lanes = rows.mask_below(@nodes[@root].planned, @start.planned)
   if lanes == 0 {
     proof lanes_can_spare(self, :planned, @root, @count(@root), 0)
@@ -119,7 +111,6 @@ internal inline fn SpareTree.first_late_with(self, place: Place, cycles: Int) ->
     invariant every k in 0..64 {
       has_bit(lanes, k) == (k < end and @latest(:planned, index, k) < start)
     }
-
 
     proof read_on_time(self, index)
     prove every k in 0..end { @latest(:planned, index, k) >= start } by {
@@ -165,8 +156,6 @@ inline fn SpareTree.first_late_under(
     invariant @is_first_late(index, lane, cycles)
 
     spec (parent, parent_lane) = (index, lane)
-    proof read_origin(self, index)
-    proof read_lane(self, index, 0)
     proof read_lane(self, index, lane)
     proof timely_origin_is_low(self, @child(index, lane))
     start += @work_before_child(index, lane).planned
@@ -208,7 +197,6 @@ internal inline fn SpareTree.weakest_through(
   var index = holder, lowest = least_from(@nodes[index].ranks, last.lane)
   for level in 0..@height {
     invariant @level(index) == level and @level(holder) == holder_level >= 0
-    invariant 0 <= holder_start < n and lowest >= W.least
 
     proof read_parent(self, index)
     earlier = Int(@nodes[index].header.lane) + 1
@@ -242,7 +230,6 @@ inline fn SpareTree.lowest_in_use(self, index: Int, lanes: u64) -> Int {
   proved require @is_valid() and @is_live(index)
   claim 0 <= result < @count(index) and result < n
 
-  proof read_lane(self, index, 0)
   lane = lowest_lane(lanes)
   if lane >= @nodes[index].header.size { ranks_are_wrong() }
   lane
@@ -256,7 +243,6 @@ fn SpareTree.weakest_by_rate(edit self, last: Place, rank: Int, rates: any Rates
     and W.least <= rank <= top_rank
   claim @keeps_jobs_of(old self) and @keeps_places_of(old self) and @has_job(result)
 
-  proof read_lane(self, last.leaf, 0)
   var index = last.leaf, weakest = @weakest_in(index, 0, last.lane, rank, none, rates)
   for level in 0..@height {
     invariant @keeps_jobs_of(old self) and @keeps_places_of(old self) and @level(index) == level
@@ -288,12 +274,9 @@ simd fn SpareTree.weakest_in(
   proved require 0 <= start < n and W.least <= rank <= top_rank
   claim @keeps_jobs_of(old self) and @keeps_places_of(old self)
 
-  proof read_lane(self, index, 0)
   var weakest = later
   var lanes = from_lane(rows.mask_below(@nodes[index].ranks, rank + 2), start)
   while lanes != 0 {
-    invariant @keeps_jobs_of(old self) and @keeps_places_of(old self)
-
     lane = @lowest_in_use(index, lanes)
     lanes &= lanes - 1
     proof read_lane(self, index, lane)
@@ -302,7 +285,6 @@ simd fn SpareTree.weakest_in(
       // allow(deep-input): each call goes down a level of the tree.
       below = @weakest_in(u32(child), level - 1, 0, rank, none, rates)
       spec before = self
-      proof read_lane(self, child, 0)
       @nodes[child].header.weakest = below
       proof ranks_are_free(before, self)
     }
@@ -323,7 +305,6 @@ simd fn SpareTree.weakest_in(
 internal inline fn SpareTree.weakest_near(self, place: Place) -> Slot {
   proved require @is_valid() and @has_job(place)
 
-  proof read_lane(self, place.leaf, 0)
   node = @nodes[place.leaf]
   node.children[lowest_lane(rows.mask_equal(node.ranks, least(node.ranks)))].int()
 }

@@ -10,15 +10,9 @@ simd fn SpareTree.split_upward(edit self, leaf: u32) -> u32 {
   claim @level(result) == 0 and @low(result) >= 0 and @high(result) == @low(result) + n / 2 <= @size
 
   earlier = @split(leaf, 0)
-  proof look_up_from(self, leaf)
   var index = @nodes[leaf].header.parent, level = 1
   while @nodes[index].header.size == n {
-    invariant @is_valid_but_for(index) and @level(index) == level >= 1 and index < @nodes.size
-    invariant @keeps_jobs_of(old self)
-    invariant @level(earlier) == 0 and @high(earlier) == @low(earlier) + n / 2
-
     _ = @split(index, level)
-    proof look_up_from(self, index)
     index = @nodes[index].header.parent
     level += 1
   }
@@ -54,7 +48,6 @@ inline fn SpareTree.split(edit self, later: u32, level: Int) -> u32 {
   spec before = self
   proof {
     look_at_split(self, later, earlier)
-    prove @is_moved_work(later, moved_work)
     halves_will_fit(self, :mandatory, later, moved_work)
     halves_will_fit(self, :planned, later, moved_work)
     prove every k in 0..n {
@@ -153,8 +146,6 @@ simd fn SpareTree.describe(edit self, index: u32, parent: u32, lane: Int, work_b
   claim every k in 0..n { k == lane or @cell(parent, k) == (old self).cell(parent, k) }
 
   own = @nodes[index].least_start()
-  prove own.mandatory <= @nodes[index].mandatory[0].int()
-    and own.planned <= @nodes[index].planned[0].int()
   @nodes[index].header.latest_start = own
   @nodes[index].header.weakest = none
   @nodes[parent].deadlines[lane] = @nodes[index].deadlines[@nodes[index].header.size - 1]
@@ -187,7 +178,6 @@ fn SpareTree.grow(edit self) {
     not (old self).is_live(i) or @span(i) == (old self).span(i)
   }
 
-  proof look_at(self, @root)
   root = @allocate()
   spec before = self
   proof look_at(self, root)
@@ -235,26 +225,16 @@ fn SpareTree.remove_first_leaf(edit self) {
   claim @is_tidy_but_for(no_node) and @has_ends()
   claim @keeps_jobs_of(old self)
 
-  proof look_at(self, @first_leaf)
   var index = @first_leaf
   while @nodes[index].header.size == 0 {
     invariant @is_tidy_but_for(index) and @is_live(index) and @low(index) == 0 and @height > 0
-    invariant @size > 0 and index < @nodes.size
-    invariant @count(@root) >= if index == @root { 1 } else { 2 }
-    invariant @keeps_jobs_of(old self)
 
     parent = @nodes[index].header.parent
     @unlink(index)
     index = parent
-    proof look_at(self, index)
   }
 
-  proof none_is_empty(self, index)
-  proof look_at(self, @root)
   while @height > 0 and @nodes[@root].header.size == 1 {
-    invariant @is_tidy_but_for(no_node) and @root < @nodes.size
-    invariant @keeps_jobs_of(old self)
-
     @shrink()
     proof look_at(self, @root)
   }
@@ -301,8 +281,6 @@ fn SpareTree.shrink(edit self) {
   claim @keeps_jobs_of(old self)
 
   spec before = self
-  proof look_at_lane(self, @root, 0)
-  proof look_at_sound(self, @root, 0)
   proof tidy_is_filled(self)
   @start = @start.plus(@work_before_child(@root, 0))
   @free.push(@root)

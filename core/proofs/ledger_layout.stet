@@ -114,19 +114,6 @@ spec fn Ledger.differs_within(self, before: Ledger<W>, start: Int, end: Int) -> 
     and every at in 0..@words.size { start <= at < end or @words[at] == before.words[at] }
 }
 
-proof fn class_has_room(stages: Int) {
-  require 1 <= stages <= Int.max_value()
-  claim header_size + stage_size * stages <= block_size(class_of(stages))
-}
-
-proof fn block_has_room<W: Word>(ledger: Ledger<W>, slot: Slot, stages: Int) {
-  require ledger.is_valid(), 1 <= stages <= Int.max_value()
-  require ledger.blocks.get(slot) == Block { class: class_of(stages), is_free: false }
-  claim 0 < slot and slot + header_size + stage_size * stages <= ledger.words.size <= W.most
-
-  class_has_room(stages)
-}
-
 proof fn look_up<W: Word>(ledger: Ledger<W>, slot: Slot) {
   require ledger.is_open(slot)
 
@@ -137,10 +124,6 @@ proof fn look_up<W: Word>(ledger: Ledger<W>, slot: Slot) {
   claim 0 < slot
     and slot + header_size + stage_size * record.stage_count <= ledger.words.size <= W.most
   claim ledger.spells_ranks(slot, record.stage_count)
-
-  prove ledger.spells(slot, record) by { unfold ledger.is_valid() }
-  unfold ledger.spells(slot, record)
-  block_has_room(ledger, slot, record.stage_count)
 }
 
 proof fn look_up_stage<W: Word>(ledger: Ledger<W>, slot: Slot, stage: Int) {
@@ -158,27 +141,6 @@ proof fn look_up_stage<W: Word>(ledger: Ledger<W>, slot: Slot, stage: Int) {
   claim stage < record.finished or record.spent < job.cycles_through(stage)
 
   look_up(ledger, slot)
-  totals_start(job)
-  totals_rise(job, -1, stage - 1)
-  totals_rise(job, stage - 1, stage)
-  totals_rise(job, stage, record.stage_count - 1)
-  if stage >= record.finished { totals_rise(job, record.finished, stage) }
-}
-
-proof fn class_is_listed<W: Word>(ledger: Ledger<W>, slot: Slot) {
-  require ledger.is_valid(), ledger.blocks.has(slot)
-
-  spec class = ledger.blocks[slot].class
-  claim 0 <= class < ledger.free.size and 0 <= ledger.free[class] <= W.most
-
-  unfold ledger.is_valid()
-}
-
-proof fn free_block_is_inside<W: Word>(ledger: Ledger<W>, class: Int) {
-  require ledger.is_valid(), 0 <= class < ledger.free.size
-  claim 0 <= ledger.free[class] < ledger.words.size
-
-  unfold ledger.is_valid()
 }
 
 // What running the next stage, or all that are planned, does to a record.
@@ -197,12 +159,6 @@ internal proof fn next_stage_is_planned(record: Record) {
   claim job.cycles_through(planned - 1) <= job.cycles_through(record.stage_count - 1)
   claim planned == job.stage_count()
     or job.cycles_through(planned - 1) < job.cycles_through(planned)
-
-  totals_rise(job, planned - 1, record.stage_count - 1)
-  if finished > 0 { totals_rise(job, 0, finished - 1) }
-  if planned < job.stage_count() { totals_rise(job, planned - 1, planned) }
-  if finished < planned { totals_rise(job, finished, planned - 1) }
-  if finished + 1 < job.stage_count() { totals_rise(job, finished, finished + 1) }
 }
 
 // A record is still there if its block's words are.
@@ -216,8 +172,6 @@ proof fn record_stays<V: Word, W: Word>(before: Ledger<V>, after: Ledger<W>, slo
   claim after.spells(slot, before.records[slot])
 
   look_up(before, slot)
-  class_has_room(before.records[slot].stage_count)
-  unfold after.spells(slot, before.records[slot])
 }
 
 // Writing inside one block leaves every other block's record as it was.
@@ -233,9 +187,7 @@ proof fn others_stay<W: Word>(before: Ledger<W>, after: Ledger<W>, slot: Slot, s
   claim every other, record in before.records { other == slot or after.spells(other, record) }
   claim every other, _ in before.blocks { other == slot or after.word(other) == before.word(other) }
 
-  prove before.has_tidy_blocks() by { unfold before.is_valid() }
   prove every other, record in before.records { other == slot or after.spells(other, record) } by {
-    look_up(before, other)
     record_stays(before, after, other)
   }
 }
@@ -256,14 +208,8 @@ proof fn new_record_keeps_valid<W: Word>(before: Ledger<W>, after: Ledger<W>, sl
 
   claim after.is_valid()
 
-  class_has_room(record.stage_count)
   others_stay(before, after, slot, header_size + stage_size * record.stage_count)
-  prove after.spells(slot, record) by { unfold after.spells(slot, record) }
-  prove after.spells_records()
   unfold before.is_valid()
-  prove after.has_tidy_blocks()
-  prove after.has_free_lists()
-  unfold after.is_valid()
 }
 
 proof fn new_header_keeps_valid<W: Word>(before: Ledger<W>, after: Ledger<W>, slot: Slot) {
@@ -289,28 +235,8 @@ proof fn widening_keeps_valid<W: Word>(before: Ledger<W>, after: Ledger<Int>) {
   claim after.is_valid()
 
   prove every slot, record in after.records { after.spells(slot, record) } by {
-    look_up(before, slot)
     record_stays(before, after, slot)
   }
-
-  unfold before.is_valid()
-  prove after.has_tidy_blocks()
-  prove after.has_free_lists()
-  unfold after.is_valid()
-}
-
-proof fn more_classes_keep_valid<W: Word>(before: Ledger<W>, after: Ledger<W>) {
-  require before.is_valid(), identical(after, Ledger { ..before, free: after.free })
-  require before.free.size <= after.free.size
-  require every class, first in after.free { first == (before.free.get(class) else no_slot) }
-  claim after.is_valid()
-
-  unfold before.is_valid()
-  others_stay(before, after, before.words.size, 0)
-  prove after.spells_records()
-  prove after.has_tidy_blocks()
-  prove after.has_free_lists()
-  unfold after.is_valid()
 }
 
 proof fn new_block_keeps_valid<W: Word>(before: Ledger<W>, after: Ledger<W>, class: Int) {

@@ -111,27 +111,18 @@ spec fn Plan.has_replanned(self, before: Plan<W, n>, slot: Slot, planned: Int) -
 proof fn look_at<W: Word, n>(plan: Plan<W, n>, now: Int, j: Int) {
   require plan.is_sound(now), 0 <= j < plan.tree.size
   claim plan.books(now).agree_on(j)
-
-  read(plan.books(now), j)
 }
 
 proof fn every_job_is_open<W: Word, n>(plan: Plan<W, n>, now: Int) {
   require plan.is_sound(now)
-  claim every j in 0..plan.tree.size { plan.ledger.records.has(plan.tree.bookings[j].slot) } by {
-    look_at(plan, now, j)
-  }
+  claim every j in 0..plan.tree.size { plan.ledger.records.has(plan.tree.bookings[j].slot) }
 }
 
 proof fn bid_is_short<W: Word>(ledger: Ledger<W>, bid: Bid) {
   require ledger.is_valid(), bid.is_open(ledger.records)
   claim 0 <= bid.cycles < W.horizon
 
-  record = ledger.records[bid.slot]
   record_is_sound(ledger, bid.slot)
-  totals_start(record.job)
-  totals_rise(record.job, -1, bid.stage - 1)
-  totals_rise(record.job, bid.stage - 1, bid.stage)
-  totals_rise(record.job, bid.stage, record.stage_count - 1)
 }
 
 proof fn read(books: Books, j: Int) {
@@ -139,18 +130,6 @@ proof fn read(books: Books, j: Int) {
   claim books.agree_on(j)
   claim 0 <= books.record(j).mandatory_left() <= books.record(j).planned_left()
   claim books.open[j].mandatory_left() == books.record(j).mandatory_left()
-
-  prove books.agree_on(j) by { unfold books.agree() }
-
-  totals_start(books.record(j).job)
-  totals_rise(books.record(j).job, 0, books.record(j).planned - 1)
-}
-
-proof fn slots_differ(books: Books, j: Int, k: Int) {
-  require books.agree(), 0 <= j < books.bookings.size, 0 <= k < books.bookings.size
-  claim j == k or books.bookings[j].slot != books.bookings[k].slot
-
-  unfold books.agree()
 }
 
 proof fn ends_rise(books: Books, j: Int, k: Int) {
@@ -158,10 +137,7 @@ proof fn ends_rise(books: Books, j: Int, k: Int) {
   decreases k
   claim books.begin(:mandatory, j) <= books.begin(:mandatory, k) <= books.begin(:planned, k)
 
-  if k > 0 {
-    ends_rise(books, min(j, k - 1), k - 1)
-    read(books, k - 1)
-  }
+  if k > 0 { ends_rise(books, min(j, k - 1), k - 1) }
 }
 
 // This is why refinements can't make mandatory work late, as long as the whole plan fits.
@@ -172,13 +148,6 @@ proof fn planned_covers_mandatory(books: Books) {
   prove every j in 0..books.bookings.size { books.bookings[j].spare(:mandatory) >= 0 } by {
     ends_rise(books, 0, j + 1)
   }
-}
-
-proof fn nothing_agrees(books: Books) {
-  require books.open.is_empty(), books.bookings.is_empty()
-  claim books.agree()
-
-  unfold books.agree()
 }
 
 // One job's record changes, and the jobs from there on end later by what that adds.
@@ -208,19 +177,6 @@ proof fn changing_agrees(
   }
 
   claim after.agree()
-
-  prove every j in 0..after.bookings.size { after.agree_on(j) } by {
-    read(before, j)
-    slots_differ(before, j, at)
-  }
-
-  prove every j in 0..after.bookings.size {
-    every k in 0..j { after.bookings[k].slot != after.bookings[j].slot }
-  } by {
-    slots_differ(before, j, k)
-  }
-
-  unfold after.agree()
 }
 
 proof fn closing_agrees(before: Books, after: Books) {
@@ -231,18 +187,6 @@ proof fn closing_agrees(before: Books, after: Books) {
   claim after.agree()
 
   read(before, 0)
-  prove every j in 0..after.bookings.size { after.agree_on(j) } by {
-    read(before, j + 1)
-    slots_differ(before, j + 1, 0)
-  }
-
-  prove every j in 0..after.bookings.size {
-    every k in 0..j { after.bookings[k].slot != after.bookings[j].slot }
-  } by {
-    slots_differ(before, j + 1, k + 1)
-  }
-
-  unfold after.agree()
 }
 
 proof fn opening_agrees(before: Books, after: Books, at: Int, slot: Slot, record: Record) {
@@ -265,22 +209,7 @@ proof fn opening_agrees(before: Books, after: Books, at: Int, slot: Slot, record
 
   claim after.agree()
 
-  prove every j in 0..after.bookings.size { after.agree_on(j) } by {
-    if j != at {
-      read(before, if j < at { j } else { j - 1 })
-    }
-  }
-
-  prove every j in 0..after.bookings.size {
-    every k in 0..j { after.bookings[k].slot != after.bookings[j].slot }
-  } by {
-    (was_j, was_k) = (if j < at { j } else { j - 1 }, if k < at { k } else { k - 1 })
-    if j != at { read(before, was_j) }
-    if k != at { read(before, was_k) }
-    if j != at and k != at { slots_differ(before, was_j, was_k) }
-  }
-
-  unfold after.agree()
+  prove every j in 0..after.bookings.size { after.agree_on(j) }
 }
 
 // Whether the first `count` jobs are those that are due by a time.
@@ -303,10 +232,7 @@ proof fn owed_is_booked(books: Books, count: Int, time: Int, end: Int) {
   claim books.now + owed_by(books.open[..end], time) == books.begin(:mandatory, min(end, count))
   claim books.open[..end].count(open => open.job.deadline <= time) == min(end, count)
 
-  if end > 0 {
-    owed_is_booked(books, count, time, end - 1)
-    read(books, end - 1)
-  }
+  if end > 0 { owed_is_booked(books, count, time, end - 1) }
 }
 
 // Whether `room` is the least that can be spared by a new job at `gap`, and by those after it.
@@ -326,21 +252,16 @@ proof fn room_is_exact(books: Books, gap: Int, deadline: Time, room: Int, cycles
 
   (open, now, size) = (books.open, books.now, books.open.size)
   ends_rise(books, 0, gap)
-  unfold would_overload(open, now, cycles, deadline)
   if cycles <= room {
     prove every time in deadline..end_of_time + 1 {
       not is_overloaded_at(open, now, cycles, time)
     } by {
       count = due_count(books.bookings, time)
       owed_is_booked(books, count, time, size)
-      prove count >= gap by {
-        if count < gap { prove books.bookings[count].deadline <= deadline }
-      }
     }
   } else {
     if room == max(deadline, now) - books.begin(:mandatory, gap) {
       owed_is_booked(books, gap, max(deadline, now), size)
-      prove is_overloaded_at(open, now, cycles, max(deadline, now))
     } else {
       prove every j in gap..size {
         if room == books.bookings[j].spare(:mandatory) {
@@ -349,10 +270,8 @@ proof fn room_is_exact(books: Books, gap: Int, deadline: Time, room: Int, cycles
       } by {
         time = books.bookings[j].deadline
         count = due_count(books.bookings, time)
-        read(books, j)
         owed_is_booked(books, count, time, size)
         ends_rise(books, j + 1, count)
-        prove is_overloaded_at(open, now, cycles, time)
       }
     }
   }
@@ -369,7 +288,6 @@ proof fn spot_has_room<W: Word, n>(plan: Plan<W, n>, now: Time, deadline: Time, 
   claim spot.room >= 0
 
   look_at_order(tree)
-  ends_rise(plan.books(now), 0, gap)
 }
 
 proof fn booked_is_on_time(books: Books, end: Int) {
@@ -381,11 +299,7 @@ proof fn booked_is_on_time(books: Books, end: Int) {
   claim is_on_time(work, books.now)
   claim books.now + work.sum(piece => piece.cycles) == books.begin(:mandatory, end)
 
-  if end > 0 {
-    booked_is_on_time(books, end - 1)
-    read(books, end - 1)
-    prove work[..end - 1] == owed_work(books.open)[..end - 1]
-  }
+  if end > 0 { booked_is_on_time(books, end - 1) }
 }
 
 // What running the first job for some of its planned cycles does.
@@ -411,8 +325,6 @@ proof fn running_keeps_settled<W: Word, n>(
 
   claim after.is_settled(now)
 
-  read(before.books(start), 0)
-  record_is_sound(after.ledger, slot)
   changing_agrees(
     before.books(start),
     after.books(now),
@@ -444,7 +356,6 @@ proof fn replanning_keeps_sound<W: Word, n>(
 
   claim after.is_sound(now)
 
-  record_is_sound(after.ledger, slot)
   changing_agrees(before.books(now), after.books(now), at, after.ledger.records[slot], 0, cycles)
 }
 
@@ -452,36 +363,4 @@ proof fn replanning_keeps_sound<W: Word, n>(
 proof fn none_is_due<W: Word, n>(plan: Plan<W, n>, now: Int) {
   require plan.is_settled(now), plan.tree.size > 0, plan.tree.booking(0).planned_end > now
   claim are_due_after(plan.open, now)
-
-  look_at_order(plan.tree)
-  prove every j in 0..plan.open.size { plan.open[j].job.deadline > now } by {
-    look_at(plan, now, j)
-  }
-}
-
-proof fn working_on(
-  before: [OpenJob],
-  start: Int,
-  answers: [Answer],
-  was: Int,
-  jobs: [OpenJob],
-  now: Int,
-) {
-  require have_run(before, start, answers, was, jobs), was <= now
-  claim have_run(before, start, answers, now, worked_on(jobs, now - was))
-}
-
-proof fn answering(
-  before: [OpenJob],
-  start: Int,
-  answers: [Answer],
-  now: Int,
-  jobs: [OpenJob],
-  answer: Answer,
-) {
-  require have_run(before, start, answers, now, jobs), jobs.size > 0
-  require jobs[0].is_answered_by(answer), answer.returned_at == now
-  claim have_run(before, start, answers + [answer], now, jobs[1..])
-
-  prove have_answered(before, start, answers + [answer])
 }

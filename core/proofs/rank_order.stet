@@ -27,9 +27,6 @@ pub spec fn Rate.has_rank(self, rank: Int) -> Bool {
 proof fn scaling_brackets(mantissa: Int, unit: Int, number: Int, scale: Int) {
   require mantissa * unit <= number < (mantissa + 1) * unit, scale > 0
   claim mantissa * (scale * unit) <= number * scale < (mantissa + 1) * (scale * unit)
-
-  mul_monotonic(mantissa * unit, number, scale)
-  mul_monotonic(number + 1, (mantissa + 1) * unit, scale)
 }
 
 proof fn shifts_bracket(rate: Rate, float: Int, mantissa: Int, shift: Int) {
@@ -42,10 +39,8 @@ proof fn shifts_bracket(rate: Rate, float: Int, mantissa: Int, shift: Int) {
   claim rate.value > 0 and rate.rounds_to(float)
 
   number = rate.value * (1 << shift)
-  prove mantissa * rate.cycles <= number < (mantissa + 1) * rate.cycles
   scaling_brackets(mantissa, rate.cycles, number, scale_of(float))
   shift_of_sum(shift, exponent_bias - shift)
-  multiply_both_sides((1 << shift) * scale_of(float), 1 << exponent_bias, rate.value)
 }
 
 proof fn quotient_rounds(
@@ -68,26 +63,17 @@ proof fn quotient_rounds(
   claim rate.rounds_to(exponent * leading_bit + mantissa - leading_bit)
 
   (float, rest) = (exponent * leading_bit + mantissa - leading_bit, exponent - cycles_shift)
-  prove mantissa_of(float) == mantissa and scale_of(float) == 1 << exponent
   scaling_brackets(mantissa, cycles, value << shift, 1 << rest)
   prove (1 << rest) * cycles == scale_of(float) * rate.cycles by {
     shifts_add(rate.cycles, cycles_shift, rest)
   }
 
-  prove (value << shift) * (1 << rest) == rate.value << exponent_bias by {
-    shifts_add(rate.value, value_shift, shift)
-    shifts_add(rate.value, value_shift + shift, rest)
-  }
-
-  multiply_both_sides((1 << rest) * cycles, scale_of(float) * rate.cycles, mantissa)
+  prove (value << shift) * (1 << rest) == rate.value << exponent_bias
 }
 
 proof fn shifts_add(number: Int, first: Int, second: Int) {
   require first >= 0, second >= 0
   claim (number << first) << second == number << (first + second)
-
-  shift_of_sum(first, second)
-  multiply_both_sides((1 << first) * (1 << second), 1 << (first + second), number)
 }
 
 // The next float up is no more than any later one.
@@ -96,24 +82,15 @@ proof fn floats_rise(float: Int, later: Int) {
   claim (mantissa_of(float) + 1) * scale_of(float) <= mantissa_of(later) * scale_of(later)
 
   (exponent, later_exponent) = (float / leading_bit, later / leading_bit)
-  if exponent == later_exponent {
-    mul_monotonic(mantissa_of(float) + 1, mantissa_of(later), scale_of(float))
-  } else {
-    shift_of_sum(exponent + 1, later_exponent - exponent - 1)
-    mul_monotonic(1, 1 << (later_exponent - exponent - 1), 1 << (exponent + 1))
-    prove 2 * scale_of(float) <= scale_of(later)
-    mul_monotonic(mantissa_of(float) + 1, 2 * leading_bit, scale_of(float))
-    mul_monotonic(leading_bit, mantissa_of(later), scale_of(later))
-  }
+
+  // A higher exponent at least doubles the scale, which outweighs any difference of mantissas.
+  if exponent != later_exponent { prove 2 * scale_of(float) <= scale_of(later) }
 }
 
 // If x / a < high and low <= y / b, then x / a is below y / b by more than low - high.
 proof fn fractions_compare(x: Int, a: Int, high: Int, y: Int, b: Int, low: Int) {
   require a > 0, b > 0, x < high * a, low * b <= y
   claim x * b < high * (a * b) and low * (a * b) <= y * a
-
-  mul_monotonic(x + 1, high * a, b)
-  mul_monotonic(low * b, y, a)
 }
 
 proof fn lower_float_is_below(a: Rate, float: Int, b: Rate, later: Int) {
@@ -122,14 +99,6 @@ proof fn lower_float_is_below(a: Rate, float: Int, b: Rate, later: Int) {
 
   (high, low) = ((mantissa_of(float) + 1) * scale_of(float), mantissa_of(later) * scale_of(later))
   floats_rise(float, later)
-  fractions_compare(
-    a.value << exponent_bias,
-    a.cycles,
-    high,
-    b.value << exponent_bias,
-    b.cycles,
-    low,
-  )
   mul_monotonic(high, low, a.cycles * b.cycles)
 }
 
@@ -143,7 +112,6 @@ proof fn same_float_is_near(a: Rate, b: Rate, float: Int) {
   claim greater * leading_bit < lesser * (leading_bit + 1)
 
   (mantissa, scale) = (mantissa_of(float), scale_of(float))
-  unit = scale * (b.cycles * a.cycles)
   fractions_compare(
     b.value << exponent_bias,
     b.cycles,
@@ -152,10 +120,6 @@ proof fn same_float_is_near(a: Rate, b: Rate, float: Int) {
     a.cycles,
     mantissa * scale,
   )
-  prove mantissa * unit <= lesser << exponent_bias
-    and greater << exponent_bias < mantissa * unit + unit
-  mul_nonnegative(scale, b.cycles * a.cycles)
-  mul_monotonic(leading_bit, mantissa, unit)
 }
 
 proof fn exact_floats_are_equal(a: Rate, b: Rate, float: Int) {
@@ -167,6 +131,9 @@ proof fn exact_floats_are_equal(a: Rate, b: Rate, float: Int) {
   claim lesser >= greater
 
   same_float_is_near(a, b, float)
+
+  // Whole numbers that are so near, and yet differ, are both above 2^23. But these two multiply to
+  // less than 2^46.
   if lesser < greater {
     prove lesser > leading_bit
     mul_monotonic(leading_bit, lesser, greater)
@@ -180,8 +147,6 @@ proof fn ranks_compare(a: Rate, first: Rank, b: Rate, second: Rank) {
   claim if first / 2 < second / 2 { a.value * b.cycles < b.value * a.cycles }
   claim if first == second and first % 2 == 1 { a.value * b.cycles >= b.value * a.cycles }
 
-  unfold a.has_rank(first)
-  unfold b.has_rank(second)
   if a.value > 0 and b.value > 0 {
     if first / 2 < second / 2 { lower_float_is_below(a, first / 2, b, second / 2) }
     if first == second and first % 2 == 1 { exact_floats_are_equal(a, b, first / 2) }

@@ -5,17 +5,12 @@ part of spare_tree
 proof fn look_inside<W: Word, n>(tree: SpareTree<W, n>) {
   require tree.is_valid()
   claim tree.has_layout(no_node) and tree.is_sound()
-
-  unfold tree.is_valid()
 }
 
 internal proof fn look_at_order<W: Word, n>(tree: SpareTree<W, n>) {
   require tree.is_valid()
   claim is_in_order(tree.bookings)
   claim every j in 0..tree.size { tree.bookings[j].deadline <= tree.epoch + W.horizon }
-
-  look_inside(tree)
-  unfold tree.has_order()
 }
 
 // All that a search needs to know of one lane.
@@ -32,13 +27,7 @@ proof fn read_lane<W: Word, n>(tree: SpareTree<W, n>, i: Int, k: Int) {
       and tree.latest(:planned, i, k) == tree.right_start(:planned, i, k)
   }
 
-  unfold tree.is_valid()
   look_at_lane(tree, i, k)
-  look_up_from(tree, i)
-  look_at_size(tree, i)
-  look_at_size(tree, tree.child(i, k))
-  look_at_space(tree, no_node, i)
-  look_at_job(tree, i, k)
   look_at_start(tree, :mandatory, no_lag(), i, k)
   look_at_start(tree, :planned, no_lag(), i, k)
 }
@@ -57,9 +46,6 @@ proof fn read_parent<W: Word, n>(tree: SpareTree<W, n>, i: Int) {
       and tree.latest(:planned, parent, lane) == tree.right_start(:planned, parent, lane)
   }
 
-  read_lane(tree, i, 0)
-  prove tree.has_shape() by { unfold tree.is_valid() }
-  look_up_from(tree, i)
   if i != tree.root { read_lane(tree, parent, lane) }
 }
 
@@ -79,14 +65,10 @@ proof fn lanes_can_spare<W: Word, n>(
   if end > 0 {
     read_lane(tree, i, end - 1)
     lanes_can_spare(tree, part, i, end - 1, cycles)
-    prove tree.latest(part, i, end - 1) >= tree.origin(part, i) + cycles
     if tree.level(i) > 0 {
       child = tree.child(i, end - 1)
       read_lane(tree, child, 0)
-      prove tree.knows_least(part, child) by {
-        unfold tree.is_valid()
-        look_at_least(tree, part, no_lag(), child)
-      }
+      prove tree.knows_least(part, child)
 
       lanes_can_spare(tree, part, child, tree.count(child), cycles)
     }
@@ -103,13 +85,9 @@ proof fn lane_is_tight<W: Word, n>(tree: SpareTree<W, n>, i: Int, k: Int) {
   claim tree.has_one_with(tree.edge(i, k + 1), tree.edge(i, k), spare)
 
   read_lane(tree, i, k)
-  if tree.level(i) == 0 {
-    prove tree.booking(tree.edge(i, k + 1)).spare(:mandatory) == spare
-  } else {
+  if tree.level(i) != 0 {
     child = tree.child(i, k)
-    read_lane(tree, child, 0)
     prove tree.knows_least(:mandatory, child) by {
-      unfold tree.is_valid()
       look_at_least(tree, :mandatory, no_lag(), child)
     }
 
@@ -120,10 +98,6 @@ proof fn lane_is_tight<W: Word, n>(tree: SpareTree<W, n>, i: Int, k: Int) {
     } by {
       // An unused lane is only the least if they're all as high as it is.
       used = if j < tree.count(child) { j } else { 0 }
-      prove tree.latest(:mandatory, child, used) == tree.least(:mandatory, child) by {
-        unfold tree.is_valid()
-        look_at_start(tree, :mandatory, no_lag(), child, j)
-      }
 
       read_lane(tree, child, used)
       lane_is_tight(tree, child, used)
@@ -148,7 +122,4 @@ proof fn lane_divides_jobs<W: Word, n>(tree: SpareTree<W, n>, i: Int, lane: Int,
   }
 
   read_lane(tree, i, lane)
-  if lane > 0 { read_lane(tree, i, lane - 1) }
-  prove tree.has_order() by { unfold tree.is_valid() }
-  unfold tree.has_order()
 }

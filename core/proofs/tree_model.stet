@@ -278,18 +278,12 @@ spec fn SpareTree.has_layout(self, full: Int) -> Bool {
 proof fn look_at<W: Word, n>(tree: SpareTree<W, n>, i: Int) {
   require tree.has_shape()
   claim tree.has_root() and tree.node_has_shape(i)
-
-  unfold tree.has_shape()
 }
 
 proof fn look_at_child<W: Word, n>(tree: SpareTree<W, n>, i: Int, k: Int) {
   require tree.has_shape(), 0 <= k
   claim tree.has_root() and tree.node_has_shape(i) and tree.lane_has_shape(i, k)
   claim tree.node_has_shape(tree.child(i, k))
-
-  look_at(tree, i)
-  look_at(tree, tree.child(i, k))
-  unfold tree.has_shape()
 }
 
 proof fn edges_fall<W: Word, n>(tree: SpareTree<W, n>, i: Int, j: Int, k: Int) {
@@ -297,10 +291,7 @@ proof fn edges_fall<W: Word, n>(tree: SpareTree<W, n>, i: Int, j: Int, k: Int) {
   decreases k - j
   claim tree.edge(i, k) <= tree.edge(i, j)
 
-  if j < k {
-    edges_fall(tree, i, j, k - 1)
-    look_at_child(tree, i, k - 1)
-  }
+  if j < k { edges_fall(tree, i, j, k - 1) }
 }
 
 // What's known of a lane, which includes that it's inside its node.
@@ -312,7 +303,6 @@ proof fn look_at_lane<W: Word, n>(tree: SpareTree<W, n>, i: Int, k: Int) {
     tree.low(i) <= tree.edge(i, k + 1) <= tree.edge(i, k) <= tree.high(i)
   }
 
-  look_at_child(tree, i, k)
   if k < tree.count(i) {
     edges_fall(tree, i, 0, k)
     edges_fall(tree, i, k + 1, tree.count(i))
@@ -331,7 +321,6 @@ proof fn look_up_from<W: Word, n>(tree: SpareTree<W, n>, i: Int) {
       and tree.level(i) < tree.height
   }
 
-  look_at(tree, i)
   look_at_lane(tree, parent, tree.lane(i))
 }
 
@@ -340,7 +329,6 @@ proof fn compare_lanes<W: Word, n>(tree: SpareTree<W, n>, i: Int, j: Int, k: Int
   claim if 0 <= j < k < tree.count(i) { tree.edge(i, k) <= tree.edge(i, j + 1) }
   claim if 0 <= k < j < tree.count(i) { tree.edge(i, j) <= tree.edge(i, k + 1) }
 
-  look_at(tree, i)
   if 0 <= j < k < tree.count(i) { edges_fall(tree, i, j + 1, k) }
   if 0 <= k < j < tree.count(i) { edges_fall(tree, i, k + 1, j) }
 }
@@ -366,38 +354,26 @@ proof fn covers_once<W: Word, n>(tree: SpareTree<W, n>, a: Int, b: Int, position
 proof fn look_at_size<W: Word, n>(tree: SpareTree<W, n>, i: Int) {
   require tree.has_shape(), tree.is_filled()
   claim if tree.is_live(i) and tree.height > 0 { tree.low(i) < tree.high(i) and tree.count(i) > 0 }
-
-  look_at(tree, i)
-  unfold tree.is_filled()
 }
 
 proof fn look_at_space<W: Word, n>(tree: SpareTree<W, n>, full: Int, i: Int) {
   require tree.has_space_but_in(full)
   claim i == full or tree.count(i) < n
-
-  unfold tree.has_space_but_in(full)
 }
 
 proof fn look_at_job<W: Word, n>(tree: SpareTree<W, n>, i: Int, k: Int) {
   require tree.has_jobs(), 0 <= k < n
   claim tree.lane_has_job(i, k)
-
-  unfold tree.has_jobs()
 }
 
 proof fn look_at_start<W: Word, n>(tree: SpareTree<W, n>, part: Part, lag: Lag, i: Int, k: Int) {
   require tree.has_starts_but_for(part, lag), 0 <= k < n
   claim tree.origin(part, tree.root) == tree.start.of_part(part)
   claim tree.lane_has_start(part, lag, i, k)
-
-  unfold tree.has_starts_but_for(part, lag)
 }
 
 proof fn look_at_least<W: Word, n>(tree: SpareTree<W, n>, part: Part, lag: Lag, i: Int) {
   require tree.has_starts_but_for(part, lag), tree.has_shape()
   claim tree.origin(part, tree.root) == tree.start.of_part(part)
   claim tree.node_has_start(part, lag, i)
-
-  look_at(tree, i)
-  unfold tree.has_starts_but_for(part, lag)
 }

@@ -73,16 +73,6 @@ spec fn SpareTree.is_timely(self) -> Bool {
 proof fn look_at_origin<W: Word, n>(tree: SpareTree<W, n>, i: Int) {
   require tree.is_timely()
   claim tree.has_origins(i)
-
-  unfold are_starts(tree.spans, tree.origins, tree.bookings, tree.epoch, tree.now, W.bias)
-}
-
-proof fn origins_make_timely<W: Word, n>(tree: SpareTree<W, n>) {
-  require tree.is_in_range(), tree.has_length(), tree.spans.size == tree.origins.size
-  require every i in 0..tree.spans.size { tree.has_origins(i) }
-  claim tree.is_timely()
-
-  unfold are_starts(tree.spans, tree.origins, tree.bookings, tree.epoch, tree.now, W.bias)
 }
 
 internal proof fn look_at_times<W: Word, n>(tree: SpareTree<W, n>, j: Int, k: Int) {
@@ -101,16 +91,11 @@ internal proof fn look_at_times<W: Word, n>(tree: SpareTree<W, n>, j: Int, k: In
   claim if 0 <= j <= k < tree.bookings.size {
     booking.mandatory_end <= later.mandatory_end and booking.optional() <= later.optional()
   }
-
-  look_at_range(tree.bookings, tree.epoch, tree.now, W.horizon, j, k)
 }
 
 internal proof fn valid_is_in_range<W: Word, n>(tree: SpareTree<W, n>) {
   require tree.is_valid()
   claim tree.is_in_range() and tree.epoch <= tree.now
-
-  look_inside(tree)
-  look_at_times(tree, 0, 0)
 }
 
 // Where a node's origin lies, given one of its jobs.
@@ -123,10 +108,6 @@ proof fn origin_is_in_range<W: Word, n>(tree: SpareTree<W, n>, part: Part, i: In
   claim tree.booking(j).end(part) <= tree.epoch + 2 * W.horizon
   claim tree.now <= tree.booking(j).deadline <= tree.epoch + W.horizon
   claim tree.booking(j).spare(part) >= -W.horizon
-
-  look_at_origin(tree, i)
-  look_at_times(tree, j, j)
-  look_at_times(tree, tree.low(i) - 1, j)
 }
 
 spec fn SpareTree.is_behind(self, lag: Lag, i: Int) -> Bool {
@@ -157,26 +138,20 @@ proof fn right_start_is_in_range<W: Word, n>(
 
   look_at_lane(tree, i, k)
   child = tree.child(i, k)
-  look_at_size(tree, child)
   origin_is_in_range(tree, part, i, tree.edge(i, k) - 1)
   if tree.level(i) > 0 {
     look_at_least(tree, part, lag, child)
-    look_at_times(tree, 0, 0)
     prove every j in 0..tree.count(child) {
       spare_here = tree.latest(part, child, j) - tree.origin(part, child)
       -W.horizon <= spare_here <= tree.booking(tree.edge(child, j) - 1).spare(part)
     } by {
       look_at_lane(tree, child, j)
-      look_at_start(tree, part, lag, child, j)
       right_start_is_in_range(tree, part, lag, child, j)
     }
 
     prove tree.least(part, child) <= tree.latest(part, child, 0) <= W.most
-    prove spare <= tree.booking(tree.edge(child, 0) - 1).spare(part)
     prove every j in 0..n {
       tree.latest(part, child, j) - tree.origin(part, child) >= -W.horizon
-    } by {
-      look_at_start(tree, part, lag, child, j)
     }
   }
 }
@@ -200,11 +175,7 @@ proof fn lane_is_in_range<W: Word, n>(tree: SpareTree<W, n>, part: Part, i: Int,
   }
 
   look_at_lane(tree, i, k)
-  look_at_start(tree, part, no_lag(), i, k)
-  if k < tree.count(i) {
-    right_start_is_in_range(tree, part, no_lag(), i, k)
-    origin_is_in_range(tree, part, i, tree.edge(i, k) - 1)
-  }
+  if k < tree.count(i) { right_start_is_in_range(tree, part, no_lag(), i, k) }
 }
 
 spec fn SpareTree.has_ranges(self) -> Bool {
@@ -222,11 +193,6 @@ spec fn SpareTree.origin_fits(self, i: Int) -> Bool {
 proof fn read_origin<W: Word, n>(tree: SpareTree<W, n>, i: Int) {
   require tree.is_valid(), tree.is_live(i), tree.size > 0
   claim tree.origin_fits(i) and tree.has_ranges()
-
-  look_inside(tree)
-  read_lane(tree, i, 0)
-  lane_is_in_range(tree, :mandatory, i, 0)
-  lane_is_in_range(tree, :planned, i, 0)
 }
 
 // Whether the work at a position starts by the horizon, as it does if the job before is on time.
@@ -237,9 +203,6 @@ spec fn SpareTree.starts_in_time(self, position: Int) -> Bool {
 proof fn timely_origin_is_low<W: Word, n>(tree: SpareTree<W, n>, i: Int) {
   require tree.is_valid(), tree.is_live(i), tree.size > 0, tree.starts_in_time(tree.low(i))
   claim W.bias <= tree.origin(:planned, i) <= W.bias + W.horizon
-
-  read_origin(tree, i)
-  look_at_times(tree, tree.low(i) - 1, 0)
 }
 
 // What a search needs to know of a node, on its way up a tree that's on time.
@@ -258,9 +221,7 @@ proof fn read_on_time<W: Word, n>(tree: SpareTree<W, n>, i: Int) {
   }
 
   read_parent(tree, i)
-  read_lane(tree, i, 0)
   read_origin(tree, i)
-  timely_origin_is_low(tree, i)
 }
 
 spec fn is_near_bias<W: Word>(number: Int) -> Bool {
@@ -280,8 +241,6 @@ proof fn header_is_in_range<W: Word, n>(tree: SpareTree<W, n>, part: Part, i: In
   require tree.has_numbers(part, no_lag()), tree.is_live(i), i != tree.root
   claim is_near_bias<W>(tree.least(part, i))
 
-  look_up_from(tree, i)
-  look_at_size(tree, i)
   look_at_least(tree, part, no_lag(), i)
   lane_is_in_range(tree, part, tree.parent(i), tree.lane(i))
   lane_is_in_range(tree, part, i, 0)
@@ -291,12 +250,10 @@ proof fn valid_headers_fit<W: Word, n>(tree: SpareTree<W, n>) {
   require tree.is_valid()
   claim tree.headers_fit(0)
 
-  look_inside(tree)
   prove every i in 0..tree.nodes.size {
     tree.level(i) < 0 or i == tree.root or tree.header_fits(i)
   } by {
     header_is_in_range(tree, :mandatory, i)
-    header_is_in_range(tree, :planned, i)
   }
 }
 
@@ -335,8 +292,6 @@ proof fn step_will_fit<W: Word, n>(tree: SpareTree<W, n>, part: Part, lag: Lag, 
         tree.latest(part, i, k) >= W.bias - W.horizon
       }
   } by {
-    look_at_lane(tree, i, k)
-    look_at_start(tree, part, lag, i, k)
     compare_lanes(tree, i, lane, k)
     if k < tree.count(i) { right_start_is_in_range(tree, part, lag, i, k) }
   }
@@ -362,14 +317,6 @@ proof fn change_keeps_timely<W: Word, n>(
   claim after.is_timely()
 
   look_inside(before)
-  look_at(before, before.root)
-  prove after.is_in_range() by {
-    unfold are_in_range(before.bookings, before.epoch, before.now, W.horizon)
-    unfold are_in_range(after.bookings, after.epoch, after.now, W.horizon)
-  }
-
-  prove every i in 0..after.spans.size { after.has_origins(i) } by { look_at_origin(before, i) }
-  origins_make_timely(after)
 }
 
 // Whether the first job can run until `now`, and spend this many of those cycles on refinements.
@@ -394,18 +341,8 @@ proof fn running_keeps_timely<W: Word, n>(
   claim after.is_timely()
 
   look_inside(before)
-  look_at(before, before.root)
-  prove every j in 0..before.size { before.bookings[j].spare(:planned) >= 0 } by {
-    prove before.booking(j).spare(:planned) >= 0
-  }
 
-  prove after.is_in_range() by {
-    unfold are_in_range(before.bookings, before.epoch, before.now, W.horizon)
-    unfold are_in_range(after.bookings, after.epoch, after.now, W.horizon)
-  }
-
-  prove every i in 0..after.spans.size { after.has_origins(i) } by { look_at_origin(before, i) }
-  origins_make_timely(after)
+  prove after.is_in_range()
 }
 
 // Whether a new job's work keeps the bookings in range.
@@ -439,11 +376,6 @@ proof fn booking_keeps_timely<W: Word, n>(
     after.now <= after.bookings[j].mandatory_end <= after.bookings[j].deadline
       and after.bookings[j].deadline <= min(after.epoch + W.horizon, end_of_time)
       and 0 <= after.bookings[j].optional() <= W.horizon
-  } by {
-    look_at_times(before, if j < gap { j } else { j - 1 }, before.size - 1)
-    if j > gap {
-      prove before.booking(j - 1).spare(:mandatory) >= demand.cycles.mandatory
-    }
   }
 
   prove every later in 0..after.size {
@@ -451,22 +383,7 @@ proof fn booking_keeps_timely<W: Word, n>(
       after.bookings[earlier].mandatory_end <= after.bookings[later].mandatory_end
         and after.bookings[earlier].optional() <= after.bookings[later].optional()
     }
-  } by {
-    (was_earlier, was_later) = (earlier - Int(earlier >= gap), later - Int(later >= gap))
-    look_at_times(before, was_earlier, was_later)
-    look_at_times(before, was_later, was_later)
   }
-
-  prove after.is_in_range() by {
-    unfold are_in_range(after.bookings, after.epoch, after.now, W.horizon)
-  }
-
-  prove every i in 0..after.spans.size { after.has_origins(i) } by {
-    look_at_origin(before, i)
-    look_at(before, i)
-  }
-
-  origins_make_timely(after)
 }
 
 // The first of a node's lanes that are late, where its work starts this many cycles later.
@@ -498,13 +415,7 @@ proof fn highest_is_first_late<W: Word, n>(
   require has_bit(lanes, lane), every k in lane + 1..64 { not has_bit(lanes, k) }
   claim tree.is_first_late(i, lane, cycles)
 
-  look_inside(tree)
-  read_lane(tree, i, lane)
-  lane_is_in_range(tree, :planned, i, lane)
-  if lane + 1 < tree.count(i) {
-    prove not has_bit(lanes, lane + 1)
-    lane_is_in_range(tree, :planned, i, lane + 1)
-  }
+  if lane + 1 < tree.count(i) { lane_is_in_range(tree, :planned, i, lane + 1) }
 }
 
 // A late lane's child has a late lane.
@@ -522,15 +433,8 @@ proof fn late_lane_has_cause<W: Word, n>(
 
   claim lanes != 0
 
-  look_inside(tree)
-  read_lane(tree, i, 0)
   read_lane(tree, i, lane)
   look_at_least(tree, :planned, no_lag(), child)
-  prove every k in 0..n {
-    tree.latest(:planned, child, k) != tree.least(:planned, child) or lanes != 0
-  } by {
-    prove has_bit(lanes, k)
-  }
 }
 
 // Whether a node's lanes will fit in its parent, if it waits for this much of the parent's work.
@@ -573,8 +477,6 @@ proof fn lane_fits_anywhere<W: Word, n>(
   require tree.is_live(other), tree.low(other) < tree.edge(i, k)
   claim is_near_bias<W>(tree.latest(part, i, k) - tree.origin(part, i) + tree.origin(part, other))
 
-  look_at(tree, other)
-  look_at(tree, i)
   lane_is_in_range(tree, part, i, k)
   origin_is_in_range(tree, part, other, tree.edge(i, k) - 1)
 }
@@ -588,7 +490,6 @@ proof fn halves_will_fit<W: Word, n>(tree: SpareTree<W, n>, part: Part, later: I
   claim -2 * W.horizon <= moved.of_part(part) - shift <= 2 * W.horizon
   claim every k in 0..n { is_near_bias<W>(tree.latest(part, later, k) + shift) } by {
     look_at_lane(tree, later, k)
-    lane_is_in_range(tree, part, later, k)
     lane_fits_anywhere(tree, part, later, k, tree.parent(later))
   }
 
@@ -596,15 +497,11 @@ proof fn halves_will_fit<W: Word, n>(tree: SpareTree<W, n>, part: Part, later: I
     is_near_bias<W>(tree.latest(part, later, k) + moved.of_part(part))
   } by {
     lane_is_in_range(tree, part, later, k)
-    lane_is_in_range(tree, part, later, n / 2 - 1)
     edges_fall(tree, later, k, n / 2 - 1)
     look_at_lane(tree, later, n / 2 - 1)
-    look_at_times(tree, tree.edge(later, n / 2) - 1, tree.edge(later, k) - 1)
-    look_at_times(tree, tree.edge(later, k) - 1, 0)
   }
 
   look_up_from(tree, later)
   lane_is_in_range(tree, part, later, n / 2)
-  origin_is_in_range(tree, part, later, tree.edge(later, n / 2) - 1)
   origin_is_in_range(tree, part, tree.parent(later), tree.edge(later, n / 2) - 1)
 }

@@ -33,14 +33,6 @@ spec fn SpareTree.has_spare_node(self, i: Int) -> Bool {
 proof fn roomy_is_valid<W: Word, n>(tree: SpareTree<W, n>, i: Int) {
   require tree.is_valid_but_for(i), tree.count(i) != n
   claim tree.is_valid()
-
-  look_at(tree, i)
-  prove tree.has_space_but_in(no_node) by {
-    unfold tree.has_space_but_in(i)
-    unfold tree.has_space_but_in(no_node)
-  }
-
-  unfold tree.is_valid()
 }
 
 spec fn SpareTree.has_totals_of(self, before: SpareTree<W, n>) -> Bool {
@@ -124,9 +116,6 @@ proof fn look_at_sound<W: Word, n>(tree: SpareTree<W, n>, i: Int, k: Int) {
   claim tree.lane_is_sound(i, k) and tree.root_has_start()
   claim tree.has_root() and tree.node_has_shape(i)
 
-  look_at(tree, i)
-  look_at_job(tree, i, k)
-  look_at_start(tree, :mandatory, no_lag(), i, k)
   look_at_start(tree, :planned, no_lag(), i, k)
 }
 
@@ -148,7 +137,6 @@ proof fn least_stays<W: Word, n>(before: SpareTree<W, n>, after: SpareTree<W, n>
 
   claim after.node_is_sound(i)
 
-  look_at(before, i)
   look_at_least(before, :mandatory, no_lag(), i)
   look_at_least(before, :planned, no_lag(), i)
   prove after.knows_least(:mandatory, i)
@@ -163,8 +151,6 @@ proof fn parts_make_shape<W: Word, n>(tree: SpareTree<W, n>) {
   }
 
   claim tree.has_shape()
-
-  unfold tree.has_shape()
 }
 
 proof fn parts_make_sound<W: Word, n>(tree: SpareTree<W, n>) {
@@ -176,29 +162,16 @@ proof fn parts_make_sound<W: Word, n>(tree: SpareTree<W, n>) {
   }
 
   claim tree.is_sound()
-
-  prove every i in 0..tree.nodes.size { not tree.covers(i, -1) } by { look_at(tree, i) }
-
-  look_at(tree, tree.root)
-  origins_make_timely(tree)
-  prove tree.has_jobs() by { unfold tree.has_jobs() }
-  prove tree.has_starts(:mandatory) by { unfold tree.has_starts_but_for(:mandatory, no_lag()) }
-  prove tree.has_starts(:planned) by { unfold tree.has_starts_but_for(:planned, no_lag()) }
 }
 
 proof fn look_at_free<W: Word, n>(tree: SpareTree<W, n>) {
   require tree.has_shape()
   claim tree.has_root() and tree.has_free_list()
-
-  unfold tree.has_shape()
 }
 
 proof fn order_stays<W: Word, n>(before: SpareTree<W, n>, after: SpareTree<W, n>) {
   require after.epoch == before.epoch, identical(after.bookings, before.bookings)
   claim after.has_order() == before.has_order()
-
-  unfold before.has_order()
-  unfold after.has_order()
 }
 
 // Which nodes are free, and which is the first leaf, don't matter to the others.
@@ -217,13 +190,10 @@ proof fn same_nodes_are_sound<W: Word, n>(before: SpareTree<W, n>, after: SpareT
   claim if before.is_filled() { after.is_filled() }
   claim every full in -1..before.nodes.size {
     if before.has_space_but_in(full) { after.has_space_but_in(full) }
-  } by {
-    unfold before.has_space_but_in(full)
-    unfold after.has_space_but_in(full)
   }
 
   look_at(before, before.root)
-  prove every i in 0..after.nodes.size { after.node_has_shape(i) } by { look_up_from(before, i) }
+  prove every i in 0..after.nodes.size { after.node_has_shape(i) }
   prove every i in 0..after.nodes.size {
     every k in 0..n { after.lane_has_shape(i, k) }
   } by {
@@ -237,19 +207,10 @@ proof fn same_nodes_are_sound<W: Word, n>(before: SpareTree<W, n>, after: SpareT
   prove every i in 0..after.nodes.size {
     every k in 0..n { after.lane_is_sound(i, k) }
   } by {
-    look_at_lane(before, i, k)
     lane_is_untouched(before, after, i, k)
   }
 
-  look_at_sound(before, before.root, 0)
-  parts_make_shape(after)
-  prove every i in 0..after.nodes.size { after.has_origins(i) } by { look_at_origin(before, i) }
-
   parts_make_sound(after)
-  prove if before.is_filled() { after.is_filled() } by {
-    unfold before.is_filled()
-    unfold after.is_filled()
-  }
 }
 
 proof fn allocation_keeps_sound<W: Word, n>(
@@ -276,8 +237,6 @@ proof fn allocation_keeps_sound<W: Word, n>(
 
   claim after.is_sound() and after.has_spare_node(new) and after.reads_like(before)
 
-  look_at_free(before)
-  order_stays(before, after)
   same_nodes_are_sound(before, after)
 }
 
@@ -297,9 +256,6 @@ spec fn SpareTree.describes(self, i: Int, parent: Int, lane: Int, work_before: B
 proof fn least_is_known<W: Word, n>(tree: SpareTree<W, n>, i: Int) {
   require 0 <= i < tree.nodes.size, tree.nodes[i].has_least(tree.header(i).latest_start)
   claim tree.node_is_sound(i)
-
-  prove tree.knows_least(:mandatory, i)
-  prove tree.knows_least(:planned, i)
 }
 
 spec fn SpareTree.has_grown(self, before: SpareTree<W, n>) -> Bool {
@@ -335,7 +291,6 @@ proof fn growing_keeps_sound<W: Word, n>(before: SpareTree<W, n>, after: SpareTr
   claim after.is_splittable(child)
 
   look_at_free(before)
-  look_at(before, root)
   look_at_lane(before, child, 0)
   prove every i in 0..after.nodes.size { after.node_has_shape(i) } by {
     look_up_from(before, i)
@@ -350,44 +305,27 @@ proof fn growing_keeps_sound<W: Word, n>(before: SpareTree<W, n>, after: SpareTr
   }
 
   prove every i in 0..after.nodes.size { after.node_is_sound(i) } by {
-    if i == child {
-      least_is_known(after, i)
-    } else {
-      if before.is_live(i) { least_stays(before, after, i) }
-    }
+    if i != child and before.is_live(i) { least_stays(before, after, i) }
   }
 
   prove every i in 0..after.nodes.size {
     every k in 0..n { after.lane_is_sound(i, k) }
   } by {
-    look_at_lane(before, i, k)
     if i != root or k > 0 { lane_is_untouched(before, after, i, k) }
   }
 
   look_at_sound(before, child, 0)
-  parts_make_shape(after)
-  prove every i in 0..after.nodes.size { after.has_origins(i) } by {
-    look_at_origin(before, if i == root { child } else { i })
-  }
 
   parts_make_sound(after)
-  order_stays(before, after)
   prove after.is_filled() by {
     prove every i in 0..after.nodes.size {
       not after.is_live(i) or after.low(i) < after.high(i)
     } by {
-      look_at_size(before, i)
-      look_at_size(before, child)
       look_up_from(before, i)
     }
-
-    unfold after.is_filled()
   }
 
-  prove after.has_space_but_in(child) by {
-    unfold before.has_space_but_in(child)
-    unfold after.has_space_but_in(child)
-  }
+  prove after.has_space_but_in(child)
 }
 
 // The three stages of a split. First the lanes are shared out.
@@ -500,9 +438,6 @@ proof fn look_at_split<W: Word, n>(tree: SpareTree<W, n>, later: Int, earlier: I
   claim tree.low(later) < tree.edge(later, n / 2) < tree.high(later)
   claim tree.lane_is_sound(parent, lane)
 
-  look_up_from(tree, later)
-  look_at(tree, earlier)
-  look_at_space(tree, later, parent)
   look_at_sound(tree, parent, lane)
   look_at_lane(tree, later, n / 2)
   look_at_lane(tree, later, n / 2 - 1)
@@ -645,7 +580,6 @@ proof fn look_at_split_node<W: Word, n>(
   claim after.is_relinked(before, later, earlier, i)
 
   look_at_split(before, later, earlier)
-  unfold after.is_split(before, later, earlier, moved)
 }
 
 proof fn look_at_split_lane<W: Word, n>(
@@ -659,8 +593,6 @@ proof fn look_at_split_lane<W: Word, n>(
 ) {
   require after.is_sound_split(before, later, earlier, moved), 0 <= i < after.nodes.size, 0 <= k < n
   claim after.is_split_lane(before, later, earlier, moved, i, k)
-
-  unfold after.is_split(before, later, earlier, moved)
 }
 
 // Whether a lane is one of the two that a split adds to the parent.
@@ -696,7 +628,6 @@ proof fn split_moves_lane<W: Word, n>(
 
   look_at_split(before, later, earlier)
   look_at_split_node(before, after, later, earlier, moved, i)
-  look_at(before, i)
   look_at_split_lane(before, after, later, earlier, moved, i, k)
   look_at_lane(before, source, was)
   look_at_split_node(before, after, later, earlier, moved, child)
@@ -723,7 +654,6 @@ proof fn split_lane_has_shape<W: Word, n>(
   look_at_split(before, later, earlier)
   split_moves_lane(before, after, later, earlier, moved, i, k)
   look_at_child(before, source, was)
-  look_at_size(before, before.child(source, was))
   look_at_split_node(before, after, later, earlier, moved, child)
   prove after.level(child) == after.level(i) - 1 and after.low(child) < after.high(child)
   prove after.parent(child) == i and after.lane(child) == k
@@ -733,8 +663,6 @@ proof fn split_lane_has_shape<W: Word, n>(
     split_moves_lane(before, after, later, earlier, moved, i, k - 1)
     look_at_split_node(before, after, later, earlier, moved, after.child(i, k - 1))
   }
-
-  prove after.high(child) == after.edge(i, k)
 }
 
 proof fn split_node_has_shape<W: Word, n>(
@@ -750,7 +678,6 @@ proof fn split_node_has_shape<W: Word, n>(
 
   look_at_split(before, later, earlier)
   look_up_from(before, i)
-  look_at_size(before, i)
   look_at_split_node(before, after, later, earlier, moved, i)
   if after.is_live(i) {
     last = after.count(i) - 1
@@ -794,17 +721,14 @@ proof fn split_lane_is_sound<W: Word, n>(
   look_at_split_lane(before, after, later, earlier, moved, i, k)
   if k >= after.count(i) {
     look_at_sound(before, i, if i == earlier { k } else { was })
-    prove after.lane_is_sound(i, k)
   } else {
     split_moves_lane(before, after, later, earlier, moved, i, k)
     look_at_split_node(before, after, later, earlier, moved, child)
     if before.is_new_lane(later, i, k) {
       look_at_split_lane(before, after, later, earlier, moved, child, n / 2 - 1)
       look_at_sound(before, later, if child == later { n / 2 - 1 } else { n - 1 })
-      prove after.lane_is_sound(i, k)
     } else {
       look_at_sound(before, source, was)
-      prove after.lane_is_sound(i, k)
     }
   }
 }
@@ -835,30 +759,19 @@ proof fn halves_share_least<W: Word, n>(
       and after.latest(part, earlier, k) == before.latest(part, later, n / 2 + k)
   } by {
     look_at_split_lane(before, after, later, earlier, moved, later, k)
-    look_at_split_lane(before, after, later, earlier, moved, earlier, k)
   }
 
   prove every k in n / 2..n {
     after.latest(part, later, k) == W.most and after.latest(part, earlier, k) == W.most
   } by {
-    look_at_split_lane(before, after, later, earlier, moved, later, k)
-    look_at_split_lane(before, after, later, earlier, moved, earlier, k)
     look_at_sound(before, earlier, k)
   }
 
   look_at_exact_least(after, part, later)
   look_at_exact_least(after, part, earlier)
   prove was <= before.latest(part, later, 0) and was <= before.latest(part, later, n / 2)
-  prove after.latest(part, later, 0) <= W.most and after.latest(part, earlier, 0) <= W.most
-  prove was <= after.least(part, later) - moved.of_part(part)
   prove was <= after.least(part, earlier)
-  prove every k in 0..n { lower <= before.latest(part, later, k) } by {
-    if k < n / 2 {
-      prove after.least(part, later) <= after.latest(part, later, k)
-    } else {
-      prove after.least(part, earlier) <= after.latest(part, earlier, k - n / 2)
-    }
-  }
+  prove every k in 0..n { lower <= before.latest(part, later, k) }
 }
 
 proof fn look_at_exact_least<W: Word, n>(tree: SpareTree<W, n>, part: Part, i: Int) {
@@ -905,7 +818,6 @@ proof fn split_parent_is_sound<W: Word, n>(
 
   prove every k in 0..n { least <= after.latest(part, parent, k) } by {
     look_at_split_lane(before, after, later, earlier, moved, parent, k)
-    prove least <= before.latest(part, parent, before.source_lane(later, earlier, parent, k))
   }
 
   prove every k in 0..n {
@@ -915,13 +827,9 @@ proof fn split_parent_is_sound<W: Word, n>(
   } by {
     // An unused lane is only the least if they're all as high as it is.
     look_at_sound(before, parent, k)
-    if k == lane or k >= before.count(parent) {
-      prove least <= was <= W.most
-      prove least == lower
-    } else {
+    if k != lane and k < before.count(parent) {
       moved_to = if k > lane { k + 1 } else { k }
       look_at_split_lane(before, after, later, earlier, moved, parent, moved_to)
-      prove least == after.latest(part, parent, moved_to)
     }
   }
 }
@@ -937,7 +845,6 @@ proof fn split_node_is_sound<W: Word, n>(
   require after.is_sound_split(before, later, earlier, moved), 0 <= i < after.nodes.size
   claim after.node_is_sound(i)
 
-  look_at_split_node(before, after, later, earlier, moved, i)
   if i == later or i == earlier {
     least_is_known(after, i)
   } else {
@@ -946,10 +853,6 @@ proof fn split_node_is_sound<W: Word, n>(
         split_parent_is_sound(before, after, later, earlier, moved, :mandatory)
         split_parent_is_sound(before, after, later, earlier, moved, :planned)
       } else {
-        prove every k in 0..n { after.cell(i, k) == before.cell(i, k) } by {
-          look_at_split_lane(before, after, later, earlier, moved, i, k)
-        }
-
         least_stays(before, after, i)
       }
     }
@@ -975,28 +878,22 @@ proof fn split_keeps_valid<W: Word, n>(
   claim before.level(later) > 0 or after.high(earlier) == after.low(earlier) + n / 2
   claim every i in 0..after.nodes.size {
     i == later or i == earlier or after.span(i) == before.span(i)
-  } by {
-    look_at_split_node(before, after, later, earlier, moved, i)
   }
 
   look_at_split(before, later, earlier)
   look_at_split_node(before, after, later, earlier, moved, later)
   look_at_split_node(before, after, later, earlier, moved, earlier)
-  look_at_split_node(before, after, later, earlier, moved, parent)
   prove after.has_root() and after.root_has_start() and after.has_ends() by {
     look_at_sound(before, before.root, 0)
     look_at_split_node(before, after, later, earlier, moved, before.root)
-    look_at_split_node(before, after, later, earlier, moved, before.first_leaf)
   }
 
   prove every j in 0..after.free.size {
     after.free[j] < after.nodes.size and not after.is_live(after.free[j])
   } by {
     look_at_free(before)
-    look_at_split_node(before, after, later, earlier, moved, after.free[j])
   }
 
-  prove after.has_free_list() by { look_at_free(before) }
   prove every i in 0..after.nodes.size { after.node_has_shape(i) } by {
     split_node_has_shape(before, after, later, earlier, moved, i)
   }
@@ -1007,7 +904,6 @@ proof fn split_keeps_valid<W: Word, n>(
     split_lane_has_shape(before, after, later, earlier, moved, i, k)
   }
 
-  parts_make_shape(after)
   prove every i in 0..after.nodes.size { after.node_is_sound(i) } by {
     split_node_is_sound(before, after, later, earlier, moved, i)
   }
@@ -1029,14 +925,8 @@ proof fn split_keeps_valid<W: Word, n>(
     prove every i in 0..after.nodes.size {
       (not after.is_live(i) or after.low(i) < after.high(i)) and (i == parent or after.count(i) < n)
     } by {
-      look_at_split_node(before, after, later, earlier, moved, i)
-      look_at_size(before, i)
       look_at_space(before, later, i)
-      look_up_from(before, later)
     }
-
-    unfold after.is_filled()
-    unfold after.has_space_but_in(parent)
   }
 }
 
@@ -1078,8 +968,6 @@ proof fn stages_make_split<W: Word, n>(
       i,
       0,
     )
-    look_at_adoption(adopted, after, parent, lane, before.count(parent) + 1, i, 0)
-    cases i == later, i == earlier, i == parent
   }
 
   prove every i in 0..after.nodes.size {
@@ -1095,7 +983,6 @@ proof fn stages_make_split<W: Word, n>(
     prove after.is_split_node(before, later, earlier, moved, earlier)
     prove after.header(later).latest_start == entered.header(later).latest_start
     prove after.header(earlier).latest_start == entered.header(earlier).latest_start
-    cases i == later, i == earlier, i == parent
   }
 
   prove every i in 0..after.nodes.size { after.is_relinked(before, later, earlier, i) } by {
@@ -1124,21 +1011,11 @@ proof fn stages_make_split<W: Word, n>(
       or (entered.parent(i) == before.parent(i) and entered.lane(i) == before.lane(i))
     prove after.is_split_lane(before, later, earlier, moved, earlier, min(adopted.lane(i), n - 1))
     prove after.is_split_lane(before, later, earlier, moved, parent, min(after.lane(i), n - 1))
-    prove after.is_split_lane(
-      before,
-      later,
-      earlier,
-      moved,
-      earlier,
-      max(before.lane(i) - n / 2, 0).clamp(0, n - 1),
-    )
     prove after.is_split_lane(before, later, earlier, moved, parent, min(before.lane(i) + 1, n - 1))
     prove after.is_split_lane(before, later, earlier, moved, parent, lane + 1)
   }
 
-  prove after.is_split(before, later, earlier, moved) by {
-    unfold after.is_split(before, later, earlier, moved)
-  }
+  prove after.is_split(before, later, earlier, moved)
 }
 
 proof fn look_at_adoption<W: Word, n>(
@@ -1176,10 +1053,6 @@ proof fn look_at_count<W: Word, n>(tree: SpareTree<W, n>, empty: Int, i: Int) {
   require tree.is_tidy_but_for(empty)
   claim tree.has_root() and tree.node_has_shape(i) and tree.count(i) < n
   claim i == empty or not tree.is_live(i) or tree.height == 0 or tree.count(i) > 0
-
-  look_at(tree, i)
-  look_at_space(tree, no_node, i)
-  unfold tree.has_none_empty_but(empty)
 }
 
 proof fn node_covers_a_job<W: Word, n>(tree: SpareTree<W, n>, i: Int) {
@@ -1187,7 +1060,6 @@ proof fn node_covers_a_job<W: Word, n>(tree: SpareTree<W, n>, i: Int) {
   decreases tree.level(i)
   claim tree.low(i) < tree.high(i)
 
-  look_at_count(tree, no_node, i)
   look_at_lane(tree, i, 0)
   if tree.level(i) > 0 { node_covers_a_job(tree, tree.child(i, 0)) }
 }
@@ -1201,8 +1073,6 @@ proof fn tidy_is_filled<W: Word, n>(tree: SpareTree<W, n>) {
   } by {
     node_covers_a_job(tree, i)
   }
-
-  unfold tree.is_filled()
 }
 
 proof fn tidy_is_valid<W: Word, n>(tree: SpareTree<W, n>, empty: Int) {
@@ -1210,18 +1080,7 @@ proof fn tidy_is_valid<W: Word, n>(tree: SpareTree<W, n>, empty: Int) {
   require empty == no_node or tree.height == 0 or tree.count(empty) > 0
   claim tree.is_valid()
 
-  none_is_empty(tree, empty)
   tidy_is_filled(tree)
-  unfold tree.is_valid()
-}
-
-proof fn none_is_empty<W: Word, n>(tree: SpareTree<W, n>, empty: Int) {
-  require tree.has_none_empty_but(empty),
-    empty == no_node or tree.height == 0 or tree.count(empty) > 0
-  claim tree.has_none_empty_but(no_node)
-
-  unfold tree.has_none_empty_but(empty)
-  unfold tree.has_none_empty_but(no_node)
 }
 
 spec fn Span.closing_up(self) -> Span {
@@ -1286,9 +1145,7 @@ proof fn lane_closes_up<W: Word, n>(
       and after.header(child).latest_start == before.header(child).latest_start
   }
 
-  unfold before.is_valid()
   read_lane(before, i, k)
-  read_lane(before, i, 0)
   read_lane(before, leaf, 0)
   covers_once(before, i, leaf, 0)
   if before.level(i) > 0 and k < before.count(i) {
@@ -1304,12 +1161,8 @@ proof fn removal_keeps_tidy<W: Word, n>(before: SpareTree<W, n>, after: SpareTre
   require after.has_removed_first(before)
 
   claim after.is_tidy_but_for(leaf) and after.has_ends()
-  claim after.height == 0 or after.size > 0 by {
-    read_lane(before, before.root, 0)
-    read_lane(before, before.root, 1)
-  }
+  claim after.height == 0 or after.size > 0 by { read_lane(before, before.root, 0) }
 
-  unfold before.is_valid()
   look_at_free(before)
   lane_closes_up(before, after, leaf, 0)
   look_at_times(before, 0, 0)
@@ -1342,9 +1195,7 @@ proof fn removal_keeps_tidy<W: Word, n>(before: SpareTree<W, n>, after: SpareTre
     look_at_sound(before, i, k)
   }
 
-  look_at_sound(before, before.root, 0)
   prove after.is_in_range() by {
-    unfold are_in_range(before.bookings, before.epoch, before.now, W.horizon)
     unfold are_in_range(after.bookings, after.epoch, after.now, W.horizon)
   }
 
@@ -1354,10 +1205,6 @@ proof fn removal_keeps_tidy<W: Word, n>(before: SpareTree<W, n>, after: SpareTre
   }
 
   parts_make_sound(after)
-  prove after.has_order() by {
-    unfold before.has_order()
-    unfold after.has_order()
-  }
 
   prove after.has_space_but_in(no_node) and after.has_none_empty_but(leaf) by {
     prove every i in 0..after.nodes.size {
@@ -1365,9 +1212,6 @@ proof fn removal_keeps_tidy<W: Word, n>(before: SpareTree<W, n>, after: SpareTre
     } by {
       lane_closes_up(before, after, i, 0)
     }
-
-    unfold after.has_space_but_in(no_node)
-    unfold after.has_none_empty_but(leaf)
   }
 }
 
@@ -1385,13 +1229,6 @@ proof fn empty_node_is_stale<W: Word, n>(tree: SpareTree<W, n>, part: Part, empt
   require tree.is_sound(), tree.is_live(empty), empty != tree.root, tree.size > 0
   require tree.count(empty) == 0, tree.low(empty) == 0
   claim tree.least(part, empty) - tree.origin(part, empty) >= tree.stale_floor(part)
-
-  look_at_least(tree, part, no_lag(), empty)
-  look_at(tree, empty)
-  origin_is_in_range(tree, part, empty, 0)
-  prove every k in 0..n { tree.latest(part, empty, k) == W.most } by {
-    look_at_sound(tree, empty, k)
-  }
 }
 
 proof fn unlinking_keeps_tidy<W: Word, n>(
@@ -1412,7 +1249,6 @@ proof fn unlinking_keeps_tidy<W: Word, n>(
   prove before.lane(empty) == before.count(parent) - 1
   look_at_sound(before, parent, before.lane(empty))
   empty_node_is_stale(before, :mandatory, empty)
-  empty_node_is_stale(before, :planned, empty)
   prove every i in 0..after.nodes.size { after.node_has_shape(i) } by {
     look_up_from(before, i)
     look_at_lane(before, i, max(after.count(i) - 1, 0))
@@ -1433,24 +1269,18 @@ proof fn unlinking_keeps_tidy<W: Word, n>(
   prove every i in 0..after.nodes.size {
     every k in 0..n { after.lane_is_sound(i, k) }
   } by {
-    look_at_lane(before, i, k)
     if i != parent or k != after.count(i) { lane_is_untouched(before, after, i, k) }
   }
 
-  look_at_sound(before, before.root, 0)
-  prove every i in 0..after.nodes.size { after.has_origins(i) } by { look_at_origin(before, i) }
+  prove every i in 0..after.nodes.size { after.has_origins(i) }
 
   parts_make_sound(after)
-  order_stays(before, after)
   prove after.has_space_but_in(no_node) and after.has_none_empty_but(parent) by {
     prove every i in 0..after.nodes.size {
       after.count(i) < n and (i == parent or not after.is_live(i) or after.count(i) > 0)
     } by {
       look_at_count(before, empty, i)
     }
-
-    unfold after.has_space_but_in(no_node)
-    unfold after.has_none_empty_but(parent)
   }
 }
 
@@ -1467,7 +1297,6 @@ proof fn shrinking_keeps_tidy<W: Word, n>(before: SpareTree<W, n>, after: SpareT
   look_at_lane(before, root, 0)
   prove every i in 0..after.nodes.size { after.node_has_shape(i) } by {
     look_up_from(before, i)
-    look_up_from(before, before.parent(i))
     look_at_lane(before, i, max(before.count(i) - 1, 0))
   }
 
@@ -1486,23 +1315,16 @@ proof fn shrinking_keeps_tidy<W: Word, n>(before: SpareTree<W, n>, after: SpareT
   prove every i in 0..after.nodes.size {
     every k in 0..n { after.lane_is_sound(i, k) }
   } by {
-    look_at_lane(before, i, k)
     if i != root or k != 0 { lane_is_untouched(before, after, i, k) }
   }
 
-  prove every i in 0..after.nodes.size { after.has_origins(i) } by { look_at_origin(before, i) }
-
   parts_make_sound(after)
-  order_stays(before, after)
   prove after.has_space_but_in(no_node) and after.has_none_empty_but(no_node) by {
     prove every i in 0..after.nodes.size {
       after.count(i) < n and (not after.is_live(i) or after.count(i) > 0)
     } by {
       look_at_count(before, no_node, i)
     }
-
-    unfold after.has_space_but_in(no_node)
-    unfold after.has_none_empty_but(no_node)
   }
 }
 
@@ -1511,11 +1333,6 @@ proof fn first_leaf_is_free<W: Word, n>(before: SpareTree<W, n>, after: SpareTre
     identical(after, SpareTree { ..before, first_leaf: after.first_leaf })
   claim after.is_tidy_but_for(no_node)
 
-  look_at_free(before)
   same_nodes_are_sound(before, after)
-  order_stays(before, after)
-  prove after.has_none_empty_but(no_node) by {
-    unfold before.has_none_empty_but(no_node)
-    unfold after.has_none_empty_but(no_node)
-  }
+  prove after.has_none_empty_but(no_node)
 }

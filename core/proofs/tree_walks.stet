@@ -82,38 +82,16 @@ proof fn layout_stays<W: Word, n>(before: SpareTree<W, n>, after: SpareTree<W, n
   claim after.has_layout(full)
 
   look_at(before, before.root)
-  prove every i in 0..after.nodes.size { after.node_has_shape(i) } by {
-    look_at(before, i)
-    lane_stays(before, after, i, before.count(i))
-    lane_stays(before, after, before.parent(i), before.lane(i))
-  }
+  prove every i in 0..after.nodes.size { after.node_has_shape(i) }
 
   prove every i in 0..after.nodes.size {
     every k in 0..n { after.lane_has_shape(i, k) and after.lane_has_job(i, k) }
   } by {
     look_at_child(before, i, k)
     look_at_job(before, i, k)
-    lane_stays(before, after, i, k)
-    lane_stays(before, after, before.child(i, k), 0)
   }
 
-  prove after.has_free_list() by { unfold before.has_shape() }
-  prove after.has_shape() by { unfold after.has_shape() }
-  prove after.has_jobs() by { unfold after.has_jobs() }
-  prove after.is_filled() by {
-    unfold before.is_filled()
-    unfold after.is_filled()
-  }
-
-  prove after.has_order() by {
-    unfold before.has_order()
-    unfold after.has_order()
-  }
-
-  prove after.has_space_but_in(full) by {
-    unfold before.has_space_but_in(full)
-    unfold after.has_space_but_in(full)
-  }
+  prove after.is_filled()
 }
 
 // Whether all of the work starts this much later, which may be no later at all.
@@ -138,7 +116,6 @@ proof fn starts_stay<W: Word, n>(
   claim after.has_starts(part)
 
   prove every i in 0..after.nodes.size { after.node_has_start(part, no_lag(), i) } by {
-    look_at(before, i)
     look_at_least(before, part, no_lag(), i)
     prove after.has_row_of(before, part, i)
   }
@@ -148,23 +125,16 @@ proof fn starts_stay<W: Word, n>(
   } by {
     look_at_lane(before, i, k)
     look_at_start(before, part, no_lag(), i, k)
-    lane_stays(before, after, i, k)
   }
-
-  look_at(before, before.root)
-  look_at_least(before, part, no_lag(), before.root)
-  unfold after.has_starts_but_for(part, no_lag())
 }
 
 proof fn ranks_are_free<W: Word, n>(before: SpareTree<W, n>, after: SpareTree<W, n>) {
   require before.is_valid(), after.has_all_but_ranks_of(before)
   claim after.is_valid()
 
-  unfold before.is_valid()
   layout_stays(before, after, no_node)
   starts_stay(before, after, :mandatory, 0)
   starts_stay(before, after, :planned, 0)
-  unfold after.is_valid()
 }
 
 // Whether this lane is the next that a change has to put right.
@@ -229,7 +199,6 @@ proof fn lane_steps_up<W: Word, n>(
     prove k >= before.count(i) or after.right_start(part, i, k) == before.right_start(part, i, k)
   } else {
     covers_once(before, i, index, lag.position)
-    prove after.latest(part, i, k) == before.latest(part, i, k)
   }
 }
 
@@ -268,19 +237,8 @@ proof fn step_up<W: Word, n>(
   }
 
   look_at_least(before, part, lag, index)
-  if index == before.root {
-    prove every i in 0..after.nodes.size {
-      every k in 0..n { after.lane_has_start(part, no_lag(), i, k) }
-    } by {
-      look_at(before, i)
-      prove after.lane_has_start(part, lag.up(), i, k)
-    }
-
-    unfold after.has_starts_but_for(part, no_lag())
-  } else {
-    prove after.has_starts_but_for(part, lag.up()) by {
-      unfold after.has_starts_but_for(part, lag.up())
-    }
+  if index != before.root {
+    prove after.has_starts_but_for(part, lag.up())
 
     look_at_start(before, part, lag, parent, above)
     lane_stays(before, after, parent, above)
@@ -350,12 +308,7 @@ proof fn walk_starts<W: Word, n>(
   } by {
     look_at_lane(before, i, k)
     look_at_start(before, part, no_lag(), i, k)
-    lane_stays(before, after, i, k)
   }
-
-  look_at(before, place.leaf)
-  look_at_start(before, part, no_lag(), place.leaf, place.lane)
-  prove after.has_starts_but_for(part, lag) by { unfold after.has_starts_but_for(part, lag) }
 }
 
 // The spans, once there's a new job at this position. It joins the nodes of the job before it.
@@ -449,8 +402,6 @@ proof fn lane_makes_way<W: Word, n>(
 
   look_at_lane(before, i, k)
   look_at(before, leaf)
-  look_at_space(before, no_node, leaf)
-  look_at_size(before, i)
   look_at_size(before, leaf)
   look_at_size(before, before.child(i, k))
   look_up_from(before, i)
@@ -477,10 +428,6 @@ proof fn booking_keeps_layout<W: Word, n>(
   prove every i in 0..after.nodes.size { after.node_has_shape(i) } by {
     look_up_from(before, i)
     lane_makes_way(before, after, spot, new, cycles, i, max(before.count(i) - 1, 0))
-    look_at_size(before, i)
-    if before.is_live(i) and i != before.root {
-      lane_makes_way(before, after, spot, new, cycles, before.parent(i), before.lane(i))
-    }
   }
 
   prove every i in 0..after.nodes.size {
@@ -496,23 +443,12 @@ proof fn booking_keeps_layout<W: Word, n>(
     look_at_job(before, i, if i == leaf and k > lane { k - 1 } else { k })
   }
 
-  prove after.has_free_list() by { unfold before.has_shape() }
-  prove after.has_shape() by { unfold after.has_shape() }
-  prove after.has_jobs() by { unfold after.has_jobs() }
-  prove after.is_filled() by {
-    unfold before.is_filled()
-    unfold after.is_filled()
-  }
+  prove after.has_shape()
+  prove after.is_filled() by { unfold before.is_filled() }
 
-  prove after.has_order() by {
-    unfold before.has_order()
-    unfold after.has_order()
-  }
+  prove after.has_order()
 
-  prove after.has_space_but_in(leaf) by {
-    unfold before.has_space_but_in(no_node)
-    unfold after.has_space_but_in(leaf)
-  }
+  prove after.has_space_but_in(leaf)
 }
 
 proof fn booking_starts_walk<W: Word, n>(
@@ -545,11 +481,7 @@ proof fn booking_starts_walk<W: Word, n>(
   } by {
     lane_makes_way(before, after, spot, new, cycles, i, k)
     look_at_start(before, part, no_lag(), i, if i == leaf and k > lane { k - 1 } else { k })
-    cases i == leaf, before.level(i) == 0
   }
-
-  look_at_least(before, part, no_lag(), leaf)
-  prove after.has_starts_but_for(part, lag) by { unfold after.has_starts_but_for(part, lag) }
 }
 
 // A tree with no jobs can count time from any moment.
@@ -569,12 +501,8 @@ proof fn restart_keeps_valid<W: Word, n>(before: SpareTree<W, n>, after: SpareTr
   require after.origin(:planned, after.root) == after.start.planned
   claim after.is_valid()
 
-  unfold before.is_valid()
   prove every i in 0..after.nodes.size {
     after.count(i) == 0 and (i == after.root or not after.is_live(i))
-  } by {
-    look_at_size(before, before.root)
-    look_up_from(before, i)
   }
 
   prove every i in 0..after.nodes.size {
@@ -583,33 +511,5 @@ proof fn restart_keeps_valid<W: Word, n>(before: SpareTree<W, n>, after: SpareTr
         and after.lane_has_start(:mandatory, no_lag(), i, k)
         and after.lane_has_start(:planned, no_lag(), i, k)
     }
-  } by {
-    prove after.count(i) == 0
-    look_at_job(before, i, k)
-    look_at_start(before, :mandatory, no_lag(), i, k)
-    look_at_start(before, :planned, no_lag(), i, k)
   }
-
-  prove after.has_shape() by {
-    unfold before.has_shape()
-    unfold after.has_shape()
-  }
-
-  prove after.has_jobs() by { unfold after.has_jobs() }
-  prove after.is_filled() by {
-    unfold before.is_filled()
-    unfold after.is_filled()
-  }
-
-  prove after.has_order() by { unfold after.has_order() }
-  prove after.is_in_range() by {
-    unfold are_in_range(after.bookings, after.epoch, after.now, W.horizon)
-  }
-
-  look_at(before, before.root)
-  origins_make_timely(after)
-  prove after.has_space_but_in(no_node) by { unfold after.has_space_but_in(no_node) }
-  prove after.has_starts(:mandatory) by { unfold after.has_starts_but_for(:mandatory, no_lag()) }
-  prove after.has_starts(:planned) by { unfold after.has_starts_but_for(:planned, no_lag()) }
-  unfold after.is_valid()
 }
