@@ -65,6 +65,13 @@ test "a rich stage after a poor one is rated as the poor one" {
   expect best_stages(edit scheduler) == [0, 1]
 }
 
+test "a poor stage that's done, or nearly, no longer holds back the rich ones after it" {
+  var scheduler = scheduler_with([job(112, 1, [(100, 100), (5, 90), (5, 80)])])
+  _ = scheduler.run_until(each(99, 101, 103))
+  _ = scheduler.submit(job(112, 1, [(5, 10)]))
+  expect best_stages(edit scheduler) == [3, 0]
+}
+
 test "jobs may together ask for more cycles than an Int can count" {
   var scheduler = Scheduler.new()
   for value in [5, 9, 2, 7, 3] {
