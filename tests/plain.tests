@@ -48,12 +48,12 @@ pub fn PlainScheduler.submit(edit self, job: Job) -> Int? {
 
 fn is_better(a: Offer, b: Offer) -> Bool { i128(a.value) * b.cycles > i128(b.value) * a.cycles }
 
+// A refinement is rated as the poorest of those that it would take to reach it, itself included.
 fn PlainScheduler.offer(self, at: Int, stage: Int) -> Offer {
   job = @open[at]
   var offer = Offer { at, stage, value: job.stages[stage].value, cycles: job.left[stage] }
-  if stage == job.finished() { return offer }
-  for earlier in job.stages[1..stage] {
-    other = Offer { at, stage, value: earlier.value, cycles: earlier.cycles }
+  for earlier in max(job.finished(), 1)..stage {
+    other = Offer { at, stage, value: job.stages[earlier].value, cycles: job.left[earlier] }
     if is_better(offer, other) { offer = other }
   }
 

@@ -170,3 +170,42 @@ test "when there's time for everything, nothing is left out" (seed: u32) {
   var scheduler = scheduler_with(jobs)
   expect scheduler.run_all().count(answer => answer.best_stage == 3) == 20
 }
+
+// What's left of some refinements after these cycles, each given as its cycles and its value.
+fn left_after(refinements: [(Int, Int)], cycles: Int) -> List<(Int, Int)> {
+  var left = List<(Int, Int)>(), end = 0
+  for (length, value) in refinements {
+    end += length
+    if end > cycles { left.push((min(length, end - cycles), value)) }
+  }
+
+  left
+}
+
+// Spent cycles can't be given to anything else. So it can't matter whether they went on a job's
+// refinements or on its mandatory stage.
+test "a job that has begun competes just as what's left of it would" (seed: u32) {
+  var rng = random.new(seed)
+  scale = each(1, 1_000_003, 1 << 40)
+  stages = List.filled_by(16, _ => (scale * rng.between(1, 9), scale * rng.below(20)))
+  refinements = stages[..rng.between(2, 12)]
+  deadline = 1 + refinements.sum(((cycles, _)) => cycles)
+  spent = rng.below(deadline - 1)
+  var begun = scheduler_with([job(deadline, 1, refinements)])
+  var fresh = scheduler_with([job(deadline, 1 + spent, left_after(refinements, spent))])
+
+  // The plan is made again on the way, for jobs that are in nobody's way.
+  for time in List.filled_by(rng.below(4), _ => rng.below(1 + spent)).sorted() {
+    expect begun.run_until(time) == fresh.run_until(time)
+    expect begun.submit(job(deadline + 9, 1)) == fresh.submit(job(deadline + 9, 1))
+  }
+
+  expect begun.run_until(1 + spent) == fresh.run_until(1 + spent)
+  for stage in stages[12..] {
+    rival = job(rng.between(begun.now, deadline), 1, [stage])
+    expect (begun.submit(rival) catch _ { -1 }) == (fresh.submit(rival) catch _ { -1 })
+  }
+
+  expect begun.run_all().map(answer => (answer.job, answer.returned_at))
+    == fresh.run_all().map(answer => (answer.job, answer.returned_at))
+}
