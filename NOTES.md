@@ -29,7 +29,8 @@
 - Between refinements of equal value per cycle, the one whose job runs first wins.
 - Jobs that are submitted with no `step` between them are weighed together.
 - A refinement that's next in its job is rated by the cycles that it still needs. Any later one is
-  rated no higher than the refinements before it, since it can't run without them.
+  rated no higher than the unfinished ones before it, since it can't run without them. Cycles that
+  are already spent never count.
 - A refinement that loses its place doesn't compete again. It still runs if it fits in unplanned
   time when its job is first in line.
 - A refinement that's cut short adds no value.

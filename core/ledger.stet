@@ -26,8 +26,9 @@ const value_at = 1
 const rank_at = 2
 const stage_size = 3
 
-// A refinement is rated no higher than those before it, since it can't run without them. If one of
-// them sets its rate, its rank's word holds this plus that stage's number.
+// A refinement is rated no higher than the unfinished ones before it, since it can't run without
+// them. If one of them is poorer, its rank's word holds this plus the number of the poorest. A tie
+// goes to the later stage, which leaves less for `rerate` to do.
 const rated_as = top_rank + 1
 
 // No record begins here, so it ends a list of free ones.
@@ -293,10 +294,10 @@ internal inline fn Ledger.open(
     rank = rate.rank()
 
     // Whether it's the poorest so far can't be predicted, so that's a 0 or a 1, and not a branch.
-    var is_poorest = Int(rank < lowest)
+    var is_poorest = Int(rank <= lowest)
     if are_close(rank, lowest) and not is_exact(rank & lowest) {
       poor = job.refinements[poorest - 1]
-      is_poorest = Int(rate.is_below(Rate { value: poor.value, cycles: poor.cycles }))
+      is_poorest = Int(not Rate { value: poor.value, cycles: poor.cycles }.is_below(rate))
     }
 
     poorest += is_poorest * (number - poorest)
@@ -353,14 +354,46 @@ internal fn Ledger.cycles_left(self, slot: Slot, stage: Int) -> Int {
   @cycles_through(slot, stage) - @cycles_through(slot, stage - 1)
 }
 
-// The rate of an unfinished refinement. One that's next in line is rated by the cycles that it
-// still needs, since those already spent can't be given to anything else.
+// The rate of an unfinished refinement. One that's next in line counts only the cycles that it
+// still needs, since those already spent can't be given to anything else. Once a job has run, the
+// rates of its later ones are out of date until `rerate`.
 internal fn Ledger.rate(self, slot: Slot, stage: Int) -> Rate {
   proved require @is_open(slot)
     and max(@records[slot].finished, 1) <= stage < @records[slot].stage_count
 
-  if stage > @finished(slot) { return @own_rate(slot, @rated_by(slot, stage)) }
-  Rate { value: @own_rate(slot, stage).value, cycles: @cycles_left(slot, stage) }
+  next = @finished(slot)
+  if next == 0 { return @own_rate(slot, @rated_by(slot, stage)) }
+
+  next_rate = Rate { value: @own_rate(slot, next).value, cycles: @cycles_left(slot, next) }
+  if stage == next { return next_rate }
+
+  later_rate = @own_rate(slot, @rated_by(slot, stage))
+  if later_rate.is_below(next_rate) { later_rate } else { next_rate }
+}
+
+// Rates afresh the refinements that were rated as a stage that has finished, or is next in line.
+// They come straight after the next one, and there are none if the job's rates diminish.
+internal fn Ledger.rerate(edit self, slot: Slot) {
+  proved require @is_open(slot)
+  claim identical(@records, old @records)
+
+  proof look_up(self, slot)
+  next = @finished(slot)
+  var poorest = next + 1
+  for stage in next + 1..@stage_count(slot) {
+    invariant @is_open(slot) and identical(@records, old @records)
+    invariant next < poorest <= stage and (poorest == stage or @has_own_rank(slot, poorest))
+
+    proof look_up(self, slot)
+    if @rated_by(slot, stage) > next { return }
+
+    rate = @own_rate(slot, stage)
+    if not @own_rate(slot, poorest).is_below(rate) { poorest = stage }
+    word = if poorest == stage { rate.rank() } else { rated_as + poorest }
+    spec before = self
+    @set(stage_at(slot, stage) + rank_at, word)
+    proof new_rank_keeps_valid(before, self, slot, stage)
+  }
 }
 
 // The rank of a stage's rate, or the top rank if it's mandatory or finished.
@@ -368,7 +401,7 @@ internal inline fn Ledger.rank(self, slot: Slot, stage: Int) -> Rank {
   proved require @is_open(slot) and 0 <= stage < @records[slot].stage_count
 
   finished = @finished(slot)
-  if (finished > 0) & (stage <= finished) {
+  if finished > 0 {
     return if stage < finished { top_rank } else { @rate(slot, stage).rank() }
   }
 

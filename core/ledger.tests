@@ -42,6 +42,39 @@ test "a refinement is rated as the poorest so far" (offsets: List<(u8, u8)>) {
   }
 }
 
+test "a job that has run is rated by the work that it has left" (
+  offsets: List<(u8, u8)>,
+  pauses: List<u8>,
+) {
+  scale = each(1, 1 << 40)
+  job = job_of(offsets.map(((cycles, value)) => (scale + cycles, scale + value)))
+  var ledger = Ledger<Int>.new(), now = 0
+  slot = ledger.open_whole(0, job)
+  ledger.set_planned(slot, ledger.stage_count(slot))
+  for pause in pauses {
+    until = now + min(pause + Int(pause % 3) * scale, ledger.planned_left(slot))
+    while now < until { now = ledger.run(slot, now, until).end }
+    ledger.rerate(slot)
+
+    var rates = List<Rate>()
+    for stage in max(ledger.finished(slot), 1)..ledger.stage_count(slot) {
+      value = job.refinements[stage - 1].value
+      rates.push(Rate { value, cycles: ledger.cycles_left(slot, stage) })
+      rate = ledger.rate(slot, stage)
+      expect rates.has(rate) and not rates.any(other => other.is_below(rate))
+      expect ledger.rank(slot, stage) == rate.rank()
+    }
+  }
+}
+
+// Otherwise each of them would be rated afresh whenever one finished.
+test "refinements of equal rate are each rated as themselves" {
+  scale = each(1, 1 << 40)
+  var ledger = Ledger<Int>.new()
+  slot = ledger.open_whole(0, job_of([(scale, 3), (2 * scale, 6), (scale, 3)]))
+  for stage in 1..=3 { expect ledger.rated_by(slot, stage) == stage }
+}
+
 test "a steady turnover of jobs needs no more memory, however their lengths vary" {
   var ledger = Ledger<u32>.new()
   for length in 64..128 {

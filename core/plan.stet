@@ -105,7 +105,10 @@ internal simd fn Plan.submit(edit self, now: Time, id: JobId, job: Job) -> Bool 
   proof owed_is_booked(@books(now), gap, job.deadline, @open.size)
   proof every_job_is_open(self, now)
   if not @has_new_jobs and @tree.size > 0 {
-    @tree.catch_up(@ledger.weakest_rank(@tree.slot(@tree.first())))
+    // Only the first job can have run since the plan was settled.
+    first = @tree.slot(@tree.first())
+    @ledger.rerate(first)
+    @tree.catch_up(@ledger.weakest_rank(first))
   }
 
   @has_new_jobs = true

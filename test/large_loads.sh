@@ -1,6 +1,7 @@
 #!/bin/sh
 # Runs the benchmarks, whose loads are too large for the plain version to follow. digests.txt has
-# what they printed before the scheduler was tuned, when it kept its jobs in a binary tree.
+# what they printed with a simpler scheduler, which kept its jobs in a binary tree. That's the one
+# from before the tuning, with its stages rated as NOTES.md says.
 set -eu
 out=$(mktemp -d)
 trap 'rm -rf "$out"' EXIT

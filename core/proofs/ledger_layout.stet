@@ -74,13 +74,18 @@ spec fn Ledger.rank_word(self, slot: Int, stage: Int) -> Int {
   @word(slot + header_size + stage_size * stage + rank_at)
 }
 
-// Each stage has a rank, or names an earlier refinement that has one.
+spec fn Ledger.has_own_rank(self, slot: Int, stage: Int) -> Bool {
+  0 <= @rank_word(slot, stage) <= top_rank
+}
+
+// Whether a stage has a rank, or names an earlier refinement that has one.
+spec fn Ledger.spells_rank(self, slot: Int, stage: Int) -> Bool {
+  named = @rank_word(slot, stage) - rated_as
+  @has_own_rank(slot, stage) or (1 <= named < stage and @has_own_rank(slot, named))
+}
+
 spec fn Ledger.spells_ranks(self, slot: Int, stages: Int) -> Bool {
-  every stage in 0..stages {
-    word = @rank_word(slot, stage)
-    0 <= word <= top_rank
-      or (1 <= word - rated_as < stage and 0 <= @rank_word(slot, word - rated_as) <= top_rank)
-  }
+  every stage in 0..stages { @spells_rank(slot, stage) }
 }
 
 spec fn Ledger.spells_header(self, slot: Int, record: Record) -> Bool {
@@ -220,6 +225,25 @@ proof fn new_header_keeps_valid<W: Word>(before: Ledger<W>, after: Ledger<W>, sl
   require identical(record.job, was.job), record.stage_count == was.stage_count
   require after.spells_header(slot, record), after.differs_within(before, slot, slot + header_size)
   require identical(after.records, before.records) or after.updates(before, slot, record)
+
+  claim after.is_valid()
+
+  look_up(before, slot)
+  new_record_keeps_valid(before, after, slot)
+}
+
+// No stage names one that has no rank of its own, so that one's word is free to change.
+proof fn new_rank_keeps_valid<W: Word>(
+  before: Ledger<W>,
+  after: Ledger<W>,
+  slot: Slot,
+  stage: Int,
+) {
+  spec at = slot + header_size + stage_size * stage + rank_at
+
+  require before.is_open(slot), 0 <= stage < before.records[slot].stage_count
+  require not before.has_own_rank(slot, stage), after.spells_rank(slot, stage)
+  require after.differs_within(before, at, at + 1), identical(after.records, before.records)
 
   claim after.is_valid()
 
