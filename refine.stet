@@ -38,6 +38,7 @@ pub type Scheduler { pub readonly now: Time, next_id: JobId = 0, plan: AnyPlan }
   // No id is used twice. A job stops being open when it answers, so it can't answer again.
   claim every open in @open() { open.id < @next_id }
   claim @open().all_distinct(open => open.id)
+  claim every method { @next_id >= old @next_id }
 
 // The jobs that have been accepted and haven't answered, in the order that they'll run.
 spec fn Scheduler.open(self) -> [OpenJob] { @plan.open() }
