@@ -1,6 +1,17 @@
 # Notes
 
 ## Open questions
+- **Should a refinement that lost its place compete again?** We say no, though the spec's "most
+  value per cycle" can be read as yes. If what beat it is dropped later, a far poorer one can take
+  the time. Say that all of these are due at 100. A 60-cycle refinement worth 6,000 loses to a
+  90-cycle one. Then 20 cycles of mandatory work push that one out, and a new 60-cycle refinement
+  worth 1 gets the time. Competing again earned up to 1% more on loads like bench/nights.stet's,
+  but means searching the losers whenever time is freed.
+- **Must planning be quick on every load, or only admission?** We say only admission. Long
+  refinements that keep losing make each job's cost grow with the number that are open, as
+  README.md shows. Avoiding that needs a second index, by rate, or a plan that's only approximate.
+- **Should a refinement that's worth nothing run?** We say yes, if nothing else is planned for the
+  time. Like any other it holds up mandatory work, which can get a later job refused.
 - **Is a refusal judged by the work that's left?** We say yes. A job is refused if it and the
   mandatory cycles still owed can't all meet their deadlines. Cycles that already went on
   refinements can't be taken back, so a scheduler that ran every mandatory stage first would
@@ -15,11 +26,12 @@
 ## Rules that must always hold
 1. Once my job is accepted, its mandatory stage finishes by its deadline, whatever comes later.
 2. My job is refused only if the mandatory work couldn't all fit with it included. Refinements
-   never stand in its way, and a refusal changes nothing.
+   that have yet to run never stand in its way, and a refusal changes nothing.
 3. The value that I'm told is exactly the sum of the stages that my job finished by its deadline.
 4. Every accepted job answers once, by its deadline, with its best completed stage.
-5. Spare cycles go to the refinements that offer the most value per cycle, and my job isn't sent
-   back while its next refinement fits in time that nothing else is planned for.
+5. Spare cycles go to the refinements that offer the most value per cycle, of those that haven't
+   lost their place. My job isn't sent back while its next refinement fits in time that nothing
+   else is planned for.
 6. The processor does one thing at a time, and runs my job's stages in order.
 
 ## Other rules
