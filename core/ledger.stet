@@ -266,7 +266,6 @@ internal inline fn Ledger.open(
   slot = @allocate(stage_count)
   spec before = self
   proof totals_start(job)
-  proof totals_rise(job, 0, stage_count - 1)
   @set(slot + id_at, id)
   @set(slot + stage_count_at, stage_count)
   @set(slot + finished_at, 0)
@@ -276,9 +275,8 @@ internal inline fn Ledger.open(
   var planned = 1, poorest = 0, lowest: Int = top_rank
   @set_stage(slot, 0, cycles, value, top_rank)
   for number in 1..stage_count {
+    // No other record is touched.
     invariant @differs_within(before, slot, stage_at(slot, stage_count))
-    invariant @word(slot + id_at) == id and @word(slot + stage_count_at) == stage_count
-    invariant @word(slot + finished_at) == 0 and @word(slot + spent_at) == 0
     invariant @spells_totals(slot, job, number) and 1 <= planned <= number
     invariant cycles == job.cycles_through(number - 1) and value == job.value_through(number - 1)
     invariant planned == 1 or job.cycles_through(planned - 1) <= headroom
@@ -384,7 +382,6 @@ internal fn Ledger.rerate(edit self, slot: Slot) {
     invariant @is_open(slot) and identical(@records, old @records)
     invariant next < poorest <= stage and (poorest == stage or @has_own_rank(slot, poorest))
 
-    proof look_up(self, slot)
     if @rated_by(slot, stage) > next { return }
 
     rate = @own_rate(slot, stage)

@@ -103,7 +103,6 @@ internal simd fn Plan.submit(edit self, now: Time, id: JobId, job: Job) -> Bool 
   if not @tree.can_hold(now, job.deadline) or not @ledger.can_hold(id, reach) { return false }
 
   proof owed_is_booked(@books(now), gap, job.deadline, @open.size)
-  proof every_job_is_open(self, now)
   if not @has_new_jobs and @tree.size > 0 {
     // Only the first job can have run since the plan was settled.
     first = @tree.slot(@tree.first())
@@ -236,7 +235,6 @@ simd fn replanted<V: Word, W: Word, m, n>(
       prove tree.booking(tree.gap(spot)).deadline <= demand.deadline
     }
 
-    prove every j in 0..at { ledger.records.has(tree.bookings[j].slot) }
     plant(edit tree, edit ledger, now, spot, demand)
   }
 
@@ -285,8 +283,6 @@ internal simd fn Plan.run(edit self, edit now: Time, until: Time) -> List<Answer
   var answers = List<Answer>()
   while @tree.size > 0 {
     invariant @is_settled(now) and have_run(old @open, old now, answers, now, @open)
-    invariant now <= max(old now, until)
-    invariant @tree.size > 0 or now == turn_start(answers, old now, answers.size)
 
     first = @tree.first()
     proof look_at(self, now, 0)

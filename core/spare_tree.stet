@@ -169,7 +169,6 @@ internal fn SpareTree.slot(self, place: Place) -> Slot {
   proved require @is_valid() and @has_job(place)
   claim result == @booking(@position(place)).slot
 
-  proof read_lane(self, place.leaf, place.lane)
   @nodes[place.leaf].children[place.lane].int()
 }
 
@@ -288,10 +287,7 @@ fn SpareTree.work_through_job(self, leaf: Int, lane: Int) -> Both {
   claim result.planned == job.planned_end - @epoch + W.bias - @origin(:planned, leaf)
   claim 0 <= result.mandatory <= 2 * W.horizon and 0 <= result.planned <= 2 * W.horizon
 
-  proof {
-    lane_is_in_range(self, :mandatory, leaf, lane)
-    lane_is_in_range(self, :planned, leaf, lane)
-  }
+  proof { lane_is_in_range(self, :planned, leaf, lane) }
 
   node = @nodes[leaf]
   twice(node.deadlines[lane].int() + W.bias).minus(node.latest_start(lane))

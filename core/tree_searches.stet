@@ -16,9 +16,6 @@ internal inline fn SpareTree.can_spare(self, cycles: Int) -> Bool {
     invariant start == @origin(:planned, index) + cycles
     invariant @can_all_spare(:planned, @high(index), @size, cycles)
 
-    proof read_lane(self, index, 0)
-    proof read_origin(self, index)
-
     // The earliest lane may be held back by a job that has been removed.
     earliest = @nodes[index].header.size - 1
     if below_lane(rows.mask_below(@nodes[index].planned, start), earliest) != 0 { return false }
@@ -28,8 +25,6 @@ internal inline fn SpareTree.can_spare(self, cycles: Int) -> Bool {
     index = @nodes[index].children[earliest].int()
   }
 
-  proof read_lane(self, index, 0)
-  proof read_origin(self, index)
   lanes = rows.mask_below(@nodes[index].planned, start)
   proof if lanes == 0 {
     lanes_can_spare(self, :planned, index, @count(index), cycles)
@@ -100,7 +95,6 @@ internal inline fn SpareTree.first_late_with(self, place: Place, cycles: Int) ->
     @can_all_spare(:planned, @position(place), @size, cycles)
   }
 
-  proof read_on_time(self, place.leaf)
   spec var end = place.lane + 1
   var index = place.leaf, level = 0, start = @start_of(place.leaf) + cycles
   var lanes = below_lane(rows.mask_below(@nodes[index].planned, start), Int(place.lane) + 1)
@@ -245,8 +239,6 @@ fn SpareTree.weakest_by_rate(edit self, last: Place, rank: Int, rates: any Rates
 
   var index = last.leaf, weakest = @weakest_in(index, 0, last.lane, rank, none, rates)
   for level in 0..@height {
-    invariant @keeps_jobs_of(old self) and @keeps_places_of(old self) and @level(index) == level
-
     proof read_parent(self, index)
     earlier = Int(@nodes[index].header.lane) + 1
     index = @nodes[index].header.parent

@@ -227,6 +227,7 @@ fn SpareTree.remove_first_leaf(edit self) {
 
   var index = @first_leaf
   while @nodes[index].header.size == 0 {
+    // Only this node may be empty, and it's on the path to the first job.
     invariant @is_tidy_but_for(index) and @is_live(index) and @low(index) == 0 and @height > 0
 
     parent = @nodes[index].header.parent
@@ -234,18 +235,13 @@ fn SpareTree.remove_first_leaf(edit self) {
     index = parent
   }
 
-  while @height > 0 and @nodes[@root].header.size == 1 {
-    @shrink()
-    proof look_at(self, @root)
-  }
+  while @height > 0 and @nodes[@root].header.size == 1 { @shrink() }
 
   spec before = self
-  proof look_at_count(self, no_node, @root)
   var first = @root
   for depth in 0..@height {
     invariant @level(first) == @height - depth and @low(first) == 0
 
-    proof look_at_count(self, no_node, first)
     proof look_at_lane(self, first, @count(first) - 1)
     first = u32(@nodes[first].children[@nodes[first].header.size - 1].int())
   }

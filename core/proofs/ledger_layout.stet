@@ -214,7 +214,6 @@ proof fn new_record_keeps_valid<W: Word>(before: Ledger<W>, after: Ledger<W>, sl
   claim after.is_valid()
 
   others_stay(before, after, slot, header_size + stage_size * record.stage_count)
-  unfold before.is_valid()
 }
 
 proof fn new_header_keeps_valid<W: Word>(before: Ledger<W>, after: Ledger<W>, slot: Slot) {

@@ -113,11 +113,6 @@ proof fn look_at<W: Word, n>(plan: Plan<W, n>, now: Int, j: Int) {
   claim plan.books(now).agree_on(j)
 }
 
-proof fn every_job_is_open<W: Word, n>(plan: Plan<W, n>, now: Int) {
-  require plan.is_sound(now)
-  claim every j in 0..plan.tree.size { plan.ledger.records.has(plan.tree.bookings[j].slot) }
-}
-
 proof fn bid_is_short<W: Word>(ledger: Ledger<W>, bid: Bid) {
   require ledger.is_valid(), bid.is_open(ledger.records)
   claim 0 <= bid.cycles < W.horizon

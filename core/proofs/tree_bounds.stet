@@ -45,8 +45,6 @@ proof fn read_parent<W: Word, n>(tree: SpareTree<W, n>, i: Int) {
       and tree.count(parent) < n
       and tree.latest(:planned, parent, lane) == tree.right_start(:planned, parent, lane)
   }
-
-  if i != tree.root { read_lane(tree, parent, lane) }
 }
 
 // If the lanes below `end` can spare these cycles, then so can all of their jobs.

@@ -150,9 +150,6 @@ proof fn right_start_is_in_range<W: Word, n>(
     }
 
     prove tree.least(part, child) <= tree.latest(part, child, 0) <= W.most
-    prove every j in 0..n {
-      tree.latest(part, child, j) - tree.origin(part, child) >= -W.horizon
-    }
   }
 }
 
@@ -220,7 +217,6 @@ proof fn read_on_time<W: Word, n>(tree: SpareTree<W, n>, i: Int) {
       and tree.latest(:planned, parent, lane) == tree.right_start(:planned, parent, lane)
   }
 
-  read_parent(tree, i)
   read_origin(tree, i)
 }
 
@@ -241,7 +237,6 @@ proof fn header_is_in_range<W: Word, n>(tree: SpareTree<W, n>, part: Part, i: In
   require tree.has_numbers(part, no_lag()), tree.is_live(i), i != tree.root
   claim is_near_bias<W>(tree.least(part, i))
 
-  look_at_least(tree, part, no_lag(), i)
   lane_is_in_range(tree, part, tree.parent(i), tree.lane(i))
   lane_is_in_range(tree, part, i, 0)
 }
@@ -281,7 +276,6 @@ proof fn step_will_fit<W: Word, n>(tree: SpareTree<W, n>, part: Part, lag: Lag, 
     tree.right_start(part, i, lane),
   )
 
-  look_up_from(tree, i)
   look_at_lane(tree, i, lane)
   right_start_is_in_range(tree, part, lag, i, lane)
   prove every k in 0..n {
@@ -433,7 +427,6 @@ proof fn late_lane_has_cause<W: Word, n>(
 
   claim lanes != 0
 
-  read_lane(tree, i, lane)
   look_at_least(tree, :planned, no_lag(), child)
 }
 
@@ -478,7 +471,6 @@ proof fn lane_fits_anywhere<W: Word, n>(
   claim is_near_bias<W>(tree.latest(part, i, k) - tree.origin(part, i) + tree.origin(part, other))
 
   lane_is_in_range(tree, part, i, k)
-  origin_is_in_range(tree, part, other, tree.edge(i, k) - 1)
 }
 
 proof fn halves_will_fit<W: Word, n>(tree: SpareTree<W, n>, part: Part, later: Int, moved: Both) {

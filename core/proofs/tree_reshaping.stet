@@ -115,8 +115,6 @@ proof fn look_at_sound<W: Word, n>(tree: SpareTree<W, n>, i: Int, k: Int) {
   require tree.is_sound(), 0 <= k < n
   claim tree.lane_is_sound(i, k) and tree.root_has_start()
   claim tree.has_root() and tree.node_has_shape(i)
-
-  look_at_start(tree, :planned, no_lag(), i, k)
 }
 
 // A node still knows its least if no lane has fallen, and none has risen unless it has the first
@@ -167,11 +165,6 @@ proof fn parts_make_sound<W: Word, n>(tree: SpareTree<W, n>) {
 proof fn look_at_free<W: Word, n>(tree: SpareTree<W, n>) {
   require tree.has_shape()
   claim tree.has_root() and tree.has_free_list()
-}
-
-proof fn order_stays<W: Word, n>(before: SpareTree<W, n>, after: SpareTree<W, n>) {
-  require after.epoch == before.epoch, identical(after.bookings, before.bookings)
-  claim after.has_order() == before.has_order()
 }
 
 // Which nodes are free, and which is the first leaf, don't matter to the others.
@@ -890,8 +883,6 @@ proof fn split_keeps_valid<W: Word, n>(
 
   prove every j in 0..after.free.size {
     after.free[j] < after.nodes.size and not after.is_live(after.free[j])
-  } by {
-    look_at_free(before)
   }
 
   prove every i in 0..after.nodes.size { after.node_has_shape(i) } by {
@@ -920,7 +911,6 @@ proof fn split_keeps_valid<W: Word, n>(
   }
 
   parts_make_sound(after)
-  order_stays(before, after)
   prove after.is_filled() and after.has_space_but_in(parent) by {
     prove every i in 0..after.nodes.size {
       (not after.is_live(i) or after.low(i) < after.high(i)) and (i == parent or after.count(i) < n)
@@ -1012,10 +1002,7 @@ proof fn stages_make_split<W: Word, n>(
     prove after.is_split_lane(before, later, earlier, moved, earlier, min(adopted.lane(i), n - 1))
     prove after.is_split_lane(before, later, earlier, moved, parent, min(after.lane(i), n - 1))
     prove after.is_split_lane(before, later, earlier, moved, parent, min(before.lane(i) + 1, n - 1))
-    prove after.is_split_lane(before, later, earlier, moved, parent, lane + 1)
   }
-
-  prove after.is_split(before, later, earlier, moved)
 }
 
 proof fn look_at_adoption<W: Word, n>(
@@ -1272,8 +1259,6 @@ proof fn unlinking_keeps_tidy<W: Word, n>(
     if i != parent or k != after.count(i) { lane_is_untouched(before, after, i, k) }
   }
 
-  prove every i in 0..after.nodes.size { after.has_origins(i) }
-
   parts_make_sound(after)
   prove after.has_space_but_in(no_node) and after.has_none_empty_but(parent) by {
     prove every i in 0..after.nodes.size {
@@ -1295,10 +1280,7 @@ proof fn shrinking_keeps_tidy<W: Word, n>(before: SpareTree<W, n>, after: SpareT
 
   look_at_free(before)
   look_at_lane(before, root, 0)
-  prove every i in 0..after.nodes.size { after.node_has_shape(i) } by {
-    look_up_from(before, i)
-    look_at_lane(before, i, max(before.count(i) - 1, 0))
-  }
+  prove every i in 0..after.nodes.size { after.node_has_shape(i) } by { look_up_from(before, i) }
 
   prove every i in 0..after.nodes.size {
     every k in 0..n { after.lane_has_shape(i, k) }
@@ -1334,5 +1316,4 @@ proof fn first_leaf_is_free<W: Word, n>(before: SpareTree<W, n>, after: SpareTre
   claim after.is_tidy_but_for(no_node)
 
   same_nodes_are_sound(before, after)
-  prove after.has_none_empty_but(no_node)
 }
