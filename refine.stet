@@ -11,8 +11,8 @@ must only panic explicitly
 import ./core/any_plan { AnyPlan, plan_is_on_time }
 import ./core/job as jobs
 import ./core/open_job {
-  OpenJob, are_due_after, has_added, have_answered, have_run, have_stepped, is_on_time, owed_work,
-  turn_start, would_overload,
+  OpenJob, are_due_after, has_added, have_answered, have_run, have_stepped, is_on_time,
+  is_right_refusal, owed_work, turn_start, would_overload,
 }
 
 pub const end_of_time = jobs.end_of_time
@@ -73,6 +73,7 @@ pub fn Scheduler.submit(edit self, job: Job) -> JobId fails Refused {
   claim fails == would_overload(was, @now, job.mandatory.cycles, job.deadline)
   claim fails == (job.mandatory.cycles > (old self).room_by(job.deadline))
   claim if fails { identical(self, old self) }
+  claim if fails refusal { is_right_refusal(was, @now, job, refusal) }
   claim if succeeds {
     has_added(was, OpenJob { id: result, job, spent: 0 }, @open())
   }

@@ -4,8 +4,8 @@
 // were `pub`, it would be proved for several other sizes of row as well.
 import ./job { Answer, Cycles, Event, Job, JobId, Refused, Slice, Time }
 import ./open_job {
-  OpenJob, are_due_after, has_added, have_run, have_stepped, is_on_time, owed_work, turn_start,
-  would_overload,
+  OpenJob, are_due_after, has_added, have_run, have_stepped, is_on_time, is_right_refusal,
+  owed_work, turn_start, would_overload,
 }
 import ./plan { Plan, valid_is_on_time }
 
@@ -68,6 +68,7 @@ pub fn AnyPlan.submit(edit self, now: Time, id: JobId, job: Job) fails Refused {
 
   proved require @is_valid(now) and id >= 0
   claim @is_valid(now) and fails == would_overload(was, now, job.mandatory.cycles, job.deadline)
+  claim if fails refusal { is_right_refusal(was, now, job, refusal) }
   claim if fails {
     identical(self, old self)
   } else {

@@ -1,6 +1,6 @@
 // The words in which the scheduler's promises are stated. They know nothing of plans or trees, and
 // only claims use them.
-import ./job { Answer, Event, Job, Slice, Time, end_of_time }
+import ./job { Answer, Cycles, Event, Job, Refused, Slice, Time, end_of_time }
 
 // A job that has been accepted and hasn't answered, and the cycles that it has had so far.
 pub spec data OpenJob { id: Int, job: Job, spent: Int }
@@ -62,6 +62,13 @@ pub spec fn would_overload(jobs: [OpenJob], now: Int, cycles: Int, deadline: Int
   opaque
 
   any time in deadline..end_of_time + 1 { is_overloaded_at(jobs, now, cycles, time) }
+}
+
+// Whether a refusal tells a job what it asked for, and the most that it could have had.
+pub spec fn is_right_refusal(jobs: [OpenJob], now: Int, job: Job, refusal: Refused) -> Bool {
+  refusal.needed == job.mandatory.cycles and refusal.room >= 0 and every cycles: Cycles {
+    would_overload(jobs, now, cycles, job.deadline) == (cycles > refusal.room)
+  }
 }
 
 // Whether `after` is `before` with a new job, behind all of those that are due no later.

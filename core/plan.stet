@@ -10,7 +10,7 @@ import ./job {
 import ./ledger { Ledger, Reach, Record, Slot, next_stage_is_planned, record_is_sound }
 import ./open_job {
   OpenJob, are_due_after, has_added, have_answered, have_run, have_stepped, is_overloaded_at,
-  owed_by, is_on_time, owed_work, turn_start, worked_on, would_overload,
+  owed_by, is_on_time, is_right_refusal, owed_work, turn_start, worked_on, would_overload,
 }
 import ./rate { ranks_are_wrong, top_rank }
 import ./spare_tree {
@@ -84,6 +84,7 @@ internal simd fn Plan.submit(edit self, now: Time, id: JobId, job: Job) -> Bool 
   proved require @is_valid(now) and id >= 0
   claim @is_valid(now)
     and fails == would_overload(old @open, now, job.mandatory.cycles, job.deadline)
+  claim if fails refusal { is_right_refusal(old @open, now, job, refusal) }
   claim if succeeds and result {
     has_added(old @open, OpenJob { id, job, spent: 0 }, @open)
   } else {
@@ -96,7 +97,12 @@ internal simd fn Plan.submit(edit self, now: Time, id: JobId, job: Job) -> Bool 
   room = spot.room
   spec gap = @tree.gap(spot)
   proof spot_has_room(self, now, max(job.deadline, now), spot)
-  proof room_is_exact(@books(now), gap, job.deadline, room, job.mandatory.cycles)
+  prove every cycles: Cycles {
+    would_overload(@open, now, cycles, job.deadline) == (cycles > room)
+  } by {
+    room_is_exact(@books(now), gap, job.deadline, room, cycles)
+  }
+
   if job.mandatory.cycles > room { fail Refused { needed: job.mandatory.cycles, room } }
 
   reach = Reach.of(job, room)
