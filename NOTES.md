@@ -7,9 +7,17 @@
   90-cycle one. Then 20 cycles of mandatory work push that one out, and a new 60-cycle refinement
   worth 1 gets the time. Competing again earned up to 1% more on loads like bench/nights.stet's,
   but means searching the losers whenever time is freed.
+- **Does value per cycle decide, even when another choice earns far more?** We say yes, a stage at
+  a time. With 1,000 cycles to spare, a 1-cycle refinement worth 2 shuts out a 1,000-cycle one worth
+  1,999. And a rich stage doesn't lift a poor one before it, so 100 cycles worth 100 and then 1
+  worth 99 lose to 101 cycles worth 102. Rating such stages together would mend the second. The
+  best total is a knapsack problem.
 - **Must planning be quick on every load, or only admission?** We say only admission. Long
   refinements that keep losing make each job's cost grow with the number that are open, as
   README.md shows. Avoiding that needs a second index, by rate, or a plan that's only approximate.
+- **Must every `submit` be quick, or just the usual one?** We say the usual one. README.md lists
+  those that visit every open job, or a long run of one job's refinements. Storing Ints from the
+  start would avoid the first kind, for about twice the memory.
 - **Should a refinement that's worth nothing run?** We say yes, if nothing else is planned for the
   time. Like any other it holds up mandatory work, which can get a later job refused.
 - **Is a refusal judged by the work that's left?** We say yes. A job is refused if it and the
