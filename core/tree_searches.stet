@@ -107,10 +107,6 @@ internal inline fn SpareTree.first_late_with(self, place: Place, cycles: Int) ->
     }
 
     proof read_on_time(self, index)
-    prove every k in 0..end { @latest(:planned, index, k) >= start } by {
-      prove not has_bit(lanes, k)
-    }
-
     proof lanes_can_spare(self, :planned, index, end, cycles)
     if level == @height { return none }
 

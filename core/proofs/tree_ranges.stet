@@ -216,8 +216,6 @@ proof fn read_on_time<W: Word, n>(tree: SpareTree<W, n>, i: Int) {
     tree.edge(parent, lane) == tree.high(i)
       and tree.latest(:planned, parent, lane) == tree.right_start(:planned, parent, lane)
   }
-
-  read_origin(tree, i)
 }
 
 spec fn is_near_bias<W: Word>(number: Int) -> Bool {

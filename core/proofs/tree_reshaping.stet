@@ -999,7 +999,6 @@ proof fn stages_make_split<W: Word, n>(
     )
     prove i == earlier
       or (entered.parent(i) == before.parent(i) and entered.lane(i) == before.lane(i))
-    prove after.is_split_lane(before, later, earlier, moved, earlier, min(adopted.lane(i), n - 1))
     prove after.is_split_lane(before, later, earlier, moved, parent, min(after.lane(i), n - 1))
     prove after.is_split_lane(before, later, earlier, moved, parent, min(before.lane(i) + 1, n - 1))
   }
