@@ -1,59 +1,60 @@
 # Notes
 
 ## Open questions
-- **Should a refinement that lost its place compete again?** We say no, though the spec's "most
-  value per cycle" can be read as yes. If what beat it is dropped later, a far poorer one can take
-  the time. Say that all of these are due at 100. A 60-cycle refinement worth 6,000 loses to a
-  90-cycle one. Then 20 cycles of mandatory work push that one out, and a new 60-cycle refinement
-  worth 1 gets the time. Competing again earned up to 1% more on loads like bench/nights.stet's,
-  but means searching the losers whenever time is freed.
-- **Does value per cycle decide, even when another choice earns far more?** We say yes, a stage at
-  a time. With 1,000 cycles to spare, a 1-cycle refinement worth 2 shuts out a 1,000-cycle one worth
-  1,999. And a rich stage doesn't lift a poor one before it, so 100 cycles worth 100 and then 1
-  worth 99 lose to 101 cycles worth 102. Rating such stages together would mend the second. The
-  best total is a knapsack problem.
-- **Must planning be quick on every load, or only admission?** We say only admission. Long
-  refinements that keep losing make each job's cost grow with the number that are open, as
-  README.md shows. Avoiding that needs a second index, by rate, or a plan that's only approximate.
-- **Must every `submit` be quick, or just the usual one?** We say the usual one. README.md lists
-  those that visit every open job, or a long run of one job's refinements. Storing Ints from the
-  start would avoid the first kind, for about twice the memory.
-- **Should a refinement that's worth nothing run?** We say yes, if nothing else is planned for the
-  time. Like any other it holds up mandatory work, which can get a later job refused.
-- **Is a refusal judged by the work that's left?** We say yes. A job is refused if it and the
-  mandatory cycles still owed can't all meet their deadlines. Cycles that already went on
-  refinements can't be taken back, so a scheduler that ran every mandatory stage first would
-  sometimes accept more. The spec asks for mandatory work to be reserved as late as possible, which
-  rules that out.
-- **May a mandatory stage run before its reservation?** We say yes. The reservation is the latest
-  that it may run. A job's refinements come after its mandatory stage, so if that always waited
-  for its reservation, most jobs could never be refined.
-- **What diminishes, a stage's value or its value per cycle?** Neither is demanded, since only a
-  lack of time may refuse a job.
+None.
 
 ## Rules that must always hold
-1. Once my job is accepted, its mandatory stage finishes by its deadline, whatever comes later.
-2. My job is refused only if the mandatory work couldn't all fit with it included. Refinements
-   that have yet to run never stand in its way, and a refusal changes nothing.
-3. The value that I'm told is exactly the sum of the stages that my job finished by its deadline.
-4. Every accepted job answers once, by its deadline, with its best completed stage.
+1. Once my job is accepted, its mandatory stage finishes by its latest accepted deadline, whatever
+   is submitted, stopped or moved later. The only exception is a job that I withdraw, by stopping it
+   before that stage is finished.
+2. My job, or its move to a future time, is refused only if the mandatory work couldn't all fit.
+   Refinements that have yet to run never stand in its way. A refusal, or any other call that fails,
+   changes nothing, not even the plan.
+3. Every value that I'm told is exactly the sum of the stages that my job finished by its deadline.
+4. Every accepted job that isn't withdrawn answers exactly once, by its latest accepted deadline,
+   with its best completed stage. A withdrawn job never answers, and no id is used twice.
 5. Spare cycles go to the refinements that offer the most value per cycle, of those that haven't
-   lost their place. My job isn't sent back while its next refinement fits in time that nothing
-   else is planned for.
+   lost their place since the last stop or move. My job isn't sent back while its next refinement
+   fits in time that nothing else is planned for.
 6. The processor does one thing at a time, and runs my job's stages in order.
+7. Stopping or moving a job never changes another's deadline, and never loses or repeats a cycle
+   that any job has had.
 
 ## Other rules
-- A job may start as soon as it's accepted, and can't be withdrawn.
+- A job may start as soon as it's accepted. A reservation is the latest that its mandatory stage may
+  run, and not the earliest.
+- A refusal is judged by the mandatory cycles that are still owed. Cycles that already went on
+  refinements can't be taken back.
+- Neither a stage's value nor its value per cycle has to diminish.
 - A stage that ends exactly at the deadline is on time. A deadline that's now or past leaves no room.
-- Jobs that are due together run in the order they came.
+- Jobs that are due together run in the order that they were first accepted, even after a move.
+- Value per cycle decides, a stage at a time, even when another choice would earn far more. A rich
+  stage doesn't lift a poor one before it.
 - Between refinements of equal value per cycle, the one whose job runs first wins.
-- Jobs that are submitted with no `step` between them are weighed together.
+- A refinement that's worth nothing runs if nothing else is planned for the time. Like any other it
+  holds up mandatory work, which can get a later job refused.
+- Stops, moves and new jobs with no `step` between them are weighed together.
 - A refinement that's next in its job is rated by the cycles that it still needs. Any later one is
   rated no higher than the unfinished ones before it, since it can't run without them. Cycles that
   are already spent never count.
-- A refinement that loses its place doesn't compete again. It still runs if it fits in unplanned
-  time when its job is first in line.
+- A refinement that loses its place doesn't compete again until a stop or a move succeeds. It still
+  runs if it fits in unplanned time when its job is first in line.
+- After a stop or a move that succeeds, even to the same deadline, every unfinished refinement of
+  every open job competes again. That includes those that could never have fitted before.
 - A refinement that's cut short adds no value.
 - A job answers as soon as it's first in line with nothing more to run, which may be well before its
-  deadline.
+  deadline. Until `step` has given that answer it's open, and can be looked at, stopped or moved.
+- Looking, stopping and moving leave the clock alone. An id that isn't open is reported as that,
+  even if the deadline that comes with it is too soon as well.
+- A look counts the mandatory stage among those finished, and a part-done stage's cycles among those
+  that the job has had.
+- A stopped job's answer comes from `stop` alone, and never from `step`. Its time is free at once.
+- A move to now or the past is too soon, even if the job has finished its mandatory stage. Such a
+  job's move to any later time succeeds.
+- A refused move gives the mandatory cycles that the job still needs, and the room that the other
+  jobs leave by that deadline.
 - Asking to run until a time that has passed leaves the clock where it is.
+- Admission has to be quick on every load, but planning doesn't. Only the usual `submit` has to be
+  quick, and README.md lists the others.
+- A look doesn't visit every open job. A stop or a move, with the step after it, may cost about as
+  much as submitting and planning every open job afresh, and no more.
