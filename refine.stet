@@ -26,6 +26,8 @@ pub type JobId = jobs.JobId
 pub type Slice = jobs.Slice
 pub type Answer = jobs.Answer
 pub type Event = jobs.Event
+pub type Progress = jobs.Progress
+pub type NotOpen = jobs.NotOpen
 pub type Refused = jobs.Refused
 
 // The claims are in the words of core/open_job.stet.
@@ -86,6 +88,11 @@ pub fn Scheduler.submit(edit self, job: Job) -> JobId fails Refused {
   proof plan_is_on_time(@plan, @now)
   @next_id += 1
   @next_id - 1
+}
+
+// How far an open job has got.
+pub fn Scheduler.look(self, id: JobId) -> Progress fails NotOpen {
+  @plan.look(proof_only(@now), id) else fail NotOpen { job: id }
 }
 
 // Returns the next thing that happens by `until`. If nothing more does, it moves the clock on to

@@ -2,7 +2,7 @@
 //
 // The generic code behind this is `internal`, so that it's only proved for these two shapes. If it
 // were `pub`, it would be proved for several other sizes of row as well.
-import ./job { Answer, Cycles, Event, Job, JobId, Refused, Slice, Time }
+import ./job { Answer, Cycles, Event, Job, JobId, Progress, Refused, Slice, Time }
 import ./open_job {
   OpenJob, are_due_after, has_added, have_run, have_stepped, is_on_time, is_right_refusal,
   owed_work, turn_start, would_overload,
@@ -60,6 +60,15 @@ pub fn AnyPlan.room_by(self, now: Time, deadline: Time) -> Int {
   match self {
     :narrow(plan) => plan.room_by(now, deadline)
     :wide(plan) => plan.room_by(now, deadline)
+  }
+}
+
+pub fn AnyPlan.look(self, now: ProofOnly<Time>, id: JobId) -> Progress? {
+  proved require @is_valid(now)
+
+  match self {
+    :narrow(plan) => plan.look(now, id)
+    :wide(plan) => plan.look(now, id)
   }
 }
 

@@ -86,6 +86,17 @@ pub data Answer { job: JobId, best_stage: Size, value: Value, returned_at: Time 
 
 pub type Event = ran(Slice) | returned(Answer)
 
+// How far an open job has got. `finished_stages` counts the mandatory one, and `value` is their
+// sum. `cycles` is all that it has had, even in a stage that isn't finished.
+pub data Progress { deadline: Time, finished_stages: Size, value: Value, cycles: Int }
+
+// No open job has this id. It may have answered, been withdrawn, or never been accepted.
+pub data NotOpen { job: JobId }
+
+NotOpen is Shown {
+  fn text(self) -> Text { "job {@job} isn't open" }
+}
+
 // The job's mandatory stage takes `needed` cycles, and only `room` could be found by its deadline.
 pub data Refused { needed: Cycles, room: Int }
 

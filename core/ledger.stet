@@ -3,7 +3,8 @@
 
 part proofs/ledger_layout
 
-import ./job { Answer, Job, JobId, Slice, Time, totals_rise, totals_start, totals_step }
+import ./directory { Directory }
+import ./job { Answer, Job, JobId, Progress, Slice, Time, totals_rise, totals_start, totals_step }
 import ./rate { Rank, Rate, are_close, is_exact, ranks_are_wrong, top_rank }
 import ./word { Word }
 
@@ -63,6 +64,7 @@ pub type Ledger<W: Word> {
 
   // The first free record of each size class. A free record's first word is the next one's slot.
   free: List<Slot> = [],
+  directory: Directory,
   pub readonly records: ProofOnly<SpecMap<Slot, Record>> = proof_only(SpecMap()),
   blocks: ProofOnly<SpecMap<Slot, Block>> = proof_only(SpecMap()),
 }
@@ -93,7 +95,7 @@ internal proof fn record_is_sound<W: Word>(ledger: Ledger<W>, slot: Slot) {
 internal fn Ledger.new() -> Ledger<W> {
   claim result.is_valid() and result.records.is_empty()
 
-  Ledger { words: [0] }
+  Ledger { words: [0], directory: Directory.new() }
 }
 
 // What the tree asks about a job when ranks can't tell which refinement is the weakest.
@@ -117,6 +119,7 @@ internal fn Ledger.widened(self) -> Ledger<Int> {
   wide = Ledger {
     words: @words.map(word => word.int()),
     free: @free,
+    directory: @directory,
     records: @records,
     blocks: @blocks,
   }
@@ -134,6 +137,16 @@ internal fn Ledger.id(self, slot: Slot) -> JobId {
   claim result == @records[slot].id
 
   @get(slot + id_at)
+}
+
+internal fn Ledger.find(self, id: JobId) -> Slot? { @directory.get(id) }
+
+internal fn Ledger.progress(self, slot: Slot, deadline: Time) -> Progress {
+  proved require @is_open(slot)
+
+  finished_stages = @finished(slot)
+  value = if finished_stages == 0 { 0 } else { @total_value(slot, finished_stages - 1) }
+  Progress { deadline, finished_stages, value, cycles: @spent(slot) }
 }
 
 internal fn Ledger.stage_count(self, slot: Slot) -> Int {
@@ -307,6 +320,7 @@ internal inline fn Ledger.open(
   }
 
   @set(slot + planned_at, planned)
+  @directory.add(id, slot)
   spec record = Record { id, job, stage_count, planned, finished: 0, spent: 0 }
   @records = proof_only(@records.with_entry(slot, record))
   proof new_record_keeps_valid(before, self, slot)
@@ -514,6 +528,7 @@ internal inline fn Ledger.close(edit self, slot: Slot, now: Time) -> Answer {
   value = @total_value(slot, best_stage)
   answer = Answer { job: @id(slot), best_stage, value, returned_at: now }
   class = size_class(@stage_count(slot))
+  @directory.remove(answer.job)
   @set(slot, @free[class])
   @free[class] = slot
   @records = proof_only(@records.without(slot))

@@ -5,7 +5,8 @@ part proofs/plan_books
 import ./bids { Bid, Bids }
 import ./booking { Booking, Part, delayed, inserted, is_in_order }
 import ./job {
-  Answer, Cycles, Event, Job, JobId, Refused, Slice, Time, end_of_time, totals_rise, totals_start,
+  Answer, Cycles, Event, Job, JobId, Progress, Refused, Slice, Time, end_of_time, totals_rise,
+  totals_start,
 }
 import ./ledger { Ledger, Reach, Record, Slot, next_stage_is_planned, record_is_sound }
 import ./open_job {
@@ -77,6 +78,13 @@ internal simd fn Plan.room_by(self, now: Time, deadline: Time) -> Int {
   }
 
   spot.room
+}
+
+internal simd fn Plan.look(self, now: ProofOnly<Time>, id: JobId) -> Progress? {
+  proved require @is_valid(now)
+
+  slot = try @ledger.find(id)
+  @ledger.progress(slot, @tree.deadline(@tree.place_of(slot, @ledger.leaf(slot))))
 }
 
 // Returns false, and changes nothing, if there's time for the job but its numbers can't be stored.

@@ -9,6 +9,12 @@ pub fn job(deadline: Time, cycles: Cycles, refinements: [(Int, Int)] = []) -> Jo
   }
 }
 
+// The same, with the mandatory stage given as the first of the stages.
+pub fn job_of(deadline: Time, stages: [(Int, Int)]) -> Job {
+  (cycles, value) = stages[0]
+  Job { ..job(deadline, cycles, stages[1..]), mandatory: Stage { cycles, value } }
+}
+
 pub fn scheduler_with(jobs: [Job]) -> Scheduler {
   var scheduler = Scheduler.new()
   for each_job in jobs { _ = scheduler.submit(each_job) }
