@@ -9,6 +9,7 @@ pub module
 must only panic explicitly
 
 import ./core/any_plan { AnyPlan, plan_is_on_time }
+import ./core/backlog { take_entry }
 import ./core/job as jobs
 import ./core/open_job {
   OpenJob, are_due_after, has_added, have_answered, have_run, have_stepped, is_on_time,
@@ -27,6 +28,7 @@ pub type Slice = jobs.Slice
 pub type Answer = jobs.Answer
 pub type Event = jobs.Event
 pub type Progress = jobs.Progress
+pub type Stopped = jobs.Stopped
 pub type NotOpen = jobs.NotOpen
 pub type Refused = jobs.Refused
 
@@ -93,6 +95,19 @@ pub fn Scheduler.submit(edit self, job: Job) -> JobId fails Refused {
 // How far an open job has got.
 pub fn Scheduler.look(self, id: JobId) -> Progress fails NotOpen {
   @plan.look(proof_only(@now), id) else fail NotOpen { job: id }
+}
+
+// Closes a job at once, and gives its one answer if it has finished its mandatory stage. Every
+// other job's unfinished refinements then compete again.
+pub fn Scheduler.stop(edit self, id: JobId) -> Stopped fails NotOpen {
+  progress = @look(id)
+  var backlog = @plan.backlog(proof_only(@now))
+  _ = take_entry(edit backlog, id)
+  @plan.plan_afresh(@now, backlog)
+  if progress.finished_stages == 0 { return :withdrawn }
+
+  best_stage = progress.finished_stages - 1
+  :returned(Answer { job: id, best_stage, value: progress.value, returned_at: @now })
 }
 
 // Returns the next thing that happens by `until`. If nothing more does, it moves the clock on to

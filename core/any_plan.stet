@@ -2,6 +2,7 @@
 //
 // The generic code behind this is `internal`, so that it's only proved for these two shapes. If it
 // were `pub`, it would be proved for several other sizes of row as well.
+import ./backlog { Entry }
 import ./job { Answer, Cycles, Event, Job, JobId, Progress, Refused, Slice, Time }
 import ./open_job {
   OpenJob, are_due_after, has_added, have_run, have_stepped, is_on_time, is_right_refusal,
@@ -107,6 +108,32 @@ fn AnyPlan.store_after_all(edit self, now: Time, id: JobId, job: Job) fails Refu
 
   @widen(now)
   if edit self is :wide(plan) { _ = plan.submit(now, id, job) }
+}
+
+pub fn AnyPlan.backlog(self, now: ProofOnly<Time>) -> List<Entry> {
+  proved require @is_valid(now)
+
+  match self {
+    :narrow(plan) => plan.backlog(now)
+    :wide(plan) => plan.backlog(now)
+  }
+}
+
+// Starts again with just these jobs, so that all of their unfinished refinements compete.
+pub fn AnyPlan.plan_afresh(edit self, now: Time, backlog: [Entry]) {
+  self = if self is :narrow(_) { :narrow(Plan.new()) } else { :wide(Plan.new()) }
+  for entry in backlog { @resume(now, entry) }
+}
+
+fn AnyPlan.resume(edit self, now: Time, entry: Entry) {
+  proved require @is_valid(now)
+
+  if edit self is :narrow(plan) {
+    if plan.resume(now, entry) { return }
+  }
+
+  @widen(now)
+  if edit self is :wide(plan) { _ = plan.resume(now, entry) }
 }
 
 pub fn AnyPlan.widen(edit self, now: Time) {

@@ -90,6 +90,9 @@ pub type Event = ran(Slice) | returned(Answer)
 // sum. `cycles` is all that it has had, even in a stage that isn't finished.
 pub data Progress { deadline: Time, finished_stages: Size, value: Value, cycles: Int }
 
+// What became of a job that was stopped. It's withdrawn if its mandatory stage wasn't finished.
+pub type Stopped = returned(Answer) | withdrawn
+
 // No open job has this id. It may have answered, been withdrawn, or never been accepted.
 pub data NotOpen { job: JobId }
 

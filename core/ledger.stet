@@ -4,7 +4,9 @@
 part proofs/ledger_layout
 
 import ./directory { Directory }
-import ./job { Answer, Job, JobId, Progress, Slice, Time, totals_rise, totals_start, totals_step }
+import ./job {
+  Answer, Job, JobId, Progress, Slice, Stage, Time, totals_rise, totals_start, totals_step,
+}
 import ./rate { Rank, Rate, are_close, is_exact, ranks_are_wrong, top_rank }
 import ./word { Word }
 
@@ -43,7 +45,7 @@ pub data Record { id: JobId, job: Job, stage_count: Int, planned: Int, finished:
 internal spec fn Record.is_sound(self) -> Bool {
   0 <= @finished <= @planned
     and 1 <= @planned <= @stage_count <= @job.stage_count()
-    and 0 <= @spent <= @job.cycles_through(@stage_count - 1)
+    and @spent >= 0
     and @job.finishes(@spent, @finished)
 }
 
@@ -65,6 +67,9 @@ pub type Ledger<W: Word> {
   // The first free record of each size class. A free record's first word is the next one's slot.
   free: List<Slot> = [],
   directory: Directory,
+
+  // The stages that a record leaves out, if any. A stop or a move may make time for them.
+  out_of_reach: Map<Slot, List<Stage>> = Map(),
   pub readonly records: ProofOnly<SpecMap<Slot, Record>> = proof_only(SpecMap()),
   blocks: ProofOnly<SpecMap<Slot, Block>> = proof_only(SpecMap()),
 }
@@ -120,6 +125,7 @@ internal fn Ledger.widened(self) -> Ledger<Int> {
     words: @words.map(word => word.int()),
     free: @free,
     directory: @directory,
+    out_of_reach: @out_of_reach,
     records: @records,
     blocks: @blocks,
   }
@@ -149,6 +155,22 @@ internal fn Ledger.progress(self, slot: Slot, deadline: Time) -> Progress {
   Progress { deadline, finished_stages, value, cycles: @spent(slot) }
 }
 
+// The job as it was submitted, apart from its deadline.
+internal fn Ledger.job(self, slot: Slot, deadline: Time) -> Job {
+  proved require @is_open(slot)
+
+  var refinements = List<Stage>()
+  refinements.reserve(@stage_count(slot) - 1)
+  for stage in 1..@stage_count(slot) {
+    rate = @own_rate(slot, stage)
+    refinements.push(Stage { cycles: rate.cycles, value: rate.value })
+  }
+
+  if @out_of_reach.get(slot) is some(rest) { refinements.extend(rest) }
+  mandatory = Stage { cycles: @total_cycles(slot, 0), value: @total_value(slot, 0) }
+  Job { deadline, mandatory, refinements }
+}
+
 internal fn Ledger.stage_count(self, slot: Slot) -> Int {
   proved require @is_open(slot)
   claim result == @records[slot].stage_count
@@ -170,7 +192,7 @@ fn Ledger.finished(self, slot: Slot) -> Int {
   @get(slot + finished_at)
 }
 
-inline fn Ledger.spent(self, slot: Slot) -> Int { @get(slot + spent_at) }
+internal inline fn Ledger.spent(self, slot: Slot) -> Int { @get(slot + spent_at) }
 
 inline fn Ledger.total_cycles(self, slot: Slot, stage: Int) -> Int {
   @get(stage_at(slot, stage) + cycles_at)
@@ -216,11 +238,11 @@ internal fn Ledger.set_leaf(edit self, slot: Slot, leaf: u32) {
   proof new_header_keeps_valid(before, self, slot)
 }
 
-// How many of a job's stages could ever run, and their total value.
+// How many of a job's stages could run, and their total value.
 pub data Reach { stages: Size, value: Int }
 
 // Leaves out the stages that don't fit in `room`, the time that other jobs' mandatory work leaves
-// this one. That time never grows, so they could never run.
+// this one. That time only grows with a stop or a move, which plans every job afresh.
 internal fn Reach.of(job: Job, room: Int) -> Reach {
   proved require job.mandatory.cycles <= room
   claim 1 <= result.stages <= job.stage_count() and job.cycles_through(result.stages - 1) <= room
@@ -321,10 +343,26 @@ internal inline fn Ledger.open(
 
   @set(slot + planned_at, planned)
   @directory.add(id, slot)
+  if stage_count <= job.refinements.size {
+    @out_of_reach[slot] = copy job.refinements[stage_count - 1..]
+  }
+
   spec record = Record { id, job, stage_count, planned, finished: 0, spent: 0 }
   @records = proof_only(@records.with_entry(slot, record))
   proof new_record_keeps_valid(before, self, slot)
   slot
+}
+
+// Gives a new record the cycles that its job had before it was planned afresh.
+internal fn Ledger.restore(edit self, slot: Slot, spent: Int) {
+  proved require @is_open(slot)
+
+  var finished = 0
+  while finished < @stage_count(slot) and @total_cycles(slot, finished) <= spent { finished += 1 }
+
+  @set_planned(slot, max(@planned(slot), finished))
+  @set_progress(slot, finished, spent)
+  @rerate(slot)
 }
 
 inline fn Ledger.set_stage(edit self, slot: Slot, stage: Int, cycles: Int, value: Int, rank: Int) {
@@ -529,6 +567,7 @@ internal inline fn Ledger.close(edit self, slot: Slot, now: Time) -> Answer {
   answer = Answer { job: @id(slot), best_stage, value, returned_at: now }
   class = size_class(@stage_count(slot))
   @directory.remove(answer.job)
+  if not @out_of_reach.is_empty() { @out_of_reach.swap_remove(slot) }
   @set(slot, @free[class])
   @free[class] = slot
   @records = proof_only(@records.without(slot))

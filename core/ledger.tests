@@ -12,10 +12,21 @@ fn Ledger.open_whole(edit self, id: JobId, job: Job) -> Slot {
   @open(id, job, 1 + job.refinements.size, 0, (_, _) => false)
 }
 
-test "stages that could never fit are left out" {
+test "stages that don't fit are left out" {
   job = job_of([(3, 40), (5, 20), (1, 2)])
   expect Reach.of(job, 9) == Reach { stages: 2, value: 41 }
   expect Reach.of(job, 10) == Reach { stages: 3, value: 61 }
+}
+
+test "a job is given back whole, even if its record leaves stages out" {
+  job = job_of([(3, 40), (1 << 40, 20), (1, 1 << 40)])
+  var ledger = Ledger<u32>.new()
+  slot = ledger.open(0, job, each(1, 2), 0, (_, _) => false)
+  expect ledger.job(slot, end_of_time) == job
+
+  _ = ledger.run(slot, 0, 2)
+  _ = ledger.close(slot, 2)
+  expect ledger.out_of_reach.is_empty()
 }
 
 test "an answer adds up the finished stages, and not one that was cut short" {

@@ -2,6 +2,7 @@
 
 part proofs/plan_books
 
+import ./backlog { Entry }
 import ./bids { Bid, Bids }
 import ./booking { Booking, Part, delayed, inserted, is_in_order }
 import ./job {
@@ -125,11 +126,51 @@ internal simd fn Plan.submit(edit self, now: Time, id: JobId, job: Job) -> Bool 
   }
 
   @has_new_jobs = true
-  @admit(now, spot, id, job, reach.stages)
+  @admit(now, spot, id, job, 0, reach.stages)
   true
 }
 
-inline fn Plan.admit(edit self, now: Time, spot: Spot, id: JobId, job: Job, stages: Size) {
+// Lists the open jobs, in the order that they'll run.
+internal fn Plan.backlog(self, now: ProofOnly<Time>) -> List<Entry> {
+  proved require @is_valid(now)
+
+  var backlog = List<Entry>()
+  backlog.reserve(@tree.size)
+  for place in @tree.places() {
+    slot = @tree.slot(place)
+    job = @ledger.job(slot, @tree.deadline(place))
+    backlog.push(Entry { id: @ledger.id(slot), job, spent: @ledger.spent(slot) })
+  }
+
+  backlog
+}
+
+// Adds the next job of a backlog to a plan that hasn't run yet. Returns false, and changes nothing,
+// if its numbers can't be stored.
+internal simd fn Plan.resume(edit self, now: Time, entry: Entry) -> Bool {
+  proved require @is_valid(now)
+
+  job = entry.job
+  spot = @tree.find(now, job.deadline)
+  most_cycles = entry.spent + spot.room
+  reach = Reach.of(job, most_cycles)
+  if most_cycles > W.horizon { return false }
+  if not @tree.can_hold(now, job.deadline) or not @ledger.can_hold(entry.id, reach) { return false }
+
+  @has_new_jobs = true
+  @admit(now, spot, entry.id, job, entry.spent, reach.stages)
+  true
+}
+
+inline fn Plan.admit(
+  edit self,
+  now: Time,
+  spot: Spot,
+  id: JobId,
+  job: Job,
+  spent: Int,
+  stages: Size,
+) {
   spec gap = (old self).tree.gap(spot)
 
   proved require @is_sound(now) and @has_new_jobs and 1 <= stages <= job.stage_count()
@@ -140,7 +181,7 @@ inline fn Plan.admit(edit self, now: Time, spot: Spot, id: JobId, job: Job, stag
   proved require job.cycles_through(stages - 1) <= W.horizon
   proved require @bids.have_no_barriers()
   claim @is_valid(now) and @has_new_jobs
-  claim @open == (old @open)[..gap] + [OpenJob { id, job, spent: 0 }] + (old @open)[gap..]
+  claim @open == (old @open)[..gap] + [OpenJob { id, job, spent }] + (old @open)[gap..]
 
   // `settle` gives the same plan whichever refinements start in it, but is quickest if they're the
   // ones that will stay. Those are usually the ones that fit, or that beat something before them.
@@ -149,6 +190,7 @@ inline fn Plan.admit(edit self, now: Time, spot: Spot, id: JobId, job: Job, stag
     (cycles <= spot.unplanned) | (rank > spot.rival)
   })
 
+  if spent > 0 { @ledger.restore(slot, spent) }
   proof {
     record_is_sound(@ledger, slot)
     totals_rise(job, 0, @ledger.records[slot].planned - 1)
@@ -156,7 +198,7 @@ inline fn Plan.admit(edit self, now: Time, spot: Spot, id: JobId, job: Job, stag
   }
 
   plant(edit @tree, edit @ledger, now, spot, demand_of(@ledger, slot, job.deadline))
-  @open = proof_only(@open[..gap] + [OpenJob { id, job, spent: 0 }] + @open[gap..])
+  @open = proof_only(@open[..gap] + [OpenJob { id, job, spent }] + @open[gap..])
   proof {
     opening_agrees(before.books(now), @books(now), gap, slot, @ledger.records[slot])
     prove fits(@tree.bookings, :mandatory)

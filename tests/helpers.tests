@@ -15,6 +15,10 @@ pub fn job_of(deadline: Time, stages: [(Int, Int)]) -> Job {
   Job { ..job(deadline, cycles, stages[1..]), mandatory: Stage { cycles, value } }
 }
 
+pub fn answer(id: Int, stage: Size, value: Value, at: Time) -> Answer {
+  Answer { job: id, best_stage: stage, value, returned_at: at }
+}
+
 pub fn scheduler_with(jobs: [Job]) -> Scheduler {
   var scheduler = Scheduler.new()
   for each_job in jobs { _ = scheduler.submit(each_job) }
