@@ -9,7 +9,7 @@ pub module
 must only panic explicitly
 
 import ./core/any_plan { AnyPlan, plan_is_on_time }
-import ./core/backlog { take_entry }
+import ./core/backlog { add_entry, take_entry }
 import ./core/job as jobs
 import ./core/open_job {
   OpenJob, are_due_after, has_added, have_answered, have_run, have_stepped, is_on_time,
@@ -30,6 +30,7 @@ pub type Event = jobs.Event
 pub type Progress = jobs.Progress
 pub type Stopped = jobs.Stopped
 pub type NotOpen = jobs.NotOpen
+pub type TooSoon = jobs.TooSoon
 pub type Refused = jobs.Refused
 
 // The claims are in the words of core/open_job.stet.
@@ -108,6 +109,19 @@ pub fn Scheduler.stop(edit self, id: JobId) -> Stopped fails NotOpen {
 
   best_stage = progress.finished_stages - 1
   :returned(Answer { job: id, best_stage, value: progress.value, returned_at: @now })
+}
+
+// Gives a job a new deadline, if all of the mandatory work still fits. It keeps its id and the
+// cycles that it has had. Every job's unfinished refinements then compete again.
+pub fn Scheduler.move(edit self, id: JobId, deadline: Time) fails NotOpen | TooSoon | Refused {
+  _ = @look(id)
+  if deadline <= @now { fail TooSoon { deadline, now: @now } }
+
+  var backlog = @plan.backlog(proof_only(@now))
+  var entry = take_entry(edit backlog, id) else fail NotOpen { job: id }
+  entry.job.deadline = deadline
+  add_entry(edit backlog, @now, entry)
+  @plan.plan_afresh(@now, backlog)
 }
 
 // Returns the next thing that happens by `until`. If nothing more does, it moves the clock on to

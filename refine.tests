@@ -40,6 +40,33 @@ test "a refused job leaves the plan narrow, however large it is" {
   expect scheduler.is_narrow()
 }
 
+test "a stop or a move leaves the plan narrow, though it leaves out a stage that's too large" {
+  var scheduler = scheduler_with([job(10, 5, [(1 << 40, 1 << 40)]), job(20, 1)])
+  _ = scheduler.stop(1)
+  scheduler.move(0, horizon)
+  expect scheduler.move(0, 4) fails Refused { .. }
+  expect scheduler.is_narrow()
+}
+
+test "a move changes to Ints if it brings a large value within reach" {
+  var scheduler = scheduler_with([job(10, 5, [(6, 1 << 40)]), job(5, 1)])
+  scheduler.move(0, 12)
+  expect not scheduler.is_narrow()
+  expect scheduler.run_all().map(answer => answer.value) == [1, (1 << 40) + 1]
+}
+
+test "a job that's moved again and again may have more cycles than a narrow plan can count" {
+  var scheduler = scheduler_with([job(horizon, 1, List.filled(40, (horizon / 4, 1)))])
+  for _ in 0..19 {
+    _ = scheduler.run_until(scheduler.now + horizon / 2)
+    scheduler.move(0, scheduler.now + horizon)
+  }
+
+  expect scheduler.look(0).cycles == 19 * horizon / 2
+  expect scheduler.run_all().map(answer => (answer.value, answer.returned_at))
+    == [(41, 10 * horizon + 1)]
+}
+
 test "ids carry on past 32 bits" {
   var scheduler = Scheduler.new()
   scheduler.next_id = (1 << 32) - 1

@@ -100,7 +100,17 @@ NotOpen is Shown {
   fn text(self) -> Text { "job {@job} isn't open" }
 }
 
-// The job's mandatory stage takes `needed` cycles, and only `room` could be found by its deadline.
+// A job can't be moved to a deadline that's now or past.
+pub data TooSoon { deadline: Time, now: Time }
+
+TooSoon is Shown {
+  fn text(self) -> Text {
+    "a deadline of {@deadline} is too soon, since it's already {@now}"
+  }
+}
+
+// The job's mandatory stage still takes `needed` cycles, and the other jobs leave only `room` by
+// the deadline that it asked for.
 pub data Refused { needed: Cycles, room: Int }
 
 Refused is Shown {
