@@ -1,4 +1,5 @@
 import random
+import ./backlog { add_entry, take_entry }
 import ../tests/helpers { job }
 import ../tests/plain { PlainScheduler }
 
@@ -17,6 +18,27 @@ fn Pair.submit(edit self, offered: Job) {
   is_accepted = @real.submit(@now, @next_id, offered) catch _ { false }
   expect is_accepted == (@plain.submit(offered) is not none)
   @next_id += Int(is_accepted)
+}
+
+// Stops a job, or moves it if there's a deadline, in the way that the scheduler would.
+fn Pair.change(edit self, id: JobId, deadline: Time?) {
+  var backlog = @real.backlog(proof_only(@now))
+  expect backlog.map(entry => entry.id) == @plain.open_ids()
+  var entry = take_entry(edit backlog, id) else panic("the job is open")
+  if deadline is some(time) {
+    entry.job.deadline = time
+    add_entry(edit backlog, @now, entry) catch refusal {
+      expect @plain.move(id, time) fails Refused { needed: refusal.needed, room: refusal.room }
+      return
+    }
+
+    @plain.move(id, time)
+  } else {
+    _ = @plain.stop(id)
+  }
+
+  @real = Plan.new()
+  for kept in backlog { expect @real.resume(@now, kept) }
 }
 
 fn Pair.step_until(edit self, until: Time) {
@@ -111,4 +133,34 @@ test "a deep plan does the same across the change to Ints" (seed: u32, is_in_bur
   if night.rng.chance(0.5) { night.wait(edit wide, wide.now + night.scale * 20) }
   night.scale *= if night.rng.chance(0.5) { 1 << 20 } else { 1 }
   night.play_out(wide, 6)
+}
+
+fn Night.play_with_changes<W: Word>(edit self, take pair: Pair<W>) {
+  var playing = pair
+  for _ in 0..15 {
+    @burst(edit playing)
+    if @rng.chance(0.5) { @wait(edit playing, playing.now + @scale * @rng.below(40)) }
+    ids = playing.plain.open_ids()
+    id = @rng.choice(ids) else continue
+    deadline: Time? = if @rng.chance(0.3) {
+      none
+    } else {
+      playing.now + @scale * @rng.between(1, 500)
+    }
+
+    if @rng.chance(0.7) { playing.change(id, deadline) }
+    if @rng.chance(0.5) { @wait(edit playing, playing.now + @scale * @rng.below(40)) }
+  }
+
+  @play_out(playing, 0)
+}
+
+test "a deep plan does the same when jobs are stopped and moved" (seed: u32, is_wide: Bool) {
+  set_time_limit(120s)
+  var night = Night.new(seed, if is_wide { [1, (1 << 49) + 1] } else { [1, 1009] }, run_share: 0.5)
+  if is_wide {
+    night.play_with_changes(Pair<Int>.new())
+  } else {
+    night.play_with_changes(Pair<u32>.new())
+  }
 }

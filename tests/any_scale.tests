@@ -21,6 +21,30 @@ fn Pair.submit(edit self, job: Job) {
   }
 }
 
+// A failure is compared by its message, which has all of its numbers.
+fn outcome<E: Shown>(call: fn() -> Text fails E) -> Text {
+  call() catch e { "failed: {e}" }
+}
+
+fn Pair.look(self, id: Int) {
+  expect outcome(() => "{@real.look(id)}") == outcome(() => "{@plain.look(id)}")
+}
+
+fn Pair.stop(edit self, id: Int) {
+  expect outcome(() => "{@real.stop(id)}") == outcome(() => "{@plain.stop(id)}")
+}
+
+fn Pair.move(edit self, id: Int, deadline: Int) {
+  expect outcome(() => {
+    @real.move(id, deadline)
+    "moved"
+  })
+    == outcome(() => {
+      @plain.move(id, deadline)
+      "moved"
+    })
+}
+
 fn Pair.step(edit self, until: Int) {
   expect @real.step(until) == @plain.step(until) and @real.now == @plain.now
 }
@@ -57,26 +81,66 @@ fn Scale.later(self, now: Int, most_lengths: Int, edit rng: random.Rng) -> Int {
   min(now + @length * rng.below(most_lengths) + rng.between(0, @blur), end_of_time)
 }
 
+fn Scale.job(self, now: Int, edit rng: random.Rng) -> Job {
+  Job {
+    deadline: @later(now, 80, edit rng),
+    mandatory: @stage(edit rng),
+    refinements: List.filled_by(
+      rng.below(if rng.chance(0.1) { 20 } else { 5 }),
+      _ => @stage(edit rng),
+    ),
+  }
+}
+
+// Moves the clock on, takes a few steps, or does neither.
+fn Pair.pass_time(edit self, scale: Scale, most_lengths: Int, edit rng: random.Rng) {
+  now = @real.now
+  match rng.below(4) {
+    0 => @run_until(scale.later(now, most_lengths, edit rng))
+    1 => for _ in 0..rng.below(5) { @step(scale.later(now, most_lengths, edit rng)) }
+    else => {}
+  }
+}
+
 test "it does what the plain version does, at every scale" (seed: u32) {
   set_time_limit(120s)
   var rng = random.new(seed), scale = Scale.any(edit rng), pair = Pair.new(any_size(edit rng, 62))
   for _ in 0..50 {
     if rng.chance(0.02) { scale = Scale.any(edit rng) }
-    now = pair.real.now
-    pair.submit(Job {
-      deadline: scale.later(now, 80, edit rng),
-      mandatory: scale.stage(edit rng),
-      refinements: List.filled_by(
-        rng.below(if rng.chance(0.1) { 20 } else { 5 }),
-        _ => scale.stage(edit rng),
-      ),
-    })
+    pair.submit(scale.job(pair.real.now, edit rng))
+    pair.pass_time(scale, 25, edit rng)
+  }
 
-    match rng.below(4) {
-      0 => pair.run_until(scale.later(now, 25, edit rng))
-      1 => for _ in 0..rng.below(5) { pair.step(scale.later(now, 25, edit rng)) }
-      else => {}
-    }
+  pair.run_until(end_of_time)
+}
+
+// Stops or moves a job, which is usually an open one. Many moves are to another job's deadline.
+fn Pair.change_plans(edit self, scale: Scale, edit rng: random.Rng) {
+  (now, ids) = (@real.now, @plain.open_ids() + [rng.between(-1, 50)])
+  id = ids[if rng.chance(0.3) { 0 } else { rng.below(ids.size) }]
+  match rng.below(6) {
+    0 => @stop(id)
+    1 => @move(id, scale.later(now, 6, edit rng) - rng.below(2))
+    2 | 3 => @move(id, scale.later(now, 80, edit rng))
+    else => @move(id, @plain.look(ids[rng.below(ids.size)]).deadline catch _ { now })
+  }
+
+  for other in ids { @look(other) }
+}
+
+test "it does the same when jobs are stopped and moved" (seed: u32) {
+  set_time_limit(120s)
+  var rng = random.new(seed), scale = Scale.any(edit rng), pair = Pair.new(any_size(edit rng, 62))
+
+  // Small numbers make exact fits common.
+  if rng.chance(0.4) { scale = Scale { length: 1, worth: 1, blur: rng.below(2) } }
+  (pace, change_share) = (rng.between(2, 25), rng.float())
+  for _ in 0..50 {
+    if rng.chance(0.02) { scale = Scale.any(edit rng) }
+    pair.submit(scale.job(pair.real.now, edit rng))
+    pair.pass_time(scale, pace, edit rng)
+    if rng.chance(change_share) { pair.change_plans(scale, edit rng) }
+    pair.pass_time(scale, pace, edit rng)
   }
 
   pair.run_until(end_of_time)

@@ -1,6 +1,6 @@
 // The plain version of the scheduler: no tree and no running totals. It plans afresh before every
 // cycle, or every event, and shares only its data types with the real one.
-import refine { Answer, Event, Job, Slice, Stage }
+import refine { Answer, Event, Job, NotOpen, Progress, Refused, Slice, Stage, Stopped, TooSoon }
 
 type OpenJob { id: Int, deadline: Int, stages: List<Stage>, left: List<Int>, planned: Int }
 type Offer { at: Int, stage: Int, value: Int, cycles: Int }
@@ -13,6 +13,11 @@ pub data History { slices: List<Slice> = [], answers: List<Answer> = [] }
 pub fn PlainScheduler.new() -> PlainScheduler { PlainScheduler { now: 0, open: [], next_id: 0 } }
 
 fn OpenJob.finished(self) -> Int { @left.count(cycles => cycles == 0) }
+
+fn OpenJob.answer(self, now: Int) -> Answer {
+  value = @stages[..@finished()].sum(stage => stage.value)
+  Answer { job: @id, best_stage: @finished() - 1, value, returned_at: now }
+}
 
 // Whether every deadline is met if each job runs this many of its stages.
 fn PlainScheduler.fits(self, stage_count: fn(OpenJob) -> Int) -> Bool {
@@ -44,6 +49,48 @@ pub fn PlainScheduler.submit(edit self, job: Job) -> Int? {
 
   @next_id += 1
   @next_id - 1
+}
+
+fn PlainScheduler.position(self, id: Int) -> Int {
+  @open.find_where(job => job.id == id) else fail NotOpen { job: id }
+}
+
+pub fn PlainScheduler.open_ids(self) -> List<Int> { @open.map(job => job.id) }
+
+pub fn PlainScheduler.look(self, id: Int) -> Progress {
+  job = @open[@position(id)]
+  var cycles = 0
+  for at, stage in job.stages { cycles += stage.cycles - job.left[at] }
+
+  value = job.stages[..job.finished()].sum(stage => stage.value)
+  Progress { deadline: job.deadline, finished_stages: job.finished(), value, cycles }
+}
+
+fn PlainScheduler.let_all_compete(edit self) {
+  for edit job in @open { job.planned = job.stages.size }
+}
+
+pub fn PlainScheduler.stop(edit self, id: Int) -> Stopped {
+  job = @open.remove(@position(id))
+  @let_all_compete()
+  if job.left[0] > 0 { :withdrawn } else { :returned(job.answer(@now)) }
+}
+
+pub fn PlainScheduler.move(edit self, id: Int, deadline: Int) {
+  at = @position(id)
+  if deadline <= @now { fail TooSoon { deadline, now: @now } }
+
+  var moved = self
+  moved.open[at].deadline = deadline
+  moved.open.sort_by(job => (job.deadline, job.id))
+  if not moved.fits(_ => 1) {
+    var others = copy self
+    job = others.open.remove(at)
+    fail Refused { needed: job.left[0], room: others.room_by(deadline) }
+  }
+
+  self = moved
+  @let_all_compete()
 }
 
 fn is_better(a: Offer, b: Offer) -> Bool { i128(a.value) * b.cycles > i128(b.value) * a.cycles }
@@ -86,9 +133,7 @@ fn PlainScheduler.close_first(edit self) -> Answer? {
   if @open[0].planned == done and done < @open[0].stages.size { @try_one_more(0) }
   if @open[0].planned > done { return none }
 
-  job = @open.remove(0)
-  value = job.stages[..done].sum(stage => stage.value)
-  Answer { job: job.id, best_stage: done - 1, value, returned_at: @now }
+  @open.remove(0).answer(@now)
 }
 
 pub fn PlainScheduler.run_until(edit self, until: Int) -> History {

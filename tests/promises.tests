@@ -1,10 +1,13 @@
 // Checks the rules in NOTES.md from a caller's side, using only the jobs and the events. Unlike the
 // plain version, this knows nothing of how the plan is made.
 import random
-import refine { Answer, Event, Job, Scheduler, Slice, Stage, Time, end_of_time }
+import refine {
+  Answer, Event, Job, NotOpen, Progress, Refused, Scheduler, Slice, Stage, Time, TooSoon,
+  end_of_time,
+}
 import ./helpers { job, scheduler_with }
 
-type Account { deadline: Time, stages: List<Stage>, left: List<Int>, has_returned: Bool = false }
+type Account { deadline: Time, stages: List<Stage>, left: List<Int>, is_closed: Bool = false }
 type Audit { scheduler: Scheduler, accounts: List<Account> = [], busy_until: Time = 0 }
 
 // Work fits on one processor exactly when no deadline has more due by it than there's time for.
@@ -21,7 +24,7 @@ fn fits(now: Time, work: [(Time, Int)]) -> Bool {
 
 fn Audit.owed(self) -> List<(Time, Int)> {
   @accounts
-    .filter(account => account.left[0] > 0)
+    .filter(account => account.left[0] > 0 and not account.is_closed)
     .map(account => (account.deadline, account.left[0]))
 }
 
@@ -40,7 +43,7 @@ fn Audit.submit(edit self, offered: Job) {
 
 fn Audit.record_slice(edit self, slice: Slice) {
   edit account = @accounts[slice.job]
-  expect not account.has_returned
+  expect not account.is_closed
   expect @busy_until <= slice.start < slice.end <= account.deadline
   expect account.left.find_where(cycles => cycles > 0) == slice.stage
   account.left[slice.stage] -= slice.end - slice.start
@@ -51,11 +54,63 @@ fn Audit.record_slice(edit self, slice: Slice) {
 fn Audit.record_answer(edit self, answer: Answer) {
   edit account = @accounts[answer.job]
   finished = account.left.count(cycles => cycles == 0)
-  expect not account.has_returned and finished > 0
+  expect not account.is_closed and finished > 0
   expect answer.returned_at == @scheduler.now and answer.returned_at <= account.deadline
   expect answer.best_stage == finished - 1
   expect answer.value == account.stages[..finished].sum(stage => stage.value)
-  account.has_returned = true
+  account.is_closed = true
+}
+
+fn Audit.stop(edit self, id: Int) {
+  if @accounts[id].is_closed {
+    expect @scheduler.stop(id) fails NotOpen { job: id }
+    return
+  }
+
+  match @scheduler.stop(id) {
+    :returned(answer) => @record_answer(answer)
+    :withdrawn => {
+      expect @accounts[id].left[0] > 0
+      @accounts[id].is_closed = true
+    }
+  }
+
+  expect @accounts[id].is_closed
+}
+
+fn Audit.move(edit self, id: Int, deadline: Time) {
+  now = @scheduler.now
+  was_due = replace(edit @accounts[id].deadline, deadline)
+  if @accounts[id].is_closed {
+    expect @scheduler.move(id, deadline) fails NotOpen { job: id }
+  } else if deadline <= now {
+    expect @scheduler.move(id, deadline) fails TooSoon { deadline, now }
+  } else if not fits(now, @owed()) {
+    needed = @accounts[id].left[0]
+    expect @scheduler.move(id, deadline) fails Refused { needed, .. }
+  } else {
+    @scheduler.move(id, deadline)
+    return
+  }
+
+  @accounts[id].deadline = was_due
+}
+
+// Each open job has the deadline that it was last given, and just the cycles that its slices had.
+fn Audit.check_looks(self) {
+  for id, account in @accounts {
+    if account.is_closed {
+      expect @scheduler.look(id) fails NotOpen { job: id }
+      continue
+    }
+
+    finished_stages = account.left.count(cycles => cycles == 0)
+    value = account.stages[..finished_stages].sum(stage => stage.value)
+    var cycles = 0
+    for at, stage in account.stages { cycles += stage.cycles - account.left[at] }
+    expect @scheduler.look(id)
+      == Progress { deadline: account.deadline, finished_stages, value, cycles }
+  }
 }
 
 // The reservations cover just what's owed, and each is held back by its deadline or by the next.
@@ -80,7 +135,7 @@ fn Audit.run_until(edit self, until: Time) {
   }
 
   expect @busy_until <= until and @scheduler.now == until
-  expect @accounts.all(account => account.has_returned or account.deadline > until)
+  expect @accounts.all(account => account.is_closed or account.deadline > until)
 }
 
 // Each run has its own scale of time and of value, from single cycles to the largest allowed.
@@ -98,6 +153,33 @@ test "every promise is kept, at every scale" (seed: u32) {
     if rng.chance(0.5) {
       audit.run_until(now + rng.below(min(longest, (end_of_time - now) / 4)))
     }
+  }
+
+  audit.run_until(end_of_time)
+}
+
+test "every promise is kept, whatever is stopped or moved" (seed: u32) {
+  set_time_limit(120s)
+  var rng = random.new(seed), audit = Audit { scheduler: Scheduler.new() }
+  longest = 1 << if rng.chance(0.4) { 2 } else { rng.between(2, 58) }
+  richest = 1 << rng.between(1, 60)
+  for _ in 0..60 {
+    now = audit.scheduler.now
+    deadline = min(now + rng.below(longest * 12), end_of_time)
+    id = audit.accounts.size - rng.between(1, 8)
+    match if id < 0 { 0 } else { rng.below(8) } {
+      0..=2 => {
+        refinements =
+          List.filled_by(rng.below(5), _ => (1 + rng.below(longest), rng.below(richest)))
+        audit.submit(job(deadline, 1 + rng.below(2 * longest), refinements))
+      }
+      3 => audit.stop(id)
+      4 | 5 => audit.move(id, deadline)
+      else => audit.run_until(min(now + rng.below(2 * longest), end_of_time))
+    }
+
+    audit.check_looks()
+    audit.check_reservations()
   }
 
   audit.run_until(end_of_time)
