@@ -48,6 +48,12 @@ test "a stop or a move leaves the plan narrow, though it leaves out a stage that
   expect scheduler.is_narrow()
 }
 
+test "a stop leaves out a stage that a later job's mandatory work still rules out" {
+  var scheduler = scheduler_with([job(100, 90), job(99, 1, [(50, 1 << 40)]), job(5, 1)])
+  _ = scheduler.stop(2)
+  expect scheduler.is_narrow()
+}
+
 test "a move changes to Ints if it brings a large value within reach" {
   var scheduler = scheduler_with([job(10, 5, [(6, 1 << 40)]), job(5, 1)])
   scheduler.move(0, 12)

@@ -2,7 +2,7 @@
 //
 // The generic code behind this is `internal`, so that it's only proved for these two shapes. If it
 // were `pub`, it would be proved for several other sizes of row as well.
-import ./backlog { Entry }
+import ./backlog { Entry, rooms }
 import ./job { Answer, Cycles, Event, Job, JobId, Progress, Refused, Slice, Time }
 import ./open_job {
   OpenJob, are_due_after, has_added, have_run, have_stepped, is_on_time, is_right_refusal,
@@ -122,18 +122,18 @@ pub fn AnyPlan.backlog(self, now: ProofOnly<Time>) -> List<Entry> {
 // Starts again with just these jobs, so that all of their unfinished refinements compete.
 pub fn AnyPlan.plan_afresh(edit self, now: Time, backlog: [Entry]) {
   self = if self is :narrow(_) { :narrow(Plan.new()) } else { :wide(Plan.new()) }
-  for entry in backlog { @resume(now, entry) }
+  for at, room in rooms(backlog, now) { @resume(now, backlog[at], room) }
 }
 
-fn AnyPlan.resume(edit self, now: Time, entry: Entry) {
+fn AnyPlan.resume(edit self, now: Time, entry: Entry, room: Int) {
   proved require @is_valid(now)
 
   if edit self is :narrow(plan) {
-    if plan.resume(now, entry) { return }
+    if plan.resume(now, entry, room) { return }
   }
 
   @widen(now)
-  if edit self is :wide(plan) { _ = plan.resume(now, entry) }
+  if edit self is :wide(plan) { _ = plan.resume(now, entry, room) }
 }
 
 pub fn AnyPlan.widen(edit self, now: Time) {

@@ -1,6 +1,6 @@
 // The open jobs as a plain list, in the order that they'll run. A stop or a move takes them out of
 // the plan, changes the list, and plans it afresh.
-import ./job { Job, JobId, Refused, Time }
+import ./job { Job, JobId, Refused, Time, end_of_time }
 
 // An open job with all of its stages, and the cycles that it has had.
 pub data Entry { id: JobId, job: Job, spent: Int }
@@ -37,4 +37,18 @@ fn room_at(backlog: [Entry], now: Time, turn: Int, deadline: Time) -> Int {
   }
 
   room
+}
+
+// For each job, the most cycles that the others' mandatory work leaves it by its deadline.
+pub fn rooms(backlog: [Entry], now: Time) -> List<Int> {
+  var start = now + backlog.sum(entry => entry.mandatory_left()), latest_end: Int = end_of_time
+  var found = List.filled(backlog.size, 0)
+  for at, entry in reverse backlog {
+    start -= entry.mandatory_left()
+    latest_end = min(latest_end, entry.job.deadline)
+    found[at] = latest_end - start
+    latest_end -= entry.mandatory_left()
+  }
+
+  found
 }

@@ -146,19 +146,19 @@ internal fn Plan.backlog(self, now: ProofOnly<Time>) -> List<Entry> {
 }
 
 // Adds the next job of a backlog to a plan that hasn't run yet. Returns false, and changes nothing,
-// if its numbers can't be stored.
-internal simd fn Plan.resume(edit self, now: Time, entry: Entry) -> Bool {
+// if its numbers can't be stored. `room` allows for the jobs that are still to be added, so that no
+// time goes on weighing stages that those rule out.
+internal simd fn Plan.resume(edit self, now: Time, entry: Entry, room: Int) -> Bool {
   proved require @is_valid(now)
 
   job = entry.job
-  spot = @tree.find(now, job.deadline)
-  most_cycles = entry.spent + spot.room
+  most_cycles = entry.spent + room
   reach = Reach.of(job, most_cycles)
   if most_cycles > W.horizon { return false }
   if not @tree.can_hold(now, job.deadline) or not @ledger.can_hold(entry.id, reach) { return false }
 
   @has_new_jobs = true
-  @admit(now, spot, entry.id, job, entry.spent, reach.stages)
+  @admit(now, @tree.find(now, job.deadline), entry.id, job, entry.spent, reach.stages)
   true
 }
 

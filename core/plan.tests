@@ -1,5 +1,5 @@
 import random
-import ./backlog { add_entry, take_entry }
+import ./backlog { add_entry, rooms, take_entry }
 import ../tests/helpers { job }
 import ../tests/plain { PlainScheduler }
 
@@ -38,7 +38,7 @@ fn Pair.change(edit self, id: JobId, deadline: Time?) {
   }
 
   @real = Plan.new()
-  for kept in backlog { expect @real.resume(@now, kept) }
+  for at, room in rooms(backlog, @now) { expect @real.resume(@now, backlog[at], room) }
 }
 
 fn Pair.step_until(edit self, until: Time) {
