@@ -9,11 +9,13 @@ pub module
 must only panic explicitly
 
 import ./core/any_plan { AnyPlan, plan_is_on_time }
-import ./core/backlog { add_entry, take_entry }
-import ./core/job as jobs
+import ./core/backlog {
+  add_entry, adding_keeps_ids, newest_keeps_turns, removing_keeps_turns, take_entry, turn_of,
+}
+import ./core/job as jobs { totals_rise, totals_start }
 import ./core/open_job {
-  OpenJob, are_due_after, has_added, have_answered, have_run, have_stepped, is_on_time,
-  is_right_refusal, owed_work, turn_start, would_overload,
+  OpenJob, are_due_after, are_in_turn, has_added, has_id, has_moved, is_room, have_answered,
+  have_run, have_stepped, is_on_time, is_right_refusal, owed_work, turn_start, would_overload,
 }
 
 pub const end_of_time = jobs.end_of_time
@@ -40,12 +42,17 @@ pub type Scheduler { pub readonly now: Time, next_id: JobId = 0, plan: AnyPlan }
   // The mandatory work that's still owed can always meet its deadlines.
   claim is_on_time(owed_work(@open()), @now)
 
-  // No id is used twice. A job stops being open when it answers, so it can't answer again.
-  claim every open in @open() { open.id < @next_id }
+  // Jobs that are due together run in the order that they were first accepted.
+  claim are_in_turn(@open())
+
+  // No id is used twice. A job stops being open when it answers or is stopped, so it can't answer
+  // after that.
+  claim every open in @open() { 0 <= open.id < @next_id }
   claim @open().all_distinct(open => open.id)
   claim every method { @next_id >= old @next_id }
 
-// The jobs that have been accepted and haven't answered, in the order that they'll run.
+// The jobs that have been accepted and haven't answered or been stopped, in the order that they'll
+// run.
 spec fn Scheduler.open(self) -> [OpenJob] { @plan.open() }
 
 pub fn Scheduler.new(now: Time = 0) -> Scheduler {
@@ -54,7 +61,7 @@ pub fn Scheduler.new(now: Time = 0) -> Scheduler {
   Scheduler { now, plan: AnyPlan.new() }
 }
 
-// The number of jobs that have been accepted and haven't returned yet.
+// The number of jobs that have been accepted, and haven't returned or been stopped yet.
 pub fn Scheduler.open_jobs(self) -> Int {
   claim result == @open().size
 
@@ -87,6 +94,7 @@ pub fn Scheduler.submit(edit self, job: Job) -> JobId fails Refused {
     result == old @next_id and @next_id == result + 1 and @now == old @now
   }
 
+  proof newest_keeps_turns(was, OpenJob { id: @next_id, job, spent: 0 })
   @plan.submit(@now, @next_id, job)
   proof plan_is_on_time(@plan, @now)
   @next_id += 1
@@ -95,16 +103,46 @@ pub fn Scheduler.submit(edit self, job: Job) -> JobId fails Refused {
 
 // How far an open job has got.
 pub fn Scheduler.look(self, id: JobId) -> Progress fails NotOpen {
+  claim fails == not has_id(@open(), id)
+  claim if succeeds {
+    every open in @open() {
+      if open.id == id { open.has_progress(result) }
+    }
+  }
+
   @plan.look(proof_only(@now), id) else fail NotOpen { job: id }
 }
 
 // Closes a job at once, and gives its one answer if it has finished its mandatory stage. Every
 // other job's unfinished refinements then compete again.
 pub fn Scheduler.stop(edit self, id: JobId) -> Stopped fails NotOpen {
+  spec was = (old self).open()
+
+  claim fails == not has_id(was, id)
+  claim if fails { identical(self, old self) }
+  claim @now == old @now and @next_id == old @next_id
+  claim if succeeds {
+    every turn, open in was {
+      if open.id == id {
+        open.is_stopped_as(result, @now) and @open() == was.without(turn)
+      }
+    }
+  }
+
   progress = @look(id)
   var backlog = @plan.backlog(proof_only(@now))
-  _ = take_entry(edit backlog, id)
+  turn = turn_of(backlog, id)
+  _ = take_entry(edit backlog, proof_only(@now), turn)
+  proof removing_keeps_turns(was, turn)
   @plan.plan_afresh(@now, backlog)
+  proof plan_is_on_time(@plan, @now)
+  prove was[turn].has_progress(progress)
+  proof totals_start(was[turn].job)
+  proof totals_rise(
+    was[turn].job,
+    min(0, progress.finished_stages - 1),
+    progress.finished_stages - 1,
+  )
   if progress.finished_stages == 0 { return :withdrawn }
 
   best_stage = progress.finished_stages - 1
@@ -114,14 +152,47 @@ pub fn Scheduler.stop(edit self, id: JobId) -> Stopped fails NotOpen {
 // Gives a job a new deadline, if all of the mandatory work still fits. It keeps its id and the
 // cycles that it has had. Every job's unfinished refinements then compete again.
 pub fn Scheduler.move(edit self, id: JobId, deadline: Time) fails NotOpen | TooSoon | Refused {
+  spec was = (old self).open()
+
+  claim (fails NotOpen) == not has_id(was, id)
+  claim (fails TooSoon) == (has_id(was, id) and deadline <= @now)
+  claim if fails { identical(self, old self) }
+  claim @now == old @now and @next_id == old @next_id
+  claim every turn, open in was {
+    if open.id == id and deadline > @now {
+      succeeds == not open.cannot_join(was.without(turn), @now, deadline)
+    }
+  }
+
+  claim if fails Refused { needed, room } {
+    every turn, open in was {
+      if open.id == id {
+        needed == open.mandatory_left() and is_room(was.without(turn), @now, deadline, room)
+      }
+    }
+  }
+
+  claim if succeeds {
+    every turn, open in was {
+      if open.id == id { has_moved(was.without(turn), open, deadline, @open()) }
+    }
+  }
+
   _ = @look(id)
   if deadline <= @now { fail TooSoon { deadline, now: @now } }
 
   var backlog = @plan.backlog(proof_only(@now))
-  var entry = take_entry(edit backlog, id) else fail NotOpen { job: id }
+  turn = turn_of(backlog, id)
+  var entry = take_entry(edit backlog, proof_only(@now), turn)
+  proof removing_keeps_turns(was, turn)
   entry.job.deadline = deadline
-  add_entry(edit backlog, @now, entry)
+  spec moved = entry.open()
+  new_turn = add_entry(edit backlog, @now, entry)
+  proof adding_keeps_ids(was.without(turn), new_turn, moved)
   @plan.plan_afresh(@now, backlog)
+  proof plan_is_on_time(@plan, @now)
+  prove @open()[new_turn].is_moved(was[turn], deadline)
+    and @open().without(new_turn) == was.without(turn)
 }
 
 // Returns the next thing that happens by `until`. If nothing more does, it moves the clock on to

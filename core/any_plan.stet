@@ -2,11 +2,11 @@
 //
 // The generic code behind this is `internal`, so that it's only proved for these two shapes. If it
 // were `pub`, it would be proved for several other sizes of row as well.
-import ./backlog { Entry, rooms }
+import ./backlog { Entry, can_follow, can_resume, have_own_ids, next_can_follow, opened, rooms }
 import ./job { Answer, Cycles, Event, Job, JobId, Progress, Refused, Slice, Time }
 import ./open_job {
-  OpenJob, are_due_after, has_added, have_run, have_stepped, is_on_time, is_right_refusal,
-  owed_work, turn_start, would_overload,
+  OpenJob, are_due_after, are_in_turn, has_added, has_id, is_look, have_run, have_stepped,
+  is_on_time, is_right_refusal, owed_work, turn_start, would_overload,
 }
 import ./plan { Plan, valid_is_on_time }
 
@@ -66,6 +66,7 @@ pub fn AnyPlan.room_by(self, now: Time, deadline: Time) -> Int {
 
 pub fn AnyPlan.look(self, now: ProofOnly<Time>, id: JobId) -> Progress? {
   proved require @is_valid(now)
+  claim is_look(@open(), id, result)
 
   match self {
     :narrow(plan) => plan.look(now, id)
@@ -76,7 +77,7 @@ pub fn AnyPlan.look(self, now: ProofOnly<Time>, id: JobId) -> Progress? {
 pub fn AnyPlan.submit(edit self, now: Time, id: JobId, job: Job) fails Refused {
   spec was = (old self).open()
 
-  proved require @is_valid(now) and id >= 0
+  proved require @is_valid(now) and id >= 0 and not has_id(@open(), id)
   claim @is_valid(now) and fails == would_overload(was, now, job.mandatory.cycles, job.deadline)
   claim if fails refusal { is_right_refusal(was, now, job, refusal) }
   claim if fails {
@@ -97,7 +98,7 @@ pub fn AnyPlan.submit(edit self, now: Time, id: JobId, job: Job) fails Refused {
 fn AnyPlan.store_after_all(edit self, now: Time, id: JobId, job: Job) fails Refused {
   spec was = (old self).open()
 
-  proved require @is_valid(now) and id >= 0
+  proved require @is_valid(now) and id >= 0 and not has_id(@open(), id)
   proved require not would_overload(was, now, job.mandatory.cycles, job.deadline)
   claim succeeds and @is_valid(now) and has_added(was, OpenJob { id, job, spent: 0 }, @open())
 
@@ -112,6 +113,7 @@ fn AnyPlan.store_after_all(edit self, now: Time, id: JobId, job: Job) fails Refu
 
 pub fn AnyPlan.backlog(self, now: ProofOnly<Time>) -> List<Entry> {
   proved require @is_valid(now)
+  claim opened(result) == @open() and can_resume(@open(), now)
 
   match self {
     :narrow(plan) => plan.backlog(now)
@@ -121,12 +123,23 @@ pub fn AnyPlan.backlog(self, now: ProofOnly<Time>) -> List<Entry> {
 
 // Starts again with just these jobs, so that all of their unfinished refinements compete.
 pub fn AnyPlan.plan_afresh(edit self, now: Time, backlog: [Entry]) {
+  spec jobs = opened(backlog)
+
+  proved require can_resume(jobs, now) and are_in_turn(jobs) and have_own_ids(jobs)
+  claim @is_valid(now) and @open() == jobs
+
   self = if self is :narrow(_) { :narrow(Plan.new()) } else { :wide(Plan.new()) }
-  for at, room in rooms(backlog, now) { @resume(now, backlog[at], room) }
+  for at, room in rooms(backlog, now) {
+    invariant @is_valid(now) and @open() == jobs[..at]
+
+    proof next_can_follow(jobs, now, at, room)
+    @resume(now, backlog[at], room)
+  }
 }
 
 fn AnyPlan.resume(edit self, now: Time, entry: Entry, room: Int) {
-  proved require @is_valid(now)
+  proved require @is_valid(now) and can_follow(@open(), now, entry.open(), room)
+  claim @is_valid(now) and @open() == (old self).open() + [entry.open()]
 
   if edit self is :narrow(plan) {
     if plan.resume(now, entry, room) { return }

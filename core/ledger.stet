@@ -79,10 +79,14 @@ pub type Ledger<W: Word> {
 internal spec fn Ledger.is_valid(self) -> Bool {
   opaque
 
-  @has_tidy_blocks() and @has_free_lists() and @spells_records()
+  @has_tidy_blocks() and @has_free_lists() and @spells_records() and @lists_records()
 }
 
 internal spec fn Ledger.is_open(self, slot: Slot) -> Bool { @is_valid() and @records.has(slot) }
+
+internal spec fn Ledger.has_id(self, id: JobId) -> Bool {
+  not every _, record in @records { record.id != id }
+}
 
 // Whether this is `before` with one record changed or added, and all the others left alone.
 internal spec fn Ledger.updates(self, before: Ledger<W>, slot: Slot, record: Record) -> Bool {
@@ -145,11 +149,28 @@ internal fn Ledger.id(self, slot: Slot) -> JobId {
   @get(slot + id_at)
 }
 
-internal fn Ledger.find(self, id: JobId) -> Slot? { @directory.get(id) }
+internal fn Ledger.find(self, id: JobId) -> Slot? {
+  proved require @is_valid()
+  claim if result is some(slot) {
+    @records.has(slot) and @records[slot].id == id
+  } else {
+    not @has_id(id)
+  }
+
+  @directory.get(id)
+}
 
 internal fn Ledger.progress(self, slot: Slot, deadline: Time) -> Progress {
-  proved require @is_open(slot)
+  spec record = @records[slot]
 
+  proved require @is_open(slot)
+  claim result.deadline == deadline and result.cycles == record.spent
+  claim result.finished_stages == record.finished
+  claim result.value == record.job.value_through(record.finished - 1)
+
+  proof look_up(self, slot)
+  proof totals_start(record.job)
+  proof totals_rise(record.job, -1, record.finished - 1)
   finished_stages = @finished(slot)
   value = if finished_stages == 0 { 0 } else { @total_value(slot, finished_stages - 1) }
   Progress { deadline, finished_stages, value, cycles: @spent(slot) }
@@ -157,17 +178,29 @@ internal fn Ledger.progress(self, slot: Slot, deadline: Time) -> Progress {
 
 // The job as it was submitted, apart from its deadline.
 internal fn Ledger.job(self, slot: Slot, deadline: Time) -> Job {
-  proved require @is_open(slot)
+  spec whole = @records[slot].job
 
+  proved require @is_open(slot) and deadline == @records[slot].job.deadline
+  claim result == whole
+
+  proof look_up(self, slot)
+  proof totals_start(whole)
   var refinements = List<Stage>()
   refinements.reserve(@stage_count(slot) - 1)
   for stage in 1..@stage_count(slot) {
+    invariant refinements == whole.refinements[..stage - 1]
+
+    proof totals_step(whole, stage)
     rate = @own_rate(slot, stage)
     refinements.push(Stage { cycles: rate.cycles, value: rate.value })
   }
 
   if @out_of_reach.get(slot) is some(rest) { refinements.extend(rest) }
   mandatory = Stage { cycles: @total_cycles(slot, 0), value: @total_value(slot, 0) }
+  prove @left_out(slot) == whole.refinements[@records[slot].stage_count - 1..]
+  prove refinements == whole.refinements and mandatory == whole.mandatory
+
+  // allow(slow-guard): adding up the values costs less than copying the stages did.
   Job { deadline, mandatory, refinements }
 }
 
@@ -192,7 +225,12 @@ fn Ledger.finished(self, slot: Slot) -> Int {
   @get(slot + finished_at)
 }
 
-internal inline fn Ledger.spent(self, slot: Slot) -> Int { @get(slot + spent_at) }
+internal inline fn Ledger.spent(self, slot: Slot) -> Int {
+  proved require @is_open(slot)
+  claim result == @records[slot].spent
+
+  @get(slot + spent_at)
+}
 
 inline fn Ledger.total_cycles(self, slot: Slot, stage: Int) -> Int {
   @get(stage_at(slot, stage) + cycles_at)
@@ -247,6 +285,7 @@ internal fn Reach.of(job: Job, room: Int) -> Reach {
   proved require job.mandatory.cycles <= room
   claim 1 <= result.stages <= job.stage_count() and job.cycles_through(result.stages - 1) <= room
   claim result.value == job.value_through(result.stages - 1)
+  claim result.stages == job.stage_count() or room < job.cycles_through(result.stages)
 
   proof totals_start(job)
   var stages = 1, value: Int = job.mandatory.value, left = room - job.mandatory.cycles
@@ -285,7 +324,7 @@ internal inline fn Ledger.open(
 ) -> Slot {
   proved require @is_valid() and 1 <= stage_count <= job.stage_count()
   proved require id >= 0 and @has_room_for(id, stage_count, job.value_through(stage_count - 1))
-  proved require job.cycles_through(stage_count - 1) <= W.horizon
+  proved require job.cycles_through(stage_count - 1) <= W.horizon and not @has_id(id)
   claim not old @records.has(result) and @records.has(result)
   claim @updates(old self, result, Record {
     id,
@@ -311,7 +350,7 @@ internal inline fn Ledger.open(
   @set_stage(slot, 0, cycles, value, top_rank)
   for number in 1..stage_count {
     // No other record is touched.
-    invariant @differs_within(before, slot, stage_at(slot, stage_count))
+    invariant @differs_within(before, slot, stage_at(slot, stage_count)) and @has_lists_of(before)
     invariant @spells_totals(slot, job, number) and 1 <= planned <= number
     invariant cycles == job.cycles_through(number - 1) and value == job.value_through(number - 1)
     invariant planned == 1 or job.cycles_through(planned - 1) <= headroom
@@ -342,6 +381,7 @@ internal inline fn Ledger.open(
   }
 
   @set(slot + planned_at, planned)
+  proof id_is_free(before, id)
   @directory.add(id, slot)
   if stage_count <= job.refinements.size {
     @out_of_reach[slot] = copy job.refinements[stage_count - 1..]
@@ -349,19 +389,41 @@ internal inline fn Ledger.open(
 
   spec record = Record { id, job, stage_count, planned, finished: 0, spent: 0 }
   @records = proof_only(@records.with_entry(slot, record))
+  proof opening_keeps_listed(before, self, slot, record)
   proof new_record_keeps_valid(before, self, slot)
   slot
 }
 
 // Gives a new record the cycles that its job had before it was planned afresh.
 internal fn Ledger.restore(edit self, slot: Slot, spent: Int) {
-  proved require @is_open(slot)
+  spec was = old @records[slot]
 
+  proved require @is_open(slot) and was.finished == 0 and 0 <= spent <= W.horizon
+  proved require was.stage_count == was.job.stage_count()
+    or spent < was.job.cycles_through(was.stage_count)
+  claim @records.has(slot) and @updates(old self, slot, Record {
+    ..was,
+    planned: max(was.planned, @records[slot].finished),
+    finished: @records[slot].finished,
+    spent,
+  })
+
+  proof look_up(self, slot)
+  proof totals_start(was.job)
   var finished = 0
-  while finished < @stage_count(slot) and @total_cycles(slot, finished) <= spent { finished += 1 }
+  while finished < @stage_count(slot) and @total_cycles(slot, finished) <= spent {
+    invariant 0 <= finished <= was.stage_count and was.job.cycles_through(finished - 1) <= spent
 
-  @set_planned(slot, max(@planned(slot), finished))
-  @set_progress(slot, finished, spent)
+    finished += 1
+  }
+
+  spec before = self
+  planned = max(@planned(slot), finished)
+  @set(slot + planned_at, planned)
+  @set(slot + finished_at, finished)
+  @set(slot + spent_at, spent)
+  @records = proof_only(@records.with_entry(slot, Record { ..was, planned, finished, spent }))
+  proof new_header_keeps_valid(before, self, slot)
   @rerate(slot)
 }
 
@@ -482,7 +544,10 @@ inline fn Ledger.rated_by(self, slot: Slot, stage: Int) -> Int {
 
 fn Ledger.own_rate(self, slot: Slot, refinement: Int) -> Rate {
   proved require @is_open(slot) and 1 <= refinement < @records[slot].stage_count
+  claim result.cycles == @records[slot].job.refinements[refinement - 1].cycles
+  claim result.value == @records[slot].job.refinements[refinement - 1].value
 
+  proof totals_step(@records[slot].job, refinement)
   proof look_up_stage(self, slot, refinement)
   Rate {
     value: @total_value(slot, refinement) - @total_value(slot, refinement - 1),
@@ -540,7 +605,7 @@ internal inline fn Ledger.run_planned(edit self, slot: Slot, now: Time) -> Time 
 inline fn Ledger.set_progress(edit self, slot: Slot, finished: Int, spent: Int) {
   spec record = Record { ..old @records[slot], finished, spent }
 
-  proved require @is_open(slot) and record.is_sound()
+  proved require @is_open(slot) and record.is_sound() and spent <= W.most
   claim @is_valid() and @updates(old self, slot, record)
 
   spec before = self
@@ -572,6 +637,7 @@ internal inline fn Ledger.close(edit self, slot: Slot, now: Time) -> Answer {
   @free[class] = slot
   @records = proof_only(@records.without(slot))
   @blocks = proof_only(@blocks.with_entry(slot, Block { class, is_free: true }))
+  proof closing_keeps_listed(before, self, slot)
   proof freeing_keeps_valid(before, self, slot)
   answer
 }

@@ -1,6 +1,6 @@
 // The words in which the scheduler's promises are stated. They know nothing of plans or trees, and
 // only claims use them.
-import ./job { Answer, Cycles, Event, Job, Refused, Slice, Time, end_of_time }
+import ./job { Answer, Cycles, Event, Job, Progress, Refused, Slice, Stopped, Time, end_of_time }
 
 // A job that has been accepted and hasn't answered, and the cycles that it has had so far.
 pub spec data OpenJob { id: Int, job: Job, spent: Int }
@@ -26,6 +26,53 @@ pub spec fn OpenJob.is_answered_by(self, answer: Answer) -> Bool {
     and answer.returned_at <= @job.deadline
     and @job.finishes(@spent, answer.best_stage + 1)
     and answer.value == @job.value_through(answer.best_stage)
+}
+
+// Whether a look gives the job's deadline and cycles, and just the stages that those have finished.
+pub spec fn OpenJob.has_progress(self, progress: Progress) -> Bool {
+  progress.deadline == @job.deadline
+    and progress.cycles == @spent
+    and @job.finishes(@spent, progress.finished_stages)
+    and progress.value == @job.value_through(progress.finished_stages - 1)
+}
+
+// Whether a job that's stopped answers now, unless its mandatory stage isn't finished.
+pub spec fn OpenJob.is_stopped_as(self, stopped: Stopped, now: Int) -> Bool {
+  match stopped {
+    :returned(answer) =>
+      @mandatory_left() == 0 and @is_answered_by(answer) and answer.returned_at == now
+    :withdrawn => @mandatory_left() > 0
+  }
+}
+
+// Whether it has the same id, stages and cycles as `before`, and this deadline.
+pub spec fn OpenJob.is_moved(self, before: OpenJob, deadline: Int) -> Bool {
+  @id == before.id
+    and @spent == before.spent
+    and @job.mandatory == before.job.mandatory
+    and @job.refinements == before.job.refinements
+    and @job.deadline == deadline
+}
+
+// Jobs run in order of deadline, and then in the order that they were first accepted.
+pub spec fn OpenJob.runs_before(self, other: OpenJob) -> Bool {
+  @job.deadline < other.job.deadline or (@job.deadline == other.job.deadline and @id < other.id)
+}
+
+pub spec fn are_in_turn(jobs: [OpenJob]) -> Bool {
+  every later in 0..jobs.size {
+    every earlier in 0..later { jobs[earlier].runs_before(jobs[later]) }
+  }
+}
+
+pub spec fn has_id(jobs: [OpenJob], id: Int) -> Bool {
+  any j in 0..jobs.size { jobs[j].id == id }
+}
+
+// Whether a look finds a job that has this id, if there is one.
+pub spec fn is_look(jobs: [OpenJob], id: Int, found: Progress?) -> Bool {
+  progress = found else return not has_id(jobs, id)
+  any j in 0..jobs.size { jobs[j].id == id and jobs[j].has_progress(progress) }
 }
 
 // The jobs, once the first has had this many more cycles.
@@ -64,10 +111,27 @@ pub spec fn would_overload(jobs: [OpenJob], now: Int, cycles: Int, deadline: Int
   any time in deadline..end_of_time + 1 { is_overloaded_at(jobs, now, cycles, time) }
 }
 
+// Whether this is the longest mandatory stage that these jobs leave room for by a deadline.
+pub spec fn is_room(jobs: [OpenJob], now: Int, deadline: Int, room: Int) -> Bool {
+  room >= 0 and every cycles: Cycles {
+    would_overload(jobs, now, cycles, deadline) == (cycles > room)
+  }
+}
+
 // Whether a refusal tells a job what it asked for, and the most that it could have had.
 pub spec fn is_right_refusal(jobs: [OpenJob], now: Int, job: Job, refusal: Refused) -> Bool {
-  refusal.needed == job.mandatory.cycles and refusal.room >= 0 and every cycles: Cycles {
-    would_overload(jobs, now, cycles, job.deadline) == (cycles > refusal.room)
+  refusal.needed == job.mandatory.cycles and is_room(jobs, now, job.deadline, refusal.room)
+}
+
+// Whether a job still owes mandatory work, and the others don't leave room for it by this deadline.
+pub spec fn OpenJob.cannot_join(self, others: [OpenJob], now: Int, deadline: Int) -> Bool {
+  @mandatory_left() > 0 and would_overload(others, now, @mandatory_left(), deadline)
+}
+
+// Whether `after` is `others` with this job among them, and only its deadline changed.
+pub spec fn has_moved(others: [OpenJob], moved: OpenJob, deadline: Int, after: [OpenJob]) -> Bool {
+  any turn in 0..after.size {
+    after[turn].is_moved(moved, deadline) and after.without(turn) == others
   }
 }
 

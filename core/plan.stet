@@ -2,7 +2,7 @@
 
 part proofs/plan_books
 
-import ./backlog { Entry }
+import ./backlog { Entry, can_follow, can_resume, opened, owed_before, owed_step }
 import ./bids { Bid, Bids }
 import ./booking { Booking, Part, delayed, inserted, is_in_order }
 import ./job {
@@ -11,8 +11,9 @@ import ./job {
 }
 import ./ledger { Ledger, Reach, Record, Slot, next_stage_is_planned, record_is_sound }
 import ./open_job {
-  OpenJob, are_due_after, has_added, have_answered, have_run, have_stepped, is_overloaded_at,
-  owed_by, is_on_time, is_right_refusal, owed_work, turn_start, worked_on, would_overload,
+  OpenJob, are_due_after, has_added, has_id, have_answered, have_run, have_stepped, is_look,
+  is_overloaded_at, owed_by, is_on_time, is_right_refusal, owed_work, turn_start, worked_on,
+  would_overload,
 }
 import ./rate { ranks_are_wrong, top_rank }
 import ./spare_tree {
@@ -83,14 +84,21 @@ internal simd fn Plan.room_by(self, now: Time, deadline: Time) -> Int {
 
 internal simd fn Plan.look(self, now: ProofOnly<Time>, id: JobId) -> Progress? {
   proved require @is_valid(now)
+  claim is_look(@open, id, result)
 
+  proof ids_agree(self, now, id)
   slot = try @ledger.find(id)
-  @ledger.progress(slot, @tree.deadline(@tree.place_of(slot, @ledger.leaf(slot))))
+  proof record_is_sound(@ledger, slot)
+  place = @tree.place_of(slot, @ledger.leaf(slot))
+  proof look_at(self, now, @tree.position(place))
+  progress = @ledger.progress(slot, @tree.deadline(place))
+  prove @open[@tree.position(place)].has_progress(progress)
+  progress
 }
 
 // Returns false, and changes nothing, if there's time for the job but its numbers can't be stored.
 internal simd fn Plan.submit(edit self, now: Time, id: JobId, job: Job) -> Bool fails Refused {
-  proved require @is_valid(now) and id >= 0
+  proved require @is_valid(now) and id >= 0 and not has_id(@open, id)
   claim @is_valid(now)
     and fails == would_overload(old @open, now, job.mandatory.cycles, job.deadline)
   claim if fails refusal { is_right_refusal(old @open, now, job, refusal) }
@@ -133,10 +141,15 @@ internal simd fn Plan.submit(edit self, now: Time, id: JobId, job: Job) -> Bool 
 // Lists the open jobs, in the order that they'll run.
 internal fn Plan.backlog(self, now: ProofOnly<Time>) -> List<Entry> {
   proved require @is_valid(now)
+  claim opened(result) == @open and can_resume(@open, now)
 
+  proof booked_can_resume(@books(now))
   var backlog = List<Entry>()
   backlog.reserve(@tree.size)
-  for place in @tree.places() {
+  for at, place in @tree.places() {
+    invariant backlog.size == at and every j in 0..at { backlog[j].open() == @open[j] }
+
+    proof read(@books(now), at)
     slot = @tree.slot(place)
     job = @ledger.job(slot, @tree.deadline(place))
     backlog.push(Entry { id: @ledger.id(slot), job, spent: @ledger.spent(slot) })
@@ -149,16 +162,29 @@ internal fn Plan.backlog(self, now: ProofOnly<Time>) -> List<Entry> {
 // if its numbers can't be stored. `room` allows for the jobs that are still to be added, so that no
 // time goes on weighing stages that those rule out.
 internal simd fn Plan.resume(edit self, now: Time, entry: Entry, room: Int) -> Bool {
-  proved require @is_valid(now)
+  proved require @is_valid(now) and can_follow(@open, now, entry.open(), room)
+  claim @is_valid(now)
+  claim if result { @open == old @open + [entry.open()] } else { identical(self, old self) }
+  claim if W.most == Int.max_value() { result }
 
   job = entry.job
+  prove 0 <= entry.spent <= now and 0 <= room <= job.deadline - now
   most_cycles = entry.spent + room
   reach = Reach.of(job, most_cycles)
   if most_cycles > W.horizon { return false }
   if not @tree.can_hold(now, job.deadline) or not @ledger.can_hold(entry.id, reach) { return false }
 
+  spot = @tree.find(now, job.deadline)
+  proof {
+    spot_has_room(self, now, job.deadline, spot)
+    owed_before_is_booked(@books(now), @open.size)
+    prove @tree.gap(spot) == @open.size by {
+      if @tree.gap(spot) < @open.size { look_at(self, now, @tree.gap(spot)) }
+    }
+  }
+
   @has_new_jobs = true
-  @admit(now, @tree.find(now, job.deadline), entry.id, job, entry.spent, reach.stages)
+  @admit(now, spot, entry.id, job, entry.spent, reach.stages)
   true
 }
 
@@ -176,7 +202,9 @@ inline fn Plan.admit(
   proved require @is_sound(now) and @has_new_jobs and 1 <= stages <= job.stage_count()
   proved require @tree.is_spot(spot, now, job.deadline) and @tree.can_hold(now, job.deadline)
   proved require @books(now).has_room(gap, job.deadline, spot.room)
-    and job.mandatory.cycles <= spot.room
+    and max(job.mandatory.cycles - spent, 0) <= spot.room
+  proved require 0 <= spent <= min(now, W.horizon) and not has_id(@open, id)
+  proved require spent == 0 or stages == job.stage_count() or spent < job.cycles_through(stages)
   proved require id >= 0 and @ledger.has_room_for(id, stages, job.value_through(stages - 1))
   proved require job.cycles_through(stages - 1) <= W.horizon
   proved require @bids.have_no_barriers()
@@ -186,6 +214,7 @@ inline fn Plan.admit(
   // `settle` gives the same plan whichever refinements start in it, but is quickest if they're the
   // ones that will stay. Those are usually the ones that fit, or that beat something before them.
   spec before = self
+  proof ids_agree(self, now, id)
   slot = @ledger.open(id, job, stages, @tree.headroom(), (cycles, rank) => {
     (cycles <= spot.unplanned) | (rank > spot.rival)
   })

@@ -1,5 +1,5 @@
 import random
-import ./backlog { add_entry, rooms, take_entry }
+import ./backlog { add_entry, rooms, take_entry, turn_of }
 import ../tests/helpers { job }
 import ../tests/plain { PlainScheduler }
 
@@ -24,10 +24,10 @@ fn Pair.submit(edit self, offered: Job) {
 fn Pair.change(edit self, id: JobId, deadline: Time?) {
   var backlog = @real.backlog(proof_only(@now))
   expect backlog.map(entry => entry.id) == @plain.open_ids()
-  var entry = take_entry(edit backlog, id) else panic("the job is open")
+  var entry = take_entry(edit backlog, proof_only(@now), turn_of(backlog, id))
   if deadline is some(time) {
     entry.job.deadline = time
-    add_entry(edit backlog, @now, entry) catch refusal {
+    _ = add_entry(edit backlog, @now, entry) catch refusal {
       expect @plain.move(id, time) fails Refused { needed: refusal.needed, room: refusal.room }
       return
     }

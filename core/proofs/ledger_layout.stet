@@ -111,6 +111,89 @@ spec fn Ledger.spells_records(self) -> Bool {
   every slot, record in @records { @spells(slot, record) }
 }
 
+spec fn Ledger.left_out(self, slot: Slot) -> [Stage] {
+  if @out_of_reach.get(slot) is some(stages) { stages } else { [] }
+}
+
+// Whether the directory has just the records' ids, and the stages that each leaves out are kept.
+spec fn Ledger.lists_records(self) -> Bool {
+  opaque
+
+  @directory.is_valid()
+    and (every slot, record in @records {
+      @directory.slot_of(record.id) == slot
+        and 1 <= record.stage_count <= record.job.stage_count()
+        and @left_out(slot) == record.job.refinements[record.stage_count - 1..]
+    })
+    and (every id: JobId {
+      if @directory.slot_of(id) is some(slot) { @records.has(slot) and @records[slot].id == id }
+    })
+    and every slot, _ in @out_of_reach { @records.has(slot) }
+}
+
+spec fn Ledger.has_lists_of(self, before: Ledger<W>) -> Bool {
+  identical(@directory, before.directory) and identical(@out_of_reach, before.out_of_reach)
+}
+
+proof fn id_is_free<W: Word>(ledger: Ledger<W>, id: JobId) {
+  require ledger.is_valid(), not ledger.has_id(id)
+  claim ledger.directory.is_valid() and ledger.directory.slot_of(id) is none
+}
+
+proof fn opening_keeps_listed<W: Word>(
+  before: Ledger<W>,
+  after: Ledger<W>,
+  slot: Slot,
+  record: Record,
+) {
+  require before.is_valid(), not before.records.has(slot), not before.has_id(record.id)
+  require after.updates(before, slot, record), 1 <= record.stage_count <= record.job.stage_count()
+  require after.directory.updates(before.directory, record.id, slot)
+  require every other: Slot {
+    other == slot or after.out_of_reach.get(other) == before.out_of_reach.get(other)
+  }
+
+  require if record.stage_count < record.job.stage_count() {
+    after.left_out(slot) == record.job.refinements[record.stage_count - 1..]
+  } else {
+    after.out_of_reach.get(slot) == before.out_of_reach.get(slot)
+  }
+
+  claim after.lists_records()
+
+  prove before.lists_records()
+}
+
+proof fn closing_keeps_listed<W: Word>(before: Ledger<W>, after: Ledger<W>, slot: Slot) {
+  require before.is_open(slot), identical(after.records, before.records.without(slot))
+  require after.directory.updates(before.directory, before.records[slot].id, none)
+  require not after.out_of_reach.has(slot)
+  require every other: Slot {
+    other == slot or after.out_of_reach.get(other) == before.out_of_reach.get(other)
+  }
+
+  claim after.lists_records()
+
+  prove before.lists_records()
+}
+
+// The lists don't depend on the words, or on how far any job has got.
+proof fn lists_stay<V: Word, W: Word>(before: Ledger<V>, after: Ledger<W>) {
+  require before.is_valid(), identical(after.directory, before.directory)
+  require identical(after.out_of_reach, before.out_of_reach)
+  require every slot, _ in before.records { after.records.has(slot) }
+  require every slot, record in after.records {
+    before.records.get(slot) is some(was)
+      and was.id == record.id
+      and was.stage_count == record.stage_count
+      and identical(was.job, record.job)
+  }
+
+  claim after.lists_records()
+
+  prove before.lists_records()
+}
+
 // Whether only the words from `start` up to `end` have changed, apart from the records.
 spec fn Ledger.differs_within(self, before: Ledger<W>, start: Int, end: Int) -> Bool {
   identical(@blocks, before.blocks)
@@ -128,7 +211,7 @@ proof fn look_up<W: Word>(ledger: Ledger<W>, slot: Slot) {
   claim ledger.blocks.get(slot) == Block { class: class_of(record.stage_count), is_free: false }
   claim 0 < slot
     and slot + header_size + stage_size * record.stage_count <= ledger.words.size <= W.most
-  claim ledger.spells_ranks(slot, record.stage_count)
+  claim ledger.spells_ranks(slot, record.stage_count) and ledger.directory.is_valid()
 }
 
 proof fn look_up_stage<W: Word>(ledger: Ledger<W>, slot: Slot, stage: Int) {
@@ -198,7 +281,7 @@ proof fn others_stay<W: Word>(before: Ledger<W>, after: Ledger<W>, slot: Slot, s
 }
 
 proof fn new_record_keeps_valid<W: Word>(before: Ledger<W>, after: Ledger<W>, slot: Slot) {
-  require before.is_valid(), after.records.has(slot)
+  require before.is_valid(), after.records.has(slot), after.lists_records()
 
   spec record = after.records[slot]
 
@@ -222,12 +305,14 @@ proof fn new_header_keeps_valid<W: Word>(before: Ledger<W>, after: Ledger<W>, sl
   spec (was, record) = (before.records[slot], after.records[slot])
 
   require identical(record.job, was.job), record.stage_count == was.stage_count
+  require record.id == was.id, after.has_lists_of(before)
   require after.spells_header(slot, record), after.differs_within(before, slot, slot + header_size)
   require identical(after.records, before.records) or after.updates(before, slot, record)
 
   claim after.is_valid()
 
   look_up(before, slot)
+  lists_stay(before, after)
   new_record_keeps_valid(before, after, slot)
 }
 
@@ -243,10 +328,12 @@ proof fn new_rank_keeps_valid<W: Word>(
   require before.is_open(slot), 0 <= stage < before.records[slot].stage_count
   require not before.has_own_rank(slot, stage), after.spells_rank(slot, stage)
   require after.differs_within(before, at, at + 1), identical(after.records, before.records)
+  require after.has_lists_of(before)
 
   claim after.is_valid()
 
   look_up(before, slot)
+  lists_stay(before, after)
   new_record_keeps_valid(before, after, slot)
 }
 
@@ -254,9 +341,11 @@ proof fn widening_keeps_valid<W: Word>(before: Ledger<W>, after: Ledger<Int>) {
   require before.is_valid(), after.words.size == before.words.size
   require every at in 0..after.words.size { after.words[at] == before.words[at].int() }
   require identical(after.free, before.free), identical(after.blocks, before.blocks)
-  require identical(after.records, before.records)
+  require identical(after.records, before.records), identical(after.directory, before.directory)
+  require identical(after.out_of_reach, before.out_of_reach)
   claim after.is_valid()
 
+  lists_stay(before, after)
   prove every slot, record in after.records { after.spells(slot, record) } by {
     record_stays(before, after, slot)
   }
@@ -265,7 +354,7 @@ proof fn widening_keeps_valid<W: Word>(before: Ledger<W>, after: Ledger<Int>) {
 proof fn new_block_keeps_valid<W: Word>(before: Ledger<W>, after: Ledger<W>, class: Int) {
   spec slot = before.words.size
 
-  require before.is_valid(), 0 <= class < before.free.size
+  require before.is_valid(), 0 <= class < before.free.size, after.has_lists_of(before)
   require identical(after.records, before.records), identical(after.free, before.free)
   require identical(after.blocks, before.blocks.with_entry(slot, Block { class, is_free: false }))
   require after.words.size == slot + block_size(class), after.words.size <= W.most
@@ -274,6 +363,7 @@ proof fn new_block_keeps_valid<W: Word>(before: Ledger<W>, after: Ledger<W>, cla
   claim after.is_valid() and not after.records.has(slot)
 
   if before.records.has(slot) { look_up(before, slot) }
+  lists_stay(before, after)
   unfold before.is_valid()
   others_stay(before, after, slot, 0)
   prove after.spells_records()
@@ -283,7 +373,7 @@ proof fn new_block_keeps_valid<W: Word>(before: Ledger<W>, after: Ledger<W>, cla
 }
 
 proof fn reuse_keeps_valid<W: Word>(before: Ledger<W>, after: Ledger<W>, class: Int) {
-  require before.is_valid(), 0 <= class < before.free.size
+  require before.is_valid(), 0 <= class < before.free.size, after.has_lists_of(before)
 
   spec slot = before.free[class]
 
@@ -295,6 +385,7 @@ proof fn reuse_keeps_valid<W: Word>(before: Ledger<W>, after: Ledger<W>, class: 
   claim after.is_valid() and not after.records.has(slot)
 
   if before.records.has(slot) { look_up(before, slot) }
+  lists_stay(before, after)
   unfold before.is_valid()
   prove before.blocks.get(slot) == Block { class, is_free: true }
   others_stay(before, after, slot, 0)
@@ -305,7 +396,7 @@ proof fn reuse_keeps_valid<W: Word>(before: Ledger<W>, after: Ledger<W>, class: 
 }
 
 proof fn freeing_keeps_valid<W: Word>(before: Ledger<W>, after: Ledger<W>, slot: Slot) {
-  require before.is_open(slot), before.blocks.has(slot)
+  require before.is_open(slot), before.blocks.has(slot), after.lists_records()
 
   spec class = before.blocks[slot].class
 

@@ -20,10 +20,17 @@ spec fn Books.agree_on(self, j: Int) -> Bool {
   booking = @bookings[j]
   record = @records.get(booking.slot) else return false
   record.is_sound()
+    and record.spent <= @now
     and @open[j] == OpenJob { id: record.id, job: record.job, spent: record.spent }
     and booking.deadline == record.job.deadline
     and booking.mandatory_end == @begin(:mandatory, j) + record.mandatory_left()
     and booking.planned_end == @begin(:planned, j) + record.planned_left()
+}
+
+spec fn Books.is_booked(self, slot: Slot) -> Bool {
+  opaque
+
+  any j in 0..@bookings.size { @bookings[j].slot == slot }
 }
 
 spec fn Books.agree(self) -> Bool {
@@ -33,6 +40,7 @@ spec fn Books.agree(self) -> Bool {
 
   @open.size == @bookings.size
     and (every j in 0..@bookings.size { @agree_on(j) })
+    and (every slot, _ in @records { @is_booked(slot) })
     and every j in 0..@bookings.size {
       every k in 0..j { @bookings[k].slot != @bookings[j].slot }
     }
@@ -159,7 +167,7 @@ proof fn changing_agrees(
 
   spec (was, elapsed) = (before.record(at), after.now - before.now)
 
-  require at == 0 or elapsed == 0
+  require at == 0 or elapsed == 0, elapsed >= 0, record.spent <= after.now
   require record.is_sound(), record.id == was.id, identical(record.job, was.job)
   require mandatory == elapsed + record.mandatory_left() - was.mandatory_left()
   require planned == elapsed + record.planned_left() - was.planned_left()
@@ -172,6 +180,11 @@ proof fn changing_agrees(
   }
 
   claim after.agree()
+
+  prove every slot, _ in after.records { after.is_booked(slot) } by {
+    prove before.is_booked(slot)
+    prove every j in 0..before.bookings.size { after.bookings[j].slot == before.bookings[j].slot }
+  }
 }
 
 proof fn closing_agrees(before: Books, after: Books) {
@@ -182,6 +195,12 @@ proof fn closing_agrees(before: Books, after: Books) {
   claim after.agree()
 
   read(before, 0)
+  prove every slot, _ in after.records { after.is_booked(slot) } by {
+    prove before.is_booked(slot)
+    prove every j in 1..before.bookings.size {
+      after.bookings[j - 1].slot == before.bookings[j].slot
+    }
+  }
 }
 
 proof fn opening_agrees(before: Books, after: Books, at: Int, slot: Slot, record: Record) {
@@ -194,8 +213,12 @@ proof fn opening_agrees(before: Books, after: Books, at: Int, slot: Slot, record
   }
 
   require before.agree(), 0 <= at <= before.bookings.size, after.now == before.now
-  require record.is_sound(), not before.records.has(slot)
-  require identical(after.records, before.records.with_entry(slot, record))
+  require record.is_sound(), not before.records.has(slot), record.spent <= before.now
+  require after.records.has(slot), identical(after.records[slot], record)
+  require every other: Slot {
+    other == slot or identical(after.records.get(other), before.records.get(other))
+  }
+
   require after.bookings == inserted(before.bookings, at, new, mandatory, planned)
   require after.open
     == before.open[..at]
@@ -205,6 +228,56 @@ proof fn opening_agrees(before: Books, after: Books, at: Int, slot: Slot, record
   claim after.agree()
 
   prove every j in 0..after.bookings.size { after.agree_on(j) }
+  prove every other, _ in after.records { after.is_booked(other) } by {
+    prove after.bookings[at].slot == slot
+    prove other == slot or before.is_booked(other)
+    prove every j in 0..before.bookings.size {
+      after.bookings[if j < at { j } else { j + 1 }].slot == before.bookings[j].slot
+    }
+  }
+}
+
+proof fn ids_agree<W: Word, n>(plan: Plan<W, n>, now: Int, id: JobId) {
+  require plan.is_sound(now)
+  claim plan.ledger.has_id(id) == has_id(plan.open, id)
+
+  prove every slot, record in plan.ledger.records { has_id(plan.open, record.id) } by {
+    prove plan.books(now).is_booked(slot)
+    prove every j in 0..plan.tree.size {
+      if plan.tree.bookings[j].slot == slot { plan.open[j].id == record.id }
+    } by {
+      read(plan.books(now), j)
+    }
+  }
+
+  prove every j in 0..plan.open.size { plan.ledger.has_id(plan.open[j].id) } by {
+    read(plan.books(now), j)
+  }
+}
+
+proof fn owed_before_is_booked(books: Books, turn: Int) {
+  require books.agree(), 0 <= turn <= books.open.size
+  decreases turn
+  claim books.now + owed_before(books.open, turn) == books.begin(:mandatory, turn)
+
+  if turn > 0 {
+    owed_before_is_booked(books, turn - 1)
+    owed_step(books.open, turn - 1)
+    read(books, turn - 1)
+  }
+}
+
+proof fn booked_can_resume(books: Books) {
+  require books.agree(), fits(books.bookings, :mandatory)
+  claim can_resume(books.open, books.now)
+
+  prove every j in 0..books.open.size {
+    0 <= books.open[j].spent <= books.now
+      and books.now + owed_before(books.open, j + 1) <= books.open[j].job.deadline
+  } by {
+    read(books, j)
+    owed_before_is_booked(books, j + 1)
+  }
 }
 
 // Whether the first `count` jobs are those that are due by a time.
