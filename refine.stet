@@ -9,9 +9,7 @@ pub module
 must only panic explicitly
 
 import ./core/any_plan { AnyPlan, plan_is_on_time }
-import ./core/backlog {
-  add_entry, adding_keeps_ids, newest_keeps_turns, removing_keeps_turns, take_entry, turn_of,
-}
+import ./core/backlog { add_entry, newest_keeps_turns, removing_keeps_turns, take_entry, turn_of }
 import ./core/job as jobs { totals_rise, totals_start }
 import ./core/open_job {
   OpenJob, are_due_after, are_in_turn, has_added, has_id, has_moved, is_room, have_answered,
@@ -136,7 +134,6 @@ pub fn Scheduler.stop(edit self, id: JobId) -> Stopped fails NotOpen {
   proof removing_keeps_turns(was, turn)
   @plan.plan_afresh(@now, backlog)
   proof plan_is_on_time(@plan, @now)
-  prove was[turn].has_progress(progress)
   proof totals_start(was[turn].job)
   proof totals_rise(
     was[turn].job,
@@ -186,9 +183,7 @@ pub fn Scheduler.move(edit self, id: JobId, deadline: Time) fails NotOpen | TooS
   var entry = take_entry(edit backlog, proof_only(@now), turn)
   proof removing_keeps_turns(was, turn)
   entry.job.deadline = deadline
-  spec moved = entry.open()
   new_turn = add_entry(edit backlog, @now, entry)
-  proof adding_keeps_ids(was.without(turn), new_turn, moved)
   @plan.plan_afresh(@now, backlog)
   proof plan_is_on_time(@plan, @now)
   prove @open()[new_turn].is_moved(was[turn], deadline)

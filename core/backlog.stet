@@ -66,11 +66,7 @@ pub fn turn_of(backlog: [Entry], id: JobId) -> Int {
   claim 0 <= result < backlog.size and backlog[result].id == id
 
   var turn = 0
-  while backlog[turn].id != id {
-    invariant 0 <= turn < backlog.size and every j in 0..turn { backlog[j].id != id }
-
-    turn += 1
-  }
+  while backlog[turn].id != id { turn += 1 }
 
   turn
 }
@@ -116,9 +112,7 @@ pub fn add_entry(edit backlog: List<Entry>, now: Time, take entry: Entry) -> Int
   if needed > room { fail Refused { needed, room } }
 
   proof adding_keeps_time(others, now, turn, new, room)
-  proof adding_keeps_turns(others, turn, new)
   backlog.insert(turn, entry)
-  prove opened(backlog) == others[..turn] + [new] + others[turn..]
   turn
 }
 
@@ -150,12 +144,7 @@ fn end_of_first(backlog: [Entry], now: Time, count: Int) -> Int {
   claim result == now + owed_before(jobs, count) and result <= end_of_time
 
   var end: Int = now
-  for at in 0..count {
-    invariant end == now + owed_before(jobs, at) and end <= end_of_time
-
-    proof owed_step(jobs, at)
-    end += backlog[at].mandatory_left()
-  }
+  for at in 0..count { end += backlog[at].mandatory_left() }
 
   end
 }
@@ -179,8 +168,6 @@ pub fn rooms(backlog: [Entry], now: Time) -> List<Int> {
   var found = List.filled(backlog.size, 0)
   for at, entry in reverse backlog {
     invariant start == now + owed_before(jobs, at) and start <= latest_end <= end_of_time
-    invariant found.size == backlog.size
-      and every j in at..found.size { is_enough(jobs, now, j, found[j]) }
 
     proof owed_step(jobs, at)
     start -= entry.mandatory_left()

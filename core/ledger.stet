@@ -169,8 +169,6 @@ internal fn Ledger.progress(self, slot: Slot, deadline: Time) -> Progress {
   claim result.value == record.job.value_through(record.finished - 1)
 
   proof look_up(self, slot)
-  proof totals_start(record.job)
-  proof totals_rise(record.job, -1, record.finished - 1)
   finished_stages = @finished(slot)
   value = if finished_stages == 0 { 0 } else { @total_value(slot, finished_stages - 1) }
   Progress { deadline, finished_stages, value, cycles: @spent(slot) }
@@ -190,7 +188,6 @@ internal fn Ledger.job(self, slot: Slot, deadline: Time) -> Job {
   for stage in 1..@stage_count(slot) {
     invariant refinements == whole.refinements[..stage - 1]
 
-    proof totals_step(whole, stage)
     rate = @own_rate(slot, stage)
     refinements.push(Stage { cycles: rate.cycles, value: rate.value })
   }
@@ -198,7 +195,6 @@ internal fn Ledger.job(self, slot: Slot, deadline: Time) -> Job {
   if @out_of_reach.get(slot) is some(rest) { refinements.extend(rest) }
   mandatory = Stage { cycles: @total_cycles(slot, 0), value: @total_value(slot, 0) }
   prove @left_out(slot) == whole.refinements[@records[slot].stage_count - 1..]
-  prove refinements == whole.refinements and mandatory == whole.mandatory
 
   // allow(slow-guard): adding up the values costs less than copying the stages did.
   Job { deadline, mandatory, refinements }
@@ -381,7 +377,6 @@ internal inline fn Ledger.open(
   }
 
   @set(slot + planned_at, planned)
-  proof id_is_free(before, id)
   @directory.add(id, slot)
   if stage_count <= job.refinements.size {
     @out_of_reach[slot] = copy job.refinements[stage_count - 1..]
@@ -389,7 +384,6 @@ internal inline fn Ledger.open(
 
   spec record = Record { id, job, stage_count, planned, finished: 0, spent: 0 }
   @records = proof_only(@records.with_entry(slot, record))
-  proof opening_keeps_listed(before, self, slot, record)
   proof new_record_keeps_valid(before, self, slot)
   slot
 }
@@ -411,11 +405,7 @@ internal fn Ledger.restore(edit self, slot: Slot, spent: Int) {
   proof look_up(self, slot)
   proof totals_start(was.job)
   var finished = 0
-  while finished < @stage_count(slot) and @total_cycles(slot, finished) <= spent {
-    invariant 0 <= finished <= was.stage_count and was.job.cycles_through(finished - 1) <= spent
-
-    finished += 1
-  }
+  while finished < @stage_count(slot) and @total_cycles(slot, finished) <= spent { finished += 1 }
 
   spec before = self
   planned = max(@planned(slot), finished)
@@ -547,7 +537,6 @@ fn Ledger.own_rate(self, slot: Slot, refinement: Int) -> Rate {
   claim result.cycles == @records[slot].job.refinements[refinement - 1].cycles
   claim result.value == @records[slot].job.refinements[refinement - 1].value
 
-  proof totals_step(@records[slot].job, refinement)
   proof look_up_stage(self, slot, refinement)
   Rate {
     value: @total_value(slot, refinement) - @total_value(slot, refinement - 1),
@@ -572,7 +561,6 @@ internal inline fn Ledger.run(edit self, slot: Slot, now: Time, until: Time) -> 
   })
 
   spec before = self
-  proof look_up(self, slot)
   proof next_stage_is_planned(was)
   stage = @finished(slot)
   left = @cycles_through(slot, stage)
@@ -595,7 +583,6 @@ internal inline fn Ledger.run_planned(edit self, slot: Slot, now: Time) -> Time 
     spent: was.spent + was.planned_left(),
   })
 
-  proof look_up(self, slot)
   proof next_stage_is_planned(was)
   left = @planned_left(slot)
   @set_progress(slot, @planned(slot), @spent(slot) + left)

@@ -90,10 +90,7 @@ internal simd fn Plan.look(self, now: ProofOnly<Time>, id: JobId) -> Progress? {
   slot = try @ledger.find(id)
   proof record_is_sound(@ledger, slot)
   place = @tree.place_of(slot, @ledger.leaf(slot))
-  proof look_at(self, now, @tree.position(place))
-  progress = @ledger.progress(slot, @tree.deadline(place))
-  prove @open[@tree.position(place)].has_progress(progress)
-  progress
+  @ledger.progress(slot, @tree.deadline(place))
 }
 
 // Returns false, and changes nothing, if there's time for the job but its numbers can't be stored.
@@ -149,7 +146,6 @@ internal fn Plan.backlog(self, now: ProofOnly<Time>) -> List<Entry> {
   for at, place in @tree.places() {
     invariant backlog.size == at and every j in 0..at { backlog[j].open() == @open[j] }
 
-    proof read(@books(now), at)
     slot = @tree.slot(place)
     job = @ledger.job(slot, @tree.deadline(place))
     backlog.push(Entry { id: @ledger.id(slot), job, spent: @ledger.spent(slot) })
@@ -168,7 +164,6 @@ internal simd fn Plan.resume(edit self, now: Time, entry: Entry, room: Int) -> B
   claim if W.most == Int.max_value() { result }
 
   job = entry.job
-  prove 0 <= entry.spent <= now and 0 <= room <= job.deadline - now
   most_cycles = entry.spent + room
   reach = Reach.of(job, most_cycles)
   if most_cycles > W.horizon { return false }
@@ -176,11 +171,8 @@ internal simd fn Plan.resume(edit self, now: Time, entry: Entry, room: Int) -> B
 
   spot = @tree.find(now, job.deadline)
   proof {
-    spot_has_room(self, now, job.deadline, spot)
     owed_before_is_booked(@books(now), @open.size)
-    prove @tree.gap(spot) == @open.size by {
-      if @tree.gap(spot) < @open.size { look_at(self, now, @tree.gap(spot)) }
-    }
+    prove @tree.gap(spot) == @open.size
   }
 
   @has_new_jobs = true

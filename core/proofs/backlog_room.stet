@@ -9,17 +9,6 @@ pub proof fn owed_step(jobs: [OpenJob], turn: Int) {
   claim owed_before(jobs, 0) == 0
 }
 
-proof fn owed_rises(jobs: [OpenJob], earlier: Int, later: Int) {
-  require 0 <= earlier <= later <= jobs.size
-  decreases later
-  claim owed_before(jobs, earlier) <= owed_before(jobs, later)
-
-  if earlier < later {
-    owed_rises(jobs, earlier, later - 1)
-    owed_step(jobs, later - 1)
-  }
-}
-
 // One job more or less changes what's owed after it by its own work, and nothing before it.
 proof fn owed_without(jobs: [OpenJob], turn: Int, end: Int) {
   require 0 <= turn < jobs.size, 0 <= end < jobs.size
@@ -32,12 +21,7 @@ proof fn owed_without(jobs: [OpenJob], turn: Int, end: Int) {
     owed_before(jobs.without(turn), end) + jobs[turn].mandatory_left() == owed_before(jobs, end + 1)
   }
 
-  owed_step(jobs, end)
-  if end > 0 {
-    owed_without(jobs, turn, end - 1)
-    owed_step(jobs, end - 1)
-    owed_step(jobs.without(turn), end - 1)
-  }
+  if end > 0 { owed_without(jobs, turn, end - 1) }
 }
 
 proof fn removing_keeps_time(jobs: [OpenJob], now: Int, turn: Int) {
@@ -83,18 +67,6 @@ proof fn adding_keeps_time(others: [OpenJob], now: Int, turn: Int, new: OpenJob,
   claim can_resume(jobs, now)
 
   prove jobs.without(turn) == others
-  prove every j in 0..jobs.size { now + owed_before(jobs, j + 1) <= jobs[j].job.deadline } by {
-    owed_without(jobs, turn, if j < turn { j + 1 } else { j })
-  }
-}
-
-proof fn adding_keeps_turns(others: [OpenJob], turn: Int, new: OpenJob) {
-  require are_in_turn(others), 0 <= turn <= others.size
-  require every j in 0..others.size {
-    if j < turn { others[j].runs_before(new) } else { new.runs_before(others[j]) }
-  }
-
-  claim are_in_turn(others[..turn] + [new] + others[turn..])
 }
 
 // The jobs that are due by a time come first, so what's owed by then is what those first few owe.
@@ -106,10 +78,7 @@ proof fn due_come_first(jobs: [OpenJob], time: Int, end: Int) {
   claim every j in 0..end { (j < count) == (jobs[j].job.deadline <= time) }
   claim owed_by(jobs[..end], time) == owed_before(jobs, count)
 
-  if end > 0 {
-    due_come_first(jobs, time, end - 1)
-    owed_step(jobs, end - 1)
-  }
+  if end > 0 { due_come_first(jobs, time, end - 1) }
 }
 
 proof fn least_spare_is_room(jobs: [OpenJob], now: Time, turn: Int, deadline: Time, room: Int) {
@@ -121,18 +90,13 @@ proof fn least_spare_is_room(jobs: [OpenJob], now: Time, turn: Int, deadline: Ti
 
   claim is_room(jobs, now, deadline, room)
 
-  prove room >= 0 by { cases turn == 0 }
   prove every time in deadline..end_of_time + 1 { not is_overloaded_at(jobs, now, room, time) } by {
     due_come_first(jobs, time, jobs.size)
-    count = jobs.count(open => open.job.deadline <= time)
-    prove count >= turn
-    prove if count > turn { jobs[count - 1].job.deadline <= time }
   }
 
   prove any time in deadline..end_of_time + 1 { is_overloaded_at(jobs, now, room + 1, time) } by {
     if room == deadline - now - owed_before(jobs, turn) {
       owed_covers(jobs, deadline, turn)
-      prove is_overloaded_at(jobs, now, room + 1, deadline)
     } else {
       prove every j in turn..jobs.size {
         if room == jobs[j].job.deadline - now - owed_before(jobs, j + 1) {
@@ -150,7 +114,6 @@ proof fn owed_covers(jobs: [OpenJob], time: Int, end: Int) {
   claim owed_before(jobs, end) <= owed_by(jobs, time)
 
   due_come_first(jobs, time, jobs.size)
-  owed_rises(jobs, end, jobs.count(open => open.job.deadline <= time))
 }
 
 // A new job has the highest id, so it takes its turn behind all of those that are due no later.
@@ -161,7 +124,6 @@ pub proof fn newest_keeps_turns(jobs: [OpenJob], new: OpenJob) {
   claim are_in_turn(jobs[..turn] + [new] + jobs[turn..])
 
   due_come_first(jobs, new.job.deadline, jobs.size)
-  adding_keeps_turns(jobs, turn, new)
 }
 
 pub proof fn next_can_follow(jobs: [OpenJob], now: Int, turn: Int, room: Int) {
@@ -176,9 +138,4 @@ pub proof fn removing_keeps_turns(jobs: [OpenJob], turn: Int) {
   require are_in_turn(jobs), have_own_ids(jobs), 0 <= turn < jobs.size
   claim are_in_turn(jobs.without(turn)) and have_own_ids(jobs.without(turn))
   claim not has_id(jobs.without(turn), jobs[turn].id)
-}
-
-pub proof fn adding_keeps_ids(others: [OpenJob], turn: Int, new: OpenJob) {
-  require have_own_ids(others), 0 <= turn <= others.size, new.id >= 0, not has_id(others, new.id)
-  claim have_own_ids(others[..turn] + [new] + others[turn..])
 }

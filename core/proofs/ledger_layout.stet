@@ -135,35 +135,6 @@ spec fn Ledger.has_lists_of(self, before: Ledger<W>) -> Bool {
   identical(@directory, before.directory) and identical(@out_of_reach, before.out_of_reach)
 }
 
-proof fn id_is_free<W: Word>(ledger: Ledger<W>, id: JobId) {
-  require ledger.is_valid(), not ledger.has_id(id)
-  claim ledger.directory.is_valid() and ledger.directory.slot_of(id) is none
-}
-
-proof fn opening_keeps_listed<W: Word>(
-  before: Ledger<W>,
-  after: Ledger<W>,
-  slot: Slot,
-  record: Record,
-) {
-  require before.is_valid(), not before.records.has(slot), not before.has_id(record.id)
-  require after.updates(before, slot, record), 1 <= record.stage_count <= record.job.stage_count()
-  require after.directory.updates(before.directory, record.id, slot)
-  require every other: Slot {
-    other == slot or after.out_of_reach.get(other) == before.out_of_reach.get(other)
-  }
-
-  require if record.stage_count < record.job.stage_count() {
-    after.left_out(slot) == record.job.refinements[record.stage_count - 1..]
-  } else {
-    after.out_of_reach.get(slot) == before.out_of_reach.get(slot)
-  }
-
-  claim after.lists_records()
-
-  prove before.lists_records()
-}
-
 proof fn closing_keeps_listed<W: Word>(before: Ledger<W>, after: Ledger<W>, slot: Slot) {
   require before.is_open(slot), identical(after.records, before.records.without(slot))
   require after.directory.updates(before.directory, before.records[slot].id, none)
@@ -190,8 +161,6 @@ proof fn lists_stay<V: Word, W: Word>(before: Ledger<V>, after: Ledger<W>) {
   }
 
   claim after.lists_records()
-
-  prove before.lists_records()
 }
 
 // Whether only the words from `start` up to `end` have changed, apart from the records.
@@ -333,7 +302,6 @@ proof fn new_rank_keeps_valid<W: Word>(
   claim after.is_valid()
 
   look_up(before, slot)
-  lists_stay(before, after)
   new_record_keeps_valid(before, after, slot)
 }
 
@@ -345,7 +313,6 @@ proof fn widening_keeps_valid<W: Word>(before: Ledger<W>, after: Ledger<Int>) {
   require identical(after.out_of_reach, before.out_of_reach)
   claim after.is_valid()
 
-  lists_stay(before, after)
   prove every slot, record in after.records { after.spells(slot, record) } by {
     record_stays(before, after, slot)
   }

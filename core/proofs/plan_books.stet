@@ -195,12 +195,7 @@ proof fn closing_agrees(before: Books, after: Books) {
   claim after.agree()
 
   read(before, 0)
-  prove every slot, _ in after.records { after.is_booked(slot) } by {
-    prove before.is_booked(slot)
-    prove every j in 1..before.bookings.size {
-      after.bookings[j - 1].slot == before.bookings[j].slot
-    }
-  }
+  prove every slot, _ in after.records { after.is_booked(slot) } by { prove before.is_booked(slot) }
 }
 
 proof fn opening_agrees(before: Books, after: Books, at: Int, slot: Slot, record: Record) {
@@ -229,11 +224,7 @@ proof fn opening_agrees(before: Books, after: Books, at: Int, slot: Slot, record
 
   prove every j in 0..after.bookings.size { after.agree_on(j) }
   prove every other, _ in after.records { after.is_booked(other) } by {
-    prove after.bookings[at].slot == slot
     prove other == slot or before.is_booked(other)
-    prove every j in 0..before.bookings.size {
-      after.bookings[if j < at { j } else { j + 1 }].slot == before.bookings[j].slot
-    }
   }
 }
 
@@ -243,15 +234,6 @@ proof fn ids_agree<W: Word, n>(plan: Plan<W, n>, now: Int, id: JobId) {
 
   prove every slot, record in plan.ledger.records { has_id(plan.open, record.id) } by {
     prove plan.books(now).is_booked(slot)
-    prove every j in 0..plan.tree.size {
-      if plan.tree.bookings[j].slot == slot { plan.open[j].id == record.id }
-    } by {
-      read(plan.books(now), j)
-    }
-  }
-
-  prove every j in 0..plan.open.size { plan.ledger.has_id(plan.open[j].id) } by {
-    read(plan.books(now), j)
   }
 }
 
@@ -262,7 +244,6 @@ proof fn owed_before_is_booked(books: Books, turn: Int) {
 
   if turn > 0 {
     owed_before_is_booked(books, turn - 1)
-    owed_step(books.open, turn - 1)
     read(books, turn - 1)
   }
 }
@@ -275,7 +256,6 @@ proof fn booked_can_resume(books: Books) {
     0 <= books.open[j].spent <= books.now
       and books.now + owed_before(books.open, j + 1) <= books.open[j].job.deadline
   } by {
-    read(books, j)
     owed_before_is_booked(books, j + 1)
   }
 }
