@@ -135,14 +135,10 @@ pub fn Scheduler.stop(edit self, id: JobId) -> Stopped fails NotOpen {
   @plan.plan_afresh(@now, backlog)
   proof plan_is_on_time(@plan, @now)
   proof totals_start(was[turn].job)
-  proof totals_rise(
-    was[turn].job,
-    min(0, progress.finished_stages - 1),
-    progress.finished_stages - 1,
-  )
   if progress.finished_stages == 0 { return :withdrawn }
 
   best_stage = progress.finished_stages - 1
+  proof totals_rise(was[turn].job, 0, best_stage)
   :returned(Answer { job: id, best_stage, value: progress.value, returned_at: @now })
 }
 
