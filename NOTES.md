@@ -1,12 +1,17 @@
 # Notes
 
 ## Open questions
-None.
+- What should a quiet spell do if it would make a job late? The ticket has the clock move on with
+  every job left open, but that can break rule 1 or rule 4. Say that a job is due at 100. If it still
+  owes 10 mandatory cycles, quiet until 91 would finish them late. If it owes none, quiet until 101
+  would have it answer late. The rules win: such a spell fails with `TooLong`, which gives the latest
+  time that would do, and nothing changes. It could end early instead, but then the hum would come
+  back in the middle of a recording, with the spare time already gone.
 
 ## Rules that must always hold
 1. Once my job is accepted, its mandatory stage finishes by its latest accepted deadline, whatever
-   is submitted, stopped or moved later. The only exception is a job that I withdraw, by stopping it
-   before that stage is finished.
+   is submitted, stopped or moved later, and whatever quiet is asked for. The only exception is a job
+   that I withdraw, by stopping it before that stage is finished.
 2. My job, or its move to a future time, is refused only if the mandatory work couldn't all fit.
    Refinements that have yet to run never stand in its way. A refusal, or any other call that fails,
    changes nothing, not even the plan.
@@ -14,17 +19,20 @@ None.
 4. Every accepted job that isn't withdrawn answers exactly once, by its latest accepted deadline,
    with its best completed stage. A withdrawn job never answers, and no id is used twice.
 5. Spare cycles go to the refinements that offer the most value per cycle, of those that haven't
-   lost their place since the last stop or move. My job isn't sent back while its next refinement
-   fits in time that nothing else is planned for.
+   lost their place since the last stop, move or quiet spell. My job isn't sent back while its next
+   refinement fits in time that nothing else is planned for.
 6. The processor does one thing at a time, and runs my job's stages in order.
 7. Stopping or moving a job never changes another's deadline, and never loses or repeats a cycle
    that any job has had.
+8. No job gets a cycle during a quiet spell, and none loses a cycle that it has had. Every open job
+   stays open, with its id and its deadline.
+9. The number of quiet cycles that I'm told is exactly how far the clock moved.
 
 ## Other rules
 - A job may start as soon as it's accepted. A reservation is the latest that its mandatory stage may
   run, and not the earliest.
 - A refusal is judged by the mandatory cycles that are still owed. Cycles that already went on
-  refinements can't be taken back.
+  refinements, or passed quietly, can't be taken back.
 - Neither a stage's value nor its value per cycle has to diminish.
 - A stage that ends exactly at the deadline is on time. A deadline that's now or past leaves no room.
 - Jobs that are due together run in the order that they were first accepted, even after a move.
@@ -33,14 +41,15 @@ None.
 - Between refinements of equal value per cycle, the one whose job runs first wins.
 - A refinement that's worth nothing runs if nothing else is planned for the time. Like any other it
   holds up mandatory work, which can get a later job refused.
-- Stops, moves and new jobs with no `step` between them are weighed together.
+- Stops, moves, quiet spells and new jobs with no `step` between them are weighed together.
 - A refinement that's next in its job is rated by the cycles that it still needs. Any later one is
   rated no higher than the unfinished ones before it, since it can't run without them. Cycles that
   are already spent never count.
-- A refinement that loses its place doesn't compete again until a stop or a move succeeds. It still
-  runs if it fits in unplanned time when its job is first in line.
-- After a stop or a move that succeeds, even to the same deadline, every unfinished refinement of
-  every open job competes again. That includes those that could never have fitted before.
+- A refinement that loses its place doesn't compete again until a stop, a move or a quiet spell
+  succeeds. It still runs if it fits in unplanned time when its job is first in line.
+- After a stop or a move that succeeds, even to the same deadline, or a quiet spell of a cycle or
+  more, every unfinished refinement of every open job competes again. That includes those that could
+  never have fitted before.
 - A refinement that's cut short adds no value.
 - A job answers as soon as it's first in line with nothing more to run, which may be well before its
   deadline. Until `step` has given that answer it's open, and can be looked at, stopped or moved.
@@ -54,7 +63,10 @@ None.
 - A refused move gives the mandatory cycles that the job still needs, and the room that the other
   jobs leave by that deadline.
 - Asking to run until a time that has passed leaves the clock where it is.
+- Quiet until now or a past time gives 0, and changes nothing, not even the plan.
+- A quiet spell is too long only if it would make a mandatory stage or an answer late. Refinements
+  never stand in its way, even part-done ones. A job with nothing more to run does, until it answers.
 - Admission has to be quick on every load, but planning doesn't. Only the usual `submit` has to be
   quick, and README.md lists the others.
-- A look doesn't visit every open job. A stop or a move, with the step after it, may cost about as
-  much as submitting and planning every open job afresh, and no more.
+- A look doesn't visit every open job. A stop, a move or a quiet spell, with the step after it, may
+  cost about as much as submitting and planning every open job afresh, and no more.
