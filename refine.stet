@@ -2,14 +2,16 @@
 //
 // It keeps a plan, which is all of the mandatory work and the best refinements that fit around it,
 // and runs that in order of deadline. It simulates one processor, which can switch jobs at any
-// cycle, at no cost. Time only passes in `step`, `run_until` and `run_all`.
+// cycle, at no cost. Time only passes in `step`, `run_until`, `run_all` and `quiet`.
 
 pub module
 
 must only panic explicitly
 
 import ./core/any_plan { AnyPlan, plan_is_on_time }
-import ./core/backlog { add_entry, newest_keeps_turns, removing_keeps_turns, take_entry, turn_of }
+import ./core/backlog {
+  add_entry, latest_start, newest_keeps_turns, removing_keeps_turns, take_entry, turn_of,
+}
 import ./core/job as jobs { totals_rise, totals_start }
 import ./core/open_job {
   OpenJob, are_due_after, are_in_turn, has_added, has_id, has_moved, is_room, have_answered,
@@ -31,6 +33,7 @@ pub type Progress = jobs.Progress
 pub type Stopped = jobs.Stopped
 pub type NotOpen = jobs.NotOpen
 pub type TooSoon = jobs.TooSoon
+pub type TooLong = jobs.TooLong
 pub type Refused = jobs.Refused
 
 // The claims are in the words of core/open_job.stet.
@@ -184,6 +187,21 @@ pub fn Scheduler.move(edit self, id: JobId, deadline: Time) fails NotOpen | TooS
   proof plan_is_on_time(@plan, @now)
   prove @open()[new_turn].is_moved(was[turn], deadline)
     and @open().without(new_turn) == was.without(turn)
+}
+
+// Moves the clock on to `until` without running any job, unless that would make one late, and
+// returns how many cycles passed. If any did, every job's unfinished refinements compete again.
+pub fn Scheduler.quiet(edit self, until: Time) -> Int fails TooLong {
+  if until <= @now { return 0 }
+
+  backlog = @plan.backlog(proof_only(@now))
+  latest = latest_start(backlog, @now)
+  if until > latest { fail TooLong { until, latest } }
+
+  cycles = until - @now
+  @now = until
+  @plan.plan_afresh(@now, backlog)
+  cycles
 }
 
 // Returns the next thing that happens by `until`. If nothing more does, it moves the clock on to

@@ -73,6 +73,18 @@ test "a job that's moved again and again may have more cycles than a narrow plan
     == [(41, 10 * horizon + 1)]
 }
 
+test "a plan stays narrow however long it has been quiet" {
+  var scheduler = Scheduler.new()
+  _ = scheduler.quiet(1 << 50)
+  _ = scheduler.submit(job(scheduler.now + horizon, 1))
+  for _ in 0..9 {
+    expect scheduler.quiet(scheduler.now + horizon - 1) == horizon - 1
+    scheduler.move(0, scheduler.now + horizon)
+  }
+
+  expect scheduler.is_narrow() and scheduler.run_all().size == 1
+}
+
 test "ids carry on past 32 bits" {
   var scheduler = Scheduler.new()
   scheduler.next_id = (1 << 32) - 1

@@ -1,5 +1,5 @@
-// The open jobs as a plain list, in the order that they'll run. A stop or a move takes them out of
-// the plan, changes the list, and plans it afresh.
+// The open jobs as a plain list, in the order that they'll run. A stop, a move or a quiet spell
+// takes them out of the plan, changes the list or the clock, and plans them afresh.
 
 part proofs/backlog_room
 
@@ -114,6 +114,13 @@ pub fn add_entry(edit backlog: List<Entry>, now: Time, take entry: Entry) -> Int
   proof adding_keeps_time(others, now, turn, new, room)
   backlog.insert(turn, entry)
   turn
+}
+
+// The latest time until which all of the jobs could wait, and none be late.
+pub fn latest_start(backlog: [Entry], now: Time) -> Time {
+  proved require can_resume(opened(backlog), now)
+
+  now + room_at(backlog, now, 0, end_of_time)
 }
 
 // The most cycles that could run in this turn and end by the deadline, with no later job made late.

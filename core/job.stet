@@ -109,6 +109,15 @@ TooSoon is Shown {
   }
 }
 
+// A quiet spell that lasted beyond `latest` would make a job's mandatory stage or its answer late.
+pub data TooLong { until: Time, latest: Time }
+
+TooLong is Shown {
+  fn text(self) -> Text {
+    "quiet until {@until} is too long, since the open jobs can only wait until {@latest}"
+  }
+}
+
 // The job's mandatory stage still takes `needed` cycles, and the other jobs leave only `room` by
 // the deadline that it asked for.
 pub data Refused { needed: Cycles, room: Int }

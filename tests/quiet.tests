@@ -1,0 +1,127 @@
+import refine { Progress, Refused, Scheduler, TooLong, end_of_time }
+import ./helpers { answer, job, job_of, scheduler_with, watch }
+
+fn with_one_job() -> Scheduler {
+  scheduler_with([job_of(100, [(10, 100), (20, 50), (30, 20)])])
+}
+
+test "a quiet spell moves the clock and runs nothing, and room follows at once" {
+  var scheduler = with_one_job()
+  expect scheduler.quiet(40) == 40 and scheduler.now == 40
+  expect scheduler.look(0).cycles == 0 and scheduler.room_by(100) == 50
+  expect scheduler.submit(job(100, 51)) fails Refused { needed: 51, room: 50 }
+  expect scheduler.run_all() == [answer(0, stage: 2, value: 170, at: 100)]
+}
+
+test "one more quiet cycle can cost a refinement" {
+  var scheduler = with_one_job()
+  expect scheduler.quiet(41) == 41
+  expect scheduler.run_all() == [answer(0, stage: 1, value: 150, at: 71)]
+}
+
+test "a part-done stage carries on after a quiet spell" {
+  var scheduler = with_one_job()
+  _ = scheduler.run_until(15)
+  expect scheduler.quiet(35) == 20
+  expect scheduler.look(0) == Progress { deadline: 100, finished_stages: 1, value: 100, cycles: 15 }
+
+  var watched = copy scheduler
+  expect watch(edit watched, 100) == "0.1@35-50 0.2@50-80"
+  expect scheduler.run_all() == [answer(0, stage: 2, value: 170, at: 80)]
+}
+
+test "quiet until now or the past gives 0" {
+  var scheduler = with_one_job()
+  _ = scheduler.run_until(15)
+  expect scheduler.quiet(15) == 0 and scheduler.quiet(3) == 0 and scheduler.now == 15
+  expect scheduler.run_all() == [answer(0, stage: 2, value: 170, at: 60)]
+}
+
+test "the poorer refinement gives up its time for a quiet spell" {
+  var scheduler = scheduler_with([30, 300].map(value => job_of(100, [(10, 100), (30, value)])))
+  _ = scheduler.run_until(5)
+  expect scheduler.quiet(35) == 30
+  expect scheduler.run_all()
+    == [answer(0, stage: 0, value: 100, at: 40), answer(1, stage: 1, value: 400, at: 80)]
+}
+
+test "a refinement that had lost wins once a quiet spell rules out the one that beat it" {
+  refinements = [(40, 4), (40, 400), (60, 6000)]
+  var scheduler = scheduler_with(refinements.map(stage => job_of(100, [(10, 100), stage])))
+  _ = scheduler.run_until(5)
+  expect scheduler.quiet(25) == 20
+  expect scheduler.run_all() == [
+    answer(0, stage: 0, value: 100, at: 30),
+    answer(1, stage: 1, value: 500, at: 80),
+    answer(2, stage: 0, value: 100, at: 90),
+  ]
+}
+
+test "a job stays open though its part-done stage no longer fits" {
+  var scheduler = scheduler_with([job_of(100, [(10, 100), (20, 50)])])
+  _ = scheduler.run_until(15)
+  expect scheduler.quiet(90) == 75 and scheduler.look(0).cycles == 15
+
+  var moved = copy scheduler
+  expect scheduler.run_all() == [answer(0, stage: 0, value: 100, at: 90)]
+
+  moved.move(0, 105)
+  expect moved.run_all() == [answer(0, stage: 1, value: 150, at: 105)]
+}
+
+test "a quiet spell needs no open job, and may be very long" {
+  var scheduler = Scheduler.new()
+  expect scheduler.quiet(50) == 50
+  _ = scheduler.submit(job_of(end_of_time, [(5, 1), (5, 2)]))
+  _ = scheduler.run_until(53)
+  expect scheduler.quiet(1 << 40) == (1 << 40) - 53
+  expect scheduler.run_all() == [answer(0, stage: 1, value: 3, at: (1 << 40) + 7)]
+  expect scheduler.quiet(end_of_time) == end_of_time - (1 << 40) - 7
+}
+
+test "a quiet spell is weighed together with a job that comes straight after it" {
+  // The new job's refinement beats the first one's. The second one's then has the 30 cycles that
+  // are left, which it would lose to the new job's poor one if it had been weighed and lost
+  // already.
+  var scheduler = scheduler_with([job(100, 1, [(60, 600)]), job(100, 1, [(30, 150)])])
+  _ = scheduler.run_until(1)
+  expect scheduler.quiet(27) == 26
+  _ = scheduler.submit(job(100, 1, [(40, 800), (30, 30)]))
+  expect scheduler.run_all().map(given => given.value) == [1, 151, 801]
+}
+
+test "a quiet spell is too long if the mandatory work would no longer fit" {
+  var scheduler = scheduler_with([job(50, 10), job(60, 30), job(200, 5)])
+  until = each(21, 50, end_of_time)
+  expect scheduler.quiet(until) fails TooLong { until, latest: 20 }
+  expect scheduler.quiet(20) == 20
+  expect scheduler.quiet(21) fails TooLong { until: 21, latest: 20 }
+  expect watch(edit scheduler, 200) == "0.0@20-30 1.0@30-60 2.0@60-65"
+}
+
+test "a quiet spell is too long if a job that owes nothing would answer late" {
+  var scheduler = with_one_job()
+  _ = scheduler.run_until(15)
+  expect scheduler.quiet(101) fails TooLong { until: 101, latest: 100 }
+  expect scheduler.quiet(100) == 85 and scheduler.quiet(100) == 0
+  expect scheduler.run_until(100) == [answer(0, stage: 0, value: 100, at: 100)]
+  expect scheduler.quiet(101) == 1
+}
+
+test "a spell that's empty or too long leaves the plan alone" {
+  // The second refinement loses to the first, which then loses too. Only a new plan brings it back.
+  var scheduler = scheduler_with([job(80, 2, [(60, 600)]), job(80, 1, [(30, 150)])])
+  _ = scheduler.run_until(1)
+  _ = scheduler.submit(job(80, 1, [(40, 800), (30, 30)]))
+
+  var replanned = copy scheduler
+  expect replanned.quiet(2) == 1
+  expect replanned.run_all().map(given => given.value) == [1, 151, 801]
+
+  expect scheduler.quiet(0) == 0 and scheduler.quiet(1) == 0
+  expect scheduler.quiet(78) fails TooLong { until: 78, latest: 77 }
+  expect scheduler.run_all().map(given => given.value) == [1, 1, 831]
+}
+
+expect "{TooLong { until: 91, latest: 90 }}"
+  == "quiet until 91 is too long, since the open jobs can only wait until 90"
