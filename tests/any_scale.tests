@@ -45,6 +45,12 @@ fn Pair.move(edit self, id: Int, deadline: Int) {
     })
 }
 
+fn Pair.quiet(edit self, until: Int) {
+  expect outcome(() => "{@real.quiet(until)}") == outcome(() => "{@plain.quiet(until)}")
+  expect @real.now == @plain.now
+  for id in @plain.open_ids() { @look(id) }
+}
+
 fn Pair.step(edit self, until: Int) {
   expect @real.step(until) == @plain.step(until) and @real.now == @plain.now
 }
@@ -141,6 +147,35 @@ test "it does the same when jobs are stopped and moved" (seed: u32) {
     pair.pass_time(scale, pace, edit rng)
     if rng.chance(change_share) { pair.change_plans(scale, edit rng) }
     pair.pass_time(scale, pace, edit rng)
+  }
+
+  pair.run_until(end_of_time)
+}
+
+// Asks for quiet, sometimes until about now, or for about as long as the jobs can wait.
+fn Pair.listen(edit self, scale: Scale, edit rng: random.Rng) {
+  until = match rng.below(8) {
+    0 => @real.now + rng.between(-1, 1)
+    1 => min(@plain.latest_start(), scale.later(@real.now, 200, edit rng)) + rng.between(-1, 1)
+    else => scale.later(@real.now, 12, edit rng)
+  }
+
+  @quiet(min(until, end_of_time))
+}
+
+test "it does the same with quiet spells among the stops and moves" (seed: u32) {
+  set_time_limit(120s)
+  var rng = random.new(seed), scale = Scale.any(edit rng), pair = Pair.new(any_size(edit rng, 62))
+  if rng.chance(0.4) { scale = Scale { length: 1, worth: 1, blur: rng.below(2) } }
+  pace = rng.between(2, 25)
+  for _ in 0..150 {
+    if rng.chance(0.01) { scale = Scale.any(edit rng) }
+    match rng.below(12) {
+      0..=3 => pair.submit(scale.job(pair.real.now, edit rng))
+      4 | 5 => pair.listen(scale, edit rng)
+      6 => pair.change_plans(scale, edit rng)
+      else => pair.pass_time(scale, pace, edit rng)
+    }
   }
 
   pair.run_until(end_of_time)

@@ -1,6 +1,8 @@
 // The plain version of the scheduler: no tree and no running totals. It plans afresh before every
 // cycle, or every event, and shares only its data types with the real one.
-import refine { Answer, Event, Job, NotOpen, Progress, Refused, Slice, Stage, Stopped, TooSoon }
+import refine {
+  Answer, Event, Job, NotOpen, Progress, Refused, Slice, Stage, Stopped, TooLong, TooSoon,
+}
 
 type OpenJob { id: Int, deadline: Int, stages: List<Stage>, left: List<Int>, planned: Int }
 type Offer { at: Int, stage: Int, value: Int, cycles: Int }
@@ -91,6 +93,27 @@ pub fn PlainScheduler.move(edit self, id: Int, deadline: Int) {
 
   self = moved
   @let_all_compete()
+}
+
+fn PlainScheduler.can_wait(self, until: Int) -> Bool {
+  PlainScheduler { ..self, now: until }.fits(_ => 1)
+}
+
+pub fn PlainScheduler.latest_start(self) -> Int {
+  var latest = @now
+  for bit in reverse 0..62 {
+    if @can_wait(latest + (1 << bit)) { latest += 1 << bit }
+  }
+
+  latest
+}
+
+pub fn PlainScheduler.quiet(edit self, until: Int) -> Int {
+  if until <= @now { return 0 }
+  if not @can_wait(until) { fail TooLong { until, latest: @latest_start() } }
+
+  @let_all_compete()
+  until - replace(edit @now, until)
 }
 
 fn is_better(a: Offer, b: Offer) -> Bool { i128(a.value) * b.cycles > i128(b.value) * a.cycles }

@@ -2,7 +2,7 @@
 // plain version, this knows nothing of how the plan is made.
 import random
 import refine {
-  Answer, Event, Job, NotOpen, Progress, Refused, Scheduler, Slice, Stage, Time, TooSoon,
+  Answer, Event, Job, NotOpen, Progress, Refused, Scheduler, Slice, Stage, Time, TooLong, TooSoon,
   end_of_time,
 }
 import ./helpers { job, scheduler_with }
@@ -96,6 +96,23 @@ fn Audit.move(edit self, id: Int, deadline: Time) {
   @accounts[id].deadline = was_due
 }
 
+// Whether every open job could still finish its mandatory stage and answer in time.
+fn Audit.can_wait(self, until: Time) -> Bool {
+  fits(until, @owed()) and @accounts.all(account => account.is_closed or account.deadline >= until)
+}
+
+fn Audit.quiet(edit self, until: Time) {
+  start = @scheduler.now
+  cycles = @scheduler.quiet(until) catch TooLong { latest, .. } {
+    expect @scheduler.now == start and start <= latest < until
+    expect @can_wait(latest) and not @can_wait(latest + 1)
+    return
+  }
+
+  expect @can_wait(until) and @scheduler.now == max(start, until)
+  expect cycles == @scheduler.now - start
+}
+
 // Each open job has the deadline that it was last given, and just the cycles that its slices had.
 fn Audit.check_looks(self) {
   for id, account in @accounts {
@@ -158,8 +175,9 @@ test "every promise is kept, at every scale" (seed: u32) {
   audit.run_until(end_of_time)
 }
 
-test "every promise is kept, whatever is stopped or moved" (seed: u32) {
+test "every promise is kept, whatever is stopped or moved, and in quiet spells" (seed: u32) {
   set_time_limit(120s)
+  has_quiet = each(false, true)
   var rng = random.new(seed), audit = Audit { scheduler: Scheduler.new() }
   longest = 1 << if rng.chance(0.4) { 2 } else { rng.between(2, 58) }
   richest = 1 << rng.between(1, 60)
@@ -177,6 +195,8 @@ test "every promise is kept, whatever is stopped or moved" (seed: u32) {
       4 | 5 => audit.move(id, deadline)
       else => audit.run_until(min(now + rng.below(2 * longest), end_of_time))
     }
+
+    if has_quiet and rng.chance(0.2) { audit.quiet(min(now + rng.below(3 * longest), end_of_time)) }
 
     audit.check_looks()
     audit.check_reservations()
