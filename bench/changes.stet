@@ -1,7 +1,8 @@
-// Times a look, a stop and a move, beside submitting and planning the same jobs afresh. It also
-// checks that the others answer just as if a job had come with its new deadline, or not at all.
+// Times a look, a stop, a move and a quiet spell, beside submitting and planning the same jobs
+// afresh. It also checks that the others answer just as if a job had come with its new deadline, or
+// not at all, and that after a quiet spell they all answer as if they had come at its end.
 import random
-import refine { Job, Scheduler, Stage }
+import refine { Job, Scheduler, Stage, TooLong }
 
 // The jobs' mandatory work takes about a third of the time until the last deadline, and their
 // refinements would take more than all of it.
@@ -60,6 +61,24 @@ fn time(name: Str, jobs: [Job]) {
   )
 
   check_answers(planned, jobs, later)
+  time_quiet(planned, jobs, 1)
+  time_quiet(planned, jobs, longest_quiet(planned, later))
+}
+
+// The latest time, up to `until`, that a quiet spell could end.
+fn longest_quiet(take scheduler: Scheduler, until: Int) -> Int {
+  _ = scheduler.quiet(until) catch TooLong { latest, .. } { return latest }
+  until
+}
+
+fn time_quiet(planned: Scheduler, jobs: [Job], until: Int) {
+  quiet = micros(planned, (edit scheduler) => { _ = scheduler.quiet(until) })
+  Log.line("  quiet until {until}: {quiet} us")
+
+  var quieted = copy planned, fresh = Scheduler.new(until)
+  _ = quieted.quiet(until)
+  submit_all(edit fresh, jobs)
+  if quieted.run_all() != fresh.run_all() { panic("jobs that waited answer as new ones would") }
 }
 
 fn check_answers(planned: Scheduler, jobs: [Job], later: Int) {
