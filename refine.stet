@@ -14,8 +14,9 @@ import ./core/backlog {
 }
 import ./core/job as jobs { totals_rise, totals_start }
 import ./core/open_job {
-  OpenJob, are_due_after, are_in_turn, has_added, has_id, has_moved, is_room, have_answered,
-  have_run, have_stepped, is_on_time, is_right_refusal, owed_work, turn_start, would_overload,
+  OpenJob, are_due_after, are_in_turn, can_wait, has_added, has_id, has_moved, is_room,
+  have_answered, have_run, have_stepped, is_latest_start, is_on_time, is_right_refusal, owed_work,
+  turn_start, would_overload,
 }
 
 pub const end_of_time = jobs.end_of_time
@@ -192,6 +193,17 @@ pub fn Scheduler.move(edit self, id: JobId, deadline: Time) fails NotOpen | TooS
 // Moves the clock on to `until` without running any job, unless that would make one late, and
 // returns how many cycles passed. If any did, every job's unfinished refinements compete again.
 pub fn Scheduler.quiet(edit self, until: Time) -> Int fails TooLong {
+  spec was = (old self).open()
+
+  // No job gains or loses a cycle, or changes in any other way.
+  claim @open() == was and @next_id == old @next_id
+  claim if succeeds { @now == max(old @now, until) and result == @now - old @now }
+  claim fails == (until > old @now and not can_wait(was, until))
+  claim if fails or until <= old @now { identical(self, old self) }
+  claim if fails refusal {
+    refusal.until == until and is_latest_start(was, refusal.latest)
+  }
+
   if until <= @now { return 0 }
 
   backlog = @plan.backlog(proof_only(@now))
@@ -201,6 +213,7 @@ pub fn Scheduler.quiet(edit self, until: Time) -> Int fails TooLong {
   cycles = until - @now
   @now = until
   @plan.plan_afresh(@now, backlog)
+  proof plan_is_on_time(@plan, @now)
   cycles
 }
 

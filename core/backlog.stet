@@ -5,7 +5,8 @@ part proofs/backlog_room
 
 import ./job { Cycles, Job, JobId, Refused, Time, end_of_time }
 import ./open_job {
-  OpenJob, are_in_turn, has_id, is_overloaded_at, is_room, owed_by, would_overload,
+  OpenJob, are_in_turn, can_wait, has_id, is_latest_start, is_overloaded_at, is_room, owed_by,
+  would_overload,
 }
 
 // An open job with all of its stages, and the cycles that it has had.
@@ -118,9 +119,14 @@ pub fn add_entry(edit backlog: List<Entry>, now: Time, take entry: Entry) -> Int
 
 // The latest time until which all of the jobs could wait, and none be late.
 pub fn latest_start(backlog: [Entry], now: Time) -> Time {
-  proved require can_resume(opened(backlog), now)
+  spec jobs = opened(backlog)
 
-  now + room_at(backlog, now, 0, end_of_time)
+  proved require can_resume(jobs, now) and are_in_turn(jobs)
+  claim result >= now and is_latest_start(jobs, result) and can_resume(jobs, result)
+
+  spare = room_at(backlog, now, 0, end_of_time)
+  proof least_spare_is_longest_wait(jobs, now, spare)
+  now + spare
 }
 
 // The most cycles that could run in this turn and end by the deadline, with no later job made late.

@@ -128,6 +128,19 @@ pub spec fn OpenJob.cannot_join(self, others: [OpenJob], now: Int, deadline: Int
   @mandatory_left() > 0 and would_overload(others, now, @mandatory_left(), deadline)
 }
 
+// Whether every job could still finish its mandatory stage and answer by its deadline, if nothing
+// ran or answered until then.
+pub spec fn can_wait(jobs: [OpenJob], until: Int) -> Bool {
+  every open in jobs {
+    until + owed_by(jobs, open.job.deadline) <= open.job.deadline
+  }
+}
+
+// Whether the jobs can wait until any time up to this one, and no later.
+pub spec fn is_latest_start(jobs: [OpenJob], latest: Int) -> Bool {
+  every time: Time { can_wait(jobs, time) == (time <= latest) }
+}
+
 // Whether `after` is `others` with this job among them, and only its deadline changed.
 pub spec fn has_moved(others: [OpenJob], moved: OpenJob, deadline: Int, after: [OpenJob]) -> Bool {
   any turn in 0..after.size {

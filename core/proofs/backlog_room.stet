@@ -1,5 +1,5 @@
 // Why a backlog's mandatory work still fits once a job is taken out or put in, and why the room
-// that it finds for a job is exact.
+// that it finds for a job or a quiet spell is exact.
 
 part of backlog
 
@@ -106,6 +106,26 @@ proof fn least_spare_is_room(jobs: [OpenJob], now: Time, turn: Int, deadline: Ti
         owed_covers(jobs, jobs[j].job.deadline, j + 1)
       }
     }
+  }
+}
+
+proof fn least_spare_is_longest_wait(jobs: [OpenJob], now: Time, spare: Int) {
+  require can_resume(jobs, now), are_in_turn(jobs)
+  require is_least_spare(jobs, now, 0, jobs.size, end_of_time, spare)
+  claim 0 <= spare <= end_of_time - now
+  claim can_resume(jobs, now + spare) and is_latest_start(jobs, now + spare)
+
+  prove owed_before(jobs, 0) == 0
+  prove every j in 0..jobs.size {
+    now + spare + owed_by(jobs, jobs[j].job.deadline) <= jobs[j].job.deadline
+  } by {
+    due_come_first(jobs, jobs[j].job.deadline, jobs.size)
+  }
+
+  prove every j in 0..jobs.size {
+    owed_before(jobs, j + 1) <= owed_by(jobs, jobs[j].job.deadline)
+  } by {
+    owed_covers(jobs, jobs[j].job.deadline, j + 1)
   }
 }
 
