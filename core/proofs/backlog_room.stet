@@ -115,7 +115,6 @@ proof fn least_spare_is_longest_wait(jobs: [OpenJob], now: Time, spare: Int) {
   claim 0 <= spare <= end_of_time - now
   claim can_resume(jobs, now + spare) and is_latest_start(jobs, now + spare)
 
-  prove owed_before(jobs, 0) == 0
   prove every j in 0..jobs.size {
     now + spare + owed_by(jobs, jobs[j].job.deadline) <= jobs[j].job.deadline
   } by {
