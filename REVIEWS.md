@@ -46,3 +46,46 @@ as a question, and allows 4 to 8. Stages are (cycles, value), with the mandatory
    43 ms each, where README.md's slowest example is 0.3 ms.
 8. **Stops in a row each rebuild the plan.** With 30,000 jobs open, 500 stops with no step between
    them took 2.6 s. Submitting and planning all 30,000 took 35 ms.
+
+## 2027-01-08, at e6b4c88, where the first review didn't look
+**No bug found.**
+
+### What was tried
+- 12 million calls, with up to 3,600 jobs open, went through checks that use no model of the plan:
+  - Schedules with no idle cycle were cut up into jobs that arrive over time. Every stage finished.
+  - Shifting the clock by up to 2^61, or multiplying all cycles or all values, changed no choice.
+  - Nor did splitting a run into pieces, adding calls that fail, or going back to an earlier copy
+    of the scheduler.
+  - Reservations covered just the work owed, as late as possible, and no stage ran past its own.
+- Builds without AVX-512, for Wasm and for JavaScript gave the same output as the usual one, on 700
+  scripts between them. One for 64-bit ARM builds, but wasn't run. `stet release` passes, both for
+  the package and for a program that adds it.
+- One scheduler was taken past 2^32 jobs with some always open, and every id and answer was right.
+  Runs of up to 40 million mixed jobs lost none, and the longest needed no more memory than one a
+  hundredth as long. A small load is still quick after a million jobs have come and gone.
+- bench/nights.stet has the same answers as before `quiet`, and the same times within the noise.
+- The slow submits that README.md names were timed, as were ids that share their low bits.
+
+### For the owner to decide
+These add to the eight above. Each was seen, and none is counted as a bug.
+
+9. **Stepping to the end of time uses the scheduler up.** Submit a job due at 100, and call
+   `step(end_of_time)` until it gives none, which is the obvious way to get `run_all` with its
+   slices. The job answers on time, but the clock ends at `end_of_time`, so every later job is
+   refused. The comment on `step` says that it moves the clock on, but README.md's table doesn't.
+10. **Giving a job more time can make its answer worse.** A and B are due at 100, with (10, 100),
+    (60, 600). A answers stage 1, worth 700. Move A to 101 first, and it answers stage 0, worth 100,
+    since the tie now goes to B. It can cost the total too. In item 5, have the first job due at 1,
+    and the two earn 1,999. Move it to 1002, and they earn 2. Both follow from NOTES.md.
+11. **A caller isn't told which job blocks a quiet spell.** README.md says to run, move or stop the
+    jobs that are in its way, but `TooLong` has no id, and no call lists the open jobs. In item 1,
+    `reservations()` is empty when quiet until 101 fails. So a caller has to keep the ids and look at
+    each. With a million jobs open, each spell that fails takes 0.1 s.
+12. **Rising value per cycle slows admission, even where values diminish as SPEC.md says.** A job is
+    due at 10^11, with a mandatory (10, 1), and refinements (200000 - i, 400000 - i) for i from 0 to
+    99,999. After each `step`, submit a job due at 2 × 10^11 with (1, 1). That took 30 s in all. A
+    like load took 0.08 s where the rates fall. README.md names this gap, for a fifth of the size.
+13. **One slow `submit` isn't in README.md, though NOTES.md says that they all are.** Submit jobs due
+    at 10^8, with (5, 1) and a refinement that can't fit, (10^9, 1). The 524,289th took 11 ms and
+    the 1,048,577th took 20 to 50 ms, where the usual one takes under 1 µs. With a refinement that
+    fits, neither was slow. The two that rebuild the tree take 0.2 to 0.4 s at that size.
