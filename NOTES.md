@@ -1,12 +1,7 @@
 # Notes
 
 ## Open questions
-- What should a quiet spell do if it would make a job late? The ticket has the clock move on with
-  every job left open, but that can break rule 1 or rule 4. Say that a job is due at 100. If it still
-  owes 10 mandatory cycles, quiet until 91 would finish them late. If it owes none, quiet until 101
-  would have it answer late. The rules win: such a spell fails with `TooLong`, which gives the latest
-  time that would do, and nothing changes. It could end early instead, but then the hum would come
-  back in the middle of a recording, with the spare time already gone.
+None.
 
 ## Rules that must always hold
 1. Once my job is accepted, its mandatory stage finishes by its latest accepted deadline, whatever
@@ -27,6 +22,8 @@
 8. No job gets a cycle during a quiet spell, and none loses a cycle that it has had. Every open job
    stays open, with its id and its deadline.
 9. The number of quiet cycles that I'm told is exactly how far the clock moved.
+10. A quiet spell that's too long names the first open job that it would make late, and changes
+    nothing. It never ends early.
 
 ## Other rules
 - A job may start as soon as it's accepted. A reservation is the latest that its mandatory stage may
@@ -66,6 +63,9 @@
 - Quiet until now or a past time gives 0, and changes nothing, not even the plan.
 - A quiet spell is too long only if it would make a mandatory stage or an answer late. Refinements
   never stand in its way, even part-done ones. A job with nothing more to run does, until it answers.
+- The job that such a spell names is the first that would finish or answer after its deadline, if the
+  spell lasted as long as was asked, and the open jobs then did only their remaining mandatory work,
+  in their usual order. It needn't be the one that sets the latest time.
 - Admission has to be quick on every load, but planning doesn't. Only the usual `submit` has to be
   quick, and README.md lists the others.
 - A look doesn't visit every open job. A stop, a move or a quiet spell, with the step after it, may
