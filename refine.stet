@@ -10,7 +10,8 @@ must only panic explicitly
 
 import ./core/any_plan { AnyPlan, plan_is_on_time }
 import ./core/backlog {
-  add_entry, latest_start, newest_keeps_turns, removing_keeps_turns, take_entry, turn_of,
+  add_entry, first_late, latest_start, newest_keeps_turns, removing_keeps_turns, take_entry,
+  turn_of,
 }
 import ./core/job as jobs { totals_rise, totals_start }
 import ./core/open_job {
@@ -208,7 +209,9 @@ pub fn Scheduler.quiet(edit self, until: Time) -> Int fails TooLong {
 
   backlog = @plan.backlog(proof_only(@now))
   latest = latest_start(backlog, @now)
-  if until > latest { fail TooLong { until, latest } }
+  if until > latest {
+    fail TooLong { until, latest, job: first_late(backlog, proof_only(@now), until) }
+  }
 
   cycles = until - @now
   @now = until

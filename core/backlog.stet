@@ -129,6 +129,21 @@ pub fn latest_start(backlog: [Entry], now: Time) -> Time {
   now + spare
 }
 
+// The first job that would be late, if the mandatory work alone ran in order from `start`.
+pub fn first_late(backlog: [Entry], now: ProofOnly<Time>, start: Time) -> JobId {
+  spec jobs = opened(backlog)
+
+  proved require can_resume(jobs, now) and start >= now and not can_resume(jobs, start)
+
+  var turn = 0, end = start + backlog[0].mandatory_left()
+  while end <= backlog[turn].job.deadline {
+    turn += 1
+    end += backlog[turn].mandatory_left()
+  }
+
+  backlog[turn].id
+}
+
 // The most cycles that could run in this turn and end by the deadline, with no later job made late.
 fn room_at(backlog: [Entry], now: Time, turn: Int, deadline: Time) -> Int {
   spec jobs = opened(backlog)

@@ -110,11 +110,12 @@ TooSoon is Shown {
 }
 
 // A quiet spell that lasted beyond `latest` would make a job's mandatory stage or its answer late.
-pub data TooLong { until: Time, latest: Time }
+// `job` is the first in line that would be late if it lasted until `until`.
+pub data TooLong { until: Time, latest: Time, job: JobId }
 
 TooLong is Shown {
   fn text(self) -> Text {
-    "quiet until {@until} is too long, since the open jobs can only wait until {@latest}"
+    "quiet until {@until} is too long for job {@job}, and the open jobs can only wait until {@latest}"
   }
 }
 

@@ -110,7 +110,12 @@ pub fn PlainScheduler.latest_start(self) -> Int {
 
 pub fn PlainScheduler.quiet(edit self, until: Int) -> Int {
   if until <= @now { return 0 }
-  if not @can_wait(until) { fail TooLong { until, latest: @latest_start() } }
+
+  var clock = until
+  for job in @open {
+    clock += job.left[0]
+    if clock > job.deadline { fail TooLong { until, latest: @latest_start(), job: job.id } }
+  }
 
   @let_all_compete()
   until - replace(edit @now, until)

@@ -92,17 +92,17 @@ test "a quiet spell is weighed together with a job that comes straight after it"
 
 test "a quiet spell is too long if the mandatory work would no longer fit" {
   var scheduler = scheduler_with([job(50, 10), job(60, 30), job(200, 5)])
-  until = each(21, 50, end_of_time)
-  expect scheduler.quiet(until) fails TooLong { until, latest: 20 }
+  (until, late) = each((21, 1), (50, 0), (end_of_time, 0))
+  expect scheduler.quiet(until) fails TooLong { until, latest: 20, job: late }
   expect scheduler.quiet(20) == 20
-  expect scheduler.quiet(21) fails TooLong { until: 21, latest: 20 }
+  expect scheduler.quiet(21) fails TooLong { until: 21, latest: 20, job: 1 }
   expect watch(edit scheduler, 200) == "0.0@20-30 1.0@30-60 2.0@60-65"
 }
 
 test "a quiet spell is too long if a job that owes nothing would answer late" {
   var scheduler = with_one_job()
   _ = scheduler.run_until(15)
-  expect scheduler.quiet(101) fails TooLong { until: 101, latest: 100 }
+  expect scheduler.quiet(101) fails TooLong { until: 101, latest: 100, job: 0 }
   expect scheduler.quiet(100) == 85 and scheduler.quiet(100) == 0
   expect scheduler.run_until(100) == [answer(0, stage: 0, value: 100, at: 100)]
   expect scheduler.quiet(101) == 1
@@ -119,9 +119,46 @@ test "a spell that's empty or too long leaves the plan alone" {
   expect replanned.run_all().map(given => given.value) == [1, 151, 801]
 
   expect scheduler.quiet(0) == 0 and scheduler.quiet(1) == 0
-  expect scheduler.quiet(78) fails TooLong { until: 78, latest: 77 }
+  expect scheduler.quiet(78) fails TooLong { until: 78, latest: 77, job: 2 }
   expect scheduler.run_all().map(given => given.value) == [1, 1, 831]
 }
 
-expect "{TooLong { until: 91, latest: 90 }}"
-  == "quiet until 91 is too long, since the open jobs can only wait until 90"
+test "the job that blocks a spell is named, though it has no reservation, and can be moved" {
+  var scheduler = scheduler_with([job_of(100, [(10, 100), (20, 50)])])
+  _ = scheduler.run_until(15)
+  expect scheduler.quiet(101) fails TooLong { until: 101, latest: 100, job: 0 }
+  scheduler.move(0, 200)
+  expect scheduler.quiet(101) == 86
+  expect scheduler.run_all() == [answer(0, stage: 1, value: 150, at: 116)]
+}
+
+test "the job that's named is the first to be late, and not the one with the least to spare" {
+  var scheduler = scheduler_with([job_of(100, [(50, 100)]), job_of(105, [(10, 100)])])
+  for (until, late) in [(46, 1), (50, 1), (51, 0), (60, 0)] {
+    expect scheduler.quiet(until) fails TooLong { until, latest: 45, job: late }
+  }
+
+  expect scheduler.stop(0) == :withdrawn and scheduler.quiet(60) == 60
+  expect scheduler.run_all() == [answer(1, stage: 0, value: 100, at: 70)]
+}
+
+test "jobs that are due together are named in their turns, even after a move" {
+  var scheduler = scheduler_with([200, 100, 100].map(deadline => job_of(deadline, [(10, 100)])))
+  expect scheduler.quiet(201) fails TooLong { until: 201, latest: 80, job: 1 }
+  scheduler.move(0, 100)
+  for (until, late) in [(91, 0), (81, 1), (71, 2)] {
+    expect scheduler.quiet(until) fails TooLong { until, latest: 70, job: late }
+  }
+
+  expect scheduler.quiet(70) == 70
+}
+
+test "a job that owes nothing isn't named, if only the one behind it would be late" {
+  var scheduler = scheduler_with([job(100, 10, [(20, 50)]), job(100, 10)])
+  _ = scheduler.run_until(15)
+  expect scheduler.quiet(100) fails TooLong { until: 100, latest: 90, job: 1 }
+  expect scheduler.quiet(101) fails TooLong { until: 101, latest: 90, job: 0 }
+}
+
+expect "{TooLong { until: 91, latest: 90, job: 7 }}"
+  == "quiet until 91 is too long for job 7, and the open jobs can only wait until 90"
