@@ -16,8 +16,8 @@ import ./core/backlog {
 import ./core/job as jobs { totals_rise, totals_start }
 import ./core/open_job {
   OpenJob, are_due_after, are_in_turn, can_wait, has_added, has_id, has_moved, is_room,
-  have_answered, have_run, have_stepped, is_latest_start, is_on_time, is_right_refusal, owed_work,
-  turn_start, would_overload,
+  have_answered, have_run, have_stepped, is_first_late, is_latest_start, is_on_time,
+  is_right_refusal, owed_work, turn_start, would_overload,
 }
 
 pub const end_of_time = jobs.end_of_time
@@ -204,6 +204,8 @@ pub fn Scheduler.quiet(edit self, until: Time) -> Int fails TooLong {
   claim if fails refusal {
     refusal.until == until and is_latest_start(was, refusal.latest)
   }
+
+  claim if fails refusal { is_first_late(was, until, refusal.job) }
 
   if until <= @now { return 0 }
 

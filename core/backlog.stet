@@ -5,8 +5,8 @@ part proofs/backlog_room
 
 import ./job { Cycles, Job, JobId, Refused, Time, end_of_time }
 import ./open_job {
-  OpenJob, are_in_turn, can_wait, has_id, is_latest_start, is_overloaded_at, is_room, owed_by,
-  would_overload,
+  OpenJob, are_in_turn, can_wait, has_id, is_first_late, is_late_from, is_latest_start,
+  is_overloaded_at, is_room, owed_by, would_overload,
 }
 
 // An open job with all of its stages, and the cycles that it has had.
@@ -133,14 +133,22 @@ pub fn latest_start(backlog: [Entry], now: Time) -> Time {
 pub fn first_late(backlog: [Entry], now: ProofOnly<Time>, start: Time) -> JobId {
   spec jobs = opened(backlog)
 
-  proved require can_resume(jobs, now) and start >= now and not can_resume(jobs, start)
+  proved require can_resume(jobs, now) and are_in_turn(jobs) and not can_wait(jobs, start)
+  claim is_first_late(jobs, start, result)
 
+  proof some_job_is_late(jobs, start)
+  proof owed_step(jobs, 0)
   var turn = 0, end = start + backlog[0].mandatory_left()
   while end <= backlog[turn].job.deadline {
+    invariant 0 <= turn < backlog.size and end == start + owed_before(jobs, turn + 1)
+    invariant every j in 0..turn { start + owed_before(jobs, j + 1) <= jobs[j].job.deadline }
+
     turn += 1
+    proof owed_step(jobs, turn)
     end += backlog[turn].mandatory_left()
   }
 
+  proof lateness_is_owed(jobs, start)
   backlog[turn].id
 }
 

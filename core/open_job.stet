@@ -141,6 +141,21 @@ pub spec fn is_latest_start(jobs: [OpenJob], latest: Int) -> Bool {
   every time: Time { can_wait(jobs, time) == (time <= latest) }
 }
 
+// Whether the job in this turn would finish or answer late, if the jobs did only their mandatory
+// work, in order, from `start`.
+pub spec fn is_late_from(jobs: [OpenJob], start: Int, turn: Int) -> Bool {
+  0 <= turn < jobs.size
+    and start + jobs[..turn + 1].sum(open => open.mandatory_left()) > jobs[turn].job.deadline
+}
+
+pub spec fn is_first_late(jobs: [OpenJob], start: Int, id: Int) -> Bool {
+  any turn in 0..jobs.size {
+    jobs[turn].id == id
+      and is_late_from(jobs, start, turn)
+      and every earlier in 0..turn { not is_late_from(jobs, start, earlier) }
+  }
+}
+
 // Whether `after` is `others` with this job among them, and only its deadline changed.
 pub spec fn has_moved(others: [OpenJob], moved: OpenJob, deadline: Int, after: [OpenJob]) -> Bool {
   any turn in 0..after.size {

@@ -101,9 +101,24 @@ fn Audit.can_wait(self, until: Time) -> Bool {
   fits(until, @owed()) and @accounts.all(account => account.is_closed or account.deadline >= until)
 }
 
+// The open jobs that would be late after quiet until then, in the order that they'd run.
+fn Audit.late_after(self, until: Time) -> List<Int> {
+  var turns = List<(Time, Int)>()
+  for id, account in @accounts {
+    if not account.is_closed { turns.push((account.deadline, id)) }
+  }
+
+  late = turns.sorted().filter(turn => {
+    turns.filter(other => other <= turn).sum(((_, id)) => @accounts[id].left[0]) > turn.0 - until
+  })
+
+  late.map(((_, id)) => id)
+}
+
 fn Audit.quiet(edit self, until: Time) {
   start = @scheduler.now
-  cycles = @scheduler.quiet(until) catch TooLong { latest, .. } {
+  cycles = @scheduler.quiet(until) catch TooLong { latest, job: named, .. } {
+    expect @late_after(until).first() == named
     expect @scheduler.now == start and start <= latest < until
     expect @can_wait(latest) and not @can_wait(latest + 1)
     return

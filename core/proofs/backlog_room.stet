@@ -128,6 +128,24 @@ proof fn least_spare_is_longest_wait(jobs: [OpenJob], now: Time, spare: Int) {
   }
 }
 
+proof fn some_job_is_late(jobs: [OpenJob], start: Int) {
+  require are_in_turn(jobs), not can_wait(jobs, start)
+  claim any j in 0..jobs.size { start + owed_before(jobs, j + 1) > jobs[j].job.deadline }
+
+  prove every j in 0..jobs.size {
+    start + owed_by(jobs, jobs[j].job.deadline) <= jobs[j].job.deadline
+      or any k in 0..jobs.size { start + owed_before(jobs, k + 1) > jobs[k].job.deadline }
+  } by {
+    due_come_first(jobs, jobs[j].job.deadline, jobs.size)
+  }
+}
+
+proof fn lateness_is_owed(jobs: [OpenJob], start: Int) {
+  claim every j in 0..jobs.size {
+    is_late_from(jobs, start, j) == (start + owed_before(jobs, j + 1) > jobs[j].job.deadline)
+  }
+}
+
 proof fn owed_covers(jobs: [OpenJob], time: Int, end: Int) {
   require are_in_turn(jobs), 0 <= end <= jobs.size, end == 0 or jobs[end - 1].job.deadline <= time
   claim owed_before(jobs, end) <= owed_by(jobs, time)
