@@ -32,6 +32,10 @@ const stage_size = 3
 // A refinement is rated no higher than the unfinished ones before it, since it can't run without
 // them. If one of them is poorer, its rank's word holds this plus the number of the poorest. A tie
 // goes to the later stage, which leaves less for `rerate` to do.
+//
+// Where rates rise, each stage that finished would put every later word out of date. So once a job
+// has finished a stage, only a checkpoint's word has to cover all of the stages after the next one.
+// Any other's covers at least those since its checkpoint.
 const rated_as = top_rank + 1
 
 // No record begins here, so it ends a list of free ones.
@@ -469,32 +473,99 @@ internal fn Ledger.rate(self, slot: Slot, stage: Int) -> Rate {
   next_rate = Rate { value: @own_rate(slot, next).value, cycles: @cycles_left(slot, next) }
   if stage == next { return next_rate }
 
-  later_rate = @own_rate(slot, @rated_by(slot, stage))
+  later_rate = @own_rate(slot, @poorest_through(slot, stage))
   if later_rate.is_below(next_rate) { later_rate } else { next_rate }
 }
 
+// The poorest refinement after the job's next stage, up to and including this one.
+inline fn Ledger.poorest_through(self, slot: Slot, stage: Int) -> Int {
+  proved require @is_open(slot) and @records[slot].finished < stage < @records[slot].stage_count
+  claim 1 <= result <= stage and @has_own_rank(slot, result)
+
+  proof look_up(self, slot)
+  checkpoint = checkpoint_for(stage, @finished(slot))
+  @poorer(slot, @rated_by(slot, checkpoint), @rated_by(slot, stage))
+}
+
+inline fn Ledger.poorer(self, slot: Slot, earlier: Int, later: Int) -> Int {
+  proved require @is_open(slot) and 1 <= earlier < @records[slot].stage_count
+  proved require 1 <= later < @records[slot].stage_count
+  claim result == earlier or result == later
+
+  if earlier == later { return later }
+  if @own_rate(slot, earlier).is_below(@own_rate(slot, later)) { earlier } else { later }
+}
+
+// The first checkpoint is the stage after the next one, and each of the others is the first stage
+// with a rounder number in binary. So if stage 4 is next, they're 5, 6, 8, 16, 32 and so on. A
+// stage that has become one stays one until it's next.
+fn checkpoint_after(checkpoint: Size) -> Int {
+  proved require checkpoint > 0
+  claim result > checkpoint
+
+  (checkpoint | (checkpoint - 1)) + 1
+}
+
+// The last checkpoint up to and including this stage.
+fn checkpoint_for(stage: Size, next: Size) -> Int {
+  proved require next < stage
+  claim next < result <= stage
+
+  zeros = u64(stage ^ next).bit_width() - 1
+  (stage >> zeros) << zeros
+}
+
 // Rates afresh the refinements that were rated as a stage that has finished, or is next in line.
-// They come straight after the next one, and there are none if the job's rates diminish.
+// There are none if the job's rates diminish. A refinement isn't one of them again until it has a
+// nearer checkpoint, or is one. So each of a job's n stages costs about log n ratings in all.
 internal fn Ledger.rerate(edit self, slot: Slot) {
   proved require @is_open(slot)
   claim identical(@records, old @records)
 
   proof look_up(self, slot)
-  next = @finished(slot)
-  var poorest = next + 1
-  for stage in next + 1..@stage_count(slot) {
-    invariant @is_open(slot) and identical(@records, old @records)
-    invariant next < poorest <= stage and (poorest == stage or @has_own_rank(slot, poorest))
+  (next, stage_count) = (@finished(slot), @stage_count(slot))
+  if next == 0 { return }
 
-    if @rated_by(slot, stage) > next { return }
+  var checkpoint = next + 1
+  while checkpoint < stage_count {
+    invariant @is_open(slot) and identical(@records, old @records) and checkpoint > next
 
-    rate = @own_rate(slot, stage)
-    if not @own_rate(slot, poorest).is_below(rate) { poorest = stage }
-    word = if poorest == stage { rate.rank() } else { rated_as + poorest }
-    spec before = self
-    @set(stage_at(slot, stage) + rank_at, word)
-    proof new_rank_keeps_valid(before, self, slot, stage)
+    if @rated_by(slot, checkpoint) <= next {
+      is_first = checkpoint == next + 1
+      rival = if is_first { checkpoint } else { @poorest_through(slot, checkpoint - 1) }
+      _ = @rate_against(slot, checkpoint, rival)
+    }
+
+    // Those that are out of date come straight after the checkpoint.
+    end = min(checkpoint_after(checkpoint), stage_count)
+    var poorest = checkpoint + 1
+    for stage in checkpoint + 1..end {
+      invariant @is_open(slot) and identical(@records, old @records)
+      invariant next < poorest <= stage and (poorest == stage or @has_own_rank(slot, poorest))
+
+      if @rated_by(slot, stage) > next { break }
+      poorest = @rate_against(slot, stage, poorest)
+    }
+
+    checkpoint = end
   }
+}
+
+// Rates a refinement as the poorer of itself and a rival that's no later, and returns which that
+// is.
+inline fn Ledger.rate_against(edit self, slot: Slot, stage: Int, rival: Int) -> Int {
+  proved require @is_open(slot) and 1 <= rival <= stage < @records[slot].stage_count
+  proved require not @has_own_rank(slot, stage) and (rival == stage or @has_own_rank(slot, rival))
+  claim @is_open(slot) and identical(@records, old @records)
+  claim rival <= result <= stage and @has_own_rank(slot, result)
+
+  spec before = self
+  proof look_up(self, slot)
+  poorest = @poorer(slot, rival, stage)
+  word = if poorest == stage { @own_rate(slot, stage).rank() } else { rated_as + poorest }
+  @set(stage_at(slot, stage) + rank_at, word)
+  proof new_rank_keeps_valid(before, self, slot, stage)
+  poorest
 }
 
 // The rank of a stage's rate, or the top rank if it's mandatory or finished.

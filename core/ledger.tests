@@ -1,3 +1,4 @@
+import random
 import ./job { Stage, end_of_time }
 
 fn job_of(refinements: [(Int, Int)]) -> Job {
@@ -53,6 +54,18 @@ test "a refinement is rated as the poorest so far" (offsets: List<(u8, u8)>) {
   }
 }
 
+fn Ledger.check_rates(self, slot: Slot, job: Job) {
+  var poorest = 0, rates = List<Rate>()
+  for stage in max(@finished(slot), 1)..@stage_count(slot) {
+    own = Rate { value: job.refinements[stage - 1].value, cycles: @cycles_left(slot, stage) }
+    rates.push(own)
+    if own.is_below(rates[poorest]) { poorest = rates.size - 1 }
+    rate = @rate(slot, stage)
+    expect rates.has(rate) and not rates[poorest].is_below(rate)
+    expect @rank(slot, stage) == rate.rank()
+  }
+}
+
 test "a job that has run is rated by the work that it has left" (
   offsets: List<(u8, u8)>,
   pauses: List<u8>,
@@ -66,15 +79,23 @@ test "a job that has run is rated by the work that it has left" (
     until = now + min(pause + Int(pause % 3) * scale, ledger.planned_left(slot))
     while now < until { now = ledger.run(slot, now, until).end }
     ledger.rerate(slot)
+    ledger.check_rates(slot, job)
+  }
+}
 
-    var rates = List<Rate>()
-    for stage in max(ledger.finished(slot), 1)..ledger.stage_count(slot) {
-      value = job.refinements[stage - 1].value
-      rates.push(Rate { value, cycles: ledger.cycles_left(slot, stage) })
-      rate = ledger.rate(slot, stage)
-      expect rates.has(rate) and not rates.any(other => other.is_below(rate))
-      expect ledger.rank(slot, stage) == rate.rank()
-    }
+// The rates drift up or down, with ties, and any number of stages may finish between two ratings.
+test "a long job is rated by the work that it has left, wherever its checkpoints fall" (seed: u32) {
+  set_time_limit(120s)
+  var rng = random.new(seed), ledger = Ledger<u32>.new(), now = 0
+  (drift, noise, most_stages) = (rng.between(-1, 3), 1 << rng.below(8), 1 << rng.below(7))
+  job = job_of(List.filled_by(rng.below(150), at => (2, 200 + drift * at + rng.below(noise))))
+  slot = ledger.open_whole(0, job)
+  ledger.set_planned(slot, ledger.stage_count(slot))
+  while ledger.planned_left(slot) > 0 {
+    until = now + min(rng.between(1, 2 * most_stages), ledger.planned_left(slot))
+    while now < until { now = ledger.run(slot, now, until).end }
+    ledger.rerate(slot)
+    ledger.check_rates(slot, job)
   }
 }
 
