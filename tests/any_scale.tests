@@ -180,3 +180,27 @@ test "it does the same with quiet spells among the stops and moves" (seed: u32) 
 
   pair.run_until(end_of_time)
 }
+
+// The long job's value per cycle drifts up or down, and it has no time to spare. Each rival offers
+// a refinement like one of its own, so that the choice turns on how its last stages are rated.
+test "it does the same when jobs compete with a long one whose stages are finishing" (seed: u32) {
+  set_time_limit(120s)
+  var rng = random.new(seed), pair = Pair.new(0)
+  (length, worth) = (any_size(edit rng, 50), any_size(edit rng, 48))
+  (drift, noise) = (rng.between(-1, 3), 1 << rng.below(6))
+  stages = List.filled_by(rng.between(20, 70), at => Stage {
+    cycles: length + rng.below(2),
+    value: worth * (70 + drift * at + rng.below(noise)),
+  })
+
+  deadline = stages.sum(stage => stage.cycles)
+  pair.submit(Job { deadline, mandatory: stages[0], refinements: stages[1..] })
+  for _ in 0..20 {
+    for _ in 0..rng.below(5) { pair.step(pair.real.now + rng.between(1, 3 * length)) }
+    refinements = [stages[rng.below(stages.size)]].list()
+    pair.submit(Job { deadline, mandatory: Stage { cycles: 1, value: 1 }, refinements })
+    if rng.chance(0.1) { pair.move(0, deadline) }
+  }
+
+  pair.run_until(end_of_time)
+}
