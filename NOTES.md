@@ -24,6 +24,8 @@ None.
 9. The number of quiet cycles that I'm told is exactly how far the clock moved.
 10. A quiet spell that's too long names the first open job that it would make late, and changes
     nothing. It never ends early.
+11. Finishing a job's stages one by one never makes each admission cost time in proportion to that
+    job's refinements, whether their value per cycle rises, falls or goes up and down.
 
 ## Other rules
 - A job may start as soon as it's accepted. A reservation is the latest that its mandatory stage may
