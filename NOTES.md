@@ -61,7 +61,8 @@ None.
   job's move to any later time succeeds.
 - A refused move gives the mandatory cycles that the job still needs, and the room that the other
   jobs leave by that deadline.
-- Asking to run until a time that has passed leaves the clock where it is.
+- For stepping and running, a past time counts as now. The clock stays where it is, and a job that's
+  ready answers now, which is later than the time that was given.
 - Quiet until now or a past time gives 0, and changes nothing, not even the plan.
 - A quiet spell is too long only if it would make a mandatory stage or an answer late. Refinements
   never stand in its way, even part-done ones. A job with nothing more to run does, until it answers.

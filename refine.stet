@@ -223,7 +223,7 @@ pub fn Scheduler.quiet(edit self, until: Time) -> Int fails TooLong {
 }
 
 // Returns the next thing that happens by `until`. If nothing more does, it moves the clock on to
-// `until` and returns none. The clock never goes back.
+// `until` and returns none. The clock never goes back, and a past time counts as now.
 pub fn Scheduler.step(edit self, until: Time) -> Event? {
   claim have_stepped((old self).open(), old @now, until, result, @now, @open())
 
@@ -232,7 +232,8 @@ pub fn Scheduler.step(edit self, until: Time) -> Event? {
   event
 }
 
-// Moves the clock on to `until`, and returns the answers that come by then, in order.
+// Moves the clock on to `until`, and returns the answers that come by then, in order. A past time
+// counts as now.
 pub fn Scheduler.run_until(edit self, until: Time) -> List<Answer> {
   claim have_run((old self).open(), old @now, result, @now, @open())
   claim @now == max(old @now, until) and are_due_after(@open(), until)
