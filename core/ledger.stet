@@ -522,7 +522,6 @@ internal fn Ledger.rerate(edit self, slot: Slot) {
   proved require @is_open(slot)
   claim identical(@records, old @records)
 
-  proof look_up(self, slot)
   (next, stage_count) = (@finished(slot), @stage_count(slot))
   if next == 0 { return }
 
@@ -540,6 +539,7 @@ internal fn Ledger.rerate(edit self, slot: Slot) {
     end = min(checkpoint_after(checkpoint), stage_count)
     var poorest = checkpoint + 1
     for stage in checkpoint + 1..end {
+      // Only ranks change, and a word only ever names a stage that has a rank of its own.
       invariant @is_open(slot) and identical(@records, old @records)
       invariant next < poorest <= stage and (poorest == stage or @has_own_rank(slot, poorest))
 

@@ -65,8 +65,6 @@ proof fn adding_keeps_time(others: [OpenJob], now: Int, turn: Int, new: OpenJob,
 
   spec jobs = others[..turn] + [new] + others[turn..]
   claim can_resume(jobs, now)
-
-  prove jobs.without(turn) == others
 }
 
 // The jobs that are due by a time come first, so what's owed by then is what those first few owe.

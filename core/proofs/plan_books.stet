@@ -231,10 +231,6 @@ proof fn opening_agrees(before: Books, after: Books, at: Int, slot: Slot, record
 proof fn ids_agree<W: Word, n>(plan: Plan<W, n>, now: Int, id: JobId) {
   require plan.is_sound(now)
   claim plan.ledger.has_id(id) == has_id(plan.open, id)
-
-  prove every slot, record in plan.ledger.records { has_id(plan.open, record.id) } by {
-    prove plan.books(now).is_booked(slot)
-  }
 }
 
 proof fn owed_before_is_booked(books: Books, turn: Int) {
@@ -242,10 +238,7 @@ proof fn owed_before_is_booked(books: Books, turn: Int) {
   decreases turn
   claim books.now + owed_before(books.open, turn) == books.begin(:mandatory, turn)
 
-  if turn > 0 {
-    owed_before_is_booked(books, turn - 1)
-    read(books, turn - 1)
-  }
+  if turn > 0 { owed_before_is_booked(books, turn - 1) }
 }
 
 proof fn booked_can_resume(books: Books) {
