@@ -34,8 +34,8 @@ const stage_size = 3
 // goes to the later stage, which leaves less for `rerate` to do.
 //
 // Where rates rise, each stage that finished would put every later word out of date. So once a job
-// has finished a stage, only a checkpoint's word has to cover all of the stages after the next one.
-// Any other's covers at least those since its checkpoint.
+// has finished a stage, only a few later ones, its checkpoints, have to look back as far as the
+// next in line. Any other looks back at least as far as the checkpoint before it.
 const rated_as = top_rank + 1
 
 // No record begins here, so it ends a list of free ones.
