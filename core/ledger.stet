@@ -522,6 +522,8 @@ internal fn Ledger.rerate(edit self, slot: Slot) {
   proved require @is_open(slot)
   claim identical(@records, old @records)
 
+  // All of the record's words are inside the list.
+  proof look_up(self, slot)
   (next, stage_count) = (@finished(slot), @stage_count(slot))
   if next == 0 { return }
 
