@@ -1,7 +1,7 @@
 // Where stepping and running leave the clock.
 import random
 import refine { Event, Refused, Scheduler, Slice, end_of_time }
-import ./helpers { answer, job_of, scheduler_with }
+import ./helpers { answer, job, job_of, scheduler_with }
 
 fn with_one_job() -> Scheduler { scheduler_with([job_of(100, [(10, 100), (20, 50)])]) }
 
@@ -21,6 +21,14 @@ test "stepping while a job is open ends at the last answer, and one more step us
 
   expect used_up.step(end_of_time) is none and used_up.now == end_of_time
   expect used_up.submit(later) fails Refused { needed: 10, room: 0 }
+}
+
+test "a refinement can end on the clock's last cycle, after which there's no time for anything" {
+  var scheduler = Scheduler.new(now: end_of_time - 10)
+  _ = scheduler.submit(job_of(end_of_time, [(4, 7), (6, 5), (1, 9)]))
+  expect scheduler.run_all() == [answer(0, stage: 1, value: 12, at: end_of_time)]
+  expect scheduler.submit(job(end_of_time, 1)) fails Refused { needed: 1, room: 0 }
+  expect scheduler.quiet(end_of_time) == 0
 }
 
 test "a past time can bring an answer that's returned now" {

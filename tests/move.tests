@@ -1,4 +1,4 @@
-import refine { NotOpen, Progress, Refused, TooSoon, end_of_time }
+import refine { NotOpen, Progress, Refused, Slice, TooSoon, end_of_time }
 import ./helpers { answer, job, job_of, scheduler_with, timeline, watch }
 
 test "a later deadline lets in a refinement that could never have fitted the old one" {
@@ -44,6 +44,28 @@ test "a tie goes to the job that was accepted first, whichever was moved" {
   var scheduler = scheduler_with([job(first, 1, [(4, 8)]), job(second, 1, [(4, 8)])])
   scheduler.move(moved, 7)
   expect watch(edit scheduler, 7) == "0.0@0-1 0.1@1-5 1.0@5-6"
+}
+
+test "a job that's given one more cycle loses the tie that it would have won" {
+  var scheduler = scheduler_with(List.filled(2, job_of(100, [(10, 100), (60, 600)])))
+  var moved = copy scheduler
+  expect scheduler.run_all()
+    == [answer(0, stage: 1, value: 700, at: 70), answer(1, stage: 0, value: 100, at: 80)]
+
+  moved.move(0, 101)
+  expect moved.run_all()
+    == [answer(1, stage: 1, value: 700, at: 70), answer(0, stage: 0, value: 100, at: 80)]
+}
+
+test "a job that's due now can be moved until it has given its answer" {
+  var stepped = scheduler_with([job_of(10, [(10, 100), (5, 50)])])
+  var answered = copy stepped
+  expect stepped.step(10) == :ran(Slice { job: 0, stage: 0, start: 0, end: 10 })
+  stepped.move(0, 15)
+  expect stepped.run_all() == [answer(0, stage: 1, value: 150, at: 15)]
+
+  expect answered.run_until(10) == [answer(0, stage: 0, value: 100, at: 10)]
+  expect answered.move(0, 15) fails NotOpen { job: 0 }
 }
 
 test "a job can be moved to the clock's last cycle" {

@@ -1,5 +1,5 @@
 import refine { Progress, Refused, Scheduler, TooLong, end_of_time }
-import ./helpers { answer, job, job_of, scheduler_with, watch }
+import ./helpers { answer, job, job_of, scheduler_with, timeline, watch }
 
 fn with_one_job() -> Scheduler {
   scheduler_with([job_of(100, [(10, 100), (20, 50), (30, 20)])])
@@ -67,6 +67,22 @@ test "a job stays open though its part-done stage no longer fits" {
 
   moved.move(0, 105)
   expect moved.run_all() == [answer(0, stage: 1, value: 150, at: 105)]
+}
+
+test "a part-done stage gives way to another job's reservation after one more quiet cycle" {
+  var scheduler = scheduler_with([job_of(100, [(10, 100), (20, 50)]), job_of(110, [(30, 100)])])
+  _ = scheduler.run_until(15)
+
+  var longer = copy scheduler
+  expect scheduler.quiet(65) == 50
+  expect timeline(scheduler.reservations()) == "1.0@80-110" and scheduler.room_by(110) == 15
+  expect scheduler.run_all()
+    == [answer(0, stage: 1, value: 150, at: 80), answer(1, stage: 0, value: 100, at: 110)]
+
+  expect longer.quiet(66) == 51
+  expect timeline(longer.reservations()) == "1.0@80-110" and longer.room_by(110) == 14
+  expect longer.run_all()
+    == [answer(0, stage: 0, value: 100, at: 66), answer(1, stage: 0, value: 100, at: 96)]
 }
 
 test "a quiet spell needs no open job, and may be very long" {

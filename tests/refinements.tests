@@ -1,5 +1,5 @@
-import refine { Answer, Scheduler, end_of_time }
-import ./helpers { job, scheduler_with, timeline, watch }
+import refine { Answer, Refused, Scheduler, end_of_time }
+import ./helpers { answer, job, job_of, scheduler_with, timeline, watch }
 
 // The best stage that each job reaches, in the order the jobs were accepted.
 fn best_stages(edit scheduler: Scheduler) -> List<Int> {
@@ -21,6 +21,28 @@ test "value per cycle wins, and not value alone" {
   var scheduler =
     scheduler_with([job(13, 1, [(10, 50)]), job(13, 1, [(5, 30)]), job(13, 1, [(5, 30)])])
   expect best_stages(edit scheduler) == [0, 1, 1]
+}
+
+test "value per cycle wins even where another choice would earn far more" {
+  var scheduler = scheduler_with([(1, 2), (1000, 1999)].map(stage => job_of(1002, [(1, 0), stage])))
+  expect scheduler.run_all()
+    == [answer(0, stage: 1, value: 2, at: 2), answer(1, stage: 0, value: 0, at: 3)]
+  expect scheduler.now == 3
+}
+
+test "a worthless refinement gets a later job refused, but only by the cycles that it has had" {
+  var scheduler = scheduler_with([job(100, 1, [(89, 0)]), job(100, 10)])
+  var sooner = copy scheduler
+  later = job_of(100, [(5, 1000)])
+  expect scheduler.run_until(90) == [answer(0, stage: 1, value: 1, at: 90)]
+  expect scheduler.submit(later) fails Refused { needed: 5, room: 0 }
+
+  expect sooner.run_until(85).is_empty() and sooner.submit(later) == 2
+  expect sooner.run_all() == [
+    answer(0, stage: 0, value: 1, at: 85),
+    answer(1, stage: 0, value: 1, at: 95),
+    answer(2, stage: 0, value: 1000, at: 100),
+  ]
 }
 
 test "a better refinement that can wait leaves the early cycles to one that can't" {
