@@ -69,7 +69,7 @@ internal inline fn Bids.place<W: Word>(edit self, ledger: Ledger<W>, bid: Bid) {
   @enqueue(ledger, @ticket(@all.size - 1))
 }
 
-// Takes the bid of a refinement that was the weakest up to the first late job, which is its
+// Takes the bid of a refinement that was the weakest up to the first overrun, which is its
 // barrier. It waits for `sift_losers`, and no other kind of bid may be placed until then.
 internal inline fn Bids.add_loser(edit self, bid: Bid) { @all.push(bid) }
 

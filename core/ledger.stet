@@ -428,7 +428,7 @@ inline fn Ledger.set_stage(edit self, slot: Slot, stage: Int, cycles: Int, value
 }
 
 // The cycles that the job still needs to finish this stage.
-internal fn Ledger.cycles_through(self, slot: Slot, stage: Int) -> Int {
+internal fn Ledger.left_through(self, slot: Slot, stage: Int) -> Int {
   proved require @is_open(slot) and 0 <= stage < @records[slot].stage_count
   claim result == @records[slot].left_through(stage)
 
@@ -440,14 +440,14 @@ internal fn Ledger.mandatory_left(self, slot: Slot) -> Int {
   proved require @is_open(slot)
   claim result == @records[slot].mandatory_left()
 
-  @cycles_through(slot, 0)
+  @left_through(slot, 0)
 }
 
 internal fn Ledger.planned_left(self, slot: Slot) -> Int {
   proved require @is_open(slot)
   claim result == @records[slot].planned_left()
 
-  @cycles_through(slot, @planned(slot) - 1)
+  @left_through(slot, @planned(slot) - 1)
 }
 
 // The cycles that a refinement still needs.
@@ -457,7 +457,7 @@ internal fn Ledger.cycles_left(self, slot: Slot, stage: Int) -> Int {
   claim result > 0 or stage < @records[slot].finished
 
   proof look_up_stage(self, slot, stage)
-  @cycles_through(slot, stage) - @cycles_through(slot, stage - 1)
+  @left_through(slot, stage) - @left_through(slot, stage - 1)
 }
 
 // The rate of an unfinished refinement. One that's next in line counts only the cycles that it
@@ -636,7 +636,7 @@ internal inline fn Ledger.run(edit self, slot: Slot, now: Time, until: Time) -> 
   spec before = self
   proof next_stage_is_planned(was)
   stage = @finished(slot)
-  left = @cycles_through(slot, stage)
+  left = @left_through(slot, stage)
   cycles = min(left, until - now)
   (finished, spent) = (stage + Int(cycles == left), @spent(slot) + cycles)
   @set_progress(slot, finished, spent)

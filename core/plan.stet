@@ -17,7 +17,7 @@ import ./open_job {
 }
 import ./rate { ranks_are_wrong, top_rank }
 import ./spare_tree {
-  Both, Demand, Late, Place, SpareTree, Spot, look_at_order, look_at_times, valid_is_in_range,
+  Both, Demand, Overrun, Place, SpareTree, Spot, look_at_order, look_at_times, valid_is_in_range,
 }
 import ./word { Word }
 
@@ -497,12 +497,12 @@ simd fn Plan.settle(edit self, now: ProofOnly<Time>) {
   claim @is_settled(now) and identical(@open, old @open)
 
   @has_new_jobs = false
-  while @tree.first_late() is some(late) {
+  while @tree.first_overrun() is some(overrun) {
     // Only the plan changes, and never the open jobs.
     invariant @is_sound(now) and identical(@open, old @open) and not @has_new_jobs
 
-    weakest = @weakest_through(now, late, top_rank) else ranks_are_wrong()
-    loser = @last_planned(now, weakest, late)
+    weakest = @weakest_through(now, overrun, top_rank) else ranks_are_wrong()
+    loser = @last_planned(now, weakest, overrun)
     @push_out(now, weakest, loser)
     @bids.add_loser(loser)
   }
@@ -531,13 +531,13 @@ simd fn Plan.decide(edit self, now: ProofOnly<Time>, bid: Bid) {
   proof record_is_sound(@ledger, bid.slot)
   proof bid_is_short(@ledger, bid)
   place = @tree.place_of(bid.slot, @ledger.leaf(bid.slot))
-  while @tree.first_late_with(place, bid.cycles) is some(late) {
+  while @tree.first_overrun_with(place, bid.cycles) is some(overrun) {
     invariant @is_sound(now) and fits(@tree.bookings, :planned)
     invariant @is_next(bid) and @holds(place, bid.slot) and @has_barriers()
 
     clearly_stronger = (bid.rank | 1) + 1
-    weakest = @weakest_through(now, late, clearly_stronger) else return
-    rival = @last_planned(now, weakest, late)
+    weakest = @weakest_through(now, overrun, clearly_stronger) else return
+    rival = @last_planned(now, weakest, overrun)
 
     // It can't run without its own job's earlier stages.
     if rival.slot == bid.slot or not bid.beats(rival, @ledger) { return }
@@ -553,24 +553,29 @@ simd fn Plan.decide(edit self, now: ProofOnly<Time>, bid: Bid) {
   if bid.barrier is none { @bid_for_next_stage(now, bid.slot, bid.deadline) }
 }
 
-inline fn Plan.weakest_through(edit self, now: ProofOnly<Time>, late: Late, limit: Int) -> Place? {
-  proved require @is_sound(now) and @tree.has_job(late.place) and limit <= top_rank + 1
+inline fn Plan.weakest_through(
+  edit self,
+  now: ProofOnly<Time>,
+  overrun: Overrun,
+  limit: Int,
+) -> Place? {
+  proved require @is_sound(now) and @tree.has_job(overrun.place) and limit <= top_rank + 1
   claim identical(self, Plan { ..old self, tree: @tree }) and @tree.keeps_places_of(old @tree)
   claim @tree.keeps_jobs_of(old @tree)
   claim if result is some(place) { @tree.has_job(place) }
 
-  @tree.weakest_through(late.place, limit, @ledger)
+  @tree.weakest_through(overrun.place, limit, @ledger)
 }
 
-// The bid that a job's last planned refinement would make, if it were pushed out for `late`.
-inline fn Plan.last_planned(self, now: ProofOnly<Time>, place: Place, late: Late) -> Bid {
-  proved require @is_sound(now) and @tree.has_job(place) and @tree.has_late(late)
-  claim @holds(place, result.slot) and @is_last(result) and result.barrier == late.place
+// The bid that a job's last planned refinement would make, if it were pushed out for `overrun`.
+inline fn Plan.last_planned(self, now: ProofOnly<Time>, place: Place, overrun: Overrun) -> Bid {
+  proved require @is_sound(now) and @tree.has_job(place) and @tree.has_overrun(overrun)
+  claim @holds(place, result.slot) and @is_last(result) and result.barrier == overrun.place
 
   slot = @tree.slot(place)
   @ledger.prefetch(slot)
   bid = @bid_for(slot, @ledger.weakest_stage(slot), @tree.deadline(place))
-  Bid { ..bid, barrier: late.place, spare: late.spare + bid.cycles }
+  Bid { ..bid, barrier: overrun.place, spare: overrun.spare + bid.cycles }
 }
 
 inline fn Plan.push_out(edit self, now: ProofOnly<Time>, place: Place, bid: Bid) {

@@ -110,10 +110,10 @@ fn Pair.expect_same_answers(edit self, probe: Deadline) {
   }
 
   rates = RateTable { rates: Map.of(@entries, entry => (entry.slot, @rate(entry.wish))) }
-  var end: Int = @now, weakest = 0, margins = List<Late>()
+  var end: Int = @now, weakest = 0, margins = List<Overrun>()
   for at, entry in @entries {
     end += entry.wish.cycles().planned
-    margins.push(Late { place: places[at], spare: entry.deadline - end })
+    margins.push(Overrun { place: places[at], spare: entry.deadline - end })
     expect @tree.spare_at(places[at]) == entry.deadline - end
 
     if not @rate(@entries[weakest].wish).is_below(@rate(entry.wish)) { weakest = at }
@@ -121,10 +121,10 @@ fn Pair.expect_same_answers(edit self, probe: Deadline) {
     expect found == if @entries[weakest].wish.optional > 0 { places[weakest] } else { none }
   }
 
-  expect @tree.first_late() == margins.first_where(margin => margin.spare < 0)
+  expect @tree.first_overrun() == margins.first_where(margin => margin.spare < 0)
   for at, place in places {
-    tighter = margins[at..].map(margin => Late { ..margin, spare: margin.spare - 20 })
-    expect @tree.first_late_with(place, 20) == tighter.first_where(margin => margin.spare < 0)
+    tighter = margins[at..].map(margin => Overrun { ..margin, spare: margin.spare - 20 })
+    expect @tree.first_overrun_with(place, 20) == tighter.first_where(margin => margin.spare < 0)
   }
 }
 

@@ -2,8 +2,9 @@
 
 part of spare_tree
 
-// A job that would be late, and how many cycles it has to spare, which is less than none.
-pub data Late { place: Place, spare: Int }
+// A job whose planned work, refinements included, would end after its deadline. `spare` is how many
+// cycles it has to spare, which is less than none.
+pub data Overrun { place: Place, spare: Int }
 
 // Whether the first job could have this many more cycles, with no job made late.
 internal inline fn SpareTree.can_spare(self, cycles: Int) -> Bool {
@@ -35,7 +36,7 @@ internal inline fn SpareTree.can_spare(self, cycles: Int) -> Bool {
 
 // When a leaf's planned work did start.
 inline fn SpareTree.start_of(self, leaf: u32) -> Int {
-  proved require @is_on_time() and @level(leaf) == 0
+  proved require @has_no_overrun() and @level(leaf) == 0
   claim result == @origin(:planned, leaf) and W.bias <= result <= W.bias + W.horizon
 
   proof read_on_time(self, leaf)
@@ -54,26 +55,30 @@ inline fn SpareTree.start_of(self, leaf: u32) -> Int {
   start
 }
 
-// Whether it has jobs, and none of them is planned to be late.
-internal spec fn SpareTree.is_on_time(self) -> Bool {
+// Whether it has jobs, and all of their planned work ends by their deadlines.
+internal spec fn SpareTree.has_no_overrun(self) -> Bool {
   @is_valid() and @size > 0 and @can_all_spare(:planned, 0, @size, 0)
 }
 
 // How long before its deadline a job is planned to end.
 internal inline fn SpareTree.spare_at(self, place: Place) -> Int {
-  proved require @is_on_time() and @has_job(place)
+  proved require @has_no_overrun() and @has_job(place)
 
   @nodes[place.leaf].planned[place.lane].int() - @start_of(place.leaf)
 }
 
-internal spec fn SpareTree.has_late(self, late: Late) -> Bool {
-  @has_job(late.place) and -2 * W.horizon <= late.spare < 0
+internal spec fn SpareTree.has_overrun(self, overrun: Overrun) -> Bool {
+  @has_job(overrun.place) and -2 * W.horizon <= overrun.spare < 0
 }
 
-// The first job that the plan would make late.
-internal inline fn SpareTree.first_late(self) -> Late? {
+// The first job whose planned work would overrun its deadline.
+internal inline fn SpareTree.first_overrun(self) -> Overrun? {
   proved require @is_valid() and @size > 0
-  claim if result is some(late) { @has_late(late) } else { @can_all_spare(:planned, 0, @size, 0) }
+  claim if result is some(overrun) {
+    @has_overrun(overrun)
+  } else {
+    @can_all_spare(:planned, 0, @size, 0)
+  }
 
   lanes = rows.mask_below(@nodes[@root].planned, @start.planned)
   if lanes == 0 {
@@ -82,15 +87,15 @@ internal inline fn SpareTree.first_late(self) -> Late? {
   }
 
   lane = highest_lane(lanes)
-  proof highest_is_first_late(self, @root, lanes, lane, 0)
-  @first_late_under(@root, @height, @start.planned, lane)
+  proof highest_is_first_overrun(self, @root, lanes, lane, 0)
+  @first_overrun_under(@root, @height, @start.planned, lane)
 }
 
-// The first job from this one on that would be late if this one had that many more cycles.
-internal inline fn SpareTree.first_late_with(self, place: Place, cycles: Int) -> Late? {
-  proved require @is_on_time() and @has_job(place) and 0 <= cycles < W.horizon
-  claim if result is some(late) {
-    @has_late(late)
+// The first job from this one on that would overrun if this one had that many more cycles.
+internal inline fn SpareTree.first_overrun_with(self, place: Place, cycles: Int) -> Overrun? {
+  proved require @has_no_overrun() and @has_job(place) and 0 <= cycles < W.horizon
+  claim if result is some(overrun) {
+    @has_overrun(overrun)
   } else {
     @can_all_spare(:planned, @position(place), @size, cycles)
   }
@@ -123,27 +128,27 @@ internal inline fn SpareTree.first_late_with(self, place: Place, cycles: Int) ->
   proof read_lane(self, index, lane)
   proof if level > 0 { read_lane(self, index, lane + 1) }
   prove @starts_in_time(@edge(index, lane + 1))
-  @first_late_under(index, level, start, lane)
+  @first_overrun_under(index, level, start, lane)
 }
 
-// Follows the earliest of a node's late lanes down to a job, where its work starts at `top_start`.
-inline fn SpareTree.first_late_under(
+// Follows the earliest of a node's overruns down to a job, where its work starts at `top_start`.
+inline fn SpareTree.first_overrun_under(
   self,
   top: u32,
   level: Int,
   top_start: Int,
   top_lane: Int,
-) -> Late {
+) -> Overrun {
   spec cycles = top_start - @origin(:planned, top)
 
   proved require @is_valid() and @size > 0 and @level(top) == level and 0 <= cycles < W.horizon
-  proved require @is_first_late(top, top_lane, cycles)
-  claim @has_late(result)
+  proved require @is_first_overrun(top, top_lane, cycles)
+  claim @has_overrun(result)
 
   var index: Int = top, start = top_start, lane = top_lane
   for depth in 0..level {
     invariant @level(index) == level - depth and start == @origin(:planned, index) + cycles
-    invariant @is_first_late(index, lane, cycles)
+    invariant @is_first_overrun(index, lane, cycles)
 
     spec (parent, parent_lane) = (index, lane)
     proof read_lane(self, index, lane)
@@ -152,14 +157,14 @@ inline fn SpareTree.first_late_under(
     index = @nodes[index].children[lane].int()
     lanes = rows.mask_below(@nodes[index].planned, start)
     lane = highest_lane(lanes)
-    proof late_lane_has_cause(self, parent, parent_lane, cycles, lanes)
-    proof highest_is_first_late(self, index, lanes, lane, cycles)
+    proof overrun_has_cause(self, parent, parent_lane, cycles, lanes)
+    proof highest_is_first_overrun(self, index, lanes, lane, cycles)
   }
 
   proof read_origin(self, index)
   proof read_lane(self, index, 0)
   proof lane_is_in_range(self, :planned, index, lane)
-  Late {
+  Overrun {
     place: Place { leaf: u32(index), lane: u32(lane) },
     spare: @nodes[index].planned[lane].int() - start,
   }

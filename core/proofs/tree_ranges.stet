@@ -202,11 +202,11 @@ proof fn timely_origin_is_low<W: Word, n>(tree: SpareTree<W, n>, i: Int) {
   claim W.bias <= tree.origin(:planned, i) <= W.bias + W.horizon
 }
 
-// What a search needs to know of a node, on its way up a tree that's on time.
+// What a search needs to know of a node, on its way up a tree that has no overrun.
 proof fn read_on_time<W: Word, n>(tree: SpareTree<W, n>, i: Int) {
   spec (parent, lane) = (tree.parent(i), tree.lane(i))
 
-  require tree.is_on_time(), tree.is_live(i)
+  require tree.has_no_overrun(), tree.is_live(i)
 
   claim tree.has_root() and tree.node_has_shape(i) and tree.count(i) < n and tree.has_ranges()
   claim (i == tree.root) == (tree.level(i) == tree.height)
@@ -378,8 +378,8 @@ proof fn booking_keeps_timely<W: Word, n>(
   }
 }
 
-// The first of a node's lanes that are late, where its work starts this many cycles later.
-spec fn SpareTree.is_first_late(self, i: Int, lane: Int, cycles: Int) -> Bool {
+// The first of a node's lanes that overrun, where its work starts this many cycles later.
+spec fn SpareTree.is_first_overrun(self, i: Int, lane: Int, cycles: Int) -> Bool {
   @is_live(i)
     and 0 <= lane < @count(i)
     and @latest(:planned, i, lane) < @origin(:planned, i) + cycles
@@ -388,13 +388,13 @@ spec fn SpareTree.is_first_late(self, i: Int, lane: Int, cycles: Int) -> Bool {
 }
 
 // Whether a mask has the lanes of a node that start too late.
-spec fn SpareTree.are_late(self, i: Int, lanes: u64, start: Int) -> Bool {
+spec fn SpareTree.are_overruns(self, i: Int, lanes: u64, start: Int) -> Bool {
   start <= W.most and every k in 0..64 {
     has_bit(lanes, k) == (k < n and @latest(:planned, i, k) < start)
   }
 }
 
-proof fn highest_is_first_late<W: Word, n>(
+proof fn highest_is_first_overrun<W: Word, n>(
   tree: SpareTree<W, n>,
   i: Int,
   lanes: u64,
@@ -403,15 +403,15 @@ proof fn highest_is_first_late<W: Word, n>(
 ) {
   require tree.is_valid(), tree.is_live(i), tree.starts_in_time(tree.low(i))
   require cycles == 0 or (cycles > 0 and tree.low(i) > 0)
-  require tree.are_late(i, lanes, tree.origin(:planned, i) + cycles)
+  require tree.are_overruns(i, lanes, tree.origin(:planned, i) + cycles)
   require has_bit(lanes, lane), every k in lane + 1..64 { not has_bit(lanes, k) }
-  claim tree.is_first_late(i, lane, cycles)
+  claim tree.is_first_overrun(i, lane, cycles)
 
   if lane + 1 < tree.count(i) { lane_is_in_range(tree, :planned, i, lane + 1) }
 }
 
-// A late lane's child has a late lane.
-proof fn late_lane_has_cause<W: Word, n>(
+// If a lane overruns, so does one of its child's.
+proof fn overrun_has_cause<W: Word, n>(
   tree: SpareTree<W, n>,
   i: Int,
   lane: Int,
@@ -420,8 +420,8 @@ proof fn late_lane_has_cause<W: Word, n>(
 ) {
   spec child = tree.child(i, lane)
 
-  require tree.is_valid(), tree.is_first_late(i, lane, cycles), tree.level(i) > 0
-  require tree.are_late(child, lanes, tree.origin(:planned, child) + cycles)
+  require tree.is_valid(), tree.is_first_overrun(i, lane, cycles), tree.level(i) > 0
+  require tree.are_overruns(child, lanes, tree.origin(:planned, child) + cycles)
 
   claim lanes != 0
 
