@@ -172,7 +172,7 @@ internal fn Ledger.progress(self, slot: Slot, deadline: Time) -> Progress {
   claim result.finished_stages == record.finished
   claim result.value == record.job.value_through(record.finished - 1)
 
-  proof look_up(self, slot)
+  proof words_spell_record(self, slot)
   finished_stages = @finished(slot)
   value = if finished_stages == 0 { 0 } else { @total_value(slot, finished_stages - 1) }
   Progress { deadline, finished_stages, value, cycles: @spent(slot) }
@@ -185,7 +185,7 @@ internal fn Ledger.job(self, slot: Slot, deadline: Time) -> Job {
   proved require @is_open(slot) and deadline == @records[slot].job.deadline
   claim result == whole
 
-  proof look_up(self, slot)
+  proof words_spell_record(self, slot)
   proof totals_start(whole)
   var refinements = List<Stage>()
   refinements.reserve(@stage_count(slot) - 1)
@@ -406,7 +406,7 @@ internal fn Ledger.restore(edit self, slot: Slot, spent: Int) {
     spent,
   })
 
-  proof look_up(self, slot)
+  proof words_spell_record(self, slot)
   proof totals_start(was.job)
   var finished = 0
   while finished < @stage_count(slot) and @total_cycles(slot, finished) <= spent { finished += 1 }
@@ -432,7 +432,7 @@ internal fn Ledger.left_through(self, slot: Slot, stage: Int) -> Int {
   proved require @is_open(slot) and 0 <= stage < @records[slot].stage_count
   claim result == @records[slot].left_through(stage)
 
-  proof look_up_stage(self, slot, stage)
+  proof words_spell_stage(self, slot, stage)
   max(@total_cycles(slot, stage) - @spent(slot), 0)
 }
 
@@ -456,7 +456,7 @@ internal fn Ledger.cycles_left(self, slot: Slot, stage: Int) -> Int {
   claim result == @records[slot].cycles_left(stage) and 0 <= result < W.horizon
   claim result > 0 or stage < @records[slot].finished
 
-  proof look_up_stage(self, slot, stage)
+  proof words_spell_stage(self, slot, stage)
   @left_through(slot, stage) - @left_through(slot, stage - 1)
 }
 
@@ -482,7 +482,7 @@ inline fn Ledger.poorest_through(self, slot: Slot, stage: Int) -> Int {
   proved require @is_open(slot) and @records[slot].finished < stage < @records[slot].stage_count
   claim 1 <= result <= stage and @has_own_rank(slot, result)
 
-  proof look_up(self, slot)
+  proof words_spell_record(self, slot)
   checkpoint = checkpoint_for(stage, @finished(slot))
   @poorer(slot, @rated_by(slot, checkpoint), @rated_by(slot, stage))
 }
@@ -523,7 +523,7 @@ internal fn Ledger.rerate(edit self, slot: Slot) {
   claim identical(@records, old @records)
 
   // All of the record's words are inside the list.
-  proof look_up(self, slot)
+  proof words_spell_record(self, slot)
   (next, stage_count) = (@finished(slot), @stage_count(slot))
   if next == 0 { return }
 
@@ -562,7 +562,7 @@ inline fn Ledger.rate_against(edit self, slot: Slot, stage: Int, rival: Int) -> 
   claim rival <= result <= stage and @has_own_rank(slot, result)
 
   spec before = self
-  proof look_up(self, slot)
+  proof words_spell_record(self, slot)
   poorest = @poorer(slot, rival, stage)
   word = if poorest == stage { @own_rate(slot, stage).rank() } else { rated_as + poorest }
   @set(stage_at(slot, stage) + rank_at, word)
@@ -610,7 +610,7 @@ fn Ledger.own_rate(self, slot: Slot, refinement: Int) -> Rate {
   claim result.cycles == @records[slot].job.refinements[refinement - 1].cycles
   claim result.value == @records[slot].job.refinements[refinement - 1].value
 
-  proof look_up_stage(self, slot, refinement)
+  proof words_spell_stage(self, slot, refinement)
   Rate {
     value: @total_value(slot, refinement) - @total_value(slot, refinement - 1),
     cycles: @total_cycles(slot, refinement) - @total_cycles(slot, refinement - 1),
@@ -669,7 +669,7 @@ inline fn Ledger.set_progress(edit self, slot: Slot, finished: Int, spent: Int) 
   claim @is_valid() and @updates(old self, slot, record)
 
   spec before = self
-  proof look_up(self, slot)
+  proof words_spell_record(self, slot)
   @set(slot + finished_at, finished)
   @set(slot + spent_at, spent)
   @records = proof_only(@records.with_entry(slot, record))
@@ -686,7 +686,7 @@ internal inline fn Ledger.close(edit self, slot: Slot, now: Time) -> Answer {
   claim identical(@records, (old @records).without(slot))
 
   spec before = self
-  proof look_up(self, slot)
+  proof words_spell_record(self, slot)
   best_stage = @finished(slot) - 1
   value = @total_value(slot, best_stage)
   answer = Answer { job: @id(slot), best_stage, value, returned_at: now }

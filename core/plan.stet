@@ -17,7 +17,8 @@ import ./open_job {
 }
 import ./rate { ranks_are_wrong, top_rank }
 import ./spare_tree {
-  Both, Demand, Overrun, Place, SpareTree, Spot, look_at_order, look_at_times, valid_is_in_range,
+  Both, Demand, Overrun, Place, SpareTree, Spot, valid_is_in_order, times_are_in_range,
+  valid_is_in_range,
 }
 import ./word { Word }
 
@@ -294,16 +295,16 @@ simd fn replanted<V: Word, W: Word, m, n>(
   claim ledger.is_valid() and identical(ledger.records, old ledger.records)
 
   var tree = SpareTree<W, n>.new()
-  proof look_at_order(from)
+  proof valid_is_in_order(from)
   for at, place in from.places() {
     invariant tree.is_valid()
       and tree.bookings == from.bookings[..at]
       and (at == 0 or (tree.epoch == now and tree.now == now))
 
     proof {
-      read(books, at)
+      books_agree_on(books, at)
       record_is_sound(ledger, books.bookings[at].slot)
-      look_at_times(from, at, at)
+      times_are_in_range(from, at, at)
     }
 
     demand = demand_of(ledger, from.slot(place), from.deadline(place))
@@ -330,7 +331,7 @@ internal simd fn Plan.step(edit self, edit now: Time, until: Time) -> Event? {
   }
 
   first = @tree.first()
-  proof look_at(self, now, 0)
+  proof sound_plan_agrees_on(self, now, 0)
   slot = @tree.slot(first)
   if @ledger.planned_left(slot) == 0 and not @fill_gap(now, first, slot) {
     return :returned(@answer(now, slot))
@@ -362,7 +363,7 @@ internal simd fn Plan.run(edit self, edit now: Time, until: Time) -> List<Answer
     invariant @is_settled(now) and have_run(old @open, old now, answers, now, @open)
 
     first = @tree.first()
-    proof look_at(self, now, 0)
+    proof sound_plan_agrees_on(self, now, 0)
     slot = @tree.slot(first)
     @ledger.prefetch(@tree.slot(@tree.soon_after(first, prefetch_distance)))
 
@@ -405,7 +406,7 @@ inline fn Plan.run_stage(edit self, slot: Slot, edit now: Time, until: Time) -> 
   claim @open == worked_on(old @open, now - old now)
 
   spec before = self
-  proof read(@books(now), 0)
+  proof books_agree_on(@books(now), 0)
   proof next_stage_is_planned(@ledger.records[slot])
   slice = @ledger.run(slot, now, until)
   @tree.delay_mandatory(if slice.stage > 0 { slice.end - now } else { 0 }, proof_only(slice.end))
@@ -422,7 +423,7 @@ inline fn Plan.run_planned(edit self, slot: Slot, edit now: Time) {
   claim now >= old now and @open == worked_on(old @open, now - old now)
 
   spec before = self
-  proof read(@books(now), 0)
+  proof books_agree_on(@books(now), 0)
   optional = @ledger.planned_left(slot) - @ledger.mandatory_left(slot)
   end = @ledger.run_planned(slot, now)
   @tree.delay_mandatory(optional, proof_only(end))
@@ -438,7 +439,7 @@ inline fn Plan.answer(edit self, now: Time, slot: Slot) -> Answer {
   claim (old @open)[0].is_answered_by(result) and result.returned_at == now
 
   spec before = self
-  proof look_at(self, now, 0)
+  proof sound_plan_agrees_on(self, now, 0)
   proof next_stage_is_planned(@ledger.records[slot])
   @tree.remove_first()
   answer = @ledger.close(slot, now)
@@ -470,11 +471,11 @@ internal fn Plan.reservations(self, now: ProofOnly<Time>) -> List<Slice> {
   proved require @is_valid(now)
 
   var reserved = List<Slice>(), next_start: Time = end_of_time
-  proof if @tree.size > 0 { look_at(self, now, @tree.size - 1) }
+  proof if @tree.size > 0 { sound_plan_agrees_on(self, now, @tree.size - 1) }
   for at, place in reverse @tree.places() {
     invariant at == 0 or @books(now).begin(:mandatory, at) <= next_start
 
-    proof read(@books(now), at)
+    proof books_agree_on(@books(now), at)
     proof ends_rise(@books(now), 0, at)
     slot = @tree.slot(place)
     if @ledger.mandatory_left(slot) == 0 { continue }
@@ -587,7 +588,7 @@ inline fn Plan.push_out(edit self, now: ProofOnly<Time>, place: Place, bid: Bid)
   spec before = self
   proof totals_rise(@ledger.records[bid.slot].job, bid.stage - 1, bid.stage)
   proof totals_rise(@ledger.records[bid.slot].job, 0, bid.stage - 1)
-  proof look_at(self, now, @tree.position(place))
+  proof sound_plan_agrees_on(self, now, @tree.position(place))
   @ledger.set_planned(bid.slot, bid.stage)
   @tree.drop_work(place, bid.cycles, @ledger.rank(bid.slot, bid.stage - 1))
   proof replanning_keeps_sound(before, self, now, place, bid.slot, bid.stage, -bid.cycles)

@@ -76,7 +76,7 @@ internal spec fn SpareTree.is_valid(self) -> Bool {
   opaque
 
   claim if result { @size == @bookings.size } by {
-    if @has_shape() { look_at(self, @root) }
+    if @has_shape() { node_is_well_shaped(self, @root) }
   }
 
   @has_layout(no_node) and @is_sound()
@@ -161,7 +161,7 @@ internal fn SpareTree.first(self) -> Place {
   proved require @is_valid() and @size > 0
   claim @position(result) == 0
 
-  proof read_lane(self, @first_leaf, 0)
+  proof lane_is_right(self, @first_leaf, 0)
   Place { leaf: @first_leaf, lane: u32(@nodes[@first_leaf].header.size - 1) }
 }
 
@@ -195,7 +195,7 @@ internal inline fn SpareTree.place_of(self, slot: Slot, leaf: Int) -> Place {
   if u32.of(leaf) is some(index) and @nodes.get(index) is some(node) {
     place = Place { leaf: index, lane: u32(lowest_lane(rows.mask_equal(node.children, slot))) }
     if @is_job(place) {
-      proof read_lane(self, index, place.lane)
+      proof lane_is_right(self, index, place.lane)
       return place
     }
   }
@@ -232,7 +232,7 @@ fn SpareTree.list_places(self, index: u32, level: Int, edit places: List<Place>)
   for lane in reverse 0..@nodes[index].header.size {
     invariant places.size == @edge(index, lane)
 
-    proof read_lane(self, index, lane)
+    proof lane_is_right(self, index, lane)
     if level > 0 {
       // allow(deep-input): each call goes down a level of the tree.
       @list_places(u32(@nodes[index].children[lane].int()), level - 1, edit places)
@@ -266,8 +266,8 @@ fn SpareTree.work_before_child(self, index: Int, lane: Int) -> Both {
   claim @origin_fits(child) and @origin_fits(index)
 
   proof {
-    look_at_lane(self, index, lane)
-    look_at_size(self, child)
+    lane_is_inside_node(self, index, lane)
+    node_is_not_empty(self, child)
     lane_is_in_range(self, :mandatory, index, lane)
     lane_is_in_range(self, :planned, index, lane)
     lane_is_in_range(self, :mandatory, child, 0)
@@ -301,14 +301,14 @@ internal inline fn SpareTree.find(self, now: Time, deadline: Time) -> Spot {
   claim @is_spot(result, now, deadline)
   claim @has_room(gap, deadline - max(now, @begin(:mandatory, gap, now)), result.room)
 
-  proof read_lane(self, @root, 0)
+  proof lane_is_right(self, @root, 0)
   window = deadline - now
   if @size == 0 {
     place = Place { leaf: @root, lane: 0 }
     return Spot { place, room: window, unplanned: window, rival: top_rank, before: twice(0) }
   }
 
-  proof read_origin(self, @root)
+  proof valid_origin_fits(self, @root)
   prove every k in 0..n { @latest(:planned, @root, k) >= W.bias - W.horizon } by {
     lane_is_in_range(self, :planned, @root, k)
   }
@@ -334,10 +334,10 @@ internal inline fn SpareTree.find(self, now: Time, deadline: Time) -> Spot {
     invariant @is_due_after(@high(index), deadline) and @has_room(@high(index), window, room)
     invariant @low(index) == 0 or @booking(@low(index)).deadline <= deadline
 
-    proof read_lane(self, index, 0)
+    proof lane_is_right(self, index, 0)
     node = @nodes[index]
     lane = min(lane, node.header.size - 1)
-    proof read_lane(self, index, lane)
+    proof lane_is_right(self, index, lane)
     proof lane_divides_jobs(self, index, lane, deadline)
     room = @room_before(index, lane, start.mandatory, room)
     start = start.plus(@work_before_child(index, lane))
@@ -346,15 +346,15 @@ internal inline fn SpareTree.find(self, now: Time, deadline: Time) -> Spot {
   }
 
   proof {
-    read_lane(self, index, 0)
-    read_lane(self, index, @count(index))
-    read_lane(self, index, @count(index) - 1)
+    lane_is_right(self, index, 0)
+    lane_is_right(self, index, @count(index))
+    lane_is_right(self, index, @count(index) - 1)
     prove lane <= @count(index)
-    read_lane(self, index, lane)
+    lane_is_right(self, index, lane)
     lane_divides_jobs(self, index, lane, deadline)
-    read_origin(self, index)
-    look_inside(self)
-    look_at_times(self, @high(index) - lane - 1, 0)
+    valid_origin_fits(self, index)
+    valid_is_sound(self)
+    times_are_in_range(self, @high(index) - lane - 1, 0)
   }
 
   before = if lane < @nodes[index].header.size {
@@ -381,8 +381,8 @@ inline fn SpareTree.room_before(self, index: Int, end: Int, start: Int, room: In
   claim result <= room and @can_all_spare(:mandatory, @edge(index, end), @high(index), result)
   claim result == room or @has_one_with(@edge(index, end), @high(index), result)
 
-  proof read_lane(self, index, 0)
-  proof read_origin(self, index)
+  proof lane_is_right(self, index, 0)
+  proof valid_origin_fits(self, index)
   prove every k in 0..end { @latest(:mandatory, index, k) - start >= -W.horizon } by {
     lane_is_in_range(self, :mandatory, index, k)
   }
@@ -394,7 +394,7 @@ inline fn SpareTree.room_before(self, index: Int, end: Int, start: Int, room: In
       @has_one_with(@edge(index, end), @high(index), spare)
     }
   } by {
-    read_lane(self, index, k)
+    lane_is_right(self, index, k)
     prove @edge(index, end) <= @edge(index, k + 1) by {
       unfold @is_valid()
       edges_fall(self, index, k + 1, end)

@@ -49,13 +49,13 @@ internal inline fn SpareTree.insert(edit self, now: Time, spot: Spot, demand: De
   }
 
   spec (gap, new) = (@gap(spot), @booking_for(now, spot, demand))
-  proof read_parent(self, spot.place.leaf)
+  proof parent_lane_is_right(self, spot.place.leaf)
   if @size == 0 { @restart(now) }
 
   spec started = self
   proof {
     valid_headers_fit(self)
-    look_at_times(self, @size - 1, 0)
+    times_are_in_range(self, @size - 1, 0)
   }
 
   (leaf, deadline) = (spot.place.leaf, demand.deadline - @epoch)
@@ -203,16 +203,16 @@ inline fn SpareTree.change_work(edit self, place: Place, cycles: Int, rank: Rank
   claim identical(@bookings, delayed(old @bookings, lag.position, 0, lag.cycles))
 
   spec first = self
-  proof look_inside(self)
+  proof valid_is_sound(self)
   proof valid_headers_fit(self)
-  proof look_at_times(self, @size - 1, 0)
+  proof times_are_in_range(self, @size - 1, 0)
   var index = place.leaf, lane: Int = place.lane, own_rank: Int = rank
   var change = if is_drop { cycles } else { -cycles }
   @length -= change
   @origins = proof_only(@origins_after(lag.position, 0, lag.cycles))
   @bookings = proof_only(delayed(@bookings, lag.position, 0, lag.cycles))
   proof {
-    look_at(first, index)
+    node_is_well_shaped(first, index)
     change_keeps_timely(first, self, lag.position, lag.cycles)
     layout_stays(first, self, no_node)
     starts_stay(first, self, :mandatory, 0)
@@ -309,9 +309,9 @@ internal inline fn SpareTree.catch_up(edit self, rank: Rank) {
 
   first = @first()
   proof {
-    look_inside(self)
+    valid_is_sound(self)
     valid_headers_fit(self)
-    look_at(self, first.leaf)
+    node_is_well_shaped(self, first.leaf)
     walk_starts(self, self, :mandatory, first, 0)
     walk_starts(self, self, :planned, first, 0)
   }

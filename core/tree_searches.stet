@@ -20,7 +20,7 @@ internal inline fn SpareTree.can_spare(self, cycles: Int) -> Bool {
     // The earliest lane may be held back by a job that has been removed.
     earliest = @nodes[index].header.size - 1
     if below_lane(rows.mask_below(@nodes[index].planned, start), earliest) != 0 { return false }
-    proof read_lane(self, index, earliest)
+    proof lane_is_right(self, index, earliest)
     proof lanes_can_spare(self, :planned, index, earliest, cycles)
     start += @work_before_child(index, earliest).planned
     index = @nodes[index].children[earliest].int()
@@ -39,14 +39,14 @@ inline fn SpareTree.start_of(self, leaf: u32) -> Int {
   proved require @has_no_overrun() and @level(leaf) == 0
   claim result == @origin(:planned, leaf) and W.bias <= result <= W.bias + W.horizon
 
-  proof read_on_time(self, leaf)
+  proof climb_stays_in_range(self, leaf)
   var index = leaf, start = @start.planned
   for level in 0..@height {
     invariant @level(index) == level
     invariant start - @start.planned == @origin(:planned, leaf) - @origin(:planned, index)
 
-    proof read_on_time(self, index)
-    proof read_on_time(self, @parent(index))
+    proof climb_stays_in_range(self, index)
+    proof climb_stays_in_range(self, @parent(index))
     header = @nodes[index].header
     start += header.latest_start.planned - @nodes[header.parent].planned[header.lane].int()
     index = header.parent
@@ -111,11 +111,11 @@ internal inline fn SpareTree.first_overrun_with(self, place: Place, cycles: Int)
       has_bit(lanes, k) == (k < end and @latest(:planned, index, k) < start)
     }
 
-    proof read_on_time(self, index)
+    proof climb_stays_in_range(self, index)
     proof lanes_can_spare(self, :planned, index, end, cycles)
     if level == @height { return none }
 
-    proof read_on_time(self, @parent(index))
+    proof climb_stays_in_range(self, @parent(index))
     header = @nodes[index].header
     spec end = header.lane
     index = header.parent
@@ -125,8 +125,8 @@ internal inline fn SpareTree.first_overrun_with(self, place: Place, cycles: Int)
   }
 
   lane = highest_lane(lanes)
-  proof read_lane(self, index, lane)
-  proof if level > 0 { read_lane(self, index, lane + 1) }
+  proof lane_is_right(self, index, lane)
+  proof if level > 0 { lane_is_right(self, index, lane + 1) }
   prove @starts_in_time(@edge(index, lane + 1))
   @first_overrun_under(index, level, start, lane)
 }
@@ -151,7 +151,7 @@ inline fn SpareTree.first_overrun_under(
     invariant @is_first_overrun(index, lane, cycles)
 
     spec (parent, parent_lane) = (index, lane)
-    proof read_lane(self, index, lane)
+    proof lane_is_right(self, index, lane)
     proof timely_origin_is_low(self, @child(index, lane))
     start += @work_before_child(index, lane).planned
     index = @nodes[index].children[lane].int()
@@ -161,8 +161,8 @@ inline fn SpareTree.first_overrun_under(
     proof highest_is_first_overrun(self, index, lanes, lane, cycles)
   }
 
-  proof read_origin(self, index)
-  proof read_lane(self, index, 0)
+  proof valid_origin_fits(self, index)
+  proof lane_is_right(self, index, 0)
   proof lane_is_in_range(self, :planned, index, lane)
   Overrun {
     place: Place { leaf: u32(index), lane: u32(lane) },
@@ -187,13 +187,13 @@ internal inline fn SpareTree.weakest_through(
   claim if result is some(place) { @has_job(place) }
 
   // The lowest so far is in `holder`, at `holder_level`, in a lane from `holder_start` on.
-  proof read_lane(self, last.leaf, 0)
+  proof lane_is_right(self, last.leaf, 0)
   var holder: Int = last.leaf, holder_level = 0, holder_start: Int = last.lane
   var index = holder, lowest = least_from(@nodes[index].ranks, last.lane)
   for level in 0..@height {
     invariant @level(index) == level and @level(holder) == holder_level >= 0
 
-    proof read_parent(self, index)
+    proof parent_lane_is_right(self, index)
     earlier = Int(@nodes[index].header.lane) + 1
     index = @nodes[index].header.parent
     rank = least_from(@nodes[index].ranks, earlier)
@@ -211,12 +211,12 @@ internal inline fn SpareTree.weakest_through(
   for depth in 0..holder_level {
     invariant @level(holder) == holder_level - depth and 0 <= lane < @count(holder) and lane < n
 
-    proof read_lane(self, holder, lane)
+    proof lane_is_right(self, holder, lane)
     holder = @nodes[holder].children[lane].int()
     lane = @lowest_in_use(holder, rows.mask_equal(@nodes[holder].ranks, lowest))
   }
 
-  proof read_lane(self, holder, lane)
+  proof lane_is_right(self, holder, lane)
   Place { leaf: u32(holder), lane: u32(lane) }
 }
 
@@ -240,7 +240,7 @@ fn SpareTree.weakest_by_rate(edit self, last: Place, rank: Int, rates: any Rates
 
   var index = last.leaf, weakest = @weakest_in(index, 0, last.lane, rank, none, rates)
   for level in 0..@height {
-    proof read_parent(self, index)
+    proof parent_lane_is_right(self, index)
     earlier = Int(@nodes[index].header.lane) + 1
     index = @nodes[index].header.parent
     weakest = @weakest_in(index, level + 1, earlier, rank, weakest, rates)
@@ -272,7 +272,7 @@ simd fn SpareTree.weakest_in(
   while lanes != 0 {
     lane = @lowest_in_use(index, lanes)
     lanes &= lanes - 1
-    proof read_lane(self, index, lane)
+    proof lane_is_right(self, index, lane)
     child = @nodes[index].children[lane].int()
     if level > 0 and @nodes[child].header.weakest is none {
       // allow(deep-input): each call goes down a level of the tree.

@@ -17,7 +17,7 @@ simd fn SpareTree.split_upward(edit self, leaf: u32) -> u32 {
     level += 1
   }
 
-  proof look_at(self, earlier)
+  proof node_is_well_shaped(self, earlier)
   proof roomy_is_valid(self, index)
   earlier
 }
@@ -36,7 +36,7 @@ inline fn SpareTree.split(edit self, later: u32, level: Int) -> u32 {
 
   if later == @root { @grow() }
 
-  proof look_at_lane(self, later, n / 2 - 1)
+  proof lane_is_inside_node(self, later, n / 2 - 1)
   moved_work = if level == 0 {
     @work_through_job(later, n / 2)
   } else {
@@ -47,13 +47,13 @@ inline fn SpareTree.split(edit self, later: u32, level: Int) -> u32 {
   earlier = @allocate()
   spec before = self
   proof {
-    look_at_split(self, later, earlier)
+    full_node_can_split(self, later, earlier)
     halves_will_fit(self, :mandatory, later, moved_work)
     halves_will_fit(self, :planned, later, moved_work)
     prove every k in 0..n {
       @cell(earlier, k).mandatory == W.most and @cell(earlier, k).planned == W.most
     } by {
-      look_at_sound(self, earlier, k)
+      each_lane_is_sound(self, earlier, k)
     }
   }
 
@@ -66,11 +66,11 @@ inline fn SpareTree.split(edit self, later: u32, level: Int) -> u32 {
 
   spec entered = self
   prove every k in 0..n / 2 { level == 0 or 0 <= @child(earlier, k) < @nodes.size } by {
-    look_at_child(before, later, n / 2 + k)
+    child_is_well_shaped(before, later, n / 2 + k)
   }
 
   prove every k in lane..@count(parent) { 0 <= @child(parent, k) < @nodes.size } by {
-    look_at_child(before, parent, max(k - 1, 0))
+    child_is_well_shaped(before, parent, max(k - 1, 0))
   }
 
   if level > 0 { @adopt(earlier, 0) }
@@ -180,7 +180,7 @@ fn SpareTree.grow(edit self) {
 
   root = @allocate()
   spec before = self
-  proof look_at(self, root)
+  proof node_is_well_shaped(self, root)
   prove every k in 0..n {
     is_near_bias<W>(@latest(:mandatory, @root, k)) and is_near_bias<W>(@latest(:planned, @root, k))
   } by {
@@ -242,7 +242,7 @@ fn SpareTree.remove_first_leaf(edit self) {
   for depth in 0..@height {
     invariant @level(first) == @height - depth and @low(first) == 0
 
-    proof look_at_lane(self, first, @count(first) - 1)
+    proof lane_is_inside_node(self, first, @count(first) - 1)
     first = u32(@nodes[first].children[@nodes[first].header.size - 1].int())
   }
 
@@ -263,7 +263,7 @@ inline fn SpareTree.unlink(edit self, index: u32) {
   claim @keeps_jobs_of(old self)
 
   spec before = self
-  proof look_up_from(self, index)
+  proof node_is_inside_parent(self, index)
   @free.push(index)
   @nodes[@nodes[index].header.parent].remove_earliest()
   @spans = proof_only(@spans.with_item_at(index, Span { level: free_level, low: 0, high: 0 }))

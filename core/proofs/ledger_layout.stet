@@ -171,7 +171,7 @@ spec fn Ledger.differs_within(self, before: Ledger<W>, start: Int, end: Int) -> 
     and every at in 0..@words.size { start <= at < end or @words[at] == before.words[at] }
 }
 
-proof fn look_up<W: Word>(ledger: Ledger<W>, slot: Slot) {
+proof fn words_spell_record<W: Word>(ledger: Ledger<W>, slot: Slot) {
   require ledger.is_open(slot)
 
   spec record = ledger.records[slot]
@@ -183,7 +183,7 @@ proof fn look_up<W: Word>(ledger: Ledger<W>, slot: Slot) {
   claim ledger.spells_ranks(slot, record.stage_count) and ledger.directory.is_valid()
 }
 
-proof fn look_up_stage<W: Word>(ledger: Ledger<W>, slot: Slot, stage: Int) {
+proof fn words_spell_stage<W: Word>(ledger: Ledger<W>, slot: Slot, stage: Int) {
   require ledger.is_open(slot)
 
   spec (record, job) = (ledger.records[slot], ledger.records[slot].job)
@@ -197,7 +197,7 @@ proof fn look_up_stage<W: Word>(ledger: Ledger<W>, slot: Slot, stage: Int) {
   claim 0 <= job.value_through(stage - 1) <= job.value_through(stage)
   claim stage < record.finished or record.spent < job.cycles_through(stage)
 
-  look_up(ledger, slot)
+  words_spell_record(ledger, slot)
 }
 
 // What running the next stage, or all that are planned, does to a record.
@@ -228,7 +228,7 @@ proof fn record_stays<V: Word, W: Word>(before: Ledger<V>, after: Ledger<W>, slo
 
   claim after.spells(slot, before.records[slot])
 
-  look_up(before, slot)
+  words_spell_record(before, slot)
 }
 
 // Writing inside one block leaves every other block's record as it was.
@@ -280,7 +280,7 @@ proof fn new_header_keeps_valid<W: Word>(before: Ledger<W>, after: Ledger<W>, sl
 
   claim after.is_valid()
 
-  look_up(before, slot)
+  words_spell_record(before, slot)
   lists_stay(before, after)
   new_record_keeps_valid(before, after, slot)
 }
@@ -301,7 +301,7 @@ proof fn new_rank_keeps_valid<W: Word>(
 
   claim after.is_valid()
 
-  look_up(before, slot)
+  words_spell_record(before, slot)
   new_record_keeps_valid(before, after, slot)
 }
 
@@ -329,7 +329,7 @@ proof fn new_block_keeps_valid<W: Word>(before: Ledger<W>, after: Ledger<W>, cla
 
   claim after.is_valid() and not after.records.has(slot)
 
-  if before.records.has(slot) { look_up(before, slot) }
+  if before.records.has(slot) { words_spell_record(before, slot) }
   lists_stay(before, after)
   unfold before.is_valid()
   others_stay(before, after, slot, 0)
@@ -351,7 +351,7 @@ proof fn reuse_keeps_valid<W: Word>(before: Ledger<W>, after: Ledger<W>, class: 
 
   claim after.is_valid() and not after.records.has(slot)
 
-  if before.records.has(slot) { look_up(before, slot) }
+  if before.records.has(slot) { words_spell_record(before, slot) }
   lists_stay(before, after)
   unfold before.is_valid()
   prove before.blocks.get(slot) == Block { class, is_free: true }
@@ -376,7 +376,7 @@ proof fn freeing_keeps_valid<W: Word>(before: Ledger<W>, after: Ledger<W>, slot:
 
   claim after.is_valid()
 
-  prove not before.blocks[slot].is_free by { look_up(before, slot) }
+  prove not before.blocks[slot].is_free by { words_spell_record(before, slot) }
   others_stay(before, after, slot, 1)
   prove after.spells_records()
   unfold before.is_valid()

@@ -116,7 +116,7 @@ spec fn Plan.has_replanned(self, before: Plan<W, n>, slot: Slot, planned: Int) -
     and @has_new_jobs == before.has_new_jobs
 }
 
-proof fn look_at<W: Word, n>(plan: Plan<W, n>, now: Int, j: Int) {
+proof fn sound_plan_agrees_on<W: Word, n>(plan: Plan<W, n>, now: Int, j: Int) {
   require plan.is_sound(now), 0 <= j < plan.tree.size
   claim plan.books(now).agree_on(j)
 }
@@ -128,7 +128,7 @@ proof fn bid_is_short<W: Word>(ledger: Ledger<W>, bid: Bid) {
   record_is_sound(ledger, bid.slot)
 }
 
-proof fn read(books: Books, j: Int) {
+proof fn books_agree_on(books: Books, j: Int) {
   require books.agree(), 0 <= j < books.bookings.size
   claim books.agree_on(j)
   claim 0 <= books.record(j).mandatory_left() <= books.record(j).planned_left()
@@ -194,7 +194,7 @@ proof fn closing_agrees(before: Books, after: Books) {
   require after.bookings == before.bookings[1..], after.open == before.open[1..]
   claim after.agree()
 
-  read(before, 0)
+  books_agree_on(before, 0)
   prove every slot, _ in after.records { after.is_booked(slot) } by { prove before.is_booked(slot) }
 }
 
@@ -328,7 +328,7 @@ proof fn spot_has_room<W: Word, n>(plan: Plan<W, n>, now: Time, deadline: Time, 
   claim plan.books(now).has_room(gap, deadline, spot.room) and is_in_order(tree.bookings)
   claim spot.room >= 0
 
-  look_at_order(tree)
+  valid_is_in_order(tree)
 }
 
 proof fn booked_is_on_time(books: Books, end: Int) {

@@ -2,19 +2,19 @@
 
 part of spare_tree
 
-proof fn look_inside<W: Word, n>(tree: SpareTree<W, n>) {
+proof fn valid_is_sound<W: Word, n>(tree: SpareTree<W, n>) {
   require tree.is_valid()
   claim tree.has_layout(no_node) and tree.is_sound()
 }
 
-internal proof fn look_at_order<W: Word, n>(tree: SpareTree<W, n>) {
+internal proof fn valid_is_in_order<W: Word, n>(tree: SpareTree<W, n>) {
   require tree.is_valid()
   claim is_in_order(tree.bookings)
   claim every j in 0..tree.size { tree.bookings[j].deadline <= tree.epoch + W.horizon }
 }
 
 // All that a search needs to know of one lane.
-proof fn read_lane<W: Word, n>(tree: SpareTree<W, n>, i: Int, k: Int) {
+proof fn lane_is_right<W: Word, n>(tree: SpareTree<W, n>, i: Int, k: Int) {
   require tree.is_valid(), 0 <= k < n
   claim tree.has_root() and tree.has_ends() and tree.node_has_shape(i) and tree.count(i) < n
   claim tree.lane_has_shape(i, k) and tree.lane_has_job(i, k)
@@ -27,12 +27,12 @@ proof fn read_lane<W: Word, n>(tree: SpareTree<W, n>, i: Int, k: Int) {
       and tree.latest(:planned, i, k) == tree.right_start(:planned, i, k)
   }
 
-  look_at_lane(tree, i, k)
-  look_at_start(tree, :mandatory, no_lag(), i, k)
-  look_at_start(tree, :planned, no_lag(), i, k)
+  lane_is_inside_node(tree, i, k)
+  lane_start_is_right(tree, :mandatory, no_lag(), i, k)
+  lane_start_is_right(tree, :planned, no_lag(), i, k)
 }
 
-proof fn read_parent<W: Word, n>(tree: SpareTree<W, n>, i: Int) {
+proof fn parent_lane_is_right<W: Word, n>(tree: SpareTree<W, n>, i: Int) {
   require tree.is_valid(), tree.is_live(i)
 
   spec (parent, lane) = (tree.parent(i), tree.lane(i))
@@ -61,11 +61,11 @@ proof fn lanes_can_spare<W: Word, n>(
   claim tree.can_all_spare(part, tree.edge(i, end), tree.high(i), cycles)
 
   if end > 0 {
-    read_lane(tree, i, end - 1)
+    lane_is_right(tree, i, end - 1)
     lanes_can_spare(tree, part, i, end - 1, cycles)
     if tree.level(i) > 0 {
       child = tree.child(i, end - 1)
-      read_lane(tree, child, 0)
+      lane_is_right(tree, child, 0)
       prove tree.knows_least(part, child)
 
       lanes_can_spare(tree, part, child, tree.count(child), cycles)
@@ -82,11 +82,11 @@ proof fn lane_is_tight<W: Word, n>(tree: SpareTree<W, n>, i: Int, k: Int) {
   spec spare = tree.latest(:mandatory, i, k) - tree.origin(:mandatory, i)
   claim tree.has_one_with(tree.edge(i, k + 1), tree.edge(i, k), spare)
 
-  read_lane(tree, i, k)
+  lane_is_right(tree, i, k)
   if tree.level(i) != 0 {
     child = tree.child(i, k)
     prove tree.knows_least(:mandatory, child) by {
-      look_at_least(tree, :mandatory, no_lag(), child)
+      node_start_is_right(tree, :mandatory, no_lag(), child)
     }
 
     prove every j in 0..n {
@@ -97,7 +97,7 @@ proof fn lane_is_tight<W: Word, n>(tree: SpareTree<W, n>, i: Int, k: Int) {
       // An unused lane is only the least if they're all as high as it is.
       used = if j < tree.count(child) { j } else { 0 }
 
-      read_lane(tree, child, used)
+      lane_is_right(tree, child, used)
       lane_is_tight(tree, child, used)
     }
   }
@@ -119,5 +119,5 @@ proof fn lane_divides_jobs<W: Word, n>(tree: SpareTree<W, n>, i: Int, lane: Int,
       or tree.booking(tree.edge(i, lane + 1)).deadline <= deadline
   }
 
-  read_lane(tree, i, lane)
+  lane_is_right(tree, i, lane)
 }

@@ -1,4 +1,4 @@
-// What makes a tree valid, and what can be read from one that is.
+// What makes a tree valid, and what follows for one that is.
 //
 // A job's position is its place in `bookings`. Each node covers a run of positions, which its lanes
 // share out from the last to the first.
@@ -275,12 +275,12 @@ spec fn SpareTree.has_layout(self, full: Int) -> Bool {
     and @has_ends()
 }
 
-proof fn look_at<W: Word, n>(tree: SpareTree<W, n>, i: Int) {
+proof fn node_is_well_shaped<W: Word, n>(tree: SpareTree<W, n>, i: Int) {
   require tree.has_shape()
   claim tree.has_root() and tree.node_has_shape(i)
 }
 
-proof fn look_at_child<W: Word, n>(tree: SpareTree<W, n>, i: Int, k: Int) {
+proof fn child_is_well_shaped<W: Word, n>(tree: SpareTree<W, n>, i: Int, k: Int) {
   require tree.has_shape(), 0 <= k
   claim tree.has_root() and tree.node_has_shape(i) and tree.lane_has_shape(i, k)
   claim tree.node_has_shape(tree.child(i, k))
@@ -295,7 +295,7 @@ proof fn edges_fall<W: Word, n>(tree: SpareTree<W, n>, i: Int, j: Int, k: Int) {
 }
 
 // What's known of a lane, which includes that it's inside its node.
-proof fn look_at_lane<W: Word, n>(tree: SpareTree<W, n>, i: Int, k: Int) {
+proof fn lane_is_inside_node<W: Word, n>(tree: SpareTree<W, n>, i: Int, k: Int) {
   require tree.has_shape(), 0 <= k
   claim tree.has_root() and tree.node_has_shape(i) and tree.lane_has_shape(i, k)
   claim tree.node_has_shape(tree.child(i, k))
@@ -309,7 +309,7 @@ proof fn look_at_lane<W: Word, n>(tree: SpareTree<W, n>, i: Int, k: Int) {
   }
 }
 
-proof fn look_up_from<W: Word, n>(tree: SpareTree<W, n>, i: Int) {
+proof fn node_is_inside_parent<W: Word, n>(tree: SpareTree<W, n>, i: Int) {
   require tree.has_shape()
 
   spec parent = tree.parent(i)
@@ -321,7 +321,7 @@ proof fn look_up_from<W: Word, n>(tree: SpareTree<W, n>, i: Int) {
       and tree.level(i) < tree.height
   }
 
-  look_at_lane(tree, parent, tree.lane(i))
+  lane_is_inside_node(tree, parent, tree.lane(i))
 }
 
 proof fn compare_lanes<W: Word, n>(tree: SpareTree<W, n>, i: Int, j: Int, k: Int) {
@@ -343,36 +343,42 @@ proof fn covers_once<W: Word, n>(tree: SpareTree<W, n>, a: Int, b: Int, position
     a == b
   }
 
-  look_up_from(tree, a)
-  look_up_from(tree, b)
+  node_is_inside_parent(tree, a)
+  node_is_inside_parent(tree, b)
   if tree.is_live(a) and a != tree.root {
     covers_once(tree, tree.parent(a), tree.parent(b), position)
     compare_lanes(tree, tree.parent(a), tree.lane(a), tree.lane(b))
   }
 }
 
-proof fn look_at_size<W: Word, n>(tree: SpareTree<W, n>, i: Int) {
+proof fn node_is_not_empty<W: Word, n>(tree: SpareTree<W, n>, i: Int) {
   require tree.has_shape(), tree.is_filled()
   claim if tree.is_live(i) and tree.height > 0 { tree.low(i) < tree.high(i) and tree.count(i) > 0 }
 }
 
-proof fn look_at_space<W: Word, n>(tree: SpareTree<W, n>, full: Int, i: Int) {
+proof fn node_is_not_full<W: Word, n>(tree: SpareTree<W, n>, full: Int, i: Int) {
   require tree.has_space_but_in(full)
   claim i == full or tree.count(i) < n
 }
 
-proof fn look_at_job<W: Word, n>(tree: SpareTree<W, n>, i: Int, k: Int) {
+proof fn lane_matches_job<W: Word, n>(tree: SpareTree<W, n>, i: Int, k: Int) {
   require tree.has_jobs(), 0 <= k < n
   claim tree.lane_has_job(i, k)
 }
 
-proof fn look_at_start<W: Word, n>(tree: SpareTree<W, n>, part: Part, lag: Lag, i: Int, k: Int) {
+proof fn lane_start_is_right<W: Word, n>(
+  tree: SpareTree<W, n>,
+  part: Part,
+  lag: Lag,
+  i: Int,
+  k: Int,
+) {
   require tree.has_starts_but_for(part, lag), 0 <= k < n
   claim tree.origin(part, tree.root) == tree.start.of_part(part)
   claim tree.lane_has_start(part, lag, i, k)
 }
 
-proof fn look_at_least<W: Word, n>(tree: SpareTree<W, n>, part: Part, lag: Lag, i: Int) {
+proof fn node_start_is_right<W: Word, n>(tree: SpareTree<W, n>, part: Part, lag: Lag, i: Int) {
   require tree.has_starts_but_for(part, lag), tree.has_shape()
   claim tree.origin(part, tree.root) == tree.start.of_part(part)
   claim tree.node_has_start(part, lag, i)

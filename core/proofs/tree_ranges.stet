@@ -70,12 +70,12 @@ spec fn SpareTree.is_timely(self) -> Bool {
   are_starts(@spans, @origins, @bookings, @epoch, @now, W.bias) and @is_in_range() and @has_length()
 }
 
-proof fn look_at_origin<W: Word, n>(tree: SpareTree<W, n>, i: Int) {
+proof fn origins_are_right<W: Word, n>(tree: SpareTree<W, n>, i: Int) {
   require tree.is_timely()
   claim tree.has_origins(i)
 }
 
-internal proof fn look_at_times<W: Word, n>(tree: SpareTree<W, n>, j: Int, k: Int) {
+internal proof fn times_are_in_range<W: Word, n>(tree: SpareTree<W, n>, j: Int, k: Int) {
   require tree.is_in_range()
 
   spec (booking, later) = (tree.booking(j), tree.booking(k))
@@ -136,16 +136,16 @@ proof fn right_start_is_in_range<W: Word, n>(
   claim tree.low(i) < tree.edge(i, k) <= tree.size
   claim W.bias - W.horizon <= tree.right_start(part, i, k) <= W.bias + W.horizon
 
-  look_at_lane(tree, i, k)
+  lane_is_inside_node(tree, i, k)
   child = tree.child(i, k)
   origin_is_in_range(tree, part, i, tree.edge(i, k) - 1)
   if tree.level(i) > 0 {
-    look_at_least(tree, part, lag, child)
+    node_start_is_right(tree, part, lag, child)
     prove every j in 0..tree.count(child) {
       spare_here = tree.latest(part, child, j) - tree.origin(part, child)
       -W.horizon <= spare_here <= tree.booking(tree.edge(child, j) - 1).spare(part)
     } by {
-      look_at_lane(tree, child, j)
+      lane_is_inside_node(tree, child, j)
       right_start_is_in_range(tree, part, lag, child, j)
     }
 
@@ -171,7 +171,7 @@ proof fn lane_is_in_range<W: Word, n>(tree: SpareTree<W, n>, part: Part, i: Int,
     latest == W.most
   }
 
-  look_at_lane(tree, i, k)
+  lane_is_inside_node(tree, i, k)
   if k < tree.count(i) { right_start_is_in_range(tree, part, no_lag(), i, k) }
 }
 
@@ -187,7 +187,7 @@ spec fn SpareTree.origin_fits(self, i: Int) -> Bool {
 }
 
 // What a search needs to know of a node's numbers.
-proof fn read_origin<W: Word, n>(tree: SpareTree<W, n>, i: Int) {
+proof fn valid_origin_fits<W: Word, n>(tree: SpareTree<W, n>, i: Int) {
   require tree.is_valid(), tree.is_live(i), tree.size > 0
   claim tree.origin_fits(i) and tree.has_ranges()
 }
@@ -203,7 +203,7 @@ proof fn timely_origin_is_low<W: Word, n>(tree: SpareTree<W, n>, i: Int) {
 }
 
 // What a search needs to know of a node, on its way up a tree that has no overrun.
-proof fn read_on_time<W: Word, n>(tree: SpareTree<W, n>, i: Int) {
+proof fn climb_stays_in_range<W: Word, n>(tree: SpareTree<W, n>, i: Int) {
   spec (parent, lane) = (tree.parent(i), tree.lane(i))
 
   require tree.has_no_overrun(), tree.is_live(i)
@@ -274,7 +274,7 @@ proof fn step_will_fit<W: Word, n>(tree: SpareTree<W, n>, part: Part, lag: Lag, 
     tree.right_start(part, i, lane),
   )
 
-  look_at_lane(tree, i, lane)
+  lane_is_inside_node(tree, i, lane)
   right_start_is_in_range(tree, part, lag, i, lane)
   prove every k in 0..n {
     k == lane
@@ -308,7 +308,7 @@ proof fn change_keeps_timely<W: Word, n>(
   require after.length == before.length + cycles
   claim after.is_timely()
 
-  look_inside(before)
+  valid_is_sound(before)
 }
 
 // Whether the first job can run until `now`, and spend this many of those cycles on refinements.
@@ -332,7 +332,7 @@ proof fn running_keeps_timely<W: Word, n>(
   require identical(after.bookings, delayed(before.bookings, 0, optional, 0))
   claim after.is_timely()
 
-  look_inside(before)
+  valid_is_sound(before)
 
   prove after.is_in_range()
 }
@@ -362,8 +362,8 @@ proof fn booking_keeps_timely<W: Word, n>(
 
   claim after.is_timely()
 
-  look_at(before, before.root)
-  look_at_times(before, gap - 1, before.size - 1)
+  node_is_well_shaped(before, before.root)
+  times_are_in_range(before, gap - 1, before.size - 1)
   prove every j in 0..after.size {
     after.now <= after.bookings[j].mandatory_end <= after.bookings[j].deadline
       and after.bookings[j].deadline <= min(after.epoch + W.horizon, end_of_time)
@@ -425,7 +425,7 @@ proof fn overrun_has_cause<W: Word, n>(
 
   claim lanes != 0
 
-  look_at_least(tree, :planned, no_lag(), child)
+  node_start_is_right(tree, :planned, no_lag(), child)
 }
 
 // Whether a node's lanes will fit in its parent, if it waits for this much of the parent's work.
@@ -479,7 +479,7 @@ proof fn halves_will_fit<W: Word, n>(tree: SpareTree<W, n>, part: Part, later: I
   claim 0 <= moved.of_part(part) <= 2 * W.horizon and -2 * W.horizon <= shift <= 2 * W.horizon
   claim -2 * W.horizon <= moved.of_part(part) - shift <= 2 * W.horizon
   claim every k in 0..n { is_near_bias<W>(tree.latest(part, later, k) + shift) } by {
-    look_at_lane(tree, later, k)
+    lane_is_inside_node(tree, later, k)
     lane_fits_anywhere(tree, part, later, k, tree.parent(later))
   }
 
@@ -488,10 +488,10 @@ proof fn halves_will_fit<W: Word, n>(tree: SpareTree<W, n>, part: Part, later: I
   } by {
     lane_is_in_range(tree, part, later, k)
     edges_fall(tree, later, k, n / 2 - 1)
-    look_at_lane(tree, later, n / 2 - 1)
+    lane_is_inside_node(tree, later, n / 2 - 1)
   }
 
-  look_up_from(tree, later)
+  node_is_inside_parent(tree, later)
   lane_is_in_range(tree, part, later, n / 2)
   origin_is_in_range(tree, part, tree.parent(later), tree.edge(later, n / 2) - 1)
 }

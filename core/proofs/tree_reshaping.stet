@@ -85,7 +85,7 @@ proof fn lane_is_untouched<W: Word, n>(
 
   claim after.lane_is_sound(i, k)
 
-  look_at_sound(before, i, k)
+  each_lane_is_sound(before, i, k)
 }
 
 spec fn SpareTree.has_origin_of(self, before: SpareTree<W, n>, i: Int) -> Bool {
@@ -111,7 +111,7 @@ spec fn SpareTree.root_has_start(self) -> Bool {
   @origin(:mandatory, @root) == @start.mandatory and @origin(:planned, @root) == @start.planned
 }
 
-proof fn look_at_sound<W: Word, n>(tree: SpareTree<W, n>, i: Int, k: Int) {
+proof fn each_lane_is_sound<W: Word, n>(tree: SpareTree<W, n>, i: Int, k: Int) {
   require tree.is_sound(), 0 <= k < n
   claim tree.lane_is_sound(i, k) and tree.root_has_start()
   claim tree.has_root() and tree.node_has_shape(i)
@@ -135,8 +135,8 @@ proof fn least_stays<W: Word, n>(before: SpareTree<W, n>, after: SpareTree<W, n>
 
   claim after.node_is_sound(i)
 
-  look_at_least(before, :mandatory, no_lag(), i)
-  look_at_least(before, :planned, no_lag(), i)
+  node_start_is_right(before, :mandatory, no_lag(), i)
+  node_start_is_right(before, :planned, no_lag(), i)
   prove after.knows_least(:mandatory, i)
   prove after.knows_least(:planned, i)
 }
@@ -162,7 +162,7 @@ proof fn parts_make_sound<W: Word, n>(tree: SpareTree<W, n>) {
   claim tree.is_sound()
 }
 
-proof fn look_at_free<W: Word, n>(tree: SpareTree<W, n>) {
+proof fn free_list_is_right<W: Word, n>(tree: SpareTree<W, n>) {
   require tree.has_shape()
   claim tree.has_root() and tree.has_free_list()
 }
@@ -185,12 +185,12 @@ proof fn same_nodes_are_sound<W: Word, n>(before: SpareTree<W, n>, after: SpareT
     if before.has_space_but_in(full) { after.has_space_but_in(full) }
   }
 
-  look_at(before, before.root)
+  node_is_well_shaped(before, before.root)
   prove every i in 0..after.nodes.size { after.node_has_shape(i) }
   prove every i in 0..after.nodes.size {
     every k in 0..n { after.lane_has_shape(i, k) }
   } by {
-    look_at_lane(before, i, k)
+    lane_is_inside_node(before, i, k)
   }
 
   prove every i in 0..after.nodes.size { after.node_is_sound(i) } by {
@@ -283,18 +283,18 @@ proof fn growing_keeps_sound<W: Word, n>(before: SpareTree<W, n>, after: SpareTr
 
   claim after.is_splittable(child)
 
-  look_at_free(before)
-  look_at_lane(before, child, 0)
+  free_list_is_right(before)
+  lane_is_inside_node(before, child, 0)
   prove every i in 0..after.nodes.size { after.node_has_shape(i) } by {
-    look_up_from(before, i)
-    look_at_lane(before, i, max(before.count(i) - 1, 0))
+    node_is_inside_parent(before, i)
+    lane_is_inside_node(before, i, max(before.count(i) - 1, 0))
   }
 
   prove every i in 0..after.nodes.size {
     every k in 0..n { after.lane_has_shape(i, k) }
   } by {
-    look_at_lane(before, i, k)
-    look_at_lane(before, i, max(k - 1, 0))
+    lane_is_inside_node(before, i, k)
+    lane_is_inside_node(before, i, max(k - 1, 0))
   }
 
   prove every i in 0..after.nodes.size { after.node_is_sound(i) } by {
@@ -307,14 +307,14 @@ proof fn growing_keeps_sound<W: Word, n>(before: SpareTree<W, n>, after: SpareTr
     if i != root or k > 0 { lane_is_untouched(before, after, i, k) }
   }
 
-  look_at_sound(before, child, 0)
+  each_lane_is_sound(before, child, 0)
 
   parts_make_sound(after)
   prove after.is_filled() by {
     prove every i in 0..after.nodes.size {
       not after.is_live(i) or after.low(i) < after.high(i)
     } by {
-      look_up_from(before, i)
+      node_is_inside_parent(before, i)
     }
   }
 
@@ -421,7 +421,7 @@ spec fn SpareTree.has_adopted(
     and every k in start..end { @is_adopted(before.child(parent, k), parent, start, end) }
 }
 
-proof fn look_at_split<W: Word, n>(tree: SpareTree<W, n>, later: Int, earlier: Int) {
+proof fn full_node_can_split<W: Word, n>(tree: SpareTree<W, n>, later: Int, earlier: Int) {
   spec (parent, lane) = (tree.parent(later), tree.lane(later))
 
   require tree.is_splittable(later), tree.count(later) == n, tree.has_spare_node(earlier)
@@ -431,9 +431,9 @@ proof fn look_at_split<W: Word, n>(tree: SpareTree<W, n>, later: Int, earlier: I
   claim tree.low(later) < tree.edge(later, n / 2) < tree.high(later)
   claim tree.lane_is_sound(parent, lane)
 
-  look_at_sound(tree, parent, lane)
-  look_at_lane(tree, later, n / 2)
-  look_at_lane(tree, later, n / 2 - 1)
+  each_lane_is_sound(tree, parent, lane)
+  lane_is_inside_node(tree, later, n / 2)
+  lane_is_inside_node(tree, later, n / 2 - 1)
 }
 
 // Where a lane was before a split, as a node and a lane. Two of the parent's lanes were one.
@@ -560,7 +560,7 @@ spec fn SpareTree.is_sound_split(
     and @nodes[earlier].has_least(@header(earlier).latest_start)
 }
 
-proof fn look_at_split_node<W: Word, n>(
+proof fn split_holds_of_node<W: Word, n>(
   before: SpareTree<W, n>,
   after: SpareTree<W, n>,
   later: Int,
@@ -572,10 +572,10 @@ proof fn look_at_split_node<W: Word, n>(
   claim after.is_split_node(before, later, earlier, moved, i)
   claim after.is_relinked(before, later, earlier, i)
 
-  look_at_split(before, later, earlier)
+  full_node_can_split(before, later, earlier)
 }
 
-proof fn look_at_split_lane<W: Word, n>(
+proof fn split_holds_of_lane<W: Word, n>(
   before: SpareTree<W, n>,
   after: SpareTree<W, n>,
   later: Int,
@@ -619,11 +619,11 @@ proof fn split_moves_lane<W: Word, n>(
       and after.edge(i, k + 1) == before.edge(source, was + 1)
   }
 
-  look_at_split(before, later, earlier)
-  look_at_split_node(before, after, later, earlier, moved, i)
-  look_at_split_lane(before, after, later, earlier, moved, i, k)
-  look_at_lane(before, source, was)
-  look_at_split_node(before, after, later, earlier, moved, child)
+  full_node_can_split(before, later, earlier)
+  split_holds_of_node(before, after, later, earlier, moved, i)
+  split_holds_of_lane(before, after, later, earlier, moved, i, k)
+  lane_is_inside_node(before, source, was)
+  split_holds_of_node(before, after, later, earlier, moved, child)
 }
 
 proof fn split_lane_has_shape<W: Word, n>(
@@ -644,17 +644,17 @@ proof fn split_lane_has_shape<W: Word, n>(
 
   claim after.lane_has_shape(i, k)
 
-  look_at_split(before, later, earlier)
+  full_node_can_split(before, later, earlier)
   split_moves_lane(before, after, later, earlier, moved, i, k)
-  look_at_child(before, source, was)
-  look_at_split_node(before, after, later, earlier, moved, child)
+  child_is_well_shaped(before, source, was)
+  split_holds_of_node(before, after, later, earlier, moved, child)
   prove after.level(child) == after.level(i) - 1 and after.low(child) < after.high(child)
   prove after.parent(child) == i and after.lane(child) == k
   if k == 0 {
-    look_at_split_node(before, after, later, earlier, moved, i)
+    split_holds_of_node(before, after, later, earlier, moved, i)
   } else {
     split_moves_lane(before, after, later, earlier, moved, i, k - 1)
-    look_at_split_node(before, after, later, earlier, moved, after.child(i, k - 1))
+    split_holds_of_node(before, after, later, earlier, moved, after.child(i, k - 1))
   }
 }
 
@@ -669,24 +669,24 @@ proof fn split_node_has_shape<W: Word, n>(
   require after.is_sound_split(before, later, earlier, moved), 0 <= i < after.nodes.size
   claim after.node_has_shape(i)
 
-  look_at_split(before, later, earlier)
-  look_up_from(before, i)
-  look_at_split_node(before, after, later, earlier, moved, i)
+  full_node_can_split(before, later, earlier)
+  node_is_inside_parent(before, i)
+  split_holds_of_node(before, after, later, earlier, moved, i)
   if after.is_live(i) {
     last = after.count(i) - 1
     prove after.edge(i, last + 1) == after.low(i) by {
       split_moves_lane(before, after, later, earlier, moved, i, last)
-      look_at_split_node(before, after, later, earlier, moved, earlier)
+      split_holds_of_node(before, after, later, earlier, moved, earlier)
     }
 
     (parent, lane) = (after.parent(i), after.lane(i))
     if i != after.root {
       prove after.level(parent) == after.level(i) + 1 and lane < after.count(parent) <= n by {
-        look_at_split_node(before, after, later, earlier, moved, parent)
+        split_holds_of_node(before, after, later, earlier, moved, parent)
       }
 
       prove after.child(parent, lane) == i by {
-        look_at_split_lane(before, after, later, earlier, moved, parent, lane)
+        split_holds_of_lane(before, after, later, earlier, moved, parent, lane)
       }
     }
   }
@@ -709,19 +709,19 @@ proof fn split_lane_is_sound<W: Word, n>(
 
   claim after.lane_is_sound(i, k)
 
-  look_at_split(before, later, earlier)
-  look_at_split_node(before, after, later, earlier, moved, i)
-  look_at_split_lane(before, after, later, earlier, moved, i, k)
+  full_node_can_split(before, later, earlier)
+  split_holds_of_node(before, after, later, earlier, moved, i)
+  split_holds_of_lane(before, after, later, earlier, moved, i, k)
   if k >= after.count(i) {
-    look_at_sound(before, i, if i == earlier { k } else { was })
+    each_lane_is_sound(before, i, if i == earlier { k } else { was })
   } else {
     split_moves_lane(before, after, later, earlier, moved, i, k)
-    look_at_split_node(before, after, later, earlier, moved, child)
+    split_holds_of_node(before, after, later, earlier, moved, child)
     if before.is_new_lane(later, i, k) {
-      look_at_split_lane(before, after, later, earlier, moved, child, n / 2 - 1)
-      look_at_sound(before, later, if child == later { n / 2 - 1 } else { n - 1 })
+      split_holds_of_lane(before, after, later, earlier, moved, child, n / 2 - 1)
+      each_lane_is_sound(before, later, if child == later { n / 2 - 1 } else { n - 1 })
     } else {
-      look_at_sound(before, source, was)
+      each_lane_is_sound(before, source, was)
     }
   }
 }
@@ -745,29 +745,29 @@ proof fn halves_share_least<W: Word, n>(
       and before.low(later) == 0
       and was - before.origin(part, later) >= before.stale_floor(part))
 
-  look_at_split(before, later, earlier)
-  look_at_least(before, part, no_lag(), later)
+  full_node_can_split(before, later, earlier)
+  node_start_is_right(before, part, no_lag(), later)
   prove every k in 0..n / 2 {
     after.latest(part, later, k) == before.latest(part, later, k) + moved.of_part(part)
       and after.latest(part, earlier, k) == before.latest(part, later, n / 2 + k)
   } by {
-    look_at_split_lane(before, after, later, earlier, moved, later, k)
+    split_holds_of_lane(before, after, later, earlier, moved, later, k)
   }
 
   prove every k in n / 2..n {
     after.latest(part, later, k) == W.most and after.latest(part, earlier, k) == W.most
   } by {
-    look_at_sound(before, earlier, k)
+    each_lane_is_sound(before, earlier, k)
   }
 
-  look_at_exact_least(after, part, later)
-  look_at_exact_least(after, part, earlier)
+  least_is_exact(after, part, later)
+  least_is_exact(after, part, earlier)
   prove was <= before.latest(part, later, 0) and was <= before.latest(part, later, n / 2)
   prove was <= after.least(part, earlier)
   prove every k in 0..n { lower <= before.latest(part, later, k) }
 }
 
-proof fn look_at_exact_least<W: Word, n>(tree: SpareTree<W, n>, part: Part, i: Int) {
+proof fn least_is_exact<W: Word, n>(tree: SpareTree<W, n>, part: Part, i: Int) {
   require 0 <= i < tree.nodes.size, tree.nodes[i].has_least(tree.header(i).latest_start)
   claim every k in 0..n { tree.least(part, i) <= tree.latest(part, i, k) }
   claim any k in 0..n { tree.least(part, i) == tree.latest(part, i, k) }
@@ -787,14 +787,14 @@ proof fn split_parent_is_sound<W: Word, n>(
 
   claim after.knows_least(part, parent)
 
-  look_at_split(before, later, earlier)
-  look_up_from(before, later)
-  look_at_least(before, part, no_lag(), parent)
+  full_node_can_split(before, later, earlier)
+  node_is_inside_parent(before, later)
+  node_start_is_right(before, part, no_lag(), parent)
   least = before.least(part, parent)
   prove after.least(part, parent) == least
       and after.low(parent) == before.low(parent)
       and after.has_origin_of(before, parent) by {
-    look_at_split_node(before, after, later, earlier, moved, parent)
+    split_holds_of_node(before, after, later, earlier, moved, parent)
   }
 
   lower = min(after.latest(part, parent, lane), after.latest(part, parent, lane + 1))
@@ -803,14 +803,14 @@ proof fn split_parent_is_sound<W: Word, n>(
     before.low(parent) == 0 and least - before.origin(part, parent) >= before.stale_floor(part)
   prove was == lower or (was < lower and (is_stale or least != was)) by {
     halves_share_least(before, after, later, earlier, moved, part)
-    look_at_split_node(before, after, later, earlier, moved, later)
-    look_at_split_node(before, after, later, earlier, moved, earlier)
-    look_at_split_lane(before, after, later, earlier, moved, parent, lane)
-    look_at_split_lane(before, after, later, earlier, moved, parent, lane + 1)
+    split_holds_of_node(before, after, later, earlier, moved, later)
+    split_holds_of_node(before, after, later, earlier, moved, earlier)
+    split_holds_of_lane(before, after, later, earlier, moved, parent, lane)
+    split_holds_of_lane(before, after, later, earlier, moved, parent, lane + 1)
   }
 
   prove every k in 0..n { least <= after.latest(part, parent, k) } by {
-    look_at_split_lane(before, after, later, earlier, moved, parent, k)
+    split_holds_of_lane(before, after, later, earlier, moved, parent, k)
   }
 
   prove every k in 0..n {
@@ -819,10 +819,10 @@ proof fn split_parent_is_sound<W: Word, n>(
     }
   } by {
     // An unused lane is only the least if they're all as high as it is.
-    look_at_sound(before, parent, k)
+    each_lane_is_sound(before, parent, k)
     if k != lane and k < before.count(parent) {
       moved_to = if k > lane { k + 1 } else { k }
-      look_at_split_lane(before, after, later, earlier, moved, parent, moved_to)
+      split_holds_of_lane(before, after, later, earlier, moved, parent, moved_to)
     }
   }
 }
@@ -873,12 +873,12 @@ proof fn split_keeps_valid<W: Word, n>(
     i == later or i == earlier or after.span(i) == before.span(i)
   }
 
-  look_at_split(before, later, earlier)
-  look_at_split_node(before, after, later, earlier, moved, later)
-  look_at_split_node(before, after, later, earlier, moved, earlier)
+  full_node_can_split(before, later, earlier)
+  split_holds_of_node(before, after, later, earlier, moved, later)
+  split_holds_of_node(before, after, later, earlier, moved, earlier)
   prove after.has_root() and after.root_has_start() and after.has_ends() by {
-    look_at_sound(before, before.root, 0)
-    look_at_split_node(before, after, later, earlier, moved, before.root)
+    each_lane_is_sound(before, before.root, 0)
+    split_holds_of_node(before, after, later, earlier, moved, before.root)
   }
 
   prove every j in 0..after.free.size {
@@ -906,8 +906,8 @@ proof fn split_keeps_valid<W: Word, n>(
   }
 
   prove every i in 0..after.nodes.size { after.has_origins(i) } by {
-    look_at_split_node(before, after, later, earlier, moved, i)
-    look_at_origin(before, if i == earlier { later } else { i })
+    split_holds_of_node(before, after, later, earlier, moved, i)
+    origins_are_right(before, if i == earlier { later } else { i })
   }
 
   parts_make_sound(after)
@@ -915,7 +915,7 @@ proof fn split_keeps_valid<W: Word, n>(
     prove every i in 0..after.nodes.size {
       (not after.is_live(i) or after.low(i) < after.high(i)) and (i == parent or after.count(i) < n)
     } by {
-      look_at_space(before, later, i)
+      node_is_not_full(before, later, i)
     }
   }
 }
@@ -945,11 +945,11 @@ proof fn stages_make_split<W: Word, n>(
 
   claim after.is_sound_split(before, later, earlier, moved)
 
-  look_at_split(before, later, earlier)
+  full_node_can_split(before, later, earlier)
   prove every i in 0..after.nodes.size {
     after.is_split_node(before, later, earlier, moved, i)
   } by {
-    look_at_adoption(
+    adoption_only_relinks(
       entered,
       adopted,
       earlier,
@@ -976,10 +976,10 @@ proof fn stages_make_split<W: Word, n>(
   }
 
   prove every i in 0..after.nodes.size { after.is_relinked(before, later, earlier, i) } by {
-    look_up_from(before, i)
-    look_at_child(before, later, n / 2 + adopted.lane(i))
-    look_at_child(before, parent, max(after.lane(i) - 1, 0))
-    look_at_adoption(
+    node_is_inside_parent(before, i)
+    child_is_well_shaped(before, later, n / 2 + adopted.lane(i))
+    child_is_well_shaped(before, parent, max(after.lane(i) - 1, 0))
+    adoption_only_relinks(
       entered,
       adopted,
       earlier,
@@ -988,7 +988,7 @@ proof fn stages_make_split<W: Word, n>(
       i,
       before.lane(i) - n / 2,
     )
-    look_at_adoption(
+    adoption_only_relinks(
       adopted,
       after,
       parent,
@@ -1004,7 +1004,7 @@ proof fn stages_make_split<W: Word, n>(
   }
 }
 
-proof fn look_at_adoption<W: Word, n>(
+proof fn adoption_only_relinks<W: Word, n>(
   before: SpareTree<W, n>,
   after: SpareTree<W, n>,
   parent: Int,
@@ -1035,7 +1035,7 @@ spec fn SpareTree.is_tidy_but_for(self, empty: Int) -> Bool {
   @is_sound() and @has_order() and @has_space_but_in(no_node) and @has_none_empty_but(empty)
 }
 
-proof fn look_at_count<W: Word, n>(tree: SpareTree<W, n>, empty: Int, i: Int) {
+proof fn count_is_in_range<W: Word, n>(tree: SpareTree<W, n>, empty: Int, i: Int) {
   require tree.is_tidy_but_for(empty)
   claim tree.has_root() and tree.node_has_shape(i) and tree.count(i) < n
   claim i == empty or not tree.is_live(i) or tree.height == 0 or tree.count(i) > 0
@@ -1046,7 +1046,7 @@ proof fn node_covers_a_job<W: Word, n>(tree: SpareTree<W, n>, i: Int) {
   decreases tree.level(i)
   claim tree.low(i) < tree.high(i)
 
-  look_at_lane(tree, i, 0)
+  lane_is_inside_node(tree, i, 0)
   if tree.level(i) > 0 { node_covers_a_job(tree, tree.child(i, 0)) }
 }
 
@@ -1131,13 +1131,13 @@ proof fn lane_closes_up<W: Word, n>(
       and after.header(child).latest_start == before.header(child).latest_start
   }
 
-  read_lane(before, i, k)
-  read_lane(before, leaf, 0)
+  lane_is_right(before, i, k)
+  lane_is_right(before, leaf, 0)
   covers_once(before, i, leaf, 0)
   if before.level(i) > 0 and k < before.count(i) {
-    look_at_lane(before, i, k)
-    read_lane(before, i, k + 1)
-    if k > 0 { read_lane(before, i, k - 1) }
+    lane_is_inside_node(before, i, k)
+    lane_is_right(before, i, k + 1)
+    if k > 0 { lane_is_right(before, i, k - 1) }
   }
 }
 
@@ -1147,15 +1147,15 @@ proof fn removal_keeps_tidy<W: Word, n>(before: SpareTree<W, n>, after: SpareTre
   require after.has_removed_first(before)
 
   claim after.is_tidy_but_for(leaf) and after.has_ends()
-  claim after.height == 0 or after.size > 0 by { read_lane(before, before.root, 0) }
+  claim after.height == 0 or after.size > 0 by { lane_is_right(before, before.root, 0) }
 
-  look_at_free(before)
+  free_list_is_right(before)
   lane_closes_up(before, after, leaf, 0)
-  look_at_times(before, 0, 0)
-  look_at_sound(before, leaf, before.count(leaf) - 1)
+  times_are_in_range(before, 0, 0)
+  each_lane_is_sound(before, leaf, before.count(leaf) - 1)
   lane_closes_up(before, after, before.root, 0)
   prove every i in 0..after.nodes.size { after.node_has_shape(i) } by {
-    look_up_from(before, i)
+    node_is_inside_parent(before, i)
     lane_closes_up(before, after, i, max(before.count(i) - 1, 0))
     if before.is_live(i) and i != before.root {
       lane_closes_up(before, after, before.parent(i), before.lane(i))
@@ -1178,7 +1178,7 @@ proof fn removal_keeps_tidy<W: Word, n>(before: SpareTree<W, n>, after: SpareTre
     every k in 0..n { after.lane_is_sound(i, k) }
   } by {
     lane_closes_up(before, after, i, k)
-    look_at_sound(before, i, k)
+    each_lane_is_sound(before, i, k)
   }
 
   prove after.is_in_range() by {
@@ -1186,8 +1186,8 @@ proof fn removal_keeps_tidy<W: Word, n>(before: SpareTree<W, n>, after: SpareTre
   }
 
   prove every i in 0..after.nodes.size { after.has_origins(i) } by {
-    look_at_origin(before, i)
-    look_at(before, i)
+    origins_are_right(before, i)
+    node_is_well_shaped(before, i)
   }
 
   parts_make_sound(after)
@@ -1230,21 +1230,21 @@ proof fn unlinking_keeps_tidy<W: Word, n>(
 
   claim after.is_tidy_but_for(parent)
 
-  look_at_free(before)
-  look_up_from(before, empty)
+  free_list_is_right(before)
+  node_is_inside_parent(before, empty)
   prove before.lane(empty) == before.count(parent) - 1
-  look_at_sound(before, parent, before.lane(empty))
+  each_lane_is_sound(before, parent, before.lane(empty))
   empty_node_is_stale(before, :mandatory, empty)
   prove every i in 0..after.nodes.size { after.node_has_shape(i) } by {
-    look_up_from(before, i)
-    look_at_lane(before, i, max(after.count(i) - 1, 0))
+    node_is_inside_parent(before, i)
+    lane_is_inside_node(before, i, max(after.count(i) - 1, 0))
   }
 
   prove every i in 0..after.nodes.size {
     every k in 0..n { after.lane_has_shape(i, k) }
   } by {
-    look_at_lane(before, i, k)
-    look_at_lane(before, i, max(k - 1, 0))
+    lane_is_inside_node(before, i, k)
+    lane_is_inside_node(before, i, max(k - 1, 0))
   }
 
   parts_make_shape(after)
@@ -1263,7 +1263,7 @@ proof fn unlinking_keeps_tidy<W: Word, n>(
     prove every i in 0..after.nodes.size {
       after.count(i) < n and (i == parent or not after.is_live(i) or after.count(i) > 0)
     } by {
-      look_at_count(before, empty, i)
+      count_is_in_range(before, empty, i)
     }
   }
 }
@@ -1277,15 +1277,17 @@ proof fn shrinking_keeps_tidy<W: Word, n>(before: SpareTree<W, n>, after: SpareT
 
   claim after.is_tidy_but_for(no_node)
 
-  look_at_free(before)
-  look_at_lane(before, root, 0)
-  prove every i in 0..after.nodes.size { after.node_has_shape(i) } by { look_up_from(before, i) }
+  free_list_is_right(before)
+  lane_is_inside_node(before, root, 0)
+  prove every i in 0..after.nodes.size { after.node_has_shape(i) } by {
+    node_is_inside_parent(before, i)
+  }
 
   prove every i in 0..after.nodes.size {
     every k in 0..n { after.lane_has_shape(i, k) }
   } by {
-    look_at_lane(before, i, k)
-    look_at_lane(before, i, max(k - 1, 0))
+    lane_is_inside_node(before, i, k)
+    lane_is_inside_node(before, i, max(k - 1, 0))
   }
 
   parts_make_shape(after)
@@ -1304,7 +1306,7 @@ proof fn shrinking_keeps_tidy<W: Word, n>(before: SpareTree<W, n>, after: SpareT
     prove every i in 0..after.nodes.size {
       after.count(i) < n and (not after.is_live(i) or after.count(i) > 0)
     } by {
-      look_at_count(before, no_node, i)
+      count_is_in_range(before, no_node, i)
     }
   }
 }

@@ -81,14 +81,14 @@ proof fn layout_stays<W: Word, n>(before: SpareTree<W, n>, after: SpareTree<W, n
   require before.has_layout(full), after.has_layout_of(before)
   claim after.has_layout(full)
 
-  look_at(before, before.root)
+  node_is_well_shaped(before, before.root)
   prove every i in 0..after.nodes.size { after.node_has_shape(i) }
 
   prove every i in 0..after.nodes.size {
     every k in 0..n { after.lane_has_shape(i, k) and after.lane_has_job(i, k) }
   } by {
-    look_at_child(before, i, k)
-    look_at_job(before, i, k)
+    child_is_well_shaped(before, i, k)
+    lane_matches_job(before, i, k)
   }
 
   prove after.is_filled()
@@ -116,14 +116,14 @@ proof fn starts_stay<W: Word, n>(
   claim after.has_starts(part)
 
   prove every i in 0..after.nodes.size { after.node_has_start(part, no_lag(), i) } by {
-    look_at_least(before, part, no_lag(), i)
+    node_start_is_right(before, part, no_lag(), i)
   }
 
   prove every i in 0..after.nodes.size {
     every k in 0..n { after.lane_has_start(part, no_lag(), i, k) }
   } by {
-    look_at_lane(before, i, k)
-    look_at_start(before, part, no_lag(), i, k)
+    lane_is_inside_node(before, i, k)
+    lane_start_is_right(before, part, no_lag(), i, k)
   }
 }
 
@@ -188,9 +188,9 @@ proof fn lane_steps_up<W: Word, n>(
   claim after.lane_has_start(part, lag.up(), i, k)
 
   child = before.child(i, k)
-  look_at_lane(before, index, lane)
-  look_at_lane(before, i, k)
-  look_at_start(before, part, lag, i, k)
+  lane_is_inside_node(before, index, lane)
+  lane_is_inside_node(before, i, k)
+  lane_start_is_right(before, part, lag, i, k)
   lane_stays(before, after, i, k)
   prove child == index or after.least(part, child) == before.least(part, child)
   if i == index {
@@ -221,10 +221,10 @@ proof fn step_up<W: Word, n>(
         == after.latest(part, parent, above) + after.least(part, index) - before.least(part, index)
   }
 
-  look_at_lane(before, index, lane)
-  look_up_from(before, index)
+  lane_is_inside_node(before, index, lane)
+  node_is_inside_parent(before, index)
   prove every i in 0..after.nodes.size { after.node_has_start(part, no_lag(), i) } by {
-    look_at_least(before, part, lag, i)
+    node_start_is_right(before, part, lag, i)
     covers_once(before, i, index, lag.position)
     prove i == index or after.has_row_of(before, part, i)
   }
@@ -235,11 +235,11 @@ proof fn step_up<W: Word, n>(
     lane_steps_up(before, after, part, lag, index, lane, i, k)
   }
 
-  look_at_least(before, part, lag, index)
+  node_start_is_right(before, part, lag, index)
   if index != before.root {
     prove after.has_starts_but_for(part, lag.up())
 
-    look_at_start(before, part, lag, parent, above)
+    lane_start_is_right(before, part, lag, parent, above)
     lane_stays(before, after, parent, above)
   }
 }
@@ -298,15 +298,15 @@ proof fn walk_starts<W: Word, n>(
     == after.latest(part, place.leaf, place.lane) - cycles
 
   prove every i in 0..after.nodes.size { after.node_has_start(part, lag, i) } by {
-    look_at_least(before, part, no_lag(), i)
-    look_at(before, i)
+    node_start_is_right(before, part, no_lag(), i)
+    node_is_well_shaped(before, i)
   }
 
   prove every i in 0..after.nodes.size {
     every k in 0..n { after.lane_has_start(part, lag, i, k) }
   } by {
-    look_at_lane(before, i, k)
-    look_at_start(before, part, no_lag(), i, k)
+    lane_is_inside_node(before, i, k)
+    lane_start_is_right(before, part, no_lag(), i, k)
   }
 }
 
@@ -399,14 +399,14 @@ proof fn lane_makes_way<W: Word, n>(
       and after.header(child).latest_start == before.header(child).latest_start
   }
 
-  look_at_lane(before, i, k)
-  look_at(before, leaf)
-  look_at_size(before, leaf)
-  look_at_size(before, before.child(i, k))
-  look_up_from(before, i)
-  look_up_from(before, leaf)
+  lane_is_inside_node(before, i, k)
+  node_is_well_shaped(before, leaf)
+  node_is_not_empty(before, leaf)
+  node_is_not_empty(before, before.child(i, k))
+  node_is_inside_parent(before, i)
+  node_is_inside_parent(before, leaf)
   covers_once(before, i, leaf, max(gap - 1, 0))
-  if before.level(i) > 0 and 0 < k < before.count(i) { look_at_lane(before, i, k - 1) }
+  if before.level(i) > 0 and 0 < k < before.count(i) { lane_is_inside_node(before, i, k - 1) }
 }
 
 proof fn booking_keeps_layout<W: Word, n>(
@@ -422,7 +422,7 @@ proof fn booking_keeps_layout<W: Word, n>(
 
   claim after.has_layout(leaf)
 
-  look_at(before, leaf)
+  node_is_well_shaped(before, leaf)
   lane_makes_way(before, after, spot, new, cycles, leaf, 0)
   prove every i in 0..after.nodes.size { after.node_has_shape(i) } by {
     lane_makes_way(before, after, spot, new, cycles, i, max(before.count(i) - 1, 0))
@@ -438,7 +438,7 @@ proof fn booking_keeps_layout<W: Word, n>(
     every k in 0..n { after.lane_has_job(i, k) }
   } by {
     lane_makes_way(before, after, spot, new, cycles, i, k)
-    look_at_job(before, i, if i == leaf and k > lane { k - 1 } else { k })
+    lane_matches_job(before, i, if i == leaf and k > lane { k - 1 } else { k })
   }
 
   prove after.has_shape()
@@ -466,10 +466,10 @@ proof fn booking_starts_walk<W: Word, n>(
   claim after.is_walking(part, lag, leaf, lane)
   claim after.right_start(part, leaf, lane) == before.origin(part, leaf) + new.spare(part)
 
-  look_at(before, leaf)
+  node_is_well_shaped(before, leaf)
   lane_makes_way(before, after, spot, new, cycles, leaf, 0)
   prove every i in 0..after.nodes.size { after.node_has_start(part, lag, i) } by {
-    look_at_least(before, part, no_lag(), i)
+    node_start_is_right(before, part, no_lag(), i)
     lane_makes_way(before, after, spot, new, cycles, i, 0)
     prove i == leaf or after.has_row_of(before, part, i)
   }
@@ -478,7 +478,7 @@ proof fn booking_starts_walk<W: Word, n>(
     every k in 0..n { after.lane_has_start(part, lag, i, k) }
   } by {
     lane_makes_way(before, after, spot, new, cycles, i, k)
-    look_at_start(before, part, no_lag(), i, if i == leaf and k > lane { k - 1 } else { k })
+    lane_start_is_right(before, part, no_lag(), i, if i == leaf and k > lane { k - 1 } else { k })
   }
 }
 
