@@ -1,6 +1,6 @@
 import random
 import ./job { end_of_time }
-import ./load { Load, no_load, room_between }
+import ../tests/reference/load { Load, no_load, room_between }
 
 // Near deadlines often tie, and those that can be anywhere try the words' high bits.
 type Deadline = near(u8) | anywhere(Time)

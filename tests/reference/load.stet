@@ -1,7 +1,10 @@
-// The arithmetic of reserving time as late as possible, written plainly. It's the reference for the
-// tree's tests, and no caller runs it. The scheduler's claims use the same `is_on_time`.
-import ./job { Time, end_of_time }
-import ./open_job { Work, is_on_time }
+// The reference that core/spare_tree.tests compares the tree's spare time with. It works that out
+// plainly from a sorted list, and has to stay apart from the tree's own arithmetic.
+//
+// No caller runs this, and none of the scheduler's proofs use it. Its lemmas only show that the
+// reference itself is right, by the same `is_on_time` that the scheduler's claims use.
+import ../../core/job { Time, end_of_time }
+import ../../core/open_job { Work, is_on_time }
 
 // Sums up pieces of work that run one after another. If they begin at `latest_start`, each is
 // packed as late as it can go, so the time before then is spare.
@@ -38,10 +41,10 @@ pub spec fn Load.describes(self, pieces: [Work]) -> Bool {
     and not is_on_time(pieces, @latest_start + 1)
 }
 
-pub proof fn no_load_is_exact() { claim no_load.describes([]) }
+proof fn no_load_is_exact() { claim no_load.describes([]) }
 
-// This is why a tree can work out each branch's load from its two halves.
-pub proof fn joining_is_exact(first: Load, firsts: [Work], second: Load, seconds: [Work]) {
+// So a test can add up a list's load one piece at a time.
+proof fn joining_is_exact(first: Load, firsts: [Work], second: Load, seconds: [Work]) {
   require first.describes(firsts), second.describes(seconds)
   claim first.then(second).describes(firsts + seconds)
 
@@ -51,8 +54,8 @@ pub proof fn joining_is_exact(first: Load, firsts: [Work], second: Load, seconds
   latest_start_decides(first, firsts, start + 1)
 }
 
-// This is why admission only has to compare the latest start with the clock.
-pub proof fn latest_start_decides(load: Load, pieces: [Work], start: Int) {
+// So a test can take the time until the latest start as all that's spare.
+proof fn latest_start_decides(load: Load, pieces: [Work], start: Int) {
   require load.describes(pieces)
   claim is_on_time(pieces, start) == (start <= load.latest_start)
 
@@ -60,7 +63,7 @@ pub proof fn latest_start_decides(load: Load, pieces: [Work], start: Int) {
 }
 
 // New work fits between two loads exactly when it's no longer than the room between them.
-pub proof fn room_is_exact(
+proof fn room_between_is_exact(
   before: Load,
   befores: [Work],
   after: Load,
