@@ -1,6 +1,7 @@
 // How far each open job has got, and how far it's planned to get. The records are packed into one
 // list, so that a job needs no allocation and takes only a cache line or two.
 
+part ledger_allocation
 part proofs/ledger_layout
 
 import ./directory { Directory }
@@ -37,9 +38,6 @@ const stage_size = 3
 // has finished a stage, only a few later ones, its checkpoints, have to look back as far as the
 // next in line. Any other looks back at least as far as the checkpoint before it.
 const rated_as = top_rank + 1
-
-// No record begins here, so it ends a list of free ones.
-const no_slot = 0
 
 // What a record's words stand for. The claims are about these, and no build stores them.
 pub data Record { id: JobId, job: Job, stage_count: Int, planned: Int, finished: Int, spent: Int }
@@ -253,11 +251,15 @@ internal fn Ledger.set_planned(edit self, slot: Slot, stages: Int) {
   proof new_header_keeps_valid(before, self, slot)
 }
 
+// Hints that are this many 32-bit words apart can't skip a 64-byte cache line, and three of them
+// cover a record of up to six stages.
+const prefetch_stride = 12
+
 // Starts to load a record of a usual size into the cache. It's only a hint, so any slot will do.
 internal fn Ledger.prefetch(self, slot: Slot) {
   @words.prefetch(slot)
-  @words.prefetch(slot +% 12)
-  @words.prefetch(slot +% 24)
+  @words.prefetch(slot +% prefetch_stride)
+  @words.prefetch(slot +% (2 * prefetch_stride))
 }
 
 // The tree's leaf that has this job.
@@ -299,17 +301,6 @@ internal fn Reach.of(job: Job, room: Int) -> Reach {
   }
 
   Reach { stages, value }
-}
-
-internal spec fn Ledger.has_room_for(self, id: JobId, stages: Size, value: Int) -> Bool {
-  max(max(id, value), @words.size + block_size(class_of(stages))) <= W.most
-}
-
-// Whether a new record's numbers would fit in this ledger's words, provided that its cycles do.
-internal fn Ledger.can_hold(self, id: JobId, reach: Reach) -> Bool {
-  claim result == @has_room_for(id, reach.stages, reach.value)
-
-  max(max(id, reach.value), @words.size + record_size(reach.stages)) <= W.most
 }
 
 // Records a job's first few stages. It plans the mandatory one, and as many refinements as fit in
@@ -693,52 +684,9 @@ internal inline fn Ledger.close(edit self, slot: Slot, now: Time) -> Answer {
   class = size_class(@stage_count(slot))
   @directory.remove(answer.job)
   if not @out_of_reach.is_empty() { @out_of_reach.swap_remove(slot) }
-  @set(slot, @free[class])
-  @free[class] = slot
+  @release(slot, class)
   @records = proof_only(@records.without(slot))
-  @blocks = proof_only(@blocks.with_entry(slot, Block { class, is_free: true }))
   proof closing_keeps_listed(before, self, slot)
   proof freeing_keeps_valid(before, self, slot)
   answer
-}
-
-// Up to this many stages, a record has just the space that it needs. A larger one has space for a
-// power of two, so that jobs of many different lengths can reuse each other's records.
-const most_snug_stages = 16
-
-fn size_class(stages: Size) -> Int {
-  claim result == class_of(stages)
-
-  if stages <= most_snug_stages { stages } else { most_snug_stages + u64(stages - 1).bit_width() }
-}
-
-fn record_size(stages: Size) -> Int {
-  claim result == block_size(class_of(stages)) and result < 1 << 60
-
-  stage_at(0, if stages <= most_snug_stages { stages } else { 1 << u64(stages - 1).bit_width() })
-}
-
-inline fn Ledger.allocate(edit self, stages: Size) -> Slot {
-  proved require @is_valid() and @words.size + block_size(class_of(stages)) <= W.most
-  claim @is_valid() and identical(@records, old @records) and not @records.has(result)
-  claim @blocks.get(result) == Block { class: class_of(stages), is_free: false }
-
-  class = size_class(stages)
-  if class >= @free.size { @free.grow_to(class + 1, no_slot) }
-
-  spec before = self
-  slot = @free[class]
-  if slot == no_slot {
-    end = @words.size
-    @words.grow_by(record_size(stages), 0)
-    @blocks = proof_only(@blocks.with_entry(end, Block { class, is_free: false }))
-    proof new_block_keeps_valid(before, self, class)
-    return end
-  }
-
-  @free[class] = @get(slot)
-  @prefetch(@free[class])
-  @blocks = proof_only(@blocks.with_entry(slot, Block { class, is_free: false }))
-  proof reuse_keeps_valid(before, self, class)
-  slot
 }
