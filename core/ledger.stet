@@ -27,6 +27,7 @@ const spent_at = 5
 const header_size = 6
 
 // Each stage then has these. Its cycles and value include those of the stages before it.
+// ledger_rating.stet explains its rank word.
 const cycles_at = 0
 const value_at = 1
 const rank_at = 2
@@ -269,7 +270,7 @@ internal inline fn Ledger.open(
   @set(slot + spent_at, 0)
 
   var cycles: Int = job.mandatory.cycles, value: Int = job.mandatory.value
-  var planned = 1, poorest = 0, lowest: Int = top_rank
+  var planned = 1, poorest = Poorest {}
   @set_stage(slot, 0, cycles, value, top_rank)
   for number in 1..stage_count {
     // No other record is touched.
@@ -277,30 +278,17 @@ internal inline fn Ledger.open(
     invariant @spells_totals(slot, job, number) and 1 <= planned <= number
     invariant cycles == job.cycles_through(number - 1) and value == job.value_through(number - 1)
     invariant planned == 1 or job.cycles_through(planned - 1) <= headroom
-    invariant 0 <= lowest <= top_rank
-      and 0 <= poorest < number
-      and (poorest == 0) == (lowest == top_rank)
-    invariant @spells_ranks(slot, number) and @rank_word(slot, poorest) <= top_rank
+    invariant poorest.is_before(number)
+    invariant @spells_ranks(slot, number) and @rank_word(slot, poorest.stage) <= top_rank
 
     proof totals_step(job, number)
     proof totals_rise(job, number, stage_count - 1)
     stage = job.refinements[number - 1]
-    rate = Rate { value: stage.value, cycles: stage.cycles }
-    rank = rate.rank()
-
-    // Whether it's the poorest so far can't be predicted, so that's a 0 or a 1, and not a branch.
-    var is_poorest = Int(rank <= lowest)
-    if are_close(rank, lowest) and not is_exact(rank & lowest) {
-      poor = job.refinements[poorest - 1]
-      is_poorest = Int(not Rate { value: poor.value, cycles: poor.cycles }.is_below(rate))
-    }
-
-    poorest += is_poorest * (number - poorest)
-    lowest += is_poorest * (rank - lowest)
+    rank_word = poorest.rate_next(job, number)
     cycles += stage.cycles
     value += stage.value
-    @set_stage(slot, number, cycles, value, max(lowest, (1 - is_poorest) * (rated_as + poorest)))
-    planned += Int(is_planned(cycles, lowest) & (cycles <= headroom))
+    @set_stage(slot, number, cycles, value, rank_word)
+    planned += Int(is_planned(cycles, poorest.rank) & (cycles <= headroom))
   }
 
   @set(slot + planned_at, planned)

@@ -1,21 +1,32 @@
 // How a job's refinements are rated.
+//
+// A refinement can't run without the unfinished ones before it, so it's rated as the poorest of
+// those and itself. To save searching for that one, each stage's rank word says which it is.
+//
+// A job's first ratings are written as its record is opened, and each looks back over all of the
+// refinements before it. They hold until the job finishes its mandatory stage.
+//
+// After that, the refinement that's next in line gets richer with every cycle that it has, so its
+// rate is worked out when it's wanted. And where rates rise, each stage that finished would put
+// every later word out of date. So only a few later stages, the job's checkpoints, have to look
+// back as far as the next in line. Any other looks back at least as far as the checkpoint before
+// it. `rerate` keeps that true, and `rate` takes the poorest of the three: the next in line, the
+// stage that the checkpoint names, and the one that the refinement's own word names.
 
 part of ledger
 
-// A refinement is rated no higher than the unfinished ones before it, since it can't run without
-// them. If one of them is poorer, its rank's word holds this plus the number of the poorest. A tie
-// goes to the later stage, which leaves less for `rerate` to do.
-//
-// Where rates rise, each stage that finished would put every later word out of date. So once a job
-// has finished a stage, only a few later ones, its checkpoints, have to look back as far as the
-// next in line. Any other looks back at least as far as the checkpoint before it.
+// A rank word holds the stage's own rank, unless an earlier refinement is poorer. Then it holds
+// this plus the number of the poorest. A tie goes to the later stage, which leaves less for
+// `rerate` to do.
 const rated_as = top_rank + 1
 
+// The stage that this one's rank word names, which is itself if the word is a rank.
 inline fn Ledger.rated_by(self, slot: Slot, stage: Int) -> Int {
   word = @get(stage_at(slot, stage) + rank_at)
   if word >= rated_as { word - rated_as } else { stage }
 }
 
+// A refinement's value for all of its cycles, whatever comes before it.
 fn Ledger.own_rate(self, slot: Slot, refinement: Int) -> Rate {
   proved require @is_open(slot) and 1 <= refinement < @records[slot].stage_count
   claim result.cycles == @records[slot].job.refinements[refinement - 1].cycles
@@ -28,6 +39,48 @@ fn Ledger.own_rate(self, slot: Slot, refinement: Int) -> Rate {
   }
 }
 
+// The poorest of a new job's refinements so far. Before the first, it's the mandatory stage.
+data Poorest { stage: Int = 0, rank: Int = top_rank }
+
+spec fn Poorest.is_before(self, number: Int) -> Bool {
+  0 <= @rank <= top_rank and 0 <= @stage < number and (@stage == 0) == (@rank == top_rank)
+}
+
+// Takes in a new job's next refinement, and returns that stage's first rank word.
+inline fn Poorest.rate_next(edit self, job: Job, number: Int) -> Int {
+  proved require @is_before(number) and number <= job.refinements.size
+  claim @is_before(number + 1) and @stage > 0
+  claim if @stage == number {
+    result == @rank
+  } else {
+    @stage == old @stage and result == rated_as + @stage
+  }
+
+  stage = job.refinements[number - 1]
+  rate = Rate { value: stage.value, cycles: stage.cycles }
+  rank = rate.rank()
+
+  // Whether it's the poorest so far can't be predicted, so that's a 0 or a 1, and not a branch.
+  var is_poorest = Int(rank <= @rank)
+  if are_close(rank, @rank) and not is_exact(rank & @rank) {
+    poor = job.refinements[@stage - 1]
+    is_poorest = Int(not Rate { value: poor.value, cycles: poor.cycles }.is_below(rate))
+  }
+
+  @stage += is_poorest * (number - @stage)
+  @rank += is_poorest * (rank - @rank)
+  max(@rank, (1 - is_poorest) * (rated_as + @stage))
+}
+
+// Whether the job's rank words alone still give its ratings. Until it has finished a stage, the
+// next in line is the mandatory one, which has no rate, and no refinement has had a cycle.
+inline fn Ledger.has_first_ratings(self, slot: Slot) -> Bool {
+  proved require @is_open(slot)
+  claim result == (@records[slot].finished == 0)
+
+  @finished(slot) == 0
+}
+
 // The rate of an unfinished refinement. One that's next in line counts only the cycles that it
 // still needs, since those already spent can't be given to anything else. Once a job has run, the
 // rates of its later ones are out of date until `rerate`.
@@ -35,9 +88,9 @@ internal fn Ledger.rate(self, slot: Slot, stage: Int) -> Rate {
   proved require @is_open(slot)
     and max(@records[slot].finished, 1) <= stage < @records[slot].stage_count
 
-  next = @finished(slot)
-  if next == 0 { return @own_rate(slot, @rated_by(slot, stage)) }
+  if @has_first_ratings(slot) { return @own_rate(slot, @rated_by(slot, stage)) }
 
+  next = @finished(slot)
   next_rate = Rate { value: @own_rate(slot, next).value, cycles: @cycles_left(slot, next) }
   if stage == next { return next_rate }
 
@@ -49,12 +102,11 @@ internal fn Ledger.rate(self, slot: Slot, stage: Int) -> Rate {
 internal inline fn Ledger.rank(self, slot: Slot, stage: Int) -> Rank {
   proved require @is_open(slot) and 0 <= stage < @records[slot].stage_count
 
-  finished = @finished(slot)
-  if finished > 0 {
-    return if stage < finished { top_rank } else { @rate(slot, stage).rank() }
+  if @has_first_ratings(slot) {
+    return @get(stage_at(slot, @rated_by(slot, stage)) + rank_at)
   }
 
-  @get(stage_at(slot, @rated_by(slot, stage)) + rank_at)
+  if stage < @finished(slot) { top_rank } else { @rate(slot, stage).rank() }
 }
 
 // The poorest refinement after the job's next stage, up to and including this one.
@@ -104,9 +156,9 @@ internal fn Ledger.rerate(edit self, slot: Slot) {
 
   // All of the record's words are inside the list.
   proof words_spell_record(self, slot)
-  (next, stage_count) = (@finished(slot), @stage_count(slot))
-  if next == 0 { return }
+  if @has_first_ratings(slot) { return }
 
+  (next, stage_count) = (@finished(slot), @stage_count(slot))
   var checkpoint = next + 1
   while checkpoint < stage_count {
     invariant @is_open(slot) and identical(@records, old @records) and checkpoint > next
