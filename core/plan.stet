@@ -1,5 +1,6 @@
 // The plan, which is all of the mandatory work and the best refinements that fit around it.
 
+part plan_choosing, plan_running
 part proofs/plan_books
 
 import ./backlog { Entry, can_follow, can_resume, opened, owed_before, owed_step }
@@ -21,12 +22,6 @@ import ./spare_tree {
   valid_is_in_range,
 }
 import ./word { Word }
-
-// How many answers a list has space for at first, so that it seldom has to grow.
-const usual_answers = 16
-
-// How many jobs ahead of the one that's running to fetch a record.
-const prefetch_distance = 4
 
 // Its numbers are stored as Ws, and its tree has n of them in a row.
 pub type Plan<W: Word, n> {
@@ -319,154 +314,6 @@ simd fn replanted<V: Word, W: Word, m, n>(
   tree
 }
 
-// Returns the next thing that happens by `until`, if anything does, and moves the clock on.
-internal simd fn Plan.step(edit self, edit now: Time, until: Time) -> Event? {
-  proved require @is_valid(now)
-  claim @is_valid(now) and have_stepped(old @open, old now, until, result, now, @open)
-
-  if @has_new_jobs { @settle(proof_only(now)) }
-  if @tree.size == 0 {
-    now = max(now, until)
-    return none
-  }
-
-  first = @tree.first()
-  proof sound_plan_agrees_on(self, now, 0)
-  slot = @tree.slot(first)
-  if @ledger.planned_left(slot) == 0 and not @fill_gap(now, first, slot) {
-    return :returned(@answer(now, slot))
-  }
-
-  if now >= until {
-    proof none_is_due(self, now)
-    return none
-  }
-
-  :ran(@run_stage(slot, edit now, until))
-}
-
-// Does what `step` does until nothing more happens by `until`, or there are no more jobs. It runs a
-// job's planned stages in one go if they end in time.
-internal simd fn Plan.run(edit self, edit now: Time, until: Time) -> List<Answer> {
-  proved require @is_valid(now)
-  claim @is_valid(now) and have_run(old @open, old now, result, now, @open)
-  claim are_due_after(@open, until) and now <= max(old now, until)
-  claim if @open.is_empty() {
-    now == turn_start(result, old now, result.size)
-  } else {
-    now >= until
-  }
-
-  if @has_new_jobs { @settle(proof_only(now)) }
-  var answers = List<Answer>()
-  while @tree.size > 0 {
-    invariant @is_settled(now) and have_run(old @open, old now, answers, now, @open)
-
-    first = @tree.first()
-    proof sound_plan_agrees_on(self, now, 0)
-    slot = @tree.slot(first)
-    @ledger.prefetch(@tree.slot(@tree.soon_after(first, prefetch_distance)))
-
-    if @ledger.planned_left(slot) > max(until - now, 0) {
-      @run_part_way(slot, edit now, until)
-      return answers
-    }
-
-    @run_planned(slot, edit now)
-    if @fill_gap(now, first, slot) { continue }
-
-    if answers.is_empty() { answers.reserve(usual_answers) }
-    answers.push(@answer(now, slot))
-  }
-
-  answers
-}
-
-// Runs the first job until a time that's before its planned stages end.
-inline fn Plan.run_part_way(edit self, slot: Slot, edit now: Time, until: Time) {
-  proved require @is_first(now, slot) and @tree.booking(0).planned_end > max(now, until)
-  claim @is_settled(now)
-    and now == max(old now, until)
-    and @open == worked_on(old @open, now - old now)
-  claim are_due_after(@open, now)
-
-  while now < until { _ = @run_stage(slot, edit now, until) }
-
-  proof none_is_due(self, now)
-}
-
-inline fn Plan.run_stage(edit self, slot: Slot, edit now: Time, until: Time) -> Slice {
-  proved require @is_first(now, slot) and now < until and now < @tree.booking(0).planned_end
-  claim @is_first(now, slot)
-    and @tree.booking(0).planned_end == (old self).tree.booking(0).planned_end
-  claim (old @open)[0].can_run(result)
-    and result.start == old now
-    and result.end == now
-    and now <= until
-  claim @open == worked_on(old @open, now - old now)
-
-  spec before = self
-  proof books_agree_on(@books(now), 0)
-  proof next_stage_is_planned(@ledger.records[slot])
-  slice = @ledger.run(slot, now, until)
-  @tree.delay_mandatory(if slice.stage > 0 { slice.end - now } else { 0 }, proof_only(slice.end))
-  @open = proof_only(worked_on(@open, slice.end - now))
-  proof running_keeps_settled(before, self, now, slice.end)
-  now = slice.end
-  slice
-}
-
-inline fn Plan.run_planned(edit self, slot: Slot, edit now: Time) {
-  proved require @is_first(now, slot)
-  claim @is_first(now, slot) and @tree.keeps_places_of(old @tree)
-  claim now == (old self).tree.booking(0).planned_end and now == @tree.booking(0).planned_end
-  claim now >= old now and @open == worked_on(old @open, now - old now)
-
-  spec before = self
-  proof books_agree_on(@books(now), 0)
-  optional = @ledger.planned_left(slot) - @ledger.mandatory_left(slot)
-  end = @ledger.run_planned(slot, now)
-  @tree.delay_mandatory(optional, proof_only(end))
-  @open = proof_only(worked_on(@open, end - now))
-  proof running_keeps_settled(before, self, now, end)
-  now = end
-}
-
-// Has the first job answer, which has no more planned work.
-inline fn Plan.answer(edit self, now: Time, slot: Slot) -> Answer {
-  proved require @is_first(now, slot) and @tree.booking(0).planned_end == now
-  claim @is_settled(now) and @open == (old @open)[1..]
-  claim (old @open)[0].is_answered_by(result) and result.returned_at == now
-
-  spec before = self
-  proof sound_plan_agrees_on(self, now, 0)
-  proof next_stage_is_planned(@ledger.records[slot])
-  @tree.remove_first()
-  answer = @ledger.close(slot, now)
-  @open = proof_only(@open[1..])
-  proof closing_agrees(before.books(now), @books(now))
-  answer
-}
-
-// Gives the first job one more stage, if that fits in time that's still unplanned. The stage lost
-// its place earlier, but whatever beat it may have lost too since then.
-inline fn Plan.fill_gap(edit self, now: Time, first: Place, slot: Slot) -> Bool {
-  proved require @is_first(now, slot) and @tree.position(first) == 0
-  proved require @tree.booking(0).planned_end == now
-  claim @is_first(now, slot) and identical(@open, old @open)
-  claim if result {
-    @tree.booking(0).planned_end > now
-  } else {
-    @tree.booking(0).planned_end == now
-  }
-
-  stage = @ledger.planned(slot)
-  if stage == @ledger.stage_count(slot) { return false }
-  if not @tree.can_spare(@ledger.cycles_left(slot, stage)) { return false }
-  @plan_one_more(proof_only(now), first, slot)
-  true
-}
-
 internal fn Plan.reservations(self, now: ProofOnly<Time>) -> List<Slice> {
   proved require @is_valid(now)
 
@@ -486,153 +333,4 @@ internal fn Plan.reservations(self, now: ProofOnly<Time>) -> List<Slice> {
 
   reserved.reverse()
   reserved
-}
-
-// Makes the plan what it would be if its refinements and the new ones were taken in order of rate,
-// highest first, and each was kept if it fitted. Only those in doubt are visited.
-//
-// The best bid is always decided next, and can only push out weaker refinements, which then bid in
-// their turn. So each decision is final, and no refinement is pushed out twice.
-simd fn Plan.settle(edit self, now: ProofOnly<Time>) {
-  proved require @is_valid(now) and @has_new_jobs
-  claim @is_settled(now) and identical(@open, old @open)
-
-  @has_new_jobs = false
-  while @tree.first_overrun() is some(overrun) {
-    // Only the plan changes, and never the open jobs.
-    invariant @is_sound(now) and identical(@open, old @open) and not @has_new_jobs
-
-    weakest = @weakest_through(now, overrun, top_rank) else ranks_are_wrong()
-    loser = @last_planned(now, weakest, overrun)
-    @push_out(now, weakest, loser)
-    @bids.add_loser(loser)
-  }
-
-  @bids.sift_losers(@ledger)
-  while @bids.take_best(@ledger) is some(bid) {
-    // From here on, all that's planned can finish in time.
-    invariant fits(@tree.bookings, :planned)
-    invariant @has_barriers()
-
-    if bid.barrier is some(job) and @tree.spare_at(job) < bid.cycles { continue }
-
-    // A job that was pushed out of several stages has a bid for each, and an earlier one may have
-    // lost.
-    if @ledger.planned(bid.slot) == bid.stage { @decide(now, bid) }
-  }
-}
-
-// Pushes out weaker refinements until the bid fits, or only stronger ones are in its way.
-simd fn Plan.decide(edit self, now: ProofOnly<Time>, bid: Bid) {
-  proved require @is_sound(now) and fits(@tree.bookings, :planned) and @is_next(bid)
-  proved require @has_barriers()
-  claim @is_sound(now) and fits(@tree.bookings, :planned) and @has_barriers()
-  claim identical(@open, old @open) and @has_new_jobs == old @has_new_jobs
-
-  proof record_is_sound(@ledger, bid.slot)
-  proof bid_is_short(@ledger, bid)
-  place = @tree.place_of(bid.slot, @ledger.leaf(bid.slot))
-  while @tree.first_overrun_with(place, bid.cycles) is some(overrun) {
-    invariant @is_sound(now) and fits(@tree.bookings, :planned)
-    invariant @is_next(bid) and @holds(place, bid.slot) and @has_barriers()
-
-    clearly_stronger = (bid.rank | 1) + 1
-    weakest = @weakest_through(now, overrun, clearly_stronger) else return
-    rival = @last_planned(now, weakest, overrun)
-
-    // It can't run without its own job's earlier stages.
-    if rival.slot == bid.slot or not bid.beats(rival, @ledger) { return }
-
-    @push_out(now, weakest, rival)
-    @bids.place(@ledger, rival)
-    @bids.recall_weaker(@ledger, bid)
-  }
-
-  @plan_one_more(now, place, bid.slot)
-
-  // If this stage had been pushed out, any after it would have bids already.
-  if bid.barrier is none { @bid_for_next_stage(now, bid.slot, bid.deadline) }
-}
-
-inline fn Plan.weakest_through(
-  edit self,
-  now: ProofOnly<Time>,
-  overrun: Overrun,
-  limit: Int,
-) -> Place? {
-  proved require @is_sound(now) and @tree.has_job(overrun.place) and limit <= top_rank + 1
-  claim identical(self, Plan { ..old self, tree: @tree }) and @tree.keeps_places_of(old @tree)
-  claim @tree.keeps_jobs_of(old @tree)
-  claim if result is some(place) { @tree.has_job(place) }
-
-  @tree.weakest_through(overrun.place, limit, @ledger)
-}
-
-// The bid that a job's last planned refinement would make, if it were pushed out for `overrun`.
-inline fn Plan.last_planned(self, now: ProofOnly<Time>, place: Place, overrun: Overrun) -> Bid {
-  proved require @is_sound(now) and @tree.has_job(place) and @tree.has_overrun(overrun)
-  claim @holds(place, result.slot) and @is_last(result) and result.barrier == overrun.place
-
-  slot = @tree.slot(place)
-  @ledger.prefetch(slot)
-  bid = @bid_for(slot, @ledger.weakest_stage(slot), @tree.deadline(place))
-  Bid { ..bid, barrier: overrun.place, spare: overrun.spare + bid.cycles }
-}
-
-inline fn Plan.push_out(edit self, now: ProofOnly<Time>, place: Place, bid: Bid) {
-  proved require @is_sound(now) and @holds(place, bid.slot) and @is_last(bid)
-  claim @is_sound(now) and @has_replanned(old self, bid.slot, bid.stage) and bid.cycles >= 0
-  claim @tree.bookings
-    == delayed(old @tree.bookings, (old self).tree.position(place), 0, -bid.cycles)
-
-  spec before = self
-  proof totals_rise(@ledger.records[bid.slot].job, bid.stage - 1, bid.stage)
-  proof totals_rise(@ledger.records[bid.slot].job, 0, bid.stage - 1)
-  proof sound_plan_agrees_on(self, now, @tree.position(place))
-  @ledger.set_planned(bid.slot, bid.stage)
-  @tree.drop_work(place, bid.cycles, @ledger.rank(bid.slot, bid.stage - 1))
-  proof replanning_keeps_sound(before, self, now, place, bid.slot, bid.stage, -bid.cycles)
-
-  // The leaf's weakest job is likely to be wanted soon, and a large plan doesn't fit in the cache.
-  if @tree.is_large() { @ledger.prefetch(@tree.weakest_near(place)) }
-}
-
-simd fn Plan.plan_one_more(edit self, now: ProofOnly<Time>, place: Place, slot: Slot) {
-  spec was = old @ledger.records[slot]
-  spec cycles = was.cycles_left(was.planned)
-
-  proved require @is_sound(now) and @holds(place, slot) and was.planned < was.stage_count
-  proved require @tree.can_all_spare(:planned, @tree.position(place), @tree.size, cycles)
-  claim @is_sound(now) and @has_replanned(old self, slot, was.planned + 1)
-  claim @tree.bookings == delayed(old @tree.bookings, (old self).tree.position(place), 0, cycles)
-
-  spec before = self
-  stage = @ledger.planned(slot)
-  @ledger.set_planned(slot, stage + 1)
-  @tree.add_work(place, @ledger.cycles_left(slot, stage), @ledger.rank(slot, stage))
-  proof replanning_keeps_sound(before, self, now, place, slot, stage + 1, cycles)
-}
-
-inline fn Plan.bid_for_next_stage(edit self, now: ProofOnly<Time>, slot: Slot, deadline: Time) {
-  proved require @is_sound(now) and @ledger.records.has(slot)
-  claim @is_sound(now) and identical(self, Plan { ..old self, bids: @bids })
-  claim every j in 0..@bids.all.size {
-    @bids.all[j].barrier == if j < old @bids.all.size { (old @bids.all)[j].barrier } else { none }
-  }
-
-  proof record_is_sound(@ledger, slot)
-  stage = @ledger.planned(slot)
-  if stage < @ledger.stage_count(slot) { @bids.place(@ledger, @bid_for(slot, stage, deadline)) }
-}
-
-inline fn Plan.bid_for(self, slot: Slot, stage: Int, deadline: Time) -> Bid {
-  proved require @ledger.is_open(slot) and 1 <= stage < @ledger.records[slot].stage_count
-
-  Bid {
-    rank: @ledger.rank(slot, stage),
-    deadline,
-    slot,
-    stage,
-    cycles: @ledger.cycles_left(slot, stage),
-  }
 }
