@@ -86,16 +86,17 @@ pub fn AnyPlan.submit(edit self, now: Time, id: JobId, job: Job) fails Refused {
     has_added(was, OpenJob { id, job, spent: 0 }, @open())
   }
 
-  is_stored = match edit self {
+  storage = match edit self {
     :narrow(plan) => plan.submit(now, id, job)
     :wide(plan) => plan.submit(now, id, job)
   }
 
-  if not is_stored { @store_after_all(now, id, job) }
+  if storage is :too_large_for_words { @rebuild_and_submit(now, id, job) }
 }
 
-// Stores a job that there's time for, but whose numbers were too large for the narrow plan.
-fn AnyPlan.store_after_all(edit self, now: Time, id: JobId, job: Job) fails Refused {
+// Adds a job that there's time for, but whose numbers were too large for the narrow plan. Counting
+// time from a later epoch may be enough, and otherwise the plan changes to Ints.
+fn AnyPlan.rebuild_and_submit(edit self, now: Time, id: JobId, job: Job) fails Refused {
   spec was = (old self).open()
 
   proved require @is_valid(now) and id >= 0 and not has_id(@open(), id)
@@ -104,7 +105,7 @@ fn AnyPlan.store_after_all(edit self, now: Time, id: JobId, job: Job) fails Refu
 
   if edit self is :narrow(plan) {
     plan.move_epoch_for(now, job.deadline)
-    if plan.submit(now, id, job) { return }
+    if plan.submit(now, id, job) is :stored { return }
   }
 
   @widen(now)
@@ -142,7 +143,7 @@ fn AnyPlan.resume(edit self, now: Time, entry: Entry, room: Int) {
   claim @is_valid(now) and @open() == (old self).open() + [entry.open()]
 
   if edit self is :narrow(plan) {
-    if plan.resume(now, entry, room) { return }
+    if plan.resume(now, entry, room) is :stored { return }
   }
 
   @widen(now)

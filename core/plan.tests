@@ -15,7 +15,7 @@ fn Pair.widened(self) -> Pair<Int> {
 fn Pair.submit(edit self, offered: Job) {
   expect @real.room_by(@now, offered.deadline) == @plain.room_by(offered.deadline)
   @real.move_epoch_for(@now, offered.deadline)
-  is_accepted = @real.submit(@now, @next_id, offered) catch _ { false }
+  is_accepted = (@real.submit(@now, @next_id, offered) is :stored) catch _ { false }
   expect is_accepted == (@plain.submit(offered) is not none)
   @next_id += Int(is_accepted)
 }
@@ -38,7 +38,7 @@ fn Pair.change(edit self, id: JobId, deadline: Time?) {
   }
 
   @real = Plan.new()
-  for at, room in rooms(backlog, @now) { expect @real.resume(@now, backlog[at], room) }
+  for at, room in rooms(backlog, @now) { expect @real.resume(@now, backlog[at], room) is :stored }
 }
 
 fn Pair.step_until(edit self, until: Time) {

@@ -2,6 +2,10 @@
 
 part of plan
 
+// What became of a job that there's time for. If its numbers are too large for the plan's words,
+// nothing has changed, and it can be added once the plan is rebuilt.
+pub type Storage = stored | too_large_for_words
+
 internal simd fn Plan.room_by(self, now: Time, deadline: Time) -> Int {
   proved require @is_valid(now)
   claim result >= 0
@@ -19,19 +23,19 @@ internal simd fn Plan.room_by(self, now: Time, deadline: Time) -> Int {
   spot.room
 }
 
-// Returns false, and changes nothing, if there's time for the job but its numbers can't be stored.
-internal simd fn Plan.submit(edit self, now: Time, id: JobId, job: Job) -> Bool fails Refused {
+// Adds a new job, or refuses it if the mandatory work wouldn't all fit.
+internal simd fn Plan.submit(edit self, now: Time, id: JobId, job: Job) -> Storage fails Refused {
   proved require @is_valid(now) and id >= 0 and not has_id(@open, id)
   claim @is_valid(now)
     and fails == would_overload(old @open, now, job.mandatory.cycles, job.deadline)
   claim if fails refusal { is_right_refusal(old @open, now, job, refusal) }
-  claim if succeeds and result {
+  claim if succeeds and result is :stored {
     has_added(old @open, OpenJob { id, job, spent: 0 }, @open)
   } else {
     identical(self, old self)
   }
 
-  claim if succeeds and W.most == Int.max_value() { result }
+  claim if succeeds and W.most == Int.max_value() { result is :stored }
 
   spot = @tree.find(now, max(job.deadline, now))
   room = spot.room
@@ -46,7 +50,9 @@ internal simd fn Plan.submit(edit self, now: Time, id: JobId, job: Job) -> Bool 
   if job.mandatory.cycles > room { fail Refused { needed: job.mandatory.cycles, room } }
 
   reach = Reach.of(job, room)
-  if not @tree.can_hold(now, job.deadline) or not @ledger.can_hold(id, reach) { return false }
+  if not @tree.can_hold(now, job.deadline) or not @ledger.can_hold(id, reach) {
+    return :too_large_for_words
+  }
 
   proof owed_is_booked(@books(now), gap, job.deadline, @open.size)
   if not @has_new_jobs and @tree.size > 0 {
@@ -58,23 +64,29 @@ internal simd fn Plan.submit(edit self, now: Time, id: JobId, job: Job) -> Bool 
 
   @has_new_jobs = true
   @admit(now, spot, id, job, 0, reach.stages)
-  true
+  :stored
 }
 
-// Adds the next job of a backlog to a plan that hasn't run yet. Returns false, and changes nothing,
-// if its numbers can't be stored. `room` allows for the jobs that are still to be added, so that no
-// time goes on weighing stages that those rule out.
-internal simd fn Plan.resume(edit self, now: Time, entry: Entry, room: Int) -> Bool {
+// Adds the next job of a backlog to a plan that hasn't run yet. `room` allows for the jobs that are
+// still to be added, so that no time goes on weighing stages that those rule out.
+internal simd fn Plan.resume(edit self, now: Time, entry: Entry, room: Int) -> Storage {
   proved require @is_valid(now) and can_follow(@open, now, entry.open(), room)
   claim @is_valid(now)
-  claim if result { @open == old @open + [entry.open()] } else { identical(self, old self) }
-  claim if W.most == Int.max_value() { result }
+  claim if result is :stored {
+    @open == old @open + [entry.open()]
+  } else {
+    identical(self, old self)
+  }
+
+  claim if W.most == Int.max_value() { result is :stored }
 
   job = entry.job
   most_cycles = entry.spent + room
   reach = Reach.of(job, most_cycles)
-  if most_cycles > W.horizon { return false }
-  if not @tree.can_hold(now, job.deadline) or not @ledger.can_hold(entry.id, reach) { return false }
+  if most_cycles > W.horizon { return :too_large_for_words }
+  if not @tree.can_hold(now, job.deadline) or not @ledger.can_hold(entry.id, reach) {
+    return :too_large_for_words
+  }
 
   spot = @tree.find(now, job.deadline)
   proof {
@@ -84,7 +96,7 @@ internal simd fn Plan.resume(edit self, now: Time, entry: Entry, room: Int) -> B
 
   @has_new_jobs = true
   @admit(now, spot, entry.id, job, entry.spent, reach.stages)
-  true
+  :stored
 }
 
 inline fn Plan.admit(
