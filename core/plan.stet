@@ -18,7 +18,7 @@ import ./open_job {
   is_overloaded_at, owed_by, is_on_time, is_right_refusal, owed_work, turn_start, worked_on,
   would_overload,
 }
-import ./rate { ranks_are_wrong, top_rank }
+import ./rate { clearly_above, ranks_are_wrong, top_rank }
 import ./spare_tree {
   Both, Demand, Overrun, Place, SpareTree, Spot, valid_is_in_order, times_are_in_range,
   valid_is_in_range,

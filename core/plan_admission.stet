@@ -55,16 +55,23 @@ internal simd fn Plan.submit(edit self, now: Time, id: JobId, job: Job) -> Stora
   }
 
   proof owed_is_booked(@books(now), gap, job.deadline, @open.size)
-  if not @has_new_jobs and @tree.size > 0 {
-    // Only the first job can have run since the plan was settled.
-    first = @tree.slot(@tree.first())
-    @ledger.rerate(first)
-    @tree.catch_up(@ledger.weakest_rank(first))
-  }
-
+  @catch_up_on_first_job(proof_only(now))
   @has_new_jobs = true
   @admit(now, spot, id, job, 0, reach.stages)
   :stored
+}
+
+// Running leaves the first job's ratings and the tree's nodes above it out of date, since only a
+// new job needs them. No other open job can have run since the plan was settled, and if a new one
+// has come since then, this has been done already.
+inline fn Plan.catch_up_on_first_job(edit self, now: ProofOnly<Time>) {
+  proved require @is_valid(now)
+
+  if @has_new_jobs or @tree.size == 0 { return }
+
+  first = @tree.slot(@tree.first())
+  @ledger.rerate(first)
+  @tree.catch_up(@ledger.weakest_rank(first))
 }
 
 // Adds the next job of a backlog to a plan that hasn't run yet. `room` allows for the jobs that are

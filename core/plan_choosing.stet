@@ -50,8 +50,8 @@ simd fn Plan.decide(edit self, now: ProofOnly<Time>, bid: Bid) {
     invariant @is_sound(now) and fits(@tree.bookings, :planned)
     invariant @is_next(bid) and @holds(place, bid.slot) and @has_barriers()
 
-    clearly_stronger = (bid.rank | 1) + 1
-    weakest = @weakest_through(now, overrun, clearly_stronger) else return
+    // A refinement whose rank is only close to the bid's may still be the weaker.
+    weakest = @weakest_through(now, overrun, clearly_above(bid.rank)) else return
     rival = @last_planned(now, weakest, overrun)
 
     // It can't run without its own job's earlier stages.

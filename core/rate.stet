@@ -103,6 +103,15 @@ pub fn is_exact(rank: Int) -> Bool { (rank & 1) == 1 }
 // Whether two ranks differ only in being exact, if at all.
 pub fn are_close(first: Int, second: Int) -> Bool { (first | 1) == (second | 1) }
 
+// The lowest rank that's above this one and isn't close to it, which is the first that's higher in
+// more than the bit for being exact. Any rate that's ranked so high is certainly the higher one.
+pub fn clearly_above(rank: Int) -> Int {
+  proved require rank <= top_rank
+  claim rank < result <= top_rank + 1
+
+  (rank | 1) + 1
+}
+
 pub proof fn ranks_keep_order(a: Rate, b: Rate) {
   spec (first, second) = (a.rank(), b.rank())
 

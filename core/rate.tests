@@ -16,6 +16,11 @@ test "every rate is clearly below the top rank" (rate: Rate) {
   expect rate.rank() < top_rank and not are_close(rate.rank(), top_rank)
 }
 
+test "the rank that's clearly above another is the first that isn't close to it" (rank: Rank) {
+  above = clearly_above(rank)
+  expect above > rank and not are_close(above, rank) and are_close(above - 1, rank)
+}
+
 fn expect_ranks_agree(a: Rate, b: Rate) {
   (first, second) = (a.rank(), b.rank())
   expect first < top_rank - 1

@@ -14,7 +14,7 @@ part proofs/tree_ranges
 import ./booking { Booking, Part, are_in_range, delayed, inserted, is_in_order, optional_before }
 import ./job { Time, end_of_time }
 import ./ledger { Rates, Slot }
-import ./rate { Rank, Rate, is_exact, ranks_are_wrong, top_rank }
+import ./rate { Rank, Rate, clearly_above, is_exact, ranks_are_wrong, top_rank }
 import ./rows {
   below_lane, from_lane, highest_lane, least, least_below, least_except, least_from, lowest_lane,
 }

@@ -268,7 +268,7 @@ simd fn SpareTree.weakest_in(
   claim @keeps_jobs_of(old self) and @keeps_places_of(old self)
 
   var weakest = later
-  var lanes = from_lane(rows.mask_below(@nodes[index].ranks, rank + 2), start)
+  var lanes = from_lane(rows.mask_below(@nodes[index].ranks, clearly_above(rank)), start)
   while lanes != 0 {
     lane = @lowest_in_use(index, lanes)
     lanes &= lanes - 1
