@@ -1,16 +1,16 @@
 // The change from 32-bit words to Ints, which callers shouldn't be able to notice.
 import random
-import ./tests/helpers { job, scheduler_with, watch }
+import ./tests/helpers { job_of_cycles, scheduler_with, watch }
 
 const horizon = 1 << 30
 
 fn Scheduler.is_narrow(self) -> Bool { @plan is :narrow(_) }
 
 test "a narrow plan can be overloaded by a whole horizon of mandatory work" {
-  var scheduler = scheduler_with([job(horizon, 1, [(horizon - 1, 9)])])
+  var scheduler = scheduler_with([job_of_cycles(horizon, 1, [(horizon - 1, 9)])])
   expect watch(edit scheduler, 1) == "0.0@0-1"
-  _ = scheduler.submit(job(horizon, 1, [(horizon - 2, 10)]))
-  _ = scheduler.submit(job(horizon - 1, horizon - 2))
+  _ = scheduler.submit(job_of_cycles(horizon, 1, [(horizon - 2, 10)]))
+  _ = scheduler.submit(job_of_cycles(horizon - 1, horizon - 2))
   expect scheduler.is_narrow() and scheduler.room_by(end_of_time) == end_of_time - horizon
   expect scheduler.run_all().map(answer => (answer.job, answer.value)) == [(2, 1), (0, 1), (1, 1)]
 }
@@ -18,7 +18,9 @@ test "a narrow plan can be overloaded by a whole horizon of mandatory work" {
 test "a busy plan stays narrow however far the clock goes" {
   var scheduler = Scheduler.new(now: 1 << 50), answers = 0
   for _ in 0..40 {
-    _ = scheduler.submit(job(scheduler.now + horizon / 2, horizon / 16, [(horizon / 4, 1)]))
+    _ = scheduler.submit(job_of_cycles(scheduler.now + horizon / 2, horizon / 16, [
+      (horizon / 4, 1),
+    ]))
     answers += scheduler.run_until(scheduler.now + horizon / 8).size
     expect scheduler.open_jobs() > 0
   }
@@ -27,21 +29,21 @@ test "a busy plan stays narrow however far the clock goes" {
 }
 
 test "jobs on either side of a change to Ints are still weighed together" {
-  var scheduler = scheduler_with([job(12, 1, [(9, 9)]), job(12, 1, [(9, 5)])])
-  _ = scheduler.submit(each(job(horizon + 1, 1), job(99, 1, [(1, 1 << 32)])))
-  _ = scheduler.submit(job(12, 1, [(9, 10)]))
+  var scheduler = scheduler_with([job_of_cycles(12, 1, [(9, 9)]), job_of_cycles(12, 1, [(9, 5)])])
+  _ = scheduler.submit(each(job_of_cycles(horizon + 1, 1), job_of_cycles(99, 1, [(1, 1 << 32)])))
+  _ = scheduler.submit(job_of_cycles(12, 1, [(9, 10)]))
   expect not scheduler.is_narrow()
   expect watch(edit scheduler, 12) == "0.0@0-1 1.0@1-2 3.0@2-3 3.1@3-12"
 }
 
 test "a refused job leaves the plan narrow, however large it is" {
   var scheduler = Scheduler.new()
-  expect scheduler.submit(job(1 << 40, 1 << 41)) fails Refused { .. }
+  expect scheduler.submit(job_of_cycles(1 << 40, 1 << 41)) fails Refused { .. }
   expect scheduler.is_narrow()
 }
 
 test "a stop or a move leaves the plan narrow, though it leaves out a stage that's too large" {
-  var scheduler = scheduler_with([job(10, 5, [(1 << 40, 1 << 40)]), job(20, 1)])
+  var scheduler = scheduler_with([job_of_cycles(10, 5, [(1 << 40, 1 << 40)]), job_of_cycles(20, 1)])
   _ = scheduler.stop(1)
   scheduler.move(0, horizon)
   expect scheduler.move(0, 4) fails Refused { .. }
@@ -49,20 +51,24 @@ test "a stop or a move leaves the plan narrow, though it leaves out a stage that
 }
 
 test "a stop leaves out a stage that a later job's mandatory work still rules out" {
-  var scheduler = scheduler_with([job(100, 90), job(99, 1, [(50, 1 << 40)]), job(5, 1)])
+  var scheduler = scheduler_with([
+    job_of_cycles(100, 90),
+    job_of_cycles(99, 1, [(50, 1 << 40)]),
+    job_of_cycles(5, 1),
+  ])
   _ = scheduler.stop(2)
   expect scheduler.is_narrow()
 }
 
 test "a move changes to Ints if it brings a large value within reach" {
-  var scheduler = scheduler_with([job(10, 5, [(6, 1 << 40)]), job(5, 1)])
+  var scheduler = scheduler_with([job_of_cycles(10, 5, [(6, 1 << 40)]), job_of_cycles(5, 1)])
   scheduler.move(0, 12)
   expect not scheduler.is_narrow()
   expect scheduler.run_all().map(answer => answer.value) == [1, (1 << 40) + 1]
 }
 
 test "a job that's moved again and again may have more cycles than a narrow plan can count" {
-  var scheduler = scheduler_with([job(horizon, 1, List.filled(40, (horizon / 4, 1)))])
+  var scheduler = scheduler_with([job_of_cycles(horizon, 1, List.filled(40, (horizon / 4, 1)))])
   for _ in 0..19 {
     _ = scheduler.run_until(scheduler.now + horizon / 2)
     scheduler.move(0, scheduler.now + horizon)
@@ -76,7 +82,7 @@ test "a job that's moved again and again may have more cycles than a narrow plan
 test "a plan stays narrow however long it has been quiet" {
   var scheduler = Scheduler.new()
   _ = scheduler.quiet(1 << 50)
-  _ = scheduler.submit(job(scheduler.now + horizon, 1))
+  _ = scheduler.submit(job_of_cycles(scheduler.now + horizon, 1))
   for _ in 0..9 {
     expect scheduler.quiet(scheduler.now + horizon - 1) == horizon - 1
     scheduler.move(0, scheduler.now + horizon)
@@ -88,7 +94,7 @@ test "a plan stays narrow however long it has been quiet" {
 test "ids carry on past 32 bits" {
   var scheduler = Scheduler.new()
   scheduler.next_id = (1 << 32) - 1
-  for _ in 0..2 { _ = scheduler.submit(job(10, 1)) }
+  for _ in 0..2 { _ = scheduler.submit(job_of_cycles(10, 1)) }
   expect scheduler.run_all().map(answer => answer.job) == [(1 << 32) - 1, 1 << 32]
 }
 
@@ -110,7 +116,7 @@ test "a full-sized tree gives the same answers by either path, in either word" (
   for burst in 0..50 {
     for _ in 0..120 {
       refinements = List.filled_by(rng.below(4), _ => (rng.between(1, 60), rng.below(500)))
-      offered = job(stepped.now + rng.below(100_000), rng.between(1, 25), refinements)
+      offered = job_of_cycles(stepped.now + rng.below(100_000), rng.between(1, 25), refinements)
       id = stepped.submit(offered) catch _ { -1 }
       expect (other.submit(offered) catch _ { -1 }) == id
     }

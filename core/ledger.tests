@@ -1,12 +1,10 @@
 import random
-import ./job { Stage, end_of_time }
+import ./job { end_of_time }
+import ../tests/helpers { job_of_cycles }
 
-fn job_of(refinements: [(Int, Int)]) -> Job {
-  Job {
-    deadline: end_of_time,
-    mandatory: Stage { cycles: 2, value: 1 },
-    refinements: refinements.map(((cycles, value)) => Stage { cycles, value }),
-  }
+// Its mandatory stage takes 2 cycles, and its deadline is never in the way.
+fn job_of_refinements(refinements: [(Int, Int)]) -> Job {
+  job_of_cycles(end_of_time, 2, refinements)
 }
 
 fn Ledger.open_whole(edit self, id: JobId, job: Job) -> Slot {
@@ -14,13 +12,13 @@ fn Ledger.open_whole(edit self, id: JobId, job: Job) -> Slot {
 }
 
 test "stages that don't fit are left out" {
-  job = job_of([(3, 40), (5, 20), (1, 2)])
+  job = job_of_refinements([(3, 40), (5, 20), (1, 2)])
   expect Reach.of(job, 9) == Reach { stages: 2, value: 41 }
   expect Reach.of(job, 10) == Reach { stages: 3, value: 61 }
 }
 
 test "a job is given back whole, even if its record leaves stages out" {
-  job = job_of([(3, 40), (1 << 40, 20), (1, 1 << 40)])
+  job = job_of_refinements([(3, 40), (1 << 40, 20), (1, 1 << 40)])
   var ledger = Ledger<u32>.new()
   slot = ledger.open(0, job, each(1, 2), 0, (_, _) => false)
   expect ledger.job(slot, end_of_time) == job
@@ -32,7 +30,7 @@ test "a job is given back whole, even if its record leaves stages out" {
 
 test "an answer adds up the finished stages, and not one that was cut short" {
   var ledger = Ledger<u32>.new()
-  slot = ledger.open_whole(7, job_of([(3, 40), (5, 20)]))
+  slot = ledger.open_whole(7, job_of_refinements([(3, 40), (5, 20)]))
   expect ledger.run(slot, 0, 50) == Slice { job: 7, stage: 0, start: 0, end: 2 }
   expect ledger.run(slot, 2, 50) == Slice { job: 7, stage: 1, start: 2, end: 5 }
   expect ledger.run(slot, 5, 9) == Slice { job: 7, stage: 2, start: 5, end: 9 }
@@ -43,7 +41,7 @@ test "an answer adds up the finished stages, and not one that was cut short" {
 // At the larger scale, the rates differ by less than their ranks can tell.
 test "a refinement is rated as the poorest so far" (offsets: List<(u8, u8)>) {
   scale = each(1, 1 << 40)
-  job = job_of(offsets.map(((cycles, value)) => (scale + cycles, scale + value)))
+  job = job_of_refinements(offsets.map(((cycles, value)) => (scale + cycles, scale + value)))
   var ledger = Ledger<Int>.new()
   slot = ledger.open_whole(0, job)
   rates = job.refinements.map(stage => Rate { value: stage.value, cycles: stage.cycles })
@@ -71,7 +69,7 @@ test "a job that has run is rated by the work that it has left" (
   pauses: List<u8>,
 ) {
   scale = each(1, 1 << 40)
-  job = job_of(offsets.map(((cycles, value)) => (scale + cycles, scale + value)))
+  job = job_of_refinements(offsets.map(((cycles, value)) => (scale + cycles, scale + value)))
   var ledger = Ledger<Int>.new(), now = 0
   slot = ledger.open_whole(0, job)
   ledger.set_planned(slot, ledger.stage_count(slot))
@@ -88,7 +86,9 @@ test "a long job is rated by the work that it has left, wherever its checkpoints
   set_time_limit(120s)
   var rng = random.new(seed), ledger = Ledger<u32>.new(), now = 0
   (drift, noise, most_stages) = (rng.between(-1, 3), 1 << rng.below(8), 1 << rng.below(7))
-  job = job_of(List.filled_by(rng.below(150), at => (2, 200 + drift * at + rng.below(noise))))
+  job = job_of_refinements(
+    List.filled_by(rng.below(150), at => (2, 200 + drift * at + rng.below(noise)))
+  )
   slot = ledger.open_whole(0, job)
   ledger.set_planned(slot, ledger.stage_count(slot))
   while ledger.planned_left(slot) > 0 {
@@ -103,14 +103,14 @@ test "a long job is rated by the work that it has left, wherever its checkpoints
 test "refinements of equal rate are each rated as themselves" {
   scale = each(1, 1 << 40)
   var ledger = Ledger<Int>.new()
-  slot = ledger.open_whole(0, job_of([(scale, 3), (2 * scale, 6), (scale, 3)]))
+  slot = ledger.open_whole(0, job_of_refinements([(scale, 3), (2 * scale, 6), (scale, 3)]))
   for stage in 1..=3 { expect ledger.rated_by(slot, stage) == stage }
 }
 
 test "a steady turnover of jobs needs no more memory, however their lengths vary" {
   var ledger = Ledger<u32>.new()
   for length in 64..128 {
-    slot = ledger.open_whole(length, job_of(List.filled(length, (1, 1))))
+    slot = ledger.open_whole(length, job_of_refinements(List.filled(length, (1, 1))))
     _ = ledger.run(slot, 0, 2)
     expect ledger.close(slot, 2).job == length
   }

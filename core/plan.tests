@@ -1,6 +1,6 @@
 import random
 import ./backlog { add_entry, rooms, take_entry, turn_of }
-import ../tests/helpers { job }
+import ../tests/helpers { job_of_cycles }
 import ../tests/plain { PlainScheduler }
 
 // With four lanes to a node, a few dozen jobs make a tree as deep as a night's would be.
@@ -78,7 +78,9 @@ fn Night.burst<W: Word>(edit self, edit pair: Pair<W>) {
       (length * @rng.between(1, 12), length * @rng.below(12) + @rng.below(2))
     })
 
-    pair.submit(job(pair.now + @scale * @rng.below(500), @scale * @rng.between(1, 4), refinements))
+    pair.submit(
+      job_of_cycles(pair.now + @scale * @rng.below(500), @scale * @rng.between(1, 4), refinements)
+    )
   }
 }
 

@@ -1,6 +1,6 @@
 import random
 import refine { Job, Scheduler, Slice }
-import ./helpers { job }
+import ./helpers { job_of_cycles }
 import ./plain { History, PlainScheduler }
 
 type Pair { real: Scheduler, plain: PlainScheduler }
@@ -40,7 +40,7 @@ test "it does what the plain version does, cycle by cycle" (actions: List<Action
     match action {
       :submit(window, cycles, refinements) => {
         stages = refinements.map(((length, worth)) => (Int(length), Int(worth)))
-        pair.submit(job(pair.real.now + window, cycles, stages))
+        pair.submit(job_of_cycles(pair.real.now + window, cycles, stages))
       }
       :wait(cycles) => pair.wait(cycles)
     }
@@ -58,7 +58,7 @@ test "it does what the plain version does, through a long overload" (seed: u32) 
   pause = 2 + rng.below(12)
   for _ in 0..80 {
     refinements = List.filled_by(rng.below(5), n => (1 + rng.below(12), rng.below(30 - 6 * n)))
-    pair.submit(job(pair.real.now + rng.below(horizon), 1 + rng.below(4), refinements))
+    pair.submit(job_of_cycles(pair.real.now + rng.below(horizon), 1 + rng.below(4), refinements))
     if rng.chance(0.7) { pair.wait(rng.below(pause)) }
   }
 

@@ -1,12 +1,12 @@
 // Where stepping and running leave the clock.
 import random
 import refine { Event, Refused, Scheduler, Slice, end_of_time }
-import ./helpers { answer, job, job_of, scheduler_with }
+import ./helpers { answer, job_of_cycles, job_of_stages, scheduler_with }
 
-fn with_one_job() -> Scheduler { scheduler_with([job_of(100, [(10, 100), (20, 50)])]) }
+fn with_two_stage_job() -> Scheduler { scheduler_with([job_of_stages(100, [(10, 100), (20, 50)])]) }
 
 test "stepping while a job is open ends at the last answer, and one more step uses the clock up" {
-  var scheduler = with_one_job(), events = List<Event?>()
+  var scheduler = with_two_stage_job(), events = List<Event?>()
   while scheduler.open_jobs() > 0 { events.push(scheduler.step(end_of_time)) }
 
   expect events == [
@@ -16,7 +16,7 @@ test "stepping while a job is open ends at the last answer, and one more step us
   ]
 
   var used_up = copy scheduler
-  later = job_of(100, [(10, 100)])
+  later = job_of_stages(100, [(10, 100)])
   expect scheduler.now == 30 and scheduler.submit(later) == 1
 
   expect used_up.step(end_of_time) is none and used_up.now == end_of_time
@@ -25,14 +25,14 @@ test "stepping while a job is open ends at the last answer, and one more step us
 
 test "a refinement can end on the clock's last cycle, after which there's no time for anything" {
   var scheduler = Scheduler.new(now: end_of_time - 10)
-  _ = scheduler.submit(job_of(end_of_time, [(4, 7), (6, 5), (1, 9)]))
+  _ = scheduler.submit(job_of_stages(end_of_time, [(4, 7), (6, 5), (1, 9)]))
   expect scheduler.run_all() == [answer(0, stage: 1, value: 12, at: end_of_time)]
-  expect scheduler.submit(job(end_of_time, 1)) fails Refused { needed: 1, room: 0 }
+  expect scheduler.submit(job_of_cycles(end_of_time, 1)) fails Refused { needed: 1, room: 0 }
   expect scheduler.quiet(end_of_time) == 0
 }
 
 test "a past time can bring an answer that's returned now" {
-  var scheduler = with_one_job()
+  var scheduler = with_two_stage_job()
   _ = scheduler.run_until(15)
   _ = scheduler.quiet(90)
 
@@ -46,7 +46,7 @@ test "for stepping and running, a past time counts as now" (seed: u32) {
   var rng = random.new(seed), scheduler = Scheduler.new(now: 1)
   for _ in 0..20 {
     stages = List.filled_by(rng.between(1, 3), _ => (rng.between(1, 6), rng.below(9)))
-    _ = scheduler.submit(job_of(scheduler.now + rng.below(30), stages)) catch _ {}
+    _ = scheduler.submit(job_of_stages(scheduler.now + rng.below(30), stages)) catch _ {}
     for _ in 0..rng.below(4) { _ = scheduler.step(scheduler.now + rng.below(9)) }
 
     var told_past = copy scheduler, told_now = copy scheduler

@@ -1,7 +1,8 @@
 import refine { Answer, Cycles, Job, Scheduler, Slice, Stage, Time, Value }
 
-// A job whose mandatory stage is worth 1. Each refinement is given as its cycles and its value.
-pub fn job(deadline: Time, cycles: Cycles, refinements: [(Int, Int)] = []) -> Job {
+// A job whose mandatory stage is given by its cycles alone, and is worth 1. Each refinement is
+// given as its cycles and its value.
+pub fn job_of_cycles(deadline: Time, cycles: Cycles, refinements: [(Int, Int)] = []) -> Job {
   Job {
     deadline,
     mandatory: Stage { cycles, value: 1 },
@@ -9,10 +10,10 @@ pub fn job(deadline: Time, cycles: Cycles, refinements: [(Int, Int)] = []) -> Jo
   }
 }
 
-// The same, with the mandatory stage given as the first of the stages.
-pub fn job_of(deadline: Time, stages: [(Int, Int)]) -> Job {
+// A job whose stages are all given as their cycles and their value, with the mandatory one first.
+pub fn job_of_stages(deadline: Time, stages: [(Int, Int)]) -> Job {
   (cycles, value) = stages[0]
-  Job { ..job(deadline, cycles, stages[1..]), mandatory: Stage { cycles, value } }
+  Job { ..job_of_cycles(deadline, cycles, stages[1..]), mandatory: Stage { cycles, value } }
 }
 
 pub fn answer(id: Int, stage: Size, value: Value, at: Time) -> Answer {

@@ -5,7 +5,7 @@ import refine {
   Answer, Event, Job, NotOpen, Progress, Refused, Scheduler, Slice, Stage, Time, TooLong, TooSoon,
   end_of_time,
 }
-import ./helpers { job, scheduler_with }
+import ./helpers { job_of_cycles, scheduler_with }
 
 type Account { deadline: Time, stages: List<Stage>, left: List<Int>, is_closed: Bool = false }
 type Audit { scheduler: Scheduler, accounts: List<Account> = [], busy_until: Time = 0 }
@@ -181,7 +181,7 @@ test "every promise is kept, at every scale" (seed: u32) {
     refinements = List.filled_by(rng.below(5), _ => (1 + rng.below(longest), rng.below(richest)))
     deadline = now + rng.below(min(longest, end_of_time / 8) * 8)
     cycles = 1 + rng.below(longest / 2)
-    audit.submit(job(min(deadline, end_of_time), cycles, refinements))
+    audit.submit(job_of_cycles(min(deadline, end_of_time), cycles, refinements))
     if rng.chance(0.5) {
       audit.run_until(now + rng.below(min(longest, (end_of_time - now) / 4)))
     }
@@ -204,7 +204,7 @@ test "every promise is kept, whatever is stopped or moved, and in quiet spells" 
       0..=2 => {
         refinements =
           List.filled_by(rng.below(5), _ => (1 + rng.below(longest), rng.below(richest)))
-        audit.submit(job(deadline, 1 + rng.below(2 * longest), refinements))
+        audit.submit(job_of_cycles(deadline, 1 + rng.below(2 * longest), refinements))
       }
       3 => audit.stop(id)
       4 | 5 => audit.move(id, deadline)
@@ -236,9 +236,12 @@ test "a job that takes the last cycle of room is still on time" (seed: u32) {
   for _ in 0..30 {
     deadline = audit.scheduler.now + rng.below(300)
     room = audit.scheduler.room_by(deadline)
-    audit.submit(job(deadline, room + 1))
+    audit.submit(job_of_cycles(deadline, room + 1))
     cycles = if rng.chance(0.2) { room } else { min(room, 5) }
-    if room > 0 { audit.submit(job(deadline, cycles, [(9, 1000), (20, 500)])) }
+    if room > 0 {
+      audit.submit(job_of_cycles(deadline, cycles, [(9, 1000), (20, 500)]))
+    }
+
     audit.run_until(audit.scheduler.now + rng.below(30))
   }
 
@@ -268,7 +271,11 @@ test "with diminishing refinements of one length, no schedule earns more" (seed:
   length = rng.between(1, 3)
   jobs = List.filled_by(4, _ => {
     values = List.filled_by(3, _ => rng.below(50)).sorted().reversed()
-    job(rng.between(4 * length, 14 * length), length, values.map(value => (length, value)))
+    job_of_cycles(
+      rng.between(4 * length, 14 * length),
+      length,
+      values.map(value => (length, value)),
+    )
   })
 
   var scheduler = scheduler_with(jobs)
@@ -280,7 +287,7 @@ test "when there's time for everything, nothing is left out" (seed: u32) {
   for _ in 0..20 {
     refinements = List.filled_by(3, _ => (rng.between(1, 9), rng.below(100)))
     deadline += 2 + refinements.sum(((cycles, _)) => cycles)
-    jobs.push(job(deadline, 2, refinements))
+    jobs.push(job_of_cycles(deadline, 2, refinements))
   }
 
   rng.shuffle(edit jobs)
@@ -308,18 +315,19 @@ test "a job that has begun competes just as what's left of it would" (seed: u32)
   refinements = stages[..rng.between(2, 12)]
   deadline = 1 + refinements.sum(((cycles, _)) => cycles)
   spent = rng.below(deadline - 1)
-  var begun = scheduler_with([job(deadline, 1, refinements)])
-  var fresh = scheduler_with([job(deadline, 1 + spent, left_after(refinements, spent))])
+  var begun = scheduler_with([job_of_cycles(deadline, 1, refinements)])
+  var fresh = scheduler_with([job_of_cycles(deadline, 1 + spent, left_after(refinements, spent))])
 
   // The plan is made again on the way, for jobs that are in nobody's way.
   for time in List.filled_by(rng.below(4), _ => rng.below(1 + spent)).sorted() {
     expect begun.run_until(time) == fresh.run_until(time)
-    expect begun.submit(job(deadline + 9, 1)) == fresh.submit(job(deadline + 9, 1))
+    expect begun.submit(job_of_cycles(deadline + 9, 1))
+      == fresh.submit(job_of_cycles(deadline + 9, 1))
   }
 
   expect begun.run_until(1 + spent) == fresh.run_until(1 + spent)
   for stage in stages[12..] {
-    rival = job(rng.between(begun.now, deadline), 1, [stage])
+    rival = job_of_cycles(rng.between(begun.now, deadline), 1, [stage])
     expect (begun.submit(rival) catch _ { -1 }) == (fresh.submit(rival) catch _ { -1 })
   }
 
