@@ -1,6 +1,6 @@
 // The change from 32-bit words to Ints, which callers shouldn't be able to notice.
 import random
-import ./tests/helpers { job_of_cycles, scheduler_with, watch }
+import ./tests/helpers { answers_from, job_of_cycles, scheduler_with, watch }
 
 const horizon = 1 << 30
 
@@ -98,15 +98,6 @@ test "ids carry on past 32 bits" {
   expect scheduler.run_all().map(answer => answer.job) == [(1 << 32) - 1, 1 << 32]
 }
 
-fn Scheduler.step_until(edit self, until: Time) -> List<Answer> {
-  var answers = List<Answer>()
-  while @step(until) is some(event) {
-    if event is :returned(answer) { answers.push(answer) }
-  }
-
-  answers
-}
-
 // It takes thousands of jobs to make three levels of full-sized nodes, which is more than the plain
 // version can follow. So a narrow plan that's stepped, as it is against that, sets the answers.
 test "a full-sized tree gives the same answers by either path, in either word" (seed: u32) {
@@ -124,10 +115,10 @@ test "a full-sized tree gives the same answers by either path, in either word" (
     if burst == change_at { other.plan.widen(other.now) }
     most_open = max(most_open, stepped.open_jobs())
     until = stepped.now + rng.below(1000)
-    expect other.run_until(until) == stepped.step_until(until)
+    expect other.run_until(until) == answers_from(() => stepped.step(until))
     expect other.reservations() == stepped.reservations()
   }
 
   expect most_open > 64 * 64 and stepped.is_narrow()
-  expect other.run_all() == stepped.step_until(end_of_time)
+  expect other.run_all() == answers_from(() => stepped.step(end_of_time))
 }

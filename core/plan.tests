@@ -1,65 +1,64 @@
 import random
 import ./backlog { add_entry, rooms, take_entry, turn_of }
 import ../tests/helpers { job_of_cycles }
-import ../tests/plain { PlainScheduler }
+import ../tests/pair { Pair, Scheduling }
 
-// With four lanes to a node, a few dozen jobs make a tree as deep as a night's would be.
-type Pair<W: Word> { real: Plan<W, 4>, plain: PlainScheduler, now: Time = 0, next_id: JobId = 0 }
+// Drives a plan as the scheduler would. With four lanes to a node, a few dozen jobs make a tree as
+// deep as a night's would be.
+type Deep<W: Word> { plan: Plan<W, 4>, now: Time = 0, next_id: JobId = 0 }
 
-fn Pair.new() -> Pair<W> { Pair { real: Plan.new(), plain: PlainScheduler.new() } }
+Deep<W: Word> is Scheduling {
+  fn clock(self) -> Time { @now }
+  fn room_by(self, deadline: Time) -> Int { @plan.room_by(@now, deadline) }
 
-fn Pair.widened(self) -> Pair<Int> {
-  Pair { real: @real.widened(@now), plain: @plain, now: @now, next_id: @next_id }
+  fn submit(edit self, job: Job) -> JobId fails Refused {
+    @plan.move_epoch_for(@now, job.deadline)
+    storage = @plan.submit(@now, @next_id, job)
+    expect storage is :stored
+    @next_id += 1
+    @next_id - 1
+  }
+
+  fn step(edit self, until: Time) -> Event? { @plan.step(edit @now, until) }
+
+  fn run_until(edit self, until: Time) -> List<Answer> {
+    answers = @plan.run(edit @now, until)
+
+    // With nothing to run, it's the scheduler that moves the clock on.
+    if @plan.open_jobs() == 0 { @now = max(@now, until) }
+    answers
+  }
 }
 
-fn Pair.submit(edit self, offered: Job) {
-  expect @real.room_by(@now, offered.deadline) == @plain.room_by(offered.deadline)
-  @real.move_epoch_for(@now, offered.deadline)
-  is_accepted = (@real.submit(@now, @next_id, offered) is :stored) catch _ { false }
-  expect is_accepted == (@plain.submit(offered) is not none)
-  @next_id += Int(is_accepted)
+fn deep_pair<W: Word>() -> Pair<Deep<W>> { Pair.of(Deep<W> { plan: Plan.new() }) }
+
+fn widened(pair: Pair<Deep<u32>>) -> Pair<Deep<Int>> {
+  Deep { plan, now, next_id } = pair.real
+  Pair { real: Deep { plan: plan.widened(now), now, next_id }, plain: pair.plain }
 }
 
 // Stops a job, or moves it if there's a deadline, in the way that the scheduler would.
-fn Pair.change(edit self, id: JobId, deadline: Time?) {
-  var backlog = @real.backlog(proof_only(@now))
-  expect backlog.map(entry => entry.id) == @plain.open_ids()
-  var entry = take_entry(edit backlog, proof_only(@now), turn_of(backlog, id))
+fn change<W: Word>(edit pair: Pair<Deep<W>>, id: JobId, deadline: Time?) {
+  now = pair.real.now
+  var backlog = pair.real.plan.backlog(proof_only(now))
+  expect backlog.map(entry => entry.id) == pair.plain.open_ids()
+  var entry = take_entry(edit backlog, proof_only(now), turn_of(backlog, id))
   if deadline is some(time) {
     entry.job.deadline = time
-    _ = add_entry(edit backlog, @now, entry) catch refusal {
-      expect @plain.move(id, time) fails Refused { needed: refusal.needed, room: refusal.room }
+    _ = add_entry(edit backlog, now, entry) catch refusal {
+      expect pair.plain.move(id, time) fails Refused { needed: refusal.needed, room: refusal.room }
       return
     }
 
-    @plain.move(id, time)
+    pair.plain.move(id, time)
   } else {
-    _ = @plain.stop(id)
+    _ = pair.plain.stop(id)
   }
 
-  @real = Plan.new()
-  for at, room in rooms(backlog, @now) { expect @real.resume(@now, backlog[at], room) is :stored }
-}
-
-fn Pair.step_until(edit self, until: Time) {
-  loop {
-    event = @real.step(edit @now, until)
-    expect event == @plain.step(until)
-    if event is none { return }
+  pair.real.plan = Plan.new()
+  for at, room in rooms(backlog, now) {
+    expect pair.real.plan.resume(now, backlog[at], room) is :stored
   }
-}
-
-fn Pair.run_until(edit self, until: Time) {
-  var answers = List<Answer>()
-  while @plain.step(until) is some(event) {
-    if event is :returned(answer) { answers.push(answer) }
-  }
-
-  expect @real.run(edit @now, until) == answers
-
-  // With nothing to run, it's the scheduler that moves the clock on.
-  if @real.open_jobs() == 0 { @now = max(@now, until) }
-  expect @now == @plain.now
 }
 
 // Lengths are multiples of `scale`. The clock moves by `run` this often, and otherwise by `step`.
@@ -71,7 +70,7 @@ fn Night.new(seed: u32, scales: [Int], run_share: F64) -> Night {
   Night { rng, scale, run_share }
 }
 
-fn Night.burst<W: Word>(edit self, edit pair: Pair<W>) {
+fn Night.burst<W: Word>(edit self, edit pair: Pair<Deep<W>>) {
   for _ in 0..@rng.between(1, 8) {
     length = if @rng.chance(0.1) { 10 * @scale } else { @scale }
     refinements = List.filled_by(@rng.below(4), _ => {
@@ -79,28 +78,32 @@ fn Night.burst<W: Word>(edit self, edit pair: Pair<W>) {
     })
 
     pair.submit(
-      job_of_cycles(pair.now + @scale * @rng.below(500), @scale * @rng.between(1, 4), refinements)
+      job_of_cycles(
+        pair.real.now + @scale * @rng.below(500),
+        @scale * @rng.between(1, 4),
+        refinements,
+      )
     )
   }
 }
 
-fn Night.wait<W: Word>(edit self, edit pair: Pair<W>, until: Time) {
+fn Night.wait<W: Word>(edit self, edit pair: Pair<Deep<W>>, until: Time) {
   if @rng.chance(@run_share) { pair.run_until(until) } else { pair.step_until(until) }
 }
 
-fn Night.play<W: Word>(edit self, edit pair: Pair<W>, bursts: Int) {
+fn Night.play<W: Word>(edit self, edit pair: Pair<Deep<W>>, bursts: Int) {
   for _ in 0..bursts {
     @burst(edit pair)
     pause = @scale * @rng.below(if @rng.chance(0.2) { 300 } else { 40 })
-    @wait(edit pair, pair.now + pause)
+    @wait(edit pair, pair.real.now + pause)
   }
 }
 
-fn Night.play_out<W: Word>(edit self, take pair: Pair<W>, bursts: Int) {
+fn Night.play_out<W: Word>(edit self, take pair: Pair<Deep<W>>, bursts: Int) {
   var playing = pair
   @play(edit playing, bursts)
   @wait(edit playing, end_of_time)
-  expect playing.real.open_jobs() == 0
+  expect playing.real.plan.open_jobs() == 0
 }
 
 // At the largest scale few ranks are exact, and the epoch has to move every few bursts.
@@ -109,49 +112,54 @@ const narrow_scales = [1, 1, 1009, 1_000_003]
 test "a deep plan does what the plain version does" (seed: u32) {
   set_time_limit(120s)
   var night = Night.new(seed, narrow_scales, run_share: 0.0)
-  night.play_out(Pair<u32>.new(), 15)
+  night.play_out(deep_pair<u32>(), 15)
 }
 
 test "a deep plan does the same when it runs whole jobs at once" (seed: u32) {
   set_time_limit(120s)
   var night = Night.new(seed, narrow_scales, run_share: 0.8)
-  night.play_out(Pair<u32>.new(), 15)
+  night.play_out(deep_pair<u32>(), 15)
 }
 
 test "a deep plan does the same in Ints" (seed: u32) {
   set_time_limit(120s)
   var night = Night.new(seed, [1, 1_000_003, (1 << 49) + 1], run_share: 0.5)
-  night.play_out(Pair<Int>.new(), 15)
+  night.play_out(deep_pair<Int>(), 15)
 }
 
 // The change comes with a stage half run, and often with bids that are still to be settled.
 test "a deep plan does the same across the change to Ints" (seed: u32, is_in_burst: Bool) {
   set_time_limit(120s)
-  var night = Night.new(seed, narrow_scales, run_share: 0.5), narrow = Pair<u32>.new()
+  var night = Night.new(seed, narrow_scales, run_share: 0.5), narrow = deep_pair<u32>()
   night.play(edit narrow, 8)
   if is_in_burst { night.burst(edit narrow) }
 
-  var wide = narrow.widened()
-  if night.rng.chance(0.5) { night.wait(edit wide, wide.now + night.scale * 20) }
+  var wide = widened(narrow)
+  if night.rng.chance(0.5) { night.wait(edit wide, wide.real.now + night.scale * 20) }
   night.scale *= if night.rng.chance(0.5) { 1 << 20 } else { 1 }
   night.play_out(wide, 6)
 }
 
-fn Night.play_with_changes<W: Word>(edit self, take pair: Pair<W>) {
+fn Night.play_with_changes<W: Word>(edit self, take pair: Pair<Deep<W>>) {
   var playing = pair
   for _ in 0..15 {
     @burst(edit playing)
-    if @rng.chance(0.5) { @wait(edit playing, playing.now + @scale * @rng.below(40)) }
+    if @rng.chance(0.5) {
+      @wait(edit playing, playing.real.now + @scale * @rng.below(40))
+    }
+
     ids = playing.plain.open_ids()
     id = @rng.choice(ids) else continue
     deadline: Time? = if @rng.chance(0.3) {
       none
     } else {
-      playing.now + @scale * @rng.between(1, 500)
+      playing.real.now + @scale * @rng.between(1, 500)
     }
 
-    if @rng.chance(0.7) { playing.change(id, deadline) }
-    if @rng.chance(0.5) { @wait(edit playing, playing.now + @scale * @rng.below(40)) }
+    if @rng.chance(0.7) { change(edit playing, id, deadline) }
+    if @rng.chance(0.5) {
+      @wait(edit playing, playing.real.now + @scale * @rng.below(40))
+    }
   }
 
   @play_out(playing, 0)
@@ -161,8 +169,8 @@ test "a deep plan does the same when jobs are stopped and moved" (seed: u32, is_
   set_time_limit(120s)
   var night = Night.new(seed, if is_wide { [1, (1 << 49) + 1] } else { [1, 1009] }, run_share: 0.5)
   if is_wide {
-    night.play_with_changes(Pair<Int>.new())
+    night.play_with_changes(deep_pair<Int>())
   } else {
-    night.play_with_changes(Pair<u32>.new())
+    night.play_with_changes(deep_pair<u32>())
   }
 }

@@ -1,19 +1,12 @@
 import random
-import refine { Job, Scheduler, Slice }
+import refine { Scheduler, Slice }
 import ./helpers { job_of_cycles }
-import ./plain { History, PlainScheduler }
+import ./pair { Pair }
+import ./plain { History }
 
-type Pair { real: Scheduler, plain: PlainScheduler }
-
-fn Pair.new() -> Pair { Pair { real: Scheduler.new(), plain: PlainScheduler.new() } }
-
-fn Pair.submit(edit self, offered: Job) {
-  id: Int? = some(@real.submit(offered)) catch _ { none }
-  expect id == @plain.submit(offered)
-}
-
+// The plain version plans afresh before every cycle here, and not just before every event.
 fn Pair.wait(edit self, cycles: Int) {
-  until = @real.now + cycles
+  until = @real.clock() + cycles
   var history = History {}
   while @real.step(until) is some(event) {
     match event {
@@ -25,7 +18,7 @@ fn Pair.wait(edit self, cycles: Int) {
   }
 
   expect history == @plain.run_until(until)
-  expect @real.now == @plain.now
+  expect @real.clock() == @plain.now
 }
 
 // These are small, so that ties and exact fits are common.
@@ -35,7 +28,7 @@ type Window = Int where 0 <= it <= 40
 type Action = submit(Window, Length, List<(Length, Worth)>) | wait(Worth)
 
 test "it does what the plain version does, cycle by cycle" (actions: List<Action>) {
-  var pair = Pair.new()
+  var pair = Pair.of(Scheduler.new())
   for action in actions {
     match action {
       :submit(window, cycles, refinements) => {
@@ -53,7 +46,7 @@ test "it does what the plain version does, cycle by cycle" (actions: List<Action
 // Generated lists are short, so this is what builds deep trees, with overloads at many deadlines.
 test "it does what the plain version does, through a long overload" (seed: u32) {
   set_time_limit(120s)
-  var rng = random.new(seed), pair = Pair.new()
+  var rng = random.new(seed), pair = Pair.of(Scheduler.new())
   horizon = 20 + rng.below(200)
   pause = 2 + rng.below(12)
   for _ in 0..80 {

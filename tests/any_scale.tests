@@ -1,67 +1,37 @@
 // Compares the scheduler with the plain version an event at a time, with numbers of every size, and
 // with calls in any order.
 import random
-import refine { Answer, Job, Refused, Scheduler, Stage, end_of_time }
-import ./plain { PlainScheduler }
-
-type Pair { real: Scheduler, plain: PlainScheduler }
-
-fn Pair.new(now: Int) -> Pair {
-  var plain = PlainScheduler.new()
-  plain.now = now
-  Pair { real: Scheduler.new(now), plain }
-}
-
-fn Pair.submit(edit self, job: Job) {
-  room = @plain.room_by(job.deadline)
-  expect @real.room_by(job.deadline) == room
-  match @plain.submit(job) {
-    some(id) => expect @real.submit(job) == id
-    none => expect @real.submit(job) fails Refused { needed: job.mandatory.cycles, room }
-  }
-}
+import refine { Job, Scheduler, Stage, end_of_time }
+import ./pair { Pair }
 
 // A failure is compared by its message, which has all of its numbers.
 fn outcome<E: Shown>(call: fn() -> Text fails E) -> Text {
   call() catch e { "failed: {e}" }
 }
 
-fn Pair.look(self, id: Int) {
-  expect outcome(() => "{@real.look(id)}") == outcome(() => "{@plain.look(id)}")
+fn compare_look(pair: Pair<Scheduler>, id: Int) {
+  expect outcome(() => "{pair.real.look(id)}") == outcome(() => "{pair.plain.look(id)}")
 }
 
-fn Pair.stop(edit self, id: Int) {
-  expect outcome(() => "{@real.stop(id)}") == outcome(() => "{@plain.stop(id)}")
+fn compare_stop(edit pair: Pair<Scheduler>, id: Int) {
+  expect outcome(() => "{pair.real.stop(id)}") == outcome(() => "{pair.plain.stop(id)}")
 }
 
-fn Pair.move(edit self, id: Int, deadline: Int) {
+fn compare_move(edit pair: Pair<Scheduler>, id: Int, deadline: Int) {
   expect outcome(() => {
-    @real.move(id, deadline)
+    pair.real.move(id, deadline)
     "moved"
   })
     == outcome(() => {
-      @plain.move(id, deadline)
+      pair.plain.move(id, deadline)
       "moved"
     })
 }
 
-fn Pair.quiet(edit self, until: Int) {
-  expect outcome(() => "{@real.quiet(until)}") == outcome(() => "{@plain.quiet(until)}")
-  expect @real.now == @plain.now
-  for id in @plain.open_ids() { @look(id) }
-}
-
-fn Pair.step(edit self, until: Int) {
-  expect @real.step(until) == @plain.step(until) and @real.now == @plain.now
-}
-
-fn Pair.run_until(edit self, until: Int) {
-  var answers = List<Answer>()
-  while @plain.step(until) is some(event) {
-    if event is :returned(answer) { answers.push(answer) }
-  }
-
-  expect @real.run_until(until) == answers and @real.now == @plain.now
+fn compare_quiet(edit pair: Pair<Scheduler>, until: Int) {
+  expect outcome(() => "{pair.real.quiet(until)}") == outcome(() => "{pair.plain.quiet(until)}")
+  expect pair.real.now == pair.plain.now
+  for id in pair.plain.open_ids() { compare_look(pair, id) }
 }
 
 // Stages are small multiples of `length` and `worth`, so that their rates often tie. With `blur`,
@@ -98,94 +68,121 @@ fn Scale.job(self, now: Int, edit rng: random.Rng) -> Job {
   }
 }
 
+// A pair, and what its random calls are drawn from.
+type Trial { pair: Pair<Scheduler>, scale: Scale, rng: random.Rng }
+
+// Starts at any time, and at any scale.
+fn Trial.new(seed: u32) -> Trial {
+  var rng = random.new(seed)
+  scale = Scale.any(edit rng)
+  now = any_size(edit rng, 62)
+  Trial { pair: Pair.of(Scheduler.new(now)), scale, rng }
+}
+
+// Often starts with small numbers, which make exact fits common.
+fn Trial.often_small(seed: u32) -> Trial {
+  var trial = Trial.new(seed)
+  if trial.rng.chance(0.4) {
+    trial.scale = Scale { length: 1, worth: 1, blur: trial.rng.below(2) }
+  }
+
+  trial
+}
+
+fn Trial.maybe_change_scale(edit self, chance: F64) {
+  if @rng.chance(chance) { @scale = Scale.any(edit @rng) }
+}
+
+fn Trial.submit(edit self) { @pair.submit(@scale.job(@pair.real.now, edit @rng)) }
+
 // Moves the clock on, takes a few steps, or does neither.
-fn Pair.pass_time(edit self, scale: Scale, most_lengths: Int, edit rng: random.Rng) {
-  now = @real.now
-  match rng.below(4) {
-    0 => @run_until(scale.later(now, most_lengths, edit rng))
-    1 => for _ in 0..rng.below(5) { @step(scale.later(now, most_lengths, edit rng)) }
+fn Trial.pass_time(edit self, most_lengths: Int) {
+  now = @pair.real.now
+  match @rng.below(4) {
+    0 => @pair.run_until(@scale.later(now, most_lengths, edit @rng))
+    1 => for _ in 0..@rng.below(5) { _ = @pair.step(@scale.later(now, most_lengths, edit @rng)) }
     else => {}
   }
 }
 
 test "it does what the plain version does, at every scale" (seed: u32) {
   set_time_limit(120s)
-  var rng = random.new(seed), scale = Scale.any(edit rng), pair = Pair.new(any_size(edit rng, 62))
+  var trial = Trial.new(seed)
   for _ in 0..50 {
-    if rng.chance(0.02) { scale = Scale.any(edit rng) }
-    pair.submit(scale.job(pair.real.now, edit rng))
-    pair.pass_time(scale, 25, edit rng)
+    trial.maybe_change_scale(0.02)
+    trial.submit()
+    trial.pass_time(25)
   }
 
-  pair.run_until(end_of_time)
+  trial.pair.run_until(end_of_time)
 }
 
 // Stops or moves a job, which is usually an open one. Many moves are to another job's deadline.
-fn Pair.change_plans(edit self, scale: Scale, edit rng: random.Rng) {
-  (now, ids) = (@real.now, @plain.open_ids() + [rng.between(-1, 50)])
-  id = ids[if rng.chance(0.3) { 0 } else { rng.below(ids.size) }]
-  match rng.below(6) {
-    0 => @stop(id)
-    1 => @move(id, scale.later(now, 6, edit rng) - rng.below(2))
-    2 | 3 => @move(id, scale.later(now, 80, edit rng))
-    else => @move(id, @plain.look(ids[rng.below(ids.size)]).deadline catch _ { now })
+fn Trial.change_plans(edit self) {
+  (now, ids) = (@pair.real.now, @pair.plain.open_ids() + [@rng.between(-1, 50)])
+  id = ids[if @rng.chance(0.3) { 0 } else { @rng.below(ids.size) }]
+  match @rng.below(6) {
+    0 => compare_stop(edit @pair, id)
+    1 => compare_move(edit @pair, id, @scale.later(now, 6, edit @rng) - @rng.below(2))
+    2 | 3 => compare_move(edit @pair, id, @scale.later(now, 80, edit @rng))
+    else => {
+      deadline = @pair.plain.look(ids[@rng.below(ids.size)]).deadline catch _ { now }
+      compare_move(edit @pair, id, deadline)
+    }
   }
 
-  for other in ids { @look(other) }
+  for other in ids { compare_look(@pair, other) }
 }
 
 test "it does the same when jobs are stopped and moved" (seed: u32) {
   set_time_limit(120s)
-  var rng = random.new(seed), scale = Scale.any(edit rng), pair = Pair.new(any_size(edit rng, 62))
-
-  // Small numbers make exact fits common.
-  if rng.chance(0.4) { scale = Scale { length: 1, worth: 1, blur: rng.below(2) } }
-  (pace, change_share) = (rng.between(2, 25), rng.float())
+  var trial = Trial.often_small(seed)
+  (pace, change_share) = (trial.rng.between(2, 25), trial.rng.float())
   for _ in 0..50 {
-    if rng.chance(0.02) { scale = Scale.any(edit rng) }
-    pair.submit(scale.job(pair.real.now, edit rng))
-    pair.pass_time(scale, pace, edit rng)
-    if rng.chance(change_share) { pair.change_plans(scale, edit rng) }
-    pair.pass_time(scale, pace, edit rng)
+    trial.maybe_change_scale(0.02)
+    trial.submit()
+    trial.pass_time(pace)
+    if trial.rng.chance(change_share) { trial.change_plans() }
+    trial.pass_time(pace)
   }
 
-  pair.run_until(end_of_time)
+  trial.pair.run_until(end_of_time)
 }
 
 // Asks for quiet, sometimes until about now, or for about as long as the jobs can wait.
-fn Pair.listen(edit self, scale: Scale, edit rng: random.Rng) {
-  until = match rng.below(8) {
-    0 => @real.now + rng.between(-1, 1)
-    1 => min(@plain.latest_start(), scale.later(@real.now, 200, edit rng)) + rng.between(-1, 1)
-    else => scale.later(@real.now, 12, edit rng)
+fn Trial.listen(edit self) {
+  now = @pair.real.now
+  until = match @rng.below(8) {
+    0 => now + @rng.between(-1, 1)
+    1 => min(@pair.plain.latest_start(), @scale.later(now, 200, edit @rng)) + @rng.between(-1, 1)
+    else => @scale.later(now, 12, edit @rng)
   }
 
-  @quiet(min(until, end_of_time))
+  compare_quiet(edit @pair, min(until, end_of_time))
 }
 
 test "it does the same with quiet spells among the stops and moves" (seed: u32) {
   set_time_limit(120s)
-  var rng = random.new(seed), scale = Scale.any(edit rng), pair = Pair.new(any_size(edit rng, 62))
-  if rng.chance(0.4) { scale = Scale { length: 1, worth: 1, blur: rng.below(2) } }
-  pace = rng.between(2, 25)
+  var trial = Trial.often_small(seed)
+  pace = trial.rng.between(2, 25)
   for _ in 0..150 {
-    if rng.chance(0.01) { scale = Scale.any(edit rng) }
-    match rng.below(12) {
-      0..=3 => pair.submit(scale.job(pair.real.now, edit rng))
-      4 | 5 => pair.listen(scale, edit rng)
-      6 => pair.change_plans(scale, edit rng)
-      else => pair.pass_time(scale, pace, edit rng)
+    trial.maybe_change_scale(0.01)
+    match trial.rng.below(12) {
+      0..=3 => trial.submit()
+      4 | 5 => trial.listen()
+      6 => trial.change_plans()
+      else => trial.pass_time(pace)
     }
   }
 
-  pair.run_until(end_of_time)
+  trial.pair.run_until(end_of_time)
 }
 
 // The long job's value per cycle drifts up or down, and it has no time to spare. Each rival offers
 // a refinement like one of its own, so that the choice turns on how its last stages are rated.
 test "it does the same when jobs compete with a long one whose stages are finishing" (seed: u32) {
   set_time_limit(120s)
-  var rng = random.new(seed), pair = Pair.new(0)
+  var rng = random.new(seed), pair = Pair.of(Scheduler.new())
   (length, worth) = (any_size(edit rng, 50), any_size(edit rng, 48))
   (drift, noise) = (rng.between(-1, 3), 1 << rng.below(6))
   stages = List.filled_by(rng.between(20, 70), at => Stage {
@@ -196,10 +193,10 @@ test "it does the same when jobs compete with a long one whose stages are finish
   deadline = stages.sum(stage => stage.cycles)
   pair.submit(Job { deadline, mandatory: stages[0], refinements: stages[1..] })
   for _ in 0..20 {
-    for _ in 0..rng.below(5) { pair.step(pair.real.now + rng.between(1, 3 * length)) }
+    for _ in 0..rng.below(5) { _ = pair.step(pair.real.now + rng.between(1, 3 * length)) }
     refinements = [stages[rng.below(stages.size)]].list()
     pair.submit(Job { deadline, mandatory: Stage { cycles: 1, value: 1 }, refinements })
-    if rng.chance(0.1) { pair.move(0, deadline) }
+    if rng.chance(0.1) { compare_move(edit pair, 0, deadline) }
   }
 
   pair.run_until(end_of_time)

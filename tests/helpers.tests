@@ -1,4 +1,4 @@
-import refine { Answer, Cycles, Job, Scheduler, Slice, Stage, Time, Value }
+import refine { Answer, Cycles, Event, Job, Scheduler, Slice, Stage, Time, Value }
 
 // A job whose mandatory stage is given by its cycles alone, and is worth 1. Each refinement is
 // given as its cycles and its value.
@@ -24,6 +24,16 @@ pub fn scheduler_with(jobs: [Job]) -> Scheduler {
   var scheduler = Scheduler.new()
   for each_job in jobs { _ = scheduler.submit(each_job) }
   scheduler
+}
+
+// Steps until nothing more happens, and returns the answers that came.
+pub fn answers_from(step: fn() -> Event?) -> List<Answer> {
+  var answers = List<Answer>()
+  while step() is some(event) {
+    if event is :returned(given) { answers.push(given) }
+  }
+
+  answers
 }
 
 // Writes slices as in "2.0@5-9", which is job 2's stage 0, from cycle 5 until cycle 9.
