@@ -2,7 +2,9 @@
 // afresh. It also checks that the others answer just as if a job had come with its new deadline, or
 // not at all, and that after a quiet spell they all answer as if they had come at its end.
 import random
-import refine { Job, Scheduler, Stage, TooLong }
+import refine { Job, Scheduler, TooLong }
+import ./arguments { numbers_or }
+import ./jobs { any_job }
 
 // The jobs' mandatory work takes about a third of the time until the last deadline, and their
 // refinements would take more than all of it.
@@ -10,13 +12,6 @@ const cycles_for_each_job = 60
 
 // Each time is the least of this many.
 const tries = 3
-
-fn any_job(deadline: Int, edit rng: random.Rng) -> Job {
-  stages = List.filled_by(5, _ => Stage { cycles: rng.between(5, 35), value: rng.below(1000) })
-
-  // allow(slow-guard): the jobs are made before the clock starts.
-  Job { deadline, mandatory: stages[0], refinements: stages[1..] }
-}
 
 fn submit_all(edit scheduler: Scheduler, jobs: [Job]) {
   for job in jobs { _ = scheduler.submit(job) }
@@ -94,17 +89,16 @@ fn main() {
   var rng = random.new(1)
 
   // Name a number of jobs or two to time only those.
-  named = Env.args().filter_map(arg => arg.to_int())
-  for count in if named.is_empty() { [1000, 30_000, 1_000_000].list() } else { named } {
+  for count in numbers_or([1000, 30_000, 1_000_000]) {
     last = cycles_for_each_job * count
     time(
       "any deadlines",
-      List.filled_by(count, _ => any_job(rng.between(last / 5, last), edit rng)),
+      List.filled_by(count, _ => any_job(rng.between(last / 5, last), 4, edit rng, longest: 35)),
     )
     time(
       "rising deadlines",
-      List.filled_by(count, n => any_job(cycles_for_each_job * (n + 1), edit rng)),
+      List.filled_by(count, n => any_job(cycles_for_each_job * (n + 1), 4, edit rng, longest: 35)),
     )
-    time("one deadline", List.filled_by(count, _ => any_job(last, edit rng)))
+    time("one deadline", List.filled_by(count, _ => any_job(last, 4, edit rng, longest: 35)))
   }
 }

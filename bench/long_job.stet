@@ -1,6 +1,7 @@
 // Times one long job, whose stages finish one by one with a short job submitted after each.
 import random
 import refine { Job, Scheduler, Stage }
+import ./arguments { numbers_or }
 import ./tally { Tally }
 
 // How the long job's value per cycle changes from one refinement to the next.
@@ -52,8 +53,7 @@ fn job(deadline: Int, refinements: [Stage]) -> Job {
 
 fn main() {
   // Name a number of refinements or two to time only those.
-  named = Env.args().filter_map(arg => arg.to_int())
-  for count in if named.is_empty() { [100_000].list() } else { named } {
+  for count in numbers_or([100_000]) {
     for company in Company.all {
       for shape in Shape.all {
         start = Clock.monotonic()

@@ -1,6 +1,7 @@
 // Times a million jobs, from submission to answer, with different numbers of them open at once.
 import random
-import refine { Job, Scheduler, Stage }
+import refine { Job, Scheduler }
+import ./jobs { diminishing_job }
 
 const job_count = 1_000_000
 
@@ -14,15 +15,8 @@ fn make_arrivals(gap: Int, window: Int) -> List<Arrival> {
   var rng = random.new(1), at = 0, arrivals = List<Arrival>()
   for _ in 0..job_count {
     at += rng.between(0, 2 * gap)
-    var value = rng.between(100, 1000), refinements = List<Stage>()
-    mandatory = Stage { cycles: rng.between(5, 35), value }
-    for _ in 0..4 {
-      value = value * rng.between(30, 80) / 100
-      refinements.push(Stage { cycles: rng.between(5, 60), value })
-    }
-
-    deadline = at + rng.between(window / 5, window)
-    arrivals.push(Arrival { at, job: Job { deadline, mandatory, refinements } })
+    job = diminishing_job(deadlines: (at + window / 5, at + window), counts: (4, 4), edit rng)
+    arrivals.push(Arrival { at, job })
   }
 
   arrivals

@@ -1,7 +1,9 @@
 // Times three nights of a million jobs each, which differ in how far ahead their deadlines are.
 // The jobs are made a few at a time, and only the time in the scheduler is counted.
 import random
-import refine { Job, Scheduler, Stage }
+import refine { Job, Scheduler }
+import ./arguments { numbers_or }
+import ./jobs { diminishing_job }
 import ./tally { Tally }
 
 const job_count = 1_000_000
@@ -17,17 +19,8 @@ type Night { window: Int, rng: random.Rng, at: Int = 0, made: Int = 0 }
 
 fn Night.next_job(edit self) -> Job {
   scale = if @rng.below(100) == 0 { 100 } else { 1 }
-  var value = @rng.between(100, 1000), refinements = List<Stage>()
-  mandatory = Stage { cycles: @rng.between(5, 35), value }
-  for _ in 0..@rng.between(2, 6) {
-    value = value * @rng.between(30, 80) / 100
-    refinements.push(Stage { cycles: scale * @rng.between(5, 60), value: scale * value })
-  }
-
   @made += 1
-
-  // allow(slow-guard): the jobs are made while the clock is stopped.
-  Job { deadline: @at + @rng.between(50, @window), mandatory, refinements }
+  diminishing_job(deadlines: (@at + 50, @at + @window), counts: (2, 6), edit @rng, scale)
 }
 
 fn Night.next_burst(edit self) -> Burst {
@@ -62,8 +55,5 @@ fn time(window: Int) {
 
 fn main() {
   // Name a window or two to time only those.
-  named = Env.args().filter_map(arg => arg.to_int())
-  for window in if named.is_empty() { [5000, 200_000, 5_000_000].list() } else { named } {
-    time(window)
-  }
+  for window in numbers_or([5000, 200_000, 5_000_000]) { time(window) }
 }

@@ -1,6 +1,7 @@
 // Times loads that are unlike the usual ones, to show that none of them is much slower.
 import random
 import refine { Job, Scheduler, Stage }
+import ./jobs { any_job }
 import ./tally { Tally }
 
 // Submits a job every `gap` cycles. `make` is given the time, and a source of random numbers.
@@ -17,20 +18,9 @@ fn time(name: Str, job_count: Int, gap: Int, make: fn(Int, edit random.Rng) -> J
   tally.report(name, Clock.monotonic() - start, job_count)
 }
 
-// Its stages' cycles and values are about 30 and 500 times `scale`.
-fn any_job(deadline: Int, refinements: Int, scale: Int, edit rng: random.Rng) -> Job {
-  stages = List.filled_by(1 + refinements, _ => Stage {
-    cycles: rng.between(5 * scale, 55 * scale),
-    value: rng.below(1000 * scale),
-  })
-
-  // allow(slow-guard): the jobs are made before the clock starts.
-  Job { deadline, mandatory: stages[0], refinements: stages[1..] }
-}
-
 fn time_tiny_schedulers(count: Int) {
   var rng = random.new(1), tally = Tally {}
-  jobs = List.filled_by(3 * count, _ => any_job(rng.below(300), 2, 1, edit rng))
+  jobs = List.filled_by(3 * count, _ => any_job(rng.below(300), 2, edit rng))
   start = Clock.monotonic()
   for three in jobs.chunks(3) {
     var scheduler = Scheduler.new()
@@ -44,30 +34,25 @@ fn time_tiny_schedulers(count: Int) {
 fn main() {
   count = 200_000
   time_tiny_schedulers(count / 3)
-  time("one at a time", count, 1000, (now, edit rng) => any_job(now + 900, 4, 1, edit rng))
+  time("one at a time", count, 1000, (now, edit rng) => any_job(now + 900, 4, edit rng))
   time(
     "no refinements",
     count,
     25,
-    (now, edit rng) => any_job(now + rng.below(100_000), 0, 1, edit rng),
+    (now, edit rng) => any_job(now + rng.below(100_000), 0, edit rng),
   )
-  time("one deadline", count, 0, (_, edit rng) => any_job(60 * count, 4, 1, edit rng))
-  time("rising deadlines", count, 60, (now, edit rng) => any_job(now + 100_000, 4, 1, edit rng))
-  time(
-    "falling deadlines",
-    count,
-    1,
-    (now, edit rng) => any_job(60 * (count - now), 4, 1, edit rng),
-  )
+  time("one deadline", count, 0, (_, edit rng) => any_job(60 * count, 4, edit rng))
+  time("rising deadlines", count, 60, (now, edit rng) => any_job(now + 100_000, 4, edit rng))
+  time("falling deadlines", count, 1, (now, edit rng) => any_job(60 * (count - now), 4, edit rng))
   time(
     "500 refinements",
     count / 100,
     5000,
-    (now, edit rng) => any_job(now + rng.below(500_000), 500, 1, edit rng),
+    (now, edit rng) => any_job(now + rng.below(500_000), 500, edit rng),
   )
   for scale in [10_000, 1 << 30] {
     time("numbers {scale} times as large", count, 60 * scale, (now, edit rng) => {
-      any_job(now + rng.below(20_000 * scale), 4, scale, edit rng)
+      any_job(now + rng.below(20_000 * scale), 4, edit rng, scale)
     })
   }
 
