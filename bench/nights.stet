@@ -39,11 +39,7 @@ fn time(window: Int) {
     start = Clock.monotonic()
     for burst in bursts {
       tally.read(scheduler.run_until(burst.at))
-      for job in burst.jobs {
-        _ = scheduler.submit(job) catch _ { tally.refused += 1 }
-      }
-
-      tally.most_open = max(tally.most_open, scheduler.open_jobs())
+      for job in burst.jobs { tally.submit(edit scheduler, job) }
     }
 
     if night.made == job_count { tally.read(scheduler.run_all()) }

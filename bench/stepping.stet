@@ -1,7 +1,9 @@
-// Times a million jobs, from submission to answer, with different numbers of them open at once.
+// Times stepping through a million jobs, one event at a time, with different numbers of them open
+// at once.
 import random
 import refine { Job, Scheduler }
 import ./jobs { diminishing_job }
+import ./tally { Tally }
 
 const job_count = 1_000_000
 
@@ -23,30 +25,26 @@ fn make_arrivals(gap: Int, window: Int) -> List<Arrival> {
 }
 
 fn time(name: Str, arrivals: [Arrival]) {
-  var scheduler = Scheduler.new(), value = 0, refused = 0, most_open = 0
+  var scheduler = Scheduler.new(), tally = Tally {}
   start = Clock.monotonic()
   for arrival in arrivals {
     if arrival.at > scheduler.now {
       while scheduler.step(arrival.at) is some(event) {
-        if event is :returned(answer) { value += answer.value }
+        if event is :returned(answer) { tally.read([answer]) }
       }
     }
 
-    _ = scheduler.submit(arrival.job) catch _ { refused += 1 }
-    most_open = max(most_open, scheduler.open_jobs())
+    tally.submit(edit scheduler, arrival.job)
   }
 
-  value += scheduler.run_all().sum(answer => answer.value)
-  nanoseconds = (Clock.monotonic() - start).micros() * 1000 / arrivals.size
-  Console.print(
-    "{name.pad_end(14)} {nanoseconds} ns a job, {most_open} open at most, {refused} refused, value {value}"
-  )
+  tally.read(scheduler.run_all())
+  tally.report(name, Clock.monotonic() - start, arrivals.size)
 }
 
 fn main() {
   time("time to spare", make_arrivals(2 * mean_job_cycles, 3000))
   for window in [1000, 100_000, 10_000_000] {
-    time("overloaded", make_arrivals(mean_job_cycles / 3, window))
+    time("overloaded, due within {window}", make_arrivals(mean_job_cycles / 3, window))
   }
 
   time("all at once", make_arrivals(0, job_count * mean_job_cycles / 3))
