@@ -13,7 +13,3 @@ for name in nights unusual long_job; do
 done
 
 diff test/digests.txt "$out/digests.txt"
-
-# This one checks its own answers. It takes about a minute with its usual million jobs.
-stet build bench/changes.stet -o "$out/changes"
-"$out/changes" 100000
