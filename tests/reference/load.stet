@@ -41,10 +41,10 @@ pub spec fn Load.describes(self, pieces: [Work]) -> Bool {
     and not is_on_time(pieces, @latest_start + 1)
 }
 
-proof fn no_load_is_exact() { claim no_load.describes([]) }
+pub proof fn no_load_is_exact() { claim no_load.describes([]) }
 
 // So a test can add up a list's load one piece at a time.
-proof fn joining_is_exact(first: Load, firsts: [Work], second: Load, seconds: [Work]) {
+pub proof fn joining_is_exact(first: Load, firsts: [Work], second: Load, seconds: [Work]) {
   require first.describes(firsts), second.describes(seconds)
   claim first.then(second).describes(firsts + seconds)
 
@@ -55,7 +55,7 @@ proof fn joining_is_exact(first: Load, firsts: [Work], second: Load, seconds: [W
 }
 
 // So a test can take the time until the latest start as all that's spare.
-proof fn latest_start_decides(load: Load, pieces: [Work], start: Int) {
+pub proof fn latest_start_decides(load: Load, pieces: [Work], start: Int) {
   require load.describes(pieces)
   claim is_on_time(pieces, start) == (start <= load.latest_start)
 
@@ -63,7 +63,7 @@ proof fn latest_start_decides(load: Load, pieces: [Work], start: Int) {
 }
 
 // New work fits between two loads exactly when it's no longer than the room between them.
-proof fn room_between_is_exact(
+pub proof fn room_between_is_exact(
   before: Load,
   befores: [Work],
   after: Load,
