@@ -59,6 +59,8 @@ inline fn Ledger.allocate(edit self, stages: Size) -> Slot {
 
 // Puts a record's words at the head of their size class's free list.
 inline fn Ledger.release(edit self, slot: Slot, class: Int) {
+  proved require 0 <= slot < @words.size and 0 <= class < @free.size
+
   @set(slot, @free[class])
   @free[class] = slot
   @blocks = proof_only(@blocks.with_entry(slot, Block { class, is_free: true }))
