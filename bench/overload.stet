@@ -1,4 +1,4 @@
-// The overloaded plans whose changes bench/changes.stet times, and test/large_changes.stet checks.
+// The overloaded plans whose changes bench/changes.stet times, and tests/large_changes.stet checks.
 import random
 import refine { Job, Scheduler, TooLong }
 import ./jobs { any_job }
