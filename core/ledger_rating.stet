@@ -161,6 +161,7 @@ internal fn Ledger.rerate(edit self, slot: Slot) {
   (next, stage_count) = (@finished(slot), @stage_count(slot))
   var checkpoint = next + 1
   while checkpoint < stage_count {
+    // Only the rank words of the stages after the next one change.
     invariant @is_open(slot) and identical(@records, old @records) and checkpoint > next
 
     if @rated_by(slot, checkpoint) <= next {
@@ -173,8 +174,10 @@ internal fn Ledger.rerate(edit self, slot: Slot) {
     end = min(checkpoint_after(checkpoint), stage_count)
     var poorest = checkpoint + 1
     for stage in checkpoint + 1..end {
-      // Only ranks change, and a word only ever names a stage that has a rank of its own.
+      // The record itself stays as it was.
       invariant @is_open(slot) and identical(@records, old @records)
+
+      // A word only ever names a stage that has a rank of its own.
       invariant next < poorest <= stage and (poorest == stage or @has_own_rank(slot, poorest))
 
       if @rated_by(slot, stage) > next { break }
